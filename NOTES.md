@@ -1,0 +1,22 @@
+# Notes
+
+## Open questions
+- **How long is a job's id remembered?** The spec says that no job is handed out twice, but not when
+  the library may let an id go. It keeps each one until the service calls `forget`. After that the id
+  is new again, so the service should only forget a job that nobody can still submit a second time.
+- **What if an estimate is wrong?** Shares are of estimated cost, which is all that the library is
+  told. A customer who can understate costs gets more of the farm, so the service should do the
+  estimating.
+- **What happens to the credit that was saved for a canceled job?** If it were kept, a huge job could
+  be parked as a savings account. If it were lost, a customer whose oldest jobs keep expiring would
+  never be served. So the next job inherits it, but only what was granted while that job was waiting
+  too, and only enough to pay for itself and start one ordinary turn.
+
+## Rules that must always hold
+1. No job is handed out twice, or after I've canceled it.
+2. None of my jobs is lost, and no worker is turned away while a job is waiting.
+3. While we all have work waiting, each of us gets our agreed share over time.
+4. Slicing a batch into tiny jobs buys nobody extra.
+5. Sitting idle for a week buys nobody extra.
+6. My one huge job does eventually get picked, however many small ones keep arriving.
+7. My small job gets its turn during somebody else's enormous batch.
