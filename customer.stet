@@ -1,0 +1,70 @@
+// One customer's queue of jobs, and the credit that pays for them.
+
+import sorted { SortedMap }
+
+// The credit that a round grants for each unit of weight, in milliseconds of estimated work.
+export const quantum_ms = 10_000
+
+// A customer of weight 2 gets twice the share of a customer of weight 1.
+pub type Weight = u32 where it >= 1
+
+// A job's estimated work, in milliseconds. It can't be 0, or a stream of free jobs would make a
+// turn that never ends.
+pub type Cost = Int where it >= 1
+
+// A job's place in its customer's queue. Later jobs have higher tickets.
+pub type Ticket = Int
+
+pub data Queued { id: Text, cost: Cost }
+
+// Credit is an i128 so that it can exceed the largest cost by a round's grant.
+pub type Customer {
+  pub readonly weight: Weight,
+  pub readonly credit: i128 = 0,
+  pub readonly queue: SortedMap<Ticket, Queued> = SortedMap.new(),
+  pub readonly next_ticket: Ticket = 0,
+}
+
+pub fn Customer.new(weight: Weight) -> Customer { Customer { weight } }
+
+// The credit that one round grants.
+pub fn Customer.grant(self) -> Int { Int(@weight) * quantum_ms }
+
+pub fn Customer.is_waiting(self) -> Bool { not @queue.is_empty() }
+
+// Puts a job at the back of the queue. A customer who was idle is granted the credit for one turn,
+// however long they were away.
+pub fn Customer.add(edit self, id: Str, cost: Cost) -> Ticket {
+  if not @is_waiting() { @credit = @grant() }
+  ticket = @next_ticket
+  @next_ticket += 1
+  _ = @queue.put(ticket, Queued { id, cost })
+  ticket
+}
+
+// The cost of the job that's next in the queue, or 0 if there's none.
+pub fn Customer.first_cost(self) -> Int { @queue.first()?.value.cost else 0 }
+
+pub fn Customer.can_pay(self) -> Bool { @is_waiting() and @credit >= @first_cost() }
+
+// How many more rounds' grants it takes to pay for the first job.
+pub fn Customer.rounds_short(self) -> Int {
+  require @is_waiting() and not @can_pay()
+
+  Int(@first_cost() - @credit).ceil_div(@grant())
+}
+
+pub fn Customer.save_up(edit self, rounds: Int) {
+  require @is_waiting() and not @can_pay() and 1 <= rounds <= @rounds_short()
+
+  @credit += i128(rounds) * @grant()
+}
+
+// Pays for the first job, and removes it. Credit that's left when the queue empties is lost.
+pub fn Customer.pay_for_first(edit self) -> Queued {
+  require @can_pay()
+
+  first = @queue.pop_first() else panic("a customer who can pay has a job")
+  @credit = if @queue.is_empty() { 0 } else { @credit - first.value.cost }
+  first.value
+}

@@ -1,0 +1,39 @@
+fn with_jobs(weight: Weight, costs: [Cost]) -> Customer {
+  var customer = Customer.new(weight)
+  for at, cost in costs { _ = customer.add("job {at}", cost) }
+  customer
+}
+
+test "a customer starts with one round's credit, however many jobs they bring" {
+  expect with_jobs(3, []).credit == 0
+  expect with_jobs(3, [5]).credit == 30_000
+  expect with_jobs(3, [5, 5, 5]).credit == 30_000
+}
+
+test "jobs are paid for in order, and the change is kept" {
+  var customer = with_jobs(1, [4_000, 5_000, 2_000])
+  expect customer.pay_for_first().id == "job 0"
+  expect customer.pay_for_first().id == "job 1"
+  expect customer.credit == 1_000 and not customer.can_pay()
+}
+
+test "a large job takes several rounds to save for" {
+  var customer = with_jobs(2, [60_001])
+  expect customer.rounds_short() == 3
+  customer.save_up(2)
+  expect customer.rounds_short() == 1
+  customer.save_up(1)
+  expect customer.can_pay()
+}
+
+test "credit is lost when the queue empties" {
+  var customer = with_jobs(1, [1])
+  _ = customer.pay_for_first()
+  expect customer.credit == 0 and not customer.can_pay()
+}
+
+test "the largest cost can be saved for, at the least and the greatest weight" {
+  var customer = with_jobs(each(1, 0xffff_ffff), [Int.max_value()])
+  customer.save_up(customer.rounds_short())
+  expect customer.pay_for_first().cost == Int.max_value()
+}
