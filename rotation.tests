@@ -1,0 +1,44 @@
+// Each customer is a name, a weight, and the costs of their jobs in seconds.
+fn rotation_of(customers: [(Str, Weight, List<Int>)]) -> Rotation {
+  var rotation = Rotation.new()
+  for (name, weight, costs) in customers {
+    rotation.enroll(name, weight)
+    for seconds in costs { _ = rotation.add(name, "", seconds * 1000) }
+  }
+
+  rotation
+}
+
+// The names of the customers who get the next jobs, run together.
+fn Rotation.served(edit self, count: Int) -> Text {
+  var names = ""
+  for _ in 0..count { names.add(@next()?.customer else "-") }
+  names
+}
+
+test "turns go round in order, with as many jobs as the weight pays for" {
+  var rotation = rotation_of([("a", 1, List.filled(3, 10)), ("b", 3, List.filled(7, 10))])
+  expect rotation.served(11) == "abbbabbbab-"
+}
+
+test "a job that one round can't pay for is saved up for" {
+  var rotation = rotation_of([("a", 1, [25, 5]), ("b", 1, List.filled(4, 10))])
+  expect rotation.served(7) == "bbaabb-"
+}
+
+test "a newcomer waits for the turn that has begun, and no longer" {
+  var rotation = rotation_of([("a", 2, List.filled(9, 10)), ("b", 1, [])])
+  expect rotation.served(1) == "a"
+  _ = rotation.add("b", "", 10_000)
+  expect rotation.served(3) == "aba"
+}
+
+test "rounds in which nobody can pay take no time" {
+  var rotation = rotation_of([("a", 1, [9_000_000_000_000_000]), ("b", 2, [9_000_000_000_000_000])])
+  expect rotation.served(3) == "ba-"
+}
+
+test "a tie goes to whoever is earlier in the ring" {
+  var rotation = rotation_of([("a", 1, [100]), ("b", 1, [91])])
+  expect rotation.served(2) == "ab"
+}
