@@ -1,0 +1,88 @@
+const second = 1000
+
+fn farm_of(weights: [(Str, Weight)]) -> Scheduler {
+  var farm = Scheduler.new()
+  for (name, weight) in weights { farm.set_weight(name, weight) }
+  farm
+}
+
+// Submits jobs with the ids "NAME 0", "NAME 1" and so on.
+fn Scheduler.submit_batch(edit self, name: Str, count: Int, cost: Cost) {
+  for at in 0..count { @submit(name, "{name} {at}", cost) }
+}
+
+// How many other jobs are handed out before this one.
+fn Scheduler.jobs_before(edit self, id: Str) -> Int {
+  var count = 0
+  while (@next() else panic("{id} was never handed out")).id != id { count += 1 }
+  count
+}
+
+test "a job is handed out once, as it was submitted" {
+  var farm = farm_of([("ann", 1)])
+  expect farm.next() is none and farm.status("a") == :unknown
+  farm.submit("ann", "a", 5)
+  expect farm.status("a") == :waiting
+  expect farm.next() == Job { id: "a", customer: "ann", cost: 5 }
+  expect farm.next() is none and farm.status("a") == :handed_out
+}
+
+test "an id can't be submitted again, while it waits or afterward" {
+  var farm = farm_of([("ann", 1), ("bob", 1)])
+  farm.submit("ann", "a", 5)
+  expect farm.submit(each("ann", "bob"), "a", 9) fails :already_submitted
+  expect farm.next() == Job { id: "a", customer: "ann", cost: 5 }
+  expect farm.submit(each("ann", "bob"), "a", 9) fails :already_submitted
+  expect farm.next() is none
+}
+
+test "a customer needs a weight first, and the refusal doesn't use up the id" {
+  var farm = Scheduler.new()
+  expect farm.submit("ann", "a", 5) fails :unknown_customer
+  farm.set_weight("ann", 1)
+  farm.submit("ann", "a", 5)
+}
+
+test "a student's preview doesn't wait for a studio's ten thousand frames" {
+  var farm = farm_of([("studio", 4), ("student", 1)])
+  farm.submit_batch("studio", 10_000, 40 * second)
+  farm.submit("student", "preview", 20 * second)
+  expect farm.jobs_before("preview") == 2
+}
+
+test "a huge job is picked when its share has paid for it, though small ones keep arriving" {
+  sender = each("ann", "bob")
+  var farm = farm_of([("ann", 1), ("bob", 1)])
+  farm.submit("ann", "huge", 3600 * second)
+  farm.submit_batch("bob", 2, second)
+  var small_jobs = 0
+  while farm.next()?.id != "huge" {
+    small_jobs += 1
+    expect small_jobs <= 3600
+    farm.submit(sender, "more {small_jobs}", second)
+  }
+}
+
+test "slicing a batch buys nothing extra" {
+  slice = each(1, 7, 1000, 60_000)
+  var farm = farm_of([("whole", 1), ("sliced", 1)])
+  farm.submit_batch("whole", 2, 60 * second)
+  farm.submit_batch("sliced", 130 * second / slice + 1, slice)
+
+  // Both frames take 12 rounds to pay for, and the other customer gets the 11 turns in between.
+  expect farm.jobs_before("whole 1") - 1 == 110 * second / slice
+}
+
+test "sitting idle buys nothing extra" {
+  var farm = farm_of([("busy", 1), ("idle", 1)])
+  farm.submit("idle", "last week", 1)
+  farm.submit_batch("busy", 200, 10 * second)
+  for _ in 0..each(1, 2, 100) { _ = farm.next() }
+  farm.submit_batch("idle", 50, 10 * second)
+
+  var lead = 0
+  for _ in 0..100 {
+    lead += if farm.next()?.customer == "idle" { 1 } else { -1 }
+    expect lead <= 1
+  }
+}
