@@ -15,12 +15,14 @@ pub type Cost = Int where it >= 1
 // A job's place in its customer's queue. Later jobs have higher tickets.
 pub type Ticket = Int
 
-pub data Queued { id: Text, cost: Cost }
+// `granted_before` is all the credit that its customer had been granted when the job was queued.
+pub data Queued { id: Text, cost: Cost, granted_before: i128 }
 
 // Credit is an i128 so that it can exceed the largest cost by a round's grant.
 pub type Customer {
   pub readonly weight: Weight,
   pub readonly credit: i128 = 0,
+  pub readonly granted: i128 = 0,  // All that `save_up` has ever added to the credit.
   pub readonly queue: SortedMap<Ticket, Queued> = SortedMap.new(),
   pub readonly next_ticket: Ticket = 0,
 }
@@ -38,7 +40,7 @@ pub fn Customer.add(edit self, id: Str, cost: Cost) -> Ticket {
   if not @is_waiting() { @credit = @grant() }
   ticket = @next_ticket
   @next_ticket += 1
-  _ = @queue.put(ticket, Queued { id, cost })
+  _ = @queue.put(ticket, Queued { id, cost, granted_before: @granted })
   ticket
 }
 
@@ -57,7 +59,9 @@ pub fn Customer.rounds_short(self) -> Int {
 pub fn Customer.save_up(edit self, rounds: Int) {
   require @is_waiting() and not @can_pay() and 1 <= rounds <= @rounds_short()
 
-  @credit += i128(rounds) * @grant()
+  amount = i128(rounds) * @grant()
+  @credit += amount
+  @granted += amount
 }
 
 // Pays for the first job, and removes it. Credit that's left when the queue empties is lost.
@@ -67,4 +71,23 @@ pub fn Customer.pay_for_first(edit self) -> Queued {
   first = @queue.pop_first() else panic("a customer who can pay has a job")
   @credit = if @queue.is_empty() { 0 } else { @credit - first.value.cost }
   first.value
+}
+
+// Removes a job without paying for it.
+pub fn Customer.cancel(edit self, ticket: Ticket) {
+  _ = @queue.remove(ticket)
+  @credit = min(@credit, credit_limit(@queue, @grant(), @granted))
+}
+
+// The most credit that a customer may hold. Without a limit, a huge job could collect credit for a
+// week, and then be canceled to pay for a burst of others.
+fn credit_limit(queue: SortedMap<Ticket, Queued>, grant: Int, granted: i128) -> i128 {
+  first = queue.first() else return 0
+
+  // This is what the job would have if it had been alone in the queue since it was submitted.
+  earned = granted - first.value.granted_before + grant
+
+  // Saving stops as soon as a job can be paid for, so it never goes further than this.
+  needed = i128(first.value.cost) + grant - 1
+  min(earned, needed)
 }

@@ -37,3 +37,40 @@ test "the largest cost can be saved for, at the least and the greatest weight" {
   customer.save_up(customer.rounds_short())
   expect customer.pay_for_first().cost == Int.max_value()
 }
+
+test "canceling a job further back leaves the credit alone" {
+  var customer = with_jobs(1, [900_000, 5])
+  customer.save_up(50)
+  customer.cancel(1)
+  expect customer.credit == 510_000
+}
+
+test "a job that was waiting too inherits the credit of a canceled one" {
+  var customer = with_jobs(1, [900_000, 900_000])
+  customer.save_up(50)
+  customer.cancel(0)
+  expect customer.credit == 510_000
+}
+
+test "a job inherits nothing that was granted before it came" {
+  var customer = with_jobs(1, [900_000])
+  customer.save_up(48)
+  _ = customer.add("late", 900_000)
+  customer.save_up(2)
+  customer.cancel(0)
+  expect customer.credit == 30_000
+}
+
+test "a small job inherits no more than starts an ordinary turn" {
+  var customer = with_jobs(1, [900_000, 1_000, 1_000])
+  customer.save_up(50)
+  customer.cancel(0)
+  expect customer.credit == 10_999
+}
+
+test "canceling the only job loses the credit" {
+  var customer = with_jobs(1, [900_000])
+  customer.save_up(50)
+  customer.cancel(0)
+  expect customer.credit == 0
+}

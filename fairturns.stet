@@ -10,22 +10,23 @@ pub type Weight = customer.Weight
 pub type Cost = customer.Cost
 pub type Job = rotation.Job
 
-pub type Status = unknown | waiting | handed_out
+pub type Status = unknown | waiting | handed_out | canceled
 
 // Why a job wasn't queued.
-pub type Refusal = unknown_customer | already_submitted
+pub type Refusal = unknown_customer | already_submitted | already_canceled
 
 Refusal is Shown {
   fn text(self) -> Text {
     match self {
       :unknown_customer => "the customer has no weight yet"
       :already_submitted => "a job with this id was already submitted"
+      :already_canceled => "a job with this id was already canceled"
     }
   }
 }
 
 // What has become of a job. One that's waiting can be found by its customer and ticket.
-type Record = waiting(Text, customer.Ticket) | handed_out
+type Record = waiting(Text, customer.Ticket) | handed_out | canceled
 
 pub type Scheduler { rotation: Rotation, records: Map<Text, Record> }
 
@@ -40,7 +41,10 @@ export fn Scheduler.set_weight(edit self, name: Str, weight: Weight) {
 // so a request that's sent twice doesn't render twice.
 export fn Scheduler.submit(edit self, name: Str, id: Str, cost: Cost) fails Refusal {
   if not @rotation.customers.has(name) { fail :unknown_customer }
-  if @records.has(id) { fail :already_submitted }
+  if @records.get(id) is some(record) {
+    fail if record is :canceled { :already_canceled } else { :already_submitted }
+  }
+
   @records[id] = :waiting(name, @rotation.add(name, id, cost))
 }
 
@@ -51,10 +55,24 @@ export fn Scheduler.next(edit self) -> Job? {
   job
 }
 
+// Makes sure that a job is never handed out, or returns false if it already has been. An unknown id
+// is canceled too, because a cancellation can overtake its job on the way through the service.
+export fn Scheduler.cancel(edit self, id: Str) -> Bool {
+  match @records.get(id) {
+    some(:handed_out) => return false
+    some(:waiting(name, ticket)) => @rotation.cancel(name, ticket)
+    some(:canceled) | none => {}
+  }
+
+  @records[id] = :canceled
+  true
+}
+
 export fn Scheduler.status(self, id: Str) -> Status {
   record = @records.get(id) else return :unknown
   match record {
     :waiting(_, _) => :waiting
     :handed_out => :handed_out
+    :canceled => :canceled
   }
 }

@@ -86,3 +86,66 @@ test "sitting idle buys nothing extra" {
     expect lead <= 1
   }
 }
+
+test "a canceled job is never handed out, wherever it was in the queue" {
+  var farm = farm_of([("ann", 1)])
+  farm.submit_batch("ann", 3, second)
+  canceled = each(0..3)
+  expect farm.cancel("ann {canceled}") and farm.status("ann {canceled}") == :canceled
+  expect farm.cancel("ann {canceled}")
+  expect farm.submit("ann", "ann {canceled}", second) fails :already_canceled
+  for at in 0..3 {
+    if at != canceled { expect farm.next()?.id == "ann {at}" }
+  }
+
+  expect farm.next() is none
+}
+
+test "it's too late to cancel a job that has been handed out" {
+  var farm = farm_of([("ann", 1)])
+  farm.submit("ann", "a", 5)
+  _ = farm.next()
+  expect not farm.cancel("a") and farm.status("a") == :handed_out
+}
+
+test "a cancellation that overtakes its job still stops it" {
+  var farm = farm_of([("ann", 1)])
+  expect farm.cancel("a")
+  expect farm.submit("ann", "a", 5) fails :already_canceled
+  expect farm.next() is none
+}
+
+test "canceling everything and coming back doesn't give a second place in the ring" {
+  var farm = farm_of([("ann", 1), ("bob", 1)])
+  farm.submit("ann", "mistake", second)
+  farm.submit_batch("bob", 3, 10 * second)
+  _ = farm.cancel("mistake")
+  farm.submit_batch("ann", 3, 10 * second)
+  for at in 0..3 {
+    expect farm.next()?.id == "bob {at}" and farm.next()?.id == "ann {at}"
+  }
+}
+
+test "parking a huge job and canceling it later buys nothing extra" {
+  var farm = farm_of([("busy", 1), ("sly", 1)])
+  farm.submit("sly", "decoy", 1_000_000 * second)
+  farm.submit_batch("busy", 500, 10 * second)
+  _ = farm.jobs_before("busy 399")
+  farm.submit("sly", "real", 500 * second)
+  _ = farm.cancel("decoy")
+
+  // It takes 50 rounds to pay for, as it would for a newcomer.
+  expect farm.jobs_before("real") == 49
+}
+
+test "a customer whose oldest jobs keep expiring is still served" {
+  var farm = farm_of([("ann", 1), ("bob", 1)])
+  farm.submit_batch("ann", 20, 100 * second)
+  farm.submit_batch("bob", 20, 10 * second)
+  for at in 0..9 {
+    expect farm.next()?.customer == "bob"
+    _ = farm.cancel("ann {at}")
+  }
+
+  expect farm.next()?.id == "ann 9"
+}

@@ -32,6 +32,15 @@ pub fn Rotation.add(edit self, name: Str, id: Str, cost: Cost) -> Ticket {
   customer.add(id, cost)
 }
 
+// Removes a queued job. A customer who has no others leaves the ring.
+pub fn Rotation.cancel(edit self, name: Str, ticket: Ticket) {
+  require @customers.has(name)
+
+  edit customer = @customers[name]
+  customer.cancel(ticket)
+  if not customer.is_waiting() { @ring.retain(other => other != name) }
+}
+
 // Removes and returns the job that goes next, or returns none if nobody is waiting.
 pub fn Rotation.next(edit self) -> Job? {
   if @ring.is_empty() { return none }
