@@ -79,6 +79,13 @@ pub fn Customer.cancel(edit self, ticket: Ticket) {
   @credit = min(@credit, credit_limit(@queue, @grant(), @granted))
 }
 
+// A higher weight counts from the next grant. A lower one also shortens the turn that's been
+// granted.
+pub fn Customer.set_weight(edit self, weight: Weight) {
+  @weight = weight
+  @credit = min(@credit, credit_limit(@queue, Int(weight) * quantum_ms, @granted))
+}
+
 // The most credit that a customer may hold. Without a limit, a huge job could collect credit for a
 // week, and then be canceled to pay for a burst of others.
 fn credit_limit(queue: SortedMap<Ticket, Queued>, grant: Int, granted: i128) -> i128 {

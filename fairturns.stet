@@ -32,9 +32,9 @@ pub type Scheduler { rotation: Rotation, records: Map<Text, Record> }
 
 export fn Scheduler.new() -> Scheduler { Scheduler { rotation: Rotation.new(), records: Map() } }
 
-// Adds a customer.
+// Adds a customer, or changes their weight. They keep their jobs and their place in the round.
 export fn Scheduler.set_weight(edit self, name: Str, weight: Weight) {
-  @rotation.enroll(name, weight)
+  @rotation.set_weight(name, weight)
 }
 
 // Queues a job behind the customer's others. An id can only be used once, even by another customer,

@@ -149,3 +149,20 @@ test "a customer whose oldest jobs keep expiring is still served" {
 
   expect farm.next()?.id == "ann 9"
 }
+
+test "a higher weight counts from the next grant" {
+  var farm = farm_of([("ann", 1), ("bob", 1)])
+  farm.submit_batch("ann", 9, 10 * second)
+  farm.submit_batch("bob", 9, 10 * second)
+  farm.set_weight("ann", 3)
+  expect farm.jobs_before("bob 0") == 1 and farm.jobs_before("bob 1") == 3
+}
+
+test "a lower weight cuts a long turn short" {
+  var farm = farm_of([("ann", 1000), ("bob", 1)])
+  farm.submit_batch("ann", 900, 10 * second)
+  farm.submit_batch("bob", 9, 10 * second)
+  expect farm.next()?.id == "ann 0"
+  farm.set_weight("ann", 1)
+  expect farm.jobs_before("bob 0") == 1 and farm.jobs_before("bob 1") == 1
+}

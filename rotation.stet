@@ -17,10 +17,8 @@ pub type Rotation {
 
 pub fn Rotation.new() -> Rotation { Rotation {} }
 
-pub fn Rotation.enroll(edit self, name: Str, weight: Weight) {
-  require not @customers.has(name)
-
-  @customers[name] = Customer.new(weight)
+pub fn Rotation.set_weight(edit self, name: Str, weight: Weight) {
+  @customers.get_or_insert(name, Customer.new(weight)).set_weight(weight)
 }
 
 // Queues a job. A customer who was idle joins at the back, behind everyone who is already waiting.

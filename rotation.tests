@@ -2,7 +2,7 @@
 fn rotation_of(customers: [(Str, Weight, List<Int>)]) -> Rotation {
   var rotation = Rotation.new()
   for (name, weight, costs) in customers {
-    rotation.enroll(name, weight)
+    rotation.set_weight(name, weight)
     for seconds in costs { _ = rotation.add(name, "", seconds * 1000) }
   }
 
