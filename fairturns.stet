@@ -68,6 +68,14 @@ export fn Scheduler.cancel(edit self, id: Str) -> Bool {
   true
 }
 
+// Frees the memory of an id that was handed out or canceled, after which it can be submitted again.
+// Returns false, and does nothing, if the job is still waiting.
+export fn Scheduler.forget(edit self, id: Str) -> Bool {
+  if @records.get(id) is some(:waiting(_, _)) { return false }
+  @records.swap_remove(id)
+  true
+}
+
 export fn Scheduler.status(self, id: Str) -> Status {
   record = @records.get(id) else return :unknown
   match record {

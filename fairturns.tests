@@ -166,3 +166,20 @@ test "a lower weight cuts a long turn short" {
   farm.set_weight("ann", 1)
   expect farm.jobs_before("bob 0") == 1 and farm.jobs_before("bob 1") == 1
 }
+
+test "a job can't be forgotten while it waits" {
+  var farm = farm_of([("ann", 1)])
+  farm.submit("ann", "a", 5)
+  expect not farm.forget("a")
+  expect farm.next()?.id == "a"
+}
+
+test "a forgotten id is new again, and its old job doesn't come back" {
+  var farm = farm_of([("ann", 1), ("bob", 1)])
+  farm.submit("ann", "a", 5)
+  if each(true, false) { _ = farm.cancel("a") } else { _ = farm.next() }
+  expect farm.forget("a") and farm.status("a") == :unknown
+  farm.submit("bob", "a", 9)
+  expect farm.next() == Job { id: "a", customer: "bob", cost: 9 }
+  expect farm.next() is none
+}
