@@ -1,0 +1,243 @@
+// Package fairturns shares a render farm among customers by weight, so that a small job gets its
+// turn during somebody else's enormous batch. It chooses by deficit round robin.
+//
+// The scheduling is done by a Stet library, which has to be built into lib/ first. See README.md.
+package fairturns
+
+// #cgo LDFLAGS: ${SRCDIR}/lib/libfairturns.a
+// #include <stdlib.h>
+// #include "lib/fairturns.h"
+import "C"
+
+import (
+	_ "embed"
+	"errors"
+	"runtime"
+	"sync/atomic"
+	"time"
+	"unicode/utf8"
+	"unsafe"
+)
+
+// Go's cache doesn't look at an archive in LDFLAGS. Embedding it makes each new build count.
+//
+//go:embed lib/libfairturns.a
+var _ string
+
+// Quantum is the credit that a round grants for each unit of weight.
+const Quantum = C.fairturns_quantum_ms * time.Millisecond
+
+// The reasons why a call is refused. A refused call changes nothing.
+var (
+	ErrUnknownCustomer  = errors.New("fairturns: the customer has no weight yet")
+	ErrAlreadySubmitted = errors.New("fairturns: a job with this id was already submitted")
+	ErrAlreadyCanceled  = errors.New("fairturns: a job with this id was already canceled")
+	ErrTooLate          = errors.New("fairturns: the job has already been handed out")
+	ErrStillWaiting     = errors.New("fairturns: the job is still waiting")
+	ErrWeight           = errors.New("fairturns: a weight must be at least 1")
+	ErrCost             = errors.New("fairturns: a cost must be more than 0")
+	ErrNotUTF8          = errors.New("fairturns: names and ids must be valid UTF-8")
+)
+
+// A Job is one that has been handed out.
+type Job struct {
+	ID       string
+	Customer string
+	Cost     time.Duration // The estimate, rounded up to a whole millisecond.
+}
+
+// Status says what has become of a job.
+type Status int
+
+const (
+	Unknown   Status = C.fairturns_Status_unknown
+	Waiting   Status = C.fairturns_Status_waiting
+	HandedOut Status = C.fairturns_Status_handed_out
+	Canceled  Status = C.fairturns_Status_canceled
+)
+
+// A Scheduler holds the queues and the credit. Make one with New, and Close it when you're done.
+//
+// It has no lock, so the service must make one call at a time. A call panics if it overlaps another
+// or comes after Close. So does one that runs out of memory, and the queues are then lost.
+type Scheduler struct {
+	// The library keeps pointers to these, so they're in C's memory.
+	heap   *C.fairturns_Heap
+	handle *C.fairturns_Scheduler
+
+	inCall atomic.Bool
+}
+
+// New returns a scheduler with no customers.
+func New() *Scheduler {
+	s := &Scheduler{
+		heap:   (*C.fairturns_Heap)(C.malloc(C.sizeof_fairturns_Heap)),
+		handle: (*C.fairturns_Scheduler)(C.malloc(C.sizeof_fairturns_Scheduler)),
+	}
+	*s.heap = C.fairturns_Heap{}
+	s.call(func() C.fairturns_TryStatus { return C.fairturns_try_Scheduler_new(s.heap, s.handle) })
+	return s
+}
+
+// Close frees the scheduler, along with any jobs that are waiting. A second Close does nothing.
+func (s *Scheduler) Close() {
+	s.enter()
+	defer s.inCall.Store(false)
+	if s.heap == nil {
+		return
+	}
+	C.fairturns_free_heap(s.heap)
+	C.free(unsafe.Pointer(s.heap))
+	C.free(unsafe.Pointer(s.handle))
+	s.heap, s.handle = nil, nil
+}
+
+// SetWeight adds a customer, or changes their weight. Weight 2 gets twice the share of weight 1.
+func (s *Scheduler) SetWeight(customer string, weight uint32) error {
+	if !utf8.ValidString(customer) {
+		return ErrNotUTF8
+	}
+	if weight == 0 {
+		return ErrWeight
+	}
+	s.call(func() C.fairturns_TryStatus {
+		return C.fairturns_try_Scheduler_set_weight(s.heap, s.handle, lend(customer), C.uint32_t(weight))
+	})
+	return nil
+}
+
+// Submit queues a job behind the customer's others. Its cost is the worker's time that it's expected
+// to take. An id can only be used once, even by another customer, until it's forgotten.
+func (s *Scheduler) Submit(customer, id string, cost time.Duration) error {
+	if !utf8.ValidString(customer) || !utf8.ValidString(id) {
+		return ErrNotUTF8
+	}
+	if cost <= 0 {
+		return ErrCost
+	}
+
+	// Rounding down would let a batch be sliced into jobs that cost less than they take.
+	ms := C.int64_t((cost-1)/time.Millisecond + 1)
+	var result C.fairturns_NothingOrRefusal
+	s.call(func() C.fairturns_TryStatus {
+		return C.fairturns_try_Scheduler_submit(s.heap, s.handle, lend(customer), lend(id), ms, &result)
+	})
+	if result.kind == C.fairturns_NothingOrRefusal_ok {
+		return nil
+	}
+	switch *(*C.fairturns_Refusal)(unsafe.Pointer(&result.anon0)) {
+	case C.fairturns_Refusal_unknown_customer:
+		return ErrUnknownCustomer
+	case C.fairturns_Refusal_already_submitted:
+		return ErrAlreadySubmitted
+	case C.fairturns_Refusal_already_canceled:
+		return ErrAlreadyCanceled
+	}
+	panic("fairturns: the library gave a refusal that this package doesn't know")
+}
+
+// Next hands out the job that goes next. It returns false if no job is waiting.
+func (s *Scheduler) Next() (job Job, ok bool) {
+	s.call(func() C.fairturns_TryStatus {
+		var result C.fairturns_JobOrNone
+		status := C.fairturns_try_Scheduler_next(s.heap, s.handle, &result)
+		if status != C.fairturns_RETURNED || !result.is_some {
+			return status
+		}
+		found := &result.value
+		job, ok = Job{clone(found.id), clone(found.customer), duration(found.cost)}, true
+		return C.fairturns_try_drop_JobOrNone(s.heap, &result)
+	})
+	return job, ok
+}
+
+// Cancel makes sure that a job is never handed out, or returns ErrTooLate if it already has been. An
+// unknown id is canceled too, in case the cancellation has overtaken its job.
+func (s *Scheduler) Cancel(id string) error {
+	if !utf8.ValidString(id) {
+		return ErrNotUTF8
+	}
+	var canceled C.bool
+	s.call(func() C.fairturns_TryStatus {
+		return C.fairturns_try_Scheduler_cancel(s.heap, s.handle, lend(id), &canceled)
+	})
+	if !canceled {
+		return ErrTooLate
+	}
+	return nil
+}
+
+// Forget frees the memory of an id that was handed out or canceled. The id can then be submitted
+// again, so wait until no repeat of the request can arrive.
+func (s *Scheduler) Forget(id string) error {
+	if !utf8.ValidString(id) {
+		return ErrNotUTF8
+	}
+	var forgotten C.bool
+	s.call(func() C.fairturns_TryStatus {
+		return C.fairturns_try_Scheduler_forget(s.heap, s.handle, lend(id), &forgotten)
+	})
+	if !forgotten {
+		return ErrStillWaiting
+	}
+	return nil
+}
+
+// Status says what has become of a job.
+func (s *Scheduler) Status(id string) Status {
+	if !utf8.ValidString(id) {
+		return Unknown // No job can have been submitted with it.
+	}
+	var status C.fairturns_Status
+	s.call(func() C.fairturns_TryStatus {
+		return C.fairturns_try_Scheduler_status(s.heap, s.handle, lend(id), &status)
+	})
+	return Status(status)
+}
+
+// call makes a call of the library. An argument that the library rejects would stop the call and lose
+// every queue, so each method checks its own first.
+func (s *Scheduler) call(try func() C.fairturns_TryStatus) {
+	s.enter()
+	defer s.inCall.Store(false)
+	if s.heap == nil {
+		panic("fairturns: the scheduler is closed, or wasn't made by New")
+	}
+
+	// The reason for a stop is kept for the thread that made the call.
+	runtime.LockOSThread()
+	defer runtime.UnlockOSThread()
+	switch try() {
+	case C.fairturns_RETURNED:
+	case C.fairturns_HEAP_LOST:
+		panic("fairturns: the queues were lost in an earlier call")
+	default:
+		panic("fairturns: " + C.GoString(C.fairturns_stopped()))
+	}
+}
+
+// enter turns a missing lock into a panic, where it would otherwise corrupt memory.
+func (s *Scheduler) enter() {
+	if s.inCall.Swap(true) {
+		panic("fairturns: two calls overlap, so the service needs a lock around them")
+	}
+}
+
+// lend passes a string without copying it. The library copies what it keeps.
+func lend(text string) C.fairturns_Str {
+	return C.fairturns_Str{data: (*C.char)(unsafe.Pointer(unsafe.StringData(text))), size: C.size_t(len(text))}
+}
+
+func clone(text C.fairturns_Text) string {
+	return string(unsafe.Slice((*byte)(unsafe.Pointer(text.data)), text.size))
+}
+
+// duration converts a cost back. The very largest were rounded up past what a Duration holds, and
+// come back as the longest one.
+func duration(ms C.int64_t) time.Duration {
+	const longest = time.Duration(1<<63 - 1)
+	if int64(ms) > longest.Milliseconds() {
+		return longest
+	}
+	return time.Duration(ms) * time.Millisecond
+}

@@ -1,0 +1,3 @@
+module fairturns
+
+go 1.24
