@@ -1,0 +1,111 @@
+package fairturns
+
+import (
+	"fmt"
+	"math/rand/v2"
+	"sync"
+	"testing"
+	"time"
+)
+
+// Customers submit, resend and cancel while workers take jobs, all under the service's own lock.
+func TestCustomersAndWorkersAtOnce(t *testing.T) {
+	const customers, workers, jobsEach = 4, 4, 2000
+	farm := farmOf(t, nil)
+	var lock sync.Mutex
+	locked := func(f func()) { lock.Lock(); defer lock.Unlock(); f() }
+	outcomes := map[string]int{} // How often each job was handed out or canceled.
+	submitting := customers
+
+	var group sync.WaitGroup
+	for c := range customers {
+		name := fmt.Sprint("customer ", c)
+		expect(t, farm.SetWeight(name, uint32(c+1)), nil)
+	}
+	for c := range customers {
+		group.Add(1)
+		go func() {
+			defer group.Done()
+			name := fmt.Sprint("customer ", c)
+			for j := range jobsEach {
+				id := fmt.Sprint(c, "/", j)
+				for range 2 {
+					locked(func() { farm.Submit(name, id, time.Duration(j%90+1)*time.Second) })
+				}
+				if j%3 == 0 {
+					locked(func() {
+						if farm.Cancel(id) == nil {
+							outcomes[id]++
+						}
+					})
+				}
+			}
+			locked(func() { submitting-- })
+		}()
+	}
+	for range workers {
+		group.Add(1)
+		go func() {
+			defer group.Done()
+			for done := false; !done; {
+				locked(func() {
+					job, ok := farm.Next()
+					if ok {
+						outcomes[job.ID]++
+					}
+					done = !ok && submitting == 0
+				})
+			}
+		}()
+	}
+	group.Wait()
+
+	expect(t, len(outcomes), customers*jobsEach)
+	for _, count := range outcomes {
+		expect(t, count, 1)
+	}
+}
+
+// A million jobs are queued, a third are canceled in no order, and the rest are handed out.
+func TestAMillionJobs(t *testing.T) {
+	const jobs = 1_000_000
+	for _, customers := range []int{1, 10_000} {
+		t.Run(fmt.Sprint(customers, " customers"), func(t *testing.T) {
+			farm, random := farmOf(t, nil), rand.New(rand.NewPCG(1, 2))
+			for c := range customers {
+				expect(t, farm.SetWeight(fmt.Sprint(c), uint32(c%5+1)), nil)
+			}
+			for j := range jobs {
+				cost := time.Second + time.Duration(random.Int64N(int64(10*time.Minute)))
+				expect(t, farm.Submit(fmt.Sprint(j%customers), fmt.Sprint(j), cost), nil)
+			}
+			t.Logf("the queues take %d MB", farm.heap.size>>20)
+			for _, j := range random.Perm(jobs)[:jobs/3] {
+				expect(t, farm.Cancel(fmt.Sprint(j)), nil)
+			}
+			handedOut := 0
+			for _, ok := farm.Next(); ok; _, ok = farm.Next() {
+				handedOut++
+			}
+			expect(t, handedOut, jobs-jobs/3)
+		})
+	}
+}
+
+func TestMemoryStaysLevelIfJobsAreForgotten(t *testing.T) {
+	farm := farmOf(t, map[string]uint32{"ann": 1, "bob": 1})
+	expect(t, farm.Submit("bob", "parked", 100*365*24*time.Hour), nil)
+	churn := func(from, to int) uint64 {
+		for j := from; j < to; j++ {
+			done, dropped := fmt.Sprint("done ", j), fmt.Sprint("dropped ", j)
+			expect(t, farm.Submit("ann", done, time.Second), nil)
+			expect(t, farm.Submit("bob", dropped, time.Second), nil)
+			expect(t, next(farm).ID, done)
+			expect(t, farm.Cancel(dropped), nil)
+			expect(t, farm.Forget(done), nil)
+			expect(t, farm.Forget(dropped), nil)
+		}
+		return uint64(farm.heap.size)
+	}
+	expect(t, churn(100_000, 101_000), churn(101_000, 200_000))
+}
