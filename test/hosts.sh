@@ -6,3 +6,4 @@ stet build fairturns.stet --lib c -o go/lib
 cd go
 go vet ./...
 go test -count=1 ./...
+go run ./afternoon
