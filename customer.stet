@@ -26,6 +26,8 @@ pub type Customer {
   pub readonly queue: SortedMap<Ticket, Queued> = SortedMap.new(),
   pub readonly next_ticket: Ticket = 0,
 }
+  claim @queue.is_valid()
+  claim every entry in @queue.entries() { entry.key < @next_ticket }
 
 pub fn Customer.new(weight: Weight) -> Customer { Customer { weight } }
 
@@ -37,6 +39,13 @@ pub fn Customer.is_waiting(self) -> Bool { not @queue.is_empty() }
 // Puts a job at the back of the queue. A customer who was idle is granted the credit for one turn,
 // however long they were away.
 pub fn Customer.add(edit self, id: Str, cost: Cost) -> Ticket {
+  claim every entry in (old @queue).entries() { entry.key < result }
+  claim (old @queue).get(result) is none and @is_waiting()
+  claim @queue.get(result) is some(job) and job.id == id and job.cost == cost
+  claim every other: Ticket {
+    other == result or @queue.get(other) == (old @queue).get(other)
+  }
+
   if not @is_waiting() { @credit = @grant() }
   ticket = @next_ticket
   @next_ticket += 1
@@ -67,6 +76,11 @@ pub fn Customer.save_up(edit self, rounds: Int) {
 // Pays for the first job, and removes it. Credit that's left when the queue empties is lost.
 pub fn Customer.pay_for_first(edit self) -> Queued {
   require @can_pay()
+  claim (old @queue).get((old self).first_ticket()) == result
+  claim @queue.get((old self).first_ticket()) is none
+  claim every other: Ticket {
+    other == (old self).first_ticket() or @queue.get(other) == (old @queue).get(other)
+  }
 
   first = @queue.pop_first() else panic("a customer who can pay has a job")
   @credit = if @queue.is_empty() { 0 } else { @credit - first.value.cost }
@@ -75,6 +89,13 @@ pub fn Customer.pay_for_first(edit self) -> Queued {
 
 // Removes a job without paying for it.
 pub fn Customer.cancel(edit self, ticket: Ticket) {
+  claim @queue.get(ticket) is none
+  claim every other: Ticket {
+    other == ticket or @queue.get(other) == (old @queue).get(other)
+  }
+
+  claim if @is_waiting() { (old self).is_waiting() }
+
   _ = @queue.remove(ticket)
   @credit = min(@credit, credit_limit(@queue, @grant(), @granted))
 }
@@ -98,3 +119,6 @@ fn credit_limit(queue: SortedMap<Ticket, Queued>, grant: Int, granted: i128) -> 
   needed = i128(first.value.cost) + grant - 1
   min(earned, needed)
 }
+
+// The ticket of the job that's next in the queue.
+pub spec fn Customer.first_ticket(self) -> Int { @queue.entries().first()?.key else 0 }

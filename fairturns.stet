@@ -29,17 +29,36 @@ Refusal is Shown {
 type Record = waiting(Text, customer.Ticket) | handed_out | canceled
 
 pub type Scheduler { rotation: Rotation, records: Map<Text, Record> }
+  // The queues hold exactly the jobs that are recorded as waiting, each in one place.
+  claim every name: Text, ticket: customer.Ticket {
+    if @rotation.job_at(name, ticket) is some(job) {
+      @records.get(job.id) is some(:waiting(owner, place)) and owner == name and place == ticket
+    }
+  }
+  claim every id, record in @records {
+    if record is :waiting(name, ticket) { @rotation.job_at(name, ticket)?.id == id }
+  }
 
-export fn Scheduler.new() -> Scheduler { Scheduler { rotation: Rotation.new(), records: Map() } }
+export fn Scheduler.new() -> Scheduler {
+  claim every id: Text { result.status(id) == :unknown }
+
+  Scheduler { rotation: Rotation.new(), records: Map() }
+}
 
 // Adds a customer, or changes their weight. They keep their jobs and their place in the round.
 export fn Scheduler.set_weight(edit self, name: Str, weight: Weight) {
+  claim every id: Text { is_untouched(old self, self, id) }
+
   @rotation.set_weight(name, weight)
 }
 
 // Queues a job behind the customer's others. An id can only be used once, even by another customer,
 // so a request that's sent twice doesn't render twice.
 export fn Scheduler.submit(edit self, name: Str, id: Str, cost: Cost) fails Refusal {
+  claim succeeds == (old @rotation.customers.has(name) and (old self).status(id) == :unknown)
+  claim if succeeds { @has_waiting(name, id, cost) } else { identical(self, old self) }
+  claim every other: Text { other == id or is_untouched(old self, self, other) }
+
   if not @rotation.customers.has(name) { fail :unknown_customer }
   if @records.get(id) is some(record) {
     fail if record is :canceled { :already_canceled } else { :already_submitted }
@@ -50,6 +69,14 @@ export fn Scheduler.submit(edit self, name: Str, id: Str, cost: Cost) fails Refu
 
 // Hands out the job that goes next, or returns none if no job is waiting.
 export fn Scheduler.next(edit self) -> Job? {
+  claim if result is some(job) {
+    (old self).has_waiting(job.customer, job.id, job.cost) and @status(job.id) == :handed_out
+  } else {
+    every id: Text { (old self).status(id) != :waiting }
+  }
+
+  claim every id: Text { result?.id == id or is_untouched(old self, self, id) }
+
   job = try @rotation.next()
   @records[job.id] = :handed_out
   job
@@ -58,6 +85,10 @@ export fn Scheduler.next(edit self) -> Job? {
 // Makes sure that a job is never handed out, or returns false if it already has been. An unknown id
 // is canceled too, because a cancellation can overtake its job on the way through the service.
 export fn Scheduler.cancel(edit self, id: Str) -> Bool {
+  claim result == ((old self).status(id) != :handed_out)
+  claim if result { @status(id) == :canceled } else { identical(self, old self) }
+  claim every other: Text { other == id or is_untouched(old self, self, other) }
+
   match @records.get(id) {
     some(:handed_out) => return false
     some(:waiting(name, ticket)) => @rotation.cancel(name, ticket)
@@ -71,6 +102,10 @@ export fn Scheduler.cancel(edit self, id: Str) -> Bool {
 // Frees the memory of an id that was handed out or canceled, after which it can be submitted again.
 // Returns false, and does nothing, if the job is still waiting.
 export fn Scheduler.forget(edit self, id: Str) -> Bool {
+  claim result == ((old self).status(id) != :waiting)
+  claim if result { @status(id) == :unknown } else { identical(self, old self) }
+  claim every other: Text { other == id or is_untouched(old self, self, other) }
+
   if @records.get(id) is some(:waiting(_, _)) { return false }
   @records.swap_remove(id)
   true
@@ -82,5 +117,21 @@ export fn Scheduler.status(self, id: Str) -> Status {
     :waiting(_, _) => :waiting
     :handed_out => :handed_out
     :canceled => :canceled
+  }
+}
+
+// Whether this customer has a job waiting with this id and cost.
+pub spec fn Scheduler.has_waiting(self, name: Text, id: Text, cost: Int) -> Bool {
+  @records.get(id) is some(:waiting(owner, ticket))
+    and owner == name
+    and @rotation.job_at(name, ticket)?.cost == cost
+}
+
+// Whether a job has kept its status, and if it's waiting, its customer, its cost and its ticket.
+pub spec fn is_untouched(before: Scheduler, after: Scheduler, id: Text) -> Bool {
+  after.records.get(id) == before.records.get(id) and match before.records.get(id) {
+    some(:waiting(name, ticket)) =>
+      after.rotation.job_at(name, ticket) == before.rotation.job_at(name, ticket)
+    else => true
   }
 }

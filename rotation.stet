@@ -5,7 +5,7 @@
 // taking a place at the back. That makes the same choices as granting it on reaching the front, and
 // needs no flag for a turn that has begun.
 
-import ./customer { Cost, Customer, Ticket, Weight }
+import ./customer { Cost, Customer, Queued, Ticket, Weight }
 
 // A job that has been handed out, with the customer and the cost that it was submitted with.
 pub data Job { id: Text, customer: Text, cost: Cost }
@@ -14,16 +14,33 @@ pub type Rotation {
   pub readonly customers: Map<Text, Customer> = Map(),
   pub readonly ring: Deque<Text> = Deque(),
 }
+  // The ring has each customer who is waiting, once, and nobody else.
+  claim every name in @ring { @customers.has(name) and @customers[name].is_waiting() }
+  claim every name, customer in @customers {
+    if customer.is_waiting() { @ring.items().has(name) }
+  }
+  claim every i in 0..@ring.size {
+    every j in 0..i { @ring.items()[i] != @ring.items()[j] }
+  }
 
-pub fn Rotation.new() -> Rotation { Rotation {} }
+pub fn Rotation.new() -> Rotation {
+  claim result.customers.is_empty()
+
+  Rotation {}
+}
 
 pub fn Rotation.set_weight(edit self, name: Str, weight: Weight) {
+  claim has_same_jobs(self, old self)
+
   @customers.get_or_insert(name, Customer.new(weight)).set_weight(weight)
 }
 
 // Queues a job. A customer who was idle joins at the back, behind everyone who is already waiting.
 pub fn Rotation.add(edit self, name: Str, id: Str, cost: Cost) -> Ticket {
   require @customers.has(name)
+  claim (old self).job_at(name, result) is none
+  claim @job_at(name, result) is some(job) and job.id == id and job.cost == cost
+  claim differs_only_at(self, old self, name, result)
 
   edit customer = @customers[name]
   if not customer.is_waiting() { @ring.push_back(name) }
@@ -33,6 +50,7 @@ pub fn Rotation.add(edit self, name: Str, id: Str, cost: Cost) -> Ticket {
 // Removes a queued job. A customer who has no others leaves the ring.
 pub fn Rotation.cancel(edit self, name: Str, ticket: Ticket) {
   require @customers.has(name)
+  claim @job_at(name, ticket) is none and differs_only_at(self, old self, name, ticket)
 
   edit customer = @customers[name]
   customer.cancel(ticket)
@@ -41,14 +59,28 @@ pub fn Rotation.cancel(edit self, name: Str, ticket: Ticket) {
 
 // Removes and returns the job that goes next, or returns none if nobody is waiting.
 pub fn Rotation.next(edit self) -> Job? {
+  claim (result is none) == (old @ring).is_empty()
+  claim if result is some(job) {
+    took_first(old self, self, job)
+  } else {
+    identical(self, old self)
+  }
+
   if @ring.is_empty() { return none }
-  for _ in 0..@find_payer() { @pass_turn() }
+  for _ in 0..@find_payer() {
+    invariant has_same_jobs(self, old self)
+
+    @pass_turn()
+  }
+
   @serve_front()
 }
 
 // Returns the place in the ring of the first customer who can pay, after granting as many whole
 // rounds as it takes for there to be one.
 fn Rotation.find_payer(edit self) -> Size {
+  claim has_same_jobs(self, old self)
+
   if @first_payer() is some(place) { return place }
   @skip_rounds()
   @first_payer() else panic("somebody can pay after the skipped rounds")
@@ -65,6 +97,8 @@ fn Rotation.first_payer(self) -> Size? {
 // Grants at once all the rounds in which nobody could pay, so that a huge job takes no longer to
 // choose than a small one. Whole rounds leave the ring's order as it was.
 fn Rotation.skip_rounds(edit self) {
+  claim has_same_jobs(self, old self)
+
   var rounds = Int.max_value()
   for name in @ring { rounds = min(rounds, @customers[name].rounds_short()) }
   for name in @ring { @customers[name].save_up(rounds) }
@@ -72,15 +106,44 @@ fn Rotation.skip_rounds(edit self) {
 
 // Sends the customer at the front, who can't pay, to the back.
 fn Rotation.pass_turn(edit self) {
+  claim has_same_jobs(self, old self)
+
   name = @ring.pop_front() else panic("somebody is waiting")
   @customers[name].save_up(1)
   @ring.push_back(name)
 }
 
 fn Rotation.serve_front(edit self) -> Job {
+  claim took_first(old self, self, result)
+
   name = copy @ring[0]
   edit customer = @customers[name]
   paid = customer.pay_for_first()
   if not customer.is_waiting() { @ring.pop_front() }
   Job { id: paid.id, customer: name, cost: paid.cost }
+}
+
+pub spec fn Rotation.job_at(self, name: Text, ticket: Ticket) -> Queued? {
+  if @customers.get(name) is some(customer) { customer.queue.get(ticket) } else { none }
+}
+
+pub spec fn has_same_jobs(a: Rotation, b: Rotation) -> Bool {
+  every name: Text, ticket: Ticket { a.job_at(name, ticket) == b.job_at(name, ticket) }
+}
+
+pub spec fn differs_only_at(a: Rotation, b: Rotation, owner: Text, place: Ticket) -> Bool {
+  every name: Text, ticket: Ticket {
+    (name == owner and ticket == place) or a.job_at(name, ticket) == b.job_at(name, ticket)
+  }
+}
+
+// The job was the first in its customer's queue, and it alone has left.
+pub spec fn took_first(before: Rotation, after: Rotation, job: Job) -> Bool {
+  customer = before.customers.get(job.customer) else return false
+  ticket = customer.first_ticket()
+  queued = customer.queue.get(ticket) else return false
+  queued.id == job.id
+    and queued.cost == job.cost
+    and after.job_at(job.customer, ticket) is none
+    and differs_only_at(after, before, job.customer, ticket)
 }
