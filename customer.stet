@@ -28,11 +28,22 @@ pub type Customer {
 }
   claim @queue.is_valid()
   claim every entry in @queue.entries() { entry.key < @next_ticket }
+  claim every entry in @queue.entries() { 0 <= entry.value.granted_before <= @granted }
+  claim @credit >= 0 and @granted >= 0
+
+  // An idle customer has no credit. One who is waiting has less than a round's grant beyond the
+  // cost of their first job, and at most a round's grant beyond what was granted while it waited.
+  claim if @queue.entries().first() is some(first) {
+    @credit < first.value.cost + @weight * quantum_ms
+      and @credit <= @granted - first.value.granted_before + @weight * quantum_ms
+  } else {
+    @credit == 0
+  }
 
 pub fn Customer.new(weight: Weight) -> Customer { Customer { weight } }
 
 // The credit that one round grants.
-pub fn Customer.grant(self) -> Int { Int(@weight) * quantum_ms }
+fn grant(weight: Weight) -> Int { Int(weight) * quantum_ms }
 
 pub fn Customer.is_waiting(self) -> Bool { not @queue.is_empty() }
 
@@ -41,12 +52,13 @@ pub fn Customer.is_waiting(self) -> Bool { not @queue.is_empty() }
 pub fn Customer.add(edit self, id: Str, cost: Cost) -> Ticket {
   claim every entry in (old @queue).entries() { entry.key < result }
   claim (old @queue).get(result) is none and @is_waiting()
+  claim @credit == if (old self).is_waiting() { old @credit } else { @weight * quantum_ms }
   claim @queue.get(result) is some(job) and job.id == id and job.cost == cost
   claim every other: Ticket {
     other == result or @queue.get(other) == (old @queue).get(other)
   }
 
-  if not @is_waiting() { @credit = @grant() }
+  if not @is_waiting() { @credit = grant(@weight) }
   ticket = @next_ticket
   @next_ticket += 1
   _ = @queue.put(ticket, Queued { id, cost, granted_before: @granted })
@@ -61,14 +73,16 @@ pub fn Customer.can_pay(self) -> Bool { @is_waiting() and @credit >= @first_cost
 // How many more rounds' grants it takes to pay for the first job.
 pub fn Customer.rounds_short(self) -> Int {
   require @is_waiting() and not @can_pay()
+  claim @credit + (result - 1) * grant(@weight) < @first_cost() <= @credit + result * grant(@weight)
 
-  Int(@first_cost() - @credit).ceil_div(@grant())
+  Int(@first_cost() - @credit).ceil_div(grant(@weight))
 }
 
 pub fn Customer.save_up(edit self, rounds: Int) {
   require @is_waiting() and not @can_pay() and 1 <= rounds <= @rounds_short()
+  claim @credit == old @credit + rounds * @weight * quantum_ms
 
-  amount = i128(rounds) * @grant()
+  amount = i128(rounds) * grant(@weight)
   @credit += amount
   @granted += amount
 }
@@ -76,6 +90,8 @@ pub fn Customer.save_up(edit self, rounds: Int) {
 // Pays for the first job, and removes it. Credit that's left when the queue empties is lost.
 pub fn Customer.pay_for_first(edit self) -> Queued {
   require @can_pay()
+  claim result.cost <= old @credit
+  claim if @is_waiting() { @credit == old @credit - result.cost }
   claim (old @queue).get((old self).first_ticket()) == result
   claim @queue.get((old self).first_ticket()) is none
   claim every other: Ticket {
@@ -95,28 +111,30 @@ pub fn Customer.cancel(edit self, ticket: Ticket) {
   }
 
   claim if @is_waiting() { (old self).is_waiting() }
+  claim @credit <= old @credit
+  claim if ticket != (old self).first_ticket() { @credit == old @credit }
 
   _ = @queue.remove(ticket)
-  @credit = min(@credit, credit_limit(@queue, @grant(), @granted))
+  @credit = min(@credit, credit_limit(@queue, @weight, @granted))
 }
 
 // A higher weight counts from the next grant. A lower one also shortens the turn that's been
 // granted.
 pub fn Customer.set_weight(edit self, weight: Weight) {
   @weight = weight
-  @credit = min(@credit, credit_limit(@queue, Int(weight) * quantum_ms, @granted))
+  @credit = min(@credit, credit_limit(@queue, weight, @granted))
 }
 
 // The most credit that a customer may hold. Without a limit, a huge job could collect credit for a
 // week, and then be canceled to pay for a burst of others.
-fn credit_limit(queue: SortedMap<Ticket, Queued>, grant: Int, granted: i128) -> i128 {
+fn credit_limit(queue: SortedMap<Ticket, Queued>, weight: Weight, granted: i128) -> i128 {
   first = queue.first() else return 0
 
   // This is what the job would have if it had been alone in the queue since it was submitted.
-  earned = granted - first.value.granted_before + grant
+  earned = granted - first.value.granted_before + grant(weight)
 
   // Saving stops as soon as a job can be paid for, so it never goes further than this.
-  needed = i128(first.value.cost) + grant - 1
+  needed = i128(first.value.cost) + grant(weight) - 1
   min(earned, needed)
 }
 
