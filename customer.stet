@@ -60,7 +60,7 @@ pub fn Customer.add(edit self, id: Str, cost: Cost) -> Ticket {
 
   if not @is_waiting() { @credit = grant(@weight) }
   ticket = @next_ticket
-  @next_ticket += 1
+  @next_ticket = ticket.checked_add(1) else counter_is_full()
   _ = @queue.put(ticket, Queued { id, cost, granted_before: @granted })
   ticket
 }
@@ -80,11 +80,11 @@ pub fn Customer.rounds_short(self) -> Int {
 
 pub fn Customer.save_up(edit self, rounds: Int) {
   require @is_waiting() and not @can_pay() and 1 <= rounds <= @rounds_short()
-  claim @credit == old @credit + rounds * @weight * quantum_ms
+  claim has_saved(old self, self, rounds)
 
   amount = i128(rounds) * grant(@weight)
   @credit += amount
-  @granted += amount
+  @granted = @granted.checked_add(amount) else counter_is_full()
 }
 
 // Pays for the first job, and removes it. Credit that's left when the queue empties is lost.
@@ -128,15 +128,26 @@ pub fn Customer.set_weight(edit self, weight: Weight) {
 // The most credit that a customer may hold. Without a limit, a huge job could collect credit for a
 // week, and then be canceled to pay for a burst of others.
 fn credit_limit(queue: SortedMap<Ticket, Queued>, weight: Weight, granted: i128) -> i128 {
+  proved require queue.is_valid()
+  proved require every entry in queue.entries() { 0 <= entry.value.granted_before <= granted }
+
   first = queue.first() else return 0
 
-  // This is what the job would have if it had been alone in the queue since it was submitted.
-  earned = granted - first.value.granted_before + grant(weight)
-
-  // Saving stops as soon as a job can be paid for, so it never goes further than this.
-  needed = i128(first.value.cost) + grant(weight) - 1
-  min(earned, needed)
+  // The job keeps what was saved while it waited, as long as that's short of its cost. That's as
+  // much as it could have if it had been first all along, before the grant for its coming turn.
+  saved = min(granted - first.value.granted_before, first.value.cost - 1)
+  saved + grant(weight)
 }
+
+// It takes 2^63 jobs from one customer to get here, or 2^127 ms of credit.
+pub fn counter_is_full() -> never { panic("a customer's count of jobs or credit has overflowed") }
 
 // The ticket of the job that's next in the queue.
 pub spec fn Customer.first_ticket(self) -> Int { @queue.entries().first()?.key else 0 }
+
+// The customer was granted this many rounds' credit, and kept their jobs and weight.
+pub spec fn has_saved(before: Customer, after: Customer, rounds: Int) -> Bool {
+  after.credit == before.credit + rounds * before.weight * quantum_ms
+    and after.weight == before.weight
+    and identical(after.queue, before.queue)
+}

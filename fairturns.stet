@@ -3,6 +3,9 @@
 
 pub module
 
+// A panic would cost the service all of its queues.
+must only panic explicitly
+
 import ./customer
 import ./rotation { Rotation }
 

@@ -1,6 +1,8 @@
 // The rules of NOTES.md, as laws about any run of calls. Each law is a function that makes the
 // calls on the real scheduler. This file is only here for its proofs, and nothing imports it.
 
+import sorted
+import ./customer { counter_is_full }
 import ./fairturns { Cost, Job, Scheduler, Weight }
 
 pub type Call =
@@ -12,6 +14,10 @@ pub type Call =
 
 // Makes a call, and returns the job that it hands out.
 fn make(edit farm: Scheduler, call: Call) -> Job? {
+  // Every call returns, unless a counter overflows or one queue reaches 2^48 jobs.
+  claim terminates
+  claim never panics except [counter_is_full, sorted.SortedMap.count_one_more]
+
   match call {
     :set_weight(name, weight) => farm.set_weight(name, weight)
     :submit(name, id, cost) => farm.submit(name, id, cost) catch _ {}

@@ -5,7 +5,7 @@
 // taking a place at the back. That makes the same choices as granting it on reaching the front, and
 // needs no flag for a turn that has begun.
 
-import ./customer { Cost, Customer, Queued, Ticket, Weight }
+import ./customer { Cost, Customer, Queued, Ticket, Weight, has_saved }
 
 // A job that has been handed out, with the customer and the cost that it was submitted with.
 pub data Job { id: Text, customer: Text, cost: Cost }
@@ -67,8 +67,11 @@ pub fn Rotation.next(edit self) -> Job? {
   }
 
   if @ring.is_empty() { return none }
-  for _ in 0..@find_payer() {
+  payer = @find_payer()
+  for passed in 0..payer {
     invariant has_same_jobs(self, old self)
+    invariant payer < @ring.size and @can_pay_at(payer - passed)
+    invariant every place in 0..payer - passed { not @can_pay_at(place) }
 
     @pass_turn()
   }
@@ -79,7 +82,10 @@ pub fn Rotation.next(edit self) -> Job? {
 // Returns the place in the ring of the first customer who can pay, after granting as many whole
 // rounds as it takes for there to be one.
 fn Rotation.find_payer(edit self) -> Size {
+  require not @ring.is_empty()
   claim has_same_jobs(self, old self)
+  claim result < @ring.size and @can_pay_at(result)
+  claim every place in 0..result { not @can_pay_at(place) }
 
   if @first_payer() is some(place) { return place }
   @skip_rounds()
@@ -87,6 +93,9 @@ fn Rotation.find_payer(edit self) -> Size {
 }
 
 fn Rotation.first_payer(self) -> Size? {
+  claim if result is some(place) { place < @ring.size and @can_pay_at(place) }
+  claim every place in 0..(result else @ring.size) { not @can_pay_at(place) }
+
   for place, name in @ring {
     if @customers[name].can_pay() { return place }
   }
@@ -97,16 +106,46 @@ fn Rotation.first_payer(self) -> Size? {
 // Grants at once all the rounds in which nobody could pay, so that a huge job takes no longer to
 // choose than a small one. Whole rounds leave the ring's order as it was.
 fn Rotation.skip_rounds(edit self) {
+  proved require @ring.size > 0 and every place in 0..@ring.size { not @can_pay_at(place) }
   claim has_same_jobs(self, old self)
+  claim any place in 0..@ring.size { @can_pay_at(place) }
 
   var rounds = Int.max_value()
-  for name in @ring { rounds = min(rounds, @customers[name].rounds_short()) }
-  for name in @ring { @customers[name].save_up(rounds) }
+  spec var soonest = 0
+  for place, name in @ring {
+    invariant rounds >= 1 and 0 <= soonest < @ring.size
+    invariant every earlier in 0..place { rounds <= @customers[@ring[earlier]].rounds_short() }
+    invariant if place > 0 {
+      rounds == @customers[@ring[soonest]].rounds_short()
+    } else {
+      rounds == Int.max_value()
+    }
+
+    short = @customers[name].rounds_short()
+    spec soonest = if short <= rounds { place } else { soonest }
+    rounds = min(rounds, short)
+  }
+
+  for place, name in @ring {
+    invariant every other: Text { @customers.has(other) == (old @customers).has(other) }
+    invariant every other, was in old @customers {
+      if @ring.items()[..place].has(other) {
+        has_saved(was, @customers[other], rounds)
+      } else {
+        identical(@customers[other], was)
+      }
+    }
+
+    @customers[name].save_up(rounds)
+  }
 }
 
 // Sends the customer at the front, who can't pay, to the back.
 fn Rotation.pass_turn(edit self) {
+  proved require @ring.size > 0 and not @can_pay_at(0)
   claim has_same_jobs(self, old self)
+  claim @ring.size == old @ring.size
+  claim every place in 1..@ring.size { @can_pay_at(place - 1) == (old self).can_pay_at(place) }
 
   name = @ring.pop_front() else panic("somebody is waiting")
   @customers[name].save_up(1)
@@ -114,6 +153,7 @@ fn Rotation.pass_turn(edit self) {
 }
 
 fn Rotation.serve_front(edit self) -> Job {
+  proved require @ring.size > 0 and @can_pay_at(0)
   claim took_first(old self, self, result)
 
   name = copy @ring[0]
@@ -146,4 +186,9 @@ pub spec fn took_first(before: Rotation, after: Rotation, job: Job) -> Bool {
     and queued.cost == job.cost
     and after.job_at(job.customer, ticket) is none
     and differs_only_at(after, before, job.customer, ticket)
+}
+
+spec fn Rotation.can_pay_at(self, place: Int) -> Bool {
+  name = @ring.items().get(place) else return false
+  @customers.get(name) is some(customer) and customer.can_pay()
 }
