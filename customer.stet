@@ -18,6 +18,9 @@ pub type Ticket = Int
 // `granted_before` is all the credit that its customer had been granted when the job was queued.
 pub data Queued { id: Text, cost: Cost, granted_before: i128 }
 
+// Rounds are only counted in proofs.
+pub spec data Round { number: Int }
+
 // Credit is an i128 so that it can exceed the largest cost by a round's grant.
 pub type Customer {
   pub readonly weight: Weight,
@@ -25,6 +28,7 @@ pub type Customer {
   pub readonly granted: i128 = 0,  // All that `save_up` has ever added to the credit.
   pub readonly queue: SortedMap<Ticket, Queued> = SortedMap.new(),
   pub readonly next_ticket: Ticket = 0,
+  pub readonly turn: ProofOnly<Round> = proof_only(Round { number: 0 }),  // What the credit is for.
 }
   claim @queue.is_valid()
   claim every entry in @queue.entries() { entry.key < @next_ticket }
@@ -49,16 +53,21 @@ pub fn Customer.is_waiting(self) -> Bool { not @queue.is_empty() }
 
 // Puts a job at the back of the queue. A customer who was idle is granted the credit for one turn,
 // however long they were away.
-pub fn Customer.add(edit self, id: Str, cost: Cost) -> Ticket {
+pub fn Customer.add(edit self, id: Str, cost: Cost, next_round: ProofOnly<Round>) -> Ticket {
   claim every entry in (old @queue).entries() { entry.key < result }
   claim (old @queue).get(result) is none and @is_waiting()
+  claim @turn.number == if (old self).is_waiting() { old @turn.number } else { next_round.number }
   claim @credit == if (old self).is_waiting() { old @credit } else { @weight * quantum_ms }
   claim @queue.get(result) is some(job) and job.id == id and job.cost == cost
   claim every other: Ticket {
     other == result or @queue.get(other) == (old @queue).get(other)
   }
 
-  if not @is_waiting() { @credit = grant(@weight) }
+  if not @is_waiting() {
+    @credit = grant(@weight)
+    @turn = next_round
+  }
+
   ticket = @next_ticket
   @next_ticket = ticket.checked_add(1) else counter_is_full()
   _ = @queue.put(ticket, Queued { id, cost, granted_before: @granted })
@@ -85,6 +94,7 @@ pub fn Customer.save_up(edit self, rounds: Int) {
   amount = i128(rounds) * grant(@weight)
   @credit += amount
   @granted = @granted.checked_add(amount) else counter_is_full()
+  @turn = proof_only(Round { number: @turn.number + rounds })
 }
 
 // Pays for the first job, and removes it. Credit that's left when the queue empties is lost.
@@ -148,6 +158,7 @@ pub spec fn Customer.first_ticket(self) -> Int { @queue.entries().first()?.key e
 // The customer was granted this many rounds' credit, and kept their jobs and weight.
 pub spec fn has_saved(before: Customer, after: Customer, rounds: Int) -> Bool {
   after.credit == before.credit + rounds * before.weight * quantum_ms
+    and after.turn.number == before.turn.number + rounds
     and after.weight == before.weight
     and identical(after.queue, before.queue)
 }

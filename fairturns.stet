@@ -31,7 +31,7 @@ Refusal is Shown {
 // What has become of a job. One that's waiting can be found by its customer and ticket.
 type Record = waiting(Text, customer.Ticket) | handed_out | canceled
 
-pub type Scheduler { rotation: Rotation, records: Map<Text, Record> }
+pub type Scheduler { internal readonly rotation: Rotation, records: Map<Text, Record> }
   // The queues hold exactly the jobs that are recorded as waiting, each in one place.
   claim every name: Text, ticket: customer.Ticket {
     if @rotation.job_at(name, ticket) is some(job) {
@@ -50,6 +50,7 @@ export fn Scheduler.new() -> Scheduler {
 
 // Adds a customer, or changes their weight. They keep their jobs and their place in the round.
 export fn Scheduler.set_weight(edit self, name: Str, weight: Weight) {
+  claim @rotation.weight(name) == weight
   claim every id: Text { is_untouched(old self, self, id) }
 
   @rotation.set_weight(name, weight)
@@ -128,6 +129,11 @@ pub spec fn Scheduler.has_waiting(self, name: Text, id: Text, cost: Int) -> Bool
   @records.get(id) is some(:waiting(owner, ticket))
     and owner == name
     and @rotation.job_at(name, ticket)?.cost == cost
+}
+
+// Whether this customer has a job waiting with this id.
+pub spec fn Scheduler.is_owner(self, name: Text, id: Text) -> Bool {
+  @records.get(id) is some(:waiting(owner, _)) and owner == name
 }
 
 // Whether a job has kept its status, and if it's waiting, its customer, its cost and its ticket.

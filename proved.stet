@@ -2,8 +2,9 @@
 // calls on the real scheduler. This file is only here for its proofs, and nothing imports it.
 
 import sorted
-import ./customer { counter_is_full }
+import ./customer { counter_is_full, quantum_ms }
 import ./fairturns { Cost, Job, Scheduler, Weight }
+import ./rotation { gains_nothing, is_charged }
 
 pub type Call =
   | set_weight(Text, Weight)
@@ -61,4 +62,65 @@ pub fn is_never_lost(edit farm: Scheduler, job: Job, calls: [Call]) -> Bool {
   }
 
   farm.status(job.id) == :waiting
+}
+
+// While I have work waiting, no rival gets ahead of me, weight for weight, by more than a job of
+// theirs, a job of mine and three rounds' credit. That doesn't grow with the length of the run, and
+// the rival may slice, cancel, leave and come back as they like. It also limits what a rival can be
+// handed before my first job is picked, since until then `mine` is 0.
+pub fn shares_are_fair(
+  edit farm: Scheduler,
+  me: Text,
+  rival: Text,
+  calls: [Call],
+) -> ProofOnly<Bool> {
+  proved require farm.rotation.is_waiting(me)
+  claim result
+
+  spec start = farm.rotation
+  spec var mine = 0
+  spec var theirs = 0
+  spec var applies = true
+  for call in calls {
+    invariant if applies { farm.rotation.is_waiting(me) }
+    invariant if applies { is_charged(start, farm.rotation, me, mine) }
+    invariant if applies { gains_nothing(start, farm.rotation, rival, theirs) }
+
+    spec applies = applies and not changes_terms(farm, call, me, rival)
+    picked = make(edit farm, call)
+    spec applies = applies and farm.rotation.is_waiting(me)
+    spec mine += cost_to(me, picked)
+    spec theirs += cost_to(rival, picked)
+  }
+
+  spec my_weight = start.weight(me)
+  spec their_weight = start.weight(rival)
+  spec rounds = farm.rotation.round() - start.round()
+  prove if applies {
+    theirs - start.first_cost(rival) <= (rounds + 1) * their_weight * quantum_ms
+  }
+
+  prove if applies {
+    mine + farm.rotation.first_cost(me) >= (rounds - 2) * my_weight * quantum_ms
+  }
+
+  proof_only(
+    if applies {
+      (theirs - start.first_cost(rival)) * my_weight
+        <= (mine + farm.rotation.first_cost(me) + 3 * my_weight * quantum_ms) * their_weight
+    }
+  )
+}
+
+// Whether a call sets one of our weights, or cancels a job of mine.
+spec fn changes_terms(farm: Scheduler, call: Call, me: Text, rival: Text) -> Bool {
+  match call {
+    :set_weight(name, _) => name == me or name == rival
+    :cancel(id) => farm.is_owner(me, id)
+    else => false
+  }
+}
+
+spec fn cost_to(name: Text, picked: Job?) -> Int {
+  if picked is some(job) and job.customer == name { job.cost } else { 0 }
 }

@@ -5,7 +5,7 @@
 // taking a place at the back. That makes the same choices as granting it on reaching the front, and
 // needs no flag for a turn that has begun.
 
-import ./customer { Cost, Customer, Queued, Ticket, Weight, has_saved }
+import ./customer { Cost, Customer, Queued, Round, Ticket, Weight, has_saved, quantum_ms }
 
 // A job that has been handed out, with the customer and the cost that it was submitted with.
 pub data Job { id: Text, customer: Text, cost: Cost }
@@ -23,6 +23,11 @@ pub type Rotation {
     every j in 0..i { @ring.items()[i] != @ring.items()[j] }
   }
 
+  // Those whose turn is in this round stand ahead of those whose turn is in the next one.
+  claim every i in 0..@ring.size {
+    every j in 0..i { @turn_at(j) <= @turn_at(i) <= @turn_at(j) + 1 }
+  }
+
 pub fn Rotation.new() -> Rotation {
   claim result.customers.is_empty()
 
@@ -31,6 +36,8 @@ pub fn Rotation.new() -> Rotation {
 
 pub fn Rotation.set_weight(edit self, name: Str, weight: Weight) {
   claim has_same_jobs(self, old self)
+  claim @weight(name) == weight
+  claim every other: Text { other == name or is_charged(old self, self, other, 0) }
 
   @customers.get_or_insert(name, Customer.new(weight)).set_weight(weight)
 }
@@ -41,16 +48,20 @@ pub fn Rotation.add(edit self, name: Str, id: Str, cost: Cost) -> Ticket {
   claim (old self).job_at(name, result) is none
   claim @job_at(name, result) is some(job) and job.id == id and job.cost == cost
   claim differs_only_at(self, old self, name, result)
+  claim every anyone: Text { is_charged(old self, self, anyone, 0) }
 
+  spec next_round = Round { number: @round() + 1 }
   edit customer = @customers[name]
   if not customer.is_waiting() { @ring.push_back(name) }
-  customer.add(id, cost)
+  customer.add(id, cost, proof_only(next_round))
 }
 
 // Removes a queued job. A customer who has no others leaves the ring.
 pub fn Rotation.cancel(edit self, name: Str, ticket: Ticket) {
   require @customers.has(name)
   claim @job_at(name, ticket) is none and differs_only_at(self, old self, name, ticket)
+  claim every other: Text { other == name or is_charged(old self, self, other, 0) }
+  claim gains_nothing(old self, self, name, 0)
 
   edit customer = @customers[name]
   customer.cancel(ticket)
@@ -66,10 +77,12 @@ pub fn Rotation.next(edit self) -> Job? {
     identical(self, old self)
   }
 
+  claim if result is some(job) { charges_only(old self, self, job) }
+
   if @ring.is_empty() { return none }
   payer = @find_payer()
   for passed in 0..payer {
-    invariant has_same_jobs(self, old self)
+    invariant only_saved(old self, self)
     invariant payer < @ring.size and @can_pay_at(payer - passed)
     invariant every place in 0..payer - passed { not @can_pay_at(place) }
 
@@ -83,7 +96,7 @@ pub fn Rotation.next(edit self) -> Job? {
 // rounds as it takes for there to be one.
 fn Rotation.find_payer(edit self) -> Size {
   require not @ring.is_empty()
-  claim has_same_jobs(self, old self)
+  claim only_saved(old self, self)
   claim result < @ring.size and @can_pay_at(result)
   claim every place in 0..result { not @can_pay_at(place) }
 
@@ -107,7 +120,7 @@ fn Rotation.first_payer(self) -> Size? {
 // choose than a small one. Whole rounds leave the ring's order as it was.
 fn Rotation.skip_rounds(edit self) {
   proved require @ring.size > 0 and every place in 0..@ring.size { not @can_pay_at(place) }
-  claim has_same_jobs(self, old self)
+  claim only_saved(old self, self)
   claim any place in 0..@ring.size { @can_pay_at(place) }
 
   var rounds = Int.max_value()
@@ -143,7 +156,7 @@ fn Rotation.skip_rounds(edit self) {
 // Sends the customer at the front, who can't pay, to the back.
 fn Rotation.pass_turn(edit self) {
   proved require @ring.size > 0 and not @can_pay_at(0)
-  claim has_same_jobs(self, old self)
+  claim only_saved(old self, self)
   claim @ring.size == old @ring.size
   claim every place in 1..@ring.size { @can_pay_at(place - 1) == (old self).can_pay_at(place) }
 
@@ -154,7 +167,7 @@ fn Rotation.pass_turn(edit self) {
 
 fn Rotation.serve_front(edit self) -> Job {
   proved require @ring.size > 0 and @can_pay_at(0)
-  claim took_first(old self, self, result)
+  claim took_first(old self, self, result) and charges_only(old self, self, result)
 
   name = copy @ring[0]
   edit customer = @customers[name]
@@ -191,4 +204,66 @@ pub spec fn took_first(before: Rotation, after: Rotation, job: Job) -> Bool {
 spec fn Rotation.can_pay_at(self, place: Int) -> Bool {
   name = @ring.items().get(place) else return false
   @customers.get(name) is some(customer) and customer.can_pay()
+}
+
+// The round of the coming turn of the customer at this place in the ring.
+spec fn Rotation.turn_at(self, place: Int) -> Int {
+  name = @ring.items().get(place) else return 0
+  @customers.get(name)?.turn.number else 0
+}
+
+// The round that's being played. The count starts again whenever nobody is waiting.
+pub spec fn Rotation.round(self) -> Int { @turn_at(0) }
+
+pub spec fn Rotation.is_waiting(self, name: Text) -> Bool {
+  @customers.get(name) is some(customer) and customer.is_waiting()
+}
+
+pub spec fn Rotation.weight(self, name: Text) -> Int { @customers.get(name)?.weight else 0 }
+
+// The cost of the job that's first in a customer's queue, or 0 if they're idle.
+pub spec fn Rotation.first_cost(self, name: Text) -> Int {
+  @customers.get(name)?.queue.entries().first()?.value.cost else 0
+}
+
+// How much a customer is owed by the end of the round that's being played, if they'd been waiting
+// since round 0.
+pub spec fn Rotation.due(self, name: Text) -> Int { @round() * @weight(name) * quantum_ms }
+
+// How much of all the rounds' credit a customer has spent, or has missed by being idle.
+pub spec fn Rotation.used(self, name: Text) -> Int {
+  if @customers.get(name) is some(customer) and customer.is_waiting() {
+    customer.turn.number * customer.weight * quantum_ms - customer.credit
+  } else {
+    @due(name)
+  }
+}
+
+// The rounds' credit that a customer can never spend again grew by at least this amount.
+pub spec fn gains_nothing(before: Rotation, after: Rotation, name: Text, amount: Int) -> Bool {
+  after.weight(name) == before.weight(name)
+    and if before.ring.size > 0 and after.ring.size > 0 {
+      min(after.used(name), after.due(name)) >= min(before.used(name), before.due(name)) + amount
+    }
+}
+
+// A customer was charged at least this amount, and exactly that if they were waiting throughout.
+pub spec fn is_charged(before: Rotation, after: Rotation, name: Text, amount: Int) -> Bool {
+  gains_nothing(before, after, name, amount)
+    and if before.is_waiting(name) and after.is_waiting(name) {
+      after.used(name) == before.used(name) + amount
+    }
+}
+
+pub spec fn charges_only(before: Rotation, after: Rotation, job: Job) -> Bool {
+  every name: Text {
+    is_charged(before, after, name, if name == job.customer { job.cost } else { 0 })
+  }
+}
+
+// Turns went by, and nothing was handed out.
+spec fn only_saved(before: Rotation, after: Rotation) -> Bool {
+  has_same_jobs(before, after) and after.ring.size == before.ring.size and every name: Text {
+    after.is_waiting(name) == before.is_waiting(name) and is_charged(before, after, name, 0)
+  }
 }
