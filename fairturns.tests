@@ -183,3 +183,30 @@ test "a forgotten id is new again, and its old job doesn't come back" {
   expect farm.next() == Job { id: "a", customer: "bob", cost: 9 }
   expect farm.next() is none
 }
+
+test "over a long run, work is shared by weight whatever the jobs' sizes" {
+  var farm = farm_of([("tiles", 1), ("frames", 2), ("stills", 5)]), work = Map<Text, Int>()
+  farm.submit_batch("tiles", 4000, 3 * second)
+  farm.submit_batch("frames", 500, 47 * second)
+  farm.submit_batch("stills", 100, 600 * second)
+  while (work.get("tiles") else 0) < 10_000 * second {
+    job = farm.next() else panic("the batches ran out")
+    work.get_or_insert(job.customer, 0) += job.cost
+  }
+
+  // Each is within one of their own jobs and one round of their share.
+  expect (work["frames"] - 20_000 * second).abs() <= (47 + 20) * second
+  expect (work["stills"] - 50_000 * second).abs() <= (600 + 50) * second
+}
+
+test "a huge job is picked though new customers keep arriving" {
+  var farm = farm_of([("ann", 1)]), arrivals = 0
+  farm.submit("ann", "huge", 3600 * second)
+  loop {
+    arrivals += 1
+    expect arrivals <= 360  // One gets in for each of the rounds that it takes to pay.
+    farm.set_weight("new {arrivals}", 1000)
+    farm.submit_batch("new {arrivals}", 1, 1)
+    if farm.next()?.id == "huge" { break }
+  }
+}
