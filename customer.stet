@@ -28,7 +28,9 @@ pub type Customer {
   pub readonly granted: i128 = 0,  // All that `save_up` has ever added to the credit.
   pub readonly queue: SortedMap<Ticket, Queued> = SortedMap.new(),
   pub readonly next_ticket: Ticket = 0,
-  pub readonly turn: ProofOnly<Round> = proof_only(Round { number: 0 }),  // What the credit is for.
+
+  // The round of the turn that credit was last granted for.
+  pub readonly turn: ProofOnly<Round> = proof_only(Round { number: 0 }),
 }
   claim @queue.is_valid()
   claim every entry in @queue.entries() { entry.key < @next_ticket }

@@ -176,6 +176,8 @@ fn Rotation.serve_front(edit self) -> Job {
   Job { id: paid.id, customer: name, cost: paid.cost }
 }
 
+// The claims above are written in these terms. The first few are about which jobs are queued.
+
 pub spec fn Rotation.job_at(self, name: Text, ticket: Ticket) -> Queued? {
   if @customers.get(name) is some(customer) { customer.queue.get(ticket) } else { none }
 }
@@ -206,6 +208,9 @@ spec fn Rotation.can_pay_at(self, place: Int) -> Bool {
   @customers.get(name) is some(customer) and customer.can_pay()
 }
 
+// The rest are about shares. They count credit as if every customer had been granted some in every
+// round, and an idle one had wasted it, so that any two customers can be compared by the round.
+
 // The round of the coming turn of the customer at this place in the ring.
 spec fn Rotation.turn_at(self, place: Int) -> Int {
   name = @ring.items().get(place) else return 0
@@ -226,11 +231,10 @@ pub spec fn Rotation.first_cost(self, name: Text) -> Int {
   @customers.get(name)?.queue.entries().first()?.value.cost else 0
 }
 
-// How much a customer is owed by the end of the round that's being played, if they'd been waiting
-// since round 0.
+// A customer's credit for all the rounds so far, including the one that's being played.
 pub spec fn Rotation.due(self, name: Text) -> Int { @round() * @weight(name) * quantum_ms }
 
-// How much of all the rounds' credit a customer has spent, or has missed by being idle.
+// How much of the rounds' credit a customer has spent or wasted.
 pub spec fn Rotation.used(self, name: Text) -> Int {
   if @customers.get(name) is some(customer) and customer.is_waiting() {
     customer.turn.number * customer.weight * quantum_ms - customer.credit
@@ -239,7 +243,8 @@ pub spec fn Rotation.used(self, name: Text) -> Int {
   }
 }
 
-// The rounds' credit that a customer can never spend again grew by at least this amount.
+// A customer who was handed this amount of work paid for it, with credit from rounds that have
+// begun, and got back nothing that they had spent or wasted.
 pub spec fn gains_nothing(before: Rotation, after: Rotation, name: Text, amount: Int) -> Bool {
   after.weight(name) == before.weight(name)
     and if before.ring.size > 0 and after.ring.size > 0 {
