@@ -115,7 +115,11 @@ export fn Scheduler.forget(edit self, id: Str) -> Bool {
   true
 }
 
+// Says what has become of a job.
 export fn Scheduler.status(self, id: Str) -> Status {
+  claim terminates
+  claim never panics
+
   record = @records.get(id) else return :unknown
   match record {
     :waiting(_, _) => :waiting
