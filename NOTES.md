@@ -20,3 +20,13 @@
 5. Sitting idle for a week buys nobody extra.
 6. My one huge job does eventually get picked, however many small ones keep arriving.
 7. My small job gets its turn during somebody else's enormous batch.
+
+## Other rules
+- A customer who was idle joins the round behind everyone who is waiting, with one round's credit.
+- Credit that's left when a customer's queue empties is lost.
+- Canceling a job that isn't first in its queue costs no credit.
+- A higher weight counts from the customer's next grant. A lower one also shortens the turn that has
+  already been granted, so a mistaken weight can be taken back at once.
+- A customer can't be removed. One who is idle takes a little memory, and no time.
+- A job that was handed out is never queued again. To retry one whose worker died, the service
+  submits it under a new id, and it's charged again.
