@@ -133,6 +133,11 @@ pub fn Customer.cancel(edit self, ticket: Ticket) {
 // A higher weight counts from the next grant. A lower one also shortens the turn that's been
 // granted.
 pub fn Customer.set_weight(edit self, weight: Weight) {
+  claim identical(self, Customer { ..old self, weight, credit: @credit })
+
+  // Savings aren't lost. A lower weight takes back at most the difference in one round's grant.
+  claim 0 <= old @credit - @credit <= max(0, old @weight - weight) * quantum_ms
+
   @weight = weight
   @credit = min(@credit, credit_limit(@queue, weight, @granted))
 }

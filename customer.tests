@@ -77,3 +77,17 @@ test "canceling the only job loses the credit" {
   customer.cancel(0)
   expect customer.credit == 0
 }
+
+test "the same weight, or a higher one, leaves the credit alone" {
+  var customer = with_jobs(3, [9_000_000])
+  customer.save_up(50)
+  customer.set_weight(each(3, 4, 0xffff_ffff))
+  expect customer.credit == 1_530_000
+}
+
+test "a lower weight shortens one turn, and leaves the rest of the savings" {
+  var customer = with_jobs(3, [9_000_000])
+  customer.save_up(50)
+  customer.set_weight(1)
+  expect customer.credit == 1_510_000
+}

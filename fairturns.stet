@@ -53,6 +53,9 @@ export fn Scheduler.set_weight(edit self, name: Str, weight: Weight) {
   claim @rotation.weight(name) == weight
   claim every id: Text { is_untouched(old self, self, id) }
 
+  // A service can reload its weights as often as it likes.
+  claim if weight == (old @rotation).weight(name) { identical(self, old self) }
+
   @rotation.set_weight(name, weight)
 }
 

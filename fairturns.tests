@@ -167,6 +167,31 @@ test "a lower weight cuts a long turn short" {
   expect farm.jobs_before("bob 0") == 1 and farm.jobs_before("bob 1") == 1
 }
 
+// Ann has a one-hour job, and Bob sends a steady stream of 10-second ones. Before every hundredth
+// call, Ann's weight is set to each of these in turn. Returns how many of Bob's jobs go first.
+fn jobs_before_huge(reloaded_weights: [Weight]) -> Int {
+  var farm = farm_of([("ann", 1), ("bob", 1)])
+  farm.submit("ann", "huge", 3600 * second)
+  farm.submit_batch("bob", 1, 10 * second)
+  for count in 0..1000 {
+    if count % 100 == 99 {
+      for weight in reloaded_weights { farm.set_weight("ann", weight) }
+    }
+
+    farm.submit("bob", "more {count}", 10 * second)
+    if farm.next()?.id == "huge" { return count }
+  }
+
+  panic("the huge job was never handed out")
+}
+
+test "reloading the weights doesn't hold up a huge job" {
+  expect jobs_before_huge([]) == 359
+  expect jobs_before_huge([1]) == 359
+}
+
+test "nor does a mistaken weight that's taken back" { expect jobs_before_huge([1000, 1]) == 359 }
+
 test "a job can't be forgotten while it waits" {
   var farm = farm_of([("ann", 1)])
   farm.submit("ann", "a", 5)

@@ -37,6 +37,7 @@ pub fn Rotation.new() -> Rotation {
 pub fn Rotation.set_weight(edit self, name: Str, weight: Weight) {
   claim has_same_jobs(self, old self)
   claim @weight(name) == weight
+  claim if weight == (old self).weight(name) { identical(self, old self) }
   claim every other: Text { other == name or is_charged(old self, self, other, 0) }
 
   @customers.get_or_insert(name, Customer.new(weight)).set_weight(weight)
