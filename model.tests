@@ -1,15 +1,22 @@
 // Compares the scheduler with deficit round robin as a textbook has it: credit is granted on
 // reaching the front, every round is played out, and everything is a list that's searched from the
-// start.
+// start. A textbook has no cancellations or changes of weight, so those follow NOTES.md.
 
 import random
 import ./fairturns { Scheduler, Status }
 
-table Who | weight: u32 {
+table Who | first_weight: u32 {
   ann     | 1
   bob     | 1
   cat     | 2
   dan     | 5
+}
+
+table Tier | weight: u32 {
+  basic    | 1
+  double   | 2
+  large    | 5
+  mistaken | 40_000
 }
 
 // These are below, at and just above a round's credit, and many rounds' worth.
@@ -23,18 +30,45 @@ table Length | ms: Int {
 }
 
 type Id = Int where 0 <= it < 24
-type Step = submit(Who, Id, Length) | next | cancel(Id) | forget(Id)
+type Step = submit(Who, Id, Length) | next | cancel(Id) | forget(Id) | set_weight(Who, Tier)
 
-data PlainJob { id: Id, cost: Int, turns_missed: Int = 0 }
-data Lane { who: Who, jobs: List<PlainJob>, deficit: Int = 0, has_begun: Bool = false }
-data Model { lanes: List<Lane> = [], statuses: List<Status> = List.filled(24, Status.unknown) }
+data PlainJob { id: Id, cost: Int, granted_while_waiting: Int = 0 }
 
-fn Lane.quantum(self) -> Int { Int(@who.weight) * 10_000 }
+// The size of a turn is promised when the lane goes to the back, and is 0 once the turn has begun.
+data Lane { who: Who, jobs: List<PlainJob>, deficit: Int = 0, promised: Int }
+
+data Model {
+  weights: List<u32> = Who.all.map(who => who.first_weight),
+  lanes: List<Lane> = [],
+  statuses: List<Status> = List.filled(24, Status.unknown),
+}
+
+fn Model.quantum(self, who: Who) -> Int { Int(@weights[Int(who)]) * 10_000 }
+
+// Takes away any credit beyond one turn and what was saved for the first job while it waited.
+fn Model.trim(edit self, who: Who) {
+  quantum = @quantum(who)
+  for edit lane in @lanes {
+    if lane.who != who { continue }
+    saved = min(lane.jobs[0].cost - 1, lane.jobs[0].granted_while_waiting)
+    lane.deficit = min(lane.deficit, saved + quantum)
+    lane.promised = min(lane.promised, saved + quantum - lane.deficit)
+  }
+}
+
+fn Model.set_weight(edit self, who: Who, weight: u32) {
+  is_lower = weight < @weights[Int(who)]
+  @weights[Int(who)] = weight
+  if is_lower { @trim(who) }
+}
 
 fn Model.submit(edit self, who: Who, id: Id, cost: Int) -> Bool {
   if @statuses[id] != :unknown { return false }
   @statuses[id] = :waiting
-  if not @lanes.any(lane => lane.who == who) { @lanes.push(Lane { who, jobs: [] }) }
+  if not @lanes.any(lane => lane.who == who) {
+    @lanes.push(Lane { who, jobs: [], promised: @quantum(who) })
+  }
+
   for edit lane in @lanes {
     if lane.who == who { lane.jobs.push(PlainJob { id, cost }) }
   }
@@ -45,9 +79,9 @@ fn Model.submit(edit self, who: Who, id: Id, cost: Int) -> Bool {
 fn Model.next(edit self) -> (Text, Text, Int)? {
   while not @lanes.is_empty() {
     var lane = @lanes.remove(0)
-    if not lane.has_begun { lane.deficit += lane.quantum() }
-    lane.has_begun = lane.jobs[0].cost <= lane.deficit
-    if lane.has_begun {
+    lane.deficit += lane.promised
+    lane.promised = 0
+    if lane.jobs[0].cost <= lane.deficit {
       job = lane.jobs.remove(0)
       lane.deficit -= job.cost
       @statuses[job.id] = :handed_out
@@ -56,7 +90,8 @@ fn Model.next(edit self) -> (Text, Text, Int)? {
       return ("{job.id}", who.name, job.cost)
     }
 
-    for edit job in lane.jobs { job.turns_missed += 1 }
+    lane.promised = @quantum(lane.who)
+    for edit job in lane.jobs { job.granted_while_waiting += lane.promised }
     @lanes.push(lane)
   }
 
@@ -66,17 +101,10 @@ fn Model.next(edit self) -> (Text, Text, Int)? {
 fn Model.cancel(edit self, id: Id) -> Bool {
   if @statuses[id] == :handed_out { return false }
   @statuses[id] = :canceled
-  for edit lane in @lanes {
-    lane.jobs.retain(job => job.id != id)
-
-    // Between turns, a deficit is less than the first job's cost, and was saved while it waited.
-    if lane.jobs.first() is some(first) {
-      saved = min(first.cost - 1, first.turns_missed * lane.quantum())
-      lane.deficit = min(lane.deficit, saved + if lane.has_begun { lane.quantum() } else { 0 })
-    }
-  }
-
+  first_of = @lanes.first_where(lane => lane.jobs[0].id == id)?.who
+  for edit lane in @lanes { lane.jobs.retain(job => job.id != id) }
   @lanes.retain(lane => not lane.jobs.is_empty())
+  if first_of is some(who) { @trim(who) }
   true
 }
 
@@ -94,7 +122,7 @@ fn accepts(edit farm: Scheduler, who: Who, id: Id, cost: Int) -> Bool {
 // Takes the steps in both, and then hands out whatever is left.
 fn agrees(steps: [Step]) -> Bool {
   var farm = Scheduler.new(), model = Model {}
-  for who in Who.all { farm.set_weight(who.name, who.weight) }
+  for who in Who.all { farm.set_weight(who.name, who.first_weight) }
   for step in steps + List.filled(25, Step.next) {
     same_answer = match step {
       :submit(who, id, length) =>
@@ -102,6 +130,11 @@ fn agrees(steps: [Step]) -> Bool {
       :next => farm.next().map(job => (job.id, job.customer, job.cost)) == model.next()
       :cancel(id) => farm.cancel("{id}") == model.cancel(id)
       :forget(id) => farm.forget("{id}") == model.forget(id)
+      :set_weight(who, tier) => {
+        farm.set_weight(who.name, tier.weight)
+        model.set_weight(who, tier.weight)
+        true
+      }
     }
 
     if not same_answer { return false }
@@ -118,8 +151,13 @@ test "the scheduler agrees with the textbook" (steps: List<Step>) { expect agree
 // Generated lists are short, so their queues seldom grow deep enough to inherit credit.
 test "it still agrees over a long, busy run" {
   var rng = random.new(each(0..20)), steps = List<Step>()
+  tiers = each(0, 3, 4)  // The weights stay as they are, vary a little, or are sometimes huge.
   for _ in 0..1000 {
     id = rng.below(24)
+    if tiers > 0 and rng.below(5) == 0 {
+      steps.push(:set_weight(Who.all[rng.below(4)], Tier.all[rng.below(tiers)]))
+    }
+
     steps.push(:forget(id))
     steps.push(match rng.below(10) {
       0..=5 => :submit(Who.all[rng.below(4)], id, Length.all[rng.below(6)])
