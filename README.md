@@ -72,9 +72,11 @@ These hold for any run of calls on the Stet library. The laws are in proved.stet
   was submitted with. `Next` only comes back empty when no job is waiting.
 - **Nobody gets far ahead of me while I have work waiting.** Take the work that each of us is handed over
   any stretch, divided by our weights. A rival's exceeds mine by at most their first job at the start,
-  my first job at the end (each divided by its owner's weight) and 30 seconds, however long the
-  stretch. They may slice, cancel, sit idle and come back. It covers stretches in which our two
-  weights aren't set, and I cancel nothing.
+  my first job at the end (each divided by its owner's weight) and 20 seconds, however long the
+  stretch. They may slice, cancel, sit idle and come back, and I may cancel too.
+  - A job that I cancel while it's first in my queue counts as handed to me, since what was saved for it
+    may be lost. Any other cancellation costs me nothing.
+  - If our weights change, it holds for my lowest weight in the stretch and their highest.
 - **So my job isn't passed over for ever by any one rival,** whether it's huge or small. In such a
   stretch, that bound limits what they can be handed while it's first in my queue.
 - **Credit can't be hoarded.** An idle customer has none, and a waiting one has less than their first
@@ -84,8 +86,7 @@ These hold for any run of calls on the Stet library. The laws are in proved.stet
 ## What's only tested
 - That the order is exactly a textbook's deficit round robin, against a plain model.
 - That a huge job is picked among an endless stream of new customers.
-- My share when my own first job is canceled or my weight changes, and that parking a huge job and
-  then canceling it buys nothing.
+- That parking a huge job and then canceling it buys nothing.
 - The Go package: its checks of arguments, its rounding, concurrent use under a lock, memory, a
   million jobs, and the demo. test/hosts.sh runs these.
 

@@ -1,6 +1,7 @@
 // One customer's queue of jobs, and the credit that pays for them.
 
 import sorted { SortedMap }
+import ./account { Account, has_paid, keeps_credit }
 
 // The credit that a round grants for each unit of weight, in milliseconds of estimated work.
 export const quantum_ms = 10_000
@@ -19,7 +20,7 @@ pub type Ticket = Int
 pub data Queued { id: Text, cost: Cost, granted_before: i128 }
 
 // Rounds are only counted in proofs.
-pub spec data Round { number: Int }
+pub spec data Rounds { count: Int }
 
 // Credit is an i128 so that it can exceed the largest cost by a round's grant.
 pub type Customer {
@@ -29,8 +30,8 @@ pub type Customer {
   pub readonly queue: SortedMap<Ticket, Queued> = SortedMap.new(),
   pub readonly next_ticket: Ticket = 0,
 
-  // The round of the turn that credit was last granted for.
-  pub readonly turn: ProofOnly<Round> = proof_only(Round { number: 0 }),
+  // How many rounds' grants `save_up` has ever added.
+  pub readonly rounds_saved: ProofOnly<Rounds> = proof_only(Rounds { count: 0 }),
 }
   claim @queue.is_valid()
   claim every entry in @queue.entries() { entry.key < @next_ticket }
@@ -55,20 +56,18 @@ pub fn Customer.is_waiting(self) -> Bool { not @queue.is_empty() }
 
 // Puts a job at the back of the queue. A customer who was idle is granted the credit for one turn,
 // however long they were away.
-pub fn Customer.add(edit self, id: Str, cost: Cost, next_round: ProofOnly<Round>) -> Ticket {
+pub fn Customer.add(edit self, id: Str, cost: Cost) -> Ticket {
   claim every entry in (old @queue).entries() { entry.key < result }
   claim (old @queue).get(result) is none and @is_waiting()
-  claim @turn.number == if (old self).is_waiting() { old @turn.number } else { next_round.number }
+  claim keeps_credit((old self).account(), @account()) and @weight == old @weight
+  claim if (old self).is_waiting() { @account() == (old self).account() }
   claim @credit == if (old self).is_waiting() { old @credit } else { @weight * quantum_ms }
   claim @queue.get(result) is some(job) and job.id == id and job.cost == cost
   claim every other: Ticket {
     other == result or @queue.get(other) == (old @queue).get(other)
   }
 
-  if not @is_waiting() {
-    @credit = grant(@weight)
-    @turn = next_round
-  }
+  if not @is_waiting() { @credit = grant(@weight) }
 
   ticket = @next_ticket
   @next_ticket = ticket.checked_add(1) else counter_is_full()
@@ -91,19 +90,20 @@ pub fn Customer.rounds_short(self) -> Int {
 
 pub fn Customer.save_up(edit self, rounds: Int) {
   require @is_waiting() and not @can_pay() and 1 <= rounds <= @rounds_short()
-  claim has_saved(old self, self, rounds)
+  claim @account() == (old self).account().after_saving(rounds)
+  claim identical(@queue, old @queue)
 
   amount = i128(rounds) * grant(@weight)
   @credit += amount
   @granted = @granted.checked_add(amount) else counter_is_full()
-  @turn = proof_only(Round { number: @turn.number + rounds })
+  @rounds_saved = proof_only(Rounds { count: @rounds_saved.count + rounds })
 }
 
 // Pays for the first job, and removes it. Credit that's left when the queue empties is lost.
 pub fn Customer.pay_for_first(edit self) -> Queued {
   require @can_pay()
-  claim result.cost <= old @credit
-  claim if @is_waiting() { @credit == old @credit - result.cost }
+  claim has_paid((old self).account(), @account())
+  claim result.cost == (old self).account().first_cost
   claim (old @queue).get((old self).first_ticket()) == result
   claim @queue.get((old self).first_ticket()) is none
   claim every other: Ticket {
@@ -123,8 +123,8 @@ pub fn Customer.cancel(edit self, ticket: Ticket) {
   }
 
   claim if @is_waiting() { (old self).is_waiting() }
-  claim @credit <= old @credit
-  claim if ticket != (old self).first_ticket() { @credit == old @credit }
+  claim keeps_credit((old self).account(), @account()) and @weight == old @weight
+  claim if ticket != (old self).first_ticket() { @account() == (old self).account() }
 
   _ = @queue.remove(ticket)
   @credit = min(@credit, credit_limit(@queue, @weight, @granted))
@@ -134,6 +134,7 @@ pub fn Customer.cancel(edit self, ticket: Ticket) {
 // granted.
 pub fn Customer.set_weight(edit self, weight: Weight) {
   claim identical(self, Customer { ..old self, weight, credit: @credit })
+  claim keeps_credit((old self).account(), @account())
 
   // Savings aren't lost. A lower weight takes back at most the difference in one round's grant.
   claim 0 <= old @credit - @credit <= max(0, old @weight - weight) * quantum_ms
@@ -162,10 +163,16 @@ pub fn counter_is_full() -> never { panic("a customer's count of jobs or credit 
 // The ticket of the job that's next in the queue.
 pub spec fn Customer.first_ticket(self) -> Int { @queue.entries().first()?.key else 0 }
 
-// The customer was granted this many rounds' credit, and kept their jobs and weight.
-pub spec fn has_saved(before: Customer, after: Customer, rounds: Int) -> Bool {
-  after.credit == before.credit + rounds * before.weight * quantum_ms
-    and after.turn.number == before.turn.number + rounds
-    and after.weight == before.weight
-    and identical(after.queue, before.queue)
+pub spec fn Customer.account(self) -> Account {
+  claim result.is_sound()
+
+  first = @queue.entries().first()
+  Account {
+    weight: @weight,
+    credit: @credit,
+    rounds_saved: @rounds_saved.count,
+    first_ticket: @first_ticket(),
+    first_cost: first?.value.cost else 0,
+    granted_while_waiting: if first is some(job) { @granted - job.value.granted_before } else { 0 },
+  }
 }

@@ -1,8 +1,6 @@
 fn with_jobs(weight: Weight, costs: [Cost]) -> Customer {
   var customer = Customer.new(weight)
-  for at, cost in costs {
-    _ = customer.add("job {at}", cost, proof_only(Round { number: 0 }))
-  }
+  for at, cost in costs { _ = customer.add("job {at}", cost) }
 
   customer
 }
@@ -58,7 +56,7 @@ test "a job that was waiting too inherits the credit of a canceled one" {
 test "a job inherits nothing that was granted before it came" {
   var customer = with_jobs(1, [900_000])
   customer.save_up(48)
-  _ = customer.add("late", 900_000, proof_only(Round { number: 0 }))
+  _ = customer.add("late", 900_000)
   customer.save_up(2)
   customer.cancel(0)
   expect customer.credit == 30_000

@@ -138,11 +138,6 @@ pub spec fn Scheduler.has_waiting(self, name: Text, id: Text, cost: Int) -> Bool
     and @rotation.job_at(name, ticket)?.cost == cost
 }
 
-// Whether this customer has a job waiting with this id.
-pub spec fn Scheduler.is_owner(self, name: Text, id: Text) -> Bool {
-  @records.get(id) is some(:waiting(owner, _)) and owner == name
-}
-
 // Whether a job has kept its status, and if it's waiting, its customer, its cost and its ticket.
 pub spec fn is_untouched(before: Scheduler, after: Scheduler, id: Text) -> Bool {
   after.records.get(id) == before.records.get(id) and match before.records.get(id) {

@@ -224,6 +224,24 @@ test "over a long run, work is shared by weight whatever the jobs' sizes" {
   expect (work["stills"] - 50_000 * second).abs() <= (600 + 50) * second
 }
 
+test "reloading weights, and canceling at the back of a queue, doesn't change the order" {
+  weights: [(Str, Weight)] = [("tiles", 1), ("frames", 2), ("stills", 5)]
+  var calm = farm_of(weights)
+  calm.submit_batch("tiles", 400, 3 * second)
+  calm.submit_batch("frames", 50, 47 * second)
+  calm.submit_batch("stills", 10, 600 * second)
+  var busy = copy calm
+  for count in 0..300 {
+    for (name, weight) in weights {
+      busy.set_weight(name, weight)
+      busy.submit(name, "{name} mistake {count}", second)
+      expect busy.cancel("{name} mistake {count}")
+    }
+
+    expect busy.next() == calm.next()
+  }
+}
+
 test "a huge job is picked though new customers keep arriving" {
   var farm = farm_of([("ann", 1)]), arrivals = 0
   farm.submit("ann", "huge", 3600 * second)

@@ -1,10 +1,13 @@
 // The rules of NOTES.md, as laws about any run of calls. Each law is a function that makes the
 // calls on the real scheduler. This file is only here for its proofs, and nothing imports it.
 
+part proofs/shares
+
 import sorted
+import ./account { Account, has_paid, keeps_credit }
 import ./customer { counter_is_full, quantum_ms }
 import ./fairturns { Cost, Job, Scheduler, Weight }
-import ./rotation { gains_nothing, is_charged }
+import ./rotation { Rotation, keeps_order, takes_turns }
 
 pub type Call =
   | set_weight(Text, Weight)
@@ -18,6 +21,28 @@ fn make(edit farm: Scheduler, call: Call) -> Job? {
   // Every call returns, unless a counter overflows or one queue reaches 2^48 jobs.
   claim terminates
   claim never panics except [counter_is_full, sorted.SortedMap.count_one_more]
+
+  // A weight only changes when it's set.
+  claim every name: Text {
+    farm.rotation.weight(name)
+      == if call is :set_weight(owner, weight) and owner == name {
+        weight
+      } else {
+        (old farm.rotation).weight(name)
+      }
+  }
+
+  claim is_fair_step(old farm.rotation, farm.rotation, result)
+  claim if result is none {
+    every name: Text {
+      keeps_first(
+        old farm.rotation,
+        farm.rotation,
+        name,
+        cost_withdrawn(old farm.rotation, call, name),
+      )
+    }
+  }
 
   match call {
     :set_weight(name, weight) => farm.set_weight(name, weight)
@@ -65,62 +90,80 @@ pub fn is_never_lost(edit farm: Scheduler, job: Job, calls: [Call]) -> Bool {
 }
 
 // While I have work waiting, no rival gets ahead of me, weight for weight, by more than a job of
-// theirs, a job of mine and three rounds' credit. That doesn't grow with the length of the run, and
-// the rival may slice, cancel, leave and come back as they like. It also limits what a rival can be
-// handed before my first job is picked, since until then `mine` is 0.
+// theirs, a job of mine and two rounds' credit. That doesn't grow with the length of the run, and
+// any call may be made in it. If our weights change, it holds for my least and their most. A job
+// that I cancel while it's first in my queue counts as mine, since its savings may go with it.
 pub fn shares_are_fair(
   edit farm: Scheduler,
   me: Text,
+  my_least: Weight,
   rival: Text,
+  their_most: Weight,
   calls: [Call],
 ) -> ProofOnly<Bool> {
-  proved require farm.rotation.is_waiting(me)
   claim result
 
   spec start = farm.rotation
+  spec terms = Terms { me, my_least, rival, their_most }
+  spec var applies = terms.hold_in(start)
   spec var mine = 0
   spec var theirs = 0
-  spec var applies = true
   for call in calls {
-    invariant if applies { farm.rotation.is_waiting(me) }
-    invariant if applies { is_charged(start, farm.rotation, me, mine) }
-    invariant if applies { gains_nothing(start, farm.rotation, rival, theirs) }
+    invariant if applies { terms.hold_in(start) and terms.hold_in(farm.rotation) }
+    invariant if applies { terms.i_keep_up(start, farm.rotation, mine) }
+    invariant if applies { terms.rival_keeps_within(start, farm.rotation, theirs) }
 
-    spec applies = applies and not changes_terms(farm, call, me, rival)
+    spec before = farm.rotation
+    spec withdrawn = cost_withdrawn(farm.rotation, call, me)
     picked = make(edit farm, call)
-    spec applies = applies and farm.rotation.is_waiting(me)
-    spec mine += cost_to(me, picked)
+    spec applies = applies and terms.hold_in(farm.rotation)
+    proof my_step(terms, start, before, farm.rotation, picked, mine, withdrawn)
+    proof rival_step(terms, start, before, farm.rotation, picked, theirs)
+    spec mine += cost_to(me, picked) + withdrawn
     spec theirs += cost_to(rival, picked)
   }
 
-  spec my_weight = start.weight(me)
-  spec their_weight = start.weight(rival)
-  spec rounds = farm.rotation.round() - start.round()
-  prove if applies {
-    theirs - start.first_cost(rival) <= (rounds + 1) * their_weight * quantum_ms
-  }
-
-  prove if applies {
-    mine + farm.rotation.first_cost(me) >= (rounds - 2) * my_weight * quantum_ms
-  }
-
+  spec their_first = start.account(rival).first_cost
+  spec my_first = farm.rotation.account(me).first_cost
+  proof compare_shares(terms, start, farm.rotation, mine, theirs)
   proof_only(
     if applies {
-      (theirs - start.first_cost(rival)) * my_weight
-        <= (mine + farm.rotation.first_cost(me) + 3 * my_weight * quantum_ms) * their_weight
+      (theirs - their_first) * my_least <= (mine + my_first + 2 * my_least * 10_000) * their_most
     }
   )
 }
 
-// Whether a call sets one of our weights, or cancels a job of mine.
-spec fn changes_terms(farm: Scheduler, call: Call, me: Text, rival: Text) -> Bool {
-  match call {
-    :set_weight(name, _) => name == me or name == rival
-    :cancel(id) => farm.is_owner(me, id)
-    else => false
+// Two customers who are compared, and the limits on their weights.
+spec data Terms { me: Text, my_least: Int, rival: Text, their_most: Int }
+
+spec fn Terms.hold_in(self, now: Rotation) -> Bool {
+  now.is_waiting(@me) and now.weight(@me) >= @my_least and now.weight(@rival) <= @their_most
+}
+
+// What any call may do to the credit and the order of turns.
+spec fn is_fair_step(before: Rotation, after: Rotation, picked: Job?) -> Bool {
+  if picked is some(job) {
+    takes_turns(before, after, job)
+  } else {
+    keeps_order(before, after)
+      and every name: Text { keeps_credit(before.account(name), after.account(name)) }
   }
 }
 
 spec fn cost_to(name: Text, picked: Job?) -> Int {
   if picked is some(job) and job.customer == name { job.cost } else { 0 }
+}
+
+// The cost of the job that's first in a customer's queue, if this call cancels it.
+spec fn cost_withdrawn(now: Rotation, call: Call, name: Text) -> Int {
+  first = now.job_at(name, now.account(name).first_ticket) else return 0
+  if call is :cancel(id) and id == first.id { first.cost } else { 0 }
+}
+
+// A waiting customer has the same first job, unless its cost was withdrawn.
+spec fn keeps_first(before: Rotation, after: Rotation, name: Text, withdrawn: Int) -> Bool {
+  if before.is_waiting(name) {
+    withdrawn == before.account(name).first_cost
+      or (withdrawn == 0 and after.account(name).first_ticket == before.account(name).first_ticket)
+  }
 }

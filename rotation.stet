@@ -5,7 +5,8 @@
 // taking a place at the back. That makes the same choices as granting it on reaching the front, and
 // needs no flag for a turn that has begun.
 
-import ./customer { Cost, Customer, Queued, Round, Ticket, Weight, has_saved, quantum_ms }
+import ./account { Account, has_paid, keeps_credit }
+import ./customer { Cost, Customer, Queued, Ticket, Weight }
 
 // A job that has been handed out, with the customer and the cost that it was submitted with.
 pub data Job { id: Text, customer: Text, cost: Cost }
@@ -23,11 +24,6 @@ pub type Rotation {
     every j in 0..i { @ring.items()[i] != @ring.items()[j] }
   }
 
-  // Those whose turn is in this round stand ahead of those whose turn is in the next one.
-  claim every i in 0..@ring.size {
-    every j in 0..i { @turn_at(j) <= @turn_at(i) <= @turn_at(j) + 1 }
-  }
-
 pub fn Rotation.new() -> Rotation {
   claim result.customers.is_empty()
 
@@ -38,7 +34,8 @@ pub fn Rotation.set_weight(edit self, name: Str, weight: Weight) {
   claim has_same_jobs(self, old self)
   claim @weight(name) == weight
   claim if weight == (old self).weight(name) { identical(self, old self) }
-  claim every other: Text { other == name or is_charged(old self, self, other, 0) }
+  claim @account(name).first_ticket == (old self).account(name).first_ticket
+  claim changes_only(old self, self, name) and keeps_order(old self, self)
 
   @customers.get_or_insert(name, Customer.new(weight)).set_weight(weight)
 }
@@ -49,20 +46,24 @@ pub fn Rotation.add(edit self, name: Str, id: Str, cost: Cost) -> Ticket {
   claim (old self).job_at(name, result) is none
   claim @job_at(name, result) is some(job) and job.id == id and job.cost == cost
   claim differs_only_at(self, old self, name, result)
-  claim every anyone: Text { is_charged(old self, self, anyone, 0) }
+  claim changes_only(old self, self, name) and keeps_order(old self, self)
+  claim @weight(name) == (old self).weight(name)
+  claim if (old self).is_waiting(name) { @account(name) == (old self).account(name) }
 
-  spec next_round = Round { number: @round() + 1 }
   edit customer = @customers[name]
   if not customer.is_waiting() { @ring.push_back(name) }
-  customer.add(id, cost, proof_only(next_round))
+  customer.add(id, cost)
 }
 
 // Removes a queued job. A customer who has no others leaves the ring.
 pub fn Rotation.cancel(edit self, name: Str, ticket: Ticket) {
   require @customers.has(name)
   claim @job_at(name, ticket) is none and differs_only_at(self, old self, name, ticket)
-  claim every other: Text { other == name or is_charged(old self, self, other, 0) }
-  claim gains_nothing(old self, self, name, 0)
+  claim changes_only(old self, self, name) and keeps_order(old self, self)
+  claim @weight(name) == (old self).weight(name)
+  claim if ticket != (old self).account(name).first_ticket {
+    @account(name) == (old self).account(name)
+  }
 
   edit customer = @customers[name]
   customer.cancel(ticket)
@@ -78,12 +79,13 @@ pub fn Rotation.next(edit self) -> Job? {
     identical(self, old self)
   }
 
-  claim if result is some(job) { charges_only(old self, self, job) }
+  claim if result is some(job) { takes_turns(old self, self, job) }
 
   if @ring.is_empty() { return none }
   payer = @find_payer()
+  spec rounds = @rounds_since(old self, @ring[payer])
   for passed in 0..payer {
-    invariant only_saved(old self, self)
+    invariant went_round(old self, self, rounds, passed)
     invariant payer < @ring.size and @can_pay_at(payer - passed)
     invariant every place in 0..payer - passed { not @can_pay_at(place) }
 
@@ -97,7 +99,7 @@ pub fn Rotation.next(edit self) -> Job? {
 // rounds as it takes for there to be one.
 fn Rotation.find_payer(edit self) -> Size {
   require not @ring.is_empty()
-  claim only_saved(old self, self)
+  claim went_round(old self, self, @rounds_since(old self, @ring[0]), 0)
   claim result < @ring.size and @can_pay_at(result)
   claim every place in 0..result { not @can_pay_at(place) }
 
@@ -121,7 +123,7 @@ fn Rotation.first_payer(self) -> Size? {
 // choose than a small one. Whole rounds leave the ring's order as it was.
 fn Rotation.skip_rounds(edit self) {
   proved require @ring.size > 0 and every place in 0..@ring.size { not @can_pay_at(place) }
-  claim only_saved(old self, self)
+  claim went_round(old self, self, @rounds_since(old self, @ring[0]), 0)
   claim any place in 0..@ring.size { @can_pay_at(place) }
 
   var rounds = Int.max_value()
@@ -144,7 +146,8 @@ fn Rotation.skip_rounds(edit self) {
     invariant every other: Text { @customers.has(other) == (old @customers).has(other) }
     invariant every other, was in old @customers {
       if @ring.items()[..place].has(other) {
-        has_saved(was, @customers[other], rounds)
+        @customers[other].account() == was.account().after_saving(rounds)
+          and identical(@customers[other].queue, was.queue)
       } else {
         identical(@customers[other], was)
       }
@@ -157,8 +160,7 @@ fn Rotation.skip_rounds(edit self) {
 // Sends the customer at the front, who can't pay, to the back.
 fn Rotation.pass_turn(edit self) {
   proved require @ring.size > 0 and not @can_pay_at(0)
-  claim only_saved(old self, self)
-  claim @ring.size == old @ring.size
+  claim went_round(old self, self, 0, 1)
   claim every place in 1..@ring.size { @can_pay_at(place - 1) == (old self).can_pay_at(place) }
 
   name = @ring.pop_front() else panic("somebody is waiting")
@@ -168,7 +170,7 @@ fn Rotation.pass_turn(edit self) {
 
 fn Rotation.serve_front(edit self) -> Job {
   proved require @ring.size > 0 and @can_pay_at(0)
-  claim took_first(old self, self, result) and charges_only(old self, self, result)
+  claim took_first(old self, self, result) and serves_front(old self, self, result)
 
   name = copy @ring[0]
   edit customer = @customers[name]
@@ -209,67 +211,109 @@ spec fn Rotation.can_pay_at(self, place: Int) -> Bool {
   @customers.get(name) is some(customer) and customer.can_pay()
 }
 
-// The rest are about shares. They count credit as if every customer had been granted some in every
-// round, and an idle one had wasted it, so that any two customers can be compared by the round.
+// The rest are about credit, and the order of turns.
 
-// The round of the coming turn of the customer at this place in the ring.
-spec fn Rotation.turn_at(self, place: Int) -> Int {
-  name = @ring.items().get(place) else return 0
-  @customers.get(name)?.turn.number else 0
-}
+pub spec fn Rotation.account(self, name: Text) -> Account {
+  claim result.is_sound()
+  claim result.is_waiting() == @ring.items().has(name)
 
-// The round that's being played. The count starts again whenever nobody is waiting.
-pub spec fn Rotation.round(self) -> Int { @turn_at(0) }
-
-pub spec fn Rotation.is_waiting(self, name: Text) -> Bool {
-  @customers.get(name) is some(customer) and customer.is_waiting()
-}
-
-pub spec fn Rotation.weight(self, name: Text) -> Int { @customers.get(name)?.weight else 0 }
-
-// The cost of the job that's first in a customer's queue, or 0 if they're idle.
-pub spec fn Rotation.first_cost(self, name: Text) -> Int {
-  @customers.get(name)?.queue.entries().first()?.value.cost else 0
-}
-
-// A customer's credit for all the rounds so far, including the one that's being played.
-pub spec fn Rotation.due(self, name: Text) -> Int { @round() * @weight(name) * quantum_ms }
-
-// How much of the rounds' credit a customer has spent or wasted.
-pub spec fn Rotation.used(self, name: Text) -> Int {
-  if @customers.get(name) is some(customer) and customer.is_waiting() {
-    customer.turn.number * customer.weight * quantum_ms - customer.credit
-  } else {
-    @due(name)
+  @customers.get(name)?.account() else Account {
+    weight: 0,
+    credit: 0,
+    rounds_saved: 0,
+    first_ticket: 0,
+    first_cost: 0,
+    granted_while_waiting: 0,
   }
 }
 
-// A customer who was handed this amount of work paid for it, with credit from rounds that have
-// begun, and got back nothing that they had spent or wasted.
-pub spec fn gains_nothing(before: Rotation, after: Rotation, name: Text, amount: Int) -> Bool {
-  after.weight(name) == before.weight(name)
-    and if before.ring.size > 0 and after.ring.size > 0 {
-      min(after.used(name), after.due(name)) >= min(before.used(name), before.due(name)) + amount
+pub spec fn Rotation.is_waiting(self, name: Text) -> Bool { @account(name).is_waiting() }
+
+pub spec fn Rotation.weight(self, name: Text) -> Int { @account(name).weight }
+
+// How many customers stand ahead of this one. Everyone in the ring is ahead of one who is idle.
+pub spec fn Rotation.place(self, name: Text) -> Int {
+  opaque
+
+  claim 0 <= result <= @ring.size
+  claim (result < @ring.size) == @is_waiting(name)
+  claim if result < @ring.size { @ring.items()[result] == name }
+  claim every at in 0..@ring.size {
+    if @ring.items()[at] == name { at == result }
+  }
+
+  @ring.items().find_where(other => other == name) else @ring.size
+}
+
+pub spec fn Rotation.rounds_since(self, before: Rotation, name: Text) -> Int {
+  @account(name).rounds_saved - before.account(name).rounds_saved
+}
+
+// No account has changed but this one, which was granted nothing to save.
+pub spec fn changes_only(before: Rotation, after: Rotation, name: Text) -> Bool {
+  keeps_credit(before.account(name), after.account(name)) and every other: Text {
+    other == name or after.account(other) == before.account(other)
+  }
+}
+
+// Nobody has overtaken anyone who was waiting, or fallen behind them without leaving the ring.
+pub spec fn keeps_order(before: Rotation, after: Rotation) -> Bool {
+  every name: Text, other: Text {
+    if before.is_waiting(name) and after.is_waiting(name) and after.is_waiting(other) {
+      (after.place(other) <= after.place(name)) == (before.place(other) <= before.place(name))
+    }
+  }
+}
+
+// This is deficit round robin. Some whole rounds went by, and then those who stood ahead of the
+// job's customer saved up for one more and went to the back. That customer paid for the job.
+pub spec fn takes_turns(before: Rotation, after: Rotation, job: Job) -> Bool {
+  payer = before.account(job.customer)
+  rounds = after.rounds_since(before, job.customer)
+  passed = before.place(job.customer)
+  left = if after.is_waiting(job.customer) { 0 } else { 1 }
+  rounds >= 0
+    and payer.first_cost == job.cost
+    and has_paid(payer.after_saving(rounds), after.account(job.customer))
+    and (left == 1 or after.place(job.customer) == 0)
+    and every name: Text {
+      name == job.customer or has_moved(before, after, name, rounds, passed, left)
     }
 }
 
-// A customer was charged at least this amount, and exactly that if they were waiting throughout.
-pub spec fn is_charged(before: Rotation, after: Rotation, name: Text, amount: Int) -> Bool {
-  gains_nothing(before, after, name, amount)
-    and if before.is_waiting(name) and after.is_waiting(name) {
-      after.used(name) == before.used(name) + amount
-    }
-}
-
-pub spec fn charges_only(before: Rotation, after: Rotation, job: Job) -> Bool {
-  every name: Text {
-    is_charged(before, after, name, if name == job.customer { job.cost } else { 0 })
+// What becomes of a customer when whole rounds go by, some more turns are passed, and then the
+// customer at the front leaves, if `left` is 1.
+pub spec fn has_moved(
+  before: Rotation,
+  after: Rotation,
+  name: Text,
+  rounds: Int,
+  passed: Int,
+  left: Int,
+) -> Bool {
+  account = before.account(name)
+  place = before.place(name)
+  if not account.is_waiting() {
+    after.account(name) == account
+  } else if place < passed {
+    after.account(name) == account.after_saving(rounds + 1)
+      and after.place(name) == place + before.ring.size - passed - left
+  } else {
+    after.account(name) == account.after_saving(rounds)
+      and after.place(name) == place - passed - left
   }
 }
 
 // Turns went by, and nothing was handed out.
-spec fn only_saved(before: Rotation, after: Rotation) -> Bool {
-  has_same_jobs(before, after) and after.ring.size == before.ring.size and every name: Text {
-    after.is_waiting(name) == before.is_waiting(name) and is_charged(before, after, name, 0)
-  }
+spec fn went_round(before: Rotation, after: Rotation, rounds: Int, passed: Int) -> Bool {
+  rounds >= 0
+    and has_same_jobs(before, after)
+    and after.ring.size == before.ring.size
+    and every name: Text { has_moved(before, after, name, rounds, passed, 0) }
+}
+
+spec fn serves_front(before: Rotation, after: Rotation, job: Job) -> Bool {
+  takes_turns(before, after, job)
+    and before.place(job.customer) == 0
+    and after.rounds_since(before, job.customer) == 0
 }

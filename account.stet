@@ -1,0 +1,72 @@
+// What each call may do to one customer, in the terms that the proofs use. None of this is built.
+
+import ./customer { quantum_ms }
+
+// A customer's standing. The last three are about the job that's first in their queue, and are 0 if
+// they're idle.
+pub spec data Account {
+  weight: Int,
+  credit: Int,
+  rounds_saved: Int,
+  first_ticket: Int,
+  first_cost: Int,
+  granted_while_waiting: Int,
+}
+
+pub spec fn Account.is_waiting(self) -> Bool { @first_cost > 0 }
+
+// The most that a waiting customer could hold at this weight: one round's grant, and what was saved
+// for their first job while it waited, short of its cost.
+pub spec fn Account.limit(self, weight: Int) -> Int {
+  min(@granted_while_waiting, @first_cost - 1) + weight * quantum_ms
+}
+
+pub spec fn Account.is_sound(self) -> Bool {
+  if @is_waiting() {
+    @weight >= 1 and @granted_while_waiting >= 0 and 0 <= @credit <= @limit(@weight)
+  } else {
+    @weight >= 0 and @credit == 0
+  }
+}
+
+// What any call but `next` may do. A customer who was idle starts with one round's grant, and one
+// who is still waiting keeps as much credit as their limit allows.
+pub spec fn keeps_credit(before: Account, after: Account) -> Bool {
+  after.rounds_saved == before.rounds_saved
+    and if after.is_waiting() {
+      if before.is_waiting() {
+        after.credit == min(before.credit, after.limit(after.weight))
+          and (has_same_first(before, after) or after.first_ticket > before.first_ticket)
+      } else {
+        after.credit == after.weight * quantum_ms
+      }
+    }
+}
+
+spec fn has_same_first(before: Account, after: Account) -> Bool {
+  after.first_ticket == before.first_ticket
+    and after.first_cost == before.first_cost
+    and after.granted_while_waiting == before.granted_while_waiting
+}
+
+// The account after this many more rounds' grants.
+pub spec fn Account.after_saving(self, rounds: Int) -> Account {
+  amount = rounds * @weight * quantum_ms
+  Account {
+    ..self,
+    credit: @credit + amount,
+    rounds_saved: @rounds_saved + rounds,
+    granted_while_waiting: @granted_while_waiting + amount,
+  }
+}
+
+// The customer paid for their first job. They keep the change, unless they have no other.
+pub spec fn has_paid(before: Account, after: Account) -> Bool {
+  before.is_sound()
+    and before.credit >= before.first_cost
+    and after.weight == before.weight
+    and after.rounds_saved == before.rounds_saved
+    and if after.is_waiting() {
+      after.credit == before.credit - before.first_cost and after.first_ticket > before.first_ticket
+    }
+}

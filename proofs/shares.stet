@@ -1,0 +1,101 @@
+// Why shares are fair. Time is counted in the rounds that I save for: each one adds a grant to what
+// I'm sure of, and at most a grant to what a rival can be handed.
+
+part of proved
+
+// The part of my credit that I'd keep if my weight fell to its least.
+spec fn Terms.my_sure_credit(self, now: Rotation) -> Int {
+  min(now.account(@me).credit, now.account(@me).limit(@my_least))
+}
+
+// Each round that I've saved for has added to my work or my credit.
+spec fn Terms.i_keep_up(self, start: Rotation, now: Rotation, mine: Int) -> Bool {
+  granted = now.rounds_since(start, @me) * @my_least * quantum_ms
+  mine + @my_sure_credit(now) >= @my_sure_credit(start) + granted
+}
+
+// The rival has only had their credit from the start, and one grant for each of mine. The grant for
+// a turn that comes after my next one is extra, but can't be spent yet.
+spec fn Terms.rival_keeps_within(self, start: Rotation, now: Rotation, theirs: Int) -> Bool {
+  grant = @their_most * quantum_ms
+  allowance = start.account(@rival).credit + now.rounds_since(start, @me) * grant
+  extra = if now.place(@rival) > now.place(@me) { grant } else { 0 }
+  theirs <= allowance and theirs + now.account(@rival).credit <= allowance + extra
+}
+
+proof fn my_step(
+  terms: Terms,
+  start: Rotation,
+  before: Rotation,
+  after: Rotation,
+  picked: Job?,
+  mine: Int,
+  withdrawn: Int,
+) {
+  require terms.my_least >= 1 and is_fair_step(before, after, picked)
+  require withdrawn >= 0
+  require if picked is none { keeps_first(before, after, terms.me, withdrawn) }
+  claim if terms.hold_in(before) and terms.hold_in(after) and terms.i_keep_up(start, before, mine) {
+    terms.i_keep_up(start, after, mine + cost_to(terms.me, picked) + withdrawn)
+  }
+
+  if terms.hold_in(before) and terms.hold_in(after) and picked is some(job) {
+    rounds = after.rounds_since(before, terms.me)
+    saving_keeps_up(before.account(terms.me), rounds, terms.my_least)
+  }
+}
+
+proof fn saving_keeps_up(account: Account, rounds: Int, least: Int) {
+  saved = account.after_saving(rounds)
+
+  require account.is_waiting() and account.is_sound() and saved.is_sound()
+  require rounds >= 0 and 1 <= least <= account.weight
+
+  claim min(saved.credit, saved.limit(least))
+    >= min(account.credit, account.limit(least)) + rounds * least * quantum_ms
+
+  if rounds > 0 { prove (rounds - 1) * least <= (rounds - 1) * account.weight }
+}
+
+proof fn rival_step(
+  terms: Terms,
+  start: Rotation,
+  before: Rotation,
+  after: Rotation,
+  picked: Job?,
+  theirs: Int,
+) {
+  require terms.their_most >= 1 and is_fair_step(before, after, picked)
+  claim if terms.hold_in(before)
+      and terms.hold_in(after)
+      and terms.rival_keeps_within(start, before, theirs) {
+    terms.rival_keeps_within(start, after, theirs + cost_to(terms.rival, picked))
+  }
+
+  if terms.hold_in(before) and terms.hold_in(after) and picked is some(job) {
+    rounds = after.rounds_since(before, job.customer)
+    prove rounds * before.weight(terms.rival) <= rounds * terms.their_most
+  }
+}
+
+proof fn compare_shares(terms: Terms, start: Rotation, now: Rotation, mine: Int, theirs: Int) {
+  require terms.my_least >= 1 and terms.their_most >= 1
+  claim if terms.hold_in(start)
+      and terms.hold_in(now)
+      and terms.i_keep_up(start, now, mine)
+      and terms.rival_keeps_within(start, now, theirs) {
+    (theirs - start.account(terms.rival).first_cost) * terms.my_least
+      <= (mine + now.account(terms.me).first_cost + 2 * terms.my_least * quantum_ms)
+        * terms.their_most
+  }
+
+  if terms.hold_in(start)
+      and terms.hold_in(now)
+      and terms.i_keep_up(start, now, mine)
+      and terms.rival_keeps_within(start, now, theirs) {
+    rounds = now.rounds_since(start, terms.me)
+    prove theirs - start.account(terms.rival).first_cost
+      <= (rounds + 1) * terms.their_most * quantum_ms
+    prove mine + now.account(terms.me).first_cost >= (rounds - 1) * terms.my_least * quantum_ms
+  }
+}
