@@ -70,6 +70,9 @@ These hold for any run of calls on the Stet library. The laws are in proved.stet
 - **No job is handed out twice, or after it's canceled,** as long as its id isn't forgotten.
 - **No job is lost.** It waits until it's canceled, or handed out with the customer and the cost that it
   was submitted with. `Next` only comes back empty when no job is waiting.
+- **Every job is handed out in the end,** unless it's canceled or the service stops calling `Next`.
+  That's so however huge it is or far back in my queue, and whatever jobs, customers and weights keep
+  arriving. It doesn't say how soon.
 - **Nobody gets far ahead of me while I have work waiting.** Take the work that each of us is handed over
   any stretch, divided by our weights. A rival's exceeds mine by at most their first job at the start,
   my first job at the end (each divided by its owner's weight) and 20 seconds, however long the
@@ -77,15 +80,12 @@ These hold for any run of calls on the Stet library. The laws are in proved.stet
   - A job that I cancel while it's first in my queue counts as handed to me, since what was saved for it
     may be lost. Any other cancellation costs me nothing.
   - If our weights change, it holds for my lowest weight in the stretch and their highest.
-- **So my job isn't passed over for ever by any one rival,** whether it's huge or small. In such a
-  stretch, that bound limits what they can be handed while it's first in my queue.
 - **Credit can't be hoarded.** An idle customer has none, and a waiting one has less than their first
   job's cost plus one round's grant.
 - **Every call returns,** unless memory runs out or a count passes 2^48.
 
 ## What's only tested
 - That the order is exactly a textbook's deficit round robin, against a plain model.
-- That a huge job is picked among an endless stream of new customers.
 - That parking a huge job and then canceling it buys nothing.
 - The Go package: its checks of arguments, its rounding, concurrent use under a lock, memory, a
   million jobs, and the demo. test/hosts.sh runs these.

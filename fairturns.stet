@@ -138,6 +138,11 @@ pub spec fn Scheduler.has_waiting(self, name: Text, id: Text, cost: Int) -> Bool
     and @rotation.job_at(name, ticket)?.cost == cost
 }
 
+// A waiting job's place in its customer's queue.
+pub spec fn Scheduler.ticket_of(self, id: Text) -> Int {
+  if @records.get(id) is some(:waiting(_, ticket)) { ticket } else { 0 }
+}
+
 // Whether a job has kept its status, and if it's waiting, its customer, its cost and its ticket.
 pub spec fn is_untouched(before: Scheduler, after: Scheduler, id: Text) -> Bool {
   after.records.get(id) == before.records.get(id) and match before.records.get(id) {

@@ -253,3 +253,24 @@ test "a huge job is picked though new customers keep arriving" {
     if farm.next()?.id == "huge" { break }
   }
 }
+
+test "a huge job at the back of a queue is picked, whatever goes on around it" {
+  var farm = farm_of([("ann", 2), ("bob", 1)])
+  farm.submit_batch("ann", 3, 600 * second)
+  farm.submit("ann", "huge", 3600 * second)
+  farm.submit_batch("bob", 1000, 10 * second)
+  for count in 0..1000 {
+    farm.set_weight("ann", 1)
+    farm.set_weight("ann", 2)
+    if count == 20 { expect farm.cancel("ann 0") }
+    farm.set_weight("new {count}", 1000)
+    farm.submit("new {count}", "trial {count}", second)
+    if count % 2 == 0 { expect farm.cancel("trial {count}") }
+    if farm.next()?.id == "huge" {
+      expect farm.status("bob 999") == :waiting
+      return
+    }
+  }
+
+  panic("the huge job was never handed out")
+}

@@ -1,11 +1,11 @@
 // The rules of NOTES.md, as laws about any run of calls. Each law is a function that makes the
 // calls on the real scheduler. This file is only here for its proofs, and nothing imports it.
 
-part proofs/shares
+part proofs/progress, proofs/shares
 
 import sorted
 import ./account { Account, has_paid, keeps_credit }
-import ./customer { counter_is_full, quantum_ms }
+import ./customer { Ticket, counter_is_full, quantum_ms }
 import ./fairturns { Cost, Job, Scheduler, Weight }
 import ./rotation { Rotation, keeps_order, takes_turns }
 
@@ -87,6 +87,52 @@ pub fn is_never_lost(edit farm: Scheduler, job: Job, calls: [Call]) -> Bool {
   }
 
   farm.status(job.id) == :waiting
+}
+
+// The service, which makes whatever calls it likes before each worker comes free.
+pub port Service {
+  calls_until_worker_is_free() -> List<Call>
+}
+
+// If workers keep coming free, a job that isn't canceled is handed out in the end. That's so for
+// any job, however huge or far back in its queue, and whatever customers, jobs and weights keep
+// arriving. The law is that this loop ends.
+pub fn is_handed_out_in_the_end(edit farm: Scheduler, job: Job) -> Bool {
+  proved require farm.has_waiting(job.customer, job.id, job.cost)
+  claim terminates
+  claim never panics except [counter_is_full, sorted.SortedMap.count_one_more]
+  claim result
+
+  spec ticket = farm.ticket_of(job.id)
+  loop {
+    invariant farm.has_waiting(job.customer, job.id, job.cost) and farm.ticket_of(job.id) == ticket
+    decreases (
+      way_to(farm.rotation, job.customer, ticket).tickets,
+      way_to(farm.rotation, job.customer, ticket).shortfall,
+      way_to(farm.rotation, job.customer, ticket).place,
+      way_to(farm.rotation, job.customer, ticket).front_credit,
+    )
+
+    spec start = way_to(farm.rotation, job.customer, ticket)
+    for call in Service.calls_until_worker_is_free() {
+      invariant farm.has_waiting(job.customer, job.id, job.cost)
+        and farm.ticket_of(job.id) == ticket
+      invariant not start.is_shorter_than(way_to(farm.rotation, job.customer, ticket))
+
+      if call == :cancel(job.id) { return true }
+      spec before = farm.rotation
+      picked = make(edit farm, call)
+      if picked?.id == job.id { return picked == job }
+      proof gets_nearer(before, farm.rotation, picked, job.customer, ticket)
+    }
+
+    spec before = farm.rotation
+    picked = make(edit farm, :next)
+    if picked?.id == job.id { return picked == job }
+    prove picked is not none
+    proof gets_nearer(before, farm.rotation, picked, job.customer, ticket)
+    prove way_to(farm.rotation, job.customer, ticket).is_shorter_than(start)
+  }
 }
 
 // While I have work waiting, no rival gets ahead of me, weight for weight, by more than a job of

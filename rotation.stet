@@ -68,6 +68,16 @@ pub fn Rotation.cancel(edit self, name: Str, ticket: Ticket) {
   edit customer = @customers[name]
   customer.cancel(ticket)
   if not customer.is_waiting() { @ring.retain(other => other != name) }
+  spec gap = (old self).place(name)
+  spec has_left = (old self).is_waiting(name) and not @is_waiting(name)
+  proof filter_removes_one(old @ring.items(), name, gap)
+  prove @ring.items() == if has_left { (old @ring.items()).without(gap) } else { old @ring.items() }
+  prove every other: Text {
+    if @is_waiting(other) {
+      @place(other)
+        == (old self).place(other) - if has_left and (old self).place(other) > gap { 1 } else { 0 }
+    }
+  }
 }
 
 // Removes and returns the job that goes next, or returns none if nobody is waiting.
@@ -256,11 +266,19 @@ pub spec fn changes_only(before: Rotation, after: Rotation, name: Text) -> Bool 
   }
 }
 
-// Nobody has overtaken anyone who was waiting, or fallen behind them without leaving the ring.
+// Those who are still waiting have kept their order, and any newcomer is behind them. Each has kept
+// their place, unless somebody ahead of them has left.
 pub spec fn keeps_order(before: Rotation, after: Rotation) -> Bool {
   every name: Text, other: Text {
-    if before.is_waiting(name) and after.is_waiting(name) and after.is_waiting(other) {
-      (after.place(other) <= after.place(name)) == (before.place(other) <= before.place(name))
+    if before.is_waiting(name) and after.is_waiting(name) {
+      was_ahead = before.place(other) <= before.place(name)
+      after.place(name) <= before.place(name)
+        and if after.is_waiting(other) {
+          (after.place(other) <= after.place(name)) == was_ahead
+            and if was_ahead { after.place(other) <= before.place(other) }
+        } else {
+          if was_ahead { after.place(name) < before.place(name) }
+        }
     }
   }
 }
@@ -316,4 +334,13 @@ spec fn serves_front(before: Rotation, after: Rotation, job: Job) -> Bool {
   takes_turns(before, after, job)
     and before.place(job.customer) == 0
     and after.rounds_since(before, job.customer) == 0
+}
+
+// Filtering out a name that's in just one place removes that place.
+proof fn filter_removes_one(names: [Text], name: Text, place: Int) {
+  require place >= 0 and every at in 0..names.size { (names[at] == name) == (at == place) }
+  claim names.filter(other => other != name)
+    == if place < names.size { names.without(place) } else { names }
+
+  if names.size > 0 { filter_removes_one(names[..names.size - 1], name, place) }
 }
