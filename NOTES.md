@@ -1,6 +1,10 @@
 # Notes
 
 ## Open questions
+- **Should large weights make long turns?** A turn is 10 seconds of work for each unit of weight, so at
+  weights of 40,000 and 10,000 a preview can wait for a whole batch that it would pass at 4 and 1.
+  Rule 7 then gives the student nothing. Scaling the grant to the weights, or refusing large ones, would
+  change the order or the calls, so for now the service has to keep its weights small.
 - **How long is a job's id remembered?** The spec says that no job is handed out twice, but not when
   the library may let an id go. It keeps each one until the service calls `forget`. After that the id
   is new again, so the service should only forget a job that nobody can still submit a second time.

@@ -26,6 +26,19 @@ weight,** and a customer is handed their jobs, oldest first, for as long as thei
 next one. A larger job is saved up for over several rounds. A small grant keeps turns short, and costs
 no time, since rounds in which nobody can pay are skipped in one step.
 
+**Keep weights small.** Shares go by the ratio of the weights, but a turn's length goes by their size,
+and a small job may wait for a whole turn of every other customer's. Here is a 20-second preview that's
+sent ten minutes into 10,000 frames of 40 seconds, on 40 workers.
+
+| Studio's weight | Student's weight | The studio's turn | The preview waits |
+|-:|-:|-:|-|
+| 4 | 1 | 1 frame | for at most 2 frames to be handed out |
+| 4,000 | 1,000 | 1,000 frames | 6 minutes 40 seconds |
+| 40,000 | 10,000 | 10,000 frames | for the whole batch, 2 hours 37 minutes |
+
+So a small job only gets its turn *during* a batch that's larger than its owner's turn. It also waits
+behind its own customer's earlier jobs, and for a worker, since a running job is never interrupted.
+
 ## Build and run
 It needs Stet, Go 1.24 or later, and a C compiler.
 
@@ -80,6 +93,11 @@ These hold for any run of calls on the Stet library. The laws are in proved.stet
   - A job that I cancel while it's first in my queue counts as handed to me, since what was saved for it
     may be lost. Any other cancellation costs me nothing.
   - If our weights change, it holds for my lowest weight in the stretch and their highest.
+- **My small job waits for a limited number of each rival's turns,** however large their batch, if I
+  have nothing else waiting when I submit it. Count the rounds that it takes to pay for it: its cost
+  divided by 10 seconds times my weight, rounded up. Before it goes, each rival is handed less than their
+  first job plus that many times 10 seconds times their weight. Changed weights count as above. This
+  limits estimated work and not time, and it's no help if a rival's weight is huge or rivals are many.
 - **Credit can't be hoarded.** An idle customer has none, and a waiting one has less than their first
   job's cost plus one round's grant.
 - **Every call returns,** unless memory runs out or a count passes 2^48.

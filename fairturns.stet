@@ -65,6 +65,10 @@ export fn Scheduler.submit(edit self, name: Str, id: Str, cost: Cost) fails Refu
   claim succeeds == (old @rotation.customers.has(name) and (old self).status(id) == :unknown)
   claim if succeeds { @has_waiting(name, id, cost) } else { identical(self, old self) }
   claim every other: Text { other == id or is_untouched(old self, self, other) }
+  claim if succeeds and not (old @rotation).is_waiting(name) {
+    @is_first(name, id)
+      and @rotation.account(name).credit == @rotation.weight(name) * customer.quantum_ms
+  }
 
   if not @rotation.customers.has(name) { fail :unknown_customer }
   if @records.get(id) is some(record) {
@@ -136,6 +140,11 @@ pub spec fn Scheduler.has_waiting(self, name: Text, id: Text, cost: Int) -> Bool
   @records.get(id) is some(:waiting(owner, ticket))
     and owner == name
     and @rotation.job_at(name, ticket)?.cost == cost
+}
+
+// Whether the job with this id is the first in this customer's queue.
+pub spec fn Scheduler.is_first(self, name: Text, id: Text) -> Bool {
+  @rotation.job_at(name, @rotation.account(name).first_ticket)?.id == id
 }
 
 // A waiting job's place in its customer's queue.

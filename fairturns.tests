@@ -50,6 +50,24 @@ test "a student's preview doesn't wait for a studio's ten thousand frames" {
   expect farm.jobs_before("preview") == 2
 }
 
+// How many frames go before a preview that's sent when 600 of them have been handed out.
+fn frames_before_preview(studio: Weight, student: Weight) -> Int {
+  var farm = farm_of([("studio", studio), ("student", student)])
+  farm.submit_batch("studio", 10_000, 40 * second)
+  for _ in 0..600 { _ = farm.next() }
+  farm.submit("student", "preview", 20 * second)
+  farm.jobs_before("preview")
+}
+
+// The preview waits for the rest of the studio's turn, which grows with the studio's weight.
+test frames_before_preview {
+  4, 1                     => 1
+  4_000, 1_000             => 400
+  4_000, 0xffff_ffff       => 400
+  40_000, 10_000           => 9_400
+  0xffff_ffff, 0xffff_ffff => 9_400
+}
+
 test "a huge job is picked when its share has paid for it, though small ones keep arriving" {
   sender = each("ann", "bob")
   var farm = farm_of([("ann", 1), ("bob", 1)])

@@ -32,6 +32,13 @@ fn make(edit farm: Scheduler, call: Call) -> Job? {
       }
   }
 
+  // A customer's oldest job goes before their others.
+  claim every name: Text, id: Text {
+    if (old farm).is_first(name, id) and call != :cancel(id) and result?.id != id {
+      farm.is_first(name, id) and result?.customer != name
+    }
+  }
+
   claim is_fair_step(old farm.rotation, farm.rotation, result)
   claim if result is none {
     every name: Text {
@@ -175,6 +182,58 @@ pub fn shares_are_fair(
   proof_only(
     if applies {
       (theirs - their_first) * my_least <= (mine + my_first + 2 * my_least * 10_000) * their_most
+    }
+  )
+}
+
+// If I have nothing else waiting, my job goes before any rival has had more turns than it takes
+// rounds to pay for it, however large their batch. Those turns come to less than their first job
+// and a round's credit for each, so they grow with the rival's weight itself, and not just its
+// ratio to mine.
+pub fn small_job_gets_its_turn(
+  edit farm: Scheduler,
+  job: Job,
+  my_least: Weight,
+  rival: Text,
+  their_most: Weight,
+  calls: [Call],
+) -> ProofOnly<Bool> {
+  proved require farm.rotation.customers.has(job.customer) and farm.status(job.id) == :unknown
+  proved require not farm.rotation.is_waiting(job.customer)
+  claim succeeds and result
+
+  farm.submit(job.customer, job.id, job.cost)
+  spec start = farm.rotation
+  spec terms = Terms { me: job.customer, my_least, rival, their_most }
+  spec var applies = terms.hold_in(start)
+  spec var latest = start
+  spec var theirs = 0
+  for call in calls {
+    invariant identical(latest, farm.rotation)
+    invariant farm.has_waiting(job.customer, job.id, job.cost)
+    invariant farm.is_first(job.customer, job.id)
+      and latest.account(job.customer).first_cost == job.cost
+    invariant if applies { terms.hold_in(start) and terms.hold_in(farm.rotation) }
+    invariant if applies { terms.i_keep_up(start, farm.rotation, 0) }
+    invariant if applies { terms.rival_keeps_within(start, farm.rotation, theirs) }
+
+    if call == :cancel(job.id) { break }
+    picked = make(edit farm, call)
+    if picked?.id == job.id { break }
+    spec applies = applies and terms.hold_in(farm.rotation)
+    prove cost_to(job.customer, picked) == 0
+    prove cost_withdrawn(latest, call, job.customer) == 0
+    proof my_step(terms, start, latest, farm.rotation, picked, 0, 0)
+    proof rival_step(terms, start, latest, farm.rotation, picked, theirs)
+    spec theirs += cost_to(rival, picked)
+    spec latest = farm.rotation
+  }
+
+  spec rounds = job.cost.ceil_div(my_least * 10_000)
+  proof limit_wait(terms, start, latest, theirs, rounds)
+  proof_only(
+    if applies {
+      theirs < start.account(rival).first_cost + rounds * their_most * 10_000
     }
   )
 }

@@ -48,7 +48,11 @@ pub fn Rotation.add(edit self, name: Str, id: Str, cost: Cost) -> Ticket {
   claim differs_only_at(self, old self, name, result)
   claim changes_only(old self, self, name) and keeps_order(old self, self)
   claim @weight(name) == (old self).weight(name)
-  claim if (old self).is_waiting(name) { @account(name) == (old self).account(name) }
+  claim if (old self).is_waiting(name) {
+    @account(name) == (old self).account(name)
+  } else {
+    @account(name).first_ticket == result
+  }
 
   edit customer = @customers[name]
   if not customer.is_waiting() { @ring.push_back(name) }
@@ -226,6 +230,7 @@ spec fn Rotation.can_pay_at(self, place: Int) -> Bool {
 pub spec fn Rotation.account(self, name: Text) -> Account {
   claim result.is_sound()
   claim result.is_waiting() == @ring.items().has(name)
+  claim result.first_cost == (@job_at(name, result.first_ticket)?.cost else 0)
 
   @customers.get(name)?.account() else Account {
     weight: 0,

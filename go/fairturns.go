@@ -93,6 +93,9 @@ func (s *Scheduler) Close() {
 }
 
 // SetWeight adds a customer, or changes their weight. Weight 2 gets twice the share of weight 1.
+//
+// Keep weights small. A turn is one Quantum for each unit of weight, and a small job may have to wait
+// for a whole turn of each other customer's. So 4 and 1 give far shorter waits than 4,000 and 1,000.
 func (s *Scheduler) SetWeight(customer string, weight uint32) error {
 	if !utf8.ValidString(customer) {
 		return ErrNotUTF8

@@ -99,3 +99,23 @@ proof fn compare_shares(terms: Terms, start: Rotation, now: Rotation, mine: Int,
     prove mine + now.account(terms.me).first_cost >= (rounds - 1) * terms.my_least * quantum_ms
   }
 }
+
+// My first job is paid for by this many rounds, counting the one that I was granted on joining.
+proof fn limit_wait(terms: Terms, start: Rotation, now: Rotation, theirs: Int, rounds: Int) {
+  require terms.my_least >= 1 and terms.their_most >= 1
+  require start.account(terms.me).credit == start.weight(terms.me) * quantum_ms
+  require now.account(terms.me).first_cost <= rounds * terms.my_least * quantum_ms
+  claim if terms.hold_in(start)
+      and terms.hold_in(now)
+      and terms.i_keep_up(start, now, 0)
+      and terms.rival_keeps_within(start, now, theirs) {
+    theirs < start.account(terms.rival).first_cost + rounds * terms.their_most * quantum_ms
+  }
+
+  saved = now.rounds_since(start, terms.me)
+  if terms.hold_in(start) and terms.hold_in(now) and terms.i_keep_up(start, now, 0) {
+    prove saved * terms.my_least < rounds * terms.my_least
+    prove saved + 1 <= rounds
+    prove (saved + 1) * terms.their_most <= rounds * terms.their_most
+  }
+}

@@ -1,8 +1,12 @@
 package main
 
 import (
+	"errors"
+	"fmt"
 	"testing"
 	"time"
+
+	"fairturns"
 )
 
 func TestTheAfternoon(t *testing.T) {
@@ -26,6 +30,30 @@ func TestTheAfternoon(t *testing.T) {
 	}
 	if gain := fair.longest("painter") - fair.longest("slicer"); gain.Abs() > 10*time.Second {
 		t.Errorf("slicing gained %v", gain)
+	}
+}
+
+// These are README.md's figures. The ratio is the same each time, and only the size of a turn differs.
+func TestLargeWeightsMakeAPreviewWait(t *testing.T) {
+	var requests []request
+	for j := range 10_000 {
+		requests = append(requests, request{customer: "studio", id: fmt.Sprint(j), cost: 40 * time.Second})
+	}
+	requests = append(requests, request{at: 10 * time.Minute, customer: "student", id: "preview", cost: 20 * time.Second})
+
+	for weight, want := range map[uint32]string{1: "0:00:00", 1_000: "0:06:40", 10_000: "2:36:40"} {
+		farm := fairturns.New()
+		defer farm.Close()
+		if err := errors.Join(farm.SetWeight("studio", 4*weight), farm.SetWeight("student", weight)); err != nil {
+			t.Fatal(err)
+		}
+		got, err := play(farm, requests)
+		if err != nil {
+			t.Fatal(err)
+		}
+		if wait := clock(got.longest("student")); wait != want {
+			t.Errorf("at weights %d and %d the preview waited %s, want %s", 4*weight, weight, wait, want)
+		}
 	}
 }
 
