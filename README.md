@@ -99,12 +99,12 @@ These hold for any run of calls on the Stet library. The laws are in proved.stet
   first job plus that many times 10 seconds times their weight. Changed weights count as above. This
   limits estimated work and not time, and it's no help if a rival's weight is huge or rivals are many.
 - **Credit can't be hoarded.** An idle customer has none, and a waiting one has less than their first
-  job's cost plus one round's grant.
+  job's cost plus one round's grant. Apart from one round's grant, it was all granted while that job was
+  waiting, so a job that's parked and then canceled can't pass on savings from before the next one came.
 - **Every call returns,** unless memory runs out or a count passes 2^48.
 
 ## What's only tested
 - That the order is exactly a textbook's deficit round robin, against a plain model.
-- That parking a huge job and then canceling it buys nothing.
 - The Go package: its checks of arguments, its rounding, concurrent use under a lock, memory, a
   million jobs, and the demo. test/hosts.sh runs these.
 

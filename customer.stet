@@ -47,6 +47,12 @@ pub type Customer {
     @credit == 0
   }
 
+  // What counts as granted is exactly the rounds that were saved for.
+  claim every method {
+    rounds = @rounds_saved.count - old @rounds_saved.count
+    @granted == old @granted + rounds * @weight * quantum_ms
+  }
+
 pub fn Customer.new(weight: Weight) -> Customer { Customer { weight } }
 
 // The credit that one round grants.
@@ -63,6 +69,7 @@ pub fn Customer.add(edit self, id: Str, cost: Cost) -> Ticket {
   claim if (old self).is_waiting() { @account() == (old self).account() }
   claim @credit == if (old self).is_waiting() { old @credit } else { @weight * quantum_ms }
   claim @queue.get(result) is some(job) and job.id == id and job.cost == cost
+  claim @queue.get(result)?.granted_before == @granted  // It has no right to earlier savings.
   claim every other: Ticket {
     other == result or @queue.get(other) == (old @queue).get(other)
   }
