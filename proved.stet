@@ -221,8 +221,6 @@ pub fn small_job_gets_its_turn(
     picked = make(edit farm, call)
     if picked?.id == job.id { break }
     spec applies = applies and terms.hold_in(farm.rotation)
-    prove cost_to(job.customer, picked) == 0
-    prove cost_withdrawn(latest, call, job.customer) == 0
     proof my_step(terms, start, latest, farm.rotation, picked, 0, 0)
     proof rival_step(terms, start, latest, farm.rotation, picked, theirs)
     spec theirs += cost_to(rival, picked)

@@ -72,6 +72,8 @@ pub fn Rotation.cancel(edit self, name: Str, ticket: Ticket) {
   edit customer = @customers[name]
   customer.cancel(ticket)
   if not customer.is_waiting() { @ring.retain(other => other != name) }
+
+  // Those who stood behind a customer who has left each move up one place.
   spec gap = (old self).place(name)
   spec has_left = (old self).is_waiting(name) and not @is_waiting(name)
   proof filter_removes_one(old @ring.items(), name, gap)

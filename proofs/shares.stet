@@ -23,6 +23,7 @@ spec fn Terms.rival_keeps_within(self, start: Rotation, now: Rotation, theirs: I
   theirs <= allowance and theirs + now.account(@rival).credit <= allowance + extra
 }
 
+// One call keeps `i_keep_up`. Canceling my first job loses less credit than that job cost.
 proof fn my_step(
   terms: Terms,
   start: Rotation,
@@ -45,6 +46,7 @@ proof fn my_step(
   }
 }
 
+// Saving at a higher weight is sure to give at least what the least weight would have.
 proof fn saving_keeps_up(account: Account, rounds: Int, least: Int) {
   saved = account.after_saving(rounds)
 
@@ -53,10 +55,9 @@ proof fn saving_keeps_up(account: Account, rounds: Int, least: Int) {
 
   claim min(saved.credit, saved.limit(least))
     >= min(account.credit, account.limit(least)) + rounds * least * quantum_ms
-
-  if rounds > 0 { prove (rounds - 1) * least <= (rounds - 1) * account.weight }
 }
 
+// One call keeps `rival_keeps_within`, since nobody saves twice between two of my turns.
 proof fn rival_step(
   terms: Terms,
   start: Rotation,
@@ -78,6 +79,7 @@ proof fn rival_step(
   }
 }
 
+// Both of our totals are measured against the same rounds, which then cancel out.
 proof fn compare_shares(terms: Terms, start: Rotation, now: Rotation, mine: Int, theirs: Int) {
   require terms.my_least >= 1 and terms.their_most >= 1
   claim if terms.hold_in(start)
@@ -115,7 +117,5 @@ proof fn limit_wait(terms: Terms, start: Rotation, now: Rotation, theirs: Int, r
   saved = now.rounds_since(start, terms.me)
   if terms.hold_in(start) and terms.hold_in(now) and terms.i_keep_up(start, now, 0) {
     prove saved * terms.my_least < rounds * terms.my_least
-    prove saved + 1 <= rounds
-    prove (saved + 1) * terms.their_most <= rounds * terms.their_most
   }
 }
