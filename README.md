@@ -93,18 +93,26 @@ These hold for any run of calls on the Stet library. The laws are in proved.stet
   - A job that I cancel while it's first in my queue counts as handed to me, since what was saved for it
     may be lost. Any other cancellation costs me nothing.
   - If our weights change, it holds for my lowest weight in the stretch and their highest.
-- **My small job waits for a limited number of each rival's turns,** however large their batch, if I
-  have nothing else waiting when I submit it. Count the rounds that it takes to pay for it: its cost
-  divided by 10 seconds times my weight, rounded up. Before it goes, each rival is handed less than their
-  first job plus that many times 10 seconds times their weight. Changed weights count as above. This
-  limits estimated work and not time, and it's no help if a rival's weight is huge or rivals are many.
+- **My small job only waits for a limited amount of each rival's work,** however large their batch, if I
+  have nothing else waiting when I submit it. Count the rounds that it takes to pay for it, which is its
+  cost divided by my grant for one round, rounded up. Before it goes, each rival is handed less than
+  their first job at that moment plus that many of their own grants. Changed weights count as above.
+  The limit grows with a rival's weight (see "Keep weights small"), and each rival has their own.
+- **Setting a weight doesn't wipe my savings.** Setting the one that I have changes nothing at all, a
+  higher one keeps my credit, and a lower one takes back at most the difference in one round's grant.
 - **Credit can't be hoarded.** An idle customer has none, and a waiting one has less than their first
   job's cost plus one round's grant. Apart from one round's grant, it was all granted while that job was
   waiting, so a job that's parked and then canceled can't pass on savings from before the next one came.
 - **Every call returns,** unless memory runs out or a count passes 2^48.
 
+The proofs stop at the Stet library's calls. They count estimated work that's handed out, and say nothing
+of how long a job really runs. That a weight and a cost are at least 1 is checked on every call.
+
 ## What's only tested
-- That the order is exactly a textbook's deficit round robin, against a plain model.
+- That the order is exactly a textbook's deficit round robin, against a plain model, with cancellations
+  and changes of weight.
+- That I'm still served if my oldest jobs keep being canceled. The share proof counts those as handed out.
+- The waits in the tables above, and which reason a refusal gives.
 - The Go package: its checks of arguments, its rounding, concurrent use under a lock, memory, a
   million jobs, and the demo. test/hosts.sh runs these.
 
@@ -114,5 +122,7 @@ These hold for any run of calls on the Stet library. The laws are in proved.stet
 | fairturns.stet | The calls, and what has become of each id |
 | rotation.stet | The ring of waiting customers, and whose turn it is |
 | customer.stet | One customer's queue and credit |
+| proved.stet | The laws about runs of calls, whose lemmas are in proofs/ |
+| account.stet | What a call may do to a customer's credit, for the proofs |
 | go/ | The Go package, and the demo in afternoon/ |
 | NOTES.md | Open questions, and the rules |
