@@ -87,16 +87,18 @@ These hold for any run of calls on the Stet library. The laws are in proved.stet
   That's so however huge it is or far back in my queue, and whatever jobs, customers and weights keep
   arriving. It doesn't say how soon.
 - **Nobody gets far ahead of me while I have work waiting.** Take the work that each of us is handed over
-  any stretch, divided by our weights. A rival's exceeds mine by at most their first job at the start,
+  any stretch, divided by our weights. A rival's exceeds mine by at most their head start,
   my first job at the end (each divided by its owner's weight) and 20 seconds, however long the
   stretch. They may slice, cancel, sit idle and come back, and I may cancel too.
+  - Their *head start* is the first job that they're handed in the stretch, or their credit at its start
+    if that's less. A job that they park and then cancel doesn't count, however huge it is.
   - A job that I cancel while it's first in my queue counts as handed to me, since what was saved for it
     may be lost. Any other cancellation costs me nothing.
   - If our weights change, it holds for my lowest weight in the stretch and their highest.
 - **My small job only waits for a limited amount of each rival's work,** however large their batch, if I
   have nothing else waiting when I submit it. Count the rounds that it takes to pay for it, which is its
   cost divided by my grant for one round, rounded up. Before it goes, each rival is handed less than
-  their first job at that moment plus that many of their own grants. Changed weights count as above.
+  their head start plus that many of their own grants. Changed weights count as above.
   The limit grows with a rival's weight (see "Keep weights small"), and each rival has their own.
 - **Setting a weight doesn't wipe my savings.** Setting the one that I have changes nothing at all, a
   higher one keeps my credit, and a lower one takes back at most the difference in one round's grant.

@@ -142,8 +142,8 @@ pub fn is_handed_out_in_the_end(edit farm: Scheduler, job: Job) -> Bool {
   }
 }
 
-// While I have work waiting, no rival gets ahead of me, weight for weight, by more than a job of
-// theirs, a job of mine and two rounds' credit. That doesn't grow with the length of the run, and
+// While I have work waiting, no rival gets ahead of me, weight for weight, by more than their head
+// start, a job of mine and two rounds' credit. That doesn't grow with the length of the run, and
 // any call may be made in it. If our weights change, it holds for my least and their most. A job
 // that I cancel while it's first in my queue counts as mine, since its savings may go with it.
 pub fn shares_are_fair(
@@ -160,7 +160,7 @@ pub fn shares_are_fair(
   spec terms = Terms { me, my_least, rival, their_most }
   spec var applies = terms.hold_in(start)
   spec var mine = 0
-  spec var theirs = 0
+  spec var theirs = Work { total: 0, first: 0 }
   for call in calls {
     invariant if applies { terms.hold_in(start) and terms.hold_in(farm.rotation) }
     invariant if applies { terms.i_keep_up(start, farm.rotation, mine) }
@@ -173,21 +173,21 @@ pub fn shares_are_fair(
     proof my_step(terms, start, before, farm.rotation, picked, mine, withdrawn)
     proof rival_step(terms, start, before, farm.rotation, picked, theirs)
     spec mine += cost_to(me, picked) + withdrawn
-    spec theirs += cost_to(rival, picked)
+    spec theirs = theirs.plus(cost_to(rival, picked))
   }
 
-  spec their_first = start.account(rival).first_cost
+  spec their_work = theirs.beyond_head_start(start.account(rival))
   spec my_first = farm.rotation.account(me).first_cost
   proof compare_shares(terms, start, farm.rotation, mine, theirs)
   proof_only(
     if applies {
-      (theirs - their_first) * my_least <= (mine + my_first + 2 * my_least * 10_000) * their_most
+      their_work * my_least <= (mine + my_first + 2 * my_least * 10_000) * their_most
     }
   )
 }
 
 // If I have nothing else waiting, my job goes before any rival has had more turns than it takes
-// rounds to pay for it, however large their batch. Those turns come to less than their first job
+// rounds to pay for it, however large their batch. Those turns come to less than their head start
 // and a round's credit for each, so they grow with the rival's weight itself, and not just its
 // ratio to mine.
 pub fn small_job_gets_its_turn(
@@ -207,7 +207,7 @@ pub fn small_job_gets_its_turn(
   spec terms = Terms { me: job.customer, my_least, rival, their_most }
   spec var applies = terms.hold_in(start)
   spec var latest = start
-  spec var theirs = 0
+  spec var theirs = Work { total: 0, first: 0 }
   for call in calls {
     invariant identical(latest, farm.rotation)
     invariant farm.has_waiting(job.customer, job.id, job.cost)
@@ -223,7 +223,7 @@ pub fn small_job_gets_its_turn(
     spec applies = applies and terms.hold_in(farm.rotation)
     proof my_step(terms, start, latest, farm.rotation, picked, 0, 0)
     proof rival_step(terms, start, latest, farm.rotation, picked, theirs)
-    spec theirs += cost_to(rival, picked)
+    spec theirs = theirs.plus(cost_to(rival, picked))
     spec latest = farm.rotation
   }
 
@@ -231,7 +231,7 @@ pub fn small_job_gets_its_turn(
   proof limit_wait(terms, start, latest, theirs, rounds)
   proof_only(
     if applies {
-      theirs < start.account(rival).first_cost + rounds * their_most * 10_000
+      theirs.beyond_head_start(start.account(rival)) < rounds * their_most * 10_000
     }
   )
 }
@@ -242,6 +242,17 @@ spec data Terms { me: Text, my_least: Int, rival: Text, their_most: Int }
 spec fn Terms.hold_in(self, now: Rotation) -> Bool {
   now.is_waiting(@me) and now.weight(@me) >= @my_least and now.weight(@rival) <= @their_most
 }
+
+// The cost of all the jobs that a customer is handed in a run, and of the first of them.
+spec data Work { total: Int, first: Int }
+
+spec fn Work.plus(self, cost: Int) -> Work {
+  Work { total: @total + cost, first: if @total == 0 { cost } else { @first } }
+}
+
+// A customer's head start is the first job that they're handed, as far as their credit at the start
+// pays for it. A job that they park and then cancel doesn't count, however huge it is.
+spec fn Work.beyond_head_start(self, start: Account) -> Int { @total - min(@first, start.credit) }
 
 // What any call may do to the credit and the order of turns.
 spec fn is_fair_step(before: Rotation, after: Rotation, picked: Job?) -> Bool {

@@ -15,12 +15,18 @@ spec fn Terms.i_keep_up(self, start: Rotation, now: Rotation, mine: Int) -> Bool
 }
 
 // The rival has only had their credit from the start, and one grant for each of mine. The grant for
-// a turn that comes after my next one is extra, but can't be spent yet.
-spec fn Terms.rival_keeps_within(self, start: Rotation, now: Rotation, theirs: Int) -> Bool {
+// a turn that comes after my next one is extra, but can't be spent yet. Once they've paid for a
+// job, less than a grant is left of what they had at the start.
+spec fn Terms.rival_keeps_within(self, start: Rotation, now: Rotation, theirs: Work) -> Bool {
   grant = @their_most * quantum_ms
-  allowance = start.account(@rival).credit + now.rounds_since(start, @me) * grant
+  rounds = now.rounds_since(start, @me)
+  credit = start.account(@rival).credit
+  opening = if theirs.total == 0 { credit } else { min(credit, theirs.first + grant - 1) }
+  allowance = opening + rounds * grant
   extra = if now.place(@rival) > now.place(@me) { grant } else { 0 }
-  theirs <= allowance and theirs + now.account(@rival).credit <= allowance + extra
+  rounds >= 0
+    and 0 <= theirs.first <= theirs.total <= allowance
+    and theirs.total + now.account(@rival).credit <= allowance + extra
 }
 
 // One call keeps `i_keep_up`. Canceling my first job loses less credit than that job cost.
@@ -64,13 +70,13 @@ proof fn rival_step(
   before: Rotation,
   after: Rotation,
   picked: Job?,
-  theirs: Int,
+  theirs: Work,
 ) {
   require terms.their_most >= 1 and is_fair_step(before, after, picked)
   claim if terms.hold_in(before)
       and terms.hold_in(after)
       and terms.rival_keeps_within(start, before, theirs) {
-    terms.rival_keeps_within(start, after, theirs + cost_to(terms.rival, picked))
+    terms.rival_keeps_within(start, after, theirs.plus(cost_to(terms.rival, picked)))
   }
 
   if terms.hold_in(before) and terms.hold_in(after) and picked is some(job) {
@@ -80,13 +86,13 @@ proof fn rival_step(
 }
 
 // Both of our totals are measured against the same rounds, which then cancel out.
-proof fn compare_shares(terms: Terms, start: Rotation, now: Rotation, mine: Int, theirs: Int) {
+proof fn compare_shares(terms: Terms, start: Rotation, now: Rotation, mine: Int, theirs: Work) {
   require terms.my_least >= 1 and terms.their_most >= 1
   claim if terms.hold_in(start)
       and terms.hold_in(now)
       and terms.i_keep_up(start, now, mine)
       and terms.rival_keeps_within(start, now, theirs) {
-    (theirs - start.account(terms.rival).first_cost) * terms.my_least
+    theirs.beyond_head_start(start.account(terms.rival)) * terms.my_least
       <= (mine + now.account(terms.me).first_cost + 2 * terms.my_least * quantum_ms)
         * terms.their_most
   }
@@ -96,14 +102,14 @@ proof fn compare_shares(terms: Terms, start: Rotation, now: Rotation, mine: Int,
       and terms.i_keep_up(start, now, mine)
       and terms.rival_keeps_within(start, now, theirs) {
     rounds = now.rounds_since(start, terms.me)
-    prove theirs - start.account(terms.rival).first_cost
+    prove theirs.beyond_head_start(start.account(terms.rival))
       <= (rounds + 1) * terms.their_most * quantum_ms
     prove mine + now.account(terms.me).first_cost >= (rounds - 1) * terms.my_least * quantum_ms
   }
 }
 
 // My first job is paid for by this many rounds, counting the one that I was granted on joining.
-proof fn limit_wait(terms: Terms, start: Rotation, now: Rotation, theirs: Int, rounds: Int) {
+proof fn limit_wait(terms: Terms, start: Rotation, now: Rotation, theirs: Work, rounds: Int) {
   require terms.my_least >= 1 and terms.their_most >= 1
   require start.account(terms.me).credit == start.weight(terms.me) * quantum_ms
   require now.account(terms.me).first_cost <= rounds * terms.my_least * quantum_ms
@@ -111,7 +117,7 @@ proof fn limit_wait(terms: Terms, start: Rotation, now: Rotation, theirs: Int, r
       and terms.hold_in(now)
       and terms.i_keep_up(start, now, 0)
       and terms.rival_keeps_within(start, now, theirs) {
-    theirs < start.account(terms.rival).first_cost + rounds * terms.their_most * quantum_ms
+    theirs.beyond_head_start(start.account(terms.rival)) < rounds * terms.their_most * quantum_ms
   }
 
   saved = now.rounds_since(start, terms.me)
