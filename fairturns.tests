@@ -168,6 +168,42 @@ test "a customer whose oldest jobs keep expiring is still served" {
   expect farm.next()?.id == "ann 9"
 }
 
+test "a huge job keeps its savings, in whichever order the jobs ahead of it are canceled" {
+  var farm = farm_of([("ann", 1), ("bob", 1)])
+  farm.submit("ann", "draft", 3600 * second)
+  farm.submit("ann", "thumbnail", second)
+  farm.submit("ann", "final", 3600 * second)
+  farm.submit_batch("bob", 1000, 10 * second)
+  for _ in 0..350 { _ = farm.next() }
+  for id in each(["draft", "thumbnail"], ["thumbnail", "draft"]) { expect farm.cancel(id) }
+
+  // With the 350 that have gone, that's as many as if it had been first all along.
+  expect farm.jobs_before("final") == 9
+}
+
+// Bob always has 10-second jobs waiting. At every fifth call of `next`, Ann submits a revision with
+// jobs of these costs, and cancels what's left of an older one. They have the same weight. Returns
+// the seconds of work that Ann and Bob are handed in a thousand calls.
+fn work_with_revisions(seconds: [Int], revisions_kept: Int) -> (Int, Int) {
+  var farm = farm_of([("ann", 1), ("bob", 1)]), ann = 0, bob = 0
+  farm.submit_batch("bob", 1000, 10 * second)
+  for revision in 0..200 {
+    for at, cost in seconds { farm.submit("ann", "{revision}/{at}", cost * second) }
+    for at in 0..seconds.size { _ = farm.cancel("{revision - revisions_kept}/{at}") }
+    for _ in 0..5 {
+      job = farm.next() else panic("Bob's batch ran out")
+      if job.customer == "ann" { ann += job.cost } else { bob += job.cost }
+    }
+  }
+
+  (ann / second, bob / second)
+}
+
+test "a customer whose oldest revisions keep expiring gets their share, thumbnails and all" {
+  (ann, bob) = work_with_revisions([100, 1], 20)
+  expect (ann - bob).abs() <= 100 + 20
+}
+
 test "a higher weight counts from the next grant" {
   var farm = farm_of([("ann", 1), ("bob", 1)])
   farm.submit_batch("ann", 9, 10 * second)
