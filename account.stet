@@ -7,6 +7,7 @@ import ./customer { quantum_ms }
 pub spec data Account {
   weight: Int,
   credit: Int,
+  granted: Int,
   rounds_saved: Int,
   first_ticket: Int,
   first_cost: Int,
@@ -33,6 +34,7 @@ pub spec fn Account.is_sound(self) -> Bool {
 // who is still waiting keeps as much credit as their limit allows.
 pub spec fn keeps_credit(before: Account, after: Account) -> Bool {
   after.rounds_saved == before.rounds_saved
+    and after.granted == before.granted
     and if after.is_waiting() {
       if before.is_waiting() {
         after.credit == min(before.credit, after.limit(after.weight))
@@ -55,6 +57,7 @@ pub spec fn Account.after_saving(self, rounds: Int) -> Account {
   Account {
     ..self,
     credit: @credit + amount,
+    granted: @granted + amount,
     rounds_saved: @rounds_saved + rounds,
     granted_while_waiting: @granted_while_waiting + amount,
   }

@@ -36,6 +36,9 @@ pub type Customer {
   claim @queue.is_valid()
   claim every entry in @queue.entries() { entry.key < @next_ticket }
   claim every entry in @queue.entries() { 0 <= entry.value.granted_before <= @granted }
+  claim every earlier in @queue.entries(), later in @queue.entries() {
+    if earlier.key < later.key { earlier.value.granted_before <= later.value.granted_before }
+  }
   claim @credit >= 0 and @granted >= 0
 
   // An idle customer has no credit. One who is waiting has less than a round's grant beyond the
@@ -133,6 +136,11 @@ pub fn Customer.cancel(edit self, ticket: Ticket) {
   claim keeps_credit((old self).account(), @account()) and @weight == old @weight
   claim if ticket != (old self).first_ticket() { @account() == (old self).account() }
 
+  // No job that's still waiting loses what was saved while it waited.
+  claim every entry in @queue.entries() {
+    @credit >= min(old @credit, @granted - entry.value.granted_before)
+  }
+
   _ = @queue.remove(ticket)
   @credit = min(@credit, credit_limit(@queue, @weight, @granted))
 }
@@ -177,6 +185,7 @@ pub spec fn Customer.account(self) -> Account {
   Account {
     weight: @weight,
     credit: @credit,
+    granted: @granted,
     rounds_saved: @rounds_saved.count,
     first_ticket: @first_ticket(),
     first_cost: first?.value.cost else 0,

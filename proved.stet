@@ -1,7 +1,7 @@
 // The rules of NOTES.md, as laws about any run of calls. Each law is a function that makes the
 // calls on the real scheduler. This file is only here for its proofs, and nothing imports it.
 
-part proofs/progress, proofs/shares
+part proofs/progress, proofs/savings, proofs/shares
 
 import sorted
 import ./account { Account, has_paid, keeps_credit }
@@ -232,6 +232,55 @@ pub fn small_job_gets_its_turn(
   proof_only(
     if applies {
       theirs.beyond_head_start(start.account(rival)) < rounds * their_most * 10_000
+    }
+  )
+}
+
+// Canceling the jobs ahead of one that's waiting doesn't keep me from being served, whatever their
+// sizes and whichever goes first. Before I'm handed a job, no rival has had more turns than it
+// takes rounds to pay for the largest that has been first in my queue, and one more.
+pub fn is_served_despite_canceling(
+  edit farm: Scheduler,
+  job: Job,
+  my_least: Weight,
+  rival: Text,
+  their_most: Weight,
+  calls: [Call],
+) -> ProofOnly<Bool> {
+  proved require farm.has_waiting(job.customer, job.id, job.cost)
+  claim result
+
+  spec start = farm.rotation
+  spec ticket = farm.ticket_of(job.id)
+  spec terms = Terms { me: job.customer, my_least, rival, their_most }
+  spec var applies = terms.hold_in(start)
+  spec var latest = start
+  spec var largest = start.account(job.customer).first_cost
+  spec var theirs = Work { total: 0, first: 0 }
+  for call in calls {
+    invariant identical(latest, farm.rotation)
+    invariant farm.has_waiting(job.customer, job.id, job.cost) and farm.ticket_of(job.id) == ticket
+    invariant latest.job_at(job.customer, ticket) == start.job_at(job.customer, ticket)
+    invariant if applies { terms.hold_in(start) and terms.hold_in(latest) }
+    invariant if applies { terms.i_keep_savings(start, latest, largest) }
+    invariant if applies { terms.rival_keeps_within(start, latest, theirs) }
+
+    if call == :cancel(job.id) { break }
+    picked = make(edit farm, call)
+    if picked?.customer == job.customer { break }
+    spec applies = applies and terms.hold_in(farm.rotation)
+    proof savings_step(terms, start, latest, farm.rotation, picked, ticket, largest)
+    proof rival_step(terms, start, latest, farm.rotation, picked, theirs)
+    spec largest = max(largest, farm.rotation.account(job.customer).first_cost)
+    spec theirs = theirs.plus(cost_to(rival, picked))
+    spec latest = farm.rotation
+  }
+
+  spec rounds = largest.ceil_div(my_least * 10_000)
+  proof limit_saving(terms, start, latest, theirs, largest, rounds)
+  proof_only(
+    if applies {
+      theirs.beyond_head_start(start.account(rival)) < (rounds + 1) * their_most * 10_000
     }
   )
 }

@@ -234,9 +234,17 @@ pub spec fn Rotation.account(self, name: Text) -> Account {
   claim result.is_waiting() == @ring.items().has(name)
   claim result.first_cost == (@job_at(name, result.first_ticket)?.cost else 0)
 
+  // No job has waited longer than the first.
+  claim every ticket: Ticket {
+    if @job_at(name, ticket) is some(job) {
+      0 <= result.granted - job.granted_before <= result.granted_while_waiting
+    }
+  }
+
   @customers.get(name)?.account() else Account {
     weight: 0,
     credit: 0,
+    granted: 0,
     rounds_saved: 0,
     first_ticket: 0,
     first_cost: 0,
