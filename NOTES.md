@@ -13,8 +13,8 @@
   estimating.
 - **What happens to the credit that was saved for a canceled job?** If it were kept, a huge job could
   be parked as a savings account. If it were lost, a customer whose oldest jobs keep expiring would
-  never be served. So the next job inherits it, but only what was granted while that job was waiting
-  too, and only enough to pay for itself and start one ordinary turn.
+  never be served. So the next job that's handed out inherits it, but only what was granted while that
+  job was waiting too, and only enough to pay for itself and start one ordinary turn.
 
 ## Rules that must always hold
 1. No job is handed out twice, or after I've canceled it.
@@ -28,9 +28,11 @@
 ## Other rules
 - A customer who was idle joins the round behind everyone who is waiting, with one round's credit.
 - Credit that's left when a customer's queue empties is lost.
-- Canceling a job that isn't first in its queue costs no credit.
-- A higher weight counts from the customer's next grant. A lower one also shortens the turn that has
-  already been granted, so a mistaken weight can be taken back at once.
+- Canceling a job that isn't first in its queue costs no credit, and it makes no difference in which
+  order several jobs are canceled.
+- A higher weight adds credit from the customer's next grant. A lower one also shortens the turn that
+  has already been granted, so a mistaken weight can be taken back at once. A turn is at most one job
+  and one grant at the customer's present weight.
 - A customer can't be removed. One who is idle takes a little memory, and no time.
 - A job that was handed out is never queued again. To retry one whose worker died, the service
   submits it under a new id, and it's charged again.

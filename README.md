@@ -100,11 +100,16 @@ These hold for any run of calls on the Stet library. The laws are in proved.stet
   cost divided by my grant for one round, rounded up. Before it goes, each rival is handed less than
   their head start plus that many of their own grants. Changed weights count as above.
   The limit grows with a rival's weight (see "Keep weights small"), and each rival has their own.
+- **Canceling the jobs ahead of one that keeps waiting doesn't stop me from being served,** whatever
+  their sizes and in whatever order. Count the rounds that pay for the largest job that comes to be first
+  in my queue, and add one. Before I'm handed a job, each rival is handed less than their head start plus
+  that many of their own grants. That's one job, and not my whole share (see NOTES.md).
 - **Setting a weight doesn't wipe my savings.** Setting the one that I have changes nothing at all, a
   higher one keeps my credit, and a lower one takes back at most the difference in one round's grant.
-- **Credit can't be hoarded.** An idle customer has none, and a waiting one has less than their first
-  job's cost plus one round's grant. Apart from one round's grant, it was all granted while that job was
-  waiting, so a job that's parked and then canceled can't pass on savings from before the next one came.
+- **Credit can't be hoarded.** An idle customer has none. Apart from one round's grant, a waiting one's
+  was all granted while their first job was waiting, so a job that's parked and then canceled can't pass
+  on savings from before the next one came. Savings only pay for one job, after which less than one
+  round's grant is left.
 - **Every call returns,** unless memory runs out or a count passes 2^48.
 
 The proofs stop at the Stet library's calls. They count estimated work that's handed out, and say nothing
@@ -113,7 +118,7 @@ of how long a job really runs. That a weight and a cost are at least 1 is checke
 ## What's only tested
 - That the order is exactly a textbook's deficit round robin, against a plain model, with cancellations
   and changes of weight.
-- That I'm still served if my oldest jobs keep being canceled. The share proof counts those as handed out.
+- What share I get if my oldest jobs keep being canceled. The share proof counts those as handed out.
 - The waits in the tables above, and which reason a refusal gives.
 - The Go package: its checks of arguments, its rounding, concurrent use under a lock, memory, a
   million jobs, and the demo. test/hosts.sh runs these.

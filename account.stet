@@ -16,11 +16,9 @@ pub spec data Account {
 
 pub spec fn Account.is_waiting(self) -> Bool { @first_cost > 0 }
 
-// The most that a waiting customer could hold at this weight: one round's grant, and what was saved
-// for their first job while it waited, short of its cost.
-pub spec fn Account.limit(self, weight: Int) -> Int {
-  min(@granted_while_waiting, @first_cost - 1) + weight * quantum_ms
-}
+// The most that a waiting customer could hold at this weight: one round's grant, and what was
+// granted while their first job waited.
+pub spec fn Account.limit(self, weight: Int) -> Int { @granted_while_waiting + weight * quantum_ms }
 
 pub spec fn Account.is_sound(self) -> Bool {
   if @is_waiting() {
@@ -63,13 +61,21 @@ pub spec fn Account.after_saving(self, rounds: Int) -> Account {
   }
 }
 
-// The customer paid for their first job. They keep the change, unless they have no other.
+// The customer saved up for this many rounds, and needed every one of them.
+pub spec fn has_saved(before: Account, after: Account, rounds: Int) -> Bool {
+  after == before.after_saving(rounds)
+    and (rounds == 0 or after.credit < after.first_cost + after.weight * quantum_ms)
+}
+
+// The customer paid for their first job. If they have another, they keep the change, as far as it's
+// less than a round's grant.
 pub spec fn has_paid(before: Account, after: Account) -> Bool {
   before.is_sound()
     and before.credit >= before.first_cost
     and after.weight == before.weight
     and after.rounds_saved == before.rounds_saved
     and if after.is_waiting() {
-      after.credit == before.credit - before.first_cost and after.first_ticket > before.first_ticket
+      after.credit == min(before.credit - before.first_cost, before.weight * quantum_ms - 1)
+        and after.first_ticket > before.first_ticket
     }
 }

@@ -1,7 +1,7 @@
 // One customer's queue of jobs, and the credit that pays for them.
 
 import sorted { SortedMap }
-import ./account { Account, has_paid, keeps_credit }
+import ./account { Account, has_paid, has_saved, keeps_credit }
 
 // The credit that a round grants for each unit of weight, in milliseconds of estimated work.
 export const quantum_ms = 10_000
@@ -41,11 +41,10 @@ pub type Customer {
   }
   claim @credit >= 0 and @granted >= 0
 
-  // An idle customer has no credit. One who is waiting has less than a round's grant beyond the
-  // cost of their first job, and at most a round's grant beyond what was granted while it waited.
+  // An idle customer has no credit. One who is waiting has at most a round's grant beyond what was
+  // granted while their first job waited.
   claim if @queue.entries().first() is some(first) {
-    @credit < first.value.cost + @weight * quantum_ms
-      and @credit <= @granted - first.value.granted_before + @weight * quantum_ms
+    @credit <= @granted - first.value.granted_before + @weight * quantum_ms
   } else {
     @credit == 0
   }
@@ -100,7 +99,7 @@ pub fn Customer.rounds_short(self) -> Int {
 
 pub fn Customer.save_up(edit self, rounds: Int) {
   require @is_waiting() and not @can_pay() and 1 <= rounds <= @rounds_short()
-  claim @account() == (old self).account().after_saving(rounds)
+  claim has_saved((old self).account(), @account(), rounds)
   claim identical(@queue, old @queue)
 
   amount = i128(rounds) * grant(@weight)
@@ -109,10 +108,12 @@ pub fn Customer.save_up(edit self, rounds: Int) {
   @rounds_saved = proof_only(Rounds { count: @rounds_saved.count + rounds })
 }
 
-// Pays for the first job, and removes it. Credit that's left when the queue empties is lost.
+// Pays for the first job, and removes it. Credit that's left when the queue empties is lost. So is
+// any beyond an ordinary turn's, or savings for a canceled job could pay for a burst of small ones.
 pub fn Customer.pay_for_first(edit self) -> Queued {
   require @can_pay()
   claim has_paid((old self).account(), @account())
+  claim @credit < @weight * quantum_ms
   claim result.cost == (old self).account().first_cost
   claim (old @queue).get((old self).first_ticket()) == result
   claim @queue.get((old self).first_ticket()) is none
@@ -121,7 +122,7 @@ pub fn Customer.pay_for_first(edit self) -> Queued {
   }
 
   first = @queue.pop_first() else panic("a customer who can pay has a job")
-  @credit = if @queue.is_empty() { 0 } else { @credit - first.value.cost }
+  @credit = if @queue.is_empty() { 0 } else { min(@credit - first.value.cost, grant(@weight) - 1) }
   first.value
 }
 
@@ -142,6 +143,10 @@ pub fn Customer.cancel(edit self, ticket: Ticket) {
   }
 
   _ = @queue.remove(ticket)
+  prove if @queue.entries().first() is some(first) {
+    (old @queue).get(first.key) == first.value and first.key >= (old self).first_ticket()
+  }
+
   @credit = min(@credit, credit_limit(@queue, @weight, @granted))
 }
 
@@ -158,18 +163,17 @@ pub fn Customer.set_weight(edit self, weight: Weight) {
   @credit = min(@credit, credit_limit(@queue, weight, @granted))
 }
 
-// The most credit that a customer may hold. Without a limit, a huge job could collect credit for a
-// week, and then be canceled to pay for a burst of others.
+// The most credit that a customer may hold, which is one grant and what was granted while their
+// first job waited. Without a limit, a huge job could collect credit for a week, and then be
+// canceled to pay for one that has just come. The first job's cost doesn't matter here, since it
+// may be canceled too, and leave the savings to a larger one.
 fn credit_limit(queue: SortedMap<Ticket, Queued>, weight: Weight, granted: i128) -> i128 {
   proved require queue.is_valid()
   proved require every entry in queue.entries() { 0 <= entry.value.granted_before <= granted }
 
   first = queue.first() else return 0
-
-  // The job keeps what was saved while it waited, as long as that's short of its cost. That's as
-  // much as it could have if it had been first all along, before the grant for its coming turn.
-  saved = min(granted - first.value.granted_before, first.value.cost - 1)
-  saved + grant(weight)
+  saved = granted - first.value.granted_before
+  saved.checked_add(grant(weight)) else counter_is_full()
 }
 
 // It takes 2^63 jobs from one customer to get here, or 2^127 ms of credit.

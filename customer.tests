@@ -66,7 +66,15 @@ test "a small job inherits no more than starts an ordinary turn" {
   var customer = with_jobs(1, [900_000, 1_000, 1_000])
   customer.save_up(50)
   customer.cancel(0)
-  expect customer.credit == 10_999
+  expect customer.pay_for_first().cost == 1_000 and customer.credit == 9_999
+}
+
+test "a mistaken weight that was saved at pays for one job and an ordinary turn" {
+  var customer = with_jobs(1, [900_000, 1_000])
+  customer.set_weight(40_000)
+  customer.save_up(1)
+  customer.set_weight(1)
+  expect customer.pay_for_first().cost == 900_000 and customer.credit == 9_999
 }
 
 test "canceling the only job loses the credit" {

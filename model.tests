@@ -45,12 +45,12 @@ data Model {
 
 fn Model.quantum(self, who: Who) -> Int { Int(@weights[Int(who)]) * 10_000 }
 
-// Takes away any credit beyond one turn and what was saved for the first job while it waited.
+// Takes away any credit beyond one turn and what was granted while the first job waited.
 fn Model.trim(edit self, who: Who) {
   quantum = @quantum(who)
   for edit lane in @lanes {
     if lane.who != who { continue }
-    saved = min(lane.jobs[0].cost - 1, lane.jobs[0].granted_while_waiting)
+    saved = lane.jobs[0].granted_while_waiting
     lane.deficit = min(lane.deficit, saved + quantum)
     lane.promised = min(lane.promised, saved + quantum - lane.deficit)
   }
@@ -84,6 +84,7 @@ fn Model.next(edit self) -> (Text, Text, Int)? {
     if lane.jobs[0].cost <= lane.deficit {
       job = lane.jobs.remove(0)
       lane.deficit -= job.cost
+      if lane.deficit >= @quantum(lane.who) { lane.deficit = @quantum(lane.who) - 1 }
       @statuses[job.id] = :handed_out
       who = lane.who
       if not lane.jobs.is_empty() { @lanes.insert(0, lane) }

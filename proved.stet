@@ -4,7 +4,7 @@
 part proofs/progress, proofs/savings, proofs/shares
 
 import sorted
-import ./account { Account, has_paid, keeps_credit }
+import ./account { Account, has_paid, has_saved, keeps_credit }
 import ./customer { Ticket, counter_is_full, quantum_ms }
 import ./fairturns { Cost, Job, Scheduler, Weight }
 import ./rotation { Rotation, keeps_order, takes_turns }

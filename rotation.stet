@@ -5,7 +5,7 @@
 // taking a place at the back. That makes the same choices as granting it on reaching the front, and
 // needs no flag for a turn that has begun.
 
-import ./account { Account, has_paid, keeps_credit }
+import ./account { Account, has_paid, has_saved, keeps_credit }
 import ./customer { Cost, Customer, Queued, Ticket, Weight }
 
 // A job that has been handed out, with the customer and the cost that it was submitted with.
@@ -162,7 +162,7 @@ fn Rotation.skip_rounds(edit self) {
     invariant every other: Text { @customers.has(other) == (old @customers).has(other) }
     invariant every other, was in old @customers {
       if @ring.items()[..place].has(other) {
-        @customers[other].account() == was.account().after_saving(rounds)
+        has_saved(was.account(), @customers[other].account(), rounds)
           and identical(@customers[other].queue, was.queue)
       } else {
         identical(@customers[other], was)
@@ -307,6 +307,7 @@ pub spec fn takes_turns(before: Rotation, after: Rotation, job: Job) -> Bool {
   left = if after.is_waiting(job.customer) { 0 } else { 1 }
   rounds >= 0
     and payer.first_cost == job.cost
+    and has_saved(payer, payer.after_saving(rounds), rounds)
     and has_paid(payer.after_saving(rounds), after.account(job.customer))
     and (left == 1 or after.place(job.customer) == 0)
     and every name: Text {
@@ -329,11 +330,10 @@ pub spec fn has_moved(
   if not account.is_waiting() {
     after.account(name) == account
   } else if place < passed {
-    after.account(name) == account.after_saving(rounds + 1)
+    has_saved(account, after.account(name), rounds + 1)
       and after.place(name) == place + before.ring.size - passed - left
   } else {
-    after.account(name) == account.after_saving(rounds)
-      and after.place(name) == place - passed - left
+    has_saved(account, after.account(name), rounds) and after.place(name) == place - passed - left
   }
 }
 

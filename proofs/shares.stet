@@ -3,15 +3,16 @@
 
 part of proved
 
-// The part of my credit that I'd keep if my weight fell to its least.
-spec fn Terms.my_sure_credit(self, now: Rotation) -> Int {
-  min(now.account(@me).credit, now.account(@me).limit(@my_least))
+// The part of a customer's credit that they'd get to spend if their weight fell to this.
+spec fn sure_credit(account: Account, least: Int) -> Int {
+  min(account.credit, min(account.limit(least), account.first_cost - 1 + least * quantum_ms))
 }
 
 // Each round that I've saved for has added to my work or my credit.
 spec fn Terms.i_keep_up(self, start: Rotation, now: Rotation, mine: Int) -> Bool {
   granted = now.rounds_since(start, @me) * @my_least * quantum_ms
-  mine + @my_sure_credit(now) >= @my_sure_credit(start) + granted
+  mine + sure_credit(now.account(@me), @my_least)
+    >= sure_credit(start.account(@me), @my_least) + granted
 }
 
 // The rival has only had their credit from the start, and one grant for each of mine. The grant for
@@ -29,7 +30,7 @@ spec fn Terms.rival_keeps_within(self, start: Rotation, now: Rotation, theirs: W
     and theirs.total + now.account(@rival).credit <= allowance + extra
 }
 
-// One call keeps `i_keep_up`. Canceling my first job loses less credit than that job cost.
+// One call keeps `i_keep_up`. Canceling my first job loses less sure credit than that job cost.
 proof fn my_step(
   terms: Terms,
   start: Rotation,
@@ -56,11 +57,10 @@ proof fn my_step(
 proof fn saving_keeps_up(account: Account, rounds: Int, least: Int) {
   saved = account.after_saving(rounds)
 
-  require account.is_waiting() and account.is_sound() and saved.is_sound()
+  require account.is_waiting() and account.is_sound() and has_saved(account, saved, rounds)
   require rounds >= 0 and 1 <= least <= account.weight
 
-  claim min(saved.credit, saved.limit(least))
-    >= min(account.credit, account.limit(least)) + rounds * least * quantum_ms
+  claim sure_credit(saved, least) >= sure_credit(account, least) + rounds * least * quantum_ms
 }
 
 // One call keeps `rival_keeps_within`, since nobody saves twice between two of my turns.
