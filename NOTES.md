@@ -8,13 +8,25 @@
 - **How long is a job's id remembered?** The spec says that no job is handed out twice, but not when
   the library may let an id go. It keeps each one until the service calls `forget`. After that the id
   is new again, so the service should only forget a job that nobody can still submit a second time.
+  A cancellation that comes later still succeeds, though the job has run, and takes memory for the id again.
 - **What if an estimate is wrong?** Shares are of estimated cost, which is all that the library is
   told. A customer who can understate costs gets more of the farm, so the service should do the
   estimating.
-- **What happens to the credit that was saved for a canceled job?** If it were kept, a huge job could
-  be parked as a savings account. If it were lost, a customer whose oldest jobs keep expiring would
-  never be served. So the next job that's handed out inherits it, but only what was granted while that
-  job was waiting too, and only enough to pay for itself and start one ordinary turn.
+- **Should a customer keep the credit that was saved for a canceled job?** If all of it were kept, a huge
+  job could be parked as a savings account, against rules 5 and 7. So the next job that's handed out
+  inherits it, but only what was granted while that job was waiting too, and only enough to pay for
+  itself and start one ordinary turn. That breaks rule 3 for two customers who always have work waiting.
+  Here each has a rival of the same weight.
+  - One replaces each large job before it has been saved up for. They're never served, and get 0
+    seconds to the rival's 10,000. Letting a new job inherit would serve them, but then a job that's
+    parked for a week would let its owner's next one go at once.
+  - One has a small job ahead of each large one, and the large ones expire. Each small one ends the
+    savings, so in the long run only the small ones go. Keeping the rest would give them their share,
+    but in a burst that everyone else would wait for.
+- **Is a customer idle if their queue is only empty until their next call?** Today they are, so one who
+  submits a job only when the last is handed out gets at most one job a round. With 1-second jobs at
+  weight 4 against 1, that's a tenth of the rival's work and not four times it. Two queued jobs are
+  enough for the full share. The alternative is to keep an empty queue's turn until the next `Next`.
 
 ## Rules that must always hold
 1. No job is handed out twice, or after I've canceled it.

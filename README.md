@@ -39,6 +39,9 @@ sent ten minutes into 10,000 frames of 40 seconds, on 40 workers.
 So a small job only gets its turn *during* a batch that's larger than its owner's turn. It also waits
 behind its own customer's earlier jobs, and for a worker, since a running job is never interrupted.
 
+**Keep a customer's queue from emptying.** An empty queue ends their turn, so a service that holds jobs
+back should keep at least two of each customer's queued, and top them up after each `Next`.
+
 ## Build and run
 It needs Stet, Go 1.24 or later, and a C compiler.
 
@@ -76,7 +79,8 @@ Names and ids are UTF-8. Everything is in memory, so after a restart the service
 jobs that were waiting.
 
 A million waiting jobs take about 200 MB, and a call then takes a few microseconds. At worst `Next`
-visits every waiting customer, which took 0.7 ms with 10,000 of them.
+visits every waiting customer, which took 0.7 ms with 10,000 of them. So does canceling a customer's
+last job, which took 0.04 ms.
 
 ## What's proved
 These hold for any run of calls on the Stet library. The laws are in proved.stet.
@@ -103,7 +107,7 @@ These hold for any run of calls on the Stet library. The laws are in proved.stet
 - **Canceling the jobs ahead of one that keeps waiting doesn't stop me from being served,** whatever
   their sizes and in whatever order. Count the rounds that pay for the largest job that comes to be first
   in my queue, and add one. Before I'm handed a job, each rival is handed less than their head start plus
-  that many of their own grants. That's one job, and not my whole share (see NOTES.md).
+  that many of their own grants. Changed weights count as above. This promises one job, and not my share.
 - **Setting a weight doesn't wipe my savings.** Setting the one that I have changes nothing at all, a
   higher one keeps my credit, and a lower one takes back at most the difference in one round's grant.
 - **Credit can't be hoarded.** An idle customer has none. Apart from one round's grant, a waiting one's
@@ -118,7 +122,8 @@ of how long a job really runs. That a weight and a cost are at least 1 is checke
 ## What's only tested
 - That the order is exactly a textbook's deficit round robin, against a plain model, with cancellations
   and changes of weight.
-- What share I get if my oldest jobs keep being canceled. The share proof counts those as handed out.
+- What share I get if my oldest jobs keep being canceled. The share proof counts those as handed out,
+  and I can get little or nothing. NOTES.md says when.
 - The waits in the tables above, and which reason a refusal gives.
 - The Go package: its checks of arguments, its rounding, concurrent use under a lock, memory, a
   million jobs, and the demo. test/hosts.sh runs these.

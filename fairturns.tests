@@ -204,6 +204,38 @@ test "a customer whose oldest revisions keep expiring gets their share, thumbnai
   expect (ann - bob).abs() <= 100 + 20
 }
 
+// These fall short of a share, and NOTES.md asks the owner about them.
+test "jobs that are each replaced before they're paid for are never handed out" {
+  expect work_with_revisions([100], 1) == (0, 10_000)
+}
+
+test "a small job that's handed out ends the savings for the large one behind it" {
+  // Only 13 large jobs go, before the expiries catch up with the front of the queue.
+  expect work_with_revisions([1, 100], 20) == (13 * 100 + 181, 8_060)
+}
+
+// Ann has weight 4 and 1-second jobs, and submits another whenever one is handed out. Bob has
+// weight 1. Returns the seconds of work that she's handed while he's handed 1,000.
+fn work_with_top_ups(jobs_queued: Int) -> Int {
+  var farm = farm_of([("ann", 4), ("bob", 1)]), ann = 0
+  farm.submit_batch("ann", jobs_queued, second)
+  farm.submit_batch("bob", 100, 10 * second)
+  while farm.status("bob 99") == :waiting {
+    if farm.next()?.customer == "ann" {
+      ann += 1
+      farm.submit("ann", "more {ann}", second)
+    }
+  }
+
+  ann
+}
+
+// A queue that empties, even just until the next call, ends its customer's turn.
+test work_with_top_ups {
+  1 => 100
+  2 => 4_000
+}
+
 test "a higher weight counts from the next grant" {
   var farm = farm_of([("ann", 1), ("bob", 1)])
   farm.submit_batch("ann", 9, 10 * second)
@@ -261,6 +293,13 @@ test "a forgotten id is new again, and its old job doesn't come back" {
   farm.submit("bob", "a", 9)
   expect farm.next() == Job { id: "a", customer: "bob", cost: 9 }
   expect farm.next() is none
+}
+
+test "a cancellation that comes after its job is forgotten is taken for a new one" {
+  var farm = farm_of([("ann", 1)])
+  farm.submit("ann", "a", 5)
+  expect farm.next()?.id == "a" and farm.forget("a")
+  expect farm.cancel("a") and farm.status("a") == :canceled
 }
 
 test "over a long run, work is shared by weight whatever the jobs' sizes" {
