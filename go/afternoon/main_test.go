@@ -33,7 +33,27 @@ func TestTheAfternoon(t *testing.T) {
 	}
 }
 
-// These are README.md's figures. The ratio is the same each time, and only the size of a turn differs.
+// These are README.md's figures.
+func TestTheMeanWaits(t *testing.T) {
+	first, fair, err := playBoth()
+	if err != nil {
+		t.Fatal(err)
+	}
+	for name, want := range map[string][2]string{
+		"studio":    {"1:43:42", "1:57:12"},
+		"agency":    {"1:54:44", "0:05:49"},
+		"architect": {"3:11:29", "0:04:27"},
+		"painter":   {"2:32:17", "0:06:14"},
+		"slicer":    {"2:34:17", "0:06:10"},
+		"student":   {"1:45:15", "0:00:02"},
+	} {
+		if got := [2]string{clock(first.mean(name)), clock(fair.mean(name))}; got != want {
+			t.Errorf("the %s waited %v, want %v", name, got, want)
+		}
+	}
+}
+
+// So are these. The ratio is the same each time, and only the size of a turn differs.
 func TestLargeWeightsMakeAPreviewWait(t *testing.T) {
 	var requests []request
 	for j := range 10_000 {
