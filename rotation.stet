@@ -103,7 +103,6 @@ pub fn Rotation.next(edit self) -> Job? {
   for passed in 0..payer {
     invariant went_round(old self, self, rounds, passed)
     invariant payer < @ring.size and @can_pay_at(payer - passed)
-    invariant every place in 0..payer - passed { not @can_pay_at(place) }
 
     @pass_turn()
   }

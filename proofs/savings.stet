@@ -35,8 +35,10 @@ proof fn savings_step(
     terms.i_keep_savings(start, after, max(largest, after.account(terms.me).first_cost))
   }
 
+  // The limit on my credit is the first job's, and that job has seen every grant since the start.
   me = after.account(terms.me)
   prove me.granted_while_waiting >= me.granted - start.account(terms.me).granted
+
   if terms.hold_in(before) and terms.hold_in(after) and picked is some(job) {
     rounds = after.rounds_since(before, terms.me)
     prove rounds == 0 or (rounds - 1) * terms.my_least <= (rounds - 1) * before.weight(terms.me)

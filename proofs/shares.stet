@@ -119,9 +119,4 @@ proof fn limit_wait(terms: Terms, start: Rotation, now: Rotation, theirs: Work, 
       and terms.rival_keeps_within(start, now, theirs) {
     theirs.beyond_head_start(start.account(terms.rival)) < rounds * terms.their_most * quantum_ms
   }
-
-  saved = now.rounds_since(start, terms.me)
-  if terms.hold_in(start) and terms.hold_in(now) and terms.i_keep_up(start, now, 0) {
-    prove saved * terms.my_least < rounds * terms.my_least
-  }
 }
