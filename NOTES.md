@@ -8,7 +8,7 @@
 - **How long is a job's id remembered?** The spec says that no job is handed out twice, but not when
   the library may let an id go. It keeps each one until the service calls `forget`. After that the id
   is new again, so the service should only forget a job that nobody can still submit a second time.
-  A cancellation that comes later still succeeds, though the job has run, and takes memory for the id again.
+  A cancellation that comes later still succeeds, though the job has run, and the id takes memory again.
 - **What if an estimate is wrong?** Shares are of estimated cost, which is all that the library is
   told. A customer who can understate costs gets more of the farm, so the service should do the
   estimating.
@@ -40,8 +40,8 @@
 ## Other rules
 - A customer who was idle joins the round behind everyone who is waiting, with one round's credit.
 - Credit that's left when a customer's queue empties is lost.
-- Canceling a job that isn't first in its queue costs no credit, and it makes no difference in which
-  order several jobs are canceled.
+- Canceling a job that isn't first in its queue costs no credit, and when several are canceled in a
+  row, their order makes no difference.
 - A higher weight adds credit from the customer's next grant. A lower one also shortens the turn that
   has already been granted, so a mistaken weight can be taken back at once. A turn is at most one job
   and one grant at the customer's present weight.
