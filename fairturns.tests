@@ -50,22 +50,77 @@ test "a student's preview doesn't wait for a studio's ten thousand frames" {
   expect farm.jobs_before("preview") == 2
 }
 
-// How many frames go before a preview that's sent when 600 of them have been handed out.
-fn frames_before_preview(studio: Weight, student: Weight) -> Int {
+// A farm where the studio has queued 10,000 jobs of this many seconds.
+fn studio_batch(studio: Weight, student: Weight, seconds: Int) -> Scheduler {
   var farm = farm_of([("studio", studio), ("student", student)])
-  farm.submit_batch("studio", 10_000, 40 * second)
-  for _ in 0..600 { _ = farm.next() }
-  farm.submit("student", "preview", 20 * second)
-  farm.jobs_before("preview")
+  farm.submit_batch("studio", 10_000, seconds * second)
+  farm
 }
 
-// The preview waits for the rest of the studio's turn, which grows with the studio's weight.
-test frames_before_preview {
-  4, 1                     => 1
-  4_000, 1_000             => 400
-  4_000, 0xffff_ffff       => 400
-  40_000, 10_000           => 9_400
-  0xffff_ffff, 0xffff_ffff => 9_400
+// How many of the studio's jobs go before one that the student sends after 600 calls of `next`.
+fn Scheduler.students_wait(edit self, seconds: Int) -> Int {
+  for _ in 0..600 { _ = @next() }
+  @submit("student", "preview", seconds * second)
+  var count = 0
+  while @status("preview") == :waiting {
+    if @next()?.customer == "studio" { count += 1 }
+  }
+
+  count
+}
+
+test "a preview's wait goes by the ratio of the weights, and not by their size" {
+  weights: [(Weight, Weight)] = [
+    (4, 1),
+    (4_000, 1_000),
+    (40_000, 10_000),
+    (39_999, 10_000),
+    (4_294_967_295, 1_073_741_824),
+  ]
+  (studio, student) = each(weights)
+  var farm = studio_batch(studio, student, 40)
+  expect farm.students_wait(20) <= 3
+}
+
+test "other customers' weights don't lengthen it, whether they're waiting or idle" {
+  var farm = studio_batch(40_000, 10_000, 40)
+  farm.set_weight("light", 1)
+  farm.submit_batch("light", 10, 40 * second)
+  farm.set_weight("heavy", 4_294_967_295)
+  expect farm.students_wait(20) <= 3
+}
+
+test "a tiny job doesn't wait for a long turn of a far heavier customer's" {
+  var farm = studio_batch(1_000, 1, 40)
+  expect farm.students_wait(1) <= 26
+}
+
+test "a huge job goes when its share has paid for it, at large weights too" {
+  var farm = studio_batch(10_000, 10_000, 1)
+  expect 3_500 <= farm.students_wait(3600) <= 3_640
+}
+
+test "a customer who comes back gets their share at once, at large weights too" {
+  var farm = farm_of([("ann", 40_000), ("bob", 40_000)]), ann = 0
+  farm.submit("ann", "earlier", 10 * second)
+  farm.submit_batch("bob", 10_000, 10 * second)
+  for _ in 0..5_000 { _ = farm.next() }
+  farm.submit_batch("ann", 1_000, 10 * second)
+  for _ in 0..100 {
+    if farm.next()?.customer == "ann" { ann += 1 }
+  }
+
+  expect 45 <= ann <= 55
+}
+
+test "equal customers take turns, however large their weight and small their jobs" {
+  weight: Weight = each(1, 40_000, 0xffff_ffff)
+  var farm = farm_of([("ann", weight), ("bob", weight)])
+  farm.submit_batch("ann", 100, 1)
+  farm.submit_batch("bob", 100, 1)
+  for at in 0..100 {
+    expect farm.next()?.id == "ann {at}" and farm.next()?.id == "bob {at}"
+  }
 }
 
 test "a huge job is picked when its share has paid for it, though small ones keep arriving" {
