@@ -182,6 +182,7 @@ pub fn shares_are_fair(
   proof_only(
     if applies {
       their_work * my_least <= (mine + my_first + 2 * my_least * 10_000) * their_most
+        and terms.is_within_share(their_work, mine + my_first)
     }
   )
 }
@@ -227,11 +228,12 @@ pub fn small_job_gets_its_turn(
     spec latest = farm.rotation
   }
 
+  spec their_work = theirs.beyond_head_start(start.account(rival))
   spec rounds = job.cost.ceil_div(my_least * 10_000)
   proof limit_wait(terms, start, latest, theirs, rounds)
   proof_only(
     if applies {
-      theirs.beyond_head_start(start.account(rival)) < rounds * their_most * 10_000
+      their_work < rounds * their_most * 10_000 and terms.is_within_share(their_work, job.cost)
     }
   )
 }
@@ -276,11 +278,12 @@ pub fn is_served_despite_canceling(
     spec latest = farm.rotation
   }
 
+  spec their_work = theirs.beyond_head_start(start.account(rival))
   spec rounds = largest.ceil_div(my_least * 10_000)
   proof limit_saving(terms, start, latest, theirs, largest, rounds)
   proof_only(
     if applies {
-      theirs.beyond_head_start(start.account(rival)) < (rounds + 1) * their_most * 10_000
+      their_work < (rounds + 1) * their_most * 10_000 and terms.is_within_share(their_work, largest)
     }
   )
 }
@@ -290,6 +293,12 @@ spec data Terms { me: Text, my_least: Int, rival: Text, their_most: Int }
 
 spec fn Terms.hold_in(self, now: Rotation) -> Bool {
   now.is_waiting(@me) and now.weight(@me) >= @my_least and now.weight(@rival) <= @their_most
+}
+
+// The rival's work is less than mine, times their weight, divided by my weight, plus 40 seconds.
+// Only the ratio of our weights comes into this, and not their size.
+spec fn Terms.is_within_share(self, theirs: Int, mine: Int) -> Bool {
+  (theirs - 40_000) * @my_least < mine * @their_most
 }
 
 // The cost of all the jobs that a customer is handed in a run, and of the first of them.
