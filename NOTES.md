@@ -1,10 +1,6 @@
 # Notes
 
 ## Open questions
-- **Should large weights make long turns?** A turn is 10 seconds of work for each unit of weight, so at
-  weights of 40,000 and 10,000 a preview can wait for a whole batch that it would pass at 4 and 1.
-  Rule 7 then gives the student nothing. Scaling the grant to the weights, or refusing large ones, would
-  change the order or the calls, so for now the service has to keep its weights small.
 - **How long is a job's id remembered?** The spec says that no job is handed out twice, but not when
   the library may let an id go. It keeps each one until the service calls `forget`. After that the id
   is new again, so the service should only forget a job that nobody can still submit a second time.
@@ -35,16 +31,19 @@
 4. Slicing a batch into tiny jobs buys nobody extra.
 5. Sitting idle for a week buys nobody extra.
 6. My one huge job does eventually get picked, however many small ones keep arriving.
-7. My small job gets its turn during somebody else's enormous batch.
+7. My small job gets its turn during somebody else's enormous batch. If I have nothing else waiting,
+   each rival is first handed less than their head start, plus my job's cost times their weight divided
+   by mine, plus 40 seconds. That's so however large the weights are, ours or anyone else's.
+8. How far a rival can get ahead of their share doesn't grow when all weights are multiplied by one number.
 
 ## Other rules
 - A customer who was idle joins the round behind everyone who is waiting, with one round's credit.
 - Credit that's left when a customer's queue empties is lost.
 - Canceling a job that isn't first in its queue costs no credit, and when several are canceled in a
   row, their order makes no difference.
-- A higher weight adds credit from the customer's next grant. A lower one also shortens the turn that
-  has already been granted, so a mistaken weight can be taken back at once. A turn is at most one job
-  and one grant at the customer's present weight.
+- A new weight counts from the next round. What was saved at a mistaken one pays for at most one job.
+- Jobs that are paid for in the same round go in the round's order. So multiplying all the weights can
+  swap two jobs that are due within a millisecond of work of each other.
 - A customer can't be removed. One who is idle takes a little memory, and no time.
 - A job that was handed out is never queued again. To retry one whose worker died, the service
   submits it under a new id, and it's charged again.

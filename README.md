@@ -21,23 +21,15 @@ for range 4 { // Whenever a worker comes free, with the service's lock held:
 }
 ```
 
-It chooses by deficit round robin. **Each round grants 10 seconds of estimated work for each unit of
-weight,** and a customer is handed their jobs, oldest first, for as long as their credit covers the
-next one. A larger job is saved up for over several rounds. A small grant keeps turns short, and costs
-no time, since rounds in which nobody can pay are skipped in one step.
+It chooses by deficit round robin. A customer is handed their jobs, oldest first, each when they've
+saved up the credit for it. **Each round grants 2^-32 ms of estimated work for each unit of weight.**
+Even at the largest weight that's less than the smallest job, so a turn is never more than one job.
+Rounds in which nobody can pay are skipped in one step.
 
-**Keep weights small.** Shares go by the ratio of the weights, but a turn's length goes by their size,
-and a small job may wait for a whole turn of every other customer's. Here is a 20-second preview that's
-sent ten minutes into 10,000 frames of 40 seconds, on 40 workers.
-
-| Studio's weight | Student's weight | The studio's turn | The preview waits |
-|-:|-:|-:|-|
-| 4 | 1 | 1 frame | for at most 2 frames to be handed out |
-| 4,000 | 1,000 | 1,000 frames | 6 minutes 40 seconds |
-| 40,000 | 10,000 | 10,000 frames | for the whole batch, 2 hours 37 minutes |
-
-So a small job only gets its turn *during* a batch that's larger than its owner's turn. It also waits
-behind its own customer's earlier jobs, and for a worker, since a running job is never interrupted.
+**Only the ratios of the weights matter,** so a weight can be what a customer pays. A 20-second preview
+waits for 80 seconds of a studio's work, give or take a frame, whether their weights are 4 and 1 or
+40,000 and 10,000. A job also waits behind its own customer's earlier jobs, and for a worker, since a
+running job is never interrupted.
 
 **Keep a customer's queue from emptying.** An empty queue ends their turn, so a service that holds jobs
 back should keep at least two of each customer's queued, and top them up after each `Next`.
@@ -58,10 +50,10 @@ The demo plays a made-up afternoon on 40 workers. These are the mean waits for a
 |-|-:|-|-:|-:|
 | studio | 4 | 10,000 frames at noon | 1:43:42 | 1:57:12 |
 | agency | 2 | 150 frames every 45 minutes | 1:54:44 | 0:05:49 |
-| architect | 2 | one still that takes an hour | 3:11:29 | 0:04:27 |
-| painter | 1 | 60 frames of a minute each | 2:32:17 | 0:06:14 |
+| architect | 2 | one still that takes an hour | 3:11:29 | 0:04:28 |
+| painter | 1 | 60 frames of a minute each | 2:32:17 | 0:06:16 |
 | slicer | 1 | the same work in 3,600 tiles | 2:34:17 | 0:06:10 |
-| student | 1 | a preview every 20 minutes | 1:45:15 | 0:00:02 |
+| student | 1 | a preview every 20 minutes | 1:45:15 | 0:00:01 |
 
 ## The calls
 | Call | What it does |

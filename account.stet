@@ -1,24 +1,22 @@
 // What each call may do to one customer, in the terms that the proofs use. None of this is built.
 
-import ./customer { quantum_ms }
-
-// A customer's standing. The last three are about the job that's first in their queue, and are 0 if
-// they're idle.
+// A customer's standing, in credits. Their weight is also what one round grants them. The last
+// three are about the job that's first in their queue, and are 0 if they're idle.
 pub spec data Account {
   weight: Int,
   credit: Int,
   granted: Int,
   rounds_saved: Int,
   first_ticket: Int,
-  first_cost: Int,
+  first_price: Int,
   granted_while_waiting: Int,
 }
 
-pub spec fn Account.is_waiting(self) -> Bool { @first_cost > 0 }
+pub spec fn Account.is_waiting(self) -> Bool { @first_price > 0 }
 
 // The most that a waiting customer could hold at this weight: one round's grant, and what was
 // granted while their first job waited.
-pub spec fn Account.limit(self, weight: Int) -> Int { @granted_while_waiting + weight * quantum_ms }
+pub spec fn Account.limit(self, weight: Int) -> Int { @granted_while_waiting + weight }
 
 pub spec fn Account.is_sound(self) -> Bool {
   if @is_waiting() {
@@ -38,20 +36,20 @@ pub spec fn keeps_credit(before: Account, after: Account) -> Bool {
         after.credit == min(before.credit, after.limit(after.weight))
           and (has_same_first(before, after) or after.first_ticket > before.first_ticket)
       } else {
-        after.credit == after.weight * quantum_ms
+        after.credit == after.weight
       }
     }
 }
 
 spec fn has_same_first(before: Account, after: Account) -> Bool {
   after.first_ticket == before.first_ticket
-    and after.first_cost == before.first_cost
+    and after.first_price == before.first_price
     and after.granted_while_waiting == before.granted_while_waiting
 }
 
 // The account after this many more rounds' grants.
 pub spec fn Account.after_saving(self, rounds: Int) -> Account {
-  amount = rounds * @weight * quantum_ms
+  amount = rounds * @weight
   Account {
     ..self,
     credit: @credit + amount,
@@ -64,18 +62,18 @@ pub spec fn Account.after_saving(self, rounds: Int) -> Account {
 // The customer saved up for this many rounds, and needed every one of them.
 pub spec fn has_saved(before: Account, after: Account, rounds: Int) -> Bool {
   after == before.after_saving(rounds)
-    and (rounds == 0 or after.credit < after.first_cost + after.weight * quantum_ms)
+    and (rounds == 0 or after.credit < after.first_price + after.weight)
 }
 
 // The customer paid for their first job. If they have another, they keep the change, as far as it's
 // less than a round's grant.
 pub spec fn has_paid(before: Account, after: Account) -> Bool {
   before.is_sound()
-    and before.credit >= before.first_cost
+    and before.credit >= before.first_price
     and after.weight == before.weight
     and after.rounds_saved == before.rounds_saved
     and if after.is_waiting() {
-      after.credit == min(before.credit - before.first_cost, before.weight * quantum_ms - 1)
+      after.credit == min(before.credit - before.first_price, before.weight - 1)
         and after.first_ticket > before.first_ticket
     }
 }

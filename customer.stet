@@ -3,8 +3,10 @@
 import sorted { SortedMap }
 import ./account { Account, has_paid, has_saved, keeps_credit }
 
-// The credit that a round grants for each unit of weight, in milliseconds of estimated work.
-export const quantum_ms = 10_000
+// What a millisecond of estimated work costs. A round grants one credit for each unit of weight, so
+// even the largest weight's grant buys less than the smallest job, and no turn is longer than one
+// job. That's why the size of the weights doesn't decide a wait.
+pub const credits_per_ms = 1 << 32
 
 // A customer of weight 2 gets twice the share of a customer of weight 1.
 pub type Weight = u32 where it >= 1
@@ -22,7 +24,7 @@ pub data Queued { id: Text, cost: Cost, granted_before: i128 }
 // Rounds are only counted in proofs.
 pub spec data Rounds { count: Int }
 
-// Credit is an i128 so that it can exceed the largest cost by a round's grant.
+// Credit is an i128, since the largest job costs nearly 2^95 credits.
 pub type Customer {
   pub readonly weight: Weight,
   pub readonly credit: i128 = 0,
@@ -44,7 +46,7 @@ pub type Customer {
   // An idle customer has no credit. One who is waiting has at most a round's grant beyond what was
   // granted while their first job waited.
   claim if @queue.entries().first() is some(first) {
-    @credit <= @granted - first.value.granted_before + @weight * quantum_ms
+    @credit <= @granted - first.value.granted_before + @weight
   } else {
     @credit == 0
   }
@@ -52,13 +54,13 @@ pub type Customer {
   // What counts as granted is exactly the rounds that were saved for.
   claim every method {
     rounds = @rounds_saved.count - old @rounds_saved.count
-    @granted == old @granted + rounds * @weight * quantum_ms
+    @granted == old @granted + rounds * @weight
   }
 
 pub fn Customer.new(weight: Weight) -> Customer { Customer { weight } }
 
-// The credit that one round grants.
-fn grant(weight: Weight) -> Int { Int(weight) * quantum_ms }
+// A job's cost, in credits.
+fn price(cost: Cost) -> i128 { i128(cost) * credits_per_ms }
 
 pub fn Customer.is_waiting(self) -> Bool { not @queue.is_empty() }
 
@@ -69,14 +71,14 @@ pub fn Customer.add(edit self, id: Str, cost: Cost) -> Ticket {
   claim (old @queue).get(result) is none and @is_waiting()
   claim keeps_credit((old self).account(), @account()) and @weight == old @weight
   claim if (old self).is_waiting() { @account() == (old self).account() }
-  claim @credit == if (old self).is_waiting() { old @credit } else { @weight * quantum_ms }
+  claim @credit == if (old self).is_waiting() { old @credit } else { @weight }
   claim @queue.get(result) is some(job) and job.id == id and job.cost == cost
   claim @queue.get(result)?.granted_before == @granted  // It has no right to earlier savings.
   claim every other: Ticket {
     other == result or @queue.get(other) == (old @queue).get(other)
   }
 
-  if not @is_waiting() { @credit = grant(@weight) }
+  if not @is_waiting() { @credit = @weight }
 
   ticket = @next_ticket
   @next_ticket = ticket.checked_add(1) else counter_is_full()
@@ -84,25 +86,27 @@ pub fn Customer.add(edit self, id: Str, cost: Cost) -> Ticket {
   ticket
 }
 
-// The cost of the job that's next in the queue, or 0 if there's none.
-pub fn Customer.first_cost(self) -> Int { @queue.first()?.value.cost else 0 }
-
-pub fn Customer.can_pay(self) -> Bool { @is_waiting() and @credit >= @first_cost() }
-
-// How many more rounds' grants it takes to pay for the first job.
-pub fn Customer.rounds_short(self) -> Int {
-  require @is_waiting() and not @can_pay()
-  claim @credit + (result - 1) * grant(@weight) < @first_cost() <= @credit + result * grant(@weight)
-
-  Int(@first_cost() - @credit).ceil_div(grant(@weight))
+// The price of the job that's next in the queue, or 0 if there's none.
+fn Customer.first_price(self) -> i128 {
+  if @queue.first() is some(first) { price(first.value.cost) } else { 0 }
 }
 
-pub fn Customer.save_up(edit self, rounds: Int) {
+pub fn Customer.can_pay(self) -> Bool { @is_waiting() and @credit >= @first_price() }
+
+// How many more rounds' grants it takes to pay for the first job.
+pub fn Customer.rounds_short(self) -> i128 {
+  require @is_waiting() and not @can_pay()
+  claim @credit + (result - 1) * @weight < @first_price() <= @credit + result * @weight
+
+  (@first_price() - @credit - 1) / @weight + 1
+}
+
+pub fn Customer.save_up(edit self, rounds: i128) {
   require @is_waiting() and not @can_pay() and 1 <= rounds <= @rounds_short()
   claim has_saved((old self).account(), @account(), rounds)
   claim identical(@queue, old @queue)
 
-  amount = i128(rounds) * grant(@weight)
+  amount = rounds * @weight
   @credit += amount
   @granted = @granted.checked_add(amount) else counter_is_full()
   @rounds_saved = proof_only(Rounds { count: @rounds_saved.count + rounds })
@@ -113,8 +117,8 @@ pub fn Customer.save_up(edit self, rounds: Int) {
 pub fn Customer.pay_for_first(edit self) -> Queued {
   require @can_pay()
   claim has_paid((old self).account(), @account())
-  claim @credit < @weight * quantum_ms
-  claim result.cost == (old self).account().first_cost
+  claim @credit < @weight
+  claim result.cost * credits_per_ms == (old self).account().first_price
   claim (old @queue).get((old self).first_ticket()) == result
   claim @queue.get((old self).first_ticket()) is none
   claim every other: Ticket {
@@ -122,7 +126,8 @@ pub fn Customer.pay_for_first(edit self) -> Queued {
   }
 
   first = @queue.pop_first() else panic("a customer who can pay has a job")
-  @credit = if @queue.is_empty() { 0 } else { min(@credit - first.value.cost, grant(@weight) - 1) }
+  change = min(@credit - price(first.value.cost), @weight - 1)
+  @credit = if @queue.is_empty() { 0 } else { change }
   first.value
 }
 
@@ -157,7 +162,7 @@ pub fn Customer.set_weight(edit self, weight: Weight) {
   claim keeps_credit((old self).account(), @account())
 
   // Savings aren't lost. A lower weight takes back at most the difference in one round's grant.
-  claim 0 <= old @credit - @credit <= max(0, old @weight - weight) * quantum_ms
+  claim 0 <= old @credit - @credit <= max(0, old @weight - weight)
 
   @weight = weight
   @credit = min(@credit, credit_limit(@queue, weight, @granted))
@@ -173,10 +178,10 @@ fn credit_limit(queue: SortedMap<Ticket, Queued>, weight: Weight, granted: i128)
 
   first = queue.first() else return 0
   saved = granted - first.value.granted_before
-  saved.checked_add(grant(weight)) else counter_is_full()
+  saved.checked_add(weight) else counter_is_full()
 }
 
-// It takes 2^63 jobs from one customer to get here, or 2^127 ms of credit.
+// It takes 2^63 jobs from one customer to get here, or credit for 2^95 ms of work.
 pub fn counter_is_full() -> never { panic("a customer's count of jobs or credit has overflowed") }
 
 // The ticket of the job that's next in the queue.
@@ -192,7 +197,7 @@ pub spec fn Customer.account(self) -> Account {
     granted: @granted,
     rounds_saved: @rounds_saved.count,
     first_ticket: @first_ticket(),
-    first_cost: first?.value.cost else 0,
+    first_price: (first?.value.cost else 0) * credits_per_ms,
     granted_while_waiting: if first is some(job) { @granted - job.value.granted_before } else { 0 },
   }
 }

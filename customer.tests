@@ -1,3 +1,5 @@
+const ms = credits_per_ms
+
 fn with_jobs(weight: Weight, costs: [Cost]) -> Customer {
   var customer = Customer.new(weight)
   for at, cost in costs { _ = customer.add("job {at}", cost) }
@@ -7,19 +9,25 @@ fn with_jobs(weight: Weight, costs: [Cost]) -> Customer {
 
 test "a customer starts with one round's credit, however many jobs they bring" {
   expect with_jobs(3, []).credit == 0
-  expect with_jobs(3, [5]).credit == 30_000
-  expect with_jobs(3, [5, 5, 5]).credit == 30_000
+  expect with_jobs(3, [5]).credit == 3
+  expect with_jobs(3, [5, 5, 5]).credit == 3
+}
+
+test "one round never pays for a job, even the smallest at the greatest weight" {
+  expect not with_jobs(0xffff_ffff, [1]).can_pay()
 }
 
 test "jobs are paid for in order, and the change is kept" {
-  var customer = with_jobs(1, [4_000, 5_000, 2_000])
+  var customer = with_jobs(3_000_000_000, [1, 2, 2])
+  customer.save_up(1)
   expect customer.pay_for_first().id == "job 0"
+  customer.save_up(3)
   expect customer.pay_for_first().id == "job 1"
-  expect customer.credit == 1_000 and not customer.can_pay()
+  expect customer.credit == 15_000_000_000 - 3 * ms and not customer.can_pay()
 }
 
 test "a large job takes several rounds to save for" {
-  var customer = with_jobs(2, [60_001])
+  var customer = with_jobs(1 << 31, [2])
   expect customer.rounds_short() == 3
   customer.save_up(2)
   expect customer.rounds_short() == 1
@@ -28,7 +36,8 @@ test "a large job takes several rounds to save for" {
 }
 
 test "credit is lost when the queue empties" {
-  var customer = with_jobs(1, [1])
+  var customer = with_jobs(3_000_000_000, [1])
+  customer.save_up(1)
   _ = customer.pay_for_first()
   expect customer.credit == 0 and not customer.can_pay()
 }
@@ -43,14 +52,14 @@ test "canceling a job further back leaves the credit alone" {
   var customer = with_jobs(1, [900_000, 5])
   customer.save_up(50)
   customer.cancel(1)
-  expect customer.credit == 510_000
+  expect customer.credit == 51
 }
 
 test "a job that was waiting too inherits the credit of a canceled one" {
   var customer = with_jobs(1, [900_000, 900_000])
   customer.save_up(50)
   customer.cancel(0)
-  expect customer.credit == 510_000
+  expect customer.credit == 51
 }
 
 test "a job inherits nothing that was granted before it came" {
@@ -59,22 +68,22 @@ test "a job inherits nothing that was granted before it came" {
   _ = customer.add("late", 900_000)
   customer.save_up(2)
   customer.cancel(0)
-  expect customer.credit == 30_000
+  expect customer.credit == 3
 }
 
 test "a small job inherits no more than starts an ordinary turn" {
-  var customer = with_jobs(1, [900_000, 1_000, 1_000])
-  customer.save_up(50)
+  var customer = with_jobs(10, [900_000, 1_000, 1_000])
+  customer.save_up(50_000 * ms)
   customer.cancel(0)
-  expect customer.pay_for_first().cost == 1_000 and customer.credit == 9_999
+  expect customer.pay_for_first().cost == 1_000 and customer.credit == 9
 }
 
 test "a mistaken weight that was saved at pays for one job and an ordinary turn" {
-  var customer = with_jobs(1, [900_000, 1_000])
-  customer.set_weight(40_000)
-  customer.save_up(1)
-  customer.set_weight(1)
-  expect customer.pay_for_first().cost == 900_000 and customer.credit == 9_999
+  var customer = with_jobs(10, [900_000, 1_000])
+  customer.set_weight(4_000_000_000)
+  customer.save_up(customer.rounds_short())
+  customer.set_weight(10)
+  expect customer.pay_for_first().cost == 900_000 and customer.credit == 9
 }
 
 test "canceling the only job loses the credit" {
@@ -88,12 +97,12 @@ test "the same weight, or a higher one, leaves the credit alone" {
   var customer = with_jobs(3, [9_000_000])
   customer.save_up(50)
   customer.set_weight(each(3, 4, 0xffff_ffff))
-  expect customer.credit == 1_530_000
+  expect customer.credit == 153
 }
 
 test "a lower weight shortens one turn, and leaves the rest of the savings" {
   var customer = with_jobs(3, [9_000_000])
   customer.save_up(50)
   customer.set_weight(1)
-  expect customer.credit == 1_510_000
+  expect customer.credit == 151
 }

@@ -142,8 +142,8 @@ test "slicing a batch buys nothing extra" {
   farm.submit_batch("whole", 2, 60 * second)
   farm.submit_batch("sliced", 130 * second / slice + 1, slice)
 
-  // Both frames take 12 rounds to pay for, and the other customer gets the 11 turns in between.
-  expect farm.jobs_before("whole 1") - 1 == 110 * second / slice
+  // The slices that go before the second frame come to just less than both frames.
+  expect farm.jobs_before("whole 1") - 1 == (120 * second - 1) / slice
 }
 
 test "sitting idle buys nothing extra" {
@@ -207,7 +207,7 @@ test "parking a huge job and canceling it later buys nothing extra" {
   farm.submit("sly", "real", 500 * second)
   _ = farm.cancel("decoy")
 
-  // It takes 50 rounds to pay for, as it would for a newcomer.
+  // It's saved up for from nothing, as it would be for a newcomer.
   expect farm.jobs_before("real") == 49
 }
 
@@ -269,12 +269,12 @@ test "a small job that's handed out ends the savings for the large one behind it
   expect work_with_revisions([1, 100], 20) == (13 * 100 + 181, 8_060)
 }
 
-// Ann has weight 4 and 1-second jobs, and submits another whenever one is handed out. Bob has
-// weight 1. Returns the seconds of work that she's handed while he's handed 1,000.
-fn work_with_top_ups(jobs_queued: Int) -> Int {
-  var farm = farm_of([("ann", 4), ("bob", 1)]), ann = 0
-  farm.submit_batch("ann", jobs_queued, second)
+// Ann has 1-second jobs, and submits another whenever one is handed out. She has four times Bob's
+// weight. Returns the seconds of work that she's handed while he's handed 1,000.
+fn work_with_top_ups(bobs_weight: Weight, jobs_queued: Int) -> Int {
+  var farm = farm_of([("ann", 4 * bobs_weight), ("bob", bobs_weight)]), ann = 0
   farm.submit_batch("bob", 100, 10 * second)
+  farm.submit_batch("ann", jobs_queued, second)
   while farm.status("bob 99") == :waiting {
     if farm.next()?.customer == "ann" {
       ann += 1
@@ -285,10 +285,11 @@ fn work_with_top_ups(jobs_queued: Int) -> Int {
   ann
 }
 
-// A queue that empties, even just until the next call, ends its customer's turn.
 test work_with_top_ups {
-  1 => 100
-  2 => 4_000
+  1, 1      => 3_999
+  1, 2      => 3_999
+  10_000, 1 => 3_999
+  10_000, 2 => 3_999
 }
 
 test "a higher weight counts from the next grant" {
@@ -296,16 +297,16 @@ test "a higher weight counts from the next grant" {
   farm.submit_batch("ann", 9, 10 * second)
   farm.submit_batch("bob", 9, 10 * second)
   farm.set_weight("ann", 3)
-  expect farm.jobs_before("bob 0") == 1 and farm.jobs_before("bob 1") == 3
+  expect farm.jobs_before("bob 0") == 2 and farm.jobs_before("bob 1") == 3
 }
 
-test "a lower weight cuts a long turn short" {
+test "a lower weight ends a long run of jobs at once" {
   var farm = farm_of([("ann", 1000), ("bob", 1)])
   farm.submit_batch("ann", 900, 10 * second)
   farm.submit_batch("bob", 9, 10 * second)
   expect farm.next()?.id == "ann 0"
   farm.set_weight("ann", 1)
-  expect farm.jobs_before("bob 0") == 1 and farm.jobs_before("bob 1") == 1
+  expect farm.jobs_before("bob 0") == 0 and farm.jobs_before("bob 1") == 1
 }
 
 // Ann has a one-hour job, and Bob sends a steady stream of 10-second ones. Before every hundredth
@@ -391,11 +392,11 @@ test "reloading weights, and canceling at the back of a queue, doesn't change th
 }
 
 test "a huge job is picked though new customers keep arriving" {
-  var farm = farm_of([("ann", 1)]), arrivals = 0
+  var farm = farm_of([("ann", 10_000_000)]), arrivals = 0
   farm.submit("ann", "huge", 3600 * second)
   loop {
     arrivals += 1
-    expect arrivals <= 360  // One gets in for each of the rounds that it takes to pay.
+    expect arrivals <= 360  // At their weight, 360 ms is the share that matches her hour.
     farm.set_weight("new {arrivals}", 1000)
     farm.submit_batch("new {arrivals}", 1, 1)
     if farm.next()?.id == "huge" { break }

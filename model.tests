@@ -1,6 +1,6 @@
 // Compares the scheduler with deficit round robin as a textbook has it: credit is granted on
-// reaching the front, every round is played out, and everything is a list that's searched from the
-// start. A textbook has no cancellations or changes of weight, so those follow NOTES.md.
+// reaching the front, and everything is a list that's searched from the start. A textbook has no
+// cancellations or changes of weight, so those follow NOTES.md.
 
 import random
 import ./fairturns { Scheduler, Status }
@@ -17,13 +17,16 @@ table Tier | weight: u32 {
   double   | 2
   large    | 5
   mistaken | 40_000
+  huge     | 3_000_000_000
+  greatest | 0xffff_ffff
 }
 
-// These are below, at and just above a round's credit, and many rounds' worth.
+// The first two take just a few rounds to pay for at the largest weights.
 table Length | ms: Int {
   blink      | 1
+  wink       | 2
   short      | 3_000
-  round      | 10_000
+  even       | 10_000
   over       | 10_001
   medium     | 35_000
   long       | 240_000
@@ -34,6 +37,8 @@ type Step = submit(Who, Id, Length) | next | cancel(Id) | forget(Id) | set_weigh
 
 data PlainJob { id: Id, cost: Int, granted_while_waiting: Int = 0 }
 
+fn PlainJob.price(self) -> Int { @cost * 4_294_967_296 }
+
 // The size of a turn is promised when the lane goes to the back, and is 0 once the turn has begun.
 data Lane { who: Who, jobs: List<PlainJob>, deficit: Int = 0, promised: Int }
 
@@ -43,7 +48,7 @@ data Model {
   statuses: List<Status> = List.filled(24, Status.unknown),
 }
 
-fn Model.quantum(self, who: Who) -> Int { Int(@weights[Int(who)]) * 10_000 }
+fn Model.quantum(self, who: Who) -> Int { @weights[Int(who)] }
 
 // Takes away any credit beyond one turn and what was granted while the first job waited.
 fn Model.trim(edit self, who: Who) {
@@ -76,14 +81,34 @@ fn Model.submit(edit self, who: Who, id: Id, cost: Int) -> Bool {
   true
 }
 
+// There are too many rounds to play them all. This plays them in strides of half the size each
+// time, and leaves out any stride after which somebody could pay.
+fn Model.hurry(edit self) {
+  for power in reverse 0..50 {
+    stride = i128(1 << power)
+    if @lanes.any(lane => {
+      lane.deficit + lane.promised + stride * @quantum(lane.who) >= lane.jobs[0].price()
+    }) {
+      continue
+    }
+
+    for edit lane in @lanes {
+      amount = Int(stride * @weights[Int(lane.who)])
+      lane.deficit += amount
+      for edit job in lane.jobs { job.granted_while_waiting += amount }
+    }
+  }
+}
+
 fn Model.next(edit self) -> (Text, Text, Int)? {
+  @hurry()
   while not @lanes.is_empty() {
     var lane = @lanes.remove(0)
     lane.deficit += lane.promised
     lane.promised = 0
-    if lane.jobs[0].cost <= lane.deficit {
+    if lane.jobs[0].price() <= lane.deficit {
       job = lane.jobs.remove(0)
-      lane.deficit -= job.cost
+      lane.deficit -= job.price()
       if lane.deficit >= @quantum(lane.who) { lane.deficit = @quantum(lane.who) - 1 }
       @statuses[job.id] = :handed_out
       who = lane.who
@@ -152,7 +177,8 @@ test "the scheduler agrees with the textbook" (steps: List<Step>) { expect agree
 // Generated lists are short, so their queues seldom grow deep enough to inherit credit.
 test "it still agrees over a long, busy run" {
   var rng = random.new(each(0..20)), steps = List<Step>()
-  tiers = each(0, 3, 4)  // The weights stay as they are, vary a little, or are sometimes huge.
+  tiers = each(0, 3, 4, 6)  // The weights stay as they are, vary a little, or are sometimes huge.
+  lengths = each(2, 7)
   for _ in 0..1000 {
     id = rng.below(24)
     if tiers > 0 and rng.below(5) == 0 {
@@ -161,7 +187,7 @@ test "it still agrees over a long, busy run" {
 
     steps.push(:forget(id))
     steps.push(match rng.below(10) {
-      0..=5 => :submit(Who.all[rng.below(4)], id, Length.all[rng.below(6)])
+      0..=5 => :submit(Who.all[rng.below(4)], id, Length.all[rng.below(lengths)])
       6 | 7 => :cancel(id)
       else => :next
     })

@@ -1,11 +1,12 @@
 // The rules of NOTES.md, as laws about any run of calls. Each law is a function that makes the
-// calls on the real scheduler. This file is only here for its proofs, and nothing imports it.
+// calls on the real scheduler. Work is counted in credits. This file is only here for its proofs,
+// and nothing imports it.
 
 part proofs/progress, proofs/savings, proofs/shares
 
 import sorted
 import ./account { Account, has_paid, has_saved, keeps_credit }
-import ./customer { Ticket, counter_is_full, quantum_ms }
+import ./customer { Ticket, counter_is_full, credits_per_ms }
 import ./fairturns { Cost, Job, Scheduler, Weight }
 import ./rotation { Rotation, keeps_order, takes_turns }
 
@@ -46,7 +47,7 @@ fn make(edit farm: Scheduler, call: Call) -> Job? {
         old farm.rotation,
         farm.rotation,
         name,
-        cost_withdrawn(old farm.rotation, call, name),
+        price_withdrawn(old farm.rotation, call, name),
       )
     }
   }
@@ -167,21 +168,21 @@ pub fn shares_are_fair(
     invariant if applies { terms.rival_keeps_within(start, farm.rotation, theirs) }
 
     spec before = farm.rotation
-    spec withdrawn = cost_withdrawn(farm.rotation, call, me)
+    spec withdrawn = price_withdrawn(farm.rotation, call, me)
     picked = make(edit farm, call)
     spec applies = applies and terms.hold_in(farm.rotation)
     proof my_step(terms, start, before, farm.rotation, picked, mine, withdrawn)
     proof rival_step(terms, start, before, farm.rotation, picked, theirs)
-    spec mine += cost_to(me, picked) + withdrawn
-    spec theirs = theirs.plus(cost_to(rival, picked))
+    spec mine += price_to(me, picked) + withdrawn
+    spec theirs = theirs.plus(price_to(rival, picked))
   }
 
   spec their_work = theirs.beyond_head_start(start.account(rival))
-  spec my_first = farm.rotation.account(me).first_cost
+  spec my_first = farm.rotation.account(me).first_price
   proof compare_shares(terms, start, farm.rotation, mine, theirs)
   proof_only(
     if applies {
-      their_work * my_least <= (mine + my_first + 2 * my_least * 10_000) * their_most
+      their_work * my_least <= (mine + my_first + 2 * my_least) * their_most
         and terms.is_within_share(their_work, mine + my_first)
     }
   )
@@ -189,8 +190,7 @@ pub fn shares_are_fair(
 
 // If I have nothing else waiting, my job goes before any rival has had more turns than it takes
 // rounds to pay for it, however large their batch. Those turns come to less than their head start
-// and a round's credit for each, so they grow with the rival's weight itself, and not just its
-// ratio to mine.
+// and a round's credit for each, which is their share beside my job, whatever the weights' size.
 pub fn small_job_gets_its_turn(
   edit farm: Scheduler,
   job: Job,
@@ -204,6 +204,7 @@ pub fn small_job_gets_its_turn(
   claim succeeds and result
 
   farm.submit(job.customer, job.id, job.cost)
+  spec price = job.cost * credits_per_ms
   spec start = farm.rotation
   spec terms = Terms { me: job.customer, my_least, rival, their_most }
   spec var applies = terms.hold_in(start)
@@ -213,7 +214,7 @@ pub fn small_job_gets_its_turn(
     invariant identical(latest, farm.rotation)
     invariant farm.has_waiting(job.customer, job.id, job.cost)
     invariant farm.is_first(job.customer, job.id)
-      and latest.account(job.customer).first_cost == job.cost
+      and latest.account(job.customer).first_price == price
     invariant if applies { terms.hold_in(start) and terms.hold_in(farm.rotation) }
     invariant if applies { terms.i_keep_up(start, farm.rotation, 0) }
     invariant if applies { terms.rival_keeps_within(start, farm.rotation, theirs) }
@@ -224,16 +225,16 @@ pub fn small_job_gets_its_turn(
     spec applies = applies and terms.hold_in(farm.rotation)
     proof my_step(terms, start, latest, farm.rotation, picked, 0, 0)
     proof rival_step(terms, start, latest, farm.rotation, picked, theirs)
-    spec theirs = theirs.plus(cost_to(rival, picked))
+    spec theirs = theirs.plus(price_to(rival, picked))
     spec latest = farm.rotation
   }
 
   spec their_work = theirs.beyond_head_start(start.account(rival))
-  spec rounds = job.cost.ceil_div(my_least * 10_000)
+  spec rounds = price.ceil_div(my_least)
   proof limit_wait(terms, start, latest, theirs, rounds)
   proof_only(
     if applies {
-      their_work < rounds * their_most * 10_000 and terms.is_within_share(their_work, job.cost)
+      their_work < rounds * their_most and terms.is_within_share(their_work, price)
     }
   )
 }
@@ -257,7 +258,7 @@ pub fn is_served_despite_canceling(
   spec terms = Terms { me: job.customer, my_least, rival, their_most }
   spec var applies = terms.hold_in(start)
   spec var latest = start
-  spec var largest = start.account(job.customer).first_cost
+  spec var largest = start.account(job.customer).first_price
   spec var theirs = Work { total: 0, first: 0 }
   for call in calls {
     invariant identical(latest, farm.rotation)
@@ -273,17 +274,17 @@ pub fn is_served_despite_canceling(
     spec applies = applies and terms.hold_in(farm.rotation)
     proof savings_step(terms, start, latest, farm.rotation, picked, ticket, largest)
     proof rival_step(terms, start, latest, farm.rotation, picked, theirs)
-    spec largest = max(largest, farm.rotation.account(job.customer).first_cost)
-    spec theirs = theirs.plus(cost_to(rival, picked))
+    spec largest = max(largest, farm.rotation.account(job.customer).first_price)
+    spec theirs = theirs.plus(price_to(rival, picked))
     spec latest = farm.rotation
   }
 
   spec their_work = theirs.beyond_head_start(start.account(rival))
-  spec rounds = largest.ceil_div(my_least * 10_000)
+  spec rounds = largest.ceil_div(my_least)
   proof limit_saving(terms, start, latest, theirs, largest, rounds)
   proof_only(
     if applies {
-      their_work < (rounds + 1) * their_most * 10_000 and terms.is_within_share(their_work, largest)
+      their_work < (rounds + 1) * their_most and terms.is_within_share(their_work, largest)
     }
   )
 }
@@ -295,17 +296,17 @@ spec fn Terms.hold_in(self, now: Rotation) -> Bool {
   now.is_waiting(@me) and now.weight(@me) >= @my_least and now.weight(@rival) <= @their_most
 }
 
-// The rival's work is less than mine, times their weight, divided by my weight, plus 40 seconds.
+// The rival's work is less than mine, times their weight, divided by my weight, plus 2 ms.
 // Only the ratio of our weights comes into this, and not their size.
 spec fn Terms.is_within_share(self, theirs: Int, mine: Int) -> Bool {
-  (theirs - 40_000) * @my_least < mine * @their_most
+  (theirs - 2 * credits_per_ms) * @my_least < mine * @their_most
 }
 
-// The cost of all the jobs that a customer is handed in a run, and of the first of them.
+// The price of all the jobs that a customer is handed in a run, and of the first of them.
 spec data Work { total: Int, first: Int }
 
-spec fn Work.plus(self, cost: Int) -> Work {
-  Work { total: @total + cost, first: if @total == 0 { cost } else { @first } }
+spec fn Work.plus(self, price: Int) -> Work {
+  Work { total: @total + price, first: if @total == 0 { price } else { @first } }
 }
 
 // A customer's head start is the first job that they're handed, as far as their credit at the start
@@ -322,20 +323,20 @@ spec fn is_fair_step(before: Rotation, after: Rotation, picked: Job?) -> Bool {
   }
 }
 
-spec fn cost_to(name: Text, picked: Job?) -> Int {
-  if picked is some(job) and job.customer == name { job.cost } else { 0 }
+spec fn price_to(name: Text, picked: Job?) -> Int {
+  if picked is some(job) and job.customer == name { job.cost * credits_per_ms } else { 0 }
 }
 
-// The cost of the job that's first in a customer's queue, if this call cancels it.
-spec fn cost_withdrawn(now: Rotation, call: Call, name: Text) -> Int {
+// The price of the job that's first in a customer's queue, if this call cancels it.
+spec fn price_withdrawn(now: Rotation, call: Call, name: Text) -> Int {
   first = now.job_at(name, now.account(name).first_ticket) else return 0
-  if call is :cancel(id) and id == first.id { first.cost } else { 0 }
+  if call is :cancel(id) and id == first.id { first.cost * credits_per_ms } else { 0 }
 }
 
-// A waiting customer has the same first job, unless its cost was withdrawn.
+// A waiting customer has the same first job, unless its price was withdrawn.
 spec fn keeps_first(before: Rotation, after: Rotation, name: Text, withdrawn: Int) -> Bool {
   if before.is_waiting(name) {
-    withdrawn == before.account(name).first_cost
+    withdrawn == before.account(name).first_price
       or (withdrawn == 0 and after.account(name).first_ticket == before.account(name).first_ticket)
   }
 }

@@ -6,7 +6,7 @@
 // needs no flag for a turn that has begun.
 
 import ./account { Account, has_paid, has_saved, keeps_credit }
-import ./customer { Cost, Customer, Queued, Ticket, Weight }
+import ./customer { Cost, Customer, Queued, Ticket, Weight, credits_per_ms }
 
 // A job that has been handed out, with the customer and the cost that it was submitted with.
 pub data Job { id: Text, customer: Text, cost: Cost }
@@ -141,7 +141,7 @@ fn Rotation.skip_rounds(edit self) {
   claim went_round(old self, self, @rounds_since(old self, @ring[0]), 0)
   claim any place in 0..@ring.size { @can_pay_at(place) }
 
-  var rounds = Int.max_value()
+  var rounds = i128.max_value()
   spec var soonest = 0
   for place, name in @ring {
     invariant rounds >= 1 and 0 <= soonest < @ring.size
@@ -149,7 +149,7 @@ fn Rotation.skip_rounds(edit self) {
     invariant if place > 0 {
       rounds == @customers[@ring[soonest]].rounds_short()
     } else {
-      rounds == Int.max_value()
+      rounds == i128.max_value()
     }
 
     short = @customers[name].rounds_short()
@@ -231,7 +231,7 @@ spec fn Rotation.can_pay_at(self, place: Int) -> Bool {
 pub spec fn Rotation.account(self, name: Text) -> Account {
   claim result.is_sound()
   claim result.is_waiting() == @ring.items().has(name)
-  claim result.first_cost == (@job_at(name, result.first_ticket)?.cost else 0)
+  claim result.first_price == (@job_at(name, result.first_ticket)?.cost else 0) * credits_per_ms
 
   // No job has waited longer than the first.
   claim every ticket: Ticket {
@@ -246,7 +246,7 @@ pub spec fn Rotation.account(self, name: Text) -> Account {
     granted: 0,
     rounds_saved: 0,
     first_ticket: 0,
-    first_cost: 0,
+    first_price: 0,
     granted_while_waiting: 0,
   }
 }
@@ -305,7 +305,7 @@ pub spec fn takes_turns(before: Rotation, after: Rotation, job: Job) -> Bool {
   passed = before.place(job.customer)
   left = if after.is_waiting(job.customer) { 0 } else { 1 }
   rounds >= 0
-    and payer.first_cost == job.cost
+    and payer.first_price == job.cost * credits_per_ms
     and has_saved(payer, payer.after_saving(rounds), rounds)
     and has_paid(payer.after_saving(rounds), after.account(job.customer))
     and (left == 1 or after.place(job.customer) == 0)

@@ -16,9 +16,9 @@ fn Rotation.served(edit self, count: Int) -> Text {
   names
 }
 
-test "turns go round in order, with as many jobs as the weight pays for" {
+test "each customer is handed as many jobs as their weight pays for" {
   var rotation = rotation_of([("a", 1, List.filled(3, 10)), ("b", 3, List.filled(7, 10))])
-  expect rotation.served(11) == "abbbabbbab-"
+  expect rotation.served(11) == "bbabbbabba-"
 }
 
 test "a job that one round can't pay for is saved up for" {
@@ -26,7 +26,7 @@ test "a job that one round can't pay for is saved up for" {
   expect rotation.served(7) == "bbaabb-"
 }
 
-test "a newcomer waits for the turn that has begun, and no longer" {
+test "a newcomer waits for their share to pay for their job, and no longer" {
   var rotation = rotation_of([("a", 2, List.filled(9, 10)), ("b", 1, [])])
   expect rotation.served(1) == "a"
   _ = rotation.add("b", "", 10_000)
@@ -39,6 +39,8 @@ test "rounds in which nobody can pay take no time" {
 }
 
 test "a tie goes to whoever is earlier in the ring" {
-  var rotation = rotation_of([("a", 1, [100]), ("b", 1, [91])])
+  a: Weight = each(1, 2)
+  b: Weight = each(1, 2)
+  var rotation = rotation_of([("a", a, [100 * Int(a)]), ("b", b, [100 * Int(b)])])
   expect rotation.served(2) == "ab"
 }

@@ -24,9 +24,6 @@ import (
 //go:embed lib/libfairturns.a
 var _ string
 
-// Quantum is the credit that a round grants for each unit of weight.
-const Quantum = C.fairturns_quantum_ms * time.Millisecond
-
 // The reasons why a call is refused. A refused call changes nothing.
 var (
 	ErrUnknownCustomer  = errors.New("fairturns: the customer has no weight yet")
@@ -93,9 +90,7 @@ func (s *Scheduler) Close() {
 }
 
 // SetWeight adds a customer, or changes their weight. Weight 2 gets twice the share of weight 1.
-//
-// Keep weights small. A turn is one Quantum for each unit of weight, and a small job may have to wait
-// for a whole turn of each other customer's. So 4 and 1 give far shorter waits than 4,000 and 1,000.
+// Only the ratios matter, so 4 and 1 give the same shares and waits as 40,000 and 10,000.
 func (s *Scheduler) SetWeight(customer string, weight uint32) error {
 	if !utf8.ValidString(customer) {
 		return ErrNotUTF8

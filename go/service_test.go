@@ -1,6 +1,7 @@
 package fairturns
 
 import (
+	"flag"
 	"fmt"
 	"math/rand/v2"
 	"sync"
@@ -66,29 +67,41 @@ func TestCustomersAndWorkersAtOnce(t *testing.T) {
 	}
 }
 
-// A million jobs are queued, a third are canceled in no order, and the rest are handed out.
+var slow = flag.Bool("slow", false, "run the tests that take minutes, as slow/million.sh does")
+
+// The jobs are queued, a third are canceled in no order, and the rest are handed out.
+func runJobs(t *testing.T, jobs, customers int) {
+	farm, random := farmOf(t, nil), rand.New(rand.NewPCG(1, 2))
+	for c := range customers {
+		expect(t, farm.SetWeight(fmt.Sprint(c), uint32(c%5+1)), nil)
+	}
+	for j := range jobs {
+		cost := time.Second + time.Duration(random.Int64N(int64(10*time.Minute)))
+		expect(t, farm.Submit(fmt.Sprint(j%customers), fmt.Sprint(j), cost), nil)
+	}
+	t.Logf("the queues take %d MB", farm.heap.size>>20)
+	for _, j := range random.Perm(jobs)[:jobs/3] {
+		expect(t, farm.Cancel(fmt.Sprint(j)), nil)
+	}
+	handedOut, start := 0, time.Now()
+	for _, ok := farm.Next(); ok; _, ok = farm.Next() {
+		handedOut++
+	}
+	expect(t, handedOut, jobs-jobs/3)
+	t.Logf("Next took %v on average", time.Since(start)/time.Duration(handedOut))
+}
+
 func TestAMillionJobs(t *testing.T) {
-	const jobs = 1_000_000
-	for _, customers := range []int{1, 10_000} {
-		t.Run(fmt.Sprint(customers, " customers"), func(t *testing.T) {
-			farm, random := farmOf(t, nil), rand.New(rand.NewPCG(1, 2))
-			for c := range customers {
-				expect(t, farm.SetWeight(fmt.Sprint(c), uint32(c%5+1)), nil)
-			}
-			for j := range jobs {
-				cost := time.Second + time.Duration(random.Int64N(int64(10*time.Minute)))
-				expect(t, farm.Submit(fmt.Sprint(j%customers), fmt.Sprint(j), cost), nil)
-			}
-			t.Logf("the queues take %d MB", farm.heap.size>>20)
-			for _, j := range random.Perm(jobs)[:jobs/3] {
-				expect(t, farm.Cancel(fmt.Sprint(j)), nil)
-			}
-			handedOut := 0
-			for _, ok := farm.Next(); ok; _, ok = farm.Next() {
-				handedOut++
-			}
-			expect(t, handedOut, jobs-jobs/3)
-		})
+	for _, customers := range []int{1, 100} {
+		t.Run(fmt.Sprint(customers, " customers"), func(t *testing.T) { runJobs(t, 1_000_000, customers) })
+	}
+}
+
+func TestTenThousandCustomers(t *testing.T) {
+	if *slow {
+		runJobs(t, 1_000_000, 10_000)
+	} else {
+		runJobs(t, 20_000, 10_000)
 	}
 }
 

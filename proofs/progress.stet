@@ -16,7 +16,7 @@ spec fn way_to(now: Rotation, name: Text, ticket: Int) -> Way {
   account = now.account(name)
   Way {
     tickets: max(0, ticket - account.first_ticket),
-    shortfall: max(0, account.first_cost - min(account.credit, account.granted_while_waiting)),
+    shortfall: max(0, account.first_price - min(account.credit, account.granted_while_waiting)),
     place: now.place(name),
     front_credit: if now.ring.size > 0 { now.account(now.ring.items()[0]).credit } else { 0 },
   }

@@ -5,10 +5,10 @@ part of proved
 
 // I still have what each round since the start added, and the last of those rounds was needed.
 spec fn Terms.i_keep_savings(self, start: Rotation, now: Rotation, largest: Int) -> Bool {
-  grant = @my_least * quantum_ms
+  grant = @my_least
   saved = now.rounds_since(start, @me) * grant
   me = now.account(@me)
-  me.first_cost <= largest
+  me.first_price <= largest
     and saved <= me.credit
     and saved <= me.granted - start.account(@me).granted
     and saved - grant < largest
@@ -32,7 +32,7 @@ proof fn savings_step(
   claim if terms.hold_in(before)
       and terms.hold_in(after)
       and terms.i_keep_savings(start, before, largest) {
-    terms.i_keep_savings(start, after, max(largest, after.account(terms.me).first_cost))
+    terms.i_keep_savings(start, after, max(largest, after.account(terms.me).first_price))
   }
 
   // The limit on my credit is the first job's, and that job has seen every grant since the start.
@@ -55,11 +55,10 @@ proof fn limit_saving(
   rounds: Int,
 ) {
   require terms.my_least >= 1 and terms.their_most >= 1
-  require largest <= rounds * terms.my_least * quantum_ms
+  require largest <= rounds * terms.my_least
   claim if terms.i_keep_savings(start, now, largest)
       and terms.rival_keeps_within(start, now, theirs) {
-    theirs.beyond_head_start(start.account(terms.rival))
-      < (rounds + 1) * terms.their_most * quantum_ms
+    theirs.beyond_head_start(start.account(terms.rival)) < (rounds + 1) * terms.their_most
   }
 
   saved = now.rounds_since(start, terms.me)

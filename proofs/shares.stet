@@ -5,12 +5,12 @@ part of proved
 
 // The part of a customer's credit that they'd get to spend if their weight fell to this.
 spec fn sure_credit(account: Account, least: Int) -> Int {
-  min(account.credit, min(account.limit(least), account.first_cost - 1 + least * quantum_ms))
+  min(account.credit, min(account.limit(least), account.first_price - 1 + least))
 }
 
 // Each round that I've saved for has added to my work or my credit.
 spec fn Terms.i_keep_up(self, start: Rotation, now: Rotation, mine: Int) -> Bool {
-  granted = now.rounds_since(start, @me) * @my_least * quantum_ms
+  granted = now.rounds_since(start, @me) * @my_least
   mine + sure_credit(now.account(@me), @my_least)
     >= sure_credit(start.account(@me), @my_least) + granted
 }
@@ -19,7 +19,7 @@ spec fn Terms.i_keep_up(self, start: Rotation, now: Rotation, mine: Int) -> Bool
 // a turn that comes after my next one is extra, but can't be spent yet. Once they've paid for a
 // job, less than a grant is left of what they had at the start.
 spec fn Terms.rival_keeps_within(self, start: Rotation, now: Rotation, theirs: Work) -> Bool {
-  grant = @their_most * quantum_ms
+  grant = @their_most
   rounds = now.rounds_since(start, @me)
   credit = start.account(@rival).credit
   opening = if theirs.total == 0 { credit } else { min(credit, theirs.first + grant - 1) }
@@ -44,7 +44,7 @@ proof fn my_step(
   require withdrawn >= 0
   require if picked is none { keeps_first(before, after, terms.me, withdrawn) }
   claim if terms.hold_in(before) and terms.hold_in(after) and terms.i_keep_up(start, before, mine) {
-    terms.i_keep_up(start, after, mine + cost_to(terms.me, picked) + withdrawn)
+    terms.i_keep_up(start, after, mine + price_to(terms.me, picked) + withdrawn)
   }
 
   if terms.hold_in(before) and terms.hold_in(after) and picked is some(job) {
@@ -60,7 +60,7 @@ proof fn saving_keeps_up(account: Account, rounds: Int, least: Int) {
   require account.is_waiting() and account.is_sound() and has_saved(account, saved, rounds)
   require rounds >= 0 and 1 <= least <= account.weight
 
-  claim sure_credit(saved, least) >= sure_credit(account, least) + rounds * least * quantum_ms
+  claim sure_credit(saved, least) >= sure_credit(account, least) + rounds * least
 }
 
 // One call keeps `rival_keeps_within`, since nobody saves twice between two of my turns.
@@ -76,7 +76,7 @@ proof fn rival_step(
   claim if terms.hold_in(before)
       and terms.hold_in(after)
       and terms.rival_keeps_within(start, before, theirs) {
-    terms.rival_keeps_within(start, after, theirs.plus(cost_to(terms.rival, picked)))
+    terms.rival_keeps_within(start, after, theirs.plus(price_to(terms.rival, picked)))
   }
 
   if terms.hold_in(before) and terms.hold_in(after) and picked is some(job) {
@@ -93,8 +93,7 @@ proof fn compare_shares(terms: Terms, start: Rotation, now: Rotation, mine: Int,
       and terms.i_keep_up(start, now, mine)
       and terms.rival_keeps_within(start, now, theirs) {
     theirs.beyond_head_start(start.account(terms.rival)) * terms.my_least
-      <= (mine + now.account(terms.me).first_cost + 2 * terms.my_least * quantum_ms)
-        * terms.their_most
+      <= (mine + now.account(terms.me).first_price + 2 * terms.my_least) * terms.their_most
   }
 
   if terms.hold_in(start)
@@ -102,21 +101,20 @@ proof fn compare_shares(terms: Terms, start: Rotation, now: Rotation, mine: Int,
       and terms.i_keep_up(start, now, mine)
       and terms.rival_keeps_within(start, now, theirs) {
     rounds = now.rounds_since(start, terms.me)
-    prove theirs.beyond_head_start(start.account(terms.rival))
-      <= (rounds + 1) * terms.their_most * quantum_ms
-    prove mine + now.account(terms.me).first_cost >= (rounds - 1) * terms.my_least * quantum_ms
+    prove theirs.beyond_head_start(start.account(terms.rival)) <= (rounds + 1) * terms.their_most
+    prove mine + now.account(terms.me).first_price >= (rounds - 1) * terms.my_least
   }
 }
 
 // My first job is paid for by this many rounds, counting the one that I was granted on joining.
 proof fn limit_wait(terms: Terms, start: Rotation, now: Rotation, theirs: Work, rounds: Int) {
   require terms.my_least >= 1 and terms.their_most >= 1
-  require start.account(terms.me).credit == start.weight(terms.me) * quantum_ms
-  require now.account(terms.me).first_cost <= rounds * terms.my_least * quantum_ms
+  require start.account(terms.me).credit == start.weight(terms.me)
+  require now.account(terms.me).first_price <= rounds * terms.my_least
   claim if terms.hold_in(start)
       and terms.hold_in(now)
       and terms.i_keep_up(start, now, 0)
       and terms.rival_keeps_within(start, now, theirs) {
-    theirs.beyond_head_start(start.account(terms.rival)) < rounds * terms.their_most * quantum_ms
+    theirs.beyond_head_start(start.account(terms.rival)) < rounds * terms.their_most
   }
 }

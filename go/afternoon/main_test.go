@@ -42,10 +42,10 @@ func TestTheMeanWaits(t *testing.T) {
 	for name, want := range map[string][2]string{
 		"studio":    {"1:43:42", "1:57:12"},
 		"agency":    {"1:54:44", "0:05:49"},
-		"architect": {"3:11:29", "0:04:27"},
-		"painter":   {"2:32:17", "0:06:14"},
+		"architect": {"3:11:29", "0:04:28"},
+		"painter":   {"2:32:17", "0:06:16"},
 		"slicer":    {"2:34:17", "0:06:10"},
-		"student":   {"1:45:15", "0:00:02"},
+		"student":   {"1:45:15", "0:00:01"},
 	} {
 		if got := [2]string{clock(first.mean(name)), clock(fair.mean(name))}; got != want {
 			t.Errorf("the %s waited %v, want %v", name, got, want)
@@ -53,15 +53,15 @@ func TestTheMeanWaits(t *testing.T) {
 	}
 }
 
-// So are these. The ratio is the same each time, and only the size of a turn differs.
-func TestLargeWeightsMakeAPreviewWait(t *testing.T) {
+// The ratio is the same each time, and only the size of the weights differs.
+func TestLargeWeightsDontMakeAPreviewWait(t *testing.T) {
 	var requests []request
 	for j := range 10_000 {
 		requests = append(requests, request{customer: "studio", id: fmt.Sprint(j), cost: 40 * time.Second})
 	}
 	requests = append(requests, request{at: 10 * time.Minute, customer: "student", id: "preview", cost: 20 * time.Second})
 
-	for weight, want := range map[uint32]string{1: "0:00:00", 1_000: "0:06:40", 10_000: "2:36:40"} {
+	for _, weight := range []uint32{1, 1_000, 10_000, 1_000_000_000} {
 		farm := fairturns.New()
 		defer farm.Close()
 		if err := errors.Join(farm.SetWeight("studio", 4*weight), farm.SetWeight("student", weight)); err != nil {
@@ -71,8 +71,8 @@ func TestLargeWeightsMakeAPreviewWait(t *testing.T) {
 		if err != nil {
 			t.Fatal(err)
 		}
-		if wait := clock(got.longest("student")); wait != want {
-			t.Errorf("at weights %d and %d the preview waited %s, want %s", 4*weight, weight, wait, want)
+		if wait := got.longest("student"); wait != 0 {
+			t.Errorf("at weights %d and %d the preview waited %v", 4*weight, weight, wait)
 		}
 	}
 }
