@@ -32,6 +32,9 @@ pub type Customer {
   pub readonly queue: SortedMap<Ticket, Queued> = SortedMap.new(),
   pub readonly next_ticket: Ticket = 0,
 
+  // Choosing a job reads this for every waiting customer, and looking in each queue is too slow.
+  first_price: i128 = 0,
+
   // How many rounds' grants `save_up` has ever added.
   pub readonly rounds_saved: ProofOnly<Rounds> = proof_only(Rounds { count: 0 }),
 }
@@ -42,6 +45,7 @@ pub type Customer {
     if earlier.key < later.key { earlier.value.granted_before <= later.value.granted_before }
   }
   claim @credit >= 0 and @granted >= 0
+  claim @first_price == (@queue.entries().first()?.value.cost else 0) * credits_per_ms
 
   // An idle customer has no credit. One who is waiting has at most a round's grant beyond what was
   // granted while their first job waited.
@@ -59,8 +63,12 @@ pub type Customer {
 
 pub fn Customer.new(weight: Weight) -> Customer { Customer { weight } }
 
-// A job's cost, in credits.
-fn price(cost: Cost) -> i128 { i128(cost) * credits_per_ms }
+// What the first job in a queue costs in credits, or 0 if there's none.
+fn price_of_first(queue: SortedMap<Ticket, Queued>) -> i128 {
+  proved require queue.is_valid()
+
+  i128(queue.first()?.value.cost else 0) * credits_per_ms
+}
 
 pub fn Customer.is_waiting(self) -> Bool { not @queue.is_empty() }
 
@@ -83,26 +91,24 @@ pub fn Customer.add(edit self, id: Str, cost: Cost) -> Ticket {
   ticket = @next_ticket
   @next_ticket = ticket.checked_add(1) else counter_is_full()
   _ = @queue.put(ticket, Queued { id, cost, granted_before: @granted })
+  @first_price = price_of_first(@queue)
   ticket
 }
 
-// The price of the job that's next in the queue, or 0 if there's none.
-fn Customer.first_price(self) -> i128 {
-  if @queue.first() is some(first) { price(first.value.cost) } else { 0 }
-}
-
-pub fn Customer.can_pay(self) -> Bool { @is_waiting() and @credit >= @first_price() }
+pub fn Customer.can_pay(self) -> Bool { @is_waiting() and @credit >= @first_price }
 
 // How many more rounds' grants it takes to pay for the first job.
 pub fn Customer.rounds_short(self) -> i128 {
-  require @is_waiting() and not @can_pay()
-  claim @credit + (result - 1) * @weight < @first_price() <= @credit + result * @weight
+  claim result >= 0 and (result == 0) == (@credit >= @first_price)
+  claim if result > 0 {
+    @credit + (result - 1) * @weight < @first_price <= @credit + result * @weight
+  }
 
-  (@first_price() - @credit - 1) / @weight + 1
+  if @credit >= @first_price { 0 } else { (@first_price - @credit - 1) / @weight + 1 }
 }
 
 pub fn Customer.save_up(edit self, rounds: i128) {
-  require @is_waiting() and not @can_pay() and 1 <= rounds <= @rounds_short()
+  proved require 1 <= rounds <= @rounds_short()
   claim has_saved((old self).account(), @account(), rounds)
   claim identical(@queue, old @queue)
 
@@ -126,8 +132,8 @@ pub fn Customer.pay_for_first(edit self) -> Queued {
   }
 
   first = @queue.pop_first() else panic("a customer who can pay has a job")
-  change = min(@credit - price(first.value.cost), @weight - 1)
-  @credit = if @queue.is_empty() { 0 } else { change }
+  @credit = if @queue.is_empty() { 0 } else { min(@credit - @first_price, @weight - 1) }
+  @first_price = price_of_first(@queue)
   first.value
 }
 
@@ -153,6 +159,7 @@ pub fn Customer.cancel(edit self, ticket: Ticket) {
   }
 
   @credit = min(@credit, credit_limit(@queue, @weight, @granted))
+  @first_price = price_of_first(@queue)
 }
 
 // A higher weight counts from the next grant. A lower one also shortens the turn that's been

@@ -98,11 +98,12 @@ pub fn Rotation.next(edit self) -> Job? {
   claim if result is some(job) { takes_turns(old self, self, job) }
 
   if @ring.is_empty() { return none }
-  payer = @find_payer()
-  spec rounds = @rounds_since(old self, @ring[payer])
+  (payer, rounds) = @find_payer()
+  if rounds > 0 { @skip_rounds(rounds) }
   for passed in 0..payer {
     invariant went_round(old self, self, rounds, passed)
     invariant payer < @ring.size and @can_pay_at(payer - passed)
+    invariant every place in 0..payer - passed { not @can_pay_at(place) }
 
     @pass_turn()
   }
@@ -110,51 +111,35 @@ pub fn Rotation.next(edit self) -> Job? {
   @serve_front()
 }
 
-// Returns the place in the ring of the first customer who can pay, after granting as many whole
-// rounds as it takes for there to be one.
-fn Rotation.find_payer(edit self) -> Size {
-  require not @ring.is_empty()
-  claim went_round(old self, self, @rounds_since(old self, @ring[0]), 0)
-  claim result < @ring.size and @can_pay_at(result)
-  claim every place in 0..result { not @can_pay_at(place) }
+// Returns the place in the ring of the first customer who will be able to pay, and how many whole
+// rounds have to go by before then.
+fn Rotation.find_payer(self) -> (Size, i128) {
+  proved require @ring.size > 0
+  claim @is_soonest(result.0, result.1, @ring.size)
 
-  if @first_payer() is some(place) { return place }
-  @skip_rounds()
-  @first_payer() else panic("somebody can pay after the skipped rounds")
-}
-
-fn Rotation.first_payer(self) -> Size? {
-  claim if result is some(place) { place < @ring.size and @can_pay_at(place) }
-  claim every place in 0..(result else @ring.size) { not @can_pay_at(place) }
-
+  var payer: Size = 0, rounds = @customers[@ring[0]].rounds_short()
   for place, name in @ring {
-    if @customers[name].can_pay() { return place }
-  }
-
-  none
-}
-
-// Grants at once all the rounds in which nobody could pay, so that a huge job takes no longer to
-// choose than a small one. Whole rounds leave the ring's order as it was.
-fn Rotation.skip_rounds(edit self) {
-  proved require @ring.size > 0 and every place in 0..@ring.size { not @can_pay_at(place) }
-  claim went_round(old self, self, @rounds_since(old self, @ring[0]), 0)
-  claim any place in 0..@ring.size { @can_pay_at(place) }
-
-  var rounds = i128.max_value()
-  spec var soonest = 0
-  for place, name in @ring {
-    invariant rounds >= 1 and 0 <= soonest < @ring.size
-    invariant every earlier in 0..place { rounds <= @customers[@ring[earlier]].rounds_short() }
-    invariant if place > 0 {
-      rounds == @customers[@ring[soonest]].rounds_short()
-    } else {
-      rounds == i128.max_value()
-    }
+    invariant @is_soonest(payer, rounds, place)
 
     short = @customers[name].rounds_short()
-    spec soonest = if short <= rounds { place } else { soonest }
-    rounds = min(rounds, short)
+    if short < rounds {
+      payer = place
+      rounds = short
+    }
+
+    if rounds == 0 { break }
+  }
+
+  (payer, rounds)
+}
+
+// Grants at once the rounds in which nobody could pay, so that a huge job takes no longer to choose
+// than a small one. Whole rounds leave the ring's order as it was.
+fn Rotation.skip_rounds(edit self, rounds: i128) {
+  proved require rounds >= 1 and every place in 0..@ring.size { rounds <= @rounds_short_at(place) }
+  claim went_round(old self, self, rounds, 0)
+  claim every place in 0..@ring.size {
+    @can_pay_at(place) == ((old self).rounds_short_at(place) == rounds)
   }
 
   for place, name in @ring {
@@ -224,6 +209,20 @@ pub spec fn took_first(before: Rotation, after: Rotation, job: Job) -> Bool {
 spec fn Rotation.can_pay_at(self, place: Int) -> Bool {
   name = @ring.items().get(place) else return false
   @customers.get(name) is some(customer) and customer.can_pay()
+}
+
+spec fn Rotation.rounds_short_at(self, place: Int) -> Int {
+  name = @ring.items().get(place) else return 0
+  @customers.get(name)?.rounds_short() else 0
+}
+
+// The payer is this many rounds short. Everyone ahead of them is more, and nobody in the first
+// `seen` places is fewer.
+spec fn Rotation.is_soonest(self, payer: Int, rounds: Int, seen: Int) -> Bool {
+  0 <= payer < @ring.size
+    and rounds == @rounds_short_at(payer)
+    and (every place in 0..payer { rounds < @rounds_short_at(place) })
+    and (every place in 0..seen { rounds <= @rounds_short_at(place) })
 }
 
 // The rest are about credit, and the order of turns.
