@@ -269,27 +269,30 @@ test "a small job that's handed out ends the savings for the large one behind it
   expect work_with_revisions([1, 100], 20) == (13 * 100 + 181, 8_060)
 }
 
-// Ann has 1-second jobs, and submits another whenever one is handed out. She has four times Bob's
-// weight. Returns the seconds of work that she's handed while he's handed 1,000.
-fn work_with_top_ups(bobs_weight: Weight, jobs_queued: Int) -> Int {
+// Ann has jobs of this cost, and submits another whenever one is handed out. She has four times
+// Bob's weight. Returns how many she's handed while he's handed 100 that are ten times as large.
+fn work_with_top_ups(bobs_weight: Weight, cost: Cost, jobs_queued: Int) -> Int {
   var farm = farm_of([("ann", 4 * bobs_weight), ("bob", bobs_weight)]), ann = 0
-  farm.submit_batch("bob", 100, 10 * second)
-  farm.submit_batch("ann", jobs_queued, second)
+  farm.submit_batch("bob", 100, 10 * cost)
+  farm.submit_batch("ann", jobs_queued, cost)
   while farm.status("bob 99") == :waiting {
     if farm.next()?.customer == "ann" {
       ann += 1
-      farm.submit("ann", "more {ann}", second)
+      farm.submit("ann", "more {ann}", cost)
     }
   }
 
   ann
 }
 
+// Her 4,000th is due with his last, and he wins the tie.
 test work_with_top_ups {
-  1, 1      => 3_999
-  1, 2      => 3_999
-  10_000, 1 => 3_999
-  10_000, 2 => 3_999
+  1, second, 1        => 3_999
+  1, second, 2        => 3_999
+  10_000, second, 1   => 3_999
+  10_000, second, 2   => 3_999
+  1_000_000_000, 1, 1 => 3_999
+  1_000_000_000, 1, 2 => 3_999
 }
 
 test "a higher weight counts from the next grant" {
