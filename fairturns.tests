@@ -295,6 +295,50 @@ test work_with_top_ups {
   1_000_000_000, 1, 2 => 3_999
 }
 
+// A customer who keeps this many jobs queued, with these two costs by turns.
+data Feeder { weight: Weight, costs: [Cost; 2], jobs_queued: Depth }
+type Depth = Int where 1 <= it <= 3
+
+fn Feeder.submit(self, edit farm: Scheduler, name: Str, number: Int) {
+  farm.submit(name, "{name}/{number}", @costs[number % 2])
+}
+
+// Whether the jobs go in the same order as if they had all been queued at the start.
+fn is_same_order_when_fed(feeders: [Feeder]) -> Bool {
+  calls = 30
+  var eager = Scheduler.new(), fed = Scheduler.new(), submitted = List<Int>()
+  for at, feeder in feeders {
+    eager.set_weight("{at}", feeder.weight)
+    fed.set_weight("{at}", feeder.weight)
+    for number in 0..calls { feeder.submit(edit eager, "{at}", number) }
+    for number in 0..feeder.jobs_queued { feeder.submit(edit fed, "{at}", number) }
+    submitted.push(feeder.jobs_queued)
+  }
+
+  for _ in 0..calls {
+    picked = fed.next()
+    if picked != eager.next() { return false }
+    if picked?.customer.to_int() is some(at) {
+      feeders[at].submit(edit fed, "{at}", submitted[at])
+      submitted[at] += 1
+    }
+  }
+
+  true
+}
+
+test "holding jobs back until they're needed neither gains nor loses a turn" (feeders: [Feeder]) {
+  expect is_same_order_when_fed(feeders)
+}
+
+// Leftover credit counts for most here.
+test "nor does it with the smallest jobs at large weights" {
+  expect is_same_order_when_fed([
+    Feeder { weight: each(16_384, 0xffff_ffff), costs: [1, each(1, 2)], jobs_queued: each(1, 2) },
+    Feeder { weight: each(52_429, 3_000_000_000), costs: [1, 1], jobs_queued: each(1, 2) },
+  ])
+}
+
 test "a higher weight counts from the next grant" {
   var farm = farm_of([("ann", 1), ("bob", 1)])
   farm.submit_batch("ann", 9, 10 * second)

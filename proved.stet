@@ -143,10 +143,11 @@ pub fn is_handed_out_in_the_end(edit farm: Scheduler, job: Job) -> Bool {
   }
 }
 
-// While I have work waiting, no rival gets ahead of me, weight for weight, by more than their head
-// start, a job of mine and two rounds' credit. That doesn't grow with the length of the run, and
-// any call may be made in it. If our weights change, it holds for my least and their most. A job
-// that I cancel while it's first in my queue counts as mine, since its savings may go with it.
+// If I have a job waiting whenever a worker comes free, and never cancel my only one, no rival gets
+// ahead of me, weight for weight, by more than their head start, a job of mine and two rounds'
+// credit. That doesn't grow with the length of the run, and any call may be made in it. If our
+// weights change, it holds for my least and their most. A job that I cancel while it's first in my
+// queue counts as mine, since its savings may go with it.
 pub fn shares_are_fair(
   edit farm: Scheduler,
   me: Text,
@@ -163,14 +164,16 @@ pub fn shares_are_fair(
   spec var mine = 0
   spec var theirs = Work { total: 0, first: 0 }
   for call in calls {
-    invariant if applies { terms.hold_in(start) and terms.hold_in(farm.rotation) }
+    invariant if applies { terms.hold_in(start) and terms.fit(farm.rotation) }
     invariant if applies { terms.i_keep_up(start, farm.rotation, mine) }
     invariant if applies { terms.rival_keeps_within(start, farm.rotation, theirs) }
 
     spec before = farm.rotation
     spec withdrawn = price_withdrawn(farm.rotation, call, me)
     picked = make(edit farm, call)
-    spec applies = applies and terms.hold_in(farm.rotation)
+    spec was_idle = call == :next and not before.is_waiting(me)
+    spec canceled_all = withdrawn > 0 and not farm.rotation.is_waiting(me)
+    spec applies = applies and terms.fit(farm.rotation) and not was_idle and not canceled_all
     proof my_step(terms, start, before, farm.rotation, picked, mine, withdrawn)
     proof rival_step(terms, start, before, farm.rotation, picked, theirs)
     spec mine += price_to(me, picked) + withdrawn
@@ -292,9 +295,11 @@ pub fn is_served_despite_canceling(
 // Two customers who are compared, and the limits on their weights.
 spec data Terms { me: Text, my_least: Int, rival: Text, their_most: Int }
 
-spec fn Terms.hold_in(self, now: Rotation) -> Bool {
-  now.is_waiting(@me) and now.weight(@me) >= @my_least and now.weight(@rival) <= @their_most
+spec fn Terms.fit(self, now: Rotation) -> Bool {
+  now.weight(@me) >= @my_least and now.weight(@rival) <= @their_most
 }
+
+spec fn Terms.hold_in(self, now: Rotation) -> Bool { now.is_waiting(@me) and @fit(now) }
 
 // The rival's work is less than mine, times their weight, divided by my weight, plus 2 ms.
 // Only the ratio of our weights comes into this, and not their size.
