@@ -19,16 +19,13 @@
   - One has a small job ahead of each large one, and the large ones expire. Each small one ends the
     savings, so in the long run only the small ones go. Keeping the rest would give them their share,
     but in a burst that everyone else would wait for.
-- **Is a customer idle if their queue is only empty until their next call?** Today they are, so one who
-  submits a job only when the last is handed out gets at most one job a round. With 1-second jobs at
-  weight 4 against 1, that's a tenth of the rival's work and not four times it. Two queued jobs are
-  enough for the full share. The alternative is to keep an empty queue's turn until the next `Next`.
 
 ## Rules that must always hold
 1. No job is handed out twice, or after I've canceled it.
 2. None of my jobs is lost, and no worker is turned away while a job is waiting.
-3. While we all have work waiting, each of us gets our agreed share over time.
-4. Slicing a batch into tiny jobs buys nobody extra.
+3. If I have a job waiting whenever a worker comes free, and cancel nothing, I get my agreed share over
+   time.
+4. Slicing a batch into tiny jobs, or queuing one job at a time, buys nobody extra.
 5. Sitting idle for a week buys nobody extra.
 6. My one huge job does eventually get picked, however many small ones keep arriving.
 7. My small job gets its turn during somebody else's enormous batch. If I have nothing else waiting,
@@ -37,8 +34,10 @@
 8. How far a rival can get ahead of their share doesn't grow when all weights are multiplied by one number.
 
 ## Other rules
-- A customer who was idle joins the round behind everyone who is waiting, with one round's credit.
-- Credit that's left when a customer's queue empties is lost.
+- A customer whose queue was empty joins the round behind everyone who is waiting, and is granted one
+  round's credit.
+- Credit that's left when a customer's last job is handed out is lost at the next call of `Next`, unless
+  they've submitted by then. Canceling their only job loses it at once.
 - Canceling a job that isn't first in its queue costs no credit, and when several are canceled in a
   row, their order makes no difference.
 - A new weight counts from the next round. What was saved at a mistaken one pays for at most one job.

@@ -31,8 +31,8 @@ waits for 80 seconds of a studio's work, give or take a frame, whether their wei
 40,000 and 10,000. A job also waits behind its own customer's earlier jobs, and for a worker, since a
 running job is never interrupted.
 
-**Keep a customer's queue from emptying.** An empty queue ends their turn, so a service that holds jobs
-back should keep at least two of each customer's queued, and top them up after each `Next`.
+**A customer is only idle if they have nothing waiting when `Next` is called.** So a service that holds
+jobs back can submit each customer's next one when the last is handed out, and they get the same share.
 
 ## Build and run
 It needs Stet, Go 1.24 or later, and a C compiler.

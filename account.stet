@@ -1,7 +1,7 @@
 // What each call may do to one customer, in the terms that the proofs use. None of this is built.
 
 // A customer's standing, in credits. Their weight is also what one round grants them. The last
-// three are about the job that's first in their queue, and are 0 if they're idle.
+// three are about the job that's first in their queue, and are 0 if it's empty.
 pub spec data Account {
   weight: Int,
   credit: Int,
@@ -14,30 +14,35 @@ pub spec data Account {
 
 pub spec fn Account.is_waiting(self) -> Bool { @first_price > 0 }
 
-// The most that a waiting customer could hold at this weight: one round's grant, and what was
-// granted while their first job waited.
+// The most that a customer could hold at this weight: one round's grant, and what was granted while
+// their first job waited.
 pub spec fn Account.limit(self, weight: Int) -> Int { @granted_while_waiting + weight }
 
 pub spec fn Account.is_sound(self) -> Bool {
-  if @is_waiting() {
-    @weight >= 1 and @granted_while_waiting >= 0 and 0 <= @credit <= @limit(@weight)
-  } else {
-    @weight >= 0 and @credit == 0
-  }
+  0 <= @credit <= @limit(@weight)
+    and if @is_waiting() {
+      @weight >= 1 and @granted_while_waiting >= 0
+    } else {
+      @first_price == 0 and @granted_while_waiting == 0
+    }
 }
 
-// What any call but `next` may do. A customer who was idle starts with one round's grant, and one
-// who is still waiting keeps as much credit as their limit allows.
+// What any call but `next` may do. A customer whose queue was empty saves up for one round when a
+// job comes, and one who cancels their only job loses their credit. Anyone else keeps as much as
+// their limit allows.
 pub spec fn keeps_credit(before: Account, after: Account) -> Bool {
-  after.rounds_saved == before.rounds_saved
-    and after.granted == before.granted
-    and if after.is_waiting() {
-      if before.is_waiting() {
-        after.credit == min(before.credit, after.limit(after.weight))
-          and (has_same_first(before, after) or after.first_ticket > before.first_ticket)
-      } else {
-        after.credit == after.weight
-      }
+  rounds = if after.is_waiting() and not before.is_waiting() { 1 } else { 0 }
+  grant = if rounds == 1 { after.weight } else { 0 }
+  after.rounds_saved == before.rounds_saved + rounds
+    and after.granted == before.granted + grant
+    and if not before.is_waiting() {
+      after.granted_while_waiting == grant
+        and after.credit == min(before.credit, after.weight) + grant
+    } else if after.is_waiting() {
+      after.credit == min(before.credit, after.limit(after.weight))
+        and (has_same_first(before, after) or after.first_ticket > before.first_ticket)
+    } else {
+      after.credit == 0
     }
 }
 
@@ -65,15 +70,13 @@ pub spec fn has_saved(before: Account, after: Account, rounds: Int) -> Bool {
     and (rounds == 0 or after.credit < after.first_price + after.weight)
 }
 
-// The customer paid for their first job. If they have another, they keep the change, as far as it's
-// less than a round's grant.
+// The customer paid for their first job, and kept the change, as far as it's less than a round's
+// grant.
 pub spec fn has_paid(before: Account, after: Account) -> Bool {
   before.is_sound()
     and before.credit >= before.first_price
     and after.weight == before.weight
     and after.rounds_saved == before.rounds_saved
-    and if after.is_waiting() {
-      after.credit == min(before.credit - before.first_price, before.weight - 1)
-        and after.first_ticket > before.first_ticket
-    }
+    and after.credit == min(before.credit - before.first_price, before.weight - 1)
+    and if after.is_waiting() { after.first_ticket > before.first_ticket }
 }

@@ -47,12 +47,11 @@ pub type Customer {
   claim @credit >= 0 and @granted >= 0
   claim @first_price == (@queue.entries().first()?.value.cost else 0) * credits_per_ms
 
-  // An idle customer has no credit. One who is waiting has at most a round's grant beyond what was
-  // granted while their first job waited.
+  // A customer has at most a round's grant beyond what was granted while their first job waited.
   claim if @queue.entries().first() is some(first) {
     @credit <= @granted - first.value.granted_before + @weight
   } else {
-    @credit == 0
+    @credit <= @weight
   }
 
   // What counts as granted is exactly the rounds that were saved for.
@@ -72,26 +71,26 @@ fn price_of_first(queue: SortedMap<Ticket, Queued>) -> i128 {
 
 pub fn Customer.is_waiting(self) -> Bool { not @queue.is_empty() }
 
-// Puts a job at the back of the queue. A customer who was idle is granted the credit for one turn,
-// however long they were away.
+// Puts a job at the back of the queue. If that was empty, the customer is granted one round's
+// credit, however long they were away.
 pub fn Customer.add(edit self, id: Str, cost: Cost) -> Ticket {
   claim every entry in (old @queue).entries() { entry.key < result }
   claim (old @queue).get(result) is none and @is_waiting()
   claim keeps_credit((old self).account(), @account()) and @weight == old @weight
   claim if (old self).is_waiting() { @account() == (old self).account() }
-  claim @credit == if (old self).is_waiting() { old @credit } else { @weight }
+  claim @credit == old @credit + if (old self).is_waiting() { 0 } else { @weight }
   claim @queue.get(result) is some(job) and job.id == id and job.cost == cost
-  claim @queue.get(result)?.granted_before == @granted  // It has no right to earlier savings.
+  claim @queue.get(result)?.granted_before == old @granted  // It has no right to earlier savings.
   claim every other: Ticket {
     other == result or @queue.get(other) == (old @queue).get(other)
   }
 
-  if not @is_waiting() { @credit = @weight }
-
+  was_waiting = @is_waiting()
   ticket = @next_ticket
   @next_ticket = ticket.checked_add(1) else counter_is_full()
   _ = @queue.put(ticket, Queued { id, cost, granted_before: @granted })
   @first_price = price_of_first(@queue)
+  if not was_waiting { @save_up(1) }
   ticket
 }
 
@@ -118,8 +117,8 @@ pub fn Customer.save_up(edit self, rounds: i128) {
   @rounds_saved = proof_only(Rounds { count: @rounds_saved.count + rounds })
 }
 
-// Pays for the first job, and removes it. Credit that's left when the queue empties is lost. So is
-// any beyond an ordinary turn's, or savings for a canceled job could pay for a burst of small ones.
+// Pays for the first job, and removes it. The customer keeps the change, as far as it's less than a
+// round's grant, or savings for a canceled job could pay for a burst of small ones.
 pub fn Customer.pay_for_first(edit self) -> Queued {
   require @can_pay()
   claim has_paid((old self).account(), @account())
@@ -132,19 +131,30 @@ pub fn Customer.pay_for_first(edit self) -> Queued {
   }
 
   first = @queue.pop_first() else panic("a customer who can pay has a job")
-  @credit = if @queue.is_empty() { 0 } else { min(@credit - @first_price, @weight - 1) }
+  @credit = min(@credit - @first_price, @weight - 1)
   @first_price = price_of_first(@queue)
   first.value
 }
 
+// A customer who has nothing waiting loses their credit.
+pub fn Customer.forfeit_if_idle(edit self) {
+  claim identical(self, Customer {
+    ..old self,
+    credit: if @is_waiting() { old @credit } else { 0 },
+  })
+
+  if not @is_waiting() { @credit = 0 }
+}
+
 // Removes a job without paying for it.
 pub fn Customer.cancel(edit self, ticket: Ticket) {
+  proved require @queue.get(ticket) is not none
   claim @queue.get(ticket) is none
   claim every other: Ticket {
     other == ticket or @queue.get(other) == (old @queue).get(other)
   }
 
-  claim if @is_waiting() { (old self).is_waiting() }
+  claim (old self).is_waiting()
   claim keeps_credit((old self).account(), @account()) and @weight == old @weight
   claim if ticket != (old self).first_ticket() { @account() == (old self).account() }
 
@@ -160,10 +170,10 @@ pub fn Customer.cancel(edit self, ticket: Ticket) {
 
   @credit = min(@credit, credit_limit(@queue, @weight, @granted))
   @first_price = price_of_first(@queue)
+  @forfeit_if_idle()
 }
 
-// A higher weight counts from the next grant. A lower one also shortens the turn that's been
-// granted.
+// A weight counts from the next grant. A lower one also lowers the limit on credit.
 pub fn Customer.set_weight(edit self, weight: Weight) {
   claim identical(self, Customer { ..old self, weight, credit: @credit })
   claim keeps_credit((old self).account(), @account())
@@ -183,7 +193,7 @@ fn credit_limit(queue: SortedMap<Ticket, Queued>, weight: Weight, granted: i128)
   proved require queue.is_valid()
   proved require every entry in queue.entries() { 0 <= entry.value.granted_before <= granted }
 
-  first = queue.first() else return 0
+  first = queue.first() else return weight
   saved = granted - first.value.granted_before
   saved.checked_add(weight) else counter_is_full()
 }

@@ -35,11 +35,13 @@ test "a large job takes several rounds to save for" {
   expect customer.can_pay()
 }
 
-test "credit is lost when the queue empties" {
+test "the change outlasts an empty queue, until the customer is found idle" {
   var customer = with_jobs(3_000_000_000, [1])
   customer.save_up(1)
   _ = customer.pay_for_first()
-  expect customer.credit == 0 and not customer.can_pay()
+  expect customer.credit == 6_000_000_000 - ms and not customer.can_pay()
+  customer.forfeit_if_idle()
+  expect customer.credit == 0
 }
 
 test "the largest cost can be saved for, at the least and the greatest weight" {
@@ -100,9 +102,15 @@ test "the same weight, or a higher one, leaves the credit alone" {
   expect customer.credit == 153
 }
 
-test "a lower weight shortens one turn, and leaves the rest of the savings" {
+test "a lower weight leaves what the first job saved, and cuts the rest to one grant" {
   var customer = with_jobs(3, [9_000_000])
   customer.save_up(50)
+  _ = customer.add("late", 9_000_000)
+  customer.save_up(2)
+  customer.set_weight(2)
+  expect customer.credit == 159
+  customer.cancel(0)
+  expect customer.credit == 6 + 2
   customer.set_weight(1)
-  expect customer.credit == 151
+  expect customer.credit == 6 + 1
 }

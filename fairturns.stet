@@ -66,7 +66,9 @@ export fn Scheduler.submit(edit self, name: Str, id: Str, cost: Cost) fails Refu
   claim if succeeds { @has_waiting(name, id, cost) } else { identical(self, old self) }
   claim every other: Text { other == id or is_untouched(old self, self, other) }
   claim if succeeds and not (old @rotation).is_waiting(name) {
-    @is_first(name, id) and @rotation.account(name).credit == @rotation.weight(name)
+    @is_first(name, id)
+      and @rotation.account(name).credit
+        == (old @rotation).account(name).credit + @rotation.weight(name)
   }
 
   if not @rotation.customers.has(name) { fail :unknown_customer }

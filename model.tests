@@ -1,6 +1,7 @@
 // Compares the scheduler with deficit round robin as a textbook has it: credit is granted on
 // reaching the front, and everything is a list that's searched from the start. A textbook has no
-// cancellations or changes of weight, so those follow NOTES.md.
+// cancellations or changes of weight, and drops an empty queue's credit at once, so those follow
+// NOTES.md.
 
 import random
 import ./fairturns { Scheduler, Status }
@@ -45,6 +46,7 @@ data Lane { who: Who, jobs: List<PlainJob>, deficit: Int = 0, promised: Int }
 data Model {
   weights: List<u32> = Who.all.map(who => who.first_weight),
   lanes: List<Lane> = [],
+  change: List<Int> = List.filled(4, 0),  // What's kept for each until a worker comes free.
   statuses: List<Status> = List.filled(24, Status.unknown),
 }
 
@@ -53,6 +55,7 @@ fn Model.quantum(self, who: Who) -> Int { @weights[Int(who)] }
 // Takes away any credit beyond one turn and what was granted while the first job waited.
 fn Model.trim(edit self, who: Who) {
   quantum = @quantum(who)
+  @change[Int(who)] = min(@change[Int(who)], quantum)
   for edit lane in @lanes {
     if lane.who != who { continue }
     saved = lane.jobs[0].granted_while_waiting
@@ -70,12 +73,12 @@ fn Model.set_weight(edit self, who: Who, weight: u32) {
 fn Model.submit(edit self, who: Who, id: Id, cost: Int) -> Bool {
   if @statuses[id] != :unknown { return false }
   @statuses[id] = :waiting
-  if not @lanes.any(lane => lane.who == who) {
-    @lanes.push(Lane { who, jobs: [], promised: @quantum(who) })
-  }
-
-  for edit lane in @lanes {
-    if lane.who == who { lane.jobs.push(PlainJob { id, cost }) }
+  if edit @lanes.first_where(lane => lane.who == who) is some(lane) {
+    lane.jobs.push(PlainJob { id, cost })
+  } else {
+    promised = @quantum(who)
+    job = PlainJob { id, cost, granted_while_waiting: promised }
+    @lanes.push(Lane { who, jobs: [job], deficit: replace(edit @change[Int(who)], 0), promised })
   }
 
   true
@@ -101,6 +104,7 @@ fn Model.hurry(edit self) {
 }
 
 fn Model.next(edit self) -> (Text, Text, Int)? {
+  @change = List.filled(4, 0)
   @hurry()
   while not @lanes.is_empty() {
     var lane = @lanes.remove(0)
@@ -112,7 +116,7 @@ fn Model.next(edit self) -> (Text, Text, Int)? {
       if lane.deficit >= @quantum(lane.who) { lane.deficit = @quantum(lane.who) - 1 }
       @statuses[job.id] = :handed_out
       who = lane.who
-      if not lane.jobs.is_empty() { @lanes.insert(0, lane) }
+      if lane.jobs.is_empty() { @change[Int(who)] = lane.deficit } else { @lanes.insert(0, lane) }
       return ("{job.id}", who.name, job.cost)
     }
 

@@ -1,9 +1,13 @@
 // Deficit round robin: whose turn it is, and when credit is granted.
 //
-// The customers who have work stand in a ring. The one at the front is handed jobs for as long as
-// their credit covers the next one, and then goes to the back. The credit for a turn is granted on
-// taking a place at the back. That makes the same choices as granting it on reaching the front, and
-// needs no flag for a turn that has begun.
+// The customers who have work stand in a ring. The one at the front is handed a job if their credit
+// covers it, and otherwise goes to the back. The credit for a turn is granted on taking a place at
+// the back. That makes the same choices as granting it on reaching the front, and needs no flag for
+// a turn that has begun.
+//
+// A customer whose queue empties leaves the ring, but keeps their change until a worker next comes
+// free. If they submit by then, they go to the back with that and a grant. That's just where they'd
+// be if the job had been queued all along, since change never pays for a job.
 
 import ./account { Account, has_paid, has_saved, keeps_credit }
 import ./customer { Cost, Customer, Queued, Ticket, Weight, credits_per_ms }
@@ -14,7 +18,14 @@ pub data Job { id: Text, customer: Text, cost: Cost }
 pub type Rotation {
   pub readonly customers: Map<Text, Customer> = Map(),
   pub readonly ring: Deque<Text> = Deque(),
+  pub readonly just_emptied: Text? = none,  // Whose queue the latest call of `next` emptied.
 }
+  // Nobody else has credit without a job waiting.
+  claim every name, customer in @customers {
+    customer.is_waiting() or customer.credit == 0 or @just_emptied == name
+  }
+  claim if @just_emptied is some(name) { @customers.has(name) }
+
   // The ring has each customer who is waiting, once, and nobody else.
   claim every name in @ring { @customers.has(name) and @customers[name].is_waiting() }
   claim every name, customer in @customers {
@@ -40,7 +51,7 @@ pub fn Rotation.set_weight(edit self, name: Str, weight: Weight) {
   @customers.get_or_insert(name, Customer.new(weight)).set_weight(weight)
 }
 
-// Queues a job. A customer who was idle joins at the back, behind everyone who is already waiting.
+// Queues a job. A customer who had none joins at the back, behind everyone who is already waiting.
 pub fn Rotation.add(edit self, name: Str, id: Str, cost: Cost) -> Ticket {
   require @customers.has(name)
   claim (old self).job_at(name, result) is none
@@ -61,7 +72,7 @@ pub fn Rotation.add(edit self, name: Str, id: Str, cost: Cost) -> Ticket {
 
 // Removes a queued job. A customer who has no others leaves the ring.
 pub fn Rotation.cancel(edit self, name: Str, ticket: Ticket) {
-  require @customers.has(name)
+  proved require @job_at(name, ticket) is not none
   claim @job_at(name, ticket) is none and differs_only_at(self, old self, name, ticket)
   claim changes_only(old self, self, name) and keeps_order(old self, self)
   claim @weight(name) == (old self).weight(name)
@@ -92,16 +103,24 @@ pub fn Rotation.next(edit self) -> Job? {
   claim if result is some(job) {
     took_first(old self, self, job)
   } else {
-    identical(self, old self)
+    has_same_jobs(old self, self)
   }
 
   claim if result is some(job) { takes_turns(old self, self, job) }
 
+  // Whoever has nothing waiting when a worker comes free saves nothing for later.
+  claim every name: Text {
+    if not (old self).is_waiting(name) {
+      @account(name) == Account { ..(old self).account(name), credit: 0 }
+    }
+  }
+
+  @settle_last_turn()
   if @ring.is_empty() { return none }
   (payer, rounds) = @find_payer()
   if rounds > 0 { @skip_rounds(rounds) }
   for passed in 0..payer {
-    invariant went_round(old self, self, rounds, passed)
+    invariant went_round(old self, self, rounds, passed) and @just_emptied is none
     invariant payer < @ring.size and @can_pay_at(payer - passed)
     invariant every place in 0..payer - passed { not @can_pay_at(place) }
 
@@ -109,6 +128,13 @@ pub fn Rotation.next(edit self) -> Job? {
   }
 
   @serve_front()
+}
+
+// Takes the change from a customer whose queue emptied, unless they've submitted since.
+fn Rotation.settle_last_turn(edit self) {
+  claim went_round(old self, self, 0, 0) and identical(@ring, old @ring) and @just_emptied is none
+
+  if @just_emptied.take() is some(name) { @customers[name].forfeit_if_idle() }
 }
 
 // Returns the place in the ring of the first customer who will be able to pay, and how many whole
@@ -136,6 +162,7 @@ fn Rotation.find_payer(self) -> (Size, i128) {
 // Grants at once the rounds in which nobody could pay, so that a huge job takes no longer to choose
 // than a small one. Whole rounds leave the ring's order as it was.
 fn Rotation.skip_rounds(edit self, rounds: i128) {
+  proved require @just_emptied is none
   proved require rounds >= 1 and every place in 0..@ring.size { rounds <= @rounds_short_at(place) }
   claim went_round(old self, self, rounds, 0)
   claim every place in 0..@ring.size {
@@ -159,7 +186,7 @@ fn Rotation.skip_rounds(edit self, rounds: i128) {
 
 // Sends the customer at the front, who can't pay, to the back.
 fn Rotation.pass_turn(edit self) {
-  proved require @ring.size > 0 and not @can_pay_at(0)
+  proved require @just_emptied is none and @ring.size > 0 and not @can_pay_at(0)
   claim went_round(old self, self, 0, 1)
   claim every place in 1..@ring.size { @can_pay_at(place - 1) == (old self).can_pay_at(place) }
 
@@ -169,13 +196,13 @@ fn Rotation.pass_turn(edit self) {
 }
 
 fn Rotation.serve_front(edit self) -> Job {
-  proved require @ring.size > 0 and @can_pay_at(0)
+  proved require @just_emptied is none and @ring.size > 0 and @can_pay_at(0)
   claim took_first(old self, self, result) and serves_front(old self, self, result)
 
   name = copy @ring[0]
   edit customer = @customers[name]
   paid = customer.pay_for_first()
-  if not customer.is_waiting() { @ring.pop_front() }
+  if not customer.is_waiting() { @just_emptied = @ring.pop_front() }
   Job { id: paid.id, customer: name, cost: paid.cost }
 }
 
@@ -326,7 +353,7 @@ pub spec fn has_moved(
   account = before.account(name)
   place = before.place(name)
   if not account.is_waiting() {
-    after.account(name) == account
+    after.account(name) == Account { ..account, credit: 0 }
   } else if place < passed {
     has_saved(account, after.account(name), rounds + 1)
       and after.place(name) == place + before.ring.size - passed - left

@@ -33,6 +33,17 @@ test "a newcomer waits for their share to pay for their job, and no longer" {
   expect rotation.served(3) == "aba"
 }
 
+test "change is kept for a job that comes before the next worker, and for no later one" {
+  var rotation = rotation_of([("a", 3_000_000_000, [1]), ("b", 1, each([], [1]))])
+  expect rotation.served(1) == "a"
+  change = rotation.customers["a"].credit
+  expect change > 0
+  is_late = each(false, true)
+  if is_late { _ = rotation.next() }
+  _ = rotation.add("a", "", 1000)
+  expect rotation.customers["a"].credit == 3_000_000_000 + if is_late { 0 } else { change }
+}
+
 test "rounds in which nobody can pay take no time" {
   var rotation = rotation_of([("a", 1, [9_000_000_000_000_000]), ("b", 2, [9_000_000_000_000_000])])
   expect rotation.served(3) == "ba-"
