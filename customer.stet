@@ -154,7 +154,6 @@ pub fn Customer.cancel(edit self, ticket: Ticket) {
     other == ticket or @queue.get(other) == (old @queue).get(other)
   }
 
-  claim (old self).is_waiting()
   claim keeps_credit((old self).account(), @account()) and @weight == old @weight
   claim if ticket != (old self).first_ticket() { @account() == (old self).account() }
 

@@ -40,7 +40,9 @@ fn make(edit farm: Scheduler, call: Call) -> Job? {
     }
   }
 
-  claim is_fair_step(old farm.rotation, farm.rotation, result)
+  // Only a worker who finds no job at all ends a call in some other way.
+  claim (call == :next and (old farm.rotation).ring.is_empty())
+    or is_fair_step(old farm.rotation, farm.rotation, result)
   claim if result is none {
     every name: Text {
       keeps_first(
@@ -131,6 +133,7 @@ pub fn is_handed_out_in_the_end(edit farm: Scheduler, job: Job) -> Bool {
       spec before = farm.rotation
       picked = make(edit farm, call)
       if picked?.id == job.id { return picked == job }
+      prove before.is_waiting(job.customer) and not before.ring.is_empty()
       proof gets_nearer(before, farm.rotation, picked, job.customer, ticket)
     }
 
@@ -235,6 +238,7 @@ pub fn small_job_gets_its_turn(
   spec their_work = theirs.beyond_head_start(start.account(rival))
   spec rounds = price.ceil_div(my_least)
   proof limit_wait(terms, start, latest, theirs, rounds)
+  proof turns_are_within_share(terms, their_work, price, rounds)
   proof_only(
     if applies {
       their_work < rounds * their_most and terms.is_within_share(their_work, price)
@@ -285,6 +289,7 @@ pub fn is_served_despite_canceling(
   spec their_work = theirs.beyond_head_start(start.account(rival))
   spec rounds = largest.ceil_div(my_least)
   proof limit_saving(terms, start, latest, theirs, largest, rounds)
+  proof turns_are_within_share(terms, their_work, largest, rounds)
   proof_only(
     if applies {
       their_work < (rounds + 1) * their_most and terms.is_within_share(their_work, largest)
@@ -341,7 +346,8 @@ spec fn price_withdrawn(now: Rotation, call: Call, name: Text) -> Int {
 // A waiting customer has the same first job, unless its price was withdrawn.
 spec fn keeps_first(before: Rotation, after: Rotation, name: Text, withdrawn: Int) -> Bool {
   if before.is_waiting(name) {
+    is_same = after.account(name).first_ticket == before.account(name).first_ticket
     withdrawn == before.account(name).first_price
-      or (withdrawn == 0 and after.account(name).first_ticket == before.account(name).first_ticket)
+      or (withdrawn == 0 and after.is_waiting(name) and is_same)
   }
 }

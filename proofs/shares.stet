@@ -16,18 +16,28 @@ spec fn Terms.i_keep_up(self, start: Rotation, now: Rotation, mine: Int) -> Bool
 }
 
 // The rival has only had their credit from the start, and one grant for each of mine. The grant for
-// a turn that comes after my next one is extra, but can't be spent yet. Once they've paid for a
-// job, less than a grant is left of what they had at the start.
+// a turn that comes after my next one is extra, but can't be spent yet. If my queue has just
+// emptied, I count as being at the front. Once they've paid for a job, less than a grant is left of
+// what they had at the start.
 spec fn Terms.rival_keeps_within(self, start: Rotation, now: Rotation, theirs: Work) -> Bool {
   grant = @their_most
   rounds = now.rounds_since(start, @me)
   credit = start.account(@rival).credit
   opening = if theirs.total == 0 { credit } else { min(credit, theirs.first + grant - 1) }
   allowance = opening + rounds * grant
-  extra = if now.place(@rival) > now.place(@me) { grant } else { 0 }
+  is_behind = not now.is_waiting(@me) or now.place(@rival) > now.place(@me)
+  extra = if now.is_waiting(@rival) and is_behind { grant } else { 0 }
   rounds >= 0
     and 0 <= theirs.first <= theirs.total <= allowance
     and theirs.total + now.account(@rival).credit <= allowance + extra
+}
+
+// One call, in which our weights fit and no job was handed out while I had none waiting.
+spec fn Terms.cover(self, before: Rotation, after: Rotation, picked: Job?) -> Bool {
+  is_fair_step(before, after, picked)
+    and @fit(before)
+    and @fit(after)
+    and (picked is none or before.is_waiting(@me))
 }
 
 // One call keeps `i_keep_up`. Canceling my first job loses less sure credit than that job cost.
@@ -40,14 +50,15 @@ proof fn my_step(
   mine: Int,
   withdrawn: Int,
 ) {
-  require terms.my_least >= 1 and is_fair_step(before, after, picked)
-  require withdrawn >= 0
+  require terms.my_least >= 1 and withdrawn >= 0
   require if picked is none { keeps_first(before, after, terms.me, withdrawn) }
-  claim if terms.hold_in(before) and terms.hold_in(after) and terms.i_keep_up(start, before, mine) {
+  claim if terms.cover(before, after, picked)
+      and (withdrawn == 0 or after.is_waiting(terms.me))
+      and terms.i_keep_up(start, before, mine) {
     terms.i_keep_up(start, after, mine + price_to(terms.me, picked) + withdrawn)
   }
 
-  if terms.hold_in(before) and terms.hold_in(after) and picked is some(job) {
+  if terms.cover(before, after, picked) and picked is some(job) {
     rounds = after.rounds_since(before, terms.me)
     saving_keeps_up(before.account(terms.me), rounds, terms.my_least)
   }
@@ -72,14 +83,12 @@ proof fn rival_step(
   picked: Job?,
   theirs: Work,
 ) {
-  require terms.their_most >= 1 and is_fair_step(before, after, picked)
-  claim if terms.hold_in(before)
-      and terms.hold_in(after)
-      and terms.rival_keeps_within(start, before, theirs) {
+  require terms.their_most >= 1
+  claim if terms.cover(before, after, picked) and terms.rival_keeps_within(start, before, theirs) {
     terms.rival_keeps_within(start, after, theirs.plus(price_to(terms.rival, picked)))
   }
 
-  if terms.hold_in(before) and terms.hold_in(after) and picked is some(job) {
+  if terms.cover(before, after, picked) and picked is some(job) {
     rounds = after.rounds_since(before, job.customer)
     prove rounds * before.weight(terms.rival) <= rounds * terms.their_most
   }
@@ -89,7 +98,7 @@ proof fn rival_step(
 proof fn compare_shares(terms: Terms, start: Rotation, now: Rotation, mine: Int, theirs: Work) {
   require terms.my_least >= 1 and terms.their_most >= 1
   claim if terms.hold_in(start)
-      and terms.hold_in(now)
+      and terms.fit(now)
       and terms.i_keep_up(start, now, mine)
       and terms.rival_keeps_within(start, now, theirs) {
     theirs.beyond_head_start(start.account(terms.rival)) * terms.my_least
@@ -97,7 +106,7 @@ proof fn compare_shares(terms: Terms, start: Rotation, now: Rotation, mine: Int,
   }
 
   if terms.hold_in(start)
-      and terms.hold_in(now)
+      and terms.fit(now)
       and terms.i_keep_up(start, now, mine)
       and terms.rival_keeps_within(start, now, theirs) {
     rounds = now.rounds_since(start, terms.me)
@@ -109,12 +118,25 @@ proof fn compare_shares(terms: Terms, start: Rotation, now: Rotation, mine: Int,
 // My first job is paid for by this many rounds, counting the one that I was granted on joining.
 proof fn limit_wait(terms: Terms, start: Rotation, now: Rotation, theirs: Work, rounds: Int) {
   require terms.my_least >= 1 and terms.their_most >= 1
-  require start.account(terms.me).credit == start.weight(terms.me)
+  require start.account(terms.me).credit >= start.weight(terms.me)
   require now.account(terms.me).first_price <= rounds * terms.my_least
   claim if terms.hold_in(start)
       and terms.hold_in(now)
       and terms.i_keep_up(start, now, 0)
       and terms.rival_keeps_within(start, now, theirs) {
     theirs.beyond_head_start(start.account(terms.rival)) < rounds * terms.their_most
+  }
+}
+
+// A rival's grants for the rounds that pay for my work are their share, and two more are under 2
+// ms.
+proof fn turns_are_within_share(terms: Terms, theirs: Int, mine: Int, rounds: Int) {
+  require terms.my_least >= 1 and 1 <= terms.their_most < credits_per_ms
+  require (rounds - 1) * terms.my_least <= mine
+  claim if theirs < (rounds + 1) * terms.their_most { terms.is_within_share(theirs, mine) }
+
+  if theirs < (rounds + 1) * terms.their_most {
+    mul_monotonic(theirs - 2 * credits_per_ms + 1, (rounds - 1) * terms.their_most, terms.my_least)
+    mul_monotonic((rounds - 1) * terms.my_least, mine, terms.their_most)
   }
 }
