@@ -259,7 +259,7 @@ test "a customer whose oldest revisions keep expiring gets their share, thumbnai
   expect (ann - bob).abs() <= 100 + 20
 }
 
-// These fall short of a share, and NOTES.md asks the owner about them.
+// These fall short of a share, which NOTES.md allows.
 test "jobs that are each replaced before they're paid for are never handed out" {
   expect work_with_revisions([100], 1) == (0, 10_000)
 }
