@@ -70,9 +70,9 @@ The service holds a lock around each call, and checks who may cancel what. Calls
 Names and ids are UTF-8. Everything is in memory, so after a restart the service submits again the
 jobs that were waiting.
 
-A million waiting jobs take about 200 MB, and a call then takes a few microseconds. At worst `Next`
-visits every waiting customer, which took 0.7 ms with 10,000 of them. So does canceling a customer's
-last job, which took 0.04 ms.
+A million waiting jobs take about 200 MB. `Next` usually visits every waiting customer, which took
+0.7 ms with 10,000 of them, and 0.9 ms if their names were as long as UUIDs. So does canceling a
+customer's last job, which took 0.04 ms. Any other call takes a few microseconds.
 
 ## What's proved
 These hold for any run of calls on the Stet library. The laws are in proved.stet.
@@ -82,31 +82,31 @@ These hold for any run of calls on the Stet library. The laws are in proved.stet
 - **Every job is handed out in the end,** unless it's canceled or the service stops calling `Next`.
   That's so however huge it is or far back in my queue, and whatever jobs, customers and weights keep
   arriving. It doesn't say how soon.
-- **Nobody gets far ahead of me while I have work waiting.** Take the work that each of us is handed over
-  any stretch, divided by our weights. A rival's exceeds mine by at most their head start,
-  my first job at the end (each divided by its owner's weight) and 20 seconds, however long the
-  stretch. They may slice, cancel, sit idle and come back, and I may cancel too.
+- **I get my share if I have a job waiting whenever `Next` is called,** even one at a time. Take any
+  stretch that starts with a job of mine waiting, and in which I don't cancel my only one. Add up the work
+  that I'm handed and my first job at the end, and multiply by a rival's weight divided by mine. They're
+  handed less than that, plus their head start and 2 ms, however long the stretch and however large the
+  weights. They may slice, cancel, queue one job at a time, sit idle and come back.
   - Their *head start* is the first job that they're handed in the stretch, or their credit at its start
     if that's less. A job that they park and then cancel doesn't count, however huge it is.
-  - A job that I cancel while it's first in my queue counts as handed to me, since what was saved for it
-    may be lost. Any other cancellation costs me nothing.
+  - I may cancel too. A job that I cancel while it's first in my queue counts as handed to me, since
+    what was saved for it may be lost. Any other cancellation costs me nothing.
   - If our weights change, it holds for my lowest weight in the stretch and their highest.
-- **My small job only waits for a limited amount of each rival's work,** however large their batch, if I
-  have nothing else waiting when I submit it. Count the rounds that it takes to pay for it, which is its
-  cost divided by my grant for one round, rounded up. Before it goes, each rival is handed less than
-  their head start plus that many of their own grants. Changed weights count as above.
-  The limit grows with a rival's weight (see "Keep weights small"), and each rival has their own.
+- **My small job's wait is limited by its cost and the ratio of our weights,** if I have nothing else
+  waiting when I submit it. Before it goes, each rival is handed less than their head start, plus its
+  cost times their weight divided by mine, plus 2 ms. That's so however large their batch, and whatever
+  weights anyone has. Changed weights count as above, and each rival has their own limit.
 - **Canceling the jobs ahead of one that keeps waiting doesn't stop me from being served,** whatever
-  their sizes and in whatever order. Count the rounds that pay for the largest job that comes to be first
-  in my queue, and add one. Before I'm handed a job, each rival is handed less than their head start plus
-  that many of their own grants. Changed weights count as above. This promises one job, and not my share.
+  their sizes and in whatever order. Before I'm handed a job, the same limit holds, for the largest job
+  that comes to be first in my queue. This promises one job, and not my share.
 - **Setting a weight doesn't wipe my savings.** Setting the one that I have changes nothing at all, a
   higher one keeps my credit, and a lower one takes back at most the difference in one round's grant.
-- **Credit can't be hoarded.** An idle customer has none. Apart from one round's grant, a waiting one's
-  was all granted while their first job was waiting, so a job that's parked and then canceled can't pass
-  on savings from before the next one came. Savings only pay for one job, after which less than one
-  round's grant is left.
-- **Every call returns,** unless memory runs out or a count passes 2^48.
+- **Credit can't be hoarded.** Whoever has nothing waiting when `Next` is called is left with none. Apart
+  from one round's grant, a customer's credit was all granted while their first job was waiting, so a
+  job that's parked and then canceled can't pass on savings from before the next one came. Savings only
+  pay for one job, after which less than one round's grant is left.
+- **Every call returns,** unless memory runs out, a count of jobs passes 2^48, or one customer has been
+  granted 2^95 ms of work in all, which is 10^18 years.
 
 The proofs stop at the Stet library's calls. They count estimated work that's handed out, and say nothing
 of how long a job really runs. That a weight and a cost are at least 1 is checked on every call.
@@ -114,11 +114,13 @@ of how long a job really runs. That a weight and a cost are at least 1 is checke
 ## What's only tested
 - That the order is exactly a textbook's deficit round robin, against a plain model, with cancellations
   and changes of weight.
+- That queuing one job at a time gives exactly the same order as queuing them all at the start.
 - What share I get if my oldest jobs keep being canceled. The share proof counts those as handed out,
   and I can get little or nothing. NOTES.md says when.
-- The waits in the tables above, and which reason a refusal gives.
+- The waits in the table above, and which reason a refusal gives.
 - The Go package: its checks of arguments, its rounding, concurrent use under a lock, memory, a
-  million jobs, and the demo. test/hosts.sh runs these.
+  million jobs, and the demo. test/hosts.sh runs these. slow/million.sh shares a million jobs among
+  10,000 customers, which takes minutes.
 
 ## Files
 | File | What it has |
