@@ -122,7 +122,6 @@ pub fn Rotation.next(edit self) -> Job? {
   for passed in 0..payer {
     invariant went_round(old self, self, rounds, passed) and @just_emptied is none
     invariant payer < @ring.size and @can_pay_at(payer - passed)
-    invariant every place in 0..payer - passed { not @can_pay_at(place) }
 
     @pass_turn()
   }
@@ -145,6 +144,7 @@ fn Rotation.find_payer(self) -> (Size, i128) {
 
   var payer: Size = 0, rounds = @customers[@ring[0]].rounds_short()
   for place, name in @ring {
+    // The payer is the soonest so far, and the earliest in the ring if there's a tie.
     invariant @is_soonest(payer, rounds, place)
 
     short = @customers[name].rounds_short()

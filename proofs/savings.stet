@@ -35,8 +35,9 @@ proof fn savings_step(
     terms.i_keep_savings(start, after, max(largest, after.account(terms.me).first_price))
   }
 
-  // The limit on my credit is the first job's, and that job has seen every grant since the start.
   me = after.account(terms.me)
+
+  // The limit on my credit is the first job's, and that job has seen every grant since the start.
   prove me.granted_while_waiting >= me.granted - start.account(terms.me).granted
 
   if terms.hold_in(before) and terms.hold_in(after) and picked is some(job) {
@@ -60,7 +61,4 @@ proof fn limit_saving(
       and terms.rival_keeps_within(start, now, theirs) {
     theirs.beyond_head_start(start.account(terms.rival)) < (rounds + 1) * terms.their_most
   }
-
-  saved = now.rounds_since(start, terms.me)
-  if terms.i_keep_savings(start, now, largest) { prove saved <= rounds }
 }

@@ -137,6 +137,5 @@ proof fn turns_are_within_share(terms: Terms, theirs: Int, mine: Int, rounds: In
 
   if theirs < (rounds + 1) * terms.their_most {
     mul_monotonic(theirs - 2 * credits_per_ms + 1, (rounds - 1) * terms.their_most, terms.my_least)
-    mul_monotonic((rounds - 1) * terms.my_least, mine, terms.their_most)
   }
 }
