@@ -278,6 +278,9 @@ pub fn is_served_despite_canceling(
     if call == :cancel(job.id) { break }
     picked = make(edit farm, call)
     if picked?.customer == job.customer { break }
+
+    // My job was waiting, so this can't have been a worker who found none.
+    prove latest.is_waiting(job.customer) and not latest.ring.is_empty()
     spec applies = applies and terms.hold_in(farm.rotation)
     proof savings_step(terms, start, latest, farm.rotation, picked, ticket, largest)
     proof rival_step(terms, start, latest, farm.rotation, picked, theirs)
