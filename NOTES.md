@@ -16,6 +16,11 @@ None.
    by mine, plus 40 seconds. That's so however large the weights are, ours or anyone else's.
 8. How far a rival can get ahead of their share doesn't grow when all weights are multiplied by one
    number.
+9. However I split, weight or cancel my batches, it buys me nothing extra, and other customers keep
+   their shares and the limits on their waits.
+10. Each job of mine is picked in the end, however many jobs and new batches I keep adding.
+11. Once I've canceled a batch, none of the jobs that were waiting in it is handed out, and no other job
+    is lost.
 
 ## Other rules
 - What was saved for a canceled job passes on only as far as the next job was waiting too, and pays for
@@ -39,3 +44,19 @@ None.
 - A customer can't be removed. One who is idle takes a little memory, and no time.
 - A job that was handed out is never queued again. To retry one whose worker died, the service
   submits it under a new id, and it's charged again.
+
+### Batches
+- Within a batch, the oldest job goes first. My *first job* is the one that my credit is being saved for.
+  It stays first until it's handed out or canceled.
+- When my first job is handed out, my batches take turns to give the next, by weight and estimated cost.
+  A tie goes to the older job. An empty batch saves nothing, even if it's refilled before the next `Next`.
+- While I cancel nothing and change no batch's weight:
+  - Over any stretch in which two of my batches never run empty, each gets its weighted part of what the
+    two are handed, give or take three times their largest job.
+  - When I submit a job to an empty batch, each other batch of mine is first handed less than its next two
+    jobs, plus my job's cost times that batch's weight divided by this one's, plus 2 ms.
+- When my first job is canceled, my oldest job takes its turn, whichever batch that's in. A newer one
+  couldn't inherit all that was saved while my other jobs waited.
+- A batch's new weight counts from the next time that my batches take a turn. It keeps what it has saved.
+- A canceled batch refuses jobs until it's forgotten. That goes for the empty name too, and so for `Submit`.
+- An empty batch that isn't canceled and has weight 1 takes no memory, even if that weight was set.
