@@ -1,7 +1,7 @@
 // One customer's queue of jobs, and the credit that pays for them.
 
-import sorted { SortedMap }
 import ./account { Account, has_paid, has_saved, keeps_credit }
+import ./queue { Queue, Queued }
 
 // What a millisecond of estimated work costs. A round grants one credit for each unit of weight, so
 // even the largest weight's grant buys less than the smallest job, and no turn is longer than one
@@ -18,9 +18,6 @@ pub type Cost = Int where it >= 1
 // A job's place in its customer's queue. Later jobs have higher tickets.
 pub type Ticket = Int
 
-// `granted_before` is all the credit that its customer had been granted when the job was queued.
-pub data Queued { id: Text, cost: Cost, granted_before: i128 }
-
 // Rounds are only counted in proofs.
 pub spec data Rounds { count: Int }
 
@@ -29,8 +26,7 @@ pub type Customer {
   pub readonly weight: Weight,
   pub readonly credit: i128 = 0,
   pub readonly granted: i128 = 0,  // All that `save_up` has ever added to the credit.
-  pub readonly queue: SortedMap<Ticket, Queued> = SortedMap.new(),
-  pub readonly next_ticket: Ticket = 0,
+  pub readonly queue: Queue = Queue.new(),
 
   // Choosing a job reads this for every waiting customer, and looking in each queue is too slow.
   first_price: i128 = 0,
@@ -38,18 +34,20 @@ pub type Customer {
   // How many rounds' grants `save_up` has ever added.
   pub readonly rounds_saved: ProofOnly<Rounds> = proof_only(Rounds { count: 0 }),
 }
-  claim @queue.is_valid()
-  claim every entry in @queue.entries() { entry.key < @next_ticket }
-  claim every entry in @queue.entries() { 0 <= entry.value.granted_before <= @granted }
-  claim every earlier in @queue.entries(), later in @queue.entries() {
-    if earlier.key < later.key { earlier.value.granted_before <= later.value.granted_before }
+  claim every ticket: Ticket {
+    if @queue.get(ticket) is some(job) { 0 <= job.granted_before <= @granted }
+  }
+  claim every earlier: Ticket, later: Ticket {
+    if earlier < later and @queue.get(earlier) is some(a) and @queue.get(later) is some(b) {
+      a.granted_before <= b.granted_before
+    }
   }
   claim @credit >= 0 and @granted >= 0
-  claim @first_price == (@queue.entries().first()?.value.cost else 0) * credits_per_ms
+  claim @first_price == (@queue.first()?.cost else 0) * credits_per_ms
 
   // A customer has at most a round's grant beyond what was granted while their first job waited.
-  claim if @queue.entries().first() is some(first) {
-    @credit <= @granted - first.value.granted_before + @weight
+  claim if @queue.first() is some(first) {
+    @credit <= @granted - first.granted_before + @weight
   } else {
     @credit <= @weight
   }
@@ -63,18 +61,17 @@ pub type Customer {
 pub fn Customer.new(weight: Weight) -> Customer { Customer { weight } }
 
 // What the first job in a queue costs in credits, or 0 if there's none.
-fn price_of_first(queue: SortedMap<Ticket, Queued>) -> i128 {
-  proved require queue.is_valid()
-
-  i128(queue.first()?.value.cost else 0) * credits_per_ms
-}
+fn price_of_first(queue: Queue) -> i128 { i128(queue.first()?.cost else 0) * credits_per_ms }
 
 pub fn Customer.is_waiting(self) -> Bool { not @queue.is_empty() }
 
 // Puts a job at the back of the queue. If that was empty, the customer is granted one round's
 // credit, however long they were away.
 pub fn Customer.add(edit self, id: Str, cost: Cost) -> Ticket {
-  claim every entry in (old @queue).entries() { entry.key < result }
+  claim every other: Ticket {
+    if (old @queue).get(other) is not none { other < result }
+  }
+
   claim (old @queue).get(result) is none and @is_waiting()
   claim keeps_credit((old self).account(), @account()) and @weight == old @weight
   claim if (old self).is_waiting() { @account() == (old self).account() }
@@ -86,9 +83,7 @@ pub fn Customer.add(edit self, id: Str, cost: Cost) -> Ticket {
   }
 
   was_waiting = @is_waiting()
-  ticket = @next_ticket
-  @next_ticket = ticket.checked_add(1) else counter_is_full()
-  _ = @queue.put(ticket, Queued { id, cost, granted_before: @granted })
+  ticket = @queue.add(Queued { id, cost, granted_before: @granted })
   @first_price = price_of_first(@queue)
   if not was_waiting { @save_up(1) }
   ticket
@@ -130,10 +125,10 @@ pub fn Customer.pay_for_first(edit self) -> Queued {
     other == (old self).first_ticket() or @queue.get(other) == (old @queue).get(other)
   }
 
-  first = @queue.pop_first() else panic("a customer who can pay has a job")
+  first = @queue.pop_first()
   @credit = min(@credit - @first_price, @weight - 1)
   @first_price = price_of_first(@queue)
-  first.value
+  first
 }
 
 // A customer who has nothing waiting loses their credit.
@@ -158,15 +153,11 @@ pub fn Customer.cancel(edit self, ticket: Ticket) {
   claim if ticket != (old self).first_ticket() { @account() == (old self).account() }
 
   // No job that's still waiting loses what was saved while it waited.
-  claim every entry in @queue.entries() {
-    @credit >= min(old @credit, @granted - entry.value.granted_before)
+  claim every other: Ticket {
+    if @queue.get(other) is some(job) { @credit >= min(old @credit, @granted - job.granted_before) }
   }
 
-  _ = @queue.remove(ticket)
-  prove if @queue.entries().first() is some(first) {
-    (old @queue).get(first.key) == first.value and first.key >= (old self).first_ticket()
-  }
-
+  @queue.cancel(ticket)
   @credit = min(@credit, credit_limit(@queue, @weight, @granted))
   @first_price = price_of_first(@queue)
   @forfeit_if_idle()
@@ -188,12 +179,11 @@ pub fn Customer.set_weight(edit self, weight: Weight) {
 // first job waited. Without a limit, a huge job could collect credit for a week, and then be
 // canceled to pay for one that has just come. The first job's cost doesn't matter here, since it
 // may be canceled too, and leave the savings to a larger one.
-fn credit_limit(queue: SortedMap<Ticket, Queued>, weight: Weight, granted: i128) -> i128 {
-  proved require queue.is_valid()
-  proved require every entry in queue.entries() { 0 <= entry.value.granted_before <= granted }
+fn credit_limit(queue: Queue, weight: Weight, granted: i128) -> i128 {
+  proved require if queue.first() is some(job) { 0 <= job.granted_before <= granted }
 
   first = queue.first() else return weight
-  saved = granted - first.value.granted_before
+  saved = granted - first.granted_before
   saved.checked_add(weight) else counter_is_full()
 }
 
@@ -201,19 +191,19 @@ fn credit_limit(queue: SortedMap<Ticket, Queued>, weight: Weight, granted: i128)
 pub fn counter_is_full() -> never { panic("a customer's count of jobs or credit has overflowed") }
 
 // The ticket of the job that's next in the queue.
-pub spec fn Customer.first_ticket(self) -> Int { @queue.entries().first()?.key else 0 }
+pub spec fn Customer.first_ticket(self) -> Int { @queue.first_ticket }
 
 pub spec fn Customer.account(self) -> Account {
   claim result.is_sound()
 
-  first = @queue.entries().first()
+  first = @queue.first()
   Account {
     weight: @weight,
     credit: @credit,
     granted: @granted,
     rounds_saved: @rounds_saved.count,
     first_ticket: @first_ticket(),
-    first_price: (first?.value.cost else 0) * credits_per_ms,
-    granted_while_waiting: if first is some(job) { @granted - job.value.granted_before } else { 0 },
+    first_price: (first?.cost else 0) * credits_per_ms,
+    granted_while_waiting: if first is some(job) { @granted - job.granted_before } else { 0 },
   }
 }

@@ -10,7 +10,8 @@
 // be if the job had been queued all along, since change never pays for a job.
 
 import ./account { Account, has_paid, has_saved, keeps_credit }
-import ./customer { Cost, Customer, Queued, Ticket, Weight, credits_per_ms }
+import ./customer { Cost, Customer, Ticket, Weight, credits_per_ms }
+import ./queue { Queued }
 
 // A job that has been handed out, with the customer and the cost that it was submitted with.
 pub data Job { id: Text, customer: Text, cost: Cost }
