@@ -65,9 +65,9 @@ fn price_of_first(queue: Queue) -> i128 { i128(queue.first()?.cost else 0) * cre
 
 pub fn Customer.is_waiting(self) -> Bool { not @queue.is_empty() }
 
-// Puts a job at the back of the queue. If that was empty, the customer is granted one round's
+// Puts a job at the back of its batch. If the queue was empty, the customer is granted one round's
 // credit, however long they were away.
-pub fn Customer.add(edit self, id: Str, cost: Cost) -> Ticket {
+pub fn Customer.add(edit self, id: Str, cost: Cost, batch: Str = "") -> Ticket {
   claim every other: Ticket {
     if (old @queue).get(other) is not none { other < result }
   }
@@ -76,14 +76,14 @@ pub fn Customer.add(edit self, id: Str, cost: Cost) -> Ticket {
   claim keeps_credit((old self).account(), @account()) and @weight == old @weight
   claim if (old self).is_waiting() { @account() == (old self).account() }
   claim @credit == old @credit + if (old self).is_waiting() { 0 } else { @weight }
-  claim @queue.get(result) is some(job) and job.id == id and job.cost == cost
+  claim @queue.get(result) is some(job) and job.id == id and job.cost == cost and job.batch == batch
   claim @queue.get(result)?.granted_before == old @granted  // It has no right to earlier savings.
   claim every other: Ticket {
     other == result or @queue.get(other) == (old @queue).get(other)
   }
 
   was_waiting = @is_waiting()
-  ticket = @queue.add(Queued { id, cost, granted_before: @granted })
+  ticket = @queue.add(Queued { id, batch, cost, granted_before: @granted })
   @first_price = price_of_first(@queue)
   if not was_waiting { @save_up(1) }
   ticket

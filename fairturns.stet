@@ -59,11 +59,21 @@ export fn Scheduler.set_weight(edit self, name: Str, weight: Weight) {
   @rotation.set_weight(name, weight)
 }
 
-// Queues a job behind the customer's others. An id can only be used once, even by another customer,
-// so a request that's sent twice doesn't render twice.
+// Queues a job in the batch with the empty name.
 export fn Scheduler.submit(edit self, name: Str, id: Str, cost: Cost) fails Refusal {
+  @submit_to(name, "", id, cost)
+}
+
+// Queues a job behind the others in its batch. An id can only be used once, even by another
+// customer, so a request that's sent twice doesn't render twice.
+export fn Scheduler.submit_to(edit self, name: Str, batch: Str, id: Str, cost: Cost) fails Refusal {
   claim succeeds == (old @rotation.customers.has(name) and (old self).status(id) == :unknown)
-  claim if succeeds { @has_waiting(name, id, cost) } else { identical(self, old self) }
+  claim if succeeds {
+    @has_waiting(Job { id, customer: name, cost, batch })
+  } else {
+    identical(self, old self)
+  }
+
   claim every other: Text { other == id or is_untouched(old self, self, other) }
   claim if succeeds and not (old @rotation).is_waiting(name) {
     @is_first(name, id)
@@ -76,13 +86,13 @@ export fn Scheduler.submit(edit self, name: Str, id: Str, cost: Cost) fails Refu
     fail if record is :canceled { :already_canceled } else { :already_submitted }
   }
 
-  @records[id] = :waiting(name, @rotation.add(name, id, cost))
+  @records[id] = :waiting(name, @rotation.add(name, id, cost, batch))
 }
 
 // Hands out the job that goes next, or returns none if no job is waiting.
 export fn Scheduler.next(edit self) -> Job? {
   claim if result is some(job) {
-    (old self).has_waiting(job.customer, job.id, job.cost) and @status(job.id) == :handed_out
+    (old self).has_waiting(job) and @status(job.id) == :handed_out
   } else {
     every id: Text { (old self).status(id) != :waiting }
   }
@@ -136,11 +146,13 @@ export fn Scheduler.status(self, id: Str) -> Status {
   }
 }
 
-// Whether this customer has a job waiting with this id and cost.
-pub spec fn Scheduler.has_waiting(self, name: Text, id: Text, cost: Int) -> Bool {
-  @records.get(id) is some(:waiting(owner, ticket))
-    and owner == name
-    and @rotation.job_at(name, ticket)?.cost == cost
+// Whether a job with this id is waiting, with this customer, cost and batch.
+pub spec fn Scheduler.has_waiting(self, job: Job) -> Bool {
+  @records.get(job.id) is some(:waiting(owner, ticket))
+    and owner == job.customer
+    and @rotation.job_at(owner, ticket) is some(queued)
+    and queued.cost == job.cost
+    and queued.batch == job.batch
 }
 
 // Whether the job with this id is the first in this customer's queue.

@@ -86,12 +86,12 @@ pub fn times_handed_out(edit farm: Scheduler, id: Text, calls: [Call]) -> Int {
 
 // A job that isn't canceled keeps waiting until it's handed out, just as it was submitted.
 pub fn is_never_lost(edit farm: Scheduler, job: Job, calls: [Call]) -> Bool {
-  proved require farm.has_waiting(job.customer, job.id, job.cost)
+  proved require farm.has_waiting(job)
   require not calls.has(:cancel(job.id))
   claim result
 
   for call in calls {
-    invariant farm.has_waiting(job.customer, job.id, job.cost)
+    invariant farm.has_waiting(job)
 
     if make(edit farm, call) is some(picked) and picked.id == job.id { return picked == job }
   }
@@ -108,14 +108,14 @@ pub port Service {
 // any job, however huge or far back in its queue, and whatever customers, jobs and weights keep
 // arriving. The law is that this loop ends.
 pub fn is_handed_out_in_the_end(edit farm: Scheduler, job: Job) -> Bool {
-  proved require farm.has_waiting(job.customer, job.id, job.cost)
+  proved require farm.has_waiting(job)
   claim terminates
   claim never panics except [counter_is_full, sorted.SortedMap.count_one_more]
   claim result
 
   spec ticket = farm.ticket_of(job.id)
   loop {
-    invariant farm.has_waiting(job.customer, job.id, job.cost) and farm.ticket_of(job.id) == ticket
+    invariant farm.has_waiting(job) and farm.ticket_of(job.id) == ticket
     decreases (
       way_to(farm.rotation, job.customer, ticket).tickets,
       way_to(farm.rotation, job.customer, ticket).shortfall,
@@ -125,8 +125,7 @@ pub fn is_handed_out_in_the_end(edit farm: Scheduler, job: Job) -> Bool {
 
     spec start = way_to(farm.rotation, job.customer, ticket)
     for call in Service.calls_until_worker_is_free() {
-      invariant farm.has_waiting(job.customer, job.id, job.cost)
-        and farm.ticket_of(job.id) == ticket
+      invariant farm.has_waiting(job) and farm.ticket_of(job.id) == ticket
       invariant not start.is_shorter_than(way_to(farm.rotation, job.customer, ticket))
 
       if call == :cancel(job.id) { return true }
@@ -218,7 +217,7 @@ pub fn small_job_gets_its_turn(
   spec var theirs = Work { total: 0, first: 0 }
   for call in calls {
     invariant identical(latest, farm.rotation)
-    invariant farm.has_waiting(job.customer, job.id, job.cost)
+    invariant farm.has_waiting(job)
     invariant farm.is_first(job.customer, job.id)
       and latest.account(job.customer).first_price == price
     invariant if applies { terms.hold_in(start) and terms.hold_in(farm.rotation) }
@@ -257,7 +256,7 @@ pub fn is_served_despite_canceling(
   their_most: Weight,
   calls: [Call],
 ) -> ProofOnly<Bool> {
-  proved require farm.has_waiting(job.customer, job.id, job.cost)
+  proved require farm.has_waiting(job)
   claim result
 
   spec start = farm.rotation
@@ -269,7 +268,7 @@ pub fn is_served_despite_canceling(
   spec var theirs = Work { total: 0, first: 0 }
   for call in calls {
     invariant identical(latest, farm.rotation)
-    invariant farm.has_waiting(job.customer, job.id, job.cost) and farm.ticket_of(job.id) == ticket
+    invariant farm.has_waiting(job) and farm.ticket_of(job.id) == ticket
     invariant latest.job_at(job.customer, ticket) == start.job_at(job.customer, ticket)
     invariant if applies { terms.hold_in(start) and terms.hold_in(latest) }
     invariant if applies { terms.i_keep_savings(start, latest, largest) }

@@ -13,8 +13,8 @@ import ./account { Account, has_paid, has_saved, keeps_credit }
 import ./customer { Cost, Customer, Ticket, Weight, credits_per_ms }
 import ./queue { Queued }
 
-// A job that has been handed out, with the customer and the cost that it was submitted with.
-pub data Job { id: Text, customer: Text, cost: Cost }
+// A job that has been handed out, with the customer, cost and batch that it was submitted with.
+pub data Job { id: Text, customer: Text, cost: Cost, batch: Text = "" }
 
 pub type Rotation {
   pub readonly customers: Map<Text, Customer> = Map(),
@@ -53,10 +53,13 @@ pub fn Rotation.set_weight(edit self, name: Str, weight: Weight) {
 }
 
 // Queues a job. A customer who had none joins at the back, behind everyone who is already waiting.
-pub fn Rotation.add(edit self, name: Str, id: Str, cost: Cost) -> Ticket {
+pub fn Rotation.add(edit self, name: Str, id: Str, cost: Cost, batch: Str = "") -> Ticket {
   require @customers.has(name)
   claim (old self).job_at(name, result) is none
-  claim @job_at(name, result) is some(job) and job.id == id and job.cost == cost
+  claim @job_at(name, result) is some(job)
+    and job.id == id
+    and job.cost == cost
+    and job.batch == batch
   claim differs_only_at(self, old self, name, result)
   claim changes_only(old self, self, name) and keeps_order(old self, self)
   claim @weight(name) == (old self).weight(name)
@@ -68,7 +71,7 @@ pub fn Rotation.add(edit self, name: Str, id: Str, cost: Cost) -> Ticket {
 
   edit customer = @customers[name]
   if not customer.is_waiting() { @ring.push_back(name) }
-  customer.add(id, cost)
+  customer.add(id, cost, batch)
 }
 
 // Removes a queued job. A customer who has no others leaves the ring.
@@ -204,7 +207,7 @@ fn Rotation.serve_front(edit self) -> Job {
   edit customer = @customers[name]
   paid = customer.pay_for_first()
   if not customer.is_waiting() { @just_emptied = @ring.pop_front() }
-  Job { id: paid.id, customer: name, cost: paid.cost }
+  Job { id: paid.id, customer: name, cost: paid.cost, batch: paid.batch }
 }
 
 // The claims above are written in these terms. The first few are about which jobs are queued.
@@ -230,6 +233,7 @@ pub spec fn took_first(before: Rotation, after: Rotation, job: Job) -> Bool {
   queued = customer.queue.get(ticket) else return false
   queued.id == job.id
     and queued.cost == job.cost
+    and queued.batch == job.batch
     and after.job_at(job.customer, ticket) is none
     and differs_only_at(after, before, job.customer, ticket)
 }

@@ -1,0 +1,76 @@
+// One customer's batches, and whose turn it is among them. This only orders the customer's own
+// jobs. When each is handed out still goes by the customer's credit, so batches can't buy them
+// more.
+//
+// It's deficit round robin again, with rounds and credit of its own. Each round grants a batch that
+// has jobs one credit for each unit of its weight, and it takes a turn by paying for its oldest.
+
+import sorted { SortedMap }
+import ./customer { Cost, Ticket, Weight, credits_per_ms }
+
+type Batch { weight: Weight, credit: i128 = 0, costs: SortedMap<Ticket, Cost> = SortedMap.new() }
+  claim @costs.is_valid() and @credit >= 0
+
+// The ticket of a batch's oldest job, and what that costs in credits.
+fn Batch.oldest(self) -> (Ticket, i128) {
+  proved require not @costs.is_empty()
+
+  oldest = @costs.first() else panic("a waiting batch has a job")
+  (oldest.key, i128(oldest.value) * credits_per_ms)
+}
+
+// How many more rounds it takes to pay for the oldest job, and that job's ticket, to settle a tie.
+fn Batch.due(self) -> (i128, Ticket) {
+  proved require not @costs.is_empty()
+
+  (ticket, price) = @oldest()
+  (if @credit >= price { 0 } else { (price - @credit - 1) / @weight + 1 }, ticket)
+}
+
+// A batch is only in `waiting` while it has jobs, so an empty one can't save anything.
+pub type Batches { waiting: Map<Text, Batch> = Map() }
+  claim every _, batch in @waiting { not batch.costs.is_empty() }
+
+pub fn Batches.new() -> Batches { Batches {} }
+
+pub fn Batches.add(edit self, name: Str, ticket: Ticket, cost: Cost) {
+  _ = @waiting.get_or_insert(name, Batch { weight: 1 }).costs.put(ticket, cost)
+}
+
+// Removes a job that was handed out or canceled.
+pub fn Batches.remove(edit self, name: Str, ticket: Ticket) {
+  edit batch = @waiting[name]
+  _ = batch.costs.remove(ticket)
+  if batch.costs.is_empty() { @waiting.swap_remove(name) }
+}
+
+// Grants rounds until a batch can pay for its oldest job. It pays, and that job's ticket is
+// returned.
+pub fn Batches.take_turn(edit self) -> Ticket {
+  proved require not @waiting.is_empty()
+
+  (name, rounds) = @find_payer()
+  for _, edit batch in @waiting { batch.credit += rounds * batch.weight }
+
+  // As with a customer's credit, savings for a canceled job can't pay for a burst of small ones.
+  edit payer = @waiting[name]
+  (ticket, price) = payer.oldest()
+  payer.credit = min(payer.credit - price, payer.weight - 1)
+  ticket
+}
+
+// Returns the batch that's due soonest, and how many rounds have to go by before then.
+fn Batches.find_payer(self) -> (Text, i128) {
+  proved require not @waiting.is_empty()
+
+  var payer = 0, soonest = @waiting.value_at(0).due()
+  for at in 1..@waiting.size {
+    due = @waiting.value_at(at).due()
+    if due < soonest {
+      payer = at
+      soonest = due
+    }
+  }
+
+  (@waiting.key_at(payer), soonest.0)
+}

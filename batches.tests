@@ -1,0 +1,122 @@
+import ./fairturns { Job, Scheduler }
+
+const second = 1000
+
+// A farm whose customers all have weight 1.
+fn farm_of(names: [Str]) -> Scheduler {
+  var farm = Scheduler.new()
+  for name in names { farm.set_weight(name, 1) }
+  farm
+}
+
+// Submits jobs to a batch of Ann's, with the ids "BATCH 0", "BATCH 1" and so on.
+fn Scheduler.fill(edit self, batch: Str, count: Int, cost: Cost) {
+  for at in 0..count { @submit_to("ann", batch, "{batch} {at}", cost) }
+}
+
+fn Scheduler.hand_out(edit self, count: Int) -> List<Job> {
+  var jobs = List<Job>()
+  for _ in 0..count { jobs.push(@next() else panic("the jobs ran out")) }
+  jobs
+}
+
+// Hands out this job, and returns those that went before it.
+fn Scheduler.hand_out_until(edit self, id: Str) -> List<Job> {
+  var jobs = List<Job>()
+  loop {
+    job = @next() else panic("{id} was never handed out")
+    if job.id == id { return jobs }
+    jobs.push(job)
+  }
+}
+
+// The ids of all the jobs that are left, in the order that they go.
+fn Scheduler.drain(edit self) -> List<Text> {
+  var ids = List<Text>()
+  while @next() is some(job) { ids.push(job.id) }
+  ids
+}
+
+test "my preview doesn't wait for my own ten thousand frames" {
+  var farm = farm_of(["ann"])
+  farm.fill("film", 10_000, 40 * second)
+  _ = farm.hand_out(600)
+  farm.submit_to("ann", "look", "preview", 20 * second)
+  expect farm.next()?.id == "film 600"
+  expect farm.next() == Job { id: "preview", customer: "ann", cost: 20 * second, batch: "look" }
+}
+
+test "it does wait if they're all in the batch with the empty name" {
+  var farm = farm_of(["ann"])
+  for at in 0..10_000 { farm.submit("ann", "frame {at}", 40 * second) }
+  _ = farm.hand_out(600)
+  farm.submit("ann", "preview", 20 * second)
+  expect farm.hand_out(9_400).all(job => job.batch == "")
+  expect farm.next() == Job { id: "preview", customer: "ann", cost: 20 * second, batch: "" }
+}
+
+test "my first job stays first, however huge it is" {
+  var farm = farm_of(["ann"])
+  farm.fill("stills", 2, 3600 * second)
+  farm.fill("look", 1, 1)
+  expect farm.drain() == ["stills 0", "look 0", "stills 1"]
+}
+
+test "a tie goes to the older job" {
+  var farm = farm_of(["ann"])
+  for batch in ["first", "z", "a", "m"] { farm.fill(batch, 1, second) }
+  expect farm.drain() == ["first 0", "z 0", "a 0", "m 0"]
+}
+
+test "batches share by cost, and not by count" {
+  var farm = farm_of(["ann"])
+  farm.fill("frames", 100, 60 * second)
+  farm.fill("tiles", 6_000, second)
+  expect 2_640 <= farm.hand_out_until("frames 49").count(job => job.batch == "tiles") <= 3_300
+}
+
+test "huge jobs are picked though I keep adding new batches" {
+  var farm = farm_of(["ann"])
+  farm.fill("stills", 2, 3600 * second)
+  for call in 0..10_000 {
+    farm.fill("new {call}", 1, second)
+    _ = farm.next()
+  }
+
+  expect farm.status("stills 0") == :handed_out and farm.status("stills 1") == :handed_out
+}
+
+test "an empty batch saves nothing for later" {
+  var farm = farm_of(["ann"])
+  farm.submit_to("ann", "a", "earlier", 10 * second)
+  farm.fill("b", 10_000, 10 * second)
+  _ = farm.hand_out(5_000)
+  farm.fill("a", 1_000, 10 * second)
+  expect 47 <= farm.hand_out(100).count(job => job.batch == "a") <= 53
+}
+
+test "my oldest job takes the turn and the savings of a first job that's canceled" {
+  var farm = farm_of(["ann", "bob"])
+  farm.fill("film", 1, 1)
+  farm.submit_to("ann", "film", "final", 100 * second)
+  farm.fill("draft", 1, 95 * second)
+  expect farm.next()?.id == "film 0"
+  for at in 0..100 { farm.submit("bob", "bob {at}", 10 * second) }
+  expect farm.hand_out(9).all(job => job.customer == "bob")
+
+  // The retake is due sooner than the final, but has no right to what was saved before it came.
+  farm.submit_to("ann", "look", "retake", second)
+  expect farm.cancel("draft 0")
+  expect farm.hand_out_until("final").size <= 1
+  expect farm.status("retake") == :waiting
+}
+
+test "a parked job's savings don't pass to a newer batch" {
+  var farm = farm_of(["ann", "bob"])
+  farm.fill("decoy", 1, 1_000_000 * second)
+  for at in 0..500 { farm.submit("bob", "bob {at}", 10 * second) }
+  _ = farm.hand_out(400)
+  farm.fill("real", 1, 500 * second)
+  expect farm.cancel("decoy 0")
+  expect farm.hand_out_until("real 0").size == 49
+}
