@@ -8,6 +8,9 @@
 import sorted { SortedMap }
 import ./customer { Cost, Ticket, Weight, credits_per_ms }
 
+// What's remembered of a batch, whether or not it has jobs.
+pub data Settings { weight: Weight = 1 }
+
 type Batch { weight: Weight, credit: i128 = 0, costs: SortedMap<Ticket, Cost> = SortedMap.new() }
   claim @costs.is_valid() and @credit >= 0
 
@@ -28,13 +31,26 @@ fn Batch.due(self) -> (i128, Ticket) {
 }
 
 // A batch is only in `waiting` while it has jobs, so an empty one can't save anything.
-pub type Batches { waiting: Map<Text, Batch> = Map() }
+pub type Batches { waiting: Map<Text, Batch> = Map(), settings: Map<Text, Settings> = Map() }
   claim every _, batch in @waiting { not batch.costs.is_empty() }
+  claim every name, batch in @waiting { batch.weight == (@settings.get(name)?.weight else 1) }
+
+  // Nothing is kept for an empty batch that has nothing to clear.
+  claim every _, settings in @settings { settings != Settings {} }
 
 pub fn Batches.new() -> Batches { Batches {} }
 
+pub fn Batches.settings_of(self, name: Str) -> Settings { @settings.get(name) else Settings {} }
+
+// A weight counts from the next round, and the batch keeps what it has saved.
+pub fn Batches.set(edit self, name: Str, settings: Settings) {
+  if settings == Settings {} { @settings.swap_remove(name) } else { @settings[name] = settings }
+  if edit @waiting.get(name) is some(batch) { batch.weight = settings.weight }
+}
+
 pub fn Batches.add(edit self, name: Str, ticket: Ticket, cost: Cost) {
-  _ = @waiting.get_or_insert(name, Batch { weight: 1 }).costs.put(ticket, cost)
+  weight = @settings_of(name).weight
+  _ = @waiting.get_or_insert(name, Batch { weight }).costs.put(ticket, cost)
 }
 
 // Removes a job that was handed out or canceled.

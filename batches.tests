@@ -120,3 +120,58 @@ test "a parked job's savings don't pass to a newer batch" {
   expect farm.cancel("decoy 0")
   expect farm.hand_out_until("real 0").size == 49
 }
+
+test "batches share by the ratio of their weights, and each keeps its order" {
+  var farm = farm_of(["ann"])
+  if each(false, true) {
+    farm.set_batch_weight("ann", "film", 1_000_000_000)
+    farm.set_batch_weight("ann", "trailer", 3_000_000_000)
+  } else {
+    farm.set_batch_weight("ann", "trailer", 3)
+  }
+
+  farm.fill("film", 1_000, 40 * second)
+  farm.fill("trailer", 1_000, 40 * second)
+  jobs = farm.hand_out(400)
+  expect 297 <= jobs.count(job => job.batch == "trailer") <= 303
+  for batch in ["film", "trailer"] {
+    for at, job in jobs.filter(job => job.batch == batch) { expect job.id == "{batch} {at}" }
+  }
+}
+
+test "a batch's weight can be set after its jobs arrive" {
+  var farm = farm_of(["ann"])
+  farm.fill("film", 1_000, 40 * second)
+  farm.fill("trailer", 1_000, 40 * second)
+  _ = farm.hand_out(100)
+  farm.set_batch_weight("ann", "trailer", 9)
+  expect 89 <= farm.hand_out(100).count(job => job.batch == "trailer") <= 91
+  farm.set_batch_weight("ann", "trailer", 1)
+  expect 49 <= farm.hand_out(100).count(job => job.batch == "trailer") <= 51
+}
+
+test "a thousand batches of the greatest weight buy nothing extra" {
+  var farm = farm_of(["ann", "bob", "cy"])
+  for at in 0..1_000 {
+    farm.set_batch_weight("ann", "shot {at}", 0xffff_ffff)
+    farm.fill("shot {at}", 1, 10 * second)
+  }
+
+  for at in 0..1_000 { farm.submit("bob", "bob {at}", 10 * second) }
+  expect 99 <= farm.hand_out(200).count(job => job.customer == "ann") <= 101
+  farm.submit("cy", "preview", 10 * second)
+  expect farm.hand_out_until("preview").count(job => job.customer == "ann") <= 2
+}
+
+test "reloading a batch's weight, or taking back a mistaken one, doesn't hold up its huge job" {
+  weights: List<Weight> = each([1], [1000, 1])
+  var farm = farm_of(["ann"])
+  farm.fill("stills", 2, 100 * second)
+  farm.fill("tiles", 200, second)
+  for _ in 0..101 {
+    for weight in weights { farm.set_batch_weight("ann", "stills", weight) }
+    _ = farm.next()
+  }
+
+  expect farm.status("stills 1") == :handed_out
+}

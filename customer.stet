@@ -1,6 +1,7 @@
 // One customer's queue of jobs, and the credit that pays for them.
 
 import ./account { Account, has_paid, has_saved, keeps_credit }
+import ./batches { Settings }
 import ./queue { Queue, Queued }
 
 // What a millisecond of estimated work costs. A round grants one credit for each unit of weight, so
@@ -173,6 +174,12 @@ pub fn Customer.set_weight(edit self, weight: Weight) {
 
   @weight = weight
   @credit = min(@credit, credit_limit(@queue, weight, @granted))
+}
+
+pub fn Customer.set_batch(edit self, batch: Str, settings: Settings) {
+  claim @account() == (old self).account()
+
+  @queue.set_batch(batch, settings)
 }
 
 // The most credit that a customer may hold, which is one grant and what was granted while their

@@ -6,6 +6,7 @@ pub module
 // A panic would cost the service all of its queues.
 must only panic explicitly
 
+import ./batches { Settings }
 import ./customer
 import ./rotation { Rotation }
 
@@ -15,7 +16,7 @@ pub type Job = rotation.Job
 
 pub type Status = unknown | waiting | handed_out | canceled
 
-// Why a job wasn't queued.
+// Why a call was refused.
 pub type Refusal = unknown_customer | already_submitted | already_canceled
 
 Refusal is Shown {
@@ -144,6 +145,17 @@ export fn Scheduler.status(self, id: Str) -> Status {
     :handed_out => :handed_out
     :canceled => :canceled
   }
+}
+
+// Sets a batch's part of its customer's share, before or after its jobs arrive.
+export fn Scheduler.set_batch_weight(edit self, name: Str, batch: Str, weight: Weight)
+    fails Refusal {
+  claim succeeds == old @rotation.customers.has(name)
+  claim if fails { identical(self, old self) }
+  claim every id: Text { is_untouched(old self, self, id) }
+
+  if not @rotation.customers.has(name) { fail :unknown_customer }
+  @rotation.set_batch(name, batch, Settings { weight })
 }
 
 // Whether a job with this id is waiting, with this customer, cost and batch.

@@ -1,7 +1,7 @@
 // One customer's waiting jobs, and which of them is first.
 
 import sorted { SortedMap }
-import ./batches { Batches }
+import ./batches { Batches, Settings }
 import ./customer { Cost, Ticket, counter_is_full }
 
 // `granted_before` is all the credit that its customer had been granted when the job was queued.
@@ -52,5 +52,7 @@ pub fn Queue.cancel(edit self, ticket: Ticket) {
   if @jobs.remove(ticket) is some(job) { @batches.remove(job.batch, ticket) }
   if not @jobs.has(@first_ticket) { @first_ticket = @jobs.first()?.key else 0 }
 }
+
+pub fn Queue.set_batch(edit self, batch: Str, settings: Settings) { @batches.set(batch, settings) }
 
 pub spec fn Queue.get(self, ticket: Ticket) -> Queued? { @jobs.get(ticket) }

@@ -10,6 +10,7 @@
 // be if the job had been queued all along, since change never pays for a job.
 
 import ./account { Account, has_paid, has_saved, keeps_credit }
+import ./batches { Settings }
 import ./customer { Cost, Customer, Ticket, Weight, credits_per_ms }
 import ./queue { Queued }
 
@@ -50,6 +51,14 @@ pub fn Rotation.set_weight(edit self, name: Str, weight: Weight) {
   claim changes_only(old self, self, name) and keeps_order(old self, self)
 
   @customers.get_or_insert(name, Customer.new(weight)).set_weight(weight)
+}
+
+pub fn Rotation.set_batch(edit self, name: Str, batch: Str, settings: Settings) {
+  require @customers.has(name)
+  claim has_same_jobs(self, old self) and keeps_order(old self, self)
+  claim every other: Text { @account(other) == (old self).account(other) }
+
+  @customers[name].set_batch(batch, settings)
 }
 
 // Queues a job. A customer who had none joins at the back, behind everyone who is already waiting.
