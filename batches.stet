@@ -9,7 +9,7 @@ import sorted { SortedMap }
 import ./customer { Cost, Ticket, Weight, credits_per_ms }
 
 // What's remembered of a batch, whether or not it has jobs.
-pub data Settings { weight: Weight = 1 }
+pub data Settings { weight: Weight = 1, is_canceled: Bool = false }
 
 type Batch { weight: Weight, credit: i128 = 0, costs: SortedMap<Ticket, Cost> = SortedMap.new() }
   claim @costs.is_valid() and @credit >= 0
@@ -52,6 +52,11 @@ pub fn Batches.add(edit self, name: Str, ticket: Ticket, cost: Cost) {
   weight = @settings_of(name).weight
   _ = @waiting.get_or_insert(name, Batch { weight }).costs.put(ticket, cost)
 }
+
+pub fn Batches.has_jobs(self, name: Str) -> Bool { @waiting.has(name) }
+
+// The tickets of a batch's jobs, oldest first.
+pub fn Batches.tickets(self, name: Str) -> List<Ticket> { @waiting.get(name)?.costs.keys() else [] }
 
 // Removes a job that was handed out or canceled.
 pub fn Batches.remove(edit self, name: Str, ticket: Ticket) {

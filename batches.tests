@@ -175,3 +175,59 @@ test "reloading a batch's weight, or taking back a mistaken one, doesn't hold up
 
   expect farm.status("stills 1") == :handed_out
 }
+
+test "a canceled batch loses just its waiting jobs, and refuses more until it's forgotten" {
+  var farm = farm_of(["ann", "bob"])
+  for id in ["a1", "a2", "a3"] { farm.submit_to("ann", "shot", id, second) }
+  expect farm.next()?.id == "a1"
+  farm.submit_to("ann", "other", "a4", second)
+  farm.submit_to("bob", "shot", "b1", second)
+  expect farm.cancel_batch("ann", "shot") == ["a2", "a3"]
+  expect farm.cancel_batch("ann", "shot").is_empty()
+  expect farm.status("a1") == :handed_out
+  expect farm.status("a2") == :canceled and farm.status("a3") == :canceled
+  expect farm.status("a4") == :waiting and farm.status("b1") == :waiting
+
+  expect farm.submit_to("ann", "shot", "a5", second) fails :batch_canceled
+  farm.set_batch_weight("ann", "shot", 5)
+  expect farm.submit_to("ann", "shot", "a5", second) fails :batch_canceled
+  expect farm.status("a5") == :unknown
+  expect farm.submit_to("ann", "shot", "a1", second) fails :already_submitted
+
+  expect farm.forget_batch("ann", "other") fails :still_waiting
+  farm.forget_batch("ann", "shot")
+  farm.submit_to("ann", "shot", "a5", second)
+  expect farm.submit_to("ann", "shot", "a2", second) fails :already_canceled
+  expect farm.drain().sorted() == ["a4", "a5", "b1"]
+}
+
+test "a cancellation can overtake a batch, even the one with the empty name" {
+  var farm = farm_of(["ann", "bob"])
+  expect farm.cancel_batch("ann", "").is_empty()
+  expect farm.submit("ann", "a", second) fails :batch_canceled
+  farm.submit("bob", "b", second)
+  farm.forget_batch("ann", "")
+  farm.submit("ann", "a", second)
+}
+
+test "canceling a batch that has no jobs doesn't cost me my change" {
+  var farm = Scheduler.new()
+  farm.set_weight("ann", 3_000_000_000)
+  farm.fill("film", 1, 1)
+  _ = farm.next()
+  _ = farm.cancel_batch("ann", "film")
+  expect farm.rotation.customers["ann"].credit == 6_000_000_000 - credits_per_ms
+}
+
+test "a batch that keeps replacing its job doesn't hold up my others" {
+  var farm = farm_of(["ann"])
+  farm.fill("film", 1_000, 10 * second)
+  farm.fill("trailer", 1, 10 * second)
+  for draft in 0..50 {
+    farm.submit_to("ann", "look", "draft {draft}", second)
+    _ = farm.cancel("draft {draft - 1}")
+    _ = farm.next()
+  }
+
+  expect farm.status("trailer 0") == :handed_out
+}

@@ -142,23 +142,22 @@ pub fn Customer.forfeit_if_idle(edit self) {
   if not @is_waiting() { @credit = 0 }
 }
 
-// Removes a job without paying for it.
-pub fn Customer.cancel(edit self, ticket: Ticket) {
-  proved require @queue.get(ticket) is not none
-  claim @queue.get(ticket) is none
-  claim every other: Ticket {
-    other == ticket or @queue.get(other) == (old @queue).get(other)
+// Removes jobs without paying for them.
+pub fn Customer.cancel(edit self, tickets: [Ticket]) {
+  proved require @is_waiting()
+  claim every ticket: Ticket {
+    @queue.get(ticket) == if tickets.has(ticket) { none } else { (old @queue).get(ticket) }
   }
 
   claim keeps_credit((old self).account(), @account()) and @weight == old @weight
-  claim if ticket != (old self).first_ticket() { @account() == (old self).account() }
+  claim if not tickets.has((old self).first_ticket()) { @account() == (old self).account() }
 
   // No job that's still waiting loses what was saved while it waited.
   claim every other: Ticket {
     if @queue.get(other) is some(job) { @credit >= min(old @credit, @granted - job.granted_before) }
   }
 
-  @queue.cancel(ticket)
+  @queue.cancel(tickets)
   @credit = min(@credit, credit_limit(@queue, @weight, @granted))
   @first_price = price_of_first(@queue)
   @forfeit_if_idle()

@@ -53,14 +53,14 @@ test "the largest cost can be saved for, at the least and the greatest weight" {
 test "canceling a job further back leaves the credit alone" {
   var customer = with_jobs(1, [900_000, 5])
   customer.save_up(50)
-  customer.cancel(1)
+  customer.cancel([1])
   expect customer.credit == 51
 }
 
 test "a job that was waiting too inherits the credit of a canceled one" {
   var customer = with_jobs(1, [900_000, 900_000])
   customer.save_up(50)
-  customer.cancel(0)
+  customer.cancel([0])
   expect customer.credit == 51
 }
 
@@ -69,14 +69,14 @@ test "a job inherits nothing that was granted before it came" {
   customer.save_up(48)
   _ = customer.add("late", 900_000)
   customer.save_up(2)
-  customer.cancel(0)
+  customer.cancel([0])
   expect customer.credit == 3
 }
 
 test "a small job inherits no more than starts an ordinary turn" {
   var customer = with_jobs(10, [900_000, 1_000, 1_000])
   customer.save_up(50_000 * ms)
-  customer.cancel(0)
+  customer.cancel([0])
   expect customer.pay_for_first().cost == 1_000 and customer.credit == 9
 }
 
@@ -91,7 +91,7 @@ test "a mistaken weight that was saved at pays for one job and an ordinary turn"
 test "canceling the only job loses the credit" {
   var customer = with_jobs(1, [900_000])
   customer.save_up(50)
-  customer.cancel(0)
+  customer.cancel([0])
   expect customer.credit == 0
 }
 
@@ -109,7 +109,7 @@ test "a lower weight leaves what the first job saved, and cuts the rest to one g
   customer.save_up(2)
   customer.set_weight(2)
   expect customer.credit == 159
-  customer.cancel(0)
+  customer.cancel([0])
   expect customer.credit == 6 + 2
   customer.set_weight(1)
   expect customer.credit == 6 + 1

@@ -6,7 +6,7 @@ pub module
 // A panic would cost the service all of its queues.
 must only panic explicitly
 
-import ./batches { Settings }
+import ./batches { Batches, Settings }
 import ./customer
 import ./rotation { Rotation }
 
@@ -17,7 +17,12 @@ pub type Job = rotation.Job
 pub type Status = unknown | waiting | handed_out | canceled
 
 // Why a call was refused.
-pub type Refusal = unknown_customer | already_submitted | already_canceled
+pub type Refusal =
+  | unknown_customer
+  | already_submitted
+  | already_canceled
+  | batch_canceled
+  | still_waiting
 
 Refusal is Shown {
   fn text(self) -> Text {
@@ -25,6 +30,8 @@ Refusal is Shown {
       :unknown_customer => "the customer has no weight yet"
       :already_submitted => "a job with this id was already submitted"
       :already_canceled => "a job with this id was already canceled"
+      :batch_canceled => "the batch was canceled"
+      :still_waiting => "the batch still has jobs waiting"
     }
   }
 }
@@ -68,7 +75,10 @@ export fn Scheduler.submit(edit self, name: Str, id: Str, cost: Cost) fails Refu
 // Queues a job behind the others in its batch. An id can only be used once, even by another
 // customer, so a request that's sent twice doesn't render twice.
 export fn Scheduler.submit_to(edit self, name: Str, batch: Str, id: Str, cost: Cost) fails Refusal {
-  claim succeeds == (old @rotation.customers.has(name) and (old self).status(id) == :unknown)
+  claim succeeds
+    == (old @rotation.customers.has(name)
+      and (old self).status(id) == :unknown
+      and not (old self).is_canceled(name, batch))
   claim if succeeds {
     @has_waiting(Job { id, customer: name, cost, batch })
   } else {
@@ -82,11 +92,12 @@ export fn Scheduler.submit_to(edit self, name: Str, batch: Str, id: Str, cost: C
         == (old @rotation).account(name).credit + @rotation.weight(name)
   }
 
-  if not @rotation.customers.has(name) { fail :unknown_customer }
+  settings = @batches_of(name).settings_of(batch)
   if @records.get(id) is some(record) {
     fail if record is :canceled { :already_canceled } else { :already_submitted }
   }
 
+  if settings.is_canceled { fail :batch_canceled }
   @records[id] = :waiting(name, @rotation.add(name, id, cost, batch))
 }
 
@@ -114,7 +125,7 @@ export fn Scheduler.cancel(edit self, id: Str) -> Bool {
 
   match @records.get(id) {
     some(:handed_out) => return false
-    some(:waiting(name, ticket)) => @rotation.cancel(name, ticket)
+    some(:waiting(name, ticket)) => @rotation.cancel(name, [ticket])
     some(:canceled) | none => {}
   }
 
@@ -154,8 +165,42 @@ export fn Scheduler.set_batch_weight(edit self, name: Str, batch: Str, weight: W
   claim if fails { identical(self, old self) }
   claim every id: Text { is_untouched(old self, self, id) }
 
-  if not @rotation.customers.has(name) { fail :unknown_customer }
-  @rotation.set_batch(name, batch, Settings { weight })
+  settings = @batches_of(name).settings_of(batch)
+  @rotation.set_batch(name, batch, Settings { ..settings, weight })
+}
+
+// Cancels a batch's waiting jobs, and returns their ids, oldest first. More may be on their way, so
+// the batch, even an unknown one, then refuses jobs until it's forgotten.
+export fn Scheduler.cancel_batch(edit self, name: Str, batch: Str) -> List<Text> fails Refusal {
+  claim succeeds == old @rotation.customers.has(name)
+  claim if succeeds { @is_canceled(name, batch) } else { identical(self, old self) }
+
+  settings = @batches_of(name).settings_of(batch)
+  tickets = @batches_of(name).tickets(batch)
+  ids = @rotation.customers[name].queue.ids(tickets)
+  if not tickets.is_empty() { @rotation.cancel(name, tickets) }
+  @rotation.set_batch(name, batch, Settings { ..settings, is_canceled: true })
+  for id in ids { @records[id] = :canceled }
+  ids
+}
+
+// Clears an empty batch's weight and cancellation, after which it takes no memory.
+export fn Scheduler.forget_batch(edit self, name: Str, batch: Str) fails Refusal {
+  claim if succeeds { not @is_canceled(name, batch) } else { identical(self, old self) }
+  claim every id: Text { is_untouched(old self, self, id) }
+
+  if @batches_of(name).has_jobs(batch) { fail :still_waiting }
+  @rotation.set_batch(name, batch, Settings {})
+}
+
+fn Scheduler.batches_of(self, name: Str) -> read Batches fails Refusal {
+  owner = @rotation.customers.get(name) else fail :unknown_customer
+  owner.queue.batches
+}
+
+// Whether this batch refuses jobs.
+pub spec fn Scheduler.is_canceled(self, name: Text, batch: Text) -> Bool {
+  @rotation.customers.get(name)?.queue.batches.settings_of(batch).is_canceled else false
 }
 
 // Whether a job with this id is waiting, with this customer, cost and batch.

@@ -25,6 +25,12 @@ pub fn Queue.is_empty(self) -> Bool { @jobs.is_empty() }
 
 pub fn Queue.first(self) -> read Queued? { @jobs.get(@first_ticket) }
 
+pub fn Queue.ids(self, tickets: [Ticket]) -> List<Text> {
+  proved require every ticket in tickets { @get(ticket) is not none }
+
+  tickets.map(ticket => copy (@jobs.get(ticket) else panic("each ticket has a job")).id)
+}
+
 // Queues a job, which is first if there's no other.
 pub fn Queue.add(edit self, take job: Queued) -> Ticket {
   ticket = @next_ticket
@@ -45,11 +51,14 @@ pub fn Queue.pop_first(edit self) -> Queued {
   job
 }
 
-// Removes a job that won't be handed out. If it was first, the oldest job takes its turn. Savings
+// Removes jobs that won't be handed out. If one was first, the oldest job takes its turn. Savings
 // only pass to a job that was waiting too, so choosing a newer one would lose some, and a customer
 // who kept canceling might never be served.
-pub fn Queue.cancel(edit self, ticket: Ticket) {
-  if @jobs.remove(ticket) is some(job) { @batches.remove(job.batch, ticket) }
+pub fn Queue.cancel(edit self, tickets: [Ticket]) {
+  for ticket in tickets {
+    if @jobs.remove(ticket) is some(job) { @batches.remove(job.batch, ticket) }
+  }
+
   if not @jobs.has(@first_ticket) { @first_ticket = @jobs.first()?.key else 0 }
 }
 

@@ -83,18 +83,22 @@ pub fn Rotation.add(edit self, name: Str, id: Str, cost: Cost, batch: Str = "") 
   customer.add(id, cost, batch)
 }
 
-// Removes a queued job. A customer who has no others leaves the ring.
-pub fn Rotation.cancel(edit self, name: Str, ticket: Ticket) {
-  proved require @job_at(name, ticket) is not none
-  claim @job_at(name, ticket) is none and differs_only_at(self, old self, name, ticket)
+// Removes queued jobs. A customer who has no others leaves the ring.
+pub fn Rotation.cancel(edit self, name: Str, tickets: [Ticket]) {
+  proved require @is_waiting(name)
+  claim every owner: Text, ticket: Ticket {
+    is_removed = owner == name and tickets.has(ticket)
+    @job_at(owner, ticket) == if is_removed { none } else { (old self).job_at(owner, ticket) }
+  }
+
   claim changes_only(old self, self, name) and keeps_order(old self, self)
   claim @weight(name) == (old self).weight(name)
-  claim if ticket != (old self).account(name).first_ticket {
+  claim if not tickets.has((old self).account(name).first_ticket) {
     @account(name) == (old self).account(name)
   }
 
   edit customer = @customers[name]
-  customer.cancel(ticket)
+  customer.cancel(tickets)
   if not customer.is_waiting() { @ring.retain(other => other != name) }
 
   // Those who stood behind a customer who has left each move up one place.
