@@ -11,6 +11,9 @@ import ./customer { Cost, Ticket, Weight, credits_per_ms }
 // What's remembered of a batch, whether or not it has jobs.
 pub data Settings { weight: Weight = 1, is_canceled: Bool = false }
 
+// A batch that has jobs waiting. A total that's too large for an Int is given as the largest.
+pub data Summary { name: Text, weight: Weight, jobs: Int, total_cost: Int }
+
 type Batch { weight: Weight, credit: i128 = 0, costs: SortedMap<Ticket, Cost> = SortedMap.new() }
   claim @costs.is_valid() and @credit >= 0
 
@@ -28,6 +31,12 @@ fn Batch.due(self) -> (i128, Ticket) {
 
   (ticket, price) = @oldest()
   (if @credit >= price { 0 } else { (price - @credit - 1) / @weight + 1 }, ticket)
+}
+
+fn Batch.summary(self, name: Str) -> Summary {
+  var total_cost = 0
+  for entry in @costs.iter() { total_cost = total_cost.saturating_add(entry.value) }
+  Summary { name, weight: @weight, jobs: @costs.size, total_cost }
 }
 
 // A batch is only in `waiting` while it has jobs, so an empty one can't save anything.
@@ -54,6 +63,13 @@ pub fn Batches.add(edit self, name: Str, ticket: Ticket, cost: Cost) {
 }
 
 pub fn Batches.has_jobs(self, name: Str) -> Bool { @waiting.has(name) }
+
+// The batches that have jobs waiting, in byte order of name.
+pub fn Batches.summaries(self) -> List<Summary> {
+  var summaries = @waiting.map((name, batch) => batch.summary(name))
+  summaries.sort_by(summary => summary.name[..])
+  summaries
+}
 
 // The tickets of a batch's jobs, oldest first.
 pub fn Batches.tickets(self, name: Str) -> List<Ticket> { @waiting.get(name)?.costs.keys() else [] }

@@ -197,6 +197,8 @@ test "a canceled batch loses just its waiting jobs, and refuses more until it's 
   expect farm.forget_batch("ann", "other") fails :still_waiting
   farm.forget_batch("ann", "shot")
   farm.submit_to("ann", "shot", "a5", second)
+  expect farm.batches("ann").last()
+    == Summary { name: "shot", weight: 1, jobs: 1, total_cost: second }
   expect farm.submit_to("ann", "shot", "a2", second) fails :already_canceled
   expect farm.drain().sorted() == ["a4", "a5", "b1"]
 }
@@ -230,4 +232,31 @@ test "a batch that keeps replacing its job doesn't hold up my others" {
   }
 
   expect farm.status("trailer 0") == :handed_out
+}
+
+test "the batches that have jobs are listed by name, with their weights and totals" {
+  longest = Int.max_value()
+  var farm = farm_of(["ann"])
+  farm.set_batch_weight("ann", "b", 7)
+  farm.set_batch_weight("ann", "unused", 2)
+  farm.submit_to("ann", "b", "frame", 40 * second)
+  farm.submit_to("ann", "b", "tile", 2)
+  farm.fill("Z", 2, longest)
+  farm.submit("ann", "plain", second)
+  expect farm.batches("ann") == [
+    Summary { name: "", weight: 1, jobs: 1, total_cost: second },
+    Summary { name: "Z", weight: 1, jobs: 2, total_cost: longest },
+    Summary { name: "b", weight: 7, jobs: 2, total_cost: 40_002 },
+  ]
+  expect farm.cancel("frame")
+  expect farm.batches("ann").last() == Summary { name: "b", weight: 7, jobs: 1, total_cost: 2 }
+}
+
+test "each call refuses a customer who has no weight" {
+  var farm = farm_of(["ann"])
+  expect farm.submit_to("bob", "shot", "a", second) fails :unknown_customer
+  expect farm.set_batch_weight("bob", "shot", 2) fails :unknown_customer
+  expect farm.cancel_batch("bob", "shot") fails :unknown_customer
+  expect farm.forget_batch("bob", "shot") fails :unknown_customer
+  expect farm.batches("bob") fails :unknown_customer
 }

@@ -13,6 +13,7 @@ import ./rotation { Rotation }
 pub type Weight = customer.Weight
 pub type Cost = customer.Cost
 pub type Job = rotation.Job
+pub type Summary = batches.Summary
 
 pub type Status = unknown | waiting | handed_out | canceled
 
@@ -191,6 +192,14 @@ export fn Scheduler.forget_batch(edit self, name: Str, batch: Str) fails Refusal
 
   if @batches_of(name).has_jobs(batch) { fail :still_waiting }
   @rotation.set_batch(name, batch, Settings {})
+}
+
+// Lists a customer's batches that have jobs waiting, in byte order of name.
+export fn Scheduler.batches(self, name: Str) -> List<Summary> fails Refusal {
+  claim terminates
+  claim never panics
+
+  @batches_of(name).summaries()
 }
 
 fn Scheduler.batches_of(self, name: Str) -> read Batches fails Refusal {
