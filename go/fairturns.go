@@ -29,6 +29,7 @@ var (
 	ErrUnknownCustomer  = errors.New("fairturns: the customer has no weight yet")
 	ErrAlreadySubmitted = errors.New("fairturns: a job with this id was already submitted")
 	ErrAlreadyCanceled  = errors.New("fairturns: a job with this id was already canceled")
+	ErrBatchCanceled    = errors.New("fairturns: the batch was canceled")
 	ErrTooLate          = errors.New("fairturns: the job has already been handed out")
 	ErrStillWaiting     = errors.New("fairturns: the job is still waiting")
 	ErrWeight           = errors.New("fairturns: a weight must be at least 1")
@@ -41,6 +42,15 @@ type Job struct {
 	ID       string
 	Customer string
 	Cost     time.Duration // The estimate, rounded up to a whole millisecond.
+	Batch    string        // Empty for a job that was sent by Submit.
+}
+
+// A Batch is one of a customer's that has jobs waiting.
+type Batch struct {
+	Name   string
+	Weight uint32
+	Jobs   int           // How many are waiting.
+	Cost   time.Duration // Their total, or the longest Duration if it's more than that.
 }
 
 // Status says what has become of a job.
@@ -104,10 +114,15 @@ func (s *Scheduler) SetWeight(customer string, weight uint32) error {
 	return nil
 }
 
-// Submit queues a job behind the customer's others. Its cost is the worker's time that it's expected
-// to take. An id can only be used once, even by another customer, until it's forgotten.
+// Submit queues a job in the batch with the empty name, as SubmitTo does.
 func (s *Scheduler) Submit(customer, id string, cost time.Duration) error {
-	if !utf8.ValidString(customer) || !utf8.ValidString(id) {
+	return s.SubmitTo(customer, "", id, cost)
+}
+
+// SubmitTo queues a job behind the others in its batch. Its cost is the worker's time that it's
+// expected to take. An id can only be used once, even by another customer, until it's forgotten.
+func (s *Scheduler) SubmitTo(customer, batch, id string, cost time.Duration) error {
+	if !utf8.ValidString(customer) || !utf8.ValidString(batch) || !utf8.ValidString(id) {
 		return ErrNotUTF8
 	}
 	if cost <= 0 {
@@ -118,20 +133,9 @@ func (s *Scheduler) Submit(customer, id string, cost time.Duration) error {
 	ms := C.int64_t((cost-1)/time.Millisecond + 1)
 	var result C.fairturns_NothingOrRefusal
 	s.call(func() C.fairturns_TryStatus {
-		return C.fairturns_try_Scheduler_submit(s.heap, s.handle, lend(customer), lend(id), ms, &result)
+		return C.fairturns_try_Scheduler_submit_to(s.heap, s.handle, lend(customer), lend(batch), lend(id), ms, &result)
 	})
-	if result.kind == C.fairturns_NothingOrRefusal_ok {
-		return nil
-	}
-	switch *(*C.fairturns_Refusal)(unsafe.Pointer(&result.anon0)) {
-	case C.fairturns_Refusal_unknown_customer:
-		return ErrUnknownCustomer
-	case C.fairturns_Refusal_already_submitted:
-		return ErrAlreadySubmitted
-	case C.fairturns_Refusal_already_canceled:
-		return ErrAlreadyCanceled
-	}
-	panic("fairturns: the library gave a refusal that this package doesn't know")
+	return errorOf(&result)
 }
 
 // Next hands out the job that goes next. It returns false if no job is waiting.
@@ -143,7 +147,7 @@ func (s *Scheduler) Next() (job Job, ok bool) {
 			return status
 		}
 		found := &result.value
-		job, ok = Job{clone(found.id), clone(found.customer), duration(found.cost)}, true
+		job, ok = Job{clone(found.id), clone(found.customer), duration(found.cost), clone(found.batch)}, true
 		return C.fairturns_try_drop_JobOrNone(s.heap, &result)
 	})
 	return job, ok
@@ -193,6 +197,84 @@ func (s *Scheduler) Status(id string) Status {
 	return Status(status)
 }
 
+// SetBatchWeight sets a batch's part of its customer's share, before or after its jobs arrive. A batch
+// has weight 1 until then. Other customers' shares don't change.
+func (s *Scheduler) SetBatchWeight(customer, batch string, weight uint32) error {
+	if !utf8.ValidString(customer) || !utf8.ValidString(batch) {
+		return ErrNotUTF8
+	}
+	if weight == 0 {
+		return ErrWeight
+	}
+	var result C.fairturns_NothingOrRefusal
+	s.call(func() C.fairturns_TryStatus {
+		return C.fairturns_try_Scheduler_set_batch_weight(s.heap, s.handle, lend(customer), lend(batch), C.uint32_t(weight), &result)
+	})
+	return errorOf(&result)
+}
+
+// CancelBatch cancels a batch's waiting jobs, and returns their ids, oldest first. More may be on their
+// way, so the batch, even an unknown one, then refuses jobs with ErrBatchCanceled until it's forgotten.
+func (s *Scheduler) CancelBatch(customer, batch string) (ids []string, err error) {
+	if !utf8.ValidString(customer) || !utf8.ValidString(batch) {
+		return nil, ErrNotUTF8
+	}
+	s.call(func() C.fairturns_TryStatus {
+		var result C.fairturns_TextListOrRefusal
+		status := C.fairturns_try_Scheduler_cancel_batch(s.heap, s.handle, lend(customer), lend(batch), &result)
+		if status != C.fairturns_RETURNED {
+			return status
+		}
+		if result.kind != C.fairturns_TextListOrRefusal_ok {
+			err = refusalIn(unsafe.Pointer(&result.anon0))
+			return status
+		}
+		list := *(*C.fairturns_TextList)(unsafe.Pointer(&result.anon0))
+		for _, id := range unsafe.Slice(list.data, list.size) {
+			ids = append(ids, clone(id))
+		}
+		return C.fairturns_try_drop_TextList(s.heap, &list)
+	})
+	return ids, err
+}
+
+// ForgetBatch clears a batch's weight and cancellation, after which it takes no memory. It returns
+// ErrStillWaiting if the batch has jobs waiting. The ids of its jobs are left for Forget.
+func (s *Scheduler) ForgetBatch(customer, batch string) error {
+	if !utf8.ValidString(customer) || !utf8.ValidString(batch) {
+		return ErrNotUTF8
+	}
+	var result C.fairturns_NothingOrRefusal
+	s.call(func() C.fairturns_TryStatus {
+		return C.fairturns_try_Scheduler_forget_batch(s.heap, s.handle, lend(customer), lend(batch), &result)
+	})
+	return errorOf(&result)
+}
+
+// Batches lists a customer's batches that have jobs waiting, in byte order of name.
+func (s *Scheduler) Batches(customer string) (batches []Batch, err error) {
+	if !utf8.ValidString(customer) {
+		return nil, ErrNotUTF8
+	}
+	s.call(func() C.fairturns_TryStatus {
+		var result C.fairturns_SummaryListOrRefusal
+		status := C.fairturns_try_Scheduler_batches(s.heap, s.handle, lend(customer), &result)
+		if status != C.fairturns_RETURNED {
+			return status
+		}
+		if result.kind != C.fairturns_SummaryListOrRefusal_ok {
+			err = refusalIn(unsafe.Pointer(&result.anon0))
+			return status
+		}
+		list := *(*C.fairturns_SummaryList)(unsafe.Pointer(&result.anon0))
+		for _, b := range unsafe.Slice(list.data, list.size) {
+			batches = append(batches, Batch{clone(b.name), uint32(b.weight), int(b.jobs), duration(b.total_cost)})
+		}
+		return C.fairturns_try_drop_SummaryList(s.heap, &list)
+	})
+	return batches, err
+}
+
 // call makes a call of the library. An argument that the library rejects would stop the call and lose
 // every queue, so each method checks its own first.
 func (s *Scheduler) call(try func() C.fairturns_TryStatus) {
@@ -221,6 +303,30 @@ func (s *Scheduler) enter() {
 	}
 }
 
+func errorOf(result *C.fairturns_NothingOrRefusal) error {
+	if result.kind == C.fairturns_NothingOrRefusal_ok {
+		return nil
+	}
+	return refusalIn(unsafe.Pointer(&result.anon0))
+}
+
+// refusalIn reads the union in a refused call's result.
+func refusalIn(union unsafe.Pointer) error {
+	switch *(*C.fairturns_Refusal)(union) {
+	case C.fairturns_Refusal_unknown_customer:
+		return ErrUnknownCustomer
+	case C.fairturns_Refusal_already_submitted:
+		return ErrAlreadySubmitted
+	case C.fairturns_Refusal_already_canceled:
+		return ErrAlreadyCanceled
+	case C.fairturns_Refusal_batch_canceled:
+		return ErrBatchCanceled
+	case C.fairturns_Refusal_still_waiting:
+		return ErrStillWaiting
+	}
+	panic("fairturns: the library gave a refusal that this package doesn't know")
+}
+
 // lend passes a string without copying it. The library copies what it keeps.
 func lend(text string) C.fairturns_Str {
 	return C.fairturns_Str{data: (*C.char)(unsafe.Pointer(unsafe.StringData(text))), size: C.size_t(len(text))}
@@ -230,8 +336,8 @@ func clone(text C.fairturns_Text) string {
 	return string(unsafe.Slice((*byte)(unsafe.Pointer(text.data)), text.size))
 }
 
-// duration converts a cost back. The very largest were rounded up past what a Duration holds, and
-// come back as the longest one.
+// duration converts a cost back. A total may be more than a Duration holds, as may a cost that was
+// rounded up, and those come back as the longest one.
 func duration(ms C.int64_t) time.Duration {
 	const longest = time.Duration(1<<63 - 1)
 	if int64(ms) > longest.Milliseconds() {

@@ -40,7 +40,7 @@ func TestAJobsLife(t *testing.T) {
 	expect(t, farm.Submit("ann", "a", time.Minute), nil)
 	expect(t, farm.Status("a"), Waiting)
 	expect(t, farm.Forget("a"), ErrStillWaiting)
-	expect(t, next(farm), Job{"a", "ann", time.Minute})
+	expect(t, next(farm), Job{"a", "ann", time.Minute, ""})
 	expect(t, farm.Status("a"), HandedOut)
 	expect(t, farm.Cancel("a"), ErrTooLate)
 	expect(t, farm.Submit("ann", "a", time.Minute), ErrAlreadySubmitted)
@@ -78,8 +78,8 @@ func TestOddNamesAndExtremeNumbers(t *testing.T) {
 	farm := farmOf(t, map[string]uint32{"": 1, "Zoë\x00🎬": math.MaxUint32})
 	expect(t, farm.Submit("", "", math.MaxInt64), nil)
 	expect(t, farm.Submit("Zoë\x00🎬", "\x00", math.MaxInt64), nil)
-	expect(t, next(farm), Job{"\x00", "Zoë\x00🎬", math.MaxInt64})
-	expect(t, next(farm), Job{"", "", math.MaxInt64})
+	expect(t, next(farm), Job{"\x00", "Zoë\x00🎬", math.MaxInt64, ""})
+	expect(t, next(farm), Job{"", "", math.MaxInt64, ""})
 }
 
 func TestCostsAreRoundedUp(t *testing.T) {
