@@ -40,7 +40,11 @@ fn Batch.summary(self, name: Str) -> Summary {
 }
 
 // A batch is only in `waiting` while it has jobs, so an empty one can't save anything.
-pub type Batches { waiting: Map<Text, Batch> = Map(), settings: Map<Text, Settings> = Map() }
+pub type Batches {
+  waiting: Map<Text, Batch> = Map(),
+  settings: Map<Text, Settings> = Map(),
+  removals: Size = 0,  // From either map, since they were last shrunk.
+}
   claim every _, batch in @waiting { not batch.costs.is_empty() }
   claim every name, batch in @waiting { batch.weight == (@settings.get(name)?.weight else 1) }
 
@@ -55,6 +59,7 @@ pub fn Batches.settings_of(self, name: Str) -> Settings { @settings.get(name) el
 pub fn Batches.set(edit self, name: Str, settings: Settings) {
   if settings == Settings {} { @settings.swap_remove(name) } else { @settings[name] = settings }
   if edit @waiting.get(name) is some(batch) { batch.weight = settings.weight }
+  if settings == Settings {} { @note_removal() }
 }
 
 pub fn Batches.add(edit self, name: Str, ticket: Ticket, cost: Cost) {
@@ -78,7 +83,21 @@ pub fn Batches.tickets(self, name: Str) -> List<Ticket> { @waiting.get(name)?.co
 pub fn Batches.remove(edit self, name: Str, ticket: Ticket) {
   edit batch = @waiting[name]
   _ = batch.costs.remove(ticket)
-  if batch.costs.is_empty() { @waiting.swap_remove(name) }
+  if batch.costs.is_empty() {
+    @waiting.swap_remove(name)
+    @note_removal()
+  }
+}
+
+// A Map keeps the room of what's removed from it, so this frees that when it may be more than half.
+fn Batches.note_removal(edit self) {
+  if @removals < @waiting.size + @settings.size {
+    @removals += 1
+  } else {
+    @waiting.shrink_to_fit()
+    @settings.shrink_to_fit()
+    @removals = 0
+  }
 }
 
 // Grants rounds until a batch can pay for its oldest job. It pays, and that job's ticket is

@@ -29,11 +29,18 @@ func TestCustomersAndWorkersAtOnce(t *testing.T) {
 			defer group.Done()
 			name := fmt.Sprint("customer ", c)
 			for j := range jobsEach {
-				id := fmt.Sprint(c, "/", j)
+				id, batch := fmt.Sprint(c, "/", j), fmt.Sprint("shot ", j%7)
 				for range 2 {
-					locked(func() { farm.Submit(name, id, time.Duration(j%90+1)*time.Second) })
+					locked(func() { farm.SubmitTo(name, batch, id, time.Duration(j%90+1)*time.Second) })
 				}
-				if j%3 == 0 {
+				if j%50 == 0 {
+					locked(func() {
+						for _, canceled := range must(farm.CancelBatch(name, batch)) {
+							outcomes[canceled]++
+						}
+					})
+					locked(func() { farm.ForgetBatch(name, batch) })
+				} else if j%3 == 0 {
 					locked(func() {
 						if farm.Cancel(id) == nil {
 							outcomes[id]++
@@ -121,4 +128,83 @@ func TestMemoryStaysLevelIfJobsAreForgotten(t *testing.T) {
 		return uint64(farm.heap.size)
 	}
 	expect(t, churn(100_000, 101_000), churn(101_000, 200_000))
+}
+
+func TestTenThousandBatches(t *testing.T) {
+	const batches, jobs = 10_000, 30_000
+	farm, random := farmOf(t, map[string]uint32{"ann": 1}), rand.New(rand.NewPCG(1, 2))
+	for j := range jobs {
+		batch := fmt.Sprintf("%036d", j%batches) // It's as long as a UUID.
+		cost := time.Second + time.Duration(random.Int64N(int64(10*time.Minute)))
+		expect(t, farm.SetBatchWeight("ann", batch, uint32(j%5+1)), nil)
+		expect(t, farm.SubmitTo("ann", batch, fmt.Sprint(j), cost), nil)
+	}
+	expect(t, len(must(farm.Batches("ann"))), batches)
+	start := time.Now()
+	for range 2_000 {
+		expect(t, next(farm).Customer, "ann")
+	}
+	t.Logf("Next took %v on average", time.Since(start)/2_000)
+}
+
+func TestCancelingAHundredThousandJobs(t *testing.T) {
+	farm := farmOf(t, map[string]uint32{"ann": 1})
+	var ids []string
+	for j := range 100_000 {
+		ids = append(ids, fmt.Sprint("cut ", j))
+		expect(t, farm.SubmitTo("ann", "cut", ids[j], time.Second), nil)
+		expect(t, farm.SubmitTo("ann", "kept", fmt.Sprint("kept ", j), time.Second), nil)
+	}
+	start := time.Now()
+	expectList(t, must(farm.CancelBatch("ann", "cut")), ids...)
+	took := time.Since(start)
+	t.Logf("CancelBatch took %v", took)
+	expect(t, took < time.Second, true)
+	expectList(t, must(farm.Batches("ann")), Batch{"kept", 1, 100_000, 100_000 * time.Second})
+}
+
+// Queues jobs in weighted batches. Then it empties and clears those, in each way that there is.
+func fillAndEmpty(t *testing.T, farm *Scheduler, customer string, batches []string) {
+	for j, batch := range batches {
+		expect(t, farm.SetBatchWeight(customer, batch, 2), nil)
+		expect(t, farm.SubmitTo(customer, batch, fmt.Sprint(customer, j), time.Second), nil)
+	}
+	expect(t, farm.SetBatchWeight(customer, "parked", 2), nil)
+	expect(t, farm.SubmitTo(customer, "parked", customer, 24*time.Hour), nil)
+	must(farm.Batches(customer))
+	half := len(batches) / 2
+	for j, batch := range batches[:half] {
+		if j%2 == 0 {
+			expect(t, next(farm).ID, fmt.Sprint(customer, j))
+		} else {
+			expect(t, farm.Cancel(fmt.Sprint(customer, j)), nil)
+		}
+		expect(t, farm.SetBatchWeight(customer, batch, 1), nil)
+	}
+	for _, batch := range batches[half:] {
+		must(farm.CancelBatch(customer, batch))
+		expect(t, farm.ForgetBatch(customer, batch), nil)
+	}
+	for j := range batches {
+		expect(t, farm.Forget(fmt.Sprint(customer, j)), nil)
+	}
+}
+
+func TestEmptyBatchesTakeNoMemory(t *testing.T) {
+	const jobs = 3_000
+	together, apart := make([]string, jobs), make([]string, jobs)
+	for j := range apart {
+		apart[j] = fmt.Sprint("shot ", j)
+	}
+	memoryAfter := func(batches []string) int {
+		farm := farmOf(t, map[string]uint32{"ann": 1, "bob": 1})
+
+		// The heap's size counts small blocks that it keeps for reuse, so both farms first get those.
+		fillAndEmpty(t, farm, "bob", apart)
+		fillAndEmpty(t, farm, "ann", batches)
+		return int(farm.heap.size)
+	}
+	if extra := memoryAfter(apart) - memoryAfter(together); extra >= jobs {
+		t.Errorf("%d empty batches take %d bytes", jobs, extra)
+	}
 }
