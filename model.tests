@@ -1,10 +1,10 @@
 // Compares the scheduler with deficit round robin as a textbook has it: credit is granted on
 // reaching the front, and everything is a list that's searched from the start. A textbook has no
 // cancellations or changes of weight, and drops an empty queue's credit at once, so those follow
-// NOTES.md.
+// NOTES.md, as do batches.
 
 import random
-import ./fairturns { Scheduler, Status }
+import ./fairturns { Job, Scheduler, Status, Summary }
 
 table Who | first_weight: u32 {
   ann     | 1
@@ -34,19 +34,33 @@ table Length | ms: Int {
 }
 
 type Id = Int where 0 <= it < 24
-type Step = submit(Who, Id, Length) | next | cancel(Id) | forget(Id) | set_weight(Who, Tier)
+type Shot = film | look | trailer  // These are in order of name.
 
-data PlainJob { id: Id, cost: Int, granted_while_waiting: Int = 0 }
+type Step =
+  | submit(Who, Shot, Id, Length)
+  | next
+  | cancel(Id)
+  | forget(Id)
+  | set_weight(Who, Tier)
+  | set_batch_weight(Who, Shot, Tier)
+  | cancel_batch(Who, Shot)
+  | forget_batch(Who, Shot)
+
+data PlainJob { id: Id, shot: Shot, cost: Int, granted_while_waiting: Int = 0 }
 
 fn PlainJob.price(self) -> Int { @cost * 4_294_967_296 }
 
+data PlainBatch { weight: u32 = 1, is_canceled: Bool = false, saved: i128 = 0 }
+
 // The size of a turn is promised when the lane goes to the back, and is 0 once the turn has begun.
+// The first job is at the front, and the others are in order of age.
 data Lane { who: Who, jobs: List<PlainJob>, deficit: Int = 0, promised: Int }
 
 data Model {
   weights: List<u32> = Who.all.map(who => who.first_weight),
   lanes: List<Lane> = [],
   change: List<Int> = List.filled(4, 0),  // What's kept for each until a worker comes free.
+  batches: List<List<PlainBatch>> = List.filled(4, List.filled(3, PlainBatch {})),
   statuses: List<Status> = List.filled(24, Status.unknown),
 }
 
@@ -70,14 +84,15 @@ fn Model.set_weight(edit self, who: Who, weight: u32) {
   if is_lower { @trim(who) }
 }
 
-fn Model.submit(edit self, who: Who, id: Id, cost: Int) -> Bool {
-  if @statuses[id] != :unknown { return false }
+fn Model.submit(edit self, who: Who, shot: Shot, id: Id, cost: Int) -> Bool {
+  if @statuses[id] != :unknown or @batches[Int(who)][Int(shot)].is_canceled { return false }
+  if @jobs_in(who, shot).is_empty() { @batches[Int(who)][Int(shot)].saved = 0 }
   @statuses[id] = :waiting
   if edit @lanes.first_where(lane => lane.who == who) is some(lane) {
-    lane.jobs.push(PlainJob { id, cost })
+    lane.jobs.push(PlainJob { id, shot, cost })
   } else {
     promised = @quantum(who)
-    job = PlainJob { id, cost, granted_while_waiting: promised }
+    job = PlainJob { id, shot, cost, granted_while_waiting: promised }
     @lanes.push(Lane { who, jobs: [job], deficit: replace(edit @change[Int(who)], 0), promised })
   }
 
@@ -103,7 +118,28 @@ fn Model.hurry(edit self) {
   }
 }
 
-fn Model.next(edit self) -> (Text, Text, Int)? {
+// Moves the job of the batch whose turn it is to the front. It finds by halving how many rounds go
+// by.
+fn Lane.choose_first(edit self, edit batches: List<PlainBatch>) {
+  oldest = Shot.all.filter_map(shot => @jobs.find_where(job => job.shot == shot)).sorted()
+  var rounds: i128 = 1 << 51
+  for power in reverse 0..52 {
+    fewer = rounds - (1 << power)
+    if fewer >= 0 and oldest.any(at => @jobs[at].is_due(batches, fewer)) { rounds = fewer }
+  }
+
+  job = @jobs.remove(oldest.filter(at => @jobs[at].is_due(batches, rounds))[0])
+  for edit batch in batches { batch.saved += rounds * batch.weight }
+  edit payer = batches[Int(job.shot)]
+  payer.saved = min(payer.saved - job.price(), payer.weight - 1)
+  @jobs.insert(0, job)
+}
+
+fn PlainJob.is_due(self, batches: [PlainBatch], rounds: i128) -> Bool {
+  batches[Int(@shot)].saved + rounds * batches[Int(@shot)].weight >= @price()
+}
+
+fn Model.next(edit self) -> Job? {
   @change = List.filled(4, 0)
   @hurry()
   while not @lanes.is_empty() {
@@ -116,8 +152,9 @@ fn Model.next(edit self) -> (Text, Text, Int)? {
       if lane.deficit >= @quantum(lane.who) { lane.deficit = @quantum(lane.who) - 1 }
       @statuses[job.id] = :handed_out
       who = lane.who
+      if not lane.jobs.is_empty() { lane.choose_first(edit @batches[Int(who)]) }
       if lane.jobs.is_empty() { @change[Int(who)] = lane.deficit } else { @lanes.insert(0, lane) }
-      return ("{job.id}", who.name, job.cost)
+      return Job { id: "{job.id}", customer: who.name, cost: job.cost, batch: job.shot.name }
     }
 
     lane.promised = @quantum(lane.who)
@@ -144,8 +181,36 @@ fn Model.forget(edit self, id: Id) -> Bool {
   true
 }
 
-fn accepts(edit farm: Scheduler, who: Who, id: Id, cost: Int) -> Bool {
-  farm.submit(who.name, "{id}", cost) catch _ { return false }
+fn Model.jobs_in(self, who: Who, shot: Shot) -> List<PlainJob> {
+  @lanes.first_where(lane => lane.who == who)?.jobs.filter(job => job.shot == shot) else []
+}
+
+// It cancels them one at a time, newest first, since the order should make no difference.
+fn Model.cancel_batch(edit self, who: Who, shot: Shot) -> List<Text> {
+  jobs = @jobs_in(who, shot)
+  for job in reverse jobs { _ = @cancel(job.id) }
+  @batches[Int(who)][Int(shot)].is_canceled = true
+  jobs.map(job => "{job.id}")
+}
+
+fn Model.forget_batch(edit self, who: Who, shot: Shot) -> Bool {
+  if not @jobs_in(who, shot).is_empty() { return false }
+  @batches[Int(who)][Int(shot)] = PlainBatch {}
+  true
+}
+
+fn Model.summaries(self, who: Who) -> List<Summary> {
+  all = Shot.all.map(shot => {
+    jobs = @jobs_in(who, shot)
+    weight = @batches[Int(who)][Int(shot)].weight
+    Summary { name: shot.name, weight, jobs: jobs.size, total_cost: jobs.sum(job => job.cost) }
+  })
+
+  all.filter(summary => summary.jobs > 0)
+}
+
+fn is_accepted<E>(call: fn() fails E) -> Bool {
+  call() catch _ { return false }
   true
 }
 
@@ -155,9 +220,10 @@ fn agrees(steps: [Step]) -> Bool {
   for who in Who.all { farm.set_weight(who.name, who.first_weight) }
   for step in steps + List.filled(25, Step.next) {
     same_answer = match step {
-      :submit(who, id, length) =>
-        accepts(edit farm, who, id, length.ms) == model.submit(who, id, length.ms)
-      :next => farm.next().map(job => (job.id, job.customer, job.cost)) == model.next()
+      :submit(who, shot, id, length) => is_accepted(
+        () => farm.submit_to(who.name, shot.name, "{id}", length.ms)
+      ) == model.submit(who, shot, id, length.ms)
+      :next => farm.next() == model.next()
       :cancel(id) => farm.cancel("{id}") == model.cancel(id)
       :forget(id) => farm.forget("{id}") == model.forget(id)
       :set_weight(who, tier) => {
@@ -165,9 +231,19 @@ fn agrees(steps: [Step]) -> Bool {
         model.set_weight(who, tier.weight)
         true
       }
+      :set_batch_weight(who, shot, tier) => {
+        farm.set_batch_weight(who.name, shot.name, tier.weight)
+        model.batches[Int(who)][Int(shot)].weight = tier.weight
+        true
+      }
+      :cancel_batch(who, shot) =>
+        farm.cancel_batch(who.name, shot.name) == model.cancel_batch(who, shot)
+      :forget_batch(who, shot) =>
+        is_accepted(() => farm.forget_batch(who.name, shot.name)) == model.forget_batch(who, shot)
     }
 
     if not same_answer { return false }
+    if Who.all.any(who => farm.batches(who.name) != model.summaries(who)) { return false }
     for id, status in model.statuses {
       if farm.status("{id}") != status { return false }
     }
@@ -178,24 +254,43 @@ fn agrees(steps: [Step]) -> Bool {
 
 test "the scheduler agrees with the textbook" (steps: List<Step>) { expect agrees(steps) }
 
-// Generated lists are short, so their queues seldom grow deep enough to inherit credit.
-test "it still agrees over a long, busy run" {
-  var rng = random.new(each(0..20)), steps = List<Step>()
-  tiers = each(0, 3, 4, 6)  // The weights stay as they are, vary a little, or are sometimes huge.
-  lengths = each(2, 7)
+// A run that draws on this many of the tiers, lengths and shots.
+fn busy_run(seed: Int, tiers: Int, lengths: Int, shots: Int) -> List<Step> {
+  var rng = random.new(seed), steps = List<Step>()
   for _ in 0..1000 {
     id = rng.below(24)
     if tiers > 0 and rng.below(5) == 0 {
       steps.push(:set_weight(Who.all[rng.below(4)], Tier.all[rng.below(tiers)]))
     }
 
+    if shots > 1 {
+      (who, shot) = (Who.all[rng.below(4)], Shot.all[rng.below(shots)])
+      match rng.below(20) {
+        0 => steps.push(:cancel_batch(who, shot))
+        1..=6 => steps.push(:forget_batch(who, shot))
+        7..=12 => steps.push(:set_batch_weight(who, shot, Tier.all[rng.below(tiers)]))
+        else => {}
+      }
+    }
+
+    shot = Shot.all[if shots > 1 { rng.below(shots) } else { 0 }]
     steps.push(:forget(id))
     steps.push(match rng.below(10) {
-      0..=5 => :submit(Who.all[rng.below(4)], id, Length.all[rng.below(lengths)])
+      0..=5 => :submit(Who.all[rng.below(4)], shot, id, Length.all[rng.below(lengths)])
       6 | 7 => :cancel(id)
       else => :next
     })
   }
 
-  expect agrees(steps)
+  steps
+}
+
+// Generated lists are short, so their queues seldom grow deep enough to inherit credit.
+test "it still agrees over a long, busy run" {
+  tiers = each(0, 3, 4, 6)  // The weights stay as they are, vary a little, or are sometimes huge.
+  expect agrees(busy_run(each(0..20), tiers, each(2, 7), 1))
+}
+
+test "and over one with batches" {
+  expect agrees(busy_run(each(0..10), each(1, 3, 6), each(2, 7), 3))
 }
