@@ -48,12 +48,13 @@ The demo plays a made-up afternoon on 40 workers. These are the mean waits for a
 
 | Customer | Weight | Work | First come, first served | Fair turns |
 |-|-:|-|-:|-:|
-| studio | 4 | 10,000 frames at noon | 1:43:42 | 1:57:12 |
-| agency | 2 | 150 frames every 45 minutes | 1:54:44 | 0:05:49 |
-| architect | 2 | one still that takes an hour | 3:11:29 | 0:04:28 |
-| painter | 1 | 60 frames of a minute each | 2:32:17 | 0:06:16 |
-| slicer | 1 | the same work in 3,600 tiles | 2:34:17 | 0:06:10 |
-| student | 1 | a preview every 20 minutes | 1:45:15 | 0:00:01 |
+| studio | 4 | 10,000 frames at noon | 1:43:42 | 1:57:14 |
+| studio previews | | a preview every 20 minutes, in a second batch | 1:40:57 | 0:00:02 |
+| agency | 2 | 150 frames every 45 minutes | 1:54:47 | 0:05:48 |
+| architect | 2 | one still that takes an hour | 3:11:30 | 0:04:29 |
+| painter | 1 | 60 frames of a minute each | 2:32:19 | 0:06:16 |
+| slicer | 1 | the same work in 3,600 tiles | 2:34:18 | 0:06:10 |
+| student | 1 | a preview every 20 minutes | 1:45:18 | 0:00:02 |
 
 ## The calls
 | Call | What it does |

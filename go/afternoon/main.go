@@ -17,7 +17,7 @@ import (
 
 // A queue is what the farm needs of a scheduler.
 type queue interface {
-	Submit(customer, id string, cost time.Duration) error
+	SubmitTo(customer, batch, id string, cost time.Duration) error
 	Cancel(id string) error
 	Next() (fairturns.Job, bool)
 }
@@ -25,8 +25,8 @@ type queue interface {
 // firstCome hands out jobs in the order that they were submitted.
 type firstCome struct{ jobs []fairturns.Job }
 
-func (q *firstCome) Submit(customer, id string, cost time.Duration) error {
-	q.jobs = append(q.jobs, fairturns.Job{ID: id, Customer: customer, Cost: cost})
+func (q *firstCome) SubmitTo(customer, batch, id string, cost time.Duration) error {
+	q.jobs = append(q.jobs, fairturns.Job{ID: id, Customer: customer, Cost: cost, Batch: batch})
 	return nil
 }
 
@@ -44,7 +44,7 @@ func (q *firstCome) Next() (fairturns.Job, bool) {
 	return job, true
 }
 
-// An outcome has each customer's waits, from submitting a job until a worker starts on it, and the
+// An outcome has each row's waits, from submitting a job until a worker starts on it, and the
 // time when the farm finishes.
 type outcome struct {
 	waits map[string][]time.Duration
@@ -75,7 +75,7 @@ func play(q queue, requests []request) (outcome, error) {
 				err = q.Cancel(r.id)
 			} else {
 				submittedAt[r.id] = r.at
-				err = q.Submit(r.customer, r.id, r.cost)
+				err = q.SubmitTo(r.customer, r.batch, r.id, r.cost)
 			}
 			if err != nil && !errors.Is(err, fairturns.ErrTooLate) {
 				return result, err
@@ -83,7 +83,8 @@ func play(q queue, requests []request) (outcome, error) {
 		}
 
 		if job, ok := q.Next(); ok {
-			result.waits[job.Customer] = append(result.waits[job.Customer], now-submittedAt[job.ID])
+			name := row(job.Customer, job.Batch)
+			result.waits[name] = append(result.waits[name], now-submittedAt[job.ID])
 			freeAt[worker] = now + job.Cost
 			result.end = max(result.end, freeAt[worker])
 		} else if len(requests) > 0 {
@@ -119,9 +120,14 @@ func report(out io.Writer, first, fair outcome) {
 	table := tabwriter.NewWriter(out, 0, 0, 3, ' ', tabwriter.AlignRight)
 	fmt.Fprint(table, "\t\tfirst come\t\tfair turns\t\t\n\tweight\tmean\tlongest\tmean\tlongest\t\n")
 	for _, c := range customers {
-		fmt.Fprintf(table, "%s\t%d\t%s\t%s\t%s\t%s\t\n", c.name, c.weight,
-			clock(first.mean(c.name)), clock(first.longest(c.name)),
-			clock(fair.mean(c.name)), clock(fair.longest(c.name)))
+		for _, name := range []string{c.name, row(c.name, previews)} {
+			if len(fair.waits[name]) == 0 {
+				continue
+			}
+			fmt.Fprintf(table, "%s\t%d\t%s\t%s\t%s\t%s\t\n", name, c.weight,
+				clock(first.mean(name)), clock(first.longest(name)),
+				clock(fair.mean(name)), clock(fair.longest(name)))
+		}
 	}
 	table.Flush()
 

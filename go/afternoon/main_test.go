@@ -16,7 +16,7 @@ func TestTheAfternoon(t *testing.T) {
 	}
 
 	// The agency is left out, because some of its canceled batch starts in time under fair turns.
-	jobs := map[string]int{"studio": 10_000, "architect": 1, "painter": 60, "slicer": 3600, "student": 12}
+	jobs := map[string]int{"studio": 10_000, "studio previews": 12, "architect": 1, "painter": 60, "slicer": 3600, "student": 12}
 	for name, count := range jobs {
 		if len(first.waits[name]) != count || len(fair.waits[name]) != count {
 			t.Errorf("the %s ran %d and %d jobs of %d", name, len(first.waits[name]), len(fair.waits[name]), count)
@@ -24,6 +24,9 @@ func TestTheAfternoon(t *testing.T) {
 	}
 	if first.mean("student") < time.Hour || fair.longest("student") > 10*time.Second {
 		t.Errorf("the student waited %v and %v", first.mean("student"), fair.longest("student"))
+	}
+	if wait := fair.mean("studio previews"); wait >= 30*time.Second {
+		t.Errorf("the studio's own previews waited %v", wait)
 	}
 	if wait := fair.longest("architect"); wait > 5*time.Minute {
 		t.Errorf("the huge job waited %v", wait)
@@ -40,12 +43,13 @@ func TestTheMeanWaits(t *testing.T) {
 		t.Fatal(err)
 	}
 	for name, want := range map[string][2]string{
-		"studio":    {"1:43:42", "1:57:12"},
-		"agency":    {"1:54:44", "0:05:49"},
-		"architect": {"3:11:29", "0:04:28"},
-		"painter":   {"2:32:17", "0:06:16"},
-		"slicer":    {"2:34:17", "0:06:10"},
-		"student":   {"1:45:15", "0:00:01"},
+		"studio":          {"1:43:42", "1:57:14"},
+		"studio previews": {"1:40:57", "0:00:02"},
+		"agency":          {"1:54:47", "0:05:48"},
+		"architect":       {"3:11:30", "0:04:29"},
+		"painter":         {"2:32:19", "0:06:16"},
+		"slicer":          {"2:34:18", "0:06:10"},
+		"student":         {"1:45:18", "0:00:02"},
 	} {
 		if got := [2]string{clock(first.mean(name)), clock(fair.mean(name))}; got != want {
 			t.Errorf("the %s waited %v, want %v", name, got, want)

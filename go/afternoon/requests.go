@@ -5,6 +5,7 @@ import (
 	"fmt"
 	"math/rand/v2"
 	"slices"
+	"strings"
 	"time"
 )
 
@@ -17,7 +18,7 @@ type customer struct {
 }
 
 var customers = []customer{
-	{"studio", 4, "10,000 frames at noon"},
+	{"studio", 4, "10,000 frames at noon, and a preview every 20 minutes in a second batch"},
 	{"agency", 2, "150 frames every 45 minutes, and cancels one batch"},
 	{"architect", 2, "one still that takes an hour"},
 	{"painter", 1, "60 frames of a minute each, at 13:00"},
@@ -25,10 +26,17 @@ var customers = []customer{
 	{"student", 1, "a preview every 20 minutes"},
 }
 
+// The studio's second batch. Every other job is in its customer's batch with the empty name.
+const previews = "previews"
+
+// row names the line of the report that a job counts in.
+func row(customer, batch string) string { return strings.TrimSpace(customer + " " + batch) }
+
 // A request submits a job, or cancels one. Times are counted from noon.
 type request struct {
 	at       time.Duration
 	customer string
+	batch    string
 	id       string
 	cost     time.Duration
 	isCancel bool
@@ -62,6 +70,10 @@ func busyAfternoon() []request {
 	// The agency notices a wrong logo two minutes too late.
 	for _, job := range submit(130*minute, "agency", 150, 40*second, 80*second) {
 		requests = append(requests, request{at: job.at + 2*minute, id: job.id, isCancel: true})
+	}
+
+	for at := 10 * minute; at < 4*time.Hour; at += 20 * minute {
+		submit(at, "studio", 1, 10*second, 30*second)[0].batch = previews
 	}
 
 	slices.SortStableFunc(requests, func(a, b request) int { return cmp.Compare(a.at, b.at) })
