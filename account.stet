@@ -40,7 +40,7 @@ pub spec fn keeps_credit(before: Account, after: Account) -> Bool {
         and after.credit == min(before.credit, after.weight) + grant
     } else if after.is_waiting() {
       after.credit == min(before.credit, after.limit(after.weight))
-        and (has_same_first(before, after) or after.first_ticket > before.first_ticket)
+        and (has_same_first(before, after) or after.first_ticket != before.first_ticket)
     } else {
       after.credit == 0
     }
@@ -78,5 +78,37 @@ pub spec fn has_paid(before: Account, after: Account) -> Bool {
     and after.weight == before.weight
     and after.rounds_saved == before.rounds_saved
     and after.credit == min(before.credit - before.first_price, before.weight - 1)
-    and if after.is_waiting() { after.first_ticket > before.first_ticket }
+    and if after.is_waiting() { after.first_ticket != before.first_ticket }
+}
+
+// How far a job is from being its customer's first. None of these is ever negative, and one only
+// grows when one that's above it shrinks.
+pub spec data Distance {
+  from_oldest: Int = 0,  // In tickets, from the customer's oldest job.
+  from_head: Int = 0,  // In tickets, from the oldest in its batch.
+  shortfall: Int = 0,  // One more than its batch lacks for a turn, or 0 if it has taken one.
+  batches_credit: Int = 0,  // What all the batches can spend before another round.
+  first_from_oldest: Int = 0,  // In tickets, from the oldest job to the first.
+}
+
+pub spec fn Distance.is_sound(self) -> Bool {
+  @from_oldest >= 0
+    and @from_head >= 0
+    and @shortfall >= 0
+    and @batches_credit >= 0
+    and @first_from_oldest >= 0
+}
+
+pub spec fn Distance.is_shorter_than(self, other: Distance) -> Bool {
+  if @from_oldest != other.from_oldest { return @from_oldest < other.from_oldest }
+  if @from_head != other.from_head { return @from_head < other.from_head }
+  if @shortfall != other.shortfall { return @shortfall < other.shortfall }
+  if @batches_credit != other.batches_credit { return @batches_credit < other.batches_credit }
+  @first_from_oldest < other.first_from_oldest
+}
+
+// What a call may do to a job's distance. It never grows, and it shrinks when the first job
+// changes.
+pub spec fn Distance.follows(self, before: Distance, is_same_first: Bool) -> Bool {
+  @is_shorter_than(before) or (self == before and is_same_first)
 }

@@ -33,6 +33,12 @@ fn Batch.due(self) -> (i128, Ticket) {
   (if @credit >= price { 0 } else { (price - @credit - 1) / @weight + 1 }, ticket)
 }
 
+fn Batch.save_up(edit self, rounds: i128) {
+  proved require not @costs.is_empty() and 1 <= rounds <= @due().0
+
+  @credit += rounds * @weight
+}
+
 fn Batch.summary(self, name: Str) -> Summary {
   var total_cost = 0
   for entry in @costs.iter() { total_cost = total_cost.saturating_add(entry.value) }
@@ -51,18 +57,28 @@ pub type Batches {
   // Nothing is kept for an empty batch that has nothing to clear.
   claim every _, settings in @settings { settings != Settings {} }
 
-pub fn Batches.new() -> Batches { Batches {} }
+pub fn Batches.new() -> Batches {
+  claim every name: Text, ticket: Ticket { result.cost_at(name, ticket) is none }
+
+  Batches {}
+}
 
 pub fn Batches.settings_of(self, name: Str) -> Settings { @settings.get(name) else Settings {} }
 
 // A weight counts from the next round, and the batch keeps what it has saved.
 pub fn Batches.set(edit self, name: Str, settings: Settings) {
+  claim @settings_of(name) == settings and has_same_costs(old self, self)
+  claim keeps_savings(old self, self)
+
   if settings == Settings {} { @settings.swap_remove(name) } else { @settings[name] = settings }
   if edit @waiting.get(name) is some(batch) { batch.weight = settings.weight }
   if settings == Settings {} { @note_removal() }
 }
 
 pub fn Batches.add(edit self, name: Str, ticket: Ticket, cost: Cost) {
+  claim @cost_at(name, ticket) == cost and differs_only_at(old self, self, name, ticket)
+  claim keeps_savings(old self, self)
+
   weight = @settings_of(name).weight
   _ = @waiting.get_or_insert(name, Batch { weight }).costs.put(ticket, cost)
 }
@@ -77,10 +93,19 @@ pub fn Batches.summaries(self) -> List<Summary> {
 }
 
 // The tickets of a batch's jobs, oldest first.
-pub fn Batches.tickets(self, name: Str) -> List<Ticket> { @waiting.get(name)?.costs.keys() else [] }
+pub fn Batches.tickets(self, name: Str) -> List<Ticket> {
+  claim every ticket: Ticket { result.has(ticket) == (@cost_at(name, ticket) is not none) }
+
+  @waiting.get(name)?.costs.keys() else []
+}
 
 // Removes a job that was handed out or canceled.
 pub fn Batches.remove(edit self, name: Str, ticket: Ticket) {
+  proved require @cost_at(name, ticket) is not none
+  claim @cost_at(name, ticket) is none and differs_only_at(old self, self, name, ticket)
+  claim every other: Text { other == name or @head(other) == (old self).head(other) }
+  claim keeps_savings(old self, self)
+
   edit batch = @waiting[name]
   _ = batch.costs.remove(ticket)
   if batch.costs.is_empty() {
@@ -103,10 +128,17 @@ fn Batches.note_removal(edit self) {
 // Grants rounds until a batch can pay for its oldest job. It pays, and that job's ticket is
 // returned.
 pub fn Batches.take_turn(edit self) -> Ticket {
-  proved require not @waiting.is_empty()
+  proved require not @is_empty()
+  claim has_same_costs(old self, self)
+  claim any name: Text { @has_jobs(name) and @head(name).ticket == result }
+
+  // Each other batch has saved some more, unless the turn was paid for out of earlier savings.
+  claim every name: Text {
+    if @has_jobs(name) and @head(name).ticket != result { is_nearer_turn(old self, self, name) }
+  }
 
   (name, rounds) = @find_payer()
-  for _, edit batch in @waiting { batch.credit += rounds * batch.weight }
+  if rounds > 0 { @grant(rounds) }
 
   // As with a customer's credit, savings for a canceled job can't pay for a burst of small ones.
   edit payer = @waiting[name]
@@ -115,12 +147,33 @@ pub fn Batches.take_turn(edit self) -> Ticket {
   ticket
 }
 
+fn Batches.grant(edit self, rounds: i128) {
+  proved require rounds >= 1 and every _, batch in @waiting { rounds <= batch.due().0 }
+  claim every name: Text { @has_jobs(name) == (old self).has_jobs(name) }
+  claim every name, was in old @waiting {
+    identical(@waiting[name].costs, was.costs)
+      and @waiting[name].weight == was.weight
+      and @waiting[name].credit == was.credit + rounds * was.weight
+  }
+
+  claim every name: Text {
+    if @has_jobs(name) { @shortfall(name) < (old self).shortfall(name) }
+  }
+
+  for _, edit batch in @waiting { batch.save_up(rounds) }
+}
+
 // Returns the batch that's due soonest, and how many rounds have to go by before then.
 fn Batches.find_payer(self) -> (Text, i128) {
-  proved require not @waiting.is_empty()
+  proved require not @is_empty()
+  claim @waiting.has(result.0) and result.1 == @waiting[result.0].due().0
+  claim every _, batch in @waiting { result.1 <= batch.due().0 }
 
   var payer = 0, soonest = @waiting.value_at(0).due()
   for at in 1..@waiting.size {
+    invariant 0 <= payer < @waiting.size and soonest.0 == @waiting.value_at(payer).due().0
+    invariant every seen in 0..at { soonest.0 <= @waiting.value_at(seen).due().0 }
+
     due = @waiting.value_at(at).due()
     if due < soonest {
       payer = at
@@ -129,4 +182,71 @@ fn Batches.find_payer(self) -> (Text, i128) {
   }
 
   (@waiting.key_at(payer), soonest.0)
+}
+
+// The claims above are written in these terms.
+
+pub spec fn Batches.is_empty(self) -> Bool { @waiting.is_empty() }
+
+pub spec fn Batches.cost_at(self, name: Text, ticket: Ticket) -> Cost? {
+  opaque
+
+  claim if result is not none { @has_jobs(name) and not @is_empty() }
+
+  if @waiting.get(name) is some(batch) { batch.costs.get(ticket) } else { none }
+}
+
+spec fn has_same_costs(a: Batches, b: Batches) -> Bool {
+  every name: Text, ticket: Ticket { a.cost_at(name, ticket) == b.cost_at(name, ticket) }
+}
+
+spec fn differs_only_at(a: Batches, b: Batches, batch: Text, place: Ticket) -> Bool {
+  every name: Text, ticket: Ticket {
+    (name == batch and ticket == place) or a.cost_at(name, ticket) == b.cost_at(name, ticket)
+  }
+}
+
+// A batch's oldest job. Both are 0 if it has none.
+pub data Head { ticket: Ticket, cost: Int }
+
+pub spec fn Batches.head(self, name: Text) -> Head {
+  opaque
+
+  claim if @has_jobs(name) { @cost_at(name, result.ticket) == result.cost }
+  claim every ticket: Ticket {
+    if @cost_at(name, ticket) is not none { result.ticket <= ticket }
+  }
+
+  batch = @waiting.get(name) else return Head { ticket: 0, cost: 0 }
+  oldest = batch.costs.entries().first() else return Head { ticket: 0, cost: 0 }
+  Head { ticket: oldest.key, cost: oldest.value }
+}
+
+pub spec fn Batches.credit(self, name: Text) -> Int { @waiting.get(name)?.credit else 0 }
+
+// What a batch lacks to pay for its oldest job.
+pub spec fn Batches.shortfall(self, name: Text) -> Int {
+  max(0, @head(name).cost * credits_per_ms - @credit(name))
+}
+
+pub spec fn Batches.total_credit(self) -> Int {
+  opaque
+
+  claim result >= 0
+
+  @waiting.values().sum(batch => batch.credit)
+}
+
+// No batch has gained credit, and only one that's now empty has lost any.
+pub spec fn keeps_savings(before: Batches, after: Batches) -> Bool {
+  after.total_credit() <= before.total_credit() and every name: Text {
+    if after.has_jobs(name) { after.credit(name) == before.credit(name) }
+  }
+}
+
+// This batch lacks less than it did, or else the others have less to spend before the next round.
+pub spec fn is_nearer_turn(before: Batches, after: Batches, name: Text) -> Bool {
+  after.shortfall(name) < before.shortfall(name)
+    or (after.shortfall(name) == before.shortfall(name)
+      and after.total_credit() < before.total_credit())
 }

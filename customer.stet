@@ -73,6 +73,7 @@ pub fn Customer.add(edit self, id: Str, cost: Cost, batch: Str = "") -> Ticket {
     if (old @queue).get(other) is not none { other < result }
   }
 
+  claim @queue.advances_from(old @queue)
   claim (old @queue).get(result) is none and @is_waiting()
   claim keeps_credit((old self).account(), @account()) and @weight == old @weight
   claim if (old self).is_waiting() { @account() == (old self).account() }
@@ -118,7 +119,7 @@ pub fn Customer.save_up(edit self, rounds: i128) {
 pub fn Customer.pay_for_first(edit self) -> Queued {
   require @can_pay()
   claim has_paid((old self).account(), @account())
-  claim @credit < @weight
+  claim @credit < @weight and @queue.advances_from(old @queue)
   claim result.cost * credits_per_ms == (old self).account().first_price
   claim (old @queue).get((old self).first_ticket()) == result
   claim @queue.get((old self).first_ticket()) is none
@@ -145,6 +146,7 @@ pub fn Customer.forfeit_if_idle(edit self) {
 // Removes jobs without paying for them.
 pub fn Customer.cancel(edit self, tickets: [Ticket]) {
   proved require @is_waiting()
+  claim @queue.advances_from(old @queue)
   claim every ticket: Ticket {
     @queue.get(ticket) == if tickets.has(ticket) { none } else { (old @queue).get(ticket) }
   }
@@ -176,7 +178,7 @@ pub fn Customer.set_weight(edit self, weight: Weight) {
 }
 
 pub fn Customer.set_batch(edit self, batch: Str, settings: Settings) {
-  claim @account() == (old self).account()
+  claim @account() == (old self).account() and @queue.advances_from(old @queue)
 
   @queue.set_batch(batch, settings)
 }

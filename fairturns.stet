@@ -70,6 +70,18 @@ export fn Scheduler.set_weight(edit self, name: Str, weight: Weight) {
 
 // Queues a job in the batch with the empty name.
 export fn Scheduler.submit(edit self, name: Str, id: Str, cost: Cost) fails Refusal {
+  claim succeeds
+    == (old @rotation.customers.has(name)
+      and (old self).status(id) == :unknown
+      and not (old self).is_canceled(name, ""))
+  claim if succeeds {
+    @has_waiting(Job { id, customer: name, cost })
+  } else {
+    identical(self, old self)
+  }
+
+  claim every other: Text { other == id or is_untouched(old self, self, other) }
+
   @submit_to(name, "", id, cost)
 }
 
@@ -175,13 +187,44 @@ export fn Scheduler.set_batch_weight(edit self, name: Str, batch: Str, weight: W
 export fn Scheduler.cancel_batch(edit self, name: Str, batch: Str) -> List<Text> fails Refusal {
   claim succeeds == old @rotation.customers.has(name)
   claim if succeeds { @is_canceled(name, batch) } else { identical(self, old self) }
+  claim if succeeds {
+    every id: Text { result.has(id) == (old self).is_in_batch(name, batch, id) }
+  }
+
+  claim every id: Text {
+    if (old self).is_in_batch(name, batch, id) {
+      @status(id) == :canceled
+    } else {
+      is_untouched(old self, self, id)
+    }
+  }
 
   settings = @batches_of(name).settings_of(batch)
   tickets = @batches_of(name).tickets(batch)
   ids = @rotation.customers[name].queue.ids(tickets)
+  prove every ticket in tickets {
+    @rotation.job_at(name, ticket) is some(job) and ids.has(job.id) and job.batch == batch
+  }
+
+  prove every id in ids {
+    @is_in_batch(name, batch, id) and tickets.has(@ticket_of(id))
+  }
+
+  prove every id: Text {
+    if @is_in_batch(name, batch, id) { tickets.has(@ticket_of(id)) and ids.has(id) }
+  }
+
   if not tickets.is_empty() { @rotation.cancel(name, tickets) }
   @rotation.set_batch(name, batch, Settings { ..settings, is_canceled: true })
-  for id in ids { @records[id] = :canceled }
+  for at, id in ids {
+    invariant every other: Text {
+      @records.get(other)
+        == if ids[..at].has(other) { some(Record.canceled) } else { (old @records).get(other) }
+    }
+
+    @records[id] = :canceled
+  }
+
   ids
 }
 
@@ -207,6 +250,13 @@ fn Scheduler.batches_of(self, name: Str) -> read Batches fails Refusal {
   owner.queue.batches
 }
 
+// Whether the job with this id is waiting in this batch.
+pub spec fn Scheduler.is_in_batch(self, name: Text, batch: Text, id: Text) -> Bool {
+  @records.get(id) is some(:waiting(owner, ticket))
+    and owner == name
+    and @rotation.job_at(name, ticket)?.batch == batch
+}
+
 // Whether this batch refuses jobs.
 pub spec fn Scheduler.is_canceled(self, name: Text, batch: Text) -> Bool {
   @rotation.customers.get(name)?.queue.batches.settings_of(batch).is_canceled else false
@@ -227,7 +277,7 @@ pub spec fn Scheduler.is_first(self, name: Text, id: Text) -> Bool {
 }
 
 // A waiting job's place in its customer's queue.
-pub spec fn Scheduler.ticket_of(self, id: Text) -> Int {
+pub spec fn Scheduler.ticket_of(self, id: Text) -> customer.Ticket {
   if @records.get(id) is some(:waiting(_, ticket)) { ticket } else { 0 }
 }
 

@@ -5,10 +5,10 @@
 part proofs/progress, proofs/savings, proofs/shares
 
 import sorted
-import ./account { Account, has_paid, has_saved, keeps_credit }
+import ./account { Account, Distance, has_paid, has_saved, keeps_credit }
 import ./customer { Ticket, counter_is_full, credits_per_ms }
 import ./fairturns { Cost, Job, Scheduler, Weight }
-import ./rotation { Rotation, keeps_order, takes_turns }
+import ./rotation { Rotation, jobs_advance, keeps_order, passes_to_oldest, takes_turns }
 
 pub type Call =
   | set_weight(Text, Weight)
@@ -16,6 +16,15 @@ pub type Call =
   | next
   | cancel(Text)
   | forget(Text)
+  | submit_to(Text, Text, Text, Cost)
+  | set_batch_weight(Text, Text, Weight)
+  | cancel_batch(Text, Text)
+  | forget_batch(Text, Text)
+
+// Whether this call cancels the job, by its id or with its batch.
+fn Call.cancels(self, job: Job) -> Bool {
+  self == :cancel(job.id) or self == :cancel_batch(job.customer, job.batch)
+}
 
 // Makes a call, and returns the job that it hands out.
 fn make(edit farm: Scheduler, call: Call) -> Job? {
@@ -33,11 +42,18 @@ fn make(edit farm: Scheduler, call: Call) -> Job? {
       }
   }
 
-  // A customer's oldest job goes before their others.
+  // A customer's first job goes before their others.
   claim every name: Text, id: Text {
-    if (old farm).is_first(name, id) and call != :cancel(id) and result?.id != id {
+    is_canceled = call == :cancel(id)
+      or (call is :cancel_batch(owner, batch) and (old farm).is_in_batch(owner, batch, id))
+    if (old farm).is_first(name, id) and not is_canceled and result?.id != id {
       farm.is_first(name, id) and result?.customer != name
     }
+  }
+
+  claim jobs_advance(old farm.rotation, farm.rotation)
+  claim if result is none {
+    every name: Text { passes_to_oldest(old farm.rotation, farm.rotation, name) }
   }
 
   // Only a worker who finds no job at all ends a call in some other way.
@@ -60,6 +76,10 @@ fn make(edit farm: Scheduler, call: Call) -> Job? {
     :next => return farm.next()
     :cancel(id) => _ = farm.cancel(id)
     :forget(id) => _ = farm.forget(id)
+    :submit_to(name, batch, id, cost) => farm.submit_to(name, batch, id, cost) catch _ {}
+    :set_batch_weight(name, batch, weight) => farm.set_batch_weight(name, batch, weight) catch _ {}
+    :cancel_batch(name, batch) => _ = farm.cancel_batch(name, batch) catch _ {}
+    :forget_batch(name, batch) => farm.forget_batch(name, batch) catch _ {}
   }
 
   none
@@ -87,7 +107,7 @@ pub fn times_handed_out(edit farm: Scheduler, id: Text, calls: [Call]) -> Int {
 // A job that isn't canceled keeps waiting until it's handed out, just as it was submitted.
 pub fn is_never_lost(edit farm: Scheduler, job: Job, calls: [Call]) -> Bool {
   proved require farm.has_waiting(job)
-  require not calls.has(:cancel(job.id))
+  require not calls.any(call => call.cancels(job))
   claim result
 
   for call in calls {
@@ -99,14 +119,25 @@ pub fn is_never_lost(edit farm: Scheduler, job: Job, calls: [Call]) -> Bool {
   farm.status(job.id) == :waiting
 }
 
+// Once I've canceled a batch, a job that was waiting in it is never handed out, even if the batch
+// is forgotten and the job is sent again.
+pub fn goes_with_its_batch(edit farm: Scheduler, job: Job, calls: [Call]) -> Bool {
+  proved require farm.has_waiting(job)
+  require not calls.has(:forget(job.id))
+  claim succeeds and result
+
+  ids = farm.cancel_batch(job.customer, job.batch)
+  ids.has(job.id) and times_handed_out(edit farm, job.id, calls) == 0
+}
+
 // The service, which makes whatever calls it likes before each worker comes free.
 pub port Service {
   calls_until_worker_is_free() -> List<Call>
 }
 
 // If workers keep coming free, a job that isn't canceled is handed out in the end. That's so for
-// any job, however huge or far back in its queue, and whatever customers, jobs and weights keep
-// arriving. The law is that this loop ends.
+// any job, however huge or far back in its queue, and whatever customers, batches, jobs and weights
+// keep arriving. The law is that this loop ends.
 pub fn is_handed_out_in_the_end(edit farm: Scheduler, job: Job) -> Bool {
   proved require farm.has_waiting(job)
   claim terminates
@@ -117,7 +148,11 @@ pub fn is_handed_out_in_the_end(edit farm: Scheduler, job: Job) -> Bool {
   loop {
     invariant farm.has_waiting(job) and farm.ticket_of(job.id) == ticket
     decreases (
-      way_to(farm.rotation, job.customer, ticket).tickets,
+      way_to(farm.rotation, job.customer, ticket).distance.from_oldest,
+      way_to(farm.rotation, job.customer, ticket).distance.from_head,
+      way_to(farm.rotation, job.customer, ticket).distance.shortfall,
+      way_to(farm.rotation, job.customer, ticket).distance.batches_credit,
+      way_to(farm.rotation, job.customer, ticket).distance.first_from_oldest,
       way_to(farm.rotation, job.customer, ticket).shortfall,
       way_to(farm.rotation, job.customer, ticket).place,
       way_to(farm.rotation, job.customer, ticket).front_credit,
@@ -128,7 +163,7 @@ pub fn is_handed_out_in_the_end(edit farm: Scheduler, job: Job) -> Bool {
       invariant farm.has_waiting(job) and farm.ticket_of(job.id) == ticket
       invariant not start.is_shorter_than(way_to(farm.rotation, job.customer, ticket))
 
-      if call == :cancel(job.id) { return true }
+      if call.cancels(job) { return true }
       spec before = farm.rotation
       picked = make(edit farm, call)
       if picked?.id == job.id { return picked == job }
@@ -206,9 +241,10 @@ pub fn small_job_gets_its_turn(
 ) -> ProofOnly<Bool> {
   proved require farm.rotation.customers.has(job.customer) and farm.status(job.id) == :unknown
   proved require not farm.rotation.is_waiting(job.customer)
+  proved require not farm.is_canceled(job.customer, job.batch)
   claim succeeds and result
 
-  farm.submit(job.customer, job.id, job.cost)
+  farm.submit_to(job.customer, job.batch, job.id, job.cost)
   spec price = job.cost * credits_per_ms
   spec start = farm.rotation
   spec terms = Terms { me: job.customer, my_least, rival, their_most }
@@ -224,7 +260,7 @@ pub fn small_job_gets_its_turn(
     invariant if applies { terms.i_keep_up(start, farm.rotation, 0) }
     invariant if applies { terms.rival_keeps_within(start, farm.rotation, theirs) }
 
-    if call == :cancel(job.id) { break }
+    if call.cancels(job) { break }
     picked = make(edit farm, call)
     if picked?.id == job.id { break }
     spec applies = applies and terms.hold_in(farm.rotation)
@@ -274,7 +310,7 @@ pub fn is_served_despite_canceling(
     invariant if applies { terms.i_keep_savings(start, latest, largest) }
     invariant if applies { terms.rival_keeps_within(start, latest, theirs) }
 
-    if call == :cancel(job.id) { break }
+    if call.cancels(job) { break }
     picked = make(edit farm, call)
     if picked?.customer == job.customer { break }
 
@@ -342,7 +378,11 @@ spec fn price_to(name: Text, picked: Job?) -> Int {
 // The price of the job that's first in a customer's queue, if this call cancels it.
 spec fn price_withdrawn(now: Rotation, call: Call, name: Text) -> Int {
   first = now.job_at(name, now.account(name).first_ticket) else return 0
-  if call is :cancel(id) and id == first.id { first.cost * credits_per_ms } else { 0 }
+  if call == :cancel(first.id) or call == :cancel_batch(name, first.batch) {
+    first.cost * credits_per_ms
+  } else {
+    0
+  }
 }
 
 // A waiting customer has the same first job, unless its price was withdrawn.

@@ -1,7 +1,10 @@
 // One customer's waiting jobs, and which of them is first.
 
+part proofs/distance
+
 import sorted { SortedMap }
-import ./batches { Batches, Settings }
+import ./account { Distance }
+import ./batches { Batches, Settings, is_nearer_turn, keeps_savings }
 import ./customer { Cost, Ticket, counter_is_full }
 
 // `granted_before` is all the credit that its customer had been granted when the job was queued.
@@ -19,6 +22,17 @@ pub type Queue {
   }
   claim if @jobs.is_empty() { @first_ticket == 0 } else { @jobs.get(@first_ticket) is not none }
 
+  // The batches have exactly the queue's jobs, and the first job is the oldest in its batch.
+  claim every ticket: Ticket {
+    if @jobs.get(ticket) is some(job) { @batches.cost_at(job.batch, ticket) == job.cost }
+  }
+  claim every batch: Text, ticket: Ticket {
+    if @batches.cost_at(batch, ticket) is not none { @jobs.get(ticket)?.batch == batch }
+  }
+  claim if @jobs.get(@first_ticket) is some(job) {
+    @batches.head(job.batch).ticket == @first_ticket
+  }
+
 pub fn Queue.new() -> Queue { Queue {} }
 
 pub fn Queue.is_empty(self) -> Bool { @jobs.is_empty() }
@@ -27,27 +41,55 @@ pub fn Queue.first(self) -> read Queued? { @jobs.get(@first_ticket) }
 
 pub fn Queue.ids(self, tickets: [Ticket]) -> List<Text> {
   proved require every ticket in tickets { @get(ticket) is not none }
+  claim result.size == tickets.size
+    and every at, ticket in tickets { @get(ticket)?.id == result[at] }
 
   tickets.map(ticket => copy (@jobs.get(ticket) else panic("each ticket has a job")).id)
 }
 
 // Queues a job, which is first if there's no other.
 pub fn Queue.add(edit self, take job: Queued) -> Ticket {
+  claim every other: Ticket {
+    if (old self).get(other) is not none { other < result }
+  }
+
+  claim @get(result) == old job
+  claim every other: Ticket { other == result or @get(other) == (old self).get(other) }
+  claim @first_ticket == if (old self).is_empty() { result } else { old @first_ticket }
+  claim @advances_from(old self)
+
   ticket = @next_ticket
   @next_ticket = ticket.checked_add(1) else counter_is_full()
   if @jobs.is_empty() { @first_ticket = ticket }
   @batches.add(job.batch, ticket, job.cost)
   _ = @jobs.put(ticket, job)
+  prove has_stood_still(old self, self)
+  proof each_job_advances(old self, self)
   ticket
 }
 
 // Removes the first job, to be handed out. The batch whose turn it is gives the next.
 pub fn Queue.pop_first(edit self) -> Queued {
   proved require not @is_empty()
+  claim (old self).first() == result and @get(old @first_ticket) is none
+  claim every other: Ticket {
+    other == old @first_ticket or @get(other) == (old self).get(other)
+  }
+
+  claim @advances_from(old self)
 
   job = @jobs.remove(@first_ticket) else panic("the first job is waiting")
   @batches.remove(job.batch, @first_ticket)
+  prove if @jobs.entries().first() is some(oldest) {
+    @batches.cost_at(oldest.value.batch, oldest.key) is not none
+  }
+
   @first_ticket = if @jobs.is_empty() { 0 } else { @batches.take_turn() }
+  prove every ticket: Ticket {
+    if @get(ticket) is some(other) { has_moved_up(old self, self, other.batch) }
+  }
+
+  proof each_job_advances(old self, self)
   job
 }
 
@@ -55,13 +97,84 @@ pub fn Queue.pop_first(edit self) -> Queued {
 // only pass to a job that was waiting too, so choosing a newer one would lose some, and a customer
 // who kept canceling might never be served.
 pub fn Queue.cancel(edit self, tickets: [Ticket]) {
-  for ticket in tickets {
+  claim every ticket: Ticket {
+    @get(ticket) == if tickets.has(ticket) { none } else { (old self).get(ticket) }
+  }
+
+  claim @first_ticket
+    == if tickets.has(old @first_ticket) { @oldest_ticket() } else { old @first_ticket }
+  claim @advances_from(old self)
+
+  for at, ticket in tickets {
+    invariant @jobs.is_valid() and keeps_savings(old @batches, @batches)
+    invariant every batch: Text {
+      if @batches.has_jobs(batch) { (old @batches).has_jobs(batch) }
+    }
+
+    invariant every other: Ticket {
+      @jobs.get(other) == if tickets[..at].has(other) { none } else { (old @jobs).get(other) }
+    }
+
+    invariant every batch: Text, other: Ticket {
+      @batches.cost_at(batch, other)
+        == if tickets[..at].has(other) { none } else { (old @batches).cost_at(batch, other) }
+    }
+
     if @jobs.remove(ticket) is some(job) { @batches.remove(job.batch, ticket) }
   }
 
   if not @jobs.has(@first_ticket) { @first_ticket = @jobs.first()?.key else 0 }
+  prove has_stood_still(old self, self)
+  proof each_job_advances(old self, self)
 }
 
-pub fn Queue.set_batch(edit self, batch: Str, settings: Settings) { @batches.set(batch, settings) }
+pub fn Queue.set_batch(edit self, batch: Str, settings: Settings) {
+  claim identical(@jobs, old @jobs) and @first_ticket == old @first_ticket
+  claim @batches.settings_of(batch) == settings and @advances_from(old self)
 
-pub spec fn Queue.get(self, ticket: Ticket) -> Queued? { @jobs.get(ticket) }
+  @batches.set(batch, settings)
+}
+
+// The claims above are written in these terms.
+
+pub spec fn Queue.get(self, ticket: Ticket) -> Queued? {
+  claim if result is not none { not @is_empty() }
+
+  @jobs.get(ticket)
+}
+
+pub spec fn Queue.oldest_ticket(self) -> Ticket {
+  opaque
+
+  claim if @is_empty() { result == 0 } else { @get(result) is not none }
+  claim every ticket: Ticket {
+    if @get(ticket) is not none { result <= ticket }
+  }
+
+  @jobs.entries().first()?.key else 0
+}
+
+pub spec fn Queue.distance(self, ticket: Ticket) -> Distance {
+  opaque
+
+  claim result.is_sound()
+
+  job = @get(ticket) else return Distance {}
+  head = @batches.head(job.batch).ticket
+  Distance {
+    from_oldest: ticket - @oldest_ticket(),
+    from_head: ticket - head,
+    shortfall: if head == @first_ticket { 0 } else { 1 + @batches.shortfall(job.batch) },
+    batches_credit: @batches.total_credit(),
+    first_from_oldest: @first_ticket - @oldest_ticket(),
+  }
+}
+
+// No job is further from being first, and each is nearer if the first job has changed.
+pub spec fn Queue.advances_from(self, before: Queue) -> Bool {
+  every ticket: Ticket {
+    if before.get(ticket) is not none and @get(ticket) is not none {
+      @distance(ticket).follows(before.distance(ticket), @first_ticket == before.first_ticket)
+    }
+  }
+}

@@ -9,7 +9,7 @@
 // free. If they submit by then, they go to the back with that and a grant. That's just where they'd
 // be if the job had been queued all along, since change never pays for a job.
 
-import ./account { Account, has_paid, has_saved, keeps_credit }
+import ./account { Account, Distance, has_paid, has_saved, keeps_credit }
 import ./batches { Settings }
 import ./customer { Cost, Customer, Ticket, Weight, credits_per_ms }
 import ./queue { Queued }
@@ -49,6 +49,7 @@ pub fn Rotation.set_weight(edit self, name: Str, weight: Weight) {
   claim if weight == (old self).weight(name) { identical(self, old self) }
   claim @account(name).first_ticket == (old self).account(name).first_ticket
   claim changes_only(old self, self, name) and keeps_order(old self, self)
+  claim jobs_advance(old self, self)
 
   @customers.get_or_insert(name, Customer.new(weight)).set_weight(weight)
 }
@@ -56,6 +57,7 @@ pub fn Rotation.set_weight(edit self, name: Str, weight: Weight) {
 pub fn Rotation.set_batch(edit self, name: Str, batch: Str, settings: Settings) {
   require @customers.has(name)
   claim has_same_jobs(self, old self) and keeps_order(old self, self)
+  claim jobs_advance(old self, self)
   claim every other: Text { @account(other) == (old self).account(other) }
 
   @customers[name].set_batch(batch, settings)
@@ -71,6 +73,7 @@ pub fn Rotation.add(edit self, name: Str, id: Str, cost: Cost, batch: Str = "") 
     and job.batch == batch
   claim differs_only_at(self, old self, name, result)
   claim changes_only(old self, self, name) and keeps_order(old self, self)
+  claim jobs_advance(old self, self)
   claim @weight(name) == (old self).weight(name)
   claim if (old self).is_waiting(name) {
     @account(name) == (old self).account(name)
@@ -92,10 +95,13 @@ pub fn Rotation.cancel(edit self, name: Str, tickets: [Ticket]) {
   }
 
   claim changes_only(old self, self, name) and keeps_order(old self, self)
+  claim jobs_advance(old self, self)
   claim @weight(name) == (old self).weight(name)
   claim if not tickets.has((old self).account(name).first_ticket) {
     @account(name) == (old self).account(name)
   }
+
+  claim passes_to_oldest(old self, self, name)
 
   edit customer = @customers[name]
   customer.cancel(tickets)
@@ -124,6 +130,7 @@ pub fn Rotation.next(edit self) -> Job? {
   }
 
   claim if result is some(job) { takes_turns(old self, self, job) }
+  claim jobs_advance(old self, self)
 
   // Whoever has nothing waiting when a worker comes free saves nothing for later.
   claim every name: Text {
@@ -215,6 +222,7 @@ fn Rotation.pass_turn(edit self) {
 fn Rotation.serve_front(edit self) -> Job {
   proved require @just_emptied is none and @ring.size > 0 and @can_pay_at(0)
   claim took_first(old self, self, result) and serves_front(old self, self, result)
+  claim jobs_advance(old self, self)
 
   name = copy @ring[0]
   edit customer = @customers[name]
@@ -251,6 +259,31 @@ pub spec fn took_first(before: Rotation, after: Rotation, job: Job) -> Bool {
     and differs_only_at(after, before, job.customer, ticket)
 }
 
+pub spec fn Rotation.distance(self, name: Text, ticket: Ticket) -> Distance {
+  claim result.is_sound()
+
+  @customers.get(name)?.queue.distance(ticket) else Distance {}
+}
+
+// No job is further from being its customer's first, and each is nearer if their first has changed.
+pub spec fn jobs_advance(before: Rotation, after: Rotation) -> Bool {
+  every name: Text, ticket: Ticket {
+    if before.job_at(name, ticket) is not none and after.job_at(name, ticket) is not none {
+      is_same_first = after.customers.get(name)?.queue.first_ticket
+        == before.customers.get(name)?.queue.first_ticket
+      after.distance(name, ticket).follows(before.distance(name, ticket), is_same_first)
+    }
+  }
+}
+
+// If this customer has a different first job, it's their oldest.
+pub spec fn passes_to_oldest(before: Rotation, after: Rotation, name: Text) -> Bool {
+  first = after.account(name).first_ticket
+  first == before.account(name).first_ticket or every ticket: Ticket {
+    if after.job_at(name, ticket) is not none { first <= ticket }
+  }
+}
+
 spec fn Rotation.can_pay_at(self, place: Int) -> Bool {
   name = @ring.items().get(place) else return false
   @customers.get(name) is some(customer) and customer.can_pay()
@@ -277,10 +310,14 @@ pub spec fn Rotation.account(self, name: Text) -> Account {
   claim result.is_waiting() == @ring.items().has(name)
   claim result.first_price == (@job_at(name, result.first_ticket)?.cost else 0) * credits_per_ms
 
-  // No job has waited longer than the first.
+  // No job has waited longer than the first, if that's the oldest.
   claim every ticket: Ticket {
     if @job_at(name, ticket) is some(job) {
-      0 <= result.granted - job.granted_before <= result.granted_while_waiting
+      result.is_waiting()
+        and job.granted_before <= result.granted
+        and if result.first_ticket <= ticket {
+          result.granted - job.granted_before <= result.granted_while_waiting
+        }
     }
   }
 
@@ -384,6 +421,9 @@ pub spec fn has_moved(
 spec fn went_round(before: Rotation, after: Rotation, rounds: Int, passed: Int) -> Bool {
   rounds >= 0
     and has_same_jobs(before, after)
+    and (every name: Text, ticket: Ticket {
+      after.distance(name, ticket) == before.distance(name, ticket)
+    })
     and after.ring.size == before.ring.size
     and every name: Text { has_moved(before, after, name, rounds, passed, 0) }
 }

@@ -10,12 +10,12 @@ spec fn Terms.i_keep_savings(self, start: Rotation, now: Rotation, largest: Int)
   me = now.account(@me)
   me.first_price <= largest
     and saved <= me.credit
-    and saved <= me.granted - start.account(@me).granted
+    and saved <= me.granted - start.account(@me).granted <= me.granted_while_waiting
     and saved - grant < largest
 }
 
-// One call keeps `i_keep_savings`. Whichever job is first has waited at least as long as the one
-// with this ticket, which was there at the start.
+// One call keeps `i_keep_savings`. A job that comes to be first has waited at least as long as the
+// one with this ticket, which was there at the start.
 proof fn savings_step(
   terms: Terms,
   start: Rotation,
@@ -27,6 +27,7 @@ proof fn savings_step(
 ) {
   require terms.my_least >= 1 and is_fair_step(before, after, picked)
   require picked?.customer != terms.me
+  require if picked is none { passes_to_oldest(before, after, terms.me) }
   require start.job_at(terms.me, ticket) is not none
   require after.job_at(terms.me, ticket) == start.job_at(terms.me, ticket)
   claim if terms.hold_in(before)
@@ -38,7 +39,9 @@ proof fn savings_step(
   me = after.account(terms.me)
 
   // The limit on my credit is the first job's, and that job has seen every grant since the start.
-  prove me.granted_while_waiting >= me.granted - start.account(terms.me).granted
+  prove if terms.hold_in(before) and terms.i_keep_savings(start, before, largest) {
+    me.granted_while_waiting >= me.granted - start.account(terms.me).granted
+  }
 
   if terms.hold_in(before) and terms.hold_in(after) and picked is some(job) {
     rounds = after.rounds_since(before, terms.me)

@@ -91,6 +91,13 @@ proof fn rival_step(
   if terms.cover(before, after, picked) and picked is some(job) {
     rounds = after.rounds_since(before, job.customer)
     prove rounds * before.weight(terms.rival) <= rounds * terms.their_most
+    passed = before.place(job.customer)
+    prove after.rounds_since(before, terms.me)
+      == rounds + if before.place(terms.me) < passed { 1 } else { 0 }
+    prove after.rounds_since(start, terms.me) * terms.their_most
+      == before.rounds_since(start, terms.me) * terms.their_most
+        + rounds * terms.their_most
+        + if before.place(terms.me) < passed { terms.their_most } else { 0 }
   }
 }
 
