@@ -202,6 +202,8 @@ export fn Scheduler.cancel_batch(edit self, name: Str, batch: Str) -> List<Text>
   settings = @batches_of(name).settings_of(batch)
   tickets = @batches_of(name).tickets(batch)
   ids = @rotation.customers[name].queue.ids(tickets)
+
+  // The tickets and the ids are of the same jobs, which are all of the batch's.
   prove every ticket in tickets {
     @rotation.job_at(name, ticket) is some(job) and ids.has(job.id) and job.batch == batch
   }

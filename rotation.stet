@@ -111,7 +111,6 @@ pub fn Rotation.cancel(edit self, name: Str, tickets: [Ticket]) {
   spec gap = (old self).place(name)
   spec has_left = (old self).is_waiting(name) and not @is_waiting(name)
   proof filter_removes_one(old @ring.items(), name, gap)
-  prove @ring.items() == if has_left { (old @ring.items()).without(gap) } else { old @ring.items() }
   prove every other: Text {
     if @is_waiting(other) {
       @place(other)

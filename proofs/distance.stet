@@ -33,17 +33,14 @@ proof fn job_advances(before: Queue, after: Queue, ticket: Ticket) {
     .follows(before.distance(ticket), after.first_ticket == before.first_ticket)
 
   if after.get(ticket) is some(job) {
-    was = before.batches.head(job.batch)
     head = after.batches.head(job.batch)
-    prove before.get(ticket) == job
-    head_is_queued(before, ticket, job)
     head_is_queued(after, ticket, job)
-    prove before.get(head.ticket) == after.get(head.ticket)
     prove before.batches.cost_at(job.batch, head.ticket) == head.cost
-    prove was.ticket < head.ticket or was == head
     prove before.get(after.oldest_ticket()) is not none
-    prove before.oldest_ticket() <= after.oldest_ticket()
-    prove before.oldest_ticket() <= before.first_ticket
+
+    // Its batch is saving for the same job as before, or for a later one.
+    prove before.batches.head(job.batch) == head
+      or before.batches.head(job.batch).ticket < head.ticket
   }
 }
 
