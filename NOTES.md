@@ -60,3 +60,5 @@ None.
 - A batch's new weight counts from the next time that my batches take a turn. It keeps what it has saved.
 - A canceled batch refuses jobs until it's forgotten. That goes for the empty name too, and so for `Submit`.
 - An empty batch that isn't canceled and has weight 1 takes no memory, even if that weight was set.
+- Each new batch gets its full weighted part. So if I add them faster than they're served, a large job of
+  mine in another batch can wait very long, though it goes in the end. Raising its batch's weight helps.

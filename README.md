@@ -21,18 +21,36 @@ for range 4 { // Whenever a worker comes free, with the service's lock held:
 }
 ```
 
-It chooses by deficit round robin. A customer is handed their jobs, oldest first, each when they've
+It chooses by deficit round robin. A customer is handed their jobs one by one, each when they've
 saved up the credit for it. **Each round grants 2^-32 ms of estimated work for each unit of weight.**
 Even at the largest weight that's less than the smallest job, so a turn is never more than one job.
 Rounds in which nobody can pay are skipped in one step.
 
 **Only the ratios of the weights matter,** so a weight can be what a customer pays. A 20-second preview
 waits for 80 seconds of a studio's work, give or take a frame, whether their weights are 4 and 1 or
-40,000 and 10,000. A job also waits behind its own customer's earlier jobs, and for a worker, since a
+40,000 and 10,000. A job also waits behind the earlier jobs in its batch, and for a worker, since a
 running job is never interrupted.
 
 **A customer is only idle if they have nothing waiting when `Next` is called.** So a service that holds
 jobs back can submit each customer's next one when the last is handed out, and they get the same share.
+
+## Batches
+A customer's batches divide that customer's share by their own weights, in estimated cost. So a
+studio's preview needn't wait for its own frames, and more batches get it no more of the farm.
+
+```go
+check(farm.SetBatchWeight("studio", "trailer", 3)) // Any other batch has weight 1.
+check(farm.SubmitTo("studio", "trailer", "trailer-1", 40*time.Second))
+check(farm.SubmitTo("studio", "look", "look-1", 20*time.Second))
+ids, err := farm.CancelBatch("studio", "trailer") // ["trailer-1"]
+```
+
+Within a batch, the oldest job goes first. My *first job* is the one that my credit is being saved for.
+When it's handed out, my batches take turns to give the next, by deficit round robin again. When it's
+canceled, my oldest job takes its place, whichever batch that's in. An empty batch saves nothing.
+
+**A job stays first until it's handed out or canceled, so a preview can still wait for one huge job of
+my own.**
 
 ## Build and run
 It needs Stet, Go 1.24 or later, and a C compiler.
@@ -60,11 +78,16 @@ The demo plays a made-up afternoon on 40 workers. These are the mean waits for a
 | Call | What it does |
 |-|-|
 | `SetWeight(customer, weight)` | Adds a customer, or changes their weight, which is at least 1. |
-| `Submit(customer, id, cost)` | Queues a job. Its cost is above 0, and is rounded up to a millisecond. An id that's known is refused, whoever sent it. |
-| `Next()` | Hands out the next job, or returns false if none is waiting. |
+| `SubmitTo(customer, batch, id, cost)` | Queues a job in a batch. Its cost is above 0, and is rounded up to a millisecond. An id that's known is refused, whoever sent it. |
+| `Submit(customer, id, cost)` | Queues a job in the batch with the empty name, which is like any other. |
+| `Next()` | Hands out the next job, which names its batch, or returns false if none is waiting. |
 | `Cancel(id)` | Stops a job, or returns `ErrTooLate` if it has been handed out. An unknown id is canceled too, so a cancellation can overtake its job. |
 | `Status(id)` | Says whether a job is unknown, waiting, handed out or canceled. |
 | `Forget(id)` | Frees an id that was handed out or canceled, and lets it be used again. Until then each id takes memory. |
+| `SetBatchWeight(customer, batch, weight)` | Sets a batch's weight, which is at least 1, before or after its jobs arrive. |
+| `CancelBatch(customer, batch)` | Cancels its waiting jobs, and returns their ids, oldest first. The batch, even an unknown one, then refuses jobs with `ErrBatchCanceled` until it's forgotten. |
+| `ForgetBatch(customer, batch)` | Clears its weight and cancellation, which take memory until then. It returns `ErrStillWaiting` if the batch has jobs waiting, and changes no id's status. |
+| `Batches(customer)` | Lists those with jobs waiting, in byte order of name, each with its weight, count of jobs and total cost. A total that's too long is given as the longest duration. |
 | `Close()` | Frees the scheduler. |
 
 The service holds a lock around each call, and checks who may cancel what. Calls that overlap panic.
@@ -73,16 +96,20 @@ jobs that were waiting.
 
 A million waiting jobs take about 200 MB. `Next` usually visits every waiting customer, which took
 0.7 ms with 10,000 of them, and 0.9 ms if their names were as long as UUIDs. So does canceling a
-customer's last job, which took 0.04 ms. Any other call takes a few microseconds.
+customer's last job, which took 0.04 ms. `Next` also visits the waiting batches of the customer that it
+serves, which took 0.25 ms with 10,000. `CancelBatch` and `Batches` visit each job that they cancel or
+count, and canceling 100,000 took 0.07 s. Any other call takes a few microseconds.
 
 ## What's proved
-These hold for any run of calls on the Stet library. The laws are in proved.stet.
+These hold for any run of calls on the Stet library, with any use of batches. So however a rival splits,
+weights or cancels theirs, my share and my waits have the same limits. The laws are in proved.stet.
 - **No job is handed out twice, or after it's canceled,** as long as its id isn't forgotten.
-- **No job is lost.** It waits until it's canceled, or handed out with the customer and the cost that it
-  was submitted with. `Next` only comes back empty when no job is waiting.
+- **No job is lost.** It waits until it's canceled, or handed out with the customer, cost and batch that
+  it was submitted with. `Next` only comes back empty when no job is waiting.
+- **Canceling a batch cancels exactly the jobs that were waiting in it,** and returns their ids.
 - **Every job is handed out in the end,** unless it's canceled or the service stops calling `Next`.
-  That's so however huge it is or far back in my queue, and whatever jobs, customers and weights keep
-  arriving. It doesn't say how soon.
+  That's so however huge it is or far back in my queue, and whatever jobs, batches, customers and weights
+  keep arriving. It doesn't say how soon.
 - **I get my share if I have a job waiting whenever `Next` is called,** even one at a time. Take any
   stretch that starts with a job of mine waiting, and in which I don't cancel my only one. Add up the work
   that I'm handed and my first job at the end, and multiply by a rival's weight divided by mine. They're
@@ -113,8 +140,12 @@ The proofs stop at the Stet library's calls. They count estimated work that's ha
 of how long a job really runs. That a weight and a cost are at least 1 is checked on every call.
 
 ## What's only tested
-- That the order is exactly a textbook's deficit round robin, against a plain model, with cancellations
-  and changes of weight.
+- That the order is exactly a textbook's deficit round robin, against a plain model, with cancellations,
+  changes of weight and batches.
+- How my batches divide my share, and how long a job waits in one that was empty. NOTES.md has the two
+  limits, and limits.tests tries them on every stretch of some random runs.
+- The list of batches, the order of a canceled batch's ids, and that a batch's weight and cancellation
+  last until it's forgotten.
 - That queuing one job at a time gives exactly the same order as queuing them all at the start.
 - What share I get if my oldest jobs keep being canceled. The share proof counts those as handed out,
   and I can get little or nothing. NOTES.md says when.
@@ -128,8 +159,10 @@ of how long a job really runs. That a weight and a cost are at least 1 is checke
 |-|-|
 | fairturns.stet | The calls, and what has become of each id |
 | rotation.stet | The ring of waiting customers, and whose turn it is |
-| customer.stet | One customer's queue and credit |
+| customer.stet | One customer's credit |
+| queue.stet | Their waiting jobs, and which is first |
+| batches.stet | Their batches, and whose turn it is among those |
 | proved.stet | The laws about runs of calls, whose lemmas are in proofs/ |
-| account.stet | What a call may do to a customer's credit, for the proofs |
+| account.stet | What a call may do to a customer's credit and jobs, for the proofs |
 | go/ | The Go package, and the demo in afternoon/ |
 | NOTES.md | Open questions, and the rules |
