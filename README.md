@@ -94,7 +94,7 @@ The service holds a lock around each call, and checks who may cancel what. Calls
 Names and ids are UTF-8. Everything is in memory, so after a restart the service submits again the
 jobs that were waiting.
 
-A million waiting jobs take about 200 MB. `Next` usually visits every waiting customer, which took
+A million waiting jobs take 210 to 280 MB. `Next` usually visits every waiting customer, which took
 0.7 ms with 10,000 of them, and 0.9 ms if their names were as long as UUIDs. So does canceling a
 customer's last job, which took 0.04 ms. `Next` also visits the waiting batches of the customer that it
 serves, which took 0.25 ms with 10,000. `CancelBatch` and `Batches` visit each job that they cancel or
