@@ -21,6 +21,8 @@ None.
 10. Each job of mine is picked in the end, however many jobs and new batches I keep adding.
 11. Once I've canceled a batch, none of the jobs that were waiting in it is handed out, and no other job
     is lost.
+12. A job that I've moved is in exactly one batch, the last that I moved it to, with the cost that it had.
+13. Moving a job changes no job's status, and no other job's batch.
 
 ## Other rules
 - What was saved for a canceled job passes on only as far as the next job was waiting too, and pays for
@@ -47,18 +49,23 @@ None.
 
 ### Batches
 - Within a batch, the oldest job goes first. My *first job* is the one that my credit is being saved for.
-  It stays first until it's handed out or canceled.
+  It stays first until it's handed out or canceled, even if a move puts it in a batch with older jobs.
 - When my first job is handed out, my batches take turns to give the next, by weight and estimated cost.
   A tie goes to the older job. An empty batch saves nothing, even if it's refilled before the next `Next`.
-- While I cancel nothing and change no batch's weight:
+- While I cancel nothing, move nothing and change no batch's weight:
   - Over any stretch in which two of my batches never run empty, each gets its weighted part of what the
     two are handed, give or take three times their largest job.
-  - When I submit a job to an empty batch, each other batch of mine is first handed less than its next two
-    jobs, plus my job's cost times that batch's weight divided by this one's, plus 2 ms.
+  - When I submit or move a job to an empty batch, each other batch of mine is first handed less than its
+    next two jobs, plus my job's cost times that batch's weight divided by this one's, plus 2 ms.
 - When my first job is canceled, my oldest job takes its turn, whichever batch that's in. A newer one
   couldn't inherit all that was saved while my other jobs waited.
 - A batch's new weight counts from the next time that my batches take a turn. It keeps what it has saved.
 - A canceled batch refuses jobs until it's forgotten. That goes for the empty name too, and so for `Submit`.
+- A batch saves for its oldest job. If I move that job, it takes those savings along, up to its cost, or
+  moving it again and again could keep it from ever being picked (rules 6 and 10). Its new batch then has
+  those savings or its own, whichever is more, and they pay for one job.
+  - Any other job takes nothing along. Nor does my first job, which has already had its batch's turn.
+  - So a job that I keep moving behind older ones may wait until those have gone.
 - An empty batch that isn't canceled and has weight 1 takes no memory, even if that weight was set.
 - Each new batch gets its full weighted part. So if I add them faster than they're served, a large job of
   mine in another batch can wait very long, though it goes in the end. Raising its batch's weight helps.
