@@ -260,3 +260,119 @@ test "each call refuses a customer who has no weight" {
   expect farm.forget_batch("bob", "shot") fails :unknown_customer
   expect farm.batches("bob") fails :unknown_customer
 }
+
+test "a frame that's moved to a new batch goes soon, and the others keep their order" {
+  var farm = farm_of(["ann"])
+  for frame in 1..=10_000 { farm.submit_to("ann", "film", "f{frame}", 40 * second) }
+  earlier = farm.hand_out(600)
+  farm.move("f7000", "look")
+  var jobs = earlier + farm.hand_out(9_400)
+  at = jobs.find_where(job => job.id == "f7000") else panic("f7000 was never handed out")
+  expect at <= 603 and farm.next() is none
+  expect jobs.remove(at) == Job { id: "f7000", customer: "ann", cost: 40 * second, batch: "look" }
+  for place, job in jobs {
+    frame = place + if place < 6_999 { 1 } else { 2 }
+    expect job.id == "f{frame}" and job.batch == "film"
+  }
+}
+
+// Submits Ann's jobs a1, a2 and so on, of ten seconds each, one to each of these batches.
+fn Scheduler.spread(edit self, names: [Str]) {
+  for at, batch in names { @submit_to("ann", batch, "a{at + 1}", 10 * second) }
+}
+
+// The id and the batch of each job that's left, in the order that they go.
+fn Scheduler.drain_with_batches(edit self) -> List<Text> {
+  var jobs = List<Text>()
+  while @next() is some(job) { jobs.push("{job.id} in {job.batch}") }
+  jobs
+}
+
+test "a moved job stands in its new batch by when it was submitted" {
+  var farm = farm_of(["ann"])
+  farm.spread(["x", "y", "x", "y", "x"])
+  farm.move("a4", "x")
+  farm.move("a2", "x")
+  expect farm.batches("ann") == [Summary { name: "x", weight: 1, jobs: 5, total_cost: 50 * second }]
+  expect farm.drain_with_batches() == ["a1 in x", "a2 in x", "a3 in x", "a4 in x", "a5 in x"]
+}
+
+test "a moved job is listed in its new batch alone, and both batches keep their weights" {
+  var farm = farm_of(["ann"])
+  farm.set_batch_weight("ann", "rush", 5)
+  farm.submit_to("ann", "shot", "a1", 10 * second)
+  farm.submit_to("ann", "shot", "a2", 2)
+  farm.submit_to("ann", "shot", "a3", 30 * second)
+  farm.move("a2", "rush")
+  farm.move("a3", "")
+  listed = [
+    Summary { name: "", weight: 1, jobs: 1, total_cost: 30 * second },
+    Summary { name: "rush", weight: 5, jobs: 1, total_cost: 2 },
+    Summary { name: "shot", weight: 1, jobs: 1, total_cost: 10 * second },
+  ]
+  expect farm.batches("ann") == listed
+  farm.move("a2", "rush")
+  expect farm.batches("ann") == listed
+
+  // The weight outlasts a move that leaves the batch empty.
+  farm.move("a2", "shot")
+  farm.move("a2", "rush")
+  expect farm.batches("ann") == listed
+
+  expect farm.forget_batch("ann", "rush") fails :still_waiting
+  farm.move("a2", "shot")
+  farm.forget_batch("ann", "rush")
+}
+
+test "a moved job is canceled with its new batch, and not with its old one" {
+  var farm = farm_of(["ann", "bob"])
+  farm.spread(["shot", "shot", "shot", "keep"])
+  farm.submit_to("bob", "shot", "b1", 10 * second)
+  farm.move("a2", "keep")
+  farm.move("a4", "shot")
+  expect farm.cancel_batch("ann", "shot") == ["a1", "a3", "a4"]
+  expect farm.drain_with_batches().sorted() == ["a2 in keep", "b1 in shot"]
+}
+
+test "a move is refused if the job isn't waiting, or else if the batch is canceled" {
+  var farm = farm_of(["ann", "bob"])
+  farm.spread(["shot", "shot", "shot"])
+  expect farm.next()?.id == "a1" and farm.cancel("a2")
+  _ = farm.cancel_batch("ann", "gone")
+  _ = farm.cancel_batch("bob", "other")
+  expect farm.move("a1", "gone") fails :too_late
+  expect farm.move("a2", "gone") fails :already_canceled
+  expect farm.move("a3", "gone") fails :batch_canceled
+  expect farm.move("a9", "gone") fails :unknown_job
+  expect farm.status("a9") == :unknown
+  expect farm.batches("ann")
+    == [Summary { name: "shot", weight: 1, jobs: 1, total_cost: 10 * second }]
+  farm.move("a3", "other")
+  expect farm.next() == Job { id: "a3", customer: "ann", cost: 10 * second, batch: "other" }
+}
+
+test "moving my jobs to new batches of the greatest weight buys nothing extra" {
+  var farm = farm_of(["ann", "bob"])
+  for name in ["ann", "bob"] {
+    for at in 0..1_000 { farm.submit(name, "{name} {at}", 10 * second) }
+  }
+
+  var anns = 0
+  for call in 0..200 {
+    farm.set_batch_weight("ann", "new {call}", 0xffff_ffff)
+    farm.move("ann {999 - call}", "new {call}")
+    if farm.next()?.customer == "ann" { anns += 1 }
+  }
+
+  expect 99 <= anns <= 101
+}
+
+test "my first job stays first, though a move puts it in a batch with an older one" {
+  (id, batch) = each(("preview", "film"), ("a2", "look"))
+  var farm = farm_of(["ann"])
+  farm.spread(["film", "film"])
+  farm.submit_to("ann", "look", "preview", second)
+  expect farm.next()?.id == "a1"
+  farm.move(id, batch)
+  expect farm.drain_with_batches() == ["preview in {batch}", "a2 in {batch}"]
+}

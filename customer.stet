@@ -183,6 +183,12 @@ pub fn Customer.set_batch(edit self, batch: Str, settings: Settings) {
   @queue.set_batch(batch, settings)
 }
 
+pub fn Customer.move(edit self, ticket: Ticket, batch: Str) {
+  proved require @queue.get(ticket) is not none
+
+  @queue.move(ticket, batch)
+}
+
 // The most credit that a customer may hold, which is one grant and what was granted while their
 // first job waited. Without a limit, a huge job could collect credit for a week, and then be
 // canceled to pay for one that has just come. The first job's cost doesn't matter here, since it

@@ -24,6 +24,8 @@ pub type Refusal =
   | already_canceled
   | batch_canceled
   | still_waiting
+  | too_late
+  | unknown_job
 
 Refusal is Shown {
   fn text(self) -> Text {
@@ -33,6 +35,8 @@ Refusal is Shown {
       :already_canceled => "a job with this id was already canceled"
       :batch_canceled => "the batch was canceled"
       :still_waiting => "the batch still has jobs waiting"
+      :too_late => "the job has already been handed out"
+      :unknown_job => "no job has this id"
     }
   }
 }
@@ -237,6 +241,20 @@ export fn Scheduler.forget_batch(edit self, name: Str, batch: Str) fails Refusal
 
   if @batches_of(name).has_jobs(batch) { fail :still_waiting }
   @rotation.set_batch(name, batch, Settings {})
+}
+
+// Puts a waiting job in another batch of its customer's, where it stands by when it was submitted.
+// The customer's first job stays first, even if it's this one.
+export fn Scheduler.move(edit self, id: Str, batch: Str) fails Refusal {
+  match @records.get(id) {
+    some(:waiting(name, ticket)) => {
+      if @batches_of(name).settings_of(batch).is_canceled { fail :batch_canceled }
+      @rotation.move(name, ticket, batch)
+    }
+    some(:handed_out) => fail :too_late
+    some(:canceled) => fail :already_canceled
+    none => fail :unknown_job
+  }
 }
 
 // Lists a customer's batches that have jobs waiting, in byte order of name.

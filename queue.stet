@@ -22,15 +22,12 @@ pub type Queue {
   }
   claim if @jobs.is_empty() { @first_ticket == 0 } else { @jobs.get(@first_ticket) is not none }
 
-  // The batches have exactly the queue's jobs, and the first job is the oldest in its batch.
+  // The batches have exactly the queue's jobs.
   claim every ticket: Ticket {
     if @jobs.get(ticket) is some(job) { @batches.cost_at(job.batch, ticket) == job.cost }
   }
   claim every batch: Text, ticket: Ticket {
     if @batches.cost_at(batch, ticket) is not none { @jobs.get(ticket)?.batch == batch }
-  }
-  claim if @jobs.get(@first_ticket) is some(job) {
-    @batches.head(job.batch).ticket == @first_ticket
   }
 
 pub fn Queue.new() -> Queue { Queue {} }
@@ -126,6 +123,17 @@ pub fn Queue.cancel(edit self, tickets: [Ticket]) {
   if not @jobs.has(@first_ticket) { @first_ticket = @jobs.first()?.key else 0 }
   prove has_stood_still(old self, self)
   proof each_job_advances(old self, self)
+}
+
+// Puts a job in a batch. It keeps its ticket, and so its age, and the first job stays first.
+pub fn Queue.move(edit self, ticket: Ticket, batch: Str) {
+  proved require @get(ticket) is not none
+
+  edit job = @jobs.get(ticket) else panic("the job is waiting")
+  if job.batch == batch { return }
+  @batches.remove(job.batch, ticket)
+  @batches.add(batch, ticket, job.cost)
+  job.batch = batch
 }
 
 pub fn Queue.set_batch(edit self, batch: Str, settings: Settings) {

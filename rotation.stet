@@ -14,7 +14,8 @@ import ./batches { Settings }
 import ./customer { Cost, Customer, Ticket, Weight, credits_per_ms }
 import ./queue { Queued }
 
-// A job that has been handed out, with the customer, cost and batch that it was submitted with.
+// A job that has been handed out, with the customer and cost that it was submitted with, and the
+// batch that it was last in.
 pub data Job { id: Text, customer: Text, cost: Cost, batch: Text = "" }
 
 pub type Rotation {
@@ -84,6 +85,12 @@ pub fn Rotation.add(edit self, name: Str, id: Str, cost: Cost, batch: Str = "") 
   edit customer = @customers[name]
   if not customer.is_waiting() { @ring.push_back(name) }
   customer.add(id, cost, batch)
+}
+
+pub fn Rotation.move(edit self, name: Str, ticket: Ticket, batch: Str) {
+  proved require @job_at(name, ticket) is not none
+
+  @customers[name].move(ticket, batch)
 }
 
 // Removes queued jobs. A customer who has no others leaves the ring.
