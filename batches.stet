@@ -39,6 +39,16 @@ fn Batch.save_up(edit self, rounds: i128) {
   @credit += rounds * @weight
 }
 
+// Takes out what has been saved for this job, which is nothing unless it's the oldest.
+fn Batch.withdraw(edit self, ticket: Ticket) -> i128 {
+  proved require not @costs.is_empty()
+
+  (oldest, price) = @oldest()
+  savings = if ticket == oldest { min(@credit, price) } else { 0 }
+  @credit -= savings
+  savings
+}
+
 fn Batch.summary(self, name: Str) -> Summary {
   var total_cost = 0
   for entry in @costs.iter() { total_cost = total_cost.saturating_add(entry.value) }
@@ -112,6 +122,21 @@ pub fn Batches.remove(edit self, name: Str, ticket: Ticket) {
     @waiting.swap_remove(name)
     @note_removal()
   }
+}
+
+// Moves a job, along with what was saved for it. If it left that behind, or left a copy for other
+// jobs to spend, one that kept being moved might never be picked. The customer's first job needs no
+// savings, since it has been picked already.
+pub fn Batches.move(edit self, from: Str, to: Str, ticket: Ticket, is_first: Bool) {
+  proved require @cost_at(from, ticket) is not none
+
+  edit source = @waiting[from]
+  cost = source.costs.get(ticket) else panic("the job is in this batch")
+  savings = if is_first { 0 } else { source.withdraw(ticket) }
+  @remove(from, ticket)
+  @add(to, ticket, cost)
+  edit target = @waiting[to]
+  target.credit = max(target.credit, savings)
 }
 
 // A Map keeps the room of what's removed from it, so this frees that when it may be more than half.

@@ -1,4 +1,4 @@
-import ./fairturns { Job, Scheduler }
+import ./fairturns { Job, Refusal, Scheduler }
 
 const second = 1000
 
@@ -375,4 +375,53 @@ test "my first job stays first, though a move puts it in a batch with an older o
   expect farm.next()?.id == "a1"
   farm.move(id, batch)
   expect farm.drain_with_batches() == ["preview in {batch}", "a2 in {batch}"]
+}
+
+// Ann's still has to save up while a hundred tiles go, and more keep coming. Before each tile, this
+// makes some moves. It returns how many tiles go before the still, and gives up at a thousand.
+fn tiles_before_still(make_moves: fn(edit Scheduler, Int) fails Refusal) -> Int {
+  var farm = farm_of(["ann"])
+  farm.fill("tiles", 2, second)
+  farm.submit_to("ann", "stills", "still", 100 * second)
+  for tiles in 0..1_000 {
+    farm.submit_to("ann", "tiles", "tiles {tiles + 2}", second)
+    make_moves(edit farm, tiles)
+    if farm.next()?.id == "still" { return tiles }
+  }
+
+  1_000
+}
+
+test "my huge job is picked just as soon, though I keep moving it" {
+  expect tiles_before_still((_, _) => {}) == 100
+  expect tiles_before_still((farm, tiles) => farm.move("still", "new {tiles}")) == 100
+  expect tiles_before_still((farm, _) => {
+    for batch in ["other", "stills"] { farm.move("still", batch) }
+  }) == 100
+}
+
+test "moving it behind the two tiles that are older only sets it back until they've gone" {
+  expect tiles_before_still((farm, _) => {
+    for batch in ["tiles", "stills"] { farm.move("still", batch) }
+  }) == 102
+}
+
+test "newer jobs that pass through its batch don't take its savings" {
+  expect tiles_before_still((farm, tiles) => {
+    for batch in ["stills", "tiles"] { farm.move("tiles {tiles + 2}", batch) }
+  }) == 100
+}
+
+test "an older job that passes through takes at most its cost, and my first job takes nothing" {
+  (id, delay) = each(("sketch", 10), ("tiles 60", 0))
+  var farm = farm_of(["ann"])
+
+  // Beside these, the sketch saves almost nothing of its own.
+  for batch in ["tiles", "stills"] { farm.set_batch_weight("ann", batch, 1024) }
+  farm.fill("tiles", 200, second)
+  farm.submit_to("ann", "sketches", "sketch", 10 * second)
+  farm.submit_to("ann", "stills", "still", 100 * second)
+  _ = farm.hand_out(60)
+  for batch in ["stills", "other"] { farm.move(id, batch) }
+  expect farm.hand_out_until("still").last()?.id == "tiles {100 + delay}"
 }

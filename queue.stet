@@ -131,8 +131,7 @@ pub fn Queue.move(edit self, ticket: Ticket, batch: Str) {
 
   edit job = @jobs.get(ticket) else panic("the job is waiting")
   if job.batch == batch { return }
-  @batches.remove(job.batch, ticket)
-  @batches.add(batch, ticket, job.cost)
+  @batches.move(job.batch, batch, ticket, ticket == @first_ticket)
   job.batch = batch
 }
 
