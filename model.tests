@@ -1,7 +1,7 @@
 // Compares the scheduler with deficit round robin as a textbook has it: credit is granted on
 // reaching the front, and everything is a list that's searched from the start. A textbook has no
 // cancellations or changes of weight, and drops an empty queue's credit at once, so those follow
-// NOTES.md, as do batches.
+// NOTES.md, as do batches and moves.
 
 import random
 import ./fairturns { Job, Scheduler, Status, Summary }
@@ -45,8 +45,9 @@ type Step =
   | set_batch_weight(Who, Shot, Tier)
   | cancel_batch(Who, Shot)
   | forget_batch(Who, Shot)
+  | move(Id, Shot)
 
-data PlainJob { id: Id, shot: Shot, cost: Int, granted_while_waiting: Int = 0 }
+data PlainJob { id: Id, shot: Shot, cost: Int, arrival: Int, granted_while_waiting: Int = 0 }
 
 fn PlainJob.price(self) -> Int { @cost * 4_294_967_296 }
 
@@ -62,6 +63,7 @@ data Model {
   change: List<Int> = List.filled(4, 0),  // What's kept for each until a worker comes free.
   batches: List<List<PlainBatch>> = List.filled(4, List.filled(3, PlainBatch {})),
   statuses: List<Status> = List.filled(24, Status.unknown),
+  arrivals: Int = 0,
 }
 
 fn Model.quantum(self, who: Who) -> Int { @weights[Int(who)] }
@@ -88,11 +90,12 @@ fn Model.submit(edit self, who: Who, shot: Shot, id: Id, cost: Int) -> Bool {
   if @statuses[id] != :unknown or @batches[Int(who)][Int(shot)].is_canceled { return false }
   if @jobs_in(who, shot).is_empty() { @batches[Int(who)][Int(shot)].saved = 0 }
   @statuses[id] = :waiting
+  @arrivals += 1
   if edit @lanes.first_where(lane => lane.who == who) is some(lane) {
-    lane.jobs.push(PlainJob { id, shot, cost })
+    lane.jobs.push(PlainJob { id, shot, cost, arrival: @arrivals })
   } else {
     promised = @quantum(who)
-    job = PlainJob { id, shot, cost, granted_while_waiting: promised }
+    job = PlainJob { id, shot, cost, arrival: @arrivals, granted_while_waiting: promised }
     @lanes.push(Lane { who, jobs: [job], deficit: replace(edit @change[Int(who)], 0), promised })
   }
 
@@ -181,8 +184,28 @@ fn Model.forget(edit self, id: Id) -> Bool {
   true
 }
 
+// A batch's jobs, oldest first.
 fn Model.jobs_in(self, who: Who, shot: Shot) -> List<PlainJob> {
-  @lanes.first_where(lane => lane.who == who)?.jobs.filter(job => job.shot == shot) else []
+  lane = @lanes.first_where(lane => lane.who == who) else return []
+  lane.jobs.filter(job => job.shot == shot).sorted_by(job => job.arrival)
+}
+
+fn Model.move(edit self, id: Id, shot: Shot) -> Bool {
+  place = @lanes.find_where(lane => lane.jobs.any(job => job.id == id)) else return false
+  who = @lanes[place].who
+  at = @lanes[place].jobs.find_where(job => job.id == id) else panic("the lane has it")
+  job = @lanes[place].jobs[at]
+  if @batches[Int(who)][Int(shot)].is_canceled { return false }
+  if job.shot == shot { return true }
+
+  takes_savings = at > 0 and @jobs_in(who, job.shot)[0] == job
+  was_empty = @jobs_in(who, shot).is_empty()
+  edit batches = @batches[Int(who)]
+  savings = if takes_savings { min(batches[Int(job.shot)].saved, job.price()) } else { 0 }
+  batches[Int(job.shot)].saved -= savings
+  if was_empty or batches[Int(shot)].saved < savings { batches[Int(shot)].saved = savings }
+  @lanes[place].jobs[at].shot = shot
+  true
 }
 
 // It cancels them one at a time, newest first, since the order should make no difference.
@@ -240,6 +263,7 @@ fn agrees(steps: [Step]) -> Bool {
         farm.cancel_batch(who.name, shot.name) == model.cancel_batch(who, shot)
       :forget_batch(who, shot) =>
         is_accepted(() => farm.forget_batch(who.name, shot.name)) == model.forget_batch(who, shot)
+      :move(id, shot) => is_accepted(() => farm.move("{id}", shot.name)) == model.move(id, shot)
     }
 
     if not same_answer { return false }
@@ -293,4 +317,15 @@ test "it still agrees over a long, busy run" {
 
 test "and over one with batches" {
   expect agrees(busy_run(each(0..10), each(1, 3, 6), each(2, 7), 3))
+}
+
+test "and over one with moves" {
+  seed = each(0..10)
+  var rng = random.new(seed + 100), steps = List<Step>()
+  for step in busy_run(seed, each(1, 6), each(2, 7), 3) {
+    steps.push(step)
+    if rng.below(3) == 0 { steps.push(:move(rng.below(24), Shot.all[rng.below(3)])) }
+  }
+
+  expect agrees(steps)
 }
