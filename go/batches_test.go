@@ -87,3 +87,46 @@ func TestBadArgumentsLeaveTheBatchesAlone(t *testing.T) {
 	expectList(t, must(farm.Batches("ann")), Batch{shot, 1, 1, time.Second})
 	expect(t, next(farm).Batch, shot)
 }
+
+func TestAMovedJobKeepsItsCost(t *testing.T) {
+	farm := farmOf(t, map[string]uint32{"ann": 1})
+	expect(t, farm.SetBatchWeight("ann", "rush", 5), nil)
+	expect(t, farm.SubmitTo("ann", "shot", "a1", 10*time.Second), nil)
+	expect(t, farm.SubmitTo("ann", "shot", "a2", 1500*time.Microsecond), nil)
+	expect(t, farm.SubmitTo("ann", "shot", "a3", 30*time.Second), nil)
+	expect(t, farm.Move("a3", ""), nil)
+	for range 2 {
+		expect(t, farm.Move("a2", "rush"), nil)
+		expectList(t, must(farm.Batches("ann")),
+			Batch{"", 1, 1, 30 * time.Second},
+			Batch{"rush", 5, 1, 2 * time.Millisecond},
+			Batch{"shot", 1, 1, 10 * time.Second})
+	}
+	expect(t, farm.ForgetBatch("ann", "rush"), ErrStillWaiting)
+	expect(t, farm.Move("a2", "shot"), nil)
+	expect(t, farm.ForgetBatch("ann", "rush"), nil)
+}
+
+func TestTheReasonsToRefuseAMove(t *testing.T) {
+	const cost = 10 * time.Second
+	farm := farmOf(t, map[string]uint32{"ann": 1, "bob": 1})
+	for _, id := range []string{"a1", "a2", "a3"} {
+		expect(t, farm.SubmitTo("ann", "shot", id, cost), nil)
+	}
+	expect(t, next(farm).ID, "a1")
+	expect(t, farm.Cancel("a2"), nil)
+	must(farm.CancelBatch("ann", "gone"))
+	must(farm.CancelBatch("bob", "other"))
+
+	expect(t, farm.Move("a1", "gone"), ErrTooLate)
+	expect(t, farm.Move("a2", "gone"), ErrAlreadyCanceled)
+	expect(t, farm.Move("a3", "gone"), ErrBatchCanceled)
+	expect(t, farm.Move("a9", "gone"), ErrUnknownJob)
+	expect(t, farm.Status("a9"), Unknown)
+	expect(t, farm.Move("a9", "\xff"), ErrNotUTF8)
+	expect(t, farm.Move("\xff", "gone"), ErrNotUTF8)
+
+	expectList(t, must(farm.Batches("ann")), Batch{"shot", 1, 1, cost})
+	expect(t, farm.Move("a3", "other"), nil)
+	expect(t, next(farm), Job{"a3", "ann", cost, "other"})
+}

@@ -27,6 +27,7 @@ var _ string
 // The reasons why a call is refused. A refused call changes nothing.
 var (
 	ErrUnknownCustomer  = errors.New("fairturns: the customer has no weight yet")
+	ErrUnknownJob       = errors.New("fairturns: no job has this id")
 	ErrAlreadySubmitted = errors.New("fairturns: a job with this id was already submitted")
 	ErrAlreadyCanceled  = errors.New("fairturns: a job with this id was already canceled")
 	ErrBatchCanceled    = errors.New("fairturns: the batch was canceled")
@@ -42,7 +43,7 @@ type Job struct {
 	ID       string
 	Customer string
 	Cost     time.Duration // The estimate, rounded up to a whole millisecond.
-	Batch    string        // Empty for a job that was sent by Submit.
+	Batch    string        // The last that it was in. Submit uses the empty name.
 }
 
 // A Batch is one of a customer's that has jobs waiting.
@@ -251,6 +252,20 @@ func (s *Scheduler) ForgetBatch(customer, batch string) error {
 	return errorOf(&result)
 }
 
+// Move puts a waiting job in another batch of its customer's, where it stands by when it was submitted.
+// It returns ErrTooLate, ErrAlreadyCanceled or ErrUnknownJob if the job isn't waiting, and otherwise
+// ErrBatchCanceled if the new batch is canceled.
+func (s *Scheduler) Move(id, batch string) error {
+	if !utf8.ValidString(id) || !utf8.ValidString(batch) {
+		return ErrNotUTF8
+	}
+	var result C.fairturns_NothingOrRefusal
+	s.call(func() C.fairturns_TryStatus {
+		return C.fairturns_try_Scheduler_move(s.heap, s.handle, lend(id), lend(batch), &result)
+	})
+	return errorOf(&result)
+}
+
 // Batches lists a customer's batches that have jobs waiting, in byte order of name.
 func (s *Scheduler) Batches(customer string) (batches []Batch, err error) {
 	if !utf8.ValidString(customer) {
@@ -323,6 +338,10 @@ func refusalIn(union unsafe.Pointer) error {
 		return ErrBatchCanceled
 	case C.fairturns_Refusal_still_waiting:
 		return ErrStillWaiting
+	case C.fairturns_Refusal_too_late:
+		return ErrTooLate
+	case C.fairturns_Refusal_unknown_job:
+		return ErrUnknownJob
 	}
 	panic("fairturns: the library gave a refusal that this package doesn't know")
 }

@@ -9,7 +9,7 @@ import (
 	"time"
 )
 
-// Customers submit, resend and cancel while workers take jobs, all under the service's own lock.
+// Customers submit, resend, move and cancel while workers take jobs, all under the service's own lock.
 func TestCustomersAndWorkersAtOnce(t *testing.T) {
 	const customers, workers, jobsEach = 4, 4, 2000
 	farm := farmOf(t, nil)
@@ -32,6 +32,9 @@ func TestCustomersAndWorkersAtOnce(t *testing.T) {
 				id, batch := fmt.Sprint(c, "/", j), fmt.Sprint("shot ", j%7)
 				for range 2 {
 					locked(func() { farm.SubmitTo(name, batch, id, time.Duration(j%90+1)*time.Second) })
+				}
+				if j%4 == 0 {
+					locked(func() { farm.Move(id, fmt.Sprint("shot ", j%5)) })
 				}
 				if j%50 == 0 {
 					locked(func() {
@@ -161,6 +164,37 @@ func TestCancelingAHundredThousandJobs(t *testing.T) {
 	t.Logf("CancelBatch took %v", took)
 	expect(t, took < time.Second, true)
 	expectList(t, must(farm.Batches("ann")), Batch{"kept", 1, 100_000, 100_000 * time.Second})
+}
+
+func TestMovingBetweenBatchesOfAHundredThousandJobs(t *testing.T) {
+	const jobs = 200_000
+	farm, random := farmOf(t, map[string]uint32{"ann": 1}), rand.New(rand.NewPCG(1, 2))
+	batches, ids := [2]string{"left", "right"}, [2][]string{}
+	for j := range jobs {
+		ids[j%2] = append(ids[j%2], fmt.Sprint(j))
+		expect(t, farm.SubmitTo("ann", batches[j%2], fmt.Sprint(j), time.Second), nil)
+	}
+	order, start := random.Perm(jobs), time.Now()
+	for _, j := range order {
+		expect(t, farm.Move(ids[j%2][j/2], batches[1-j%2]), nil)
+	}
+	took := time.Since(start) / jobs
+	t.Logf("Move took %v on average", took)
+	expect(t, took < 100*time.Microsecond, true)
+	expectList(t, must(farm.CancelBatch("ann", "left")), ids[1]...)
+	expectList(t, must(farm.CancelBatch("ann", "right")), ids[0]...)
+}
+
+func TestMemoryStaysLevelAsAJobMovesThroughNewBatches(t *testing.T) {
+	farm := farmOf(t, map[string]uint32{"ann": 1})
+	expect(t, farm.Submit("ann", "a", time.Second), nil)
+	wander := func(from, to int) uint64 {
+		for j := from; j < to; j++ {
+			expect(t, farm.Move("a", fmt.Sprint("shot ", j)), nil)
+		}
+		return uint64(farm.heap.size)
+	}
+	expect(t, wander(100_000, 101_000), wander(101_000, 200_000))
 }
 
 // Queues jobs in weighted batches. Then it empties and clears those, in each way that there is.
