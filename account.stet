@@ -84,27 +84,19 @@ pub spec fn has_paid(before: Account, after: Account) -> Bool {
 // How far a job is from being its customer's first. None of these is ever negative, and one only
 // grows when one that's above it shrinks.
 pub spec data Distance {
-  from_oldest: Int = 0,  // In tickets, from the customer's oldest job.
-  from_head: Int = 0,  // In tickets, from the oldest in its batch.
-  shortfall: Int = 0,  // One more than its batch lacks for a turn, or 0 if it has taken one.
+  from_oldest: Int = 0,     // In tickets, from the customer's oldest job.
+  shortfall: Int = 0,       // One more than the oldest job lacks for a turn, or 0 if it's first.
   batches_credit: Int = 0,  // What all the batches can spend before another round.
-  first_from_oldest: Int = 0,  // In tickets, from the oldest job to the first.
 }
 
 pub spec fn Distance.is_sound(self) -> Bool {
-  @from_oldest >= 0
-    and @from_head >= 0
-    and @shortfall >= 0
-    and @batches_credit >= 0
-    and @first_from_oldest >= 0
+  @from_oldest >= 0 and @shortfall >= 0 and @batches_credit >= 0
 }
 
 pub spec fn Distance.is_shorter_than(self, other: Distance) -> Bool {
   if @from_oldest != other.from_oldest { return @from_oldest < other.from_oldest }
-  if @from_head != other.from_head { return @from_head < other.from_head }
   if @shortfall != other.shortfall { return @shortfall < other.shortfall }
-  if @batches_credit != other.batches_credit { return @batches_credit < other.batches_credit }
-  @first_from_oldest < other.first_from_oldest
+  @batches_credit < other.batches_credit
 }
 
 // What a call may do to a job's distance. It never grows, and it shrinks when the first job

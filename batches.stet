@@ -114,6 +114,7 @@ pub fn Batches.remove(edit self, name: Str, ticket: Ticket) {
   proved require @cost_at(name, ticket) is not none
   claim @cost_at(name, ticket) is none and differs_only_at(old self, self, name, ticket)
   claim every other: Text { other == name or @head(other) == (old self).head(other) }
+  claim (old self).head(name).ticket == ticket or @head(name) == (old self).head(name)
   claim keeps_savings(old self, self)
 
   edit batch = @waiting[name]

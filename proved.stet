@@ -149,10 +149,8 @@ pub fn is_handed_out_in_the_end(edit farm: Scheduler, job: Job) -> Bool {
     invariant farm.has_waiting(job) and farm.ticket_of(job.id) == ticket
     decreases (
       way_to(farm.rotation, job.customer, ticket).distance.from_oldest,
-      way_to(farm.rotation, job.customer, ticket).distance.from_head,
       way_to(farm.rotation, job.customer, ticket).distance.shortfall,
       way_to(farm.rotation, job.customer, ticket).distance.batches_credit,
-      way_to(farm.rotation, job.customer, ticket).distance.first_from_oldest,
       way_to(farm.rotation, job.customer, ticket).shortfall,
       way_to(farm.rotation, job.customer, ticket).place,
       way_to(farm.rotation, job.customer, ticket).front_credit,

@@ -5,7 +5,7 @@ part proofs/distance
 import sorted { SortedMap }
 import ./account { Distance }
 import ./batches { Batches, Settings, is_nearer_turn, keeps_savings }
-import ./customer { Cost, Ticket, counter_is_full }
+import ./customer { Cost, Ticket, counter_is_full, credits_per_ms }
 
 // `granted_before` is all the credit that its customer had been granted when the job was queued.
 pub data Queued { id: Text, batch: Text, cost: Cost, granted_before: i128 }
@@ -60,7 +60,7 @@ pub fn Queue.add(edit self, take job: Queued) -> Ticket {
   if @jobs.is_empty() { @first_ticket = ticket }
   @batches.add(job.batch, ticket, job.cost)
   _ = @jobs.put(ticket, job)
-  prove has_stood_still(old self, self)
+  proof oldest_is_head(self)
   proof each_job_advances(old self, self)
   ticket
 }
@@ -82,8 +82,12 @@ pub fn Queue.pop_first(edit self) -> Queued {
   }
 
   @first_ticket = if @jobs.is_empty() { 0 } else { @batches.take_turn() }
-  prove every ticket: Ticket {
-    if @get(ticket) is some(other) { has_moved_up(old self, self, other.batch) }
+  proof oldest_is_head(old self)
+  proof oldest_is_head(self)
+  prove if @get((old self).oldest_ticket()) is some(oldest) {
+    @oldest_ticket() == (old self).oldest_ticket()
+      and (@first_ticket == @oldest_ticket()
+        or is_nearer_turn(old @batches, @batches, oldest.batch))
   }
 
   proof each_job_advances(old self, self)
@@ -121,7 +125,7 @@ pub fn Queue.cancel(edit self, tickets: [Ticket]) {
   }
 
   if not @jobs.has(@first_ticket) { @first_ticket = @jobs.first()?.key else 0 }
-  prove has_stood_still(old self, self)
+  proof oldest_is_head(self)
   proof each_job_advances(old self, self)
 }
 
@@ -161,19 +165,22 @@ pub spec fn Queue.oldest_ticket(self) -> Ticket {
   @jobs.entries().first()?.key else 0
 }
 
+// What the oldest job's batch lacks to pay for it.
+spec fn Queue.oldest_shortfall(self) -> Int {
+  oldest = @get(@oldest_ticket()) else return 0
+  max(0, oldest.cost * credits_per_ms - @batches.credit(oldest.batch))
+}
+
 pub spec fn Queue.distance(self, ticket: Ticket) -> Distance {
   opaque
 
   claim result.is_sound()
 
-  job = @get(ticket) else return Distance {}
-  head = @batches.head(job.batch).ticket
+  if @get(ticket) is none { return Distance {} }
   Distance {
     from_oldest: ticket - @oldest_ticket(),
-    from_head: ticket - head,
-    shortfall: if head == @first_ticket { 0 } else { 1 + @batches.shortfall(job.batch) },
+    shortfall: if @oldest_ticket() == @first_ticket { 0 } else { 1 + @oldest_shortfall() },
     batches_credit: @batches.total_credit(),
-    first_from_oldest: @first_ticket - @oldest_ticket(),
   }
 }
 
