@@ -39,16 +39,6 @@ fn Batch.save_up(edit self, rounds: i128) {
   @credit += rounds * @weight
 }
 
-// Takes out what has been saved for this job, which is nothing unless it's the oldest.
-fn Batch.withdraw(edit self, ticket: Ticket) -> i128 {
-  proved require not @costs.is_empty()
-
-  (oldest, price) = @oldest()
-  savings = if ticket == oldest { min(@credit, price) } else { 0 }
-  @credit -= savings
-  savings
-}
-
 fn Batch.summary(self, name: Str) -> Summary {
   var total_cost = 0
   for entry in @costs.iter() { total_cost = total_cost.saturating_add(entry.value) }
@@ -129,15 +119,50 @@ pub fn Batches.remove(edit self, name: Str, ticket: Ticket) {
 // jobs to spend, one that kept being moved might never be picked. The customer's first job needs no
 // savings, since it has been picked already.
 pub fn Batches.move(edit self, from: Str, to: Str, ticket: Ticket, is_first: Bool) {
-  proved require @cost_at(from, ticket) is not none
+  spec carried = if is_first { 0 } else { (old self).saved_for(from, ticket) }
 
-  edit source = @waiting[from]
-  cost = source.costs.get(ticket) else panic("the job is in this batch")
-  savings = if is_first { 0 } else { source.withdraw(ticket) }
+  proved require from != to and @cost_at(from, ticket) is not none
+  claim @cost_at(from, ticket) is none and @cost_at(to, ticket) == (old self).cost_at(from, ticket)
+  claim every name: Text, other: Ticket {
+    (other == ticket and (name == from or name == to))
+      or @cost_at(name, other) == (old self).cost_at(name, other)
+  }
+
+  // No credit is made, and a batch that still has jobs only loses what the job takes along.
+  claim @total_credit() <= (old self).total_credit() and @credit(to) >= carried
+  claim every name: Text {
+    if @has_jobs(name) {
+      @credit(name) >= (old self).credit(name) - if name == from { carried } else { 0 }
+    }
+  }
+
+  cost = @waiting[from].costs.get(ticket) else panic("the job is in this batch")
+  savings = if is_first { 0 } else { @withdraw(from, ticket) }
   @remove(from, ticket)
   @add(to, ticket, cost)
-  edit target = @waiting[to]
-  target.credit = max(target.credit, savings)
+  @top_up(to, savings)
+}
+
+// Takes out what a batch has saved for this job.
+fn Batches.withdraw(edit self, name: Str, ticket: Ticket) -> i128 {
+  proved require @has_jobs(name)
+  claim result == (old self).saved_for(name, ticket) and result >= 0
+  claim adds_credit(old self, self, name, -result)
+
+  edit batch = @waiting[name]
+  (oldest, price) = batch.oldest()
+  savings = if ticket == oldest { min(batch.credit, price) } else { 0 }
+  batch.credit -= savings
+  savings
+}
+
+// Raises a batch's credit to these savings, if it has less.
+fn Batches.top_up(edit self, name: Str, savings: i128) {
+  proved require @has_jobs(name)
+  claim adds_credit(old self, self, name, max(0, savings - (old self).credit(name)))
+
+  edit batch = @waiting[name]
+  batch.credit = max(batch.credit, savings)
 }
 
 // A Map keeps the room of what's removed from it, so this frees that when it may be more than half.
@@ -250,6 +275,12 @@ pub spec fn Batches.head(self, name: Text) -> Head {
 
 pub spec fn Batches.credit(self, name: Text) -> Int { @waiting.get(name)?.credit else 0 }
 
+// A batch only saves for its oldest job, and no more than that costs counts as the job's.
+pub spec fn Batches.saved_for(self, name: Text, ticket: Ticket) -> Int {
+  oldest = @head(name)
+  if ticket == oldest.ticket { min(@credit(name), oldest.cost * credits_per_ms) } else { 0 }
+}
+
 // What a batch lacks to pay for its oldest job.
 pub spec fn Batches.shortfall(self, name: Text) -> Int {
   max(0, @head(name).cost * credits_per_ms - @credit(name))
@@ -261,6 +292,16 @@ pub spec fn Batches.total_credit(self) -> Int {
   claim result >= 0
 
   @waiting.values().sum(batch => batch.credit)
+}
+
+// This batch's credit has changed by this much, and no other's has. Each has the same jobs.
+spec fn adds_credit(before: Batches, after: Batches, batch: Text, amount: Int) -> Bool {
+  has_same_costs(before, after)
+    and after.total_credit() == before.total_credit() + amount
+    and every name: Text {
+      after.has_jobs(name) == before.has_jobs(name)
+        and after.credit(name) == before.credit(name) + if name == batch { amount } else { 0 }
+    }
 }
 
 // No batch has gained credit, and only one that's now empty has lost any.

@@ -185,6 +185,12 @@ pub fn Customer.set_batch(edit self, batch: Str, settings: Settings) {
 
 pub fn Customer.move(edit self, ticket: Ticket, batch: Str) {
   proved require @queue.get(ticket) is not none
+  claim (old @queue).get(ticket) is some(was) and @queue.get(ticket) == Queued { ..was, batch }
+  claim every other: Ticket {
+    other == ticket or @queue.get(other) == (old @queue).get(other)
+  }
+
+  claim @account() == (old self).account() and @queue.advances_from(old @queue)
 
   @queue.move(ticket, batch)
 }

@@ -203,6 +203,15 @@ export fn Scheduler.cancel_batch(edit self, name: Str, batch: Str) -> List<Text>
     }
   }
 
+  // A first job that's in any other batch stays first.
+  claim every owner: Text {
+    first = (old @rotation).account(owner).first_ticket
+    if owner != name or (old @rotation).job_at(owner, first)?.batch != batch {
+      @rotation.account(owner).first_ticket == first
+        and @rotation.job_at(owner, first) == (old @rotation).job_at(owner, first)
+    }
+  }
+
   settings = @batches_of(name).settings_of(batch)
   tickets = @batches_of(name).tickets(batch)
   ids = @rotation.customers[name].queue.ids(tickets)
@@ -246,9 +255,26 @@ export fn Scheduler.forget_batch(edit self, name: Str, batch: Str) fails Refusal
 // Puts a waiting job in another batch of its customer's, where it stands by when it was submitted.
 // The customer's first job stays first, even if it's this one.
 export fn Scheduler.move(edit self, id: Str, batch: Str) fails Refusal {
+  claim if (old self).status(id) != :waiting { fails }
+  claim every job: Job {
+    if job.id == id and (old self).has_waiting(job) {
+      fails == (old self).is_canceled(job.customer, batch)
+        and (fails or @has_waiting(Job { ..job, batch }))
+        and if job.batch == batch { identical(self, old self) }
+    }
+  }
+
+  claim if fails { identical(self, old self) }
+  claim @status(id) == (old self).status(id) and @ticket_of(id) == (old self).ticket_of(id)
+  claim every other: Text { other == id or is_untouched(old self, self, other) }
+
+  // Everyone keeps their credit and their first job.
+  claim every name: Text { @rotation.account(name) == (old @rotation).account(name) }
+  claim every name: Text, first: Text { @is_first(name, first) == (old self).is_first(name, first) }
+
   match @records.get(id) {
     some(:waiting(name, ticket)) => {
-      if @batches_of(name).settings_of(batch).is_canceled { fail :batch_canceled }
+      if @is_canceled(name, batch) { fail :batch_canceled }
       @rotation.move(name, ticket, batch)
     }
     some(:handed_out) => fail :too_late
@@ -265,6 +291,11 @@ export fn Scheduler.batches(self, name: Str) -> List<Summary> fails Refusal {
   @batches_of(name).summaries()
 }
 
+// Whether this batch refuses jobs.
+pub fn Scheduler.is_canceled(self, name: Str, batch: Str) -> Bool {
+  @rotation.customers.get(name)?.queue.batches.settings_of(batch).is_canceled else false
+}
+
 fn Scheduler.batches_of(self, name: Str) -> read Batches fails Refusal {
   owner = @rotation.customers.get(name) else fail :unknown_customer
   owner.queue.batches
@@ -275,11 +306,6 @@ pub spec fn Scheduler.is_in_batch(self, name: Text, batch: Text, id: Text) -> Bo
   @records.get(id) is some(:waiting(owner, ticket))
     and owner == name
     and @rotation.job_at(name, ticket)?.batch == batch
-}
-
-// Whether this batch refuses jobs.
-pub spec fn Scheduler.is_canceled(self, name: Text, batch: Text) -> Bool {
-  @rotation.customers.get(name)?.queue.batches.settings_of(batch).is_canceled else false
 }
 
 // Whether a job with this id is waiting, with this customer, cost and batch.
@@ -301,7 +327,7 @@ pub spec fn Scheduler.ticket_of(self, id: Text) -> customer.Ticket {
   if @records.get(id) is some(:waiting(_, ticket)) { ticket } else { 0 }
 }
 
-// Whether a job has kept its status, and if it's waiting, its customer, its cost and its ticket.
+// Whether a job has kept its status, and if it's waiting, its customer, cost, batch and ticket.
 pub spec fn is_untouched(before: Scheduler, after: Scheduler, id: Text) -> Bool {
   after.records.get(id) == before.records.get(id) and match before.records.get(id) {
     some(:waiting(name, ticket)) =>

@@ -20,10 +20,20 @@ pub type Call =
   | set_batch_weight(Text, Text, Weight)
   | cancel_batch(Text, Text)
   | forget_batch(Text, Text)
+  | move(Text, Text)
 
 // Whether this call cancels the job, by its id or with its batch.
 fn Call.cancels(self, job: Job) -> Bool {
   self == :cancel(job.id) or self == :cancel_batch(job.customer, job.batch)
+}
+
+// A waiting job as this call should leave it. Only a move that isn't refused changes its batch.
+fn Call.leaves(self, farm: Scheduler, take job: Job) -> Job {
+  if self is :move(id, batch) and id == job.id and not farm.is_canceled(job.customer, batch) {
+    job.batch = batch
+  }
+
+  job
 }
 
 // Makes a call, and returns the job that it hands out.
@@ -40,6 +50,26 @@ fn make(edit farm: Scheduler, call: Call) -> Job? {
       } else {
         (old farm.rotation).weight(name)
       }
+  }
+
+  // A job is handed out as it is, or canceled, or else keeps waiting, with the same age.
+  claim every job: Job {
+    if (old farm).has_waiting(job) and not call.cancels(job) {
+      if result?.id == job.id {
+        result == job
+      } else {
+        farm.has_waiting(call.leaves(old farm, job))
+          and farm.ticket_of(job.id) == (old farm).ticket_of(job.id)
+      }
+    }
+  }
+
+  // A job keeps its right to what was granted while it waited.
+  claim every name: Text, ticket: Ticket {
+    if (old farm.rotation).job_at(name, ticket) is some(was)
+        and farm.rotation.job_at(name, ticket) is some(job) {
+      job.granted_before == was.granted_before
+    }
   }
 
   // A customer's first job goes before their others.
@@ -80,6 +110,7 @@ fn make(edit farm: Scheduler, call: Call) -> Job? {
     :set_batch_weight(name, batch, weight) => farm.set_batch_weight(name, batch, weight) catch _ {}
     :cancel_batch(name, batch) => _ = farm.cancel_batch(name, batch) catch _ {}
     :forget_batch(name, batch) => farm.forget_batch(name, batch) catch _ {}
+    :move(id, batch) => farm.move(id, batch) catch _ {}
   }
 
   none
@@ -104,19 +135,24 @@ pub fn times_handed_out(edit farm: Scheduler, id: Text, calls: [Call]) -> Int {
   times
 }
 
-// A job that isn't canceled keeps waiting until it's handed out, just as it was submitted.
-pub fn is_never_lost(edit farm: Scheduler, job: Job, calls: [Call]) -> Bool {
+// A job that isn't canceled keeps waiting until it's handed out, with the customer and cost that it
+// had, and in the last batch that it was moved to. Until then it's in that batch and no other.
+pub fn is_never_lost(edit farm: Scheduler, job: Job, calls: [Call]) -> ProofOnly<Bool> {
   proved require farm.has_waiting(job)
-  require not calls.any(call => call.cancels(job))
   claim result
 
+  var current = copy job
   for call in calls {
-    invariant farm.has_waiting(job)
+    invariant farm.has_waiting(current) and is_same_job(current, job)
 
-    if make(edit farm, call) is some(picked) and picked.id == job.id { return picked == job }
+    if call.cancels(current) { break }
+    current = call.leaves(farm, current)
+    if make(edit farm, call) is some(picked) and picked.id == job.id {
+      return proof_only(picked == current)
+    }
   }
 
-  farm.status(job.id) == :waiting
+  proof_only(farm.status(job.id) == :waiting and is_in_one_batch(farm, current))
 }
 
 // Once I've canceled a batch, a job that was waiting in it is never handed out, even if the batch
@@ -137,7 +173,7 @@ pub port Service {
 
 // If workers keep coming free, a job that isn't canceled is handed out in the end. That's so for
 // any job, however huge or far back in its queue, and whatever customers, batches, jobs and weights
-// keep arriving. The law is that this loop ends.
+// keep arriving, and however often it or any other job is moved. The law is that this loop ends.
 pub fn is_handed_out_in_the_end(edit farm: Scheduler, job: Job) -> Bool {
   proved require farm.has_waiting(job)
   claim terminates
@@ -145,8 +181,10 @@ pub fn is_handed_out_in_the_end(edit farm: Scheduler, job: Job) -> Bool {
   claim result
 
   spec ticket = farm.ticket_of(job.id)
+  var current = copy job
   loop {
-    invariant farm.has_waiting(job) and farm.ticket_of(job.id) == ticket
+    invariant farm.has_waiting(current) and is_same_job(current, job)
+    invariant farm.ticket_of(job.id) == ticket
     decreases (
       way_to(farm.rotation, job.customer, ticket).distance.from_oldest,
       way_to(farm.rotation, job.customer, ticket).distance.shortfall,
@@ -158,20 +196,22 @@ pub fn is_handed_out_in_the_end(edit farm: Scheduler, job: Job) -> Bool {
 
     spec start = way_to(farm.rotation, job.customer, ticket)
     for call in Service.calls_until_worker_is_free() {
-      invariant farm.has_waiting(job) and farm.ticket_of(job.id) == ticket
+      invariant farm.has_waiting(current) and is_same_job(current, job)
+      invariant farm.ticket_of(job.id) == ticket
       invariant not start.is_shorter_than(way_to(farm.rotation, job.customer, ticket))
 
-      if call.cancels(job) { return true }
+      if call.cancels(current) { return true }
+      current = call.leaves(farm, current)
       spec before = farm.rotation
       picked = make(edit farm, call)
-      if picked?.id == job.id { return picked == job }
+      if picked?.id == job.id { return picked == current }
       prove before.is_waiting(job.customer) and not before.ring.is_empty()
       proof gets_nearer(before, farm.rotation, picked, job.customer, ticket)
     }
 
     spec before = farm.rotation
     picked = make(edit farm, :next)
-    if picked?.id == job.id { return picked == job }
+    if picked?.id == job.id { return picked == current }
     prove picked is not none
     proof gets_nearer(before, farm.rotation, picked, job.customer, ticket)
     prove way_to(farm.rotation, job.customer, ticket).is_shorter_than(start)
@@ -249,16 +289,18 @@ pub fn small_job_gets_its_turn(
   spec var applies = terms.hold_in(start)
   spec var latest = start
   spec var theirs = Work { total: 0, first: 0 }
+  var current = copy job
   for call in calls {
     invariant identical(latest, farm.rotation)
-    invariant farm.has_waiting(job)
+    invariant farm.has_waiting(current) and is_same_job(current, job)
     invariant farm.is_first(job.customer, job.id)
       and latest.account(job.customer).first_price == price
     invariant if applies { terms.hold_in(start) and terms.hold_in(farm.rotation) }
     invariant if applies { terms.i_keep_up(start, farm.rotation, 0) }
     invariant if applies { terms.rival_keeps_within(start, farm.rotation, theirs) }
 
-    if call.cancels(job) { break }
+    if call.cancels(current) { break }
+    current = call.leaves(farm, current)
     picked = make(edit farm, call)
     if picked?.id == job.id { break }
     spec applies = applies and terms.hold_in(farm.rotation)
@@ -300,15 +342,19 @@ pub fn is_served_despite_canceling(
   spec var latest = start
   spec var largest = start.account(job.customer).first_price
   spec var theirs = Work { total: 0, first: 0 }
+  var current = copy job
   for call in calls {
     invariant identical(latest, farm.rotation)
-    invariant farm.has_waiting(job) and farm.ticket_of(job.id) == ticket
-    invariant latest.job_at(job.customer, ticket) == start.job_at(job.customer, ticket)
+    invariant farm.has_waiting(current) and is_same_job(current, job)
+    invariant farm.ticket_of(job.id) == ticket
+    invariant latest.job_at(job.customer, ticket)?.granted_before
+      == start.job_at(job.customer, ticket)?.granted_before
     invariant if applies { terms.hold_in(start) and terms.hold_in(latest) }
     invariant if applies { terms.i_keep_savings(start, latest, largest) }
     invariant if applies { terms.rival_keeps_within(start, latest, theirs) }
 
-    if call.cancels(job) { break }
+    if call.cancels(current) { break }
+    current = call.leaves(farm, current)
     picked = make(edit farm, call)
     if picked?.customer == job.customer { break }
 
@@ -331,6 +377,19 @@ pub fn is_served_despite_canceling(
       their_work < (rounds + 1) * their_most and terms.is_within_share(their_work, largest)
     }
   )
+}
+
+spec fn is_same_job(a: Job, b: Job) -> Bool {
+  a.id == b.id and a.customer == b.customer and a.cost == b.cost
+}
+
+// Of its customer's batches, just the one that this job names holds it, and at its cost.
+spec fn is_in_one_batch(farm: Scheduler, job: Job) -> Bool {
+  owner = farm.rotation.customers.get(job.customer) else return false
+  every batch: Text {
+    owner.queue.batches.cost_at(batch, farm.ticket_of(job.id))
+      == if batch == job.batch { some(job.cost) } else { none }
+  }
 }
 
 // Two customers who are compared, and the limits on their weights.

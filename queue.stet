@@ -132,11 +132,19 @@ pub fn Queue.cancel(edit self, tickets: [Ticket]) {
 // Puts a job in a batch. It keeps its ticket, and so its age, and the first job stays first.
 pub fn Queue.move(edit self, ticket: Ticket, batch: Str) {
   proved require @get(ticket) is not none
+  claim (old self).get(ticket) is some(was) and @get(ticket) == Queued { ..was, batch }
+  claim every other: Ticket { other == ticket or @get(other) == (old self).get(other) }
+  claim @first_ticket == old @first_ticket and @advances_from(old self)
+  claim if (old self).get(ticket)?.batch == batch { identical(self, old self) }
 
   edit job = @jobs.get(ticket) else panic("the job is waiting")
   if job.batch == batch { return }
   @batches.move(job.batch, batch, ticket, ticket == @first_ticket)
   job.batch = batch
+  prove (old self).get(@oldest_ticket()) is not none
+  proof oldest_is_head(old self)
+  proof oldest_is_head(self)
+  proof each_job_advances(old self, self)
 }
 
 pub fn Queue.set_batch(edit self, batch: Str, settings: Settings) {

@@ -88,7 +88,13 @@ pub fn Rotation.add(edit self, name: Str, id: Str, cost: Cost, batch: Str = "") 
 }
 
 pub fn Rotation.move(edit self, name: Str, ticket: Ticket, batch: Str) {
-  proved require @job_at(name, ticket) is not none
+  proved require @customers.has(name) and @job_at(name, ticket) is not none
+  claim (old self).job_at(name, ticket) is some(was)
+    and @job_at(name, ticket) == Queued { ..was, batch }
+  claim differs_only_at(self, old self, name, ticket) and keeps_order(old self, self)
+  claim jobs_advance(old self, self)
+  claim every other: Text { @account(other) == (old self).account(other) }
+  claim if (old self).job_at(name, ticket)?.batch == batch { identical(self, old self) }
 
   @customers[name].move(ticket, batch)
 }

@@ -29,7 +29,8 @@ proof fn savings_step(
   require picked?.customer != terms.me
   require if picked is none { passes_to_oldest(before, after, terms.me) }
   require start.job_at(terms.me, ticket) is not none
-  require after.job_at(terms.me, ticket) == start.job_at(terms.me, ticket)
+  require after.job_at(terms.me, ticket)?.granted_before
+    == start.job_at(terms.me, ticket)?.granted_before
   claim if terms.hold_in(before)
       and terms.hold_in(after)
       and terms.i_keep_savings(start, before, largest) {
