@@ -183,6 +183,7 @@ pub fn is_handed_out_in_the_end(edit farm: Scheduler, job: Job) -> Bool {
   spec ticket = farm.ticket_of(job.id)
   var current = copy job
   loop {
+    // The job is still waiting, in whichever batch it has been moved to.
     invariant farm.has_waiting(current) and is_same_job(current, job)
     invariant farm.ticket_of(job.id) == ticket
     decreases (
@@ -205,7 +206,6 @@ pub fn is_handed_out_in_the_end(edit farm: Scheduler, job: Job) -> Bool {
       spec before = farm.rotation
       picked = make(edit farm, call)
       if picked?.id == job.id { return picked == current }
-      prove before.is_waiting(job.customer) and not before.ring.is_empty()
       proof gets_nearer(before, farm.rotation, picked, job.customer, ticket)
     }
 
@@ -214,7 +214,6 @@ pub fn is_handed_out_in_the_end(edit farm: Scheduler, job: Job) -> Bool {
     if picked?.id == job.id { return picked == current }
     prove picked is not none
     proof gets_nearer(before, farm.rotation, picked, job.customer, ticket)
-    prove way_to(farm.rotation, job.customer, ticket).is_shorter_than(start)
   }
 }
 

@@ -142,7 +142,6 @@ pub fn Queue.move(edit self, ticket: Ticket, batch: Str) {
   @batches.move(job.batch, batch, ticket, ticket == @first_ticket)
   job.batch = batch
   prove (old self).get(@oldest_ticket()) is not none
-  proof oldest_is_head(old self)
   proof oldest_is_head(self)
   proof each_job_advances(old self, self)
 }

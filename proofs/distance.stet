@@ -33,11 +33,6 @@ proof fn oldest_is_head(queue: Queue) {
       and queue.batches.head(job.batch).ticket == queue.oldest_ticket()
       and queue.batches.head(job.batch).cost == job.cost
   }
-
-  if queue.get(queue.oldest_ticket()) is some(job) {
-    prove queue.batches.cost_at(job.batch, queue.oldest_ticket()) == job.cost
-    prove queue.get(queue.batches.head(job.batch).ticket) is not none
-  }
 }
 
 proof fn each_job_advances(before: Queue, after: Queue) {
