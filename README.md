@@ -52,6 +52,13 @@ canceled, my oldest job takes its place, whichever batch that's in. An empty bat
 **A job stays first until it's handed out or canceled, so a preview can still wait for one huge job of
 my own.**
 
+`Move` regroups work that's already queued. The job keeps its id, its cost and its age, so it stands
+among its new batch's jobs by when it was submitted. My first job stays first, even if it's the one moved.
+
+```go
+check(farm.Move("frame-7000", "look")) // It no longer waits for the frames before it.
+```
+
 ## Build and run
 It needs Stet, Go 1.24 or later, and a C compiler.
 
@@ -87,6 +94,7 @@ The demo plays a made-up afternoon on 40 workers. These are the mean waits for a
 | `SetBatchWeight(customer, batch, weight)` | Sets a batch's weight, which is at least 1, before or after its jobs arrive. |
 | `CancelBatch(customer, batch)` | Cancels its waiting jobs, and returns their ids, oldest first. The batch, even an unknown one, then refuses jobs with `ErrBatchCanceled` until it's forgotten. |
 | `ForgetBatch(customer, batch)` | Clears its weight and cancellation, which take memory until then. It returns `ErrStillWaiting` if the batch has jobs waiting, and changes no id's status. |
+| `Move(id, batch)` | Puts a waiting job in any batch of the same customer, and does nothing if it's there already. Both batches keep their weights. If the job isn't waiting, it returns `ErrTooLate`, `ErrAlreadyCanceled` or `ErrUnknownJob`, and an unknown id stays unknown. Otherwise it returns `ErrBatchCanceled` if the new batch is canceled. |
 | `Batches(customer)` | Lists those with jobs waiting, in byte order of name, each with its weight, count of jobs and total cost. A total that's too long is given as the longest duration. |
 | `Close()` | Frees the scheduler. |
 
@@ -98,18 +106,25 @@ A million waiting jobs take 210 to 280 MB. `Next` usually visits every waiting c
 0.7 ms with 10,000 of them, and 0.9 ms if their names were as long as UUIDs. So does canceling a
 customer's last job, which took 0.04 ms. `Next` also visits the waiting batches of the customer that it
 serves, which took 0.25 ms with 10,000. `CancelBatch` and `Batches` visit each job that they cancel or
-count, and canceling 100,000 took 0.07 s. Any other call takes a few microseconds.
+count, and canceling 100,000 took 0.07 s. Any other call takes a few microseconds, as `Move` did
+between batches of 100,000 jobs.
 
 ## What's proved
 These hold for any run of calls on the Stet library, with any use of batches. So however a rival splits,
-weights or cancels theirs, my share and my waits have the same limits. The laws are in proved.stet.
+weights or cancels theirs, or moves jobs among them, my share and my waits have the same limits. The laws
+are in proved.stet.
 - **No job is handed out twice, or after it's canceled,** as long as its id isn't forgotten.
-- **No job is lost.** It waits until it's canceled, or handed out with the customer, cost and batch that
-  it was submitted with. `Next` only comes back empty when no job is waiting.
+- **No job is lost.** It waits until it's canceled, or handed out with the customer and cost that it was
+  submitted with. `Next` only comes back empty when no job is waiting.
+- **A waiting job is in exactly one batch,** the last that it was submitted or moved to, with the cost
+  that it had. It names that batch when it's handed out.
+- **A move changes no job's status, no other job's batch, and nobody's first job or customer credit.**
+  It's refused just when the job isn't waiting or the new batch is canceled. A refused move changes
+  nothing, and nor does one to the batch that the job is in.
 - **Canceling a batch cancels exactly the jobs that were waiting in it,** and returns their ids.
 - **Every job is handed out in the end,** unless it's canceled or the service stops calling `Next`.
   That's so however huge it is or far back in my queue, and whatever jobs, batches, customers and weights
-  keep arriving. It doesn't say how soon.
+  keep arriving, and however often it or any other job is moved. It doesn't say how soon.
 - **I get my share if I have a job waiting whenever `Next` is called,** even one at a time. Take any
   stretch that starts with a job of mine waiting, and in which I don't cancel my only one. Add up the work
   that I'm handed and my first job at the end, and multiply by a rival's weight divided by mine. They're
@@ -141,11 +156,11 @@ of how long a job really runs. That a weight and a cost are at least 1 is checke
 
 ## What's only tested
 - That the order is exactly a textbook's deficit round robin, against a plain model, with cancellations,
-  changes of weight and batches.
+  changes of weight, batches and moves. That includes where a moved job stands in its new batch.
 - How my batches divide my share, and how long a job waits in one that was empty. NOTES.md has the two
-  limits, and limits.tests tries them on every stretch of some random runs.
+  limits, and limits.tests tries them on some random runs, over every stretch between moves.
 - The list of batches, the order of a canceled batch's ids, and that a batch's weight and cancellation
-  last until it's forgotten.
+  last until it's forgotten, whatever is moved in or out.
 - That queuing one job at a time gives exactly the same order as queuing them all at the start.
 - What share I get if my oldest jobs keep being canceled. The share proof counts those as handed out,
   and I can get little or nothing. NOTES.md says when.
