@@ -33,6 +33,7 @@ running job is never interrupted.
 
 **A customer is only idle if they have nothing waiting when `Next` is called.** So a service that holds
 jobs back can submit each customer's next one when the last is handed out, and they get the same share.
+That isn't so for a batch, which needs two jobs queued to be sure of its part of that share.
 
 ## Batches
 A customer's batches divide that customer's share by their own weights, in estimated cost. So a
@@ -50,7 +51,7 @@ When it's handed out, my batches take turns to give the next, by deficit round r
 canceled, my oldest job takes its place, whichever batch that's in. An empty batch saves nothing.
 
 **A job stays first until it's handed out or canceled, so a preview can still wait for one huge job of
-my own.**
+my own.** It can also wait for a job from each of my other batches, however high its batch's weight.
 
 `Move` regroups work that's already queued. The job keeps its id, its cost and its age, so it stands
 among its new batch's jobs by when it was submitted. My first job stays first, even if it's the one moved.
@@ -110,46 +111,54 @@ count, and canceling 100,000 took 0.07 s. Any other call takes a few microsecond
 between batches of 100,000 jobs.
 
 ## What's proved
-These hold for any run of calls on the Stet library, with any use of batches. So however a rival splits,
-weights or cancels theirs, or moves jobs among them, my share and my waits have the same limits. The laws
-are in proved.stet.
+These hold for any run of calls on the Stet library. The laws are in proved.stet.
+
+### Jobs
 - **No job is handed out twice, or after it's canceled,** as long as its id isn't forgotten.
 - **No job is lost.** It waits until it's canceled, or handed out with the customer and cost that it was
   submitted with. `Next` only comes back empty when no job is waiting.
+- **Every job is handed out in the end,** unless it's canceled or the service stops calling `Next`.
+  That's so however huge it is, whatever else keeps arriving, and however often jobs are moved. It doesn't
+  say how soon.
 - **A waiting job is in exactly one batch,** the last that it was submitted or moved to, with the cost
   that it had. It names that batch when it's handed out.
-- **A move changes no job's status, no other job's batch, and nobody's first job or customer credit.**
+- **A move changes no job's status, no other job's batch, and no customer's first job or credit.**
   It's refused just when the job isn't waiting or the new batch is canceled. A refused move changes
   nothing, and nor does one to the batch that the job is in.
 - **Canceling a batch cancels exactly the jobs that were waiting in it,** and returns their ids.
-- **Every job is handed out in the end,** unless it's canceled or the service stops calling `Next`.
-  That's so however huge it is or far back in my queue, and whatever jobs, batches, customers and weights
-  keep arriving, and however often it or any other job is moved. It doesn't say how soon.
-- **I get my share if I have a job waiting whenever `Next` is called,** even one at a time. Take any
-  stretch that starts with a job of mine waiting, and in which I don't cancel my only one. Add up the work
-  that I'm handed and my first job at the end, and multiply by a rival's weight divided by mine. They're
-  handed less than that, plus their head start and 2 ms, however long the stretch and however large the
-  weights. They may slice, cancel, queue one job at a time, sit idle and come back.
-  - Their *head start* is the first job that they're handed in the stretch, or their credit at its start
-    if that's less. A job that they park and then cancel doesn't count, however huge it is.
-  - I may cancel too. A job that I cancel while it's first in my queue counts as handed to me, since
-    what was saved for it may be lost. Any other cancellation costs me nothing.
-  - If our weights change, it holds for my lowest weight in the stretch and their highest.
-- **My small job's wait is limited by its cost and the ratio of our weights,** if I have nothing else
-  waiting when I submit it. Before it goes, each rival is handed less than their head start, plus its
-  cost times their weight divided by mine, plus 2 ms. That's so however large their batch, and whatever
-  weights anyone has. Changed weights count as above, and each rival has their own limit.
-- **Canceling the jobs ahead of one that keeps waiting doesn't stop me from being served,** whatever
-  their sizes and in whatever order. Before I'm handed a job, the same limit holds, for the largest job
-  that comes to be first in my queue. This promises one job, and not my share.
-- **Setting a weight doesn't wipe my savings.** Setting the one that I have changes nothing at all, a
+- **Every call returns,** unless memory runs out or a counter overflows. The counters have room for
+  2^48 jobs, and for 10^18 years of one customer's work.
+
+### Shares and waits
+These are about customers, and their weights and credit. They hold however anyone uses batches, but
+**how my share is divided among my own batches is only tested.**
+
+The first three rules limit the work that a *rival*, who is any other customer, is handed. Each rival has
+their own limit, so many rivals can add up to a long wait. A rival is handed less than the sum of:
+1. an *amount* of my work, which each rule names, times their weight, divided by mine;
+2. their *head start*, which is the first job that they're handed, or their credit at the start if
+   that's less;
+3. 2 ms.
+
+That's so however large the weights are, and a rival may slice, cancel, queue one job at a time, sit idle
+and come back. If our weights change meanwhile, take my lowest and their highest.
+
+- **I get my share if I have a job waiting whenever `Next` is called,** even one at a time. The limit
+  holds over any stretch that starts with a job of mine waiting, as long as no cancellation, of a job or
+  a batch, leaves me with none. The amount is all that I'm handed, plus my first job at the end. A job
+  that I cancel while it's my first counts as handed to me, since what was saved for it may be lost.
+  Canceling any other costs me nothing.
+- **My small job gets its turn during a rival's enormous batch,** if I have nothing else waiting when I
+  submit it. The limit holds until it's handed out, and the amount is its cost.
+- **Canceling my other jobs doesn't stop me from being served,** as long as one job keeps waiting. The
+  limit holds until I'm handed a job, and the amount is the largest that has been my first meanwhile.
+  This promises one job, and not my share.
+- **Setting my weight doesn't wipe my savings.** Setting the one that I have changes nothing at all, a
   higher one keeps my credit, and a lower one takes back at most the difference in one round's grant.
-- **Credit can't be hoarded.** Whoever has nothing waiting when `Next` is called is left with none. Apart
-  from one round's grant, a customer's credit was all granted while their first job was waiting, so a
-  job that's parked and then canceled can't pass on savings from before the next one came. Savings only
-  pay for one job, after which less than one round's grant is left.
-- **Every call returns,** unless memory runs out, a count of jobs passes 2^48, or one customer has been
-  granted 2^95 ms of work in all, which is 10^18 years.
+- **Credit can't be hoarded.** If I have nothing waiting when `Next` is called, I'm left with none. Apart
+  from one round's grant, I only hold what was granted while my first job was waiting, so a job that I
+  park and then cancel can't save up for one that comes later. Savings pay for one job, after which less
+  than one round's grant is left.
 
 The proofs stop at the Stet library's calls. They count estimated work that's handed out, and say nothing
 of how long a job really runs. That a weight and a cost are at least 1 is checked on every call.
@@ -159,8 +168,10 @@ of how long a job really runs. That a weight and a cost are at least 1 is checke
   changes of weight, batches and moves. That includes where a moved job stands in its new batch.
 - How my batches divide my share, and how long a job waits in one that was empty. NOTES.md has the two
   limits, and limits.tests tries them on some random runs, over every stretch between moves.
-- The list of batches, the order of a canceled batch's ids, and that a batch's weight and cancellation
-  last until it's forgotten, whatever is moved in or out.
+- Which batches are canceled, and so refuse jobs and moves: that only `CancelBatch` makes one so, and
+  that it lasts until the batch is forgotten. When `ForgetBatch` is refused is only tested too.
+- The list of batches, the order of a canceled batch's ids, and that a batch's weight lasts until it's
+  forgotten, whatever is moved in or out.
 - That queuing one job at a time gives exactly the same order as queuing them all at the start.
 - What share I get if my oldest jobs keep being canceled. The share proof counts those as handed out,
   and I can get little or nothing. NOTES.md says when.
@@ -181,3 +192,4 @@ of how long a job really runs. That a weight and a cost are at least 1 is checke
 | account.stet | What a call may do to a customer's credit and jobs, for the proofs |
 | go/ | The Go package, and the demo in afternoon/ |
 | NOTES.md | Open questions, and the rules |
+| REVIEWS.md | What reviewers tried, and what they left for the owner to decide |
