@@ -77,7 +77,7 @@ func TestCustomersAndWorkersAtOnce(t *testing.T) {
 	}
 }
 
-var slow = flag.Bool("slow", false, "run the tests that take minutes, as slow/million.sh does")
+var slow = flag.Bool("slow", false, "run the tests that take minutes, as the scripts in slow/ do")
 
 // The jobs are queued, a third are canceled in no order, and the rest are handed out.
 func runJobs(t *testing.T, jobs, customers int) {
