@@ -23,6 +23,7 @@ None.
     is lost.
 12. A job that I've moved is in exactly one batch, the last that I moved it to, with the cost that it had.
 13. Moving a job changes no job's status, and no other job's batch.
+14. While memory lasts, no call that I make as README.md says crashes my service.
 
 ## Other rules
 - What was saved for a canceled job passes on only as far as the next job was waiting too, and pays for

@@ -6,6 +6,7 @@ package fairturns
 
 // #cgo LDFLAGS: ${SRCDIR}/lib/libfairturns.a
 // #include <stdlib.h>
+// #include <string.h>
 // #include "lib/fairturns.h"
 import "C"
 
@@ -73,6 +74,10 @@ type Scheduler struct {
 	heap   *C.fairturns_Heap
 	handle *C.fairturns_Scheduler
 
+	// So is Next's result. C leaves junk in the fields that it doesn't use, and Go's collector would
+	// take that for pointers. Go only ever points to a C struct that has any, and never copies one.
+	picked *C.fairturns_JobOrNone
+
 	inCall atomic.Bool
 }
 
@@ -81,8 +86,9 @@ func New() *Scheduler {
 	s := &Scheduler{
 		heap:   (*C.fairturns_Heap)(C.malloc(C.sizeof_fairturns_Heap)),
 		handle: (*C.fairturns_Scheduler)(C.malloc(C.sizeof_fairturns_Scheduler)),
+		picked: (*C.fairturns_JobOrNone)(C.malloc(C.sizeof_fairturns_JobOrNone)),
 	}
-	*s.heap = C.fairturns_Heap{}
+	C.memset(unsafe.Pointer(s.heap), 0, C.sizeof_fairturns_Heap)
 	s.call(func() C.fairturns_TryStatus { return C.fairturns_try_Scheduler_new(s.heap, s.handle) })
 	return s
 }
@@ -97,7 +103,8 @@ func (s *Scheduler) Close() {
 	C.fairturns_free_heap(s.heap)
 	C.free(unsafe.Pointer(s.heap))
 	C.free(unsafe.Pointer(s.handle))
-	s.heap, s.handle = nil, nil
+	C.free(unsafe.Pointer(s.picked))
+	s.heap, s.handle, s.picked = nil, nil, nil
 }
 
 // SetWeight adds a customer, or changes their weight. Weight 2 gets twice the share of weight 1.
@@ -142,14 +149,13 @@ func (s *Scheduler) SubmitTo(customer, batch, id string, cost time.Duration) err
 // Next hands out the job that goes next. It returns false if no job is waiting.
 func (s *Scheduler) Next() (job Job, ok bool) {
 	s.call(func() C.fairturns_TryStatus {
-		var result C.fairturns_JobOrNone
-		status := C.fairturns_try_Scheduler_next(s.heap, s.handle, &result)
-		if status != C.fairturns_RETURNED || !result.is_some {
+		status := C.fairturns_try_Scheduler_next(s.heap, s.handle, s.picked)
+		if status != C.fairturns_RETURNED || !s.picked.is_some {
 			return status
 		}
-		found := &result.value
-		job, ok = Job{clone(found.id), clone(found.customer), duration(found.cost), clone(found.batch)}, true
-		return C.fairturns_try_drop_JobOrNone(s.heap, &result)
+		found := &s.picked.value
+		job, ok = Job{clone(&found.id), clone(&found.customer), duration(found.cost), clone(&found.batch)}, true
+		return C.fairturns_try_drop_JobOrNone(s.heap, s.picked)
 	})
 	return job, ok
 }
@@ -230,11 +236,12 @@ func (s *Scheduler) CancelBatch(customer, batch string) (ids []string, err error
 			err = refusalIn(unsafe.Pointer(&result.anon0))
 			return status
 		}
-		list := *(*C.fairturns_TextList)(unsafe.Pointer(&result.anon0))
-		for _, id := range unsafe.Slice(list.data, list.size) {
-			ids = append(ids, clone(id))
+		list := (*C.fairturns_TextList)(unsafe.Pointer(&result.anon0))
+		items := unsafe.Slice(list.data, list.size)
+		for i := range items {
+			ids = append(ids, clone(&items[i]))
 		}
-		return C.fairturns_try_drop_TextList(s.heap, &list)
+		return C.fairturns_try_drop_TextList(s.heap, list)
 	})
 	return ids, err
 }
@@ -281,11 +288,13 @@ func (s *Scheduler) Batches(customer string) (batches []Batch, err error) {
 			err = refusalIn(unsafe.Pointer(&result.anon0))
 			return status
 		}
-		list := *(*C.fairturns_SummaryList)(unsafe.Pointer(&result.anon0))
-		for _, b := range unsafe.Slice(list.data, list.size) {
-			batches = append(batches, Batch{clone(b.name), uint32(b.weight), int(b.jobs), duration(b.total_cost)})
+		list := (*C.fairturns_SummaryList)(unsafe.Pointer(&result.anon0))
+		items := unsafe.Slice(list.data, list.size)
+		for i := range items {
+			b := &items[i]
+			batches = append(batches, Batch{clone(&b.name), uint32(b.weight), int(b.jobs), duration(b.total_cost)})
 		}
-		return C.fairturns_try_drop_SummaryList(s.heap, &list)
+		return C.fairturns_try_drop_SummaryList(s.heap, list)
 	})
 	return batches, err
 }
@@ -351,7 +360,7 @@ func lend(text string) C.fairturns_Str {
 	return C.fairturns_Str{data: (*C.char)(unsafe.Pointer(unsafe.StringData(text))), size: C.size_t(len(text))}
 }
 
-func clone(text C.fairturns_Text) string {
+func clone(text *C.fairturns_Text) string {
 	return string(unsafe.Slice((*byte)(unsafe.Pointer(text.data)), text.size))
 }
 
