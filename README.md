@@ -68,7 +68,8 @@ It needs Stet, Go 1.24 or later, and a C compiler.
     go run ./afternoon
 
 To use it in your service, put `require fairturns v0.0.0` and `replace fairturns => PATH/go` in your
-go.mod, and import `"fairturns"`.
+go.mod, and import `"fairturns"`. If you vendor your modules, run `go mod vendor` after each build of the
+library.
 
 The demo plays a made-up afternoon on 40 workers. These are the mean waits for a worker, in h:mm:ss.
 

@@ -11,7 +11,7 @@ package fairturns
 import "C"
 
 import (
-	_ "embed"
+	"embed"
 	"errors"
 	"runtime"
 	"sync/atomic"
@@ -20,10 +20,11 @@ import (
 	"unsafe"
 )
 
-// Go's cache doesn't look at an archive in LDFLAGS. Embedding it makes each new build count.
+// Go only knows of the files in lib/ if they're embedded. Otherwise its cache would miss a new build,
+// and `go mod vendor` would leave them behind. The linker drops this unused copy.
 //
-//go:embed lib/libfairturns.a
-var _ string
+//go:embed lib
+var _ embed.FS
 
 // The reasons why a call is refused. A refused call changes nothing.
 var (
