@@ -425,3 +425,47 @@ test "an older job that passes through takes at most its cost, and my first job 
   for batch in ["stills", "other"] { farm.move(id, batch) }
   expect farm.hand_out_until("still").last()?.id == "tiles {100 + delay}"
 }
+
+// Ann queues ten thousand frames and a one-hour still, and makes some moves before every 50th call.
+// Returns the frames that go before the still.
+fn frames_before_still(make_moves: fn(edit Scheduler, Int) fails Refusal) -> List<Text> {
+  var farm = farm_of(["ann"]), frames = List<Text>()
+  for frame in 1..=10_000 { farm.submit_to("ann", "film", "f{frame}", 40 * second) }
+  farm.submit_to("ann", "look", "still", 3600 * second)
+  for call in 1..=200 {
+    if call % 50 == 0 { make_moves(edit farm, call / 50) }
+    job = farm.next() else panic("the jobs ran out")
+    if job.id == "still" { break }
+    frames.push(job.id)
+  }
+
+  frames
+}
+
+test "frames that are moved ahead of my still don't spend what was saved for it" {
+  frames = frames_before_still((farm, times) => farm.move("f{10_001 - times}", "look"))
+  expect 89 <= frames.size <= 95 and frames.has("f10000")
+}
+
+test "my still keeps its savings as it passes behind older frames" {
+  expect frames_before_still((_, _) => {}).size == 91
+  expect frames_before_still((farm, _) => {
+    for batch in ["film", "look"] { farm.move("still", batch) }
+  }).size == 91
+}
+
+test "a larger job that passes through doesn't carry off my still's savings" {
+  has_moves = each(false, true)
+  var farm = farm_of(["ann"])
+  farm.fill("tiles", 2, second)
+  farm.submit_to("ann", "long", "ten hours", 36_000 * second)
+  farm.submit_to("ann", "look", "still", 3600 * second)
+  for call in 1..=3_601 {
+    farm.submit_to("ann", "tiles", "tiles {call + 1}", second)
+    if has_moves and call % 100 == 0 {
+      for batch in ["look", "long"] { farm.move("ten hours", batch) }
+    }
+
+    expect (farm.next()?.id == "still") == (call == 3_601)
+  }
+}
