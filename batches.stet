@@ -128,6 +128,14 @@ pub fn Batches.move(edit self, from: Str, to: Str, ticket: Ticket, is_first: Boo
       or @cost_at(name, other) == (old self).cost_at(name, other)
   }
 
+  // Every job has just what was saved for it before, wherever it now stands.
+  claim every name: Text, other: Ticket {
+    if (old self).cost_at(name, other) is not none {
+      @saved_for(if other == ticket { to } else { name }, other)
+        == (old self).saved_for(name, other)
+    }
+  }
+
   // No credit is made, and a batch that still has jobs only loses what the job takes along.
   claim @total_credit() <= (old self).total_credit() and @credit(to) >= carried
   claim every name: Text {

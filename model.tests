@@ -237,11 +237,22 @@ fn is_accepted<E>(call: fn() fails E) -> Bool {
   true
 }
 
-// Takes the steps in both, and then hands out whatever is left.
-fn agrees(steps: [Step]) -> Bool {
+// Moves each job to every batch that will have it, and straight back.
+fn Scheduler.make_round_trips(edit self, lanes: [Lane]) {
+  for job in lanes.flat_map(lane => lane.jobs) {
+    for shot in Shot.all {
+      if is_accepted(() => @move("{job.id}", shot.name)) { @move("{job.id}", job.shot.name) }
+    }
+  }
+}
+
+// Takes the steps in both, and then hands out whatever is left. The model isn't told of round
+// trips.
+fn agrees(steps: [Step], has_round_trips: Bool = false) -> Bool {
   var farm = Scheduler.new(), model = Model {}
   for who in Who.all { farm.set_weight(who.name, who.first_weight) }
   for step in steps + List.filled(25, Step.next) {
+    if has_round_trips { farm.make_round_trips(model.lanes) }
     same_answer = match step {
       :submit(who, shot, id, length) => is_accepted(
         () => farm.submit_to(who.name, shot.name, "{id}", length.ms)
@@ -328,4 +339,8 @@ test "and over one with moves" {
   }
 
   expect agrees(steps)
+}
+
+test "moving jobs away and straight back changes nothing" {
+  expect agrees(busy_run(each(0..3), each(1, 6), each(2, 7), 3), has_round_trips: true)
 }
