@@ -24,6 +24,7 @@ None.
 12. A job that I've moved is in exactly one batch, the last that I moved it to, with the cost that it had.
 13. Moving a job changes no job's status, and no other job's batch.
 14. While memory lasts, no call that I make as README.md says crashes my service.
+15. No move loses what was saved for a job of mine, or gives it to another.
 
 ## Other rules
 - What was saved for a canceled job passes on only as far as the next job was waiting too, and pays for
@@ -53,7 +54,8 @@ None.
   It stays first until it's handed out or canceled, even if a move puts it in a batch with older jobs.
 - When my first job is handed out, my batches take turns to give the next, by weight and estimated cost.
   A tie goes to the older job. An empty batch saves nothing, even if it's refilled before the next `Next`.
-- While I cancel nothing, move nothing and change no batch's weight:
+- While I cancel nothing, move nothing and change no batch's weight, and leaving out what was saved for a
+  job before a move:
   - Over any stretch in which two of my batches never run empty, each gets its weighted part of what the
     two are handed, give or take three times their largest job.
   - When I submit or move a job to an empty batch, each other batch of mine is first handed less than its
@@ -62,11 +64,12 @@ None.
   couldn't inherit all that was saved while my other jobs waited.
 - A batch's new weight counts from the next time that my batches take a turn. It keeps what it has saved.
 - A canceled batch refuses jobs until it's forgotten. That goes for the empty name too, and so for `Submit`.
-- A batch saves for its oldest job. If I move that job, it takes those savings along, up to its cost, or
-  moving it again and again could keep it from ever being picked (rules 6 and 10). Its new batch then has
-  those savings or its own, whichever is more, and they pay for one job.
-  - Any other job takes nothing along. Nor does my first job, which has already had its batch's turn.
-  - So a job that I keep moving behind older ones may wait until those have gone.
+- A batch saves for its oldest job. If I cancel that job, the savings pass to the batch's next, and pay for
+  one job.
+- If I move that job, or move an older one ahead of it, the savings are its alone. It spends them when it's
+  next the oldest in a batch, and if it's canceled they go with it.
+  - Moving a job away and straight back changes nothing.
+  - A job that I keep behind older ones saves no more until those have gone.
 - An empty batch that isn't canceled and has weight 1 takes no memory, even if that weight was set.
 - Each new batch gets its full weighted part. So if I add them faster than they're served, a large job of
   mine in another batch can wait very long, though it goes in the end. Raising its batch's weight helps.

@@ -5,8 +5,8 @@
 // It's deficit round robin again, with rounds and credit of its own. Each round grants a batch that
 // has jobs one credit for each unit of its weight, and it takes a turn by paying for its oldest.
 
-import sorted { SortedMap }
-import ./customer { Cost, Ticket, Weight, credits_per_ms }
+import sorted { Entry, SortedMap }
+import ./customer { Cost, Ticket, Weight, counter_is_full, credits_per_ms }
 
 // What's remembered of a batch, whether or not it has jobs.
 pub data Settings { weight: Weight = 1, is_canceled: Bool = false }
@@ -17,26 +17,34 @@ pub data Summary { name: Text, weight: Weight, jobs: Int, total_cost: Int }
 type Batch { weight: Weight, credit: i128 = 0, costs: SortedMap<Ticket, Cost> = SortedMap.new() }
   claim @costs.is_valid() and @credit >= 0
 
-// The ticket of a batch's oldest job, and what that costs in credits.
-fn Batch.oldest(self) -> (Ticket, i128) {
+// What jobs had saved before a move. Each can only spend its own.
+type Prepaid = Map<Ticket, i128>
+
+// What a batch had saved for its oldest job, when a move took that job away or put an older one
+// ahead of it.
+data Parted { from: Text, credit: i128 }
+
+fn Batch.oldest(self) -> read Entry<Ticket, Cost> {
   proved require not @costs.is_empty()
 
-  oldest = @costs.first() else panic("a waiting batch has a job")
-  (oldest.key, i128(oldest.value) * credits_per_ms)
+  @costs.first() else panic("a waiting batch has a job")
+}
+
+// The ticket of a batch's oldest job, and what the batch has to pay for it, in credits.
+fn Batch.bill(self, prepaid: Prepaid) -> (Ticket, i128) {
+  proved require not @costs.is_empty()
+
+  oldest = @oldest()
+  price = i128(oldest.value) * credits_per_ms
+  (oldest.key, price - min(price, prepaid.get(oldest.key) else 0))
 }
 
 // How many more rounds it takes to pay for the oldest job, and that job's ticket, to settle a tie.
-fn Batch.due(self) -> (i128, Ticket) {
+fn Batch.due(self, prepaid: Prepaid) -> (i128, Ticket) {
   proved require not @costs.is_empty()
 
-  (ticket, price) = @oldest()
+  (ticket, price) = @bill(prepaid)
   (if @credit >= price { 0 } else { (price - @credit - 1) / @weight + 1 }, ticket)
-}
-
-fn Batch.save_up(edit self, rounds: i128) {
-  proved require not @costs.is_empty() and 1 <= rounds <= @due().0
-
-  @credit += rounds * @weight
 }
 
 fn Batch.summary(self, name: Str) -> Summary {
@@ -49,7 +57,9 @@ fn Batch.summary(self, name: Str) -> Summary {
 pub type Batches {
   waiting: Map<Text, Batch> = Map(),
   settings: Map<Text, Settings> = Map(),
-  removals: Size = 0,  // From either map, since they were last shrunk.
+  parted: Map<Ticket, List<Parted>> = Map(),  // The next turn makes these prepaid.
+  prepaid: Prepaid = Map(),
+  removals: Size = 0,  // From the maps, since they were last shrunk.
 }
   claim every _, batch in @waiting { not batch.costs.is_empty() }
   claim every name, batch in @waiting { batch.weight == (@settings.get(name)?.weight else 1) }
@@ -99,7 +109,8 @@ pub fn Batches.tickets(self, name: Str) -> List<Ticket> {
   @waiting.get(name)?.costs.keys() else []
 }
 
-// Removes a job that was handed out or canceled.
+// Removes a job that was handed out or canceled. What's left in its batch passes to the next job
+// there, but savings that a move has parted from their batch go with the job.
 pub fn Batches.remove(edit self, name: Str, ticket: Ticket) {
   proved require @cost_at(name, ticket) is not none
   claim @cost_at(name, ticket) is none and differs_only_at(old self, self, name, ticket)
@@ -107,20 +118,27 @@ pub fn Batches.remove(edit self, name: Str, ticket: Ticket) {
   claim (old self).head(name).ticket == ticket or @head(name) == (old self).head(name)
   claim keeps_savings(old self, self)
 
+  if @parted.swap_remove(ticket) is not none { @note_removal() }
+  if @prepaid.swap_remove(ticket) is not none { @note_removal() }
+  @take_out(name, ticket)
+}
+
+fn Batches.take_out(edit self, name: Str, ticket: Ticket) {
+  proved require @cost_at(name, ticket) is not none
+
   edit batch = @waiting[name]
   _ = batch.costs.remove(ticket)
   if batch.costs.is_empty() {
     @waiting.swap_remove(name)
     @note_removal()
+  } else {
+    @rejoin(name)
   }
 }
 
-// Moves a job, along with what was saved for it. If it left that behind, or left a copy for other
-// jobs to spend, one that kept being moved might never be picked. The customer's first job needs no
-// savings, since it has been picked already.
-pub fn Batches.move(edit self, from: Str, to: Str, ticket: Ticket, is_first: Bool) {
-  spec carried = if is_first { 0 } else { (old self).saved_for(from, ticket) }
-
+// Moves a job. A batch's credit was saved for its oldest job, so it's set aside for that job if
+// another is about to take its place.
+pub fn Batches.move(edit self, from: Str, to: Str, ticket: Ticket) {
   proved require from != to and @cost_at(from, ticket) is not none
   claim @cost_at(from, ticket) is none and @cost_at(to, ticket) == (old self).cost_at(from, ticket)
   claim every name: Text, other: Ticket {
@@ -136,50 +154,44 @@ pub fn Batches.move(edit self, from: Str, to: Str, ticket: Ticket, is_first: Boo
     }
   }
 
-  // No credit is made, and a batch that still has jobs only loses what the job takes along.
-  claim @total_credit() <= (old self).total_credit() and @credit(to) >= carried
-  claim every name: Text {
-    if @has_jobs(name) {
-      @credit(name) >= (old self).credit(name) - if name == from { carried } else { 0 }
-    }
-  }
+  claim @total_credit() == (old self).total_credit()
 
   cost = @waiting[from].costs.get(ticket) else panic("the job is in this batch")
-  savings = if is_first { 0 } else { @withdraw(from, ticket) }
-  @remove(from, ticket)
+  if @waiting[from].oldest().key == ticket { @set_aside(from) }
+  if @waiting.get(to) is some(batch) and batch.oldest().key > ticket { @set_aside(to) }
+  @take_out(from, ticket)
   @add(to, ticket, cost)
-  @top_up(to, savings)
+  @rejoin(to)
 }
 
-// Takes out what a batch has saved for this job.
-fn Batches.withdraw(edit self, name: Str, ticket: Ticket) -> i128 {
+fn Batches.set_aside(edit self, name: Str) {
   proved require @has_jobs(name)
-  claim result == (old self).saved_for(name, ticket) and result >= 0
-  claim adds_credit(old self, self, name, -result)
 
   edit batch = @waiting[name]
-  (oldest, price) = batch.oldest()
-  savings = if ticket == oldest { min(batch.credit, price) } else { 0 }
-  batch.credit -= savings
-  savings
+  if batch.credit == 0 { return }
+  credit = replace(edit batch.credit, 0)
+  @parted.get_or_insert(batch.oldest().key, []).push(Parted { from: name, credit })
 }
 
-// Raises a batch's credit to these savings, if it has less.
-fn Batches.top_up(edit self, name: Str, savings: i128) {
+// If a job is the oldest again in the batch that saved for it, it's as if it had never been moved.
+fn Batches.rejoin(edit self, name: Str) {
   proved require @has_jobs(name)
-  claim adds_credit(old self, self, name, max(0, savings - (old self).credit(name)))
 
   edit batch = @waiting[name]
-  batch.credit = max(batch.credit, savings)
+  edit parts = @parted.get(batch.oldest().key) else return
+  at = parts.find_where(part => part.from == name) else return
+  batch.credit = sum_of(batch.credit, parts.swap_remove(at).credit)
 }
 
 // A Map keeps the room of what's removed from it, so this frees that when it may be more than half.
 fn Batches.note_removal(edit self) {
-  if @removals < @waiting.size + @settings.size {
+  if @removals < @waiting.size + @settings.size + @parted.size + @prepaid.size {
     @removals += 1
   } else {
     @waiting.shrink_to_fit()
     @settings.shrink_to_fit()
+    @parted.shrink_to_fit()
+    @prepaid.shrink_to_fit()
     @removals = 0
   }
 }
@@ -196,18 +208,30 @@ pub fn Batches.take_turn(edit self) -> Ticket {
     if @has_jobs(name) and @head(name).ticket != result { is_nearer_turn(old self, self, name) }
   }
 
+  @settle()
   (name, rounds) = @find_payer()
   if rounds > 0 { @grant(rounds) }
 
   // As with a customer's credit, savings for a canceled job can't pay for a burst of small ones.
   edit payer = @waiting[name]
-  (ticket, price) = payer.oldest()
+  (ticket, price) = payer.bill(@prepaid)
   payer.credit = min(payer.credit - price, payer.weight - 1)
   ticket
 }
 
+// Makes the savings that moves have parted from their batches prepaid.
+fn Batches.settle(edit self) {
+  for ticket, parts in replace(edit @parted, Map()) {
+    for part in parts {
+      @prepaid[ticket] = sum_of(@prepaid.get(ticket) else 0, part.credit)
+    }
+  }
+}
+
+fn sum_of(a: i128, b: i128) -> i128 { a.checked_add(b) else counter_is_full() }
+
 fn Batches.grant(edit self, rounds: i128) {
-  proved require rounds >= 1 and every _, batch in @waiting { rounds <= batch.due().0 }
+  proved require rounds >= 1 and every _, batch in @waiting { rounds <= batch.due(@prepaid).0 }
   claim every name: Text { @has_jobs(name) == (old self).has_jobs(name) }
   claim every name, was in old @waiting {
     identical(@waiting[name].costs, was.costs)
@@ -219,21 +243,21 @@ fn Batches.grant(edit self, rounds: i128) {
     if @has_jobs(name) { @shortfall(name) < (old self).shortfall(name) }
   }
 
-  for _, edit batch in @waiting { batch.save_up(rounds) }
+  for _, edit batch in @waiting { batch.credit += rounds * batch.weight }
 }
 
 // Returns the batch that's due soonest, and how many rounds have to go by before then.
 fn Batches.find_payer(self) -> (Text, i128) {
   proved require not @is_empty()
-  claim @waiting.has(result.0) and result.1 == @waiting[result.0].due().0
-  claim every _, batch in @waiting { result.1 <= batch.due().0 }
+  claim @waiting.has(result.0) and result.1 == @waiting[result.0].due(@prepaid).0
+  claim every _, batch in @waiting { result.1 <= batch.due(@prepaid).0 }
 
-  var payer = 0, soonest = @waiting.value_at(0).due()
+  var payer = 0, soonest = @waiting.value_at(0).due(@prepaid)
   for at in 1..@waiting.size {
-    invariant 0 <= payer < @waiting.size and soonest.0 == @waiting.value_at(payer).due().0
-    invariant every seen in 0..at { soonest.0 <= @waiting.value_at(seen).due().0 }
+    invariant 0 <= payer < @waiting.size and soonest.0 == @waiting.value_at(payer).due(@prepaid).0
+    invariant every seen in 0..at { soonest.0 <= @waiting.value_at(seen).due(@prepaid).0 }
 
-    due = @waiting.value_at(at).due()
+    due = @waiting.value_at(at).due(@prepaid)
     if due < soonest {
       payer = at
       soonest = due
@@ -283,15 +307,15 @@ pub spec fn Batches.head(self, name: Text) -> Head {
 
 pub spec fn Batches.credit(self, name: Text) -> Int { @waiting.get(name)?.credit else 0 }
 
-// A batch only saves for its oldest job, and no more than that costs counts as the job's.
+// All that has been saved for a job in this batch.
 pub spec fn Batches.saved_for(self, name: Text, ticket: Ticket) -> Int {
-  oldest = @head(name)
-  if ticket == oldest.ticket { min(@credit(name), oldest.cost * credits_per_ms) } else { 0 }
+  own = (@prepaid.get(ticket) else 0) + (@parted.get(ticket)?.sum(part => part.credit) else 0)
+  own + if ticket == @head(name).ticket { @credit(name) } else { 0 }
 }
 
 // What a batch lacks to pay for its oldest job.
 pub spec fn Batches.shortfall(self, name: Text) -> Int {
-  max(0, @head(name).cost * credits_per_ms - @credit(name))
+  max(0, @head(name).cost * credits_per_ms - @saved_for(name, @head(name).ticket))
 }
 
 pub spec fn Batches.total_credit(self) -> Int {
@@ -300,16 +324,8 @@ pub spec fn Batches.total_credit(self) -> Int {
   claim result >= 0
 
   @waiting.values().sum(batch => batch.credit)
-}
-
-// This batch's credit has changed by this much, and no other's has. Each has the same jobs.
-spec fn adds_credit(before: Batches, after: Batches, batch: Text, amount: Int) -> Bool {
-  has_same_costs(before, after)
-    and after.total_credit() == before.total_credit() + amount
-    and every name: Text {
-      after.has_jobs(name) == before.has_jobs(name)
-        and after.credit(name) == before.credit(name) + if name == batch { amount } else { 0 }
-    }
+    + @parted.values().sum(parts => parts.sum(part => part.credit))
+    + @prepaid.values().sum()
 }
 
 // No batch has gained credit, and only one that's now empty has lost any.

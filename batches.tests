@@ -400,10 +400,10 @@ test "my huge job is picked just as soon, though I keep moving it" {
   }) == 100
 }
 
-test "moving it behind the two tiles that are older only sets it back until they've gone" {
+test "moving it behind the two tiles that are older doesn't set it back" {
   expect tiles_before_still((farm, _) => {
     for batch in ["tiles", "stills"] { farm.move("still", batch) }
-  }) == 102
+  }) == 100
 }
 
 test "newer jobs that pass through its batch don't take its savings" {
@@ -412,8 +412,8 @@ test "newer jobs that pass through its batch don't take its savings" {
   }) == 100
 }
 
-test "an older job that passes through takes at most its cost, and my first job takes nothing" {
-  (id, delay) = each(("sketch", 10), ("tiles 60", 0))
+test "an older job that passes through takes none of them, even if it's my first" {
+  id = each("sketch", "tiles 60")
   var farm = farm_of(["ann"])
 
   // Beside these, the sketch saves almost nothing of its own.
@@ -423,7 +423,19 @@ test "an older job that passes through takes at most its cost, and my first job 
   farm.submit_to("ann", "stills", "still", 100 * second)
   _ = farm.hand_out(60)
   for batch in ["stills", "other"] { farm.move(id, batch) }
-  expect farm.hand_out_until("still").last()?.id == "tiles {100 + delay}"
+  expect farm.hand_out_until("still").last()?.id == "tiles 100"
+}
+
+test "a job that's moved and then canceled leaves its savings to no job in its new batch" {
+  var farm = farm_of(["ann"])
+  farm.fill("tiles", 200, second)
+  farm.submit_to("ann", "long", "decoy", 1_000 * second)
+  _ = farm.hand_out(60)
+  farm.submit_to("ann", "stills", "still", 100 * second)
+  farm.move("decoy", "stills")
+  tiles = farm.hand_out(each(0, 1))
+  expect farm.cancel("decoy")
+  expect tiles.size + farm.hand_out_until("still").size == 101
 }
 
 // Ann queues ten thousand frames and a one-hour still, and makes some moves before every 50th call.

@@ -47,11 +47,21 @@ type Step =
   | forget_batch(Who, Shot)
   | move(Id, Shot)
 
-data PlainJob { id: Id, shot: Shot, cost: Int, arrival: Int, granted_while_waiting: Int = 0 }
+// Each job has savings of its own: what each batch has saved for it since its customer's batches
+// last took a turn, or while it has been that batch's oldest, and what it has kept from before.
+data PlainJob {
+  id: Id,
+  shot: Shot,
+  cost: Int,
+  arrival: Int,
+  granted_while_waiting: Int = 0,
+  saved_in: List<i128> = [0, 0, 0],
+  kept: i128 = 0,
+}
 
 fn PlainJob.price(self) -> Int { @cost * 4_294_967_296 }
 
-data PlainBatch { weight: u32 = 1, is_canceled: Bool = false, saved: i128 = 0 }
+data PlainBatch { weight: u32 = 1, is_canceled: Bool = false }
 
 // The size of a turn is promised when the lane goes to the back, and is 0 once the turn has begun.
 // The first job is at the front, and the others are in order of age.
@@ -88,7 +98,6 @@ fn Model.set_weight(edit self, who: Who, weight: u32) {
 
 fn Model.submit(edit self, who: Who, shot: Shot, id: Id, cost: Int) -> Bool {
   if @statuses[id] != :unknown or @batches[Int(who)][Int(shot)].is_canceled { return false }
-  if @jobs_in(who, shot).is_empty() { @batches[Int(who)][Int(shot)].saved = 0 }
   @statuses[id] = :waiting
   @arrivals += 1
   if edit @lanes.first_where(lane => lane.who == who) is some(lane) {
@@ -121,25 +130,57 @@ fn Model.hurry(edit self) {
   }
 }
 
+// Where a batch's oldest job is.
+fn Lane.oldest_in(self, shot: Shot) -> Int? {
+  oldest = try @jobs.filter(job => job.shot == shot).min_by(job => job.arrival)
+  @jobs.find_where(job => job.id == oldest.id)
+}
+
+// What a batch has left of its savings for its oldest job passes to the next.
+fn Lane.remove(edit self, at: Int) -> PlainJob {
+  was_oldest = @oldest_in(@jobs[at].shot) == at
+  job = @jobs.remove(at)
+  if was_oldest and @oldest_in(job.shot) is some(heir) {
+    @jobs[heir].saved_in[Int(job.shot)] += job.saved_in[Int(job.shot)]
+  }
+
+  job
+}
+
 // Moves the job of the batch whose turn it is to the front. It finds by halving how many rounds go
 // by.
-fn Lane.choose_first(edit self, edit batches: List<PlainBatch>) {
-  oldest = Shot.all.filter_map(shot => @jobs.find_where(job => job.shot == shot)).sorted()
+fn Lane.choose_first(edit self, batches: [PlainBatch]) {
+  @jobs.sort_by(job => job.arrival)
+  oldest = Shot.all.filter_map(shot => @oldest_in(shot)).sorted()
+  for at, edit job in @jobs {
+    for shot in Shot.all {
+      if shot != job.shot or not oldest.has(at) {
+        job.kept += replace(edit job.saved_in[Int(shot)], 0)
+      }
+    }
+  }
+
   var rounds: i128 = 1 << 51
   for power in reverse 0..52 {
     fewer = rounds - (1 << power)
     if fewer >= 0 and oldest.any(at => @jobs[at].is_due(batches, fewer)) { rounds = fewer }
   }
 
-  job = @jobs.remove(oldest.filter(at => @jobs[at].is_due(batches, rounds))[0])
-  for edit batch in batches { batch.saved += rounds * batch.weight }
-  edit payer = batches[Int(job.shot)]
-  payer.saved = min(payer.saved - job.price(), payer.weight - 1)
+  payer = oldest.filter(at => @jobs[at].is_due(batches, rounds))[0]
+  for at in oldest {
+    edit job = @jobs[at]
+    weight = batches[Int(job.shot)].weight
+    saved = job.saved_in[Int(job.shot)] + rounds * weight
+    change = min(saved - max(0, job.price() - job.kept), weight - 1)
+    job.saved_in[Int(job.shot)] = if at == payer { change } else { saved }
+  }
+
+  job = @jobs.remove(payer)
   @jobs.insert(0, job)
 }
 
 fn PlainJob.is_due(self, batches: [PlainBatch], rounds: i128) -> Bool {
-  batches[Int(@shot)].saved + rounds * batches[Int(@shot)].weight >= @price()
+  @kept + @saved_in.sum() + rounds * batches[Int(@shot)].weight >= @price()
 }
 
 fn Model.next(edit self) -> Job? {
@@ -150,12 +191,12 @@ fn Model.next(edit self) -> Job? {
     lane.deficit += lane.promised
     lane.promised = 0
     if lane.jobs[0].price() <= lane.deficit {
-      job = lane.jobs.remove(0)
+      job = lane.remove(0)
       lane.deficit -= job.price()
       if lane.deficit >= @quantum(lane.who) { lane.deficit = @quantum(lane.who) - 1 }
       @statuses[job.id] = :handed_out
       who = lane.who
-      if not lane.jobs.is_empty() { lane.choose_first(edit @batches[Int(who)]) }
+      if not lane.jobs.is_empty() { lane.choose_first(@batches[Int(who)]) }
       if lane.jobs.is_empty() { @change[Int(who)] = lane.deficit } else { @lanes.insert(0, lane) }
       return Job { id: "{job.id}", customer: who.name, cost: job.cost, batch: job.shot.name }
     }
@@ -172,7 +213,10 @@ fn Model.cancel(edit self, id: Id) -> Bool {
   if @statuses[id] == :handed_out { return false }
   @statuses[id] = :canceled
   first_of = @lanes.first_where(lane => lane.jobs[0].id == id)?.who
-  for edit lane in @lanes { lane.jobs.retain(job => job.id != id) }
+  for edit lane in @lanes {
+    if lane.jobs.find_where(job => job.id == id) is some(at) { _ = lane.remove(at) }
+  }
+
   @lanes.retain(lane => not lane.jobs.is_empty())
   if first_of is some(who) { @trim(who) }
   true
@@ -191,21 +235,14 @@ fn Model.jobs_in(self, who: Who, shot: Shot) -> List<PlainJob> {
 }
 
 fn Model.move(edit self, id: Id, shot: Shot) -> Bool {
-  place = @lanes.find_where(lane => lane.jobs.any(job => job.id == id)) else return false
-  who = @lanes[place].who
-  at = @lanes[place].jobs.find_where(job => job.id == id) else panic("the lane has it")
-  job = @lanes[place].jobs[at]
-  if @batches[Int(who)][Int(shot)].is_canceled { return false }
-  if job.shot == shot { return true }
+  for edit lane in @lanes {
+    at = lane.jobs.find_where(job => job.id == id) else continue
+    if @batches[Int(lane.who)][Int(shot)].is_canceled { return false }
+    lane.jobs[at].shot = shot
+    return true
+  }
 
-  takes_savings = at > 0 and @jobs_in(who, job.shot)[0] == job
-  was_empty = @jobs_in(who, shot).is_empty()
-  edit batches = @batches[Int(who)]
-  savings = if takes_savings { min(batches[Int(job.shot)].saved, job.price()) } else { 0 }
-  batches[Int(job.shot)].saved -= savings
-  if was_empty or batches[Int(shot)].saved < savings { batches[Int(shot)].saved = savings }
-  @lanes[place].jobs[at].shot = shot
-  true
+  false
 }
 
 // It cancels them one at a time, newest first, since the order should make no difference.

@@ -139,7 +139,7 @@ pub fn Queue.move(edit self, ticket: Ticket, batch: Str) {
 
   edit job = @jobs.get(ticket) else panic("the job is waiting")
   if job.batch == batch { return }
-  @batches.move(job.batch, batch, ticket, ticket == @first_ticket)
+  @batches.move(job.batch, batch, ticket)
   job.batch = batch
   prove (old self).get(@oldest_ticket()) is not none
   proof oldest_is_head(self)
