@@ -481,3 +481,58 @@ test "a larger job that passes through doesn't carry off my still's savings" {
     expect (farm.next()?.id == "still") == (call == 3_601)
   }
 }
+
+// Hands out the next job. If that was one of Ann's tiles, she submits another.
+fn Scheduler.next_and_refill(edit self) -> Job {
+  job = @next() else panic("the jobs ran out")
+  if job.batch == "tiles" {
+    expect @forget(job.id)
+    @submit_to("ann", "tiles", job.id, job.cost)
+  }
+
+  job
+}
+
+// How many tiles go before this job, if Ann keeps one queued.
+fn Scheduler.tiles_before(edit self, id: Str) -> Int {
+  var tiles = 0
+  loop {
+    job = @next_and_refill()
+    if job.id == id { return tiles }
+    if job.batch == "tiles" { tiles += 1 }
+  }
+}
+
+test "a batch that's fed one job at a time gets its part" {
+  var farm = farm_of(["ann"])
+  farm.fill("film", 100, 10 * second)
+  if each(false, true) {
+    farm.set_batch_weight("ann", "tiles", 4)
+    farm.fill("tiles", 1, second)
+    expect 3_940 <= farm.tiles_before("film 99") <= 3_980
+  } else {
+    farm.fill("tiles", 1, 10 * second)
+    expect 96 <= farm.tiles_before("film 99") <= 100
+  }
+}
+
+test "a refill takes the turn of a huge job that isn't due yet" {
+  var farm = farm_of(["ann"])
+  farm.set_batch_weight("ann", "tiles", 4)
+  farm.fill("tiles", 1, second)
+  farm.submit_to("ann", "look", "still", 3600 * second)
+  expect 14_390 <= farm.tiles_before("still") <= 14_410
+}
+
+test "refilling a batch of the greatest weight buys nothing extra" {
+  var farm = farm_of(["ann", "bob"]), anns = 0
+  farm.set_batch_weight("ann", "tiles", 0xffff_ffff)
+  farm.fill("film", 1_000, 10 * second)
+  farm.fill("tiles", 1, 10 * second)
+  for at in 0..1_000 { farm.submit("bob", "bob {at}", 10 * second) }
+  for _ in 0..200 {
+    if farm.next_and_refill().customer == "ann" { anns += 1 }
+  }
+
+  expect 99 <= anns <= 101
+}
