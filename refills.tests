@@ -1,0 +1,94 @@
+// Plays each run twice: once with some jobs held back until their batch's last has been handed out,
+// and once with them queued before that. The jobs should go in the same order.
+
+import random
+import ./fairturns { Job, Scheduler, Weight }
+
+const batch_count = 4
+const weights: [Weight] = [1, 1, 2, 7, 1000, 2_200_000_000, 3_000_000_000, 0xffff_ffff]
+const costs: [Int] = [1, 2, 3, 40, 1000, 60_000]
+
+// A call that submits nothing. The ids are the numbers of the jobs.
+type Change = weigh(Int, Weight) | move(Int, Int) | cancel(Int)
+
+fn Scheduler.make(edit self, change: Change) {
+  match change {
+    :weigh(batch, weight) => @set_batch_weight("ann", "{batch}", weight)
+    :move(id, batch) => @move("{id}", "{batch}")
+    :cancel(id) => expect @cancel("{id}")
+  }
+}
+
+data Twins {
+  fed: Scheduler = Scheduler.new(),
+  eager: Scheduler = Scheduler.new(),
+  rng: random.Rng,
+  waiting: List<Int> = [],
+  submitted: Int = 0,
+}
+
+// Queues a job in both.
+fn Twins.submit(edit self, cost: Int) {
+  batch = @rng.below(batch_count)
+  @fed.submit_to("ann", "{batch}", "{@submitted}", cost)
+  @eager.submit_to("ann", "{batch}", "{@submitted}", cost)
+  @waiting.push(@submitted)
+  @submitted += 1
+}
+
+// Makes a few changes to both, of the first so many kinds.
+fn Twins.change(edit self, kinds: Int) {
+  while not @waiting.is_empty() and @rng.below(2) == 0 {
+    (at, batch) = (@rng.below(@waiting.size), @rng.below(batch_count))
+    change: Change = match @rng.below(kinds) {
+      0 => :weigh(batch, weights[@rng.below(weights.size)])
+      1 | 2 => :move(@waiting[at], batch)
+      else => :cancel(@waiting.remove(at))
+    }
+
+    @fed.make(change)
+    @eager.make(change)
+  }
+}
+
+// Hands out a job from both. If that empties its batch, the batch usually gets one of this cost.
+fn Twins.next(edit self, cost: Int, kinds_of_change: Int) {
+  job = @fed.next() else panic("a job is waiting")
+  is_refilled = job.customer == "ann"
+    and not @fed.batches("ann").any(batch => batch.name == job.batch)
+    and @rng.below(5) > 0
+  if is_refilled { @eager.submit_to("ann", job.batch, "{@submitted}", cost) }
+  expect @eager.next() == job
+  @waiting.retain(id => job.id != "{id}")
+  @change(kinds_of_change)
+  if is_refilled {
+    @fed.submit_to("ann", job.batch, "{@submitted}", cost)
+    @waiting.push(@submitted)
+    @submitted += 1
+  }
+}
+
+test "a refill gets just the turn that it would have had, whatever calls come before it" {
+  var twins = Twins { rng: random.new(each(0..30)) }
+  (kinds_of_cost, kinds_of_change) = (each(1, 3, 6), each(1, 3, 4))
+  twins.fed.set_weight("ann", 1)
+  twins.eager.set_weight("ann", 1)
+
+  // What's saved for a canceled job only passes to one that was waiting too, so with cancellations
+  // Ann's turns among customers can differ.
+  for at in 0..if kinds_of_change < 4 { 300 } else { 0 } {
+    twins.fed.set_weight("bob", 1)
+    twins.eager.set_weight("bob", 1)
+    twins.fed.submit("bob", "bob {at}", costs[at % kinds_of_cost])
+    twins.eager.submit("bob", "bob {at}", costs[at % kinds_of_cost])
+  }
+
+  for _ in 0..300 {
+    twins.change(kinds_of_change)
+    while twins.waiting.size <= twins.rng.below(4) {
+      twins.submit(costs[twins.rng.below(kinds_of_cost)])
+    }
+
+    twins.next(costs[twins.rng.below(kinds_of_cost)], kinds_of_change)
+  }
+}
