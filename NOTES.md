@@ -25,6 +25,7 @@ None.
 13. Moving a job changes no job's status, and no other job's batch.
 14. While memory lasts, no call that I make as README.md says crashes my service.
 15. No move loses what was saved for a job of mine, or gives it to another.
+16. Feeding a batch one job at a time neither loses its share nor buys it extra.
 
 ## Other rules
 - What was saved for a canceled job passes on only as far as the next job was waiting too, and pays for
@@ -51,9 +52,16 @@ None.
 
 ### Batches
 - Within a batch, the oldest job goes first. My *first job* is the one that my credit is being saved for.
-  It stays first until it's handed out or canceled, even if a move puts it in a batch with older jobs.
+  It stays first until it's handed out or canceled, or a refill takes its turn, even if a move puts it in a
+  batch with older jobs.
 - When my first job is handed out, my batches take turns to give the next, by weight and estimated cost.
-  A tie goes to the older job. An empty batch saves nothing, even if it's refilled before the next `Next`.
+  A tie goes to the older job. A batch that has nothing waiting at a `Next` saves nothing.
+- A *refill* is the first job that I submit to a batch after its last is handed out, and before the next
+  `Next`, whoever that serves. The batch counts as never having run empty, so the refill is my first job if
+  it would have had that turn. Whatever else I've called meanwhile counts as coming after the turn.
+  - A job that's moved in isn't a refill, and nor is one that replaces a canceled job.
+  - A refill never goes ahead of a job that I submitted with nothing else waiting, which rule 7 protects.
+    Its batch then only keeps what it had left.
 - While I cancel nothing, move nothing and change no batch's weight, and leaving out what was saved for a
   job before a move:
   - Over any stretch in which two of my batches never run empty, each gets its weighted part of what the

@@ -5,8 +5,9 @@
 // It's deficit round robin again, with rounds and credit of its own. Each round grants a batch that
 // has jobs one credit for each unit of its weight, and it takes a turn by paying for its oldest.
 
-import sorted { Entry, SortedMap }
-import ./customer { Cost, Ticket, Weight, counter_is_full, credits_per_ms }
+import sorted { SortedMap }
+import ./credit { Credit, Rounds, Savings, change, rounds_short, sum_of }
+import ./customer { Cost, Ticket, Weight, credits_per_ms }
 
 // What's remembered of a batch, whether or not it has jobs.
 pub data Settings { weight: Weight = 1, is_canceled: Bool = false }
@@ -14,37 +15,36 @@ pub data Settings { weight: Weight = 1, is_canceled: Bool = false }
 // A batch that has jobs waiting. A total that's too large for an Int is given as the largest.
 pub data Summary { name: Text, weight: Weight, jobs: Int, total_cost: Int }
 
-type Batch { weight: Weight, credit: i128 = 0, costs: SortedMap<Ticket, Cost> = SortedMap.new() }
-  claim @costs.is_valid() and @credit >= 0
+type Batch {
+  weight: Weight,
+  savings: Savings = Savings {},
+  oldest: Head,  // Each turn reads this for every batch, and looking in `costs` is too slow.
+  costs: SortedMap<Ticket, Cost> = SortedMap.new(),
+}
+  claim @costs.is_valid()
 
 // What jobs had saved before a move. Each can only spend its own.
-type Prepaid = Map<Ticket, i128>
+type Prepaid = Map<Ticket, Credit>
 
 // What a batch had saved for its oldest job, when a move took that job away or put an older one
 // ahead of it.
-data Parted { from: Text, credit: i128 }
+data Parted { from: Text, savings: Savings }
 
-fn Batch.oldest(self) -> read Entry<Ticket, Cost> {
-  proved require not @costs.is_empty()
-
-  @costs.first() else panic("a waiting batch has a job")
-}
+// A batch whose last job has just been handed out, as it was then. A refill is in time for the turn
+// that followed if it's due in fewer than `rounds`. Any is in time if no other batch took that
+// turn.
+data Emptied { name: Text, weight: Weight, credit: Credit, rounds: Rounds = i128.max_value() }
 
 // The ticket of a batch's oldest job, and what the batch has to pay for it, in credits.
-fn Batch.bill(self, prepaid: Prepaid) -> (Ticket, i128) {
-  proved require not @costs.is_empty()
-
-  oldest = @oldest()
-  price = i128(oldest.value) * credits_per_ms
-  (oldest.key, price - min(price, prepaid.get(oldest.key) else 0))
+fn Batch.bill(self, prepaid: Prepaid) -> (Ticket, Credit) {
+  price = i128(@oldest.cost) * credits_per_ms
+  (@oldest.ticket, price - min(price, prepaid.get(@oldest.ticket) else 0))
 }
 
 // How many more rounds it takes to pay for the oldest job, and that job's ticket, to settle a tie.
-fn Batch.due(self, prepaid: Prepaid) -> (i128, Ticket) {
-  proved require not @costs.is_empty()
-
+fn Batch.due(self, prepaid: Prepaid) -> (Rounds, Ticket) {
   (ticket, price) = @bill(prepaid)
-  (if @credit >= price { 0 } else { (price - @credit - 1) / @weight + 1 }, ticket)
+  (rounds_short(price, @savings.credit, @weight), ticket)
 }
 
 fn Batch.summary(self, name: Str) -> Summary {
@@ -53,13 +53,15 @@ fn Batch.summary(self, name: Str) -> Summary {
   Summary { name, weight: @weight, jobs: @costs.size, total_cost }
 }
 
-// A batch is only in `waiting` while it has jobs, so an empty one can't save anything.
+// A batch is only in `waiting` while it has jobs, so an empty one can't save any more.
 pub type Batches {
   waiting: Map<Text, Batch> = Map(),
   settings: Map<Text, Settings> = Map(),
   parted: Map<Ticket, List<Parted>> = Map(),  // The next turn makes these prepaid.
   prepaid: Prepaid = Map(),
-  removals: Size = 0,  // From the maps, since they were last shrunk.
+  emptied: Emptied? = none,  // Until it's refilled, or a worker next comes free.
+  retaken: Rounds? = none,   // How many rounds the latest turn has now, if a refill took it.
+  removals: Size = 0,        // From the maps, since they were last shrunk.
 }
   claim every _, batch in @waiting { not batch.costs.is_empty() }
   claim every name, batch in @waiting { batch.weight == (@settings.get(name)?.weight else 1) }
@@ -90,8 +92,40 @@ pub fn Batches.add(edit self, name: Str, ticket: Ticket, cost: Cost) {
   claim keeps_savings(old self, self)
 
   weight = @settings_of(name).weight
-  _ = @waiting.get_or_insert(name, Batch { weight }).costs.put(ticket, cost)
+  edit batch = @waiting.get_or_insert(name, Batch { weight, oldest: Head { ticket, cost } })
+  _ = batch.costs.put(ticket, cost)
+  if ticket < batch.oldest.ticket { batch.oldest = Head { ticket, cost } }
 }
+
+// If this new job refills the batch that has just been emptied, the batch gets what it would have
+// had with the job queued all along. Returns whether that includes the latest turn.
+pub fn Batches.refill(edit self, name: Str, ticket: Ticket, cost: Cost) -> Bool {
+  if @emptied?.name != name { return false }
+  Emptied { weight, credit, rounds, .. } = @emptied.take() else panic("it has this name")
+  price = i128(cost) * credits_per_ms
+  needed = rounds_short(price, credit, weight)
+  is_in_time = needed < rounds  // It's the newest job, so it loses a tie.
+  var saved = credit + min(needed, rounds) * weight
+  if is_in_time {
+    saved = change(price, saved, weight)
+    @retaken = needed
+  }
+
+  // A move may have put an older job in the batch meanwhile.
+  @parted.get_or_insert(ticket, []).push(Parted { from: name, savings: Savings.of(saved) })
+  @rejoin(name)
+  is_in_time
+}
+
+pub fn Batches.awaits_refill(self) -> Bool { @emptied is not none }
+
+// No refill can take the first job's turn after this.
+pub fn Batches.confirm_turn(edit self) {
+  if edit @emptied is some(emptied) { emptied.rounds = 0 }
+}
+
+// A batch that's still empty when a worker comes free saves nothing.
+pub fn Batches.forget_emptied(edit self) { @emptied = none }
 
 pub fn Batches.has_jobs(self, name: Str) -> Bool { @waiting.has(name) }
 
@@ -107,6 +141,16 @@ pub fn Batches.tickets(self, name: Str) -> List<Ticket> {
   claim every ticket: Ticket { result.has(ticket) == (@cost_at(name, ticket) is not none) }
 
   @waiting.get(name)?.costs.keys() else []
+}
+
+// Removes a job that was handed out, and remembers its batch if it was the last there.
+pub fn Batches.hand_out(edit self, name: Str, ticket: Ticket) {
+  proved require @cost_at(name, ticket) is not none
+
+  weight = @waiting[name].weight
+  credit = @waiting[name].savings.amount(@retaken)
+  @remove(name, ticket)
+  @emptied = if @has_jobs(name) { none } else { Emptied { name, weight, credit } }
 }
 
 // Removes a job that was handed out or canceled. What's left in its batch passes to the next job
@@ -128,11 +172,12 @@ fn Batches.take_out(edit self, name: Str, ticket: Ticket) {
 
   edit batch = @waiting[name]
   _ = batch.costs.remove(ticket)
-  if batch.costs.is_empty() {
+  if batch.costs.first() is some(oldest) {
+    batch.oldest = Head { ticket: oldest.key, cost: oldest.value }
+    @rejoin(name)
+  } else {
     @waiting.swap_remove(name)
     @note_removal()
-  } else {
-    @rejoin(name)
   }
 }
 
@@ -157,8 +202,8 @@ pub fn Batches.move(edit self, from: Str, to: Str, ticket: Ticket) {
   claim @total_credit() == (old self).total_credit()
 
   cost = @waiting[from].costs.get(ticket) else panic("the job is in this batch")
-  if @waiting[from].oldest().key == ticket { @set_aside(from) }
-  if @waiting.get(to) is some(batch) and batch.oldest().key > ticket { @set_aside(to) }
+  if @waiting[from].oldest.ticket == ticket { @set_aside(from) }
+  if @waiting.get(to) is some(batch) and batch.oldest.ticket > ticket { @set_aside(to) }
   @take_out(from, ticket)
   @add(to, ticket, cost)
   @rejoin(to)
@@ -168,9 +213,9 @@ fn Batches.set_aside(edit self, name: Str) {
   proved require @has_jobs(name)
 
   edit batch = @waiting[name]
-  if batch.credit == 0 { return }
-  credit = replace(edit batch.credit, 0)
-  @parted.get_or_insert(batch.oldest().key, []).push(Parted { from: name, credit })
+  if batch.savings == Savings {} { return }
+  savings = replace(edit batch.savings, Savings {})
+  @parted.get_or_insert(batch.oldest.ticket, []).push(Parted { from: name, savings })
 }
 
 // If a job is the oldest again in the batch that saved for it, it's as if it had never been moved.
@@ -178,9 +223,10 @@ fn Batches.rejoin(edit self, name: Str) {
   proved require @has_jobs(name)
 
   edit batch = @waiting[name]
-  edit parts = @parted.get(batch.oldest().key) else return
+  if batch.savings != Savings {} { return }
+  edit parts = @parted.get(batch.oldest.ticket) else return
   at = parts.find_where(part => part.from == name) else return
-  batch.credit = sum_of(batch.credit, parts.swap_remove(at).credit)
+  batch.savings = parts.swap_remove(at).savings
 }
 
 // A Map keeps the room of what's removed from it, so this frees that when it may be more than half.
@@ -211,24 +257,26 @@ pub fn Batches.take_turn(edit self) -> Ticket {
   @settle()
   (name, rounds) = @find_payer()
   if rounds > 0 { @grant(rounds) }
-
-  // As with a customer's credit, savings for a canceled job can't pay for a burst of small ones.
+  if edit @emptied is some(emptied) { emptied.rounds = rounds }
   edit payer = @waiting[name]
   (ticket, price) = payer.bill(@prepaid)
-  payer.credit = min(payer.credit - price, payer.weight - 1)
+  payer.savings.credit = change(price, payer.savings.credit, payer.weight)
   ticket
 }
 
-// Makes the savings that moves have parted from their batches prepaid.
+// Puts savings right if the last turn was retaken, and makes those that moves have parted prepaid.
 fn Batches.settle(edit self) {
+  retaken = @retaken.take()
+  if retaken is not none {
+    for _, edit batch in @waiting { batch.savings.credit = batch.savings.amount(retaken) }
+  }
+
   for ticket, parts in replace(edit @parted, Map()) {
     for part in parts {
-      @prepaid[ticket] = sum_of(@prepaid.get(ticket) else 0, part.credit)
+      @prepaid[ticket] = sum_of(@prepaid.get(ticket) else 0, part.savings.amount(retaken))
     }
   }
 }
-
-fn sum_of(a: i128, b: i128) -> i128 { a.checked_add(b) else counter_is_full() }
 
 fn Batches.grant(edit self, rounds: i128) {
   proved require rounds >= 1 and every _, batch in @waiting { rounds <= batch.due(@prepaid).0 }
@@ -236,14 +284,17 @@ fn Batches.grant(edit self, rounds: i128) {
   claim every name, was in old @waiting {
     identical(@waiting[name].costs, was.costs)
       and @waiting[name].weight == was.weight
-      and @waiting[name].credit == was.credit + rounds * was.weight
+      and @waiting[name].savings.credit == was.savings.credit + rounds * was.weight
   }
 
   claim every name: Text {
     if @has_jobs(name) { @shortfall(name) < (old self).shortfall(name) }
   }
 
-  for _, edit batch in @waiting { batch.credit += rounds * batch.weight }
+  for _, edit batch in @waiting {
+    earlier = batch.savings.credit
+    batch.savings = Savings { credit: earlier + rounds * batch.weight, earlier, rate: batch.weight }
+  }
 }
 
 // Returns the batch that's due soonest, and how many rounds have to go by before then.
@@ -305,11 +356,14 @@ pub spec fn Batches.head(self, name: Text) -> Head {
   Head { ticket: oldest.key, cost: oldest.value }
 }
 
-pub spec fn Batches.credit(self, name: Text) -> Int { @waiting.get(name)?.credit else 0 }
+pub spec fn Batches.credit(self, name: Text) -> Int {
+  @waiting.get(name)?.savings.amount(@retaken) else 0
+}
 
 // All that has been saved for a job in this batch.
 pub spec fn Batches.saved_for(self, name: Text, ticket: Ticket) -> Int {
-  own = (@prepaid.get(ticket) else 0) + (@parted.get(ticket)?.sum(part => part.credit) else 0)
+  own = (@prepaid.get(ticket) else 0)
+    + (@parted.get(ticket)?.sum(part => part.savings.amount(@retaken)) else 0)
   own + if ticket == @head(name).ticket { @credit(name) } else { 0 }
 }
 
@@ -323,8 +377,8 @@ pub spec fn Batches.total_credit(self) -> Int {
 
   claim result >= 0
 
-  @waiting.values().sum(batch => batch.credit)
-    + @parted.values().sum(parts => parts.sum(part => part.credit))
+  @waiting.values().sum(batch => batch.savings.amount(@retaken))
+    + @parted.values().sum(parts => parts.sum(part => part.savings.amount(@retaken)))
     + @prepaid.values().sum()
 }
 

@@ -536,3 +536,25 @@ test "refilling a batch of the greatest weight buys nothing extra" {
 
   expect 99 <= anns <= 101
 }
+
+test "a batch that's still empty when any worker comes free saves nothing" {
+  is_late = each(false, true)
+  var farm = farm_of(["ann", "bob"])
+  farm.fill("tiles", 1, second)
+  farm.submit_to("ann", "look", "still", 3600 * second)
+  farm.submit("bob", "frame", 10 * second)
+  expect farm.next()?.id == "tiles 0"
+  if is_late { expect farm.next()?.id == "frame" }
+  farm.submit_to("ann", "tiles", "refill", second)
+  expect farm.drain().last() == if is_late { "refill" } else { "still" }
+}
+
+test "a refill doesn't delay a job that I submitted with nothing else waiting" {
+  var farm = farm_of(["ann"])
+  farm.set_batch_weight("ann", "stills", 0xffff_ffff)
+  farm.fill("stills", 1, 3600 * second)
+  _ = farm.next()
+  farm.submit_to("ann", "look", "preview", 20 * second)
+  farm.submit_to("ann", "stills", "refill", 3600 * second)
+  expect farm.drain() == ["preview", "refill"]
+}

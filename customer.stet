@@ -27,10 +27,10 @@ pub type Customer {
   pub readonly weight: Weight,
   pub readonly credit: i128 = 0,
   pub readonly granted: i128 = 0,  // All that `save_up` has ever added to the credit.
-  pub readonly queue: Queue = Queue.new(),
 
   // Choosing a job reads this for every waiting customer, and looking in each queue is too slow.
   first_price: i128 = 0,
+  pub readonly queue: Queue = Queue.new(),
 
   // How many rounds' grants `save_up` has ever added.
   pub readonly rounds_saved: ProofOnly<Rounds> = proof_only(Rounds { count: 0 }),
@@ -86,6 +86,7 @@ pub fn Customer.add(edit self, id: Str, cost: Cost, batch: Str = "") -> Ticket {
 
   was_waiting = @is_waiting()
   ticket = @queue.add(Queued { id, batch, cost, granted_before: @granted })
+  @credit = min(@credit, credit_limit(@queue, @weight, @granted))  // The first job may be new.
   @first_price = price_of_first(@queue)
   if not was_waiting { @save_up(1) }
   ticket
@@ -141,6 +142,12 @@ pub fn Customer.forfeit_if_idle(edit self) {
   })
 
   if not @is_waiting() { @credit = 0 }
+}
+
+// A worker has come free, so it's too late to refill what the last one emptied.
+pub fn Customer.settle_last_turn(edit self) {
+  @queue.forget_emptied()
+  @forfeit_if_idle()
 }
 
 // Removes jobs without paying for them.

@@ -67,6 +67,19 @@ data PlainBatch { weight: u32 = 1, is_canceled: Bool = false }
 // The first job is at the front, and the others are in order of age.
 data Lane { who: Who, jobs: List<PlainJob>, deficit: Int = 0, promised: Int }
 
+// What has happened to a lane's jobs. They're known by their arrival, since an id can be used
+// again.
+type Event = added(PlainJob) | removed(Int) | moved(Int, Shot)
+
+// A lane as it was before the latest call of `next` emptied one of its batches, and the events
+// since.
+data Replay {
+  lane: Lane,
+  batches: List<PlainBatch>,
+  events: List<Event> = [],
+  has_restarted: Bool = false,  // Whether a job has come to the lane while it was empty.
+}
+
 data Model {
   weights: List<u32> = Who.all.map(who => who.first_weight),
   lanes: List<Lane> = [],
@@ -74,6 +87,7 @@ data Model {
   batches: List<List<PlainBatch>> = List.filled(4, List.filled(3, PlainBatch {})),
   statuses: List<Status> = List.filled(24, Status.unknown),
   arrivals: Int = 0,
+  replay: Replay? = none,
 }
 
 fn Model.quantum(self, who: Who) -> Int { @weights[Int(who)] }
@@ -100,15 +114,59 @@ fn Model.submit(edit self, who: Who, shot: Shot, id: Id, cost: Int) -> Bool {
   if @statuses[id] != :unknown or @batches[Int(who)][Int(shot)].is_canceled { return false }
   @statuses[id] = :waiting
   @arrivals += 1
+  var job = PlainJob { id, shot, cost, arrival: @arrivals }
+  was_empty = not @lanes.any(lane => lane.who == who)
   if edit @lanes.first_where(lane => lane.who == who) is some(lane) {
-    lane.jobs.push(PlainJob { id, shot, cost, arrival: @arrivals })
+    lane.jobs.push(job)
   } else {
     promised = @quantum(who)
-    job = PlainJob { id, shot, cost, arrival: @arrivals, granted_while_waiting: promised }
+    job.granted_while_waiting = promised
     @lanes.push(Lane { who, jobs: [job], deficit: replace(edit @change[Int(who)], 0), promised })
   }
 
+  if edit @replay is some(replay) and replay.lane.who == who {
+    if replay.lane.jobs[0].shot == shot {
+      @replay_with(job)
+    } else {
+      replay.events.push(:added(job))
+      if was_empty { replay.has_restarted = true }
+    }
+  }
+
   true
+}
+
+fn Model.note(edit self, who: Who, event: Event) {
+  if edit @replay is some(replay) and replay.lane.who == who { replay.events.push(event) }
+}
+
+// Plays the last turn and all that followed again, with this job queued before them.
+fn Model.replay_with(edit self, refill: PlainJob) {
+  replay = @replay.take() else panic("a batch was emptied")
+  var again = copy replay.lane
+  again.jobs.push(refill)
+  _ = again.remove(0)
+
+  // Another job that came to an empty lane stays first, and so there's no turn to take again.
+  if not replay.has_restarted { again.choose_first(replay.batches) }
+  takes_turn = not replay.has_restarted and again.jobs[0].arrival == refill.arrival
+  for event in replay.events {
+    match event {
+      :added(job) => again.jobs.push(job)
+      :removed(arrival) => again.cancel(arrival)
+      :moved(arrival, shot) => again.move(arrival, shot)
+    }
+  }
+
+  edit lane = @lanes.first_where(lane => lane.who == again.who) else panic("it has the refill")
+  first = if takes_turn { refill.id } else { lane.jobs[0].id }
+  lane.jobs.sort_by(job => (job.id != first, job.arrival))
+  for edit job in lane.jobs {
+    replayed = again.jobs.first_where(other => other.id == job.id) else panic("both have the job")
+    job = PlainJob { ..replayed, granted_while_waiting: job.granted_while_waiting }
+  }
+
+  @trim(again.who)
 }
 
 // There are too many rounds to play them all. This plays them in strides of half the size each
@@ -133,7 +191,7 @@ fn Model.hurry(edit self) {
 // Where a batch's oldest job is.
 fn Lane.oldest_in(self, shot: Shot) -> Int? {
   oldest = try @jobs.filter(job => job.shot == shot).min_by(job => job.arrival)
-  @jobs.find_where(job => job.id == oldest.id)
+  @jobs.find_where(job => job == oldest)
 }
 
 // What a batch has left of its savings for its oldest job passes to the next.
@@ -145,6 +203,14 @@ fn Lane.remove(edit self, at: Int) -> PlainJob {
   }
 
   job
+}
+
+fn Lane.move(edit self, arrival: Int, shot: Shot) {
+  if edit @jobs.first_where(job => job.arrival == arrival) is some(job) { job.shot = shot }
+}
+
+fn Lane.cancel(edit self, arrival: Int) {
+  if @jobs.find_where(job => job.arrival == arrival) is some(at) { _ = @remove(at) }
 }
 
 // Moves the job of the batch whose turn it is to the front. It finds by halving how many rounds go
@@ -185,12 +251,17 @@ fn PlainJob.is_due(self, batches: [PlainBatch], rounds: i128) -> Bool {
 
 fn Model.next(edit self) -> Job? {
   @change = List.filled(4, 0)
+  @replay = none
   @hurry()
   while not @lanes.is_empty() {
     var lane = @lanes.remove(0)
     lane.deficit += lane.promised
     lane.promised = 0
     if lane.jobs[0].price() <= lane.deficit {
+      if lane.jobs.count(job => job.shot == lane.jobs[0].shot) == 1 {
+        @replay = Replay { lane, batches: @batches[Int(lane.who)] }
+      }
+
       job = lane.remove(0)
       lane.deficit -= job.price()
       if lane.deficit >= @quantum(lane.who) { lane.deficit = @quantum(lane.who) - 1 }
@@ -209,16 +280,24 @@ fn Model.next(edit self) -> Job? {
   none
 }
 
+// A waiting job's customer and arrival.
+fn Model.find(self, id: Id) -> (Who, Int)? {
+  for lane in @lanes {
+    if lane.jobs.first_where(job => job.id == id) is some(job) { return (lane.who, job.arrival) }
+  }
+
+  none
+}
+
 fn Model.cancel(edit self, id: Id) -> Bool {
   if @statuses[id] == :handed_out { return false }
   @statuses[id] = :canceled
-  first_of = @lanes.first_where(lane => lane.jobs[0].id == id)?.who
-  for edit lane in @lanes {
-    if lane.jobs.find_where(job => job.id == id) is some(at) { _ = lane.remove(at) }
-  }
-
+  (who, arrival) = @find(id) else return true
+  was_first = @lanes.any(lane => lane.jobs[0].id == id)
+  for edit lane in @lanes { lane.cancel(arrival) }
+  @note(who, :removed(arrival))
   @lanes.retain(lane => not lane.jobs.is_empty())
-  if first_of is some(who) { @trim(who) }
+  if was_first { @trim(who) }
   true
 }
 
@@ -235,14 +314,11 @@ fn Model.jobs_in(self, who: Who, shot: Shot) -> List<PlainJob> {
 }
 
 fn Model.move(edit self, id: Id, shot: Shot) -> Bool {
-  for edit lane in @lanes {
-    at = lane.jobs.find_where(job => job.id == id) else continue
-    if @batches[Int(lane.who)][Int(shot)].is_canceled { return false }
-    lane.jobs[at].shot = shot
-    return true
-  }
-
-  false
+  (who, arrival) = @find(id) else return false
+  if @batches[Int(who)][Int(shot)].is_canceled { return false }
+  for edit lane in @lanes { lane.move(arrival, shot) }
+  @note(who, :moved(arrival, shot))
+  true
 }
 
 // It cancels them one at a time, newest first, since the order should make no difference.
@@ -380,4 +456,26 @@ test "and over one with moves" {
 
 test "moving jobs away and straight back changes nothing" {
   expect agrees(busy_run(each(0..3), each(1, 6), each(2, 7), 3), has_round_trips: true)
+}
+
+// Ann's batches are short here, so they keep running empty, with all kinds of calls before a
+// refill.
+test "and over one with many refills" {
+  var rng = random.new(each(0..10)), steps = List<Step>()
+  (tiers, lengths) = (each(1, 6), each(2, 7))
+  for _ in 0..1000 {
+    (id, shot, tier) = (rng.below(8), Shot.all[rng.below(3)], Tier.all[rng.below(tiers)])
+    who = if rng.below(8) == 0 { Who.bob } else { Who.ann }
+    steps.push(:forget(id))
+    steps.push(match rng.below(16) {
+      0..=6 => :submit(who, shot, id, Length.all[rng.below(lengths)])
+      7 | 8 => :move(id, shot)
+      9 => :cancel(id)
+      10 => :set_batch_weight(who, shot, tier)
+      11 => if rng.below(2) == 0 { :set_weight(who, tier) } else { :forget_batch(who, shot) }
+      else => :next
+    })
+  }
+
+  expect agrees(steps, has_round_trips: each(false, true))
 }

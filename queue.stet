@@ -44,7 +44,8 @@ pub fn Queue.ids(self, tickets: [Ticket]) -> List<Text> {
   tickets.map(ticket => copy (@jobs.get(ticket) else panic("each ticket has a job")).id)
 }
 
-// Queues a job, which is first if there's no other.
+// Queues a job. It's first if there's no other, or if it's a refill that's in time for the latest
+// turn.
 pub fn Queue.add(edit self, take job: Queued) -> Ticket {
   claim every other: Ticket {
     if (old self).get(other) is not none { other < result }
@@ -57,8 +58,12 @@ pub fn Queue.add(edit self, take job: Queued) -> Ticket {
 
   ticket = @next_ticket
   @next_ticket = ticket.checked_add(1) else counter_is_full()
-  if @jobs.is_empty() { @first_ticket = ticket }
   @batches.add(job.batch, ticket, job.cost)
+  if @batches.refill(job.batch, ticket, job.cost) or @jobs.is_empty() { @first_ticket = ticket }
+
+  // A job that comes with nothing else waiting is promised a short wait, so a refill can't delay
+  // it.
+  if @jobs.is_empty() { @batches.confirm_turn() }
   _ = @jobs.put(ticket, job)
   proof oldest_is_head(self)
   proof each_job_advances(old self, self)
@@ -76,7 +81,7 @@ pub fn Queue.pop_first(edit self) -> Queued {
   claim @advances_from(old self)
 
   job = @jobs.remove(@first_ticket) else panic("the first job is waiting")
-  @batches.remove(job.batch, @first_ticket)
+  @batches.hand_out(job.batch, @first_ticket)
   prove if @jobs.entries().first() is some(oldest) {
     @batches.cost_at(oldest.value.batch, oldest.key) is not none
   }
@@ -152,6 +157,8 @@ pub fn Queue.set_batch(edit self, batch: Str, settings: Settings) {
 
   @batches.set(batch, settings)
 }
+
+pub fn Queue.forget_emptied(edit self) { @batches.forget_emptied() }
 
 // The claims above are written in these terms.
 

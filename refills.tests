@@ -25,6 +25,7 @@ data Twins {
   rng: random.Rng,
   waiting: List<Int> = [],
   submitted: Int = 0,
+  left_empty: Text? = none,
 }
 
 // Queues a job in both.
@@ -54,9 +55,11 @@ fn Twins.change(edit self, kinds: Int) {
 // Hands out a job from both. If that empties its batch, the batch usually gets one of this cost.
 fn Twins.next(edit self, cost: Int, kinds_of_change: Int) {
   job = @fed.next() else panic("a job is waiting")
-  is_refilled = job.customer == "ann"
-    and not @fed.batches("ann").any(batch => batch.name == job.batch)
-    and @rng.below(5) > 0
+  is_emptied = job.customer == "ann" and not @fed.batches("ann").any(left => left.name == job.batch)
+
+  // If the call before left this batch empty too, the twin's job would be a refill of that one.
+  is_refilled = is_emptied and @left_empty != job.batch and @rng.below(5) > 0
+  @left_empty = if is_emptied and not is_refilled { job.batch } else { none }
   if is_refilled { @eager.submit_to("ann", job.batch, "{@submitted}", cost) }
   expect @eager.next() == job
   @waiting.retain(id => job.id != "{id}")

@@ -21,7 +21,7 @@ pub data Job { id: Text, customer: Text, cost: Cost, batch: Text = "" }
 pub type Rotation {
   pub readonly customers: Map<Text, Customer> = Map(),
   pub readonly ring: Deque<Text> = Deque(),
-  pub readonly just_emptied: Text? = none,  // Whose queue the latest call of `next` emptied.
+  pub readonly just_emptied: Text? = none,  // Whose batch the latest call of `next` emptied.
 }
   // Nobody else has credit without a job waiting.
   claim every name, customer in @customers {
@@ -165,11 +165,11 @@ pub fn Rotation.next(edit self) -> Job? {
   @serve_front()
 }
 
-// Takes the change from a customer whose queue emptied, unless they've submitted since.
+// Takes the change from a batch or a customer that ran empty, unless they've submitted since.
 fn Rotation.settle_last_turn(edit self) {
   claim went_round(old self, self, 0, 0) and identical(@ring, old @ring) and @just_emptied is none
 
-  if @just_emptied.take() is some(name) { @customers[name].forfeit_if_idle() }
+  if @just_emptied.take() is some(name) { @customers[name].settle_last_turn() }
 }
 
 // Returns the place in the ring of the first customer who will be able to pay, and how many whole
@@ -239,7 +239,8 @@ fn Rotation.serve_front(edit self) -> Job {
   name = copy @ring[0]
   edit customer = @customers[name]
   paid = customer.pay_for_first()
-  if not customer.is_waiting() { @just_emptied = @ring.pop_front() }
+  if customer.queue.batches.awaits_refill() { @just_emptied = name }
+  if not customer.is_waiting() { _ = @ring.pop_front() }
   Job { id: paid.id, customer: name, cost: paid.cost, batch: paid.batch }
 }
 
