@@ -1,7 +1,7 @@
 // What each call may do to one customer, in the terms that the proofs use. None of this is built.
 
 // A customer's standing, in credits. Their weight is also what one round grants them. The last
-// three are about the job that's first in their queue, and are 0 if it's empty.
+// four are about the job that's first in their queue, and are 0 if it's empty.
 pub spec data Account {
   weight: Int,
   credit: Int,
@@ -10,6 +10,7 @@ pub spec data Account {
   first_ticket: Int,
   first_price: Int,
   granted_while_waiting: Int,
+  may_change_first: Bool,  // Whether a refill could take its turn.
 }
 
 pub spec fn Account.is_waiting(self) -> Bool { @first_price > 0 }
@@ -23,7 +24,7 @@ pub spec fn Account.is_sound(self) -> Bool {
     and if @is_waiting() {
       @weight >= 1 and @granted_while_waiting >= 0
     } else {
-      @first_price == 0 and @granted_while_waiting == 0
+      @first_price == 0 and @granted_while_waiting == 0 and not @may_change_first
     }
 }
 
@@ -35,6 +36,7 @@ pub spec fn keeps_credit(before: Account, after: Account) -> Bool {
   grant = if rounds == 1 { after.weight } else { 0 }
   after.rounds_saved == before.rounds_saved + rounds
     and after.granted == before.granted + grant
+    and (before.may_change_first or not after.may_change_first)
     and if not before.is_waiting() {
       after.granted_while_waiting == grant
         and after.credit == min(before.credit, after.weight) + grant
@@ -46,13 +48,18 @@ pub spec fn keeps_credit(before: Account, after: Account) -> Bool {
     }
 }
 
+// A job that comes to a queue that has others changes nothing, unless it's a refill.
+pub spec fn at_most_refills(before: Account, after: Account) -> Bool {
+  after == before or (before.may_change_first and after.is_waiting() and not after.may_change_first)
+}
+
 spec fn has_same_first(before: Account, after: Account) -> Bool {
   after.first_ticket == before.first_ticket
     and after.first_price == before.first_price
     and after.granted_while_waiting == before.granted_while_waiting
 }
 
-// The account after this many more rounds' grants.
+// The account after this many more rounds' grants, by when it's too late for a refill.
 pub spec fn Account.after_saving(self, rounds: Int) -> Account {
   amount = rounds * @weight
   Account {
@@ -61,6 +68,7 @@ pub spec fn Account.after_saving(self, rounds: Int) -> Account {
     granted: @granted + amount,
     rounds_saved: @rounds_saved + rounds,
     granted_while_waiting: @granted_while_waiting + amount,
+    may_change_first: false,
   }
 }
 
@@ -87,16 +95,18 @@ pub spec data Distance {
   from_oldest: Int = 0,     // In tickets, from the customer's oldest job.
   shortfall: Int = 0,       // One more than the oldest job lacks for a turn, or 0 if it's first.
   batches_credit: Int = 0,  // What all the batches can spend before another round.
+  stage: Int = 0,           // It's lower while a refill could take the latest turn.
 }
 
 pub spec fn Distance.is_sound(self) -> Bool {
-  @from_oldest >= 0 and @shortfall >= 0 and @batches_credit >= 0
+  @from_oldest >= 0 and @shortfall >= 0 and @batches_credit >= 0 and @stage >= 0
 }
 
 pub spec fn Distance.is_shorter_than(self, other: Distance) -> Bool {
   if @from_oldest != other.from_oldest { return @from_oldest < other.from_oldest }
   if @shortfall != other.shortfall { return @shortfall < other.shortfall }
-  @batches_credit < other.batches_credit
+  if @batches_credit != other.batches_credit { return @batches_credit < other.batches_credit }
+  @stage < other.stage
 }
 
 // What a call may do to a job's distance. It never grows, and it shrinks when the first job

@@ -15,6 +15,9 @@ pub data Settings { weight: Weight = 1, is_canceled: Bool = false }
 // A batch that has jobs waiting. A total that's too large for an Int is given as the largest.
 pub data Summary { name: Text, weight: Weight, jobs: Int, total_cost: Int }
 
+// A batch's oldest job.
+pub data Head { ticket: Ticket, cost: Cost }
+
 type Batch {
   weight: Weight,
   savings: Savings = Savings {},
@@ -22,6 +25,10 @@ type Batch {
   costs: SortedMap<Ticket, Cost> = SortedMap.new(),
 }
   claim @costs.is_valid()
+  claim @costs.is_empty() or @costs.get(@oldest.ticket) == @oldest.cost
+  claim every ticket: Ticket {
+    if @costs.get(ticket) is not none { @oldest.ticket <= ticket }
+  }
 
 // What jobs had saved before a move. Each can only spend its own.
 type Prepaid = Map<Ticket, Credit>
@@ -35,16 +42,24 @@ data Parted { from: Text, savings: Savings }
 // turn.
 data Emptied { name: Text, weight: Weight, credit: Credit, rounds: Rounds = i128.max_value() }
 
+fn Batch.price(self) -> Credit { i128(@oldest.cost) * credits_per_ms }
+
 // The ticket of a batch's oldest job, and what the batch has to pay for it, in credits.
 fn Batch.bill(self, prepaid: Prepaid) -> (Ticket, Credit) {
-  price = i128(@oldest.cost) * credits_per_ms
-  (@oldest.ticket, price - min(price, prepaid.get(@oldest.ticket) else 0))
+  (@oldest.ticket, @price() - min(@price(), prepaid.get(@oldest.ticket) else 0))
 }
 
 // How many more rounds it takes to pay for the oldest job, and that job's ticket, to settle a tie.
 fn Batch.due(self, prepaid: Prepaid) -> (Rounds, Ticket) {
   (ticket, price) = @bill(prepaid)
   (rounds_short(price, @savings.credit, @weight), ticket)
+}
+
+fn Batch.save_up(edit self, rounds: Rounds) {
+  proved require 1 <= rounds <= rounds_short(@price(), @savings.credit, @weight)
+
+  earlier = @savings.credit
+  @savings = Savings { credit: earlier + rounds * @weight, earlier, rate: @weight }
 }
 
 fn Batch.summary(self, name: Str) -> Summary {
@@ -60,8 +75,9 @@ pub type Batches {
   parted: Map<Ticket, List<Parted>> = Map(),  // The next turn makes these prepaid.
   prepaid: Prepaid = Map(),
   emptied: Emptied? = none,  // Until it's refilled, or a worker next comes free.
-  retaken: Rounds? = none,   // How many rounds the latest turn has now, if a refill took it.
-  removals: Size = 0,        // From the maps, since they were last shrunk.
+  // How many rounds the latest turn has now, if a refill took it.
+  pub readonly retaken: Rounds? = none,
+  removals: Size = 0,  // From the maps, since they were last shrunk.
 }
   claim every _, batch in @waiting { not batch.costs.is_empty() }
   claim every name, batch in @waiting { batch.weight == (@settings.get(name)?.weight else 1) }
@@ -80,7 +96,7 @@ pub fn Batches.settings_of(self, name: Str) -> Settings { @settings.get(name) el
 // A weight counts from the next round, and the batch keeps what it has saved.
 pub fn Batches.set(edit self, name: Str, settings: Settings) {
   claim @settings_of(name) == settings and has_same_costs(old self, self)
-  claim keeps_savings(old self, self)
+  claim has_same_savings(old self, self) and has_same_turn(old self, self)
 
   if settings == Settings {} { @settings.swap_remove(name) } else { @settings[name] = settings }
   if edit @waiting.get(name) is some(batch) { batch.weight = settings.weight }
@@ -89,17 +105,42 @@ pub fn Batches.set(edit self, name: Str, settings: Settings) {
 
 pub fn Batches.add(edit self, name: Str, ticket: Ticket, cost: Cost) {
   claim @cost_at(name, ticket) == cost and differs_only_at(old self, self, name, ticket)
-  claim keeps_savings(old self, self)
+  claim has_same_savings(old self, self) and has_same_turn(old self, self)
 
   weight = @settings_of(name).weight
   edit batch = @waiting.get_or_insert(name, Batch { weight, oldest: Head { ticket, cost } })
   _ = batch.costs.put(ticket, cost)
-  if ticket < batch.oldest.ticket { batch.oldest = Head { ticket, cost } }
+  if ticket <= batch.oldest.ticket { batch.oldest = Head { ticket, cost } }
 }
 
 // If this new job refills the batch that has just been emptied, the batch gets what it would have
 // had with the job queued all along. Returns whether that includes the latest turn.
 pub fn Batches.refill(edit self, name: Str, ticket: Ticket, cost: Cost) -> Bool {
+  spec is_refill = old @emptied?.name == name
+
+  proved require @cost_at(name, ticket) is not none and @has_each_job_once()
+  claim has_same_costs(old self, self)
+  claim if not is_refill { not result and identical(self, old self) }
+  claim if is_refill { not @awaits_refill() }
+  claim if result {
+    (old self).is_turn_open() and @retaken is not none
+  } else {
+    @retaken == old @retaken
+  }
+
+  claim every other: Ticket { @prepaid_for(other) == (old self).prepaid_for(other) }
+  claim every batch: Text, other: Ticket, retaken: Rounds? {
+    if other != ticket and @cost_at(batch, other) is not none {
+      @saved_for(batch, other, retaken) == (old self).saved_for(batch, other, retaken)
+    }
+  }
+
+  // Unless rounds are granted, it only has what its batch had left, and pays out of that.
+  claim if result and @retaken == 0 { @total_credit(0) < (old self).total_credit(0) }
+  claim if not (old self).is_turn_open() {
+    @total_credit(@retaken) == (old self).total_credit(@retaken)
+  }
+
   if @emptied?.name != name { return false }
   Emptied { weight, credit, rounds, .. } = @emptied.take() else panic("it has this name")
   price = i128(cost) * credits_per_ms
@@ -112,20 +153,38 @@ pub fn Batches.refill(edit self, name: Str, ticket: Ticket, cost: Cost) -> Bool 
   }
 
   // A move may have put an older job in the batch meanwhile.
-  @parted.get_or_insert(ticket, []).push(Parted { from: name, savings: Savings.of(saved) })
+  @keep_for(ticket, Parted { from: name, savings: Savings.of(saved) })
   @rejoin(name)
   is_in_time
 }
 
 pub fn Batches.awaits_refill(self) -> Bool { @emptied is not none }
 
-// No refill can take the first job's turn after this.
-pub fn Batches.confirm_turn(edit self) {
-  if edit @emptied is some(emptied) { emptied.rounds = 0 }
+// A refill has to be due in fewer than these rounds to take the latest turn.
+fn Batches.note_rounds(edit self, rounds: Rounds) {
+  claim identical(self, Batches { ..old self, emptied: @emptied })
+    and has_same_costs(old self, self)
+  claim has_same_savings(old self, self) and @awaits_refill() == (old self).awaits_refill()
+  claim @is_turn_open() == (@awaits_refill() and rounds > 0)
+
+  if edit @emptied is some(emptied) { emptied.rounds = rounds }
 }
 
+// No refill can take the first job's turn after this.
+pub fn Batches.confirm_turn(edit self) { @note_rounds(0) }
+
 // A batch that's still empty when a worker comes free saves nothing.
-pub fn Batches.forget_emptied(edit self) { @emptied = none }
+pub fn Batches.forget_emptied(edit self) {
+  claim identical(self, Batches { ..old self, emptied: none })
+  claim has_same_costs(old self, self)
+  claim every name: Text, ticket: Ticket, retaken: Rounds? {
+    @saved_for(name, ticket, retaken) == (old self).saved_for(name, ticket, retaken)
+  }
+
+  claim @total_credit(@retaken) <= (old self).total_credit(@retaken)
+
+  @emptied = none
+}
 
 pub fn Batches.has_jobs(self, name: Str) -> Bool { @waiting.has(name) }
 
@@ -145,7 +204,12 @@ pub fn Batches.tickets(self, name: Str) -> List<Ticket> {
 
 // Removes a job that was handed out, and remembers its batch if it was the last there.
 pub fn Batches.hand_out(edit self, name: Str, ticket: Ticket) {
-  proved require @cost_at(name, ticket) is not none
+  proved require @cost_at(name, ticket) is not none and @has_each_job_once()
+  claim @cost_at(name, ticket) is none and differs_only_at(old self, self, name, ticket)
+  claim heads_keep_savings(old self, self) and @retaken == old @retaken
+  claim @total_credit(@retaken)
+    <= (old self).total_credit(@retaken) - (old self).prepaid_for(ticket)
+  claim @awaits_refill() or @has_jobs(name)
 
   weight = @waiting[name].weight
   credit = @waiting[name].savings.amount(@retaken)
@@ -156,25 +220,68 @@ pub fn Batches.hand_out(edit self, name: Str, ticket: Ticket) {
 // Removes a job that was handed out or canceled. What's left in its batch passes to the next job
 // there, but savings that a move has parted from their batch go with the job.
 pub fn Batches.remove(edit self, name: Str, ticket: Ticket) {
-  proved require @cost_at(name, ticket) is not none
+  proved require @cost_at(name, ticket) is not none and @has_each_job_once()
   claim @cost_at(name, ticket) is none and differs_only_at(old self, self, name, ticket)
-  claim every other: Text { other == name or @head(other) == (old self).head(other) }
-  claim (old self).head(name).ticket == ticket or @head(name) == (old self).head(name)
-  claim keeps_savings(old self, self)
+  claim heads_keep_savings(old self, self) and has_same_turn(old self, self)
+  claim every other: Ticket {
+    other == ticket or @prepaid_for(other) == (old self).prepaid_for(other)
+  }
+
+  claim every retaken: Rounds? {
+    lost = (old self).prepaid_for(ticket)
+      + if @has_jobs(name) { 0 } else { (old self).credit(name, retaken) }
+    @total_credit(retaken) <= (old self).total_credit(retaken) - lost
+  }
+
+  @drop_savings_of(ticket)
+  @take_out(name, ticket)
+  @rejoin(name)
+}
+
+fn Batches.drop_savings_of(edit self, ticket: Ticket) {
+  claim has_same_costs(old self, self) and has_same_turn(old self, self)
+  claim every name: Text, retaken: Rounds? {
+    @credit(name, retaken) == (old self).credit(name, retaken)
+  }
+
+  claim every other: Ticket {
+    other == ticket or @prepaid_for(other) == (old self).prepaid_for(other)
+  }
+
+  claim every other: Ticket, retaken: Rounds? {
+    other == ticket or @kept_for(other, retaken) == (old self).kept_for(other, retaken)
+  }
+
+  claim every retaken: Rounds? {
+    @total_credit(retaken) <= (old self).total_credit(retaken) - (old self).prepaid_for(ticket)
+  }
 
   if @parted.swap_remove(ticket) is not none { @note_removal() }
   if @prepaid.swap_remove(ticket) is not none { @note_removal() }
-  @take_out(name, ticket)
 }
 
 fn Batches.take_out(edit self, name: Str, ticket: Ticket) {
   proved require @cost_at(name, ticket) is not none
+  claim @cost_at(name, ticket) is none and differs_only_at(old self, self, name, ticket)
+  claim has_same_turn(old self, self)
+  claim every other: Ticket { @prepaid_for(other) == (old self).prepaid_for(other) }
+  claim every other: Ticket, retaken: Rounds? {
+    @kept_for(other, retaken) == (old self).kept_for(other, retaken)
+  }
+
+  claim every other: Text, retaken: Rounds? {
+    if @has_jobs(other) { @credit(other, retaken) == (old self).credit(other, retaken) }
+  }
+
+  claim every retaken: Rounds? {
+    lost = if @has_jobs(name) { 0 } else { (old self).credit(name, retaken) }
+    @total_credit(retaken) == (old self).total_credit(retaken) - lost
+  }
 
   edit batch = @waiting[name]
   _ = batch.costs.remove(ticket)
   if batch.costs.first() is some(oldest) {
     batch.oldest = Head { ticket: oldest.key, cost: oldest.value }
-    @rejoin(name)
   } else {
     @waiting.swap_remove(name)
     @note_removal()
@@ -184,45 +291,76 @@ fn Batches.take_out(edit self, name: Str, ticket: Ticket) {
 // Moves a job. A batch's credit was saved for its oldest job, so it's set aside for that job if
 // another is about to take its place.
 pub fn Batches.move(edit self, from: Str, to: Str, ticket: Ticket) {
-  proved require from != to and @cost_at(from, ticket) is not none
-  claim @cost_at(from, ticket) is none and @cost_at(to, ticket) == (old self).cost_at(from, ticket)
-  claim every name: Text, other: Ticket {
-    (other == ticket and (name == from or name == to))
-      or @cost_at(name, other) == (old self).cost_at(name, other)
-  }
+  proved require from != to and @cost_at(from, ticket) is not none and @has_each_job_once()
+  claim is_move(old self, self, from, to, ticket)
 
-  // Every job has just what was saved for it before, wherever it now stands.
-  claim every name: Text, other: Ticket {
-    if (old self).cost_at(name, other) is not none {
-      @saved_for(if other == ticket { to } else { name }, other)
-        == (old self).saved_for(name, other)
-    }
-  }
-
-  claim @total_credit() == (old self).total_credit()
-
-  cost = @waiting[from].costs.get(ticket) else panic("the job is in this batch")
   if @waiting[from].oldest.ticket == ticket { @set_aside(from) }
   if @waiting.get(to) is some(batch) and batch.oldest.ticket > ticket { @set_aside(to) }
+  prove only_regroups(old self, self)
+  @relocate(from, to, ticket)
+  spec moved = self
+  prove @has_each_job_once()
+  @rejoin(from)
+  @rejoin(to)
+  prove only_regroups(moved, self)
+}
+
+fn Batches.relocate(edit self, from: Str, to: Str, ticket: Ticket) {
+  proved require from != to and @cost_at(from, ticket) is not none and @has_each_job_once()
+  proved require every retaken: Rounds? {
+    (@head(from)?.ticket != ticket or @credit(from, retaken) == 0)
+      and ((@head(to)?.ticket else ticket) < ticket or @credit(to, retaken) == 0)
+  }
+
+  claim is_move(old self, self, from, to, ticket)
+
+  cost = @waiting[from].costs.get(ticket) else panic("the job is in this batch")
   @take_out(from, ticket)
   @add(to, ticket, cost)
-  @rejoin(to)
+  prove every name: Text {
+    name == from or name == to or @head(name) == (old self).head(name)
+  }
+
+  prove (old self).head(from)?.ticket == ticket or @head(from) == (old self).head(from)
+  prove if (old self).head(to) is some(head) and head.ticket < ticket { @head(to) == head }
 }
 
 fn Batches.set_aside(edit self, name: Str) {
-  proved require @has_jobs(name)
+  proved require @has_jobs(name) and @has_each_job_once()
+  claim only_regroups(old self, self)
+  claim every other: Text, retaken: Rounds? {
+    @credit(other, retaken) == if other == name { 0 } else { (old self).credit(other, retaken) }
+  }
 
   edit batch = @waiting[name]
   if batch.savings == Savings {} { return }
   savings = replace(edit batch.savings, Savings {})
-  @parted.get_or_insert(batch.oldest.ticket, []).push(Parted { from: name, savings })
+  @keep_for(copy batch.oldest.ticket, Parted { from: name, savings })
+}
+
+fn Batches.keep_for(edit self, ticket: Ticket, take part: Parted) {
+  spec savings = old part.savings
+
+  claim identical(self, Batches { ..old self, parted: @parted })
+  claim every retaken: Rounds? {
+    @total_credit(retaken) == (old self).total_credit(retaken) + savings.exact_amount(retaken)
+  }
+
+  claim every other: Ticket, retaken: Rounds? {
+    @kept_for(other, retaken)
+      == (old self).kept_for(other, retaken)
+        + if other == ticket { savings.exact_amount(retaken) } else { 0 }
+  }
+
+  @parted.get_or_insert(ticket, []).push(part)
 }
 
 // If a job is the oldest again in the batch that saved for it, it's as if it had never been moved.
 fn Batches.rejoin(edit self, name: Str) {
-  proved require @has_jobs(name)
+  proved require @has_each_job_once()
+  claim only_regroups(old self, self)
 
-  edit batch = @waiting[name]
+  edit batch = @waiting.get(name) else return
   if batch.savings != Savings {} { return }
   edit parts = @parted.get(batch.oldest.ticket) else return
   at = parts.find_where(part => part.from == name) else return
@@ -231,6 +369,10 @@ fn Batches.rejoin(edit self, name: Str) {
 
 // A Map keeps the room of what's removed from it, so this frees that when it may be more than half.
 fn Batches.note_removal(edit self) {
+  claim has_same_costs(old self, self)
+    and every name: Text { @settings_of(name) == (old self).settings_of(name) }
+  claim has_same_savings(old self, self) and has_same_turn(old self, self)
+
   if @removals < @waiting.size + @settings.size + @parted.size + @prepaid.size {
     @removals += 1
   } else {
@@ -247,17 +389,41 @@ fn Batches.note_removal(edit self) {
 pub fn Batches.take_turn(edit self) -> Ticket {
   proved require not @is_empty()
   claim has_same_costs(old self, self)
-  claim any name: Text { @has_jobs(name) and @head(name).ticket == result }
-
-  // Each other batch has saved some more, unless the turn was paid for out of earlier savings.
-  claim every name: Text {
-    if @has_jobs(name) and @head(name).ticket != result { is_nearer_turn(old self, self, name) }
-  }
+  claim any name: Text { @head(name)?.ticket == result }
+  claim @awaits_refill() == (old self).awaits_refill()
+  claim is_turn_for(result, old self, self)
 
   @settle()
+  spec settled = self
+  prove every other: Text, ticket: Ticket {
+    @shortfall(other, ticket, none) == (old self).shortfall(other, ticket, old @retaken)
+  }
+
+  prove every other: Text { @head(other) == (old self).head(other) }
+
   (name, rounds) = @find_payer()
   if rounds > 0 { @grant(rounds) }
-  if edit @emptied is some(emptied) { emptied.rounds = rounds }
+  prove rounds == 0 or @total_credit(0) == settled.total_credit(none)
+  @note_rounds(rounds)
+  ticket = @pay(name)
+  prove @head(name)?.ticket == ticket and settled.head(name)?.ticket == ticket
+  prove is_turn_for(ticket, settled, self)
+  ticket
+}
+
+// Has a batch pay for its oldest job, and returns that job's ticket.
+fn Batches.pay(edit self, name: Str) -> Ticket {
+  proved require @has_jobs(name) and @waiting[name].due(@prepaid).0 == 0
+  claim has_same_costs(old self, self) and @head(name)?.ticket == result
+  claim identical(self, Batches { ..old self, waiting: @waiting })
+  claim every other: Text, retaken: Rounds? {
+    (other == name and retaken is none)
+      or @credit(other, retaken) == (old self).credit(other, retaken)
+  }
+
+  claim @total_credit(0) == (old self).total_credit(0)
+  claim @total_credit(none) - @prepaid_for(result) < (old self).total_credit(none)
+
   edit payer = @waiting[name]
   (ticket, price) = payer.bill(@prepaid)
   payer.savings.credit = change(price, payer.savings.credit, payer.weight)
@@ -266,39 +432,101 @@ pub fn Batches.take_turn(edit self) -> Ticket {
 
 // Puts savings right if the last turn was retaken, and makes those that moves have parted prepaid.
 fn Batches.settle(edit self) {
-  retaken = @retaken.take()
-  if retaken is not none {
-    for _, edit batch in @waiting { batch.savings.credit = batch.savings.amount(retaken) }
+  claim has_same_costs(old self, self) and @emptied == old @emptied
+  claim @retaken is none and @parted.is_empty()
+  claim @total_credit(none) == (old self).total_credit(old @retaken)
+  claim every name: Text { @credit(name, none) == (old self).credit(name, old @retaken) }
+  claim every ticket: Ticket {
+    @prepaid_for(ticket) == (old self).kept_for(ticket, old @retaken)
   }
 
-  for ticket, parts in replace(edit @parted, Map()) {
-    for part in parts {
-      @prepaid[ticket] = sum_of(@prepaid.get(ticket) else 0, part.savings.amount(retaken))
+  retaken = @retaken.take()
+  if retaken is not none { @put_right(retaken) }
+  prepay(edit @prepaid, replace(edit @parted, Map()), retaken)
+}
+
+fn Batches.put_right(edit self, retaken: Rounds?) {
+  claim identical(self, Batches { ..old self, waiting: @waiting })
+    and has_same_costs(old self, self)
+  claim every name: Text { @credit(name, none) == (old self).credit(name, retaken) }
+  claim @batches_credit(none) == (old self).batches_credit(retaken)
+
+  for _, edit batch in @waiting { batch.savings.credit = batch.savings.amount(retaken) }
+}
+
+fn prepay(edit prepaid: Prepaid, parted: Map<Ticket, List<Parted>>, retaken: Rounds?) {
+  claim prepaid.values().sum()
+    == (old prepaid).values().sum() + parted.values().sum(parts => sum_of_parts(parts, retaken))
+  claim every ticket: Ticket {
+    (prepaid.get(ticket) else 0)
+      == ((old prepaid).get(ticket) else 0) + sum_of_parts(parted.get(ticket) else [], retaken)
+  }
+
+  for at in 0..parted.size {
+    invariant prepaid.values().sum()
+      == (old prepaid).values().sum()
+        + parted.values()[..at].sum(parts => sum_of_parts(parts, retaken))
+    invariant every ticket: Ticket {
+      (prepaid.get(ticket) else 0)
+        == ((old prepaid).get(ticket) else 0)
+          + if parted.position(ticket) is some(place) and place < at {
+            sum_of_parts(parted.value_at(place), retaken)
+          } else {
+            0
+          }
     }
+
+    (ticket, amount) = (parted.key_at(at), amount_of(parted.value_at(at), retaken))
+    if amount > 0 { prepaid[ticket] = sum_of(prepaid.get(ticket) else 0, amount) }
   }
 }
 
-fn Batches.grant(edit self, rounds: i128) {
+fn amount_of(parts: [Parted], retaken: Rounds?) -> Credit {
+  claim result == sum_of_parts(parts, retaken)
+
+  var amount: Credit = 0
+  for at, part in parts {
+    invariant amount == sum_of_parts(parts[..at], retaken)
+
+    amount = sum_of(amount, part.savings.amount(retaken))
+  }
+
+  amount
+}
+
+fn Batches.grant(edit self, rounds: Rounds) {
   proved require rounds >= 1 and every _, batch in @waiting { rounds <= batch.due(@prepaid).0 }
+  claim has_same_costs(old self, self)
+  claim identical(self, Batches { ..old self, waiting: @waiting })
   claim every name: Text { @has_jobs(name) == (old self).has_jobs(name) }
   claim every name, was in old @waiting {
+    earlier = was.savings.credit
     identical(@waiting[name].costs, was.costs)
+      and @waiting[name].oldest == was.oldest
       and @waiting[name].weight == was.weight
-      and @waiting[name].savings.credit == was.savings.credit + rounds * was.weight
+      and @waiting[name].savings.credit == earlier + rounds * was.weight
+      and @waiting[name].savings.earlier == earlier
+      and @waiting[name].savings.rate == was.weight
   }
 
-  claim every name: Text {
-    if @has_jobs(name) { @shortfall(name) < (old self).shortfall(name) }
+  claim @batches_credit(0) == (old self).batches_credit(none)
+
+  // The first round brings each batch's oldest job nearer.
+  claim every name: Text, ticket: Ticket {
+    if @head(name)?.ticket == ticket {
+      saved = (old self).credit(name, none)
+      saved + @prepaid_for(ticket) < (@cost_at(name, ticket) else 0) * credits_per_ms
+        and @credit(name, 0) == saved
+        and @credit(name, 1) > saved
+        and @credit(name, none) > saved
+    }
   }
 
-  for _, edit batch in @waiting {
-    earlier = batch.savings.credit
-    batch.savings = Savings { credit: earlier + rounds * batch.weight, earlier, rate: batch.weight }
-  }
+  for _, edit batch in @waiting { batch.save_up(rounds) }
 }
 
 // Returns the batch that's due soonest, and how many rounds have to go by before then.
-fn Batches.find_payer(self) -> (Text, i128) {
+fn Batches.find_payer(self) -> (Text, Rounds) {
   proved require not @is_empty()
   claim @waiting.has(result.0) and result.1 == @waiting[result.0].due(@prepaid).0
   claim every _, batch in @waiting { result.1 <= batch.due(@prepaid).0 }
@@ -340,58 +568,160 @@ spec fn differs_only_at(a: Batches, b: Batches, batch: Text, place: Ticket) -> B
   }
 }
 
-// A batch's oldest job. Both are 0 if it has none.
-pub data Head { ticket: Ticket, cost: Int }
-
-pub spec fn Batches.head(self, name: Text) -> Head {
-  opaque
-
-  claim if @has_jobs(name) { @cost_at(name, result.ticket) == result.cost }
-  claim every ticket: Ticket {
-    if @cost_at(name, ticket) is not none { result.ticket <= ticket }
+pub spec fn Batches.has_each_job_once(self) -> Bool {
+  every a: Text, b: Text, ticket: Ticket {
+    if @cost_at(a, ticket) is not none and @cost_at(b, ticket) is not none { a == b }
   }
-
-  batch = @waiting.get(name) else return Head { ticket: 0, cost: 0 }
-  oldest = batch.costs.entries().first() else return Head { ticket: 0, cost: 0 }
-  Head { ticket: oldest.key, cost: oldest.value }
 }
 
-pub spec fn Batches.credit(self, name: Text) -> Int {
-  @waiting.get(name)?.savings.amount(@retaken) else 0
+pub spec fn Batches.head(self, name: Text) -> Head? {
+  opaque
+
+  claim (result is not none) == @has_jobs(name)
+  claim if result is some(head) { @cost_at(name, head.ticket) == head.cost }
+  claim every ticket: Ticket {
+    if @cost_at(name, ticket) is not none { result is some(head) and head.ticket <= ticket }
+  }
+
+  @waiting.get(name)?.oldest
+}
+
+// Whether a refill could take the latest turn.
+pub spec fn Batches.is_turn_open(self) -> Bool { @emptied is some(emptied) and emptied.rounds > 0 }
+
+// The rest are about savings. Each is as it would be if the latest turn had been `retaken` with so
+// many rounds. With none of them, it's as it was before that turn.
+
+pub spec fn Batches.credit(self, name: Text, retaken: Rounds?) -> Int {
+  @waiting.get(name)?.savings.exact_amount(retaken) else 0
+}
+
+pub spec fn Batches.prepaid_for(self, ticket: Ticket) -> Int { @prepaid.get(ticket) else 0 }
+
+spec fn sum_of_parts(parts: [Parted], retaken: Rounds?) -> Int {
+  claim result >= 0
+
+  parts.sum(part => part.savings.exact_amount(retaken))
+}
+
+// What a job has kept through moves.
+pub spec fn Batches.kept_for(self, ticket: Ticket, retaken: Rounds?) -> Int {
+  @prepaid_for(ticket)
+    + if @parted.get(ticket) is some(parts) { sum_of_parts(parts, retaken) } else { 0 }
 }
 
 // All that has been saved for a job in this batch.
-pub spec fn Batches.saved_for(self, name: Text, ticket: Ticket) -> Int {
-  own = (@prepaid.get(ticket) else 0)
-    + (@parted.get(ticket)?.sum(part => part.savings.amount(@retaken)) else 0)
-  own + if ticket == @head(name).ticket { @credit(name) } else { 0 }
-}
-
-// What a batch lacks to pay for its oldest job.
-pub spec fn Batches.shortfall(self, name: Text) -> Int {
-  max(0, @head(name).cost * credits_per_ms - @saved_for(name, @head(name).ticket))
-}
-
-pub spec fn Batches.total_credit(self) -> Int {
-  opaque
-
+pub spec fn Batches.saved_for(self, name: Text, ticket: Ticket, retaken: Rounds?) -> Int {
   claim result >= 0
 
-  @waiting.values().sum(batch => batch.savings.amount(@retaken))
-    + @parted.values().sum(parts => parts.sum(part => part.savings.amount(@retaken)))
-    + @prepaid.values().sum()
+  @kept_for(ticket, retaken)
+    + if @head(name)?.ticket == ticket { @credit(name, retaken) } else { 0 }
 }
 
-// No batch has gained credit, and only one that's now empty has lost any.
-pub spec fn keeps_savings(before: Batches, after: Batches) -> Bool {
-  after.total_credit() <= before.total_credit() and every name: Text {
-    if after.has_jobs(name) { after.credit(name) == before.credit(name) }
+spec fn Batches.batches_credit(self, retaken: Rounds?) -> Int {
+  @waiting.values().sum(batch => batch.savings.exact_amount(retaken))
+}
+
+pub spec fn Batches.total_credit(self, retaken: Rounds?) -> Int {
+  opaque
+
+  claim result >= 0 and every ticket: Ticket { result >= @prepaid_for(ticket) }
+
+  @batches_credit(retaken)
+    + @parted.values().sum(parts => sum_of_parts(parts, retaken))
+    + @prepaid.values().sum()
+    + (@emptied?.credit else 0)
+}
+
+pub spec fn has_same_turn(a: Batches, b: Batches) -> Bool {
+  a.retaken == b.retaken and a.emptied == b.emptied
+}
+
+pub spec fn has_same_totals(a: Batches, b: Batches) -> Bool {
+  (every ticket: Ticket { a.prepaid_for(ticket) == b.prepaid_for(ticket) })
+    and every retaken: Rounds? { a.total_credit(retaken) == b.total_credit(retaken) }
+}
+
+pub spec fn has_same_savings(a: Batches, b: Batches) -> Bool {
+  has_same_totals(a, b)
+    and (every name: Text, retaken: Rounds? { a.credit(name, retaken) == b.credit(name, retaken) })
+    and every ticket: Ticket, retaken: Rounds? {
+      a.kept_for(ticket, retaken) == b.kept_for(ticket, retaken)
+    }
+}
+
+// Savings have only passed between a batch and its oldest job.
+spec fn only_regroups(before: Batches, after: Batches) -> Bool {
+  has_same_costs(before, after)
+    and has_same_turn(before, after)
+    and has_same_totals(before, after)
+    and every name: Text, ticket: Ticket, retaken: Rounds? {
+      if before.cost_at(name, ticket) is not none {
+        after.saved_for(name, ticket, retaken) == before.saved_for(name, ticket, retaken)
+      }
+    }
+}
+
+// This job has changed batches. Every job has just what was saved for it before, wherever it now
+// stands.
+pub spec fn is_move(before: Batches, after: Batches, from: Text, to: Text, ticket: Ticket) -> Bool {
+  after.cost_at(from, ticket) is none
+    and after.cost_at(to, ticket) == before.cost_at(from, ticket)
+    and (every name: Text, other: Ticket {
+      (other == ticket and (name == from or name == to))
+        or after.cost_at(name, other) == before.cost_at(name, other)
+    })
+    and has_same_turn(before, after)
+    and has_same_totals(before, after)
+    and every name: Text, other: Ticket, retaken: Rounds? {
+      if before.cost_at(name, other) is not none {
+        after.saved_for(if other == ticket { to } else { name }, other, retaken)
+          == before.saved_for(name, other, retaken)
+      }
+    }
+}
+
+// Each batch's oldest job has the same savings, if it's still waiting.
+pub spec fn heads_keep_savings(before: Batches, after: Batches) -> Bool {
+  every name: Text, ticket: Ticket, retaken: Rounds? {
+    if before.head(name)?.ticket == ticket and after.cost_at(name, ticket) is not none {
+      after.saved_for(name, ticket, retaken) == before.saved_for(name, ticket, retaken)
+    }
   }
 }
 
-// This batch lacks less than it did, or else the others have less to spend before the next round.
-pub spec fn is_nearer_turn(before: Batches, after: Batches, name: Text) -> Bool {
-  after.shortfall(name) < before.shortfall(name)
-    or (after.shortfall(name) == before.shortfall(name)
-      and after.total_credit() < before.total_credit())
+// What a job in this batch lacks to take a turn.
+pub spec fn Batches.shortfall(self, name: Text, ticket: Ticket, retaken: Rounds?) -> Int {
+  max(0, (@cost_at(name, ticket) else 0) * credits_per_ms - @saved_for(name, ticket, retaken))
+}
+
+// Either the turn was paid for out of earlier savings, or each round of it brought each batch's
+// oldest job nearer to a turn of its own.
+pub spec fn is_turn_for(payer: Ticket, before: Batches, after: Batches) -> Bool {
+  total = before.total_credit(before.retaken)
+  after.retaken is none
+    and (not after.is_turn_open() or after.total_credit(0) == total)
+    and every name: Text, ticket: Ticket {
+      if before.head(name)?.ticket == ticket {
+        lacked = before.shortfall(name, ticket, before.retaken)
+        lacks = after.shortfall(name, ticket, none)
+        if after.is_turn_open() {
+          after.shortfall(name, ticket, 1) < lacked
+            and after.shortfall(name, ticket, 0) == lacked
+            and (ticket == payer or lacks < lacked)
+        } else {
+          ticket == payer
+            or lacks < lacked
+            or (lacks == lacked and after.total_credit(none) - after.prepaid_for(payer) < total)
+        }
+      }
+    }
+}
+
+pub proof fn Batches.saves_more(self, name: Text, ticket: Ticket, rounds: Rounds) {
+  claim rounds == 0 or @saved_for(name, ticket, rounds) >= @saved_for(name, ticket, 1)
+
+  if rounds > 0 and @parted.get(ticket) is some(parts) {
+    sum_le(parts, part => part.savings.exact_amount(1), part => part.savings.exact_amount(rounds))
+  }
 }

@@ -18,6 +18,8 @@ pub fn Savings.of(credit: Credit) -> Savings { Savings { credit, earlier: credit
 
 // `retaken` is how many rounds the latest turn has now, if it was taken again.
 pub fn Savings.amount(self, retaken: Rounds?) -> Credit {
+  claim result == @exact_amount(retaken)
+
   rounds = retaken else return @credit
   sum_of(@earlier, rounds.checked_mul(@rate) else counter_is_full())
 }
@@ -26,6 +28,11 @@ pub fn sum_of(a: Credit, b: Credit) -> Credit { a.checked_add(b) else counter_is
 
 // How many more rounds it takes to save up this price.
 pub fn rounds_short(price: Credit, credit: Credit, weight: Weight) -> Rounds {
+  claim (result == 0) == (credit >= price)
+  claim if result > 0 {
+    credit + (result - 1) * weight < price <= credit + result * weight
+  }
+
   if credit >= price { 0 } else { (price - credit - 1) / weight + 1 }
 }
 
@@ -35,4 +42,21 @@ pub fn change(price: Credit, credit: Credit, weight: Weight) -> Credit {
   proved require credit >= price
 
   min(credit - price, weight - 1)
+}
+
+pub spec fn Savings.exact_amount(self, retaken: Rounds?) -> Int {
+  opaque
+
+  claim result >= 0
+  claim if retaken is some(rounds) {
+    (rounds > 0 and @rate > 0) or result == @earlier
+  } else {
+    result == @credit
+  }
+
+  claim if retaken is some(rounds) and rounds >= 1 {
+    result >= @earlier + @rate and (rounds > 1 or result == @earlier + @rate)
+  }
+
+  if retaken is some(rounds) { @earlier + rounds * @rate } else { @credit }
 }

@@ -1,6 +1,6 @@
 // One customer's queue of jobs, and the credit that pays for them.
 
-import ./account { Account, has_paid, has_saved, keeps_credit }
+import ./account { Account, at_most_refills, has_paid, has_saved, keeps_credit }
 import ./batches { Settings }
 import ./queue { Queue, Queued }
 
@@ -76,8 +76,13 @@ pub fn Customer.add(edit self, id: Str, cost: Cost, batch: Str = "") -> Ticket {
   claim @queue.advances_from(old @queue)
   claim (old @queue).get(result) is none and @is_waiting()
   claim keeps_credit((old self).account(), @account()) and @weight == old @weight
-  claim if (old self).is_waiting() { @account() == (old self).account() }
-  claim @credit == old @credit + if (old self).is_waiting() { 0 } else { @weight }
+  claim if (old self).is_waiting() {
+    at_most_refills((old self).account(), @account())
+  } else {
+    @credit == old @credit + @weight and @first_ticket() == result
+  }
+
+  claim if @awaits_refill() { (old self).awaits_refill() }
   claim @queue.get(result) is some(job) and job.id == id and job.cost == cost and job.batch == batch
   claim @queue.get(result)?.granted_before == old @granted  // It has no right to earlier savings.
   claim every other: Ticket {
@@ -92,6 +97,10 @@ pub fn Customer.add(edit self, id: Str, cost: Cost, batch: Str = "") -> Ticket {
   ticket
 }
 
+// Whether the last job that they were handed emptied its batch, and it's not too late to refill
+// that.
+pub fn Customer.awaits_refill(self) -> Bool { @queue.batches.awaits_refill() }
+
 pub fn Customer.can_pay(self) -> Bool { @is_waiting() and @credit >= @first_price }
 
 // How many more rounds' grants it takes to pay for the first job.
@@ -105,7 +114,7 @@ pub fn Customer.rounds_short(self) -> i128 {
 }
 
 pub fn Customer.save_up(edit self, rounds: i128) {
-  proved require 1 <= rounds <= @rounds_short()
+  proved require 1 <= rounds <= @rounds_short() and not @queue.may_change_first()
   claim has_saved((old self).account(), @account(), rounds)
   claim identical(@queue, old @queue)
 
@@ -119,6 +128,8 @@ pub fn Customer.save_up(edit self, rounds: i128) {
 // round's grant, or savings for a canceled job could pay for a burst of small ones.
 pub fn Customer.pay_for_first(edit self) -> Queued {
   require @can_pay()
+  proved require not @queue.may_change_first()
+  claim @is_waiting() or @awaits_refill()
   claim has_paid((old self).account(), @account())
   claim @credit < @weight and @queue.advances_from(old @queue)
   claim result.cost * credits_per_ms == (old self).account().first_price
@@ -146,6 +157,15 @@ pub fn Customer.forfeit_if_idle(edit self) {
 
 // A worker has come free, so it's too late to refill what the last one emptied.
 pub fn Customer.settle_last_turn(edit self) {
+  claim @account() == Account {
+    ..(old self).account(),
+    credit: if @is_waiting() { old @credit } else { 0 },
+    may_change_first: false,
+  }
+
+  claim identical(@queue.jobs, old @queue.jobs) and @queue.advances_from(old @queue)
+  claim not @awaits_refill()
+
   @queue.forget_emptied()
   @forfeit_if_idle()
 }
@@ -153,7 +173,7 @@ pub fn Customer.settle_last_turn(edit self) {
 // Removes jobs without paying for them.
 pub fn Customer.cancel(edit self, tickets: [Ticket]) {
   proved require @is_waiting()
-  claim @queue.advances_from(old @queue)
+  claim @queue.advances_from(old @queue) and @awaits_refill() == (old self).awaits_refill()
   claim every ticket: Ticket {
     @queue.get(ticket) == if tickets.has(ticket) { none } else { (old @queue).get(ticket) }
   }
@@ -186,6 +206,7 @@ pub fn Customer.set_weight(edit self, weight: Weight) {
 
 pub fn Customer.set_batch(edit self, batch: Str, settings: Settings) {
   claim @account() == (old self).account() and @queue.advances_from(old @queue)
+  claim @awaits_refill() == (old self).awaits_refill()
 
   @queue.set_batch(batch, settings)
 }
@@ -198,6 +219,7 @@ pub fn Customer.move(edit self, ticket: Ticket, batch: Str) {
   }
 
   claim @account() == (old self).account() and @queue.advances_from(old @queue)
+  claim @awaits_refill() == (old self).awaits_refill()
 
   @queue.move(ticket, batch)
 }
@@ -232,5 +254,6 @@ pub spec fn Customer.account(self) -> Account {
     first_ticket: @first_ticket(),
     first_price: (first?.cost else 0) * credits_per_ms,
     granted_while_waiting: if first is some(job) { @granted - job.granted_before } else { 0 },
+    may_change_first: @queue.may_change_first(),
   }
 }

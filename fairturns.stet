@@ -8,7 +8,7 @@ must only panic explicitly
 
 import ./batches { Batches, Settings }
 import ./customer
-import ./rotation { Rotation }
+import ./rotation { Rotation, has_same_savings }
 
 pub type Weight = customer.Weight
 pub type Cost = customer.Cost
@@ -267,6 +267,9 @@ export fn Scheduler.move(edit self, id: Str, batch: Str) fails Refusal {
   claim if fails { identical(self, old self) }
   claim @status(id) == (old self).status(id) and @ticket_of(id) == (old self).ticket_of(id)
   claim every other: Text { other == id or is_untouched(old self, self, other) }
+
+  // Every job has just what its customer's batches had saved for it.
+  claim has_same_savings(old @rotation, @rotation)
 
   // Everyone keeps their credit and their first job.
   claim every name: Text { @rotation.account(name) == (old @rotation).account(name) }

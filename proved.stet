@@ -27,6 +27,13 @@ fn Call.cancels(self, job: Job) -> Bool {
   self == :cancel(job.id) or self == :cancel_batch(job.customer, job.batch)
 }
 
+spec fn Call.submits_for(self, name: Text) -> Bool {
+  match self {
+    :submit(owner, _, _) | :submit_to(owner, _, _, _) => owner == name
+    else => false
+  }
+}
+
 // A waiting job as this call should leave it. Only a move that isn't refused changes its batch.
 fn Call.leaves(self, farm: Scheduler, take job: Job) -> Job {
   if self is :move(id, batch) and id == job.id and not farm.is_canceled(job.customer, batch) {
@@ -72,11 +79,15 @@ fn make(edit farm: Scheduler, call: Call) -> Job? {
     }
   }
 
-  // A customer's first job goes before their others.
+  // A customer's first job goes before their others, unless a refill takes its turn.
   claim every name: Text, id: Text {
     is_canceled = call == :cancel(id)
       or (call is :cancel_batch(owner, batch) and (old farm).is_in_batch(owner, batch, id))
-    if (old farm).is_first(name, id) and not is_canceled and result?.id != id {
+    may_be_refill = call.submits_for(name) and (old farm.rotation).account(name).may_change_first
+    if (old farm).is_first(name, id)
+        and not is_canceled
+        and not may_be_refill
+        and result?.id != id {
       farm.is_first(name, id) and result?.customer != name
     }
   }
@@ -190,6 +201,7 @@ pub fn is_handed_out_in_the_end(edit farm: Scheduler, job: Job) -> Bool {
       way_to(farm.rotation, job.customer, ticket).distance.from_oldest,
       way_to(farm.rotation, job.customer, ticket).distance.shortfall,
       way_to(farm.rotation, job.customer, ticket).distance.batches_credit,
+      way_to(farm.rotation, job.customer, ticket).distance.stage,
       way_to(farm.rotation, job.customer, ticket).shortfall,
       way_to(farm.rotation, job.customer, ticket).place,
       way_to(farm.rotation, job.customer, ticket).front_credit,
@@ -294,6 +306,7 @@ pub fn small_job_gets_its_turn(
     invariant farm.has_waiting(current) and is_same_job(current, job)
     invariant farm.is_first(job.customer, job.id)
       and latest.account(job.customer).first_price == price
+      and not latest.account(job.customer).may_change_first
     invariant if applies { terms.hold_in(start) and terms.hold_in(farm.rotation) }
     invariant if applies { terms.i_keep_up(start, farm.rotation, 0) }
     invariant if applies { terms.rival_keeps_within(start, farm.rotation, theirs) }
@@ -441,11 +454,14 @@ spec fn price_withdrawn(now: Rotation, call: Call, name: Text) -> Int {
   }
 }
 
-// A waiting customer has the same first job, unless its price was withdrawn.
+// A waiting customer has the same first job, unless its price was withdrawn or it could be
+// refilled.
 spec fn keeps_first(before: Rotation, after: Rotation, name: Text, withdrawn: Int) -> Bool {
   if before.is_waiting(name) {
     is_same = after.account(name).first_ticket == before.account(name).first_ticket
     withdrawn == before.account(name).first_price
-      or (withdrawn == 0 and after.is_waiting(name) and is_same)
+      or (withdrawn == 0
+        and after.is_waiting(name)
+        and (is_same or before.account(name).may_change_first))
   }
 }

@@ -4,7 +4,8 @@ part proofs/distance
 
 import sorted { SortedMap }
 import ./account { Distance }
-import ./batches { Batches, Settings, is_nearer_turn, keeps_savings }
+import ./batches { Batches, Settings, has_same_turn, heads_keep_savings }
+import ./credit { Rounds }
 import ./customer { Cost, Ticket, counter_is_full, credits_per_ms }
 
 // `granted_before` is all the credit that its customer had been granted when the job was queued.
@@ -53,7 +54,14 @@ pub fn Queue.add(edit self, take job: Queued) -> Ticket {
 
   claim @get(result) == old job
   claim every other: Ticket { other == result or @get(other) == (old self).get(other) }
-  claim @first_ticket == if (old self).is_empty() { result } else { old @first_ticket }
+  claim if (old self).is_empty() { @first_ticket == result and not @may_change_first() }
+  claim (@first_ticket == result and not @may_change_first()) or @first_ticket == old @first_ticket
+  claim if not (old self).is_empty() and not (old self).may_change_first() {
+    @first_ticket == old @first_ticket
+  }
+
+  claim if @may_change_first() { (old self).may_change_first() }
+  claim if @batches.awaits_refill() { (old @batches).awaits_refill() }
   claim @advances_from(old self)
 
   ticket = @next_ticket
@@ -65,14 +73,17 @@ pub fn Queue.add(edit self, take job: Queued) -> Ticket {
   // it.
   if @jobs.is_empty() { @batches.confirm_turn() }
   _ = @jobs.put(ticket, job)
+  proof oldest_is_head(old self)
   proof oldest_is_head(self)
+  proof if @batches.retaken is some(rounds) { more_rounds_save_more(self, rounds) }
   proof each_job_advances(old self, self)
   ticket
 }
 
 // Removes the first job, to be handed out. The batch whose turn it is gives the next.
 pub fn Queue.pop_first(edit self) -> Queued {
-  proved require not @is_empty()
+  proved require not @is_empty() and not @may_change_first()
+  claim if @is_empty() { @batches.awaits_refill() }
   claim (old self).first() == result and @get(old @first_ticket) is none
   claim every other: Ticket {
     other == old @first_ticket or @get(other) == (old self).get(other)
@@ -86,15 +97,11 @@ pub fn Queue.pop_first(edit self) -> Queued {
     @batches.cost_at(oldest.value.batch, oldest.key) is not none
   }
 
+  prove if @batches.head(job.batch) is some(head) { @jobs.get(head.ticket) is not none }
+
   @first_ticket = if @jobs.is_empty() { 0 } else { @batches.take_turn() }
   proof oldest_is_head(old self)
   proof oldest_is_head(self)
-  prove if @get((old self).oldest_ticket()) is some(oldest) {
-    @oldest_ticket() == (old self).oldest_ticket()
-      and (@first_ticket == @oldest_ticket()
-        or is_nearer_turn(old @batches, @batches, oldest.batch))
-  }
-
   proof each_job_advances(old self, self)
   job
 }
@@ -109,12 +116,17 @@ pub fn Queue.cancel(edit self, tickets: [Ticket]) {
 
   claim @first_ticket
     == if tickets.has(old @first_ticket) { @oldest_ticket() } else { old @first_ticket }
-  claim @advances_from(old self)
+  claim @advances_from(old self) and has_same_turn(old @batches, @batches)
 
   for at, ticket in tickets {
-    invariant @jobs.is_valid() and keeps_savings(old @batches, @batches)
-    invariant every batch: Text {
-      if @batches.has_jobs(batch) { (old @batches).has_jobs(batch) }
+    invariant @jobs.is_valid() and has_same_turn(old @batches, @batches)
+    invariant heads_keep_savings(old @batches, @batches)
+    invariant every retaken: Rounds? {
+      @batches.total_credit(retaken) <= (old @batches).total_credit(retaken)
+    }
+
+    invariant if @jobs.has(@first_ticket) {
+      @batches.prepaid_for(@first_ticket) == (old @batches).prepaid_for(@first_ticket)
     }
 
     invariant every other: Ticket {
@@ -130,6 +142,7 @@ pub fn Queue.cancel(edit self, tickets: [Ticket]) {
   }
 
   if not @jobs.has(@first_ticket) { @first_ticket = @jobs.first()?.key else 0 }
+  proof oldest_is_head(old self)
   proof oldest_is_head(self)
   proof each_job_advances(old self, self)
 }
@@ -141,6 +154,12 @@ pub fn Queue.move(edit self, ticket: Ticket, batch: Str) {
   claim every other: Ticket { other == ticket or @get(other) == (old self).get(other) }
   claim @first_ticket == old @first_ticket and @advances_from(old self)
   claim if (old self).get(ticket)?.batch == batch { identical(self, old self) }
+  claim has_same_turn(old @batches, @batches)
+
+  // No job gains or loses any savings, whether or not a refill then takes the latest turn.
+  claim every other: Ticket, retaken: Rounds? {
+    @saved_for(other, retaken) == (old self).saved_for(other, retaken)
+  }
 
   edit job = @jobs.get(ticket) else panic("the job is waiting")
   if job.batch == batch { return }
@@ -154,11 +173,21 @@ pub fn Queue.move(edit self, ticket: Ticket, batch: Str) {
 pub fn Queue.set_batch(edit self, batch: Str, settings: Settings) {
   claim identical(@jobs, old @jobs) and @first_ticket == old @first_ticket
   claim @batches.settings_of(batch) == settings and @advances_from(old self)
+  claim has_same_turn(old @batches, @batches)
 
   @batches.set(batch, settings)
+  proof oldest_is_head(old self)
+  proof oldest_is_head(self)
+  proof each_job_advances(old self, self)
 }
 
-pub fn Queue.forget_emptied(edit self) { @batches.forget_emptied() }
+pub fn Queue.forget_emptied(edit self) {
+  claim identical(@jobs, old @jobs) and @first_ticket == old @first_ticket
+  claim not @batches.awaits_refill() and @advances_from(old self)
+
+  @batches.forget_emptied()
+  proof each_job_advances(old self, self)
+}
 
 // The claims above are written in these terms.
 
@@ -179,10 +208,43 @@ pub spec fn Queue.oldest_ticket(self) -> Ticket {
   @jobs.entries().first()?.key else 0
 }
 
-// What the oldest job's batch lacks to pay for it.
-spec fn Queue.oldest_shortfall(self) -> Int {
-  oldest = @get(@oldest_ticket()) else return 0
-  max(0, oldest.cost * credits_per_ms - @batches.credit(oldest.batch))
+// Whether a refill could take the first job's turn.
+pub spec fn Queue.may_change_first(self) -> Bool { not @is_empty() and @batches.is_turn_open() }
+
+// What its customer's batches have saved for a job.
+pub spec fn Queue.saved_for(self, ticket: Ticket, retaken: Rounds?) -> Int {
+  if @get(ticket) is some(job) { @batches.saved_for(job.batch, ticket, retaken) } else { 0 }
+}
+
+// What the oldest job lacks to take a turn.
+spec fn Queue.oldest_shortfall(self, retaken: Rounds?) -> Int {
+  cost = @get(@oldest_ticket())?.cost else 0
+  max(0, cost * credits_per_ms - @saved_for(@oldest_ticket(), retaken))
+}
+
+// While a refill could take the latest turn, that turn doesn't count yet. If it didn't save for the
+// job that's now the oldest, that job counts as lacking more than it costs.
+spec fn Queue.oldest_distance(self) -> Distance {
+  claim result.is_sound()
+
+  is_first = @oldest_ticket() == @first_ticket
+  retaken = @batches.retaken
+  if not @may_change_first() {
+    return Distance {
+      shortfall: if is_first { 0 } else { 1 + @oldest_shortfall(retaken) },
+      batches_credit: @batches.total_credit(retaken) - @batches.prepaid_for(@first_ticket),
+      stage: 2,
+    }
+  }
+
+  lacked = @oldest_shortfall(0)
+  has_saved = @oldest_shortfall(1) < lacked and (is_first or @oldest_shortfall(retaken) < lacked)
+  Distance {
+    shortfall: 1
+      + if has_saved { lacked } else { 1 + (@get(@oldest_ticket())?.cost else 0) * credits_per_ms },
+    batches_credit: @batches.total_credit(0),
+    stage: if is_first { 0 } else { 1 },
+  }
 }
 
 pub spec fn Queue.distance(self, ticket: Ticket) -> Distance {
@@ -191,11 +253,7 @@ pub spec fn Queue.distance(self, ticket: Ticket) -> Distance {
   claim result.is_sound()
 
   if @get(ticket) is none { return Distance {} }
-  Distance {
-    from_oldest: ticket - @oldest_ticket(),
-    shortfall: if @oldest_ticket() == @first_ticket { 0 } else { 1 + @oldest_shortfall() },
-    batches_credit: @batches.total_credit(),
-  }
+  Distance { ..@oldest_distance(), from_oldest: ticket - @oldest_ticket() }
 }
 
 // No job is further from being first, and each is nearer if the first job has changed.

@@ -9,7 +9,7 @@
 // free. If they submit by then, they go to the back with that and a grant. That's just where they'd
 // be if the job had been queued all along, since change never pays for a job.
 
-import ./account { Account, Distance, has_paid, has_saved, keeps_credit }
+import ./account { Account, Distance, at_most_refills, has_paid, has_saved, keeps_credit }
 import ./batches { Settings }
 import ./customer { Cost, Customer, Ticket, Weight, credits_per_ms }
 import ./queue { Queued }
@@ -23,9 +23,10 @@ pub type Rotation {
   pub readonly ring: Deque<Text> = Deque(),
   pub readonly just_emptied: Text? = none,  // Whose batch the latest call of `next` emptied.
 }
-  // Nobody else has credit without a job waiting.
+  // Nobody else can refill a batch, or has credit without a job waiting.
   claim every name, customer in @customers {
-    customer.is_waiting() or customer.credit == 0 or @just_emptied == name
+    @just_emptied == name
+      or (not customer.awaits_refill() and (customer.is_waiting() or customer.credit == 0))
   }
   claim if @just_emptied is some(name) { @customers.has(name) }
 
@@ -77,7 +78,7 @@ pub fn Rotation.add(edit self, name: Str, id: Str, cost: Cost, batch: Str = "") 
   claim jobs_advance(old self, self)
   claim @weight(name) == (old self).weight(name)
   claim if (old self).is_waiting(name) {
-    @account(name) == (old self).account(name)
+    at_most_refills((old self).account(name), @account(name))
   } else {
     @account(name).first_ticket == result
   }
@@ -95,6 +96,7 @@ pub fn Rotation.move(edit self, name: Str, ticket: Ticket, batch: Str) {
   claim jobs_advance(old self, self)
   claim every other: Text { @account(other) == (old self).account(other) }
   claim if (old self).job_at(name, ticket)?.batch == batch { identical(self, old self) }
+  claim has_same_savings(old self, self)
 
   @customers[name].move(ticket, batch)
 }
@@ -239,7 +241,7 @@ fn Rotation.serve_front(edit self) -> Job {
   name = copy @ring[0]
   edit customer = @customers[name]
   paid = customer.pay_for_first()
-  if customer.queue.batches.awaits_refill() { @just_emptied = name }
+  if customer.awaits_refill() { @just_emptied = name }
   if not customer.is_waiting() { _ = @ring.pop_front() }
   Job { id: paid.id, customer: name, cost: paid.cost, batch: paid.batch }
 }
@@ -258,6 +260,18 @@ pub spec fn differs_only_at(a: Rotation, b: Rotation, owner: Text, place: Ticket
   every name: Text, ticket: Ticket {
     (name == owner and ticket == place) or a.job_at(name, ticket) == b.job_at(name, ticket)
   }
+}
+
+// What its customer's batches have saved for a job.
+spec fn Rotation.saved_for(self, name: Text, ticket: Ticket) -> Int {
+  opaque
+
+  customer = @customers.get(name) else return 0
+  customer.queue.saved_for(ticket, customer.queue.batches.retaken)
+}
+
+pub spec fn has_same_savings(a: Rotation, b: Rotation) -> Bool {
+  every name: Text, ticket: Ticket { a.saved_for(name, ticket) == b.saved_for(name, ticket) }
 }
 
 // The job was the first in its customer's queue, and it alone has left.
@@ -289,12 +303,14 @@ pub spec fn jobs_advance(before: Rotation, after: Rotation) -> Bool {
   }
 }
 
-// If this customer has a different first job, it's their oldest.
+// If this customer has a different first job, it's their oldest, unless it could be a refill.
 pub spec fn passes_to_oldest(before: Rotation, after: Rotation, name: Text) -> Bool {
   first = after.account(name).first_ticket
-  first == before.account(name).first_ticket or every ticket: Ticket {
-    if after.job_at(name, ticket) is not none { first <= ticket }
-  }
+  first == before.account(name).first_ticket
+    or before.account(name).may_change_first
+    or every ticket: Ticket {
+      if after.job_at(name, ticket) is not none { first <= ticket }
+    }
 }
 
 spec fn Rotation.can_pay_at(self, place: Int) -> Bool {
@@ -342,6 +358,7 @@ pub spec fn Rotation.account(self, name: Text) -> Account {
     first_ticket: 0,
     first_price: 0,
     granted_while_waiting: 0,
+    may_change_first: false,
   }
 }
 
@@ -435,7 +452,7 @@ spec fn went_round(before: Rotation, after: Rotation, rounds: Int, passed: Int) 
   rounds >= 0
     and has_same_jobs(before, after)
     and (every name: Text, ticket: Ticket {
-      after.distance(name, ticket) == before.distance(name, ticket)
+      after.distance(name, ticket).follows(before.distance(name, ticket), true)
     })
     and after.ring.size == before.ring.size
     and every name: Text { has_moved(before, after, name, rounds, passed, 0) }

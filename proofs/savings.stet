@@ -12,6 +12,7 @@ spec fn Terms.i_keep_savings(self, start: Rotation, now: Rotation, largest: Int)
     and saved <= me.credit
     and saved <= me.granted - start.account(@me).granted <= me.granted_while_waiting
     and saved - grant < largest
+    and (not me.may_change_first or me.granted == start.account(@me).granted)
 }
 
 // One call keeps `i_keep_savings`. A job that comes to be first has waited at least as long as the

@@ -3,8 +3,10 @@
 
 part of proved
 
-// The part of a customer's credit that they'd get to spend if their weight fell to this.
+// The part of a customer's credit that they'd get to spend if their weight fell to this. A refill
+// has no right to what was granted before it came, beyond one round.
 spec fn sure_credit(account: Account, least: Int) -> Int {
+  if account.may_change_first { return min(account.credit, least) }
   min(account.credit, min(account.limit(least), account.first_price - 1 + least))
 }
 
