@@ -299,7 +299,6 @@ pub fn Batches.move(edit self, from: Str, to: Str, ticket: Ticket) {
   prove only_regroups(old self, self)
   @relocate(from, to, ticket)
   spec moved = self
-  prove @has_each_job_once()
   @rejoin(from)
   @rejoin(to)
   prove only_regroups(moved, self)
@@ -485,11 +484,7 @@ fn amount_of(parts: [Parted], retaken: Rounds?) -> Credit {
   claim result == sum_of_parts(parts, retaken)
 
   var amount: Credit = 0
-  for at, part in parts {
-    invariant amount == sum_of_parts(parts[..at], retaken)
-
-    amount = sum_of(amount, part.savings.amount(retaken))
-  }
+  for part in parts { amount = sum_of(amount, part.savings.amount(retaken)) }
 
   amount
 }
@@ -534,6 +529,8 @@ fn Batches.find_payer(self) -> (Text, Rounds) {
   var payer = 0, soonest = @waiting.value_at(0).due(@prepaid)
   for at in 1..@waiting.size {
     invariant 0 <= payer < @waiting.size and soonest.0 == @waiting.value_at(payer).due(@prepaid).0
+
+    // No batch so far is due sooner.
     invariant every seen in 0..at { soonest.0 <= @waiting.value_at(seen).due(@prepaid).0 }
 
     due = @waiting.value_at(at).due(@prepaid)
@@ -716,12 +713,4 @@ pub spec fn is_turn_for(payer: Ticket, before: Batches, after: Batches) -> Bool 
         }
       }
     }
-}
-
-pub proof fn Batches.saves_more(self, name: Text, ticket: Ticket, rounds: Rounds) {
-  claim rounds == 0 or @saved_for(name, ticket, rounds) >= @saved_for(name, ticket, 1)
-
-  if rounds > 0 and @parted.get(ticket) is some(parts) {
-    sum_le(parts, part => part.savings.exact_amount(1), part => part.savings.exact_amount(rounds))
-  }
 }

@@ -177,7 +177,6 @@ pub fn Queue.set_batch(edit self, batch: Str, settings: Settings) {
 
   @batches.set(batch, settings)
   proof oldest_is_head(old self)
-  proof oldest_is_head(self)
   proof each_job_advances(old self, self)
 }
 
@@ -186,7 +185,6 @@ pub fn Queue.forget_emptied(edit self) {
   claim not @batches.awaits_refill() and @advances_from(old self)
 
   @batches.forget_emptied()
-  proof each_job_advances(old self, self)
 }
 
 // The claims above are written in these terms.

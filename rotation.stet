@@ -122,10 +122,11 @@ pub fn Rotation.cancel(edit self, name: Str, tickets: [Ticket]) {
   customer.cancel(tickets)
   if not customer.is_waiting() { @ring.retain(other => other != name) }
 
-  // Those who stood behind a customer who has left each move up one place.
   spec gap = (old self).place(name)
   spec has_left = (old self).is_waiting(name) and not @is_waiting(name)
   proof filter_removes_one(old @ring.items(), name, gap)
+
+  // Those who stood behind a customer who has left each move up one place.
   prove every other: Text {
     if @is_waiting(other) {
       @place(other)
