@@ -104,12 +104,26 @@ The service holds a lock around each call, and checks who may cancel what. Calls
 Names and ids are UTF-8. Everything is in memory, so after a restart the service submits again the
 jobs that were waiting.
 
-A million waiting jobs take 210 to 280 MB. `Next` usually visits every waiting customer, which took
-0.7 ms with 10,000 of them, and 0.9 ms if their names were as long as UUIDs. So does canceling a
+### Memory and time
+This is the most that a whole Go process took on Linux, with one customer, and ids and names of 36
+bytes. Longer ones take more. An MB is a million bytes.
+
+| Case | Memory |
+|-|-:|
+| A million waiting jobs in one batch | 375 MB |
+| After all of those are handed out and forgotten | 375 MB |
+| With the next million then waiting | 430 MB |
+| A million waiting jobs, with a batch for each | 705 MB |
+
+So forgetting jobs doesn't shrink the process, though later jobs mostly reuse the room.
+
+**These times are typical, and aren't limits.** `Next` usually visits every waiting customer, which took
+0.7 ms with 10,000 of them, and 1 ms if their names were as long as UUIDs. So does canceling a
 customer's last job, which took 0.04 ms. `Next` also visits the waiting batches of the customer that it
-serves, which took 0.25 ms with 10,000. `CancelBatch` and `Batches` visit each job that they cancel or
-count, and canceling 100,000 took 0.07 s. Any other call takes a few microseconds, as `Move` did
-between batches of 100,000 jobs.
+serves, which took 0.15 ms with 10,000. `CancelBatch` and `Batches` visit each job that they cancel or
+count, and canceling 100,000 took 0.07 s. Any other call usually takes a few microseconds, as `Move` did
+between batches of 100,000 jobs. Now and then one has to resize a table, which can take over 0.1 s with
+millions of jobs.
 
 ## What's proved
 These hold for any run of calls on the Stet library. The laws are in proved.stet.
