@@ -242,3 +242,33 @@ func TestEmptyBatchesTakeNoMemory(t *testing.T) {
 		t.Errorf("%d empty batches take %d bytes", jobs, extra)
 	}
 }
+
+// Each refill takes the turn from a huge job, after every other batch has saved up for that one.
+func TestRefillingOneOfAHundredThousandBatches(t *testing.T) {
+	const batches, refills = 100_000, 200
+	farm := farmOf(t, map[string]uint32{"ann": 1})
+	expect(t, farm.SubmitTo("ann", "tiles", "tile", time.Second), nil)
+	for j := range batches {
+		expect(t, farm.SubmitTo("ann", fmt.Sprint("shot ", j), fmt.Sprint(j), time.Hour), nil)
+	}
+	quickest := time.Hour
+	for range refills {
+		expect(t, next(farm).ID, "tile")
+		expect(t, farm.Forget("tile"), nil)
+		start := time.Now()
+		expect(t, farm.SubmitTo("ann", "tiles", "tile", time.Second), nil)
+		quickest = min(quickest, time.Since(start))
+	}
+	t.Logf("a refill took %v at best", quickest)
+	expect(t, quickest < 100*time.Microsecond, true)
+
+	// Their savings don't slow Next once they've all been moved to one batch.
+	for j := range batches {
+		expect(t, farm.Move(fmt.Sprint(j), "film"), nil)
+	}
+	start := time.Now()
+	for range batches + 1 {
+		expect(t, next(farm).Customer, "ann")
+	}
+	expect(t, time.Since(start)/batches < 100*time.Microsecond, true)
+}
