@@ -59,7 +59,7 @@ None.
 - A *refill* is the first job that I submit to a batch after its last is handed out, and before the next
   `Next`, whoever that serves. The batch counts as never having run empty, so the refill is my first job if
   it would have had that turn. Whatever else I've called meanwhile counts as coming after the turn.
-  - A job that's moved in isn't a refill, and nor is one that replaces a canceled job.
+  - A job that's moved in isn't a refill, and nor is one for a batch that a cancellation emptied.
   - A refill never goes ahead of a job that I submitted with nothing else waiting, which rule 7 protects.
     Its batch then only keeps what it had left.
 - While I cancel nothing, move nothing and change no batch's weight, and leaving out what was saved for a

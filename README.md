@@ -33,7 +33,7 @@ running job is never interrupted.
 
 **A customer is only idle if they have nothing waiting when `Next` is called.** So a service that holds
 jobs back can submit each customer's next one when the last is handed out, and they get the same share.
-That isn't so for a batch, which needs two jobs queued to be sure of its part of that share.
+The same goes for a batch, and its part of that share.
 
 ## Batches
 A customer's batches divide that customer's share by their own weights, in estimated cost. So a
@@ -48,13 +48,18 @@ ids, err := farm.CancelBatch("studio", "trailer") // ["trailer-1"]
 
 Within a batch, the oldest job goes first. My *first job* is the one that my credit is being saved for.
 When it's handed out, my batches take turns to give the next, by deficit round robin again. When it's
-canceled, my oldest job takes its place, whichever batch that's in. An empty batch saves nothing.
+canceled, my oldest job takes its place, whichever batch that's in.
 
-**A job stays first until it's handed out or canceled, so a preview can still wait for one huge job of
-my own.** It can also wait for a job from each of my other batches, however high its batch's weight.
+A batch that has nothing waiting at a `Next` saves nothing. But if I *refill* it, by submitting to it after
+its last job is handed out and before the next `Next`, it counts as never having run empty. The refill
+becomes my first job if it would have been, unless I've just submitted another with nothing else waiting.
+
+**Otherwise a job stays first until it's handed out or canceled, so a preview can still wait for one huge
+job of my own.** It can also wait for a job from each of my other batches, however high its batch's weight.
 
 `Move` regroups work that's already queued. The job keeps its id, its cost and its age, so it stands
 among its new batch's jobs by when it was submitted. My first job stays first, even if it's the one moved.
+What a batch has saved for a job stays with that job, whether it's moved or older jobs are moved ahead of it.
 
 ```go
 check(farm.Move("frame-7000", "look")) // It no longer waits for the frames before it.
@@ -133,13 +138,15 @@ These hold for any run of calls on the Stet library. The laws are in proved.stet
 - **No job is lost.** It waits until it's canceled, or handed out with the customer and cost that it was
   submitted with. `Next` only comes back empty when no job is waiting.
 - **Every job is handed out in the end,** unless it's canceled or the service stops calling `Next`.
-  That's so however huge it is, whatever else keeps arriving, and however often jobs are moved. It doesn't
-  say how soon.
+  That's so however huge it is, whatever else keeps arriving, and however often jobs are moved or batches
+  refilled. It doesn't say how soon.
 - **A waiting job is in exactly one batch,** the last that it was submitted or moved to, with the cost
   that it had. It names that batch when it's handed out.
 - **A move changes no job's status, no other job's batch, and no customer's first job or credit.**
   It's refused just when the job isn't waiting or the new batch is canceled. A refused move changes
   nothing, and nor does one to the batch that the job is in.
+- **A move leaves every job with just what its batches had saved for it.** How that's then spent is only
+  tested.
 - **Canceling a batch cancels exactly the jobs that were waiting in it,** and returns their ids.
 - **Every call returns,** unless memory runs out or a counter overflows. The counters have room for
   2^48 jobs, and for 10^18 years of one customer's work.
@@ -180,7 +187,8 @@ of how long a job really runs. That a weight and a cost are at least 1 is checke
 
 ## What's only tested
 - That the order is exactly a textbook's deficit round robin, against a plain model, with cancellations,
-  changes of weight, batches and moves. That includes where a moved job stands in its new batch.
+  changes of weight, batches, moves and refills. That includes where a moved job stands in its new batch,
+  that only it can spend its savings, and that moving a job away and straight back changes nothing.
 - How my batches divide my share, and how long a job waits in one that was empty. NOTES.md has the two
   limits, and limits.tests tries them on some random runs, over every stretch between moves.
 - Which batches are canceled, and so refuse jobs and moves: that only `CancelBatch` makes one so, and
@@ -188,12 +196,15 @@ of how long a job really runs. That a weight and a cost are at least 1 is checke
 - The list of batches, the order of a canceled batch's ids, and that a batch's weight lasts until it's
   forgotten, whatever is moved in or out.
 - That queuing one job at a time gives exactly the same order as queuing them all at the start.
+- That a refill gives the same order as if it had been queued before its batch ran empty, whatever is
+  moved, canceled or reweighted in between.
 - What share I get if my oldest jobs keep being canceled. The share proof counts those as handed out,
   and I can get little or nothing. NOTES.md says when.
 - The waits in the table above, and which reason a refusal gives.
 - The Go package: its checks of arguments, its rounding, concurrent use under a lock, memory, a
-  million jobs, and the demo. test/hosts.sh runs these. slow/million.sh shares a million jobs among
-  10,000 customers, which takes minutes.
+  million jobs, the demo, and that no kind of call upsets Go's garbage collector. test/hosts.sh runs
+  these, and test/vendor.sh builds a service from its vendored copy. The scripts in slow/ share a million
+  jobs among 10,000 customers, run longer beside the collector, and measure the memory above.
 
 ## Files
 | File | What it has |
@@ -203,6 +214,8 @@ of how long a job really runs. That a weight and a cost are at least 1 is checke
 | customer.stet | One customer's credit |
 | queue.stet | Their waiting jobs, and which is first |
 | batches.stet | Their batches, and whose turn it is among those |
+| moves.stet | How a job keeps its savings through moves |
+| credit.stet | A batch's savings, and what they come to if a refill takes a turn |
 | proved.stet | The laws about runs of calls, whose lemmas are in proofs/ |
 | account.stet | What a call may do to a customer's credit and jobs, for the proofs |
 | go/ | The Go package, and the demo in afternoon/ |

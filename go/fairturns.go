@@ -130,6 +130,7 @@ func (s *Scheduler) Submit(customer, id string, cost time.Duration) error {
 
 // SubmitTo queues a job behind the others in its batch. Its cost is the worker's time that it's
 // expected to take. An id can only be used once, even by another customer, until it's forgotten.
+// A batch keeps its share if each job comes after its last is handed out, and before the next Next.
 func (s *Scheduler) SubmitTo(customer, batch, id string, cost time.Duration) error {
 	if !utf8.ValidString(customer) || !utf8.ValidString(batch) || !utf8.ValidString(id) {
 		return ErrNotUTF8
@@ -261,8 +262,8 @@ func (s *Scheduler) ForgetBatch(customer, batch string) error {
 }
 
 // Move puts a waiting job in another batch of its customer's, where it stands by when it was submitted.
-// It returns ErrTooLate, ErrAlreadyCanceled or ErrUnknownJob if the job isn't waiting, and otherwise
-// ErrBatchCanceled if the new batch is canceled.
+// Every job keeps what was saved for it. It returns ErrTooLate, ErrAlreadyCanceled or ErrUnknownJob if
+// the job isn't waiting, and otherwise ErrBatchCanceled if the new batch is canceled.
 func (s *Scheduler) Move(id, batch string) error {
 	if !utf8.ValidString(id) || !utf8.ValidString(batch) {
 		return ErrNotUTF8
