@@ -4,28 +4,27 @@
 None.
 
 ## Rules that must always hold
-1. No job is handed out twice, or after I've canceled it.
-2. None of my jobs is lost, and no worker is turned away while a job is waiting.
+1. No job is handed out twice, or after I've canceled it, whether by its id or with its batch.
+2. None of my jobs is lost, even when I cancel a batch that it isn't in, and no worker is turned away
+   while a job is waiting.
 3. If I have a job waiting whenever a worker comes free, and cancel nothing, I get my agreed share over
    time.
-4. Slicing a batch into tiny jobs, or queuing one job at a time, buys nobody extra.
+4. Slicing a batch into tiny jobs buys nobody extra. Queuing one job at a time neither loses a share nor
+   buys extra, for a customer or for a batch.
 5. Sitting idle for a week buys nobody extra.
-6. My one huge job does eventually get picked, however many small ones keep arriving.
+6. Each job of mine is picked in the end, however huge it is, and however many small jobs and new batches
+   keep arriving, mine or anyone else's.
 7. My small job gets its turn during somebody else's enormous batch. If I have nothing else waiting,
    each rival is first handed less than their head start, plus my job's cost times their weight divided
-   by mine, plus 40 seconds. That's so however large the weights are, ours or anyone else's.
+   by mine, plus 2 ms. That's so however large the weights are, ours or anyone else's.
 8. How far a rival can get ahead of their share doesn't grow when all weights are multiplied by one
    number.
 9. However I split, weight or cancel my batches, it buys me nothing extra, and other customers keep
    their shares and the limits on their waits.
-10. Each job of mine is picked in the end, however many jobs and new batches I keep adding.
-11. Once I've canceled a batch, none of the jobs that were waiting in it is handed out, and no other job
-    is lost.
-12. A job that I've moved is in exactly one batch, the last that I moved it to, with the cost that it had.
-13. Moving a job changes no job's status, and no other job's batch.
-14. While memory lasts, no call that I make as README.md says crashes my service.
-15. No move loses what was saved for a job of mine, or gives it to another.
-16. Feeding a batch one job at a time neither loses its share nor buys it extra.
+10. A job that I've moved is in exactly one batch, the last that I moved it to, with the cost that it had.
+    The move changes no job's status, and no other job's batch.
+11. No move loses what was saved for a job of mine, or gives it to another.
+12. While memory lasts, no call that I make as README.md says crashes my service.
 
 ## Other rules
 - What was saved for a canceled job passes on only as far as the next job was waiting too, and pays for
