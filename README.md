@@ -220,4 +220,3 @@ of how long a job really runs. That a weight and a cost are at least 1 is checke
 | account.stet | What a call may do to a customer's credit and jobs, for the proofs |
 | go/ | The Go package, and the demo in afternoon/ |
 | NOTES.md | Open questions, and the rules |
-| REVIEWS.md | What reviewers tried, and what they left for the owner to decide |
