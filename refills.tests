@@ -95,3 +95,49 @@ test "a refill gets just the turn that it would have had, whatever calls come be
     twins.next(costs[twins.rng.below(kinds_of_cost)], kinds_of_change)
   }
 }
+
+// Ann has just queued a tile, and then a one-hour still in another batch.
+fn tile_and_still() -> Scheduler {
+  var farm = Scheduler.new()
+  farm.set_weight("ann", 1)
+  farm.submit_to("ann", "tiles", "t1", 1000)
+  farm.submit_to("ann", "look", "still", 3600 * 1000)
+  farm
+}
+
+test "a job that's moved into an emptied batch isn't a refill" {
+  var farm = tile_and_still()
+  farm.submit_to("ann", "look", "t2", 1000)
+  expect farm.next()?.id == "t1"
+  farm.move("t2", "tiles")
+  expect farm.next()?.id == "still"
+  expect farm.next() == Job { id: "t2", customer: "ann", cost: 1000, batch: "tiles" }
+}
+
+test "a job for a batch that a cancellation emptied isn't a refill" {
+  var farm = tile_and_still()
+  farm.submit_to("ann", "tiles", "t2", 1000)
+  expect farm.next()?.id == "t1" and farm.cancel("t2")
+  farm.submit_to("ann", "tiles", "t3", 1000)
+  for id in ["still", "t3"] { expect farm.next()?.id == id }
+}
+
+test "only a refill takes my first job's turn, though another job came before it" {
+  has_refill = each(false, true)
+  var farm = tile_and_still()
+  expect farm.next()?.id == "t1"
+  farm.submit_to("ann", "other", "x", 1000)
+  if has_refill { farm.submit_to("ann", "tiles", "t2", 1000) }
+  order: List<Str> = if has_refill { ["t2", "x", "still"] } else { ["still", "x"] }
+  for id in order { expect farm.next()?.id == id }
+}
+
+test "an emptied batch can still be refilled after it's canceled and forgotten" {
+  var farm = tile_and_still()
+  expect farm.next()?.id == "t1"
+  expect farm.cancel_batch("ann", "tiles").is_empty()
+  expect farm.submit_to("ann", "tiles", "t2", 1000) fails :batch_canceled
+  farm.forget_batch("ann", "tiles")
+  farm.submit_to("ann", "tiles", "t2", 1000)
+  for id in ["t2", "still"] { expect farm.next()?.id == id }
+}

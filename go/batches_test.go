@@ -66,6 +66,18 @@ func TestTheListOfBatches(t *testing.T) {
 	expectList(t, must(farm.Batches("ann")), plain, z, Batch{"b", 7, 1, 2 * ms})
 }
 
+func TestBatchesAreListedInByteOrder(t *testing.T) {
+	farm := farmOf(t, map[string]uint32{"ann": 1})
+	for _, batch := range []string{"\U0001F3AC", "\uFF5E", "\u00E9", "z"} {
+		expect(t, farm.SubmitTo("ann", batch, batch, time.Second), nil)
+	}
+	var names []string
+	for _, batch := range must(farm.Batches("ann")) {
+		names = append(names, batch.Name)
+	}
+	expectList(t, names, "z", "\u00E9", "\uFF5E", "\U0001F3AC")
+}
+
 func TestBadArgumentsLeaveTheBatchesAlone(t *testing.T) {
 	const shot = "Zoë\x00🎬"
 	farm := farmOf(t, map[string]uint32{"ann": 1})

@@ -108,3 +108,23 @@ func TestRunningOutOfMemoryPanics(t *testing.T) {
 	expect(t, panicOf(func() { farm.Submit("ann", string(make([]byte, 2<<20)), 1) }) != nil, true)
 	expect(t, panicOf(func() { farm.Next() }), "fairturns: the queues were lost in an earlier call")
 }
+
+func TestWhichReasonARefusalGivesWhenThereAreSeveral(t *testing.T) {
+	farm := farmOf(t, map[string]uint32{"ann": 1})
+	expect(t, farm.Submit("ann", "a", time.Second), nil)
+	expect(t, farm.SubmitTo("bob", "\xff", "a", 0), ErrNotUTF8)
+	expect(t, farm.SubmitTo("bob", "shot", "a", 0), ErrCost)
+	expect(t, farm.SubmitTo("bob", "shot", "a", time.Second), ErrUnknownCustomer)
+	expect(t, farm.SetBatchWeight("bob", "shot", 0), ErrWeight)
+}
+
+func TestAJobOutlivesItsSchedulerWhichSharesNothingWithAnother(t *testing.T) {
+	first, second := farmOf(t, map[string]uint32{"ann": 1}), farmOf(t, map[string]uint32{"ann": 1})
+	expect(t, first.SubmitTo("ann", "shot", "a1", time.Second), nil)
+	expect(t, second.SubmitTo("ann", "shot", "a1", time.Second), nil)
+	job := next(first)
+	first.Close()
+	expect(t, job, Job{"a1", "ann", time.Second, "shot"})
+	expect(t, second.Status("a1"), Waiting)
+	expect(t, next(second), job)
+}
