@@ -1,22 +1,4 @@
-const second = 1000
-
-fn farm_of(weights: [(Str, Weight)]) -> Scheduler {
-  var farm = Scheduler.new()
-  for (name, weight) in weights { farm.set_weight(name, weight) }
-  farm
-}
-
-// Submits jobs with the ids "NAME 0", "NAME 1" and so on.
-fn Scheduler.submit_batch(edit self, name: Str, count: Int, cost: Cost) {
-  for at in 0..count { @submit(name, "{name} {at}", cost) }
-}
-
-// How many other jobs are handed out before this one.
-fn Scheduler.jobs_before(edit self, id: Str) -> Int {
-  var count = 0
-  while (@next() else panic("{id} was never handed out")).id != id { count += 1 }
-  count
-}
+import ./helpers { farm_of, hand_out, hand_out_until, second, submit_many }
 
 test "a job is handed out once, as it was submitted" {
   var farm = farm_of([("ann", 1)])
@@ -45,28 +27,23 @@ test "a customer needs a weight first, and the refusal doesn't use up the id" {
 
 test "a student's preview doesn't wait for a studio's ten thousand frames" {
   var farm = farm_of([("studio", 4), ("student", 1)])
-  farm.submit_batch("studio", 10_000, 40 * second)
+  submit_many(edit farm, "studio", 10_000, 40 * second)
   farm.submit("student", "preview", 20 * second)
-  expect farm.jobs_before("preview") == 2
+  expect hand_out_until(edit farm, "preview").size == 2
 }
 
 // A farm where the studio has queued 10,000 jobs of this many seconds.
-fn studio_batch(studio: Weight, student: Weight, seconds: Int) -> Scheduler {
+fn farm_with_busy_studio(studio: Weight, student: Weight, seconds: Int) -> Scheduler {
   var farm = farm_of([("studio", studio), ("student", student)])
-  farm.submit_batch("studio", 10_000, seconds * second)
+  submit_many(edit farm, "studio", 10_000, seconds * second)
   farm
 }
 
 // How many of the studio's jobs go before one that the student sends after 600 calls of `next`.
 fn Scheduler.students_wait(edit self, seconds: Int) -> Int {
-  for _ in 0..600 { _ = @next() }
+  _ = hand_out(edit self, 600)
   @submit("student", "preview", seconds * second)
-  var count = 0
-  while @status("preview") == :waiting {
-    if @next()?.customer == "studio" { count += 1 }
-  }
-
-  count
+  hand_out_until(edit self, "preview").count(job => job.customer == "studio")
 }
 
 test "a preview's wait goes by the ratio of the weights, and not by their size" {
@@ -78,34 +55,34 @@ test "a preview's wait goes by the ratio of the weights, and not by their size" 
     (4_294_967_295, 1_073_741_824),
   ]
   (studio, student) = each(weights)
-  var farm = studio_batch(studio, student, 40)
+  var farm = farm_with_busy_studio(studio, student, 40)
   expect farm.students_wait(20) <= 3
 }
 
 test "other customers' weights don't lengthen it, whether they're waiting or idle" {
-  var farm = studio_batch(40_000, 10_000, 40)
+  var farm = farm_with_busy_studio(40_000, 10_000, 40)
   farm.set_weight("light", 1)
-  farm.submit_batch("light", 10, 40 * second)
+  submit_many(edit farm, "light", 10, 40 * second)
   farm.set_weight("heavy", 4_294_967_295)
   expect farm.students_wait(20) <= 3
 }
 
 test "a tiny job doesn't wait for a long turn of a far heavier customer's" {
-  var farm = studio_batch(1_000, 1, 40)
+  var farm = farm_with_busy_studio(1_000, 1, 40)
   expect farm.students_wait(1) <= 26
 }
 
 test "a huge job goes when its share has paid for it, at large weights too" {
-  var farm = studio_batch(10_000, 10_000, 1)
+  var farm = farm_with_busy_studio(10_000, 10_000, 1)
   expect 3_500 <= farm.students_wait(3600) <= 3_640
 }
 
 test "a customer who comes back gets their share at once, at large weights too" {
   var farm = farm_of([("ann", 40_000), ("bob", 40_000)]), ann = 0
   farm.submit("ann", "earlier", 10 * second)
-  farm.submit_batch("bob", 10_000, 10 * second)
+  submit_many(edit farm, "bob", 10_000, 10 * second)
   for _ in 0..5_000 { _ = farm.next() }
-  farm.submit_batch("ann", 1_000, 10 * second)
+  submit_many(edit farm, "ann", 1_000, 10 * second)
   for _ in 0..100 {
     if farm.next()?.customer == "ann" { ann += 1 }
   }
@@ -116,8 +93,8 @@ test "a customer who comes back gets their share at once, at large weights too" 
 test "equal customers take turns, however large their weight and small their jobs" {
   weight: Weight = each(1, 40_000, 0xffff_ffff)
   var farm = farm_of([("ann", weight), ("bob", weight)])
-  farm.submit_batch("ann", 100, 1)
-  farm.submit_batch("bob", 100, 1)
+  submit_many(edit farm, "ann", 100, 1)
+  submit_many(edit farm, "bob", 100, 1)
   for at in 0..100 {
     expect farm.next()?.id == "ann {at}" and farm.next()?.id == "bob {at}"
   }
@@ -127,7 +104,7 @@ test "a huge job is picked when its share has paid for it, though small ones kee
   sender = each("ann", "bob")
   var farm = farm_of([("ann", 1), ("bob", 1)])
   farm.submit("ann", "huge", 3600 * second)
-  farm.submit_batch("bob", 2, second)
+  submit_many(edit farm, "bob", 2, second)
   var small_jobs = 0
   while farm.next()?.id != "huge" {
     small_jobs += 1
@@ -139,19 +116,19 @@ test "a huge job is picked when its share has paid for it, though small ones kee
 test "slicing a batch buys nothing extra" {
   slice = each(1, 7, 1000, 60_000)
   var farm = farm_of([("whole", 1), ("sliced", 1)])
-  farm.submit_batch("whole", 2, 60 * second)
-  farm.submit_batch("sliced", 130 * second / slice + 1, slice)
+  submit_many(edit farm, "whole", 2, 60 * second)
+  submit_many(edit farm, "sliced", 130 * second / slice + 1, slice)
 
   // The slices that go before the second frame come to just less than both frames.
-  expect farm.jobs_before("whole 1") - 1 == (120 * second - 1) / slice
+  expect hand_out_until(edit farm, "whole 1").size - 1 == (120 * second - 1) / slice
 }
 
 test "sitting idle buys nothing extra" {
   var farm = farm_of([("busy", 1), ("idle", 1)])
   farm.submit("idle", "last week", 1)
-  farm.submit_batch("busy", 200, 10 * second)
+  submit_many(edit farm, "busy", 200, 10 * second)
   for _ in 0..each(1, 2, 100) { _ = farm.next() }
-  farm.submit_batch("idle", 50, 10 * second)
+  submit_many(edit farm, "idle", 50, 10 * second)
 
   var lead = 0
   for _ in 0..100 {
@@ -162,7 +139,7 @@ test "sitting idle buys nothing extra" {
 
 test "a canceled job is never handed out, wherever it was in the queue" {
   var farm = farm_of([("ann", 1)])
-  farm.submit_batch("ann", 3, second)
+  submit_many(edit farm, "ann", 3, second)
   canceled = each(0..3)
   expect farm.cancel("ann {canceled}") and farm.status("ann {canceled}") == :canceled
   expect farm.cancel("ann {canceled}")
@@ -191,9 +168,9 @@ test "a cancellation that overtakes its job still stops it" {
 test "canceling everything and coming back doesn't give a second place in the ring" {
   var farm = farm_of([("ann", 1), ("bob", 1)])
   farm.submit("ann", "mistake", second)
-  farm.submit_batch("bob", 3, 10 * second)
+  submit_many(edit farm, "bob", 3, 10 * second)
   _ = farm.cancel("mistake")
-  farm.submit_batch("ann", 3, 10 * second)
+  submit_many(edit farm, "ann", 3, 10 * second)
   for at in 0..3 {
     expect farm.next()?.id == "bob {at}" and farm.next()?.id == "ann {at}"
   }
@@ -202,19 +179,19 @@ test "canceling everything and coming back doesn't give a second place in the ri
 test "parking a huge job and canceling it later buys nothing extra" {
   var farm = farm_of([("busy", 1), ("sly", 1)])
   farm.submit("sly", "decoy", 1_000_000 * second)
-  farm.submit_batch("busy", 500, 10 * second)
-  _ = farm.jobs_before("busy 399")
+  submit_many(edit farm, "busy", 500, 10 * second)
+  _ = hand_out_until(edit farm, "busy 399")
   farm.submit("sly", "real", 500 * second)
   _ = farm.cancel("decoy")
 
   // It's saved up for from nothing, as it would be for a newcomer.
-  expect farm.jobs_before("real") == 49
+  expect hand_out_until(edit farm, "real").size == 49
 }
 
 test "a customer whose oldest jobs keep expiring is still served" {
   var farm = farm_of([("ann", 1), ("bob", 1)])
-  farm.submit_batch("ann", 20, 100 * second)
-  farm.submit_batch("bob", 20, 10 * second)
+  submit_many(edit farm, "ann", 20, 100 * second)
+  submit_many(edit farm, "bob", 20, 10 * second)
   for at in 0..9 {
     expect farm.next()?.customer == "bob"
     _ = farm.cancel("ann {at}")
@@ -228,12 +205,12 @@ test "a huge job keeps its savings, in whichever order the jobs ahead of it are 
   farm.submit("ann", "draft", 3600 * second)
   farm.submit("ann", "thumbnail", second)
   farm.submit("ann", "final", 3600 * second)
-  farm.submit_batch("bob", 1000, 10 * second)
+  submit_many(edit farm, "bob", 1000, 10 * second)
   for _ in 0..350 { _ = farm.next() }
   for id in each(["draft", "thumbnail"], ["thumbnail", "draft"]) { expect farm.cancel(id) }
 
   // With the 350 that have gone, that's as many as if it had been first all along.
-  expect farm.jobs_before("final") == 9
+  expect hand_out_until(edit farm, "final").size == 9
 }
 
 // Bob always has 10-second jobs waiting. At every fifth call of `next`, Ann submits a revision with
@@ -241,12 +218,12 @@ test "a huge job keeps its savings, in whichever order the jobs ahead of it are 
 // the seconds of work that Ann and Bob are handed in a thousand calls.
 fn work_with_revisions(seconds: [Int], revisions_kept: Int) -> (Int, Int) {
   var farm = farm_of([("ann", 1), ("bob", 1)]), ann = 0, bob = 0
-  farm.submit_batch("bob", 1000, 10 * second)
+  submit_many(edit farm, "bob", 1000, 10 * second)
   for revision in 0..200 {
     for at, cost in seconds { farm.submit("ann", "{revision}/{at}", cost * second) }
     for at in 0..seconds.size { _ = farm.cancel("{revision - revisions_kept}/{at}") }
     for _ in 0..5 {
-      job = farm.next() else panic("Bob's batch ran out")
+      job = farm.next() else panic("Bob's jobs ran out")
       if job.customer == "ann" { ann += job.cost } else { bob += job.cost }
     }
   }
@@ -273,8 +250,8 @@ test "a small job that's handed out ends the savings for the large one behind it
 // Bob's weight. Returns how many she's handed while he's handed 100 that are ten times as large.
 fn work_with_top_ups(bobs_weight: Weight, cost: Cost, jobs_queued: Int) -> Int {
   var farm = farm_of([("ann", 4 * bobs_weight), ("bob", bobs_weight)]), ann = 0
-  farm.submit_batch("bob", 100, 10 * cost)
-  farm.submit_batch("ann", jobs_queued, cost)
+  submit_many(edit farm, "bob", 100, 10 * cost)
+  submit_many(edit farm, "ann", jobs_queued, cost)
   while farm.status("bob 99") == :waiting {
     if farm.next()?.customer == "ann" {
       ann += 1
@@ -341,19 +318,21 @@ test "nor does it with the smallest jobs at large weights" {
 
 test "a higher weight counts from the next grant" {
   var farm = farm_of([("ann", 1), ("bob", 1)])
-  farm.submit_batch("ann", 9, 10 * second)
-  farm.submit_batch("bob", 9, 10 * second)
+  submit_many(edit farm, "ann", 9, 10 * second)
+  submit_many(edit farm, "bob", 9, 10 * second)
   farm.set_weight("ann", 3)
-  expect farm.jobs_before("bob 0") == 2 and farm.jobs_before("bob 1") == 3
+  expect hand_out_until(edit farm, "bob 0").size == 2
+    and hand_out_until(edit farm, "bob 1").size == 3
 }
 
 test "a lower weight ends a long run of jobs at once" {
   var farm = farm_of([("ann", 1000), ("bob", 1)])
-  farm.submit_batch("ann", 900, 10 * second)
-  farm.submit_batch("bob", 9, 10 * second)
+  submit_many(edit farm, "ann", 900, 10 * second)
+  submit_many(edit farm, "bob", 9, 10 * second)
   expect farm.next()?.id == "ann 0"
   farm.set_weight("ann", 1)
-  expect farm.jobs_before("bob 0") == 0 and farm.jobs_before("bob 1") == 1
+  expect hand_out_until(edit farm, "bob 0").size == 0
+    and hand_out_until(edit farm, "bob 1").size == 1
 }
 
 // Ann has a one-hour job, and Bob sends a steady stream of 10-second ones. Before every hundredth
@@ -361,7 +340,7 @@ test "a lower weight ends a long run of jobs at once" {
 fn jobs_before_huge(reloaded_weights: [Weight]) -> Int {
   var farm = farm_of([("ann", 1), ("bob", 1)])
   farm.submit("ann", "huge", 3600 * second)
-  farm.submit_batch("bob", 1, 10 * second)
+  submit_many(edit farm, "bob", 1, 10 * second)
   for count in 0..1000 {
     if count % 100 == 99 {
       for weight in reloaded_weights { farm.set_weight("ann", weight) }
@@ -407,11 +386,11 @@ test "a cancellation that comes after its job is forgotten is taken for a new on
 
 test "over a long run, work is shared by weight whatever the jobs' sizes" {
   var farm = farm_of([("tiles", 1), ("frames", 2), ("stills", 5)]), work = Map<Text, Int>()
-  farm.submit_batch("tiles", 4000, 3 * second)
-  farm.submit_batch("frames", 500, 47 * second)
-  farm.submit_batch("stills", 100, 600 * second)
+  submit_many(edit farm, "tiles", 4000, 3 * second)
+  submit_many(edit farm, "frames", 500, 47 * second)
+  submit_many(edit farm, "stills", 100, 600 * second)
   while (work.get("tiles") else 0) < 10_000 * second {
-    job = farm.next() else panic("the batches ran out")
+    job = farm.next() else panic("the jobs ran out")
     work.get_or_insert(job.customer, 0) += job.cost
   }
 
@@ -423,9 +402,9 @@ test "over a long run, work is shared by weight whatever the jobs' sizes" {
 test "reloading weights, and canceling at the back of a queue, doesn't change the order" {
   weights: [(Str, Weight)] = [("tiles", 1), ("frames", 2), ("stills", 5)]
   var calm = farm_of(weights)
-  calm.submit_batch("tiles", 400, 3 * second)
-  calm.submit_batch("frames", 50, 47 * second)
-  calm.submit_batch("stills", 10, 600 * second)
+  submit_many(edit calm, "tiles", 400, 3 * second)
+  submit_many(edit calm, "frames", 50, 47 * second)
+  submit_many(edit calm, "stills", 10, 600 * second)
   var busy = copy calm
   for count in 0..300 {
     for (name, weight) in weights {
@@ -445,16 +424,16 @@ test "a huge job is picked though new customers keep arriving" {
     arrivals += 1
     expect arrivals <= 360  // At their weight, 360 ms is the share that matches her hour.
     farm.set_weight("new {arrivals}", 1000)
-    farm.submit_batch("new {arrivals}", 1, 1)
+    submit_many(edit farm, "new {arrivals}", 1, 1)
     if farm.next()?.id == "huge" { break }
   }
 }
 
 test "a huge job at the back of a queue is picked, whatever goes on around it" {
   var farm = farm_of([("ann", 2), ("bob", 1)])
-  farm.submit_batch("ann", 3, 600 * second)
+  submit_many(edit farm, "ann", 3, 600 * second)
   farm.submit("ann", "huge", 3600 * second)
-  farm.submit_batch("bob", 1000, 10 * second)
+  submit_many(edit farm, "bob", 1000, 10 * second)
   for count in 0..1000 {
     farm.set_weight("ann", 1)
     farm.set_weight("ann", 2)

@@ -2,11 +2,8 @@
 // model, this knows nothing of rounds or credit.
 
 import random
-import ./fairturns { Scheduler, Weight }
-
-const batch_count = 4
-const weights: [Weight] = [1, 1, 2, 7, 1000, 2_200_000_000, 3_000_000_000, 0xffff_ffff]
-const costs: [Int] = [1, 2, 3, 40, 1000, 60_000]
+import ./fairturns { Weight }
+import ./helpers { batch_count, batch_weights, costs, farm_of }
 
 // The costs of a batch's jobs that are waiting, and of those that have been handed out, and how
 // many jobs have been moved to it.
@@ -19,9 +16,8 @@ fn Tally.handed_since(self, start: Tally) -> [Int] { @handed[start.handed.size..
 
 // The history is of the last 200 calls, which follow others that cancel jobs and change weights.
 fn play(seed: Int, kinds_of_cost: Int, has_moves: Bool = false) -> History {
-  var rng = random.new(seed), farm = Scheduler.new(), history = History()
+  var rng = random.new(seed), farm = farm_of([("ann", 1)]), history = History()
   var tallies = List.filled(batch_count, Tally {}), ids = List.filled(batch_count, List<Int>())
-  farm.set_weight("ann", 1)
   for call in 0..300 {
     is_calm = call >= 100
     if is_calm { history.push(tallies) }
@@ -49,7 +45,7 @@ fn play(seed: Int, kinds_of_cost: Int, has_moves: Bool = false) -> History {
         _ = tallies[batch].waiting.remove(0)
       }
       12..=13 => {
-        tallies[batch].weight = weights[rng.below(weights.size)]
+        tallies[batch].weight = batch_weights[rng.below(batch_weights.size)]
         farm.set_batch_weight("ann", "{batch}", tallies[batch].weight)
       }
       else => {

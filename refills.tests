@@ -3,10 +3,7 @@
 
 import random
 import ./fairturns { Job, Scheduler, Weight }
-
-const batch_count = 4
-const weights: [Weight] = [1, 1, 2, 7, 1000, 2_200_000_000, 3_000_000_000, 0xffff_ffff]
-const costs: [Int] = [1, 2, 3, 40, 1000, 60_000]
+import ./helpers { batch_count, batch_weights, costs, drain, farm_of, ids_of, second }
 
 // A call that submits nothing. The ids are the numbers of the jobs.
 type Change = weigh(Int, Weight) | move(Int, Int) | cancel(Int)
@@ -20,8 +17,8 @@ fn Scheduler.make(edit self, change: Change) {
 }
 
 data Twins {
-  fed: Scheduler = Scheduler.new(),
-  eager: Scheduler = Scheduler.new(),
+  fed: Scheduler = farm_of([("ann", 1)]),
+  eager: Scheduler = farm_of([("ann", 1)]),
   rng: random.Rng,
   waiting: List<Int> = [],
   submitted: Int = 0,
@@ -42,7 +39,7 @@ fn Twins.change(edit self, kinds: Int) {
   while not @waiting.is_empty() and @rng.below(2) == 0 {
     (at, batch) = (@rng.below(@waiting.size), @rng.below(batch_count))
     change: Change = match @rng.below(kinds) {
-      0 => :weigh(batch, weights[@rng.below(weights.size)])
+      0 => :weigh(batch, batch_weights[@rng.below(batch_weights.size)])
       1 | 2 => :move(@waiting[at], batch)
       else => :cancel(@waiting.remove(at))
     }
@@ -74,8 +71,6 @@ fn Twins.next(edit self, cost: Int, kinds_of_change: Int) {
 test "a refill gets just the turn that it would have had, whatever calls come before it" {
   var twins = Twins { rng: random.new(each(0..30)) }
   (kinds_of_cost, kinds_of_change) = (each(1, 3, 6), each(1, 3, 4))
-  twins.fed.set_weight("ann", 1)
-  twins.eager.set_weight("ann", 1)
 
   // What's saved for a canceled job only passes to one that was waiting too, so with cancellations
   // Ann's turns among customers can differ.
@@ -98,46 +93,44 @@ test "a refill gets just the turn that it would have had, whatever calls come be
 
 // Ann has just queued a tile, and then a one-hour still in another batch.
 fn tile_and_still() -> Scheduler {
-  var farm = Scheduler.new()
-  farm.set_weight("ann", 1)
-  farm.submit_to("ann", "tiles", "t1", 1000)
-  farm.submit_to("ann", "look", "still", 3600 * 1000)
+  var farm = farm_of([("ann", 1)])
+  farm.submit_to("ann", "tiles", "t1", second)
+  farm.submit_to("ann", "look", "still", 3600 * second)
   farm
 }
 
 test "a job that's moved into an emptied batch isn't a refill" {
   var farm = tile_and_still()
-  farm.submit_to("ann", "look", "t2", 1000)
+  farm.submit_to("ann", "look", "t2", second)
   expect farm.next()?.id == "t1"
   farm.move("t2", "tiles")
   expect farm.next()?.id == "still"
-  expect farm.next() == Job { id: "t2", customer: "ann", cost: 1000, batch: "tiles" }
+  expect farm.next() == Job { id: "t2", customer: "ann", cost: second, batch: "tiles" }
 }
 
 test "a job for a batch that a cancellation emptied isn't a refill" {
   var farm = tile_and_still()
-  farm.submit_to("ann", "tiles", "t2", 1000)
+  farm.submit_to("ann", "tiles", "t2", second)
   expect farm.next()?.id == "t1" and farm.cancel("t2")
-  farm.submit_to("ann", "tiles", "t3", 1000)
-  for id in ["still", "t3"] { expect farm.next()?.id == id }
+  farm.submit_to("ann", "tiles", "t3", second)
+  expect ids_of(drain(edit farm)) == ["still", "t3"]
 }
 
 test "only a refill takes my first job's turn, though another job came before it" {
   has_refill = each(false, true)
   var farm = tile_and_still()
   expect farm.next()?.id == "t1"
-  farm.submit_to("ann", "other", "x", 1000)
-  if has_refill { farm.submit_to("ann", "tiles", "t2", 1000) }
-  order: List<Str> = if has_refill { ["t2", "x", "still"] } else { ["still", "x"] }
-  for id in order { expect farm.next()?.id == id }
+  farm.submit_to("ann", "other", "x", second)
+  if has_refill { farm.submit_to("ann", "tiles", "t2", second) }
+  expect ids_of(drain(edit farm)) == if has_refill { ["t2", "x", "still"] } else { ["still", "x"] }
 }
 
 test "an emptied batch can still be refilled after it's canceled and forgotten" {
   var farm = tile_and_still()
   expect farm.next()?.id == "t1"
   expect farm.cancel_batch("ann", "tiles").is_empty()
-  expect farm.submit_to("ann", "tiles", "t2", 1000) fails :batch_canceled
+  expect farm.submit_to("ann", "tiles", "t2", second) fails :batch_canceled
   farm.forget_batch("ann", "tiles")
-  farm.submit_to("ann", "tiles", "t2", 1000)
-  for id in ["t2", "still"] { expect farm.next()?.id == id }
+  farm.submit_to("ann", "tiles", "t2", second)
+  expect ids_of(drain(edit farm)) == ["t2", "still"]
 }
