@@ -1,9 +1,134 @@
-// Plays each run twice: once with some jobs held back until their batch's last has been handed out,
-// and once with them queued before that. The jobs should go in the same order.
+// Tests which jobs are refills, and the turns that they get.
 
 import random
 import ./fairturns { Job, Scheduler, Weight }
-import ./helpers { batch_count, batch_weights, costs, drain, farm_of, ids_of, second }
+import ./helpers {
+  batch_count, batch_weights, costs, drain, farm_of, fill, ids_of, second, submit_many,
+}
+
+// Hands out the next job. If that was one of Ann's tiles, she submits another.
+fn Scheduler.next_and_refill(edit self) -> Job {
+  job = @next() else panic("the jobs ran out")
+  if job.batch == "tiles" {
+    expect @forget(job.id)
+    @submit_to("ann", "tiles", job.id, job.cost)
+  }
+
+  job
+}
+
+// How many tiles go before this job, if Ann keeps one queued.
+fn Scheduler.tiles_before(edit self, id: Str) -> Int {
+  var tiles = 0
+  loop {
+    job = @next_and_refill()
+    if job.id == id { return tiles }
+    if job.batch == "tiles" { tiles += 1 }
+  }
+}
+
+test "a batch that's fed one job at a time gets its part" {
+  var farm = farm_of([("ann", 1)])
+  fill(edit farm, "film", 100, 10 * second)
+  if each(false, true) {
+    farm.set_batch_weight("ann", "tiles", 4)
+    fill(edit farm, "tiles", 1, second)
+    expect 3_940 <= farm.tiles_before("film 99") <= 3_980
+  } else {
+    fill(edit farm, "tiles", 1, 10 * second)
+    expect 96 <= farm.tiles_before("film 99") <= 100
+  }
+}
+
+test "a refill takes the turn of a huge job that isn't due yet" {
+  var farm = farm_of([("ann", 1)])
+  farm.set_batch_weight("ann", "tiles", 4)
+  fill(edit farm, "tiles", 1, second)
+  farm.submit_to("ann", "look", "still", 3600 * second)
+  expect 14_390 <= farm.tiles_before("still") <= 14_410
+}
+
+test "refilling a batch of the greatest weight buys nothing extra" {
+  var farm = farm_of([("ann", 1), ("bob", 1)]), anns = 0
+  farm.set_batch_weight("ann", "tiles", 0xffff_ffff)
+  fill(edit farm, "film", 1_000, 10 * second)
+  fill(edit farm, "tiles", 1, 10 * second)
+  submit_many(edit farm, "bob", 1_000, 10 * second)
+  for _ in 0..200 {
+    if farm.next_and_refill().customer == "ann" { anns += 1 }
+  }
+
+  expect 99 <= anns <= 101
+}
+
+test "a batch that's still empty when any worker comes free saves nothing" {
+  is_late = each(false, true)
+  var farm = farm_of([("ann", 1), ("bob", 1)])
+  fill(edit farm, "tiles", 1, second)
+  farm.submit_to("ann", "look", "still", 3600 * second)
+  farm.submit("bob", "frame", 10 * second)
+  expect farm.next()?.id == "tiles 0"
+  if is_late { expect farm.next()?.id == "frame" }
+  farm.submit_to("ann", "tiles", "refill", second)
+  expect ids_of(drain(edit farm)).last() == if is_late { "refill" } else { "still" }
+}
+
+test "a refill doesn't delay a job that I submitted with nothing else waiting" {
+  var farm = farm_of([("ann", 1)])
+  farm.set_batch_weight("ann", "stills", 0xffff_ffff)
+  fill(edit farm, "stills", 1, 3600 * second)
+  _ = farm.next()
+  farm.submit_to("ann", "look", "preview", 20 * second)
+  farm.submit_to("ann", "stills", "refill", 3600 * second)
+  expect ids_of(drain(edit farm)) == ["preview", "refill"]
+}
+
+// Ann has just queued a tile, and then a one-hour still in another batch.
+fn tile_and_still() -> Scheduler {
+  var farm = farm_of([("ann", 1)])
+  farm.submit_to("ann", "tiles", "t1", second)
+  farm.submit_to("ann", "look", "still", 3600 * second)
+  farm
+}
+
+test "a job that's moved into an emptied batch isn't a refill" {
+  var farm = tile_and_still()
+  farm.submit_to("ann", "look", "t2", second)
+  expect farm.next()?.id == "t1"
+  farm.move("t2", "tiles")
+  expect farm.next()?.id == "still"
+  expect farm.next() == Job { id: "t2", customer: "ann", cost: second, batch: "tiles" }
+}
+
+test "a job for a batch that a cancellation emptied isn't a refill" {
+  var farm = tile_and_still()
+  farm.submit_to("ann", "tiles", "t2", second)
+  expect farm.next()?.id == "t1" and farm.cancel("t2")
+  farm.submit_to("ann", "tiles", "t3", second)
+  expect ids_of(drain(edit farm)) == ["still", "t3"]
+}
+
+test "only a refill takes my first job's turn, though another job came before it" {
+  has_refill = each(false, true)
+  var farm = tile_and_still()
+  expect farm.next()?.id == "t1"
+  farm.submit_to("ann", "other", "x", second)
+  if has_refill { farm.submit_to("ann", "tiles", "t2", second) }
+  expect ids_of(drain(edit farm)) == if has_refill { ["t2", "x", "still"] } else { ["still", "x"] }
+}
+
+test "an emptied batch can still be refilled after it's canceled and forgotten" {
+  var farm = tile_and_still()
+  expect farm.next()?.id == "t1"
+  expect farm.cancel_batch("ann", "tiles").is_empty()
+  expect farm.submit_to("ann", "tiles", "t2", second) fails :batch_canceled
+  farm.forget_batch("ann", "tiles")
+  farm.submit_to("ann", "tiles", "t2", second)
+  expect ids_of(drain(edit farm)) == ["t2", "still"]
+}
+
+// The rest plays each run twice: once with some jobs held back until their batch's last has been
+// handed out, and once with them queued before that. The jobs should go in the same order.
 
 // A call that submits nothing. The ids are the numbers of the jobs.
 type Change = weigh(Int, Weight) | move(Int, Int) | cancel(Int)
@@ -89,48 +214,4 @@ test "a refill gets just the turn that it would have had, whatever calls come be
 
     twins.next(costs[twins.rng.below(kinds_of_cost)], kinds_of_change)
   }
-}
-
-// Ann has just queued a tile, and then a one-hour still in another batch.
-fn tile_and_still() -> Scheduler {
-  var farm = farm_of([("ann", 1)])
-  farm.submit_to("ann", "tiles", "t1", second)
-  farm.submit_to("ann", "look", "still", 3600 * second)
-  farm
-}
-
-test "a job that's moved into an emptied batch isn't a refill" {
-  var farm = tile_and_still()
-  farm.submit_to("ann", "look", "t2", second)
-  expect farm.next()?.id == "t1"
-  farm.move("t2", "tiles")
-  expect farm.next()?.id == "still"
-  expect farm.next() == Job { id: "t2", customer: "ann", cost: second, batch: "tiles" }
-}
-
-test "a job for a batch that a cancellation emptied isn't a refill" {
-  var farm = tile_and_still()
-  farm.submit_to("ann", "tiles", "t2", second)
-  expect farm.next()?.id == "t1" and farm.cancel("t2")
-  farm.submit_to("ann", "tiles", "t3", second)
-  expect ids_of(drain(edit farm)) == ["still", "t3"]
-}
-
-test "only a refill takes my first job's turn, though another job came before it" {
-  has_refill = each(false, true)
-  var farm = tile_and_still()
-  expect farm.next()?.id == "t1"
-  farm.submit_to("ann", "other", "x", second)
-  if has_refill { farm.submit_to("ann", "tiles", "t2", second) }
-  expect ids_of(drain(edit farm)) == if has_refill { ["t2", "x", "still"] } else { ["still", "x"] }
-}
-
-test "an emptied batch can still be refilled after it's canceled and forgotten" {
-  var farm = tile_and_still()
-  expect farm.next()?.id == "t1"
-  expect farm.cancel_batch("ann", "tiles").is_empty()
-  expect farm.submit_to("ann", "tiles", "t2", second) fails :batch_canceled
-  farm.forget_batch("ann", "tiles")
-  farm.submit_to("ann", "tiles", "t2", second)
-  expect ids_of(drain(edit farm)) == ["t2", "still"]
 }
