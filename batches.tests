@@ -12,7 +12,7 @@ test "my preview doesn't wait for my own ten thousand frames" {
   expect farm.next() == Job { id: "preview", customer: "ann", cost: 20 * second, batch: "look" }
 }
 
-test "it does wait if they're all in the batch with the empty name" {
+test "my preview waits for my own frames if they're all in the batch with the empty name" {
   var farm = farm_of([("ann", 1)])
   for at in 0..10_000 { farm.submit("ann", "frame {at}", 40 * second) }
   _ = hand_out(edit farm, 600)

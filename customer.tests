@@ -73,14 +73,14 @@ test "a job inherits nothing that was granted before it came" {
   expect customer.credit == 3
 }
 
-test "a small job inherits no more than starts an ordinary turn" {
+test "savings that a small job inherits pay for it, and leave less than a round's grant" {
   var customer = with_jobs(10, [900_000, 1_000, 1_000])
   customer.save_up(50_000 * ms)
   customer.cancel([0])
   expect customer.pay_for_first().cost == 1_000 and customer.credit == 9
 }
 
-test "a mistaken weight that was saved at pays for one job and an ordinary turn" {
+test "savings at a mistaken weight pay for one job, and leave less than a round's grant" {
   var customer = with_jobs(10, [900_000, 1_000])
   customer.set_weight(4_000_000_000)
   customer.save_up(customer.rounds_short())

@@ -59,7 +59,7 @@ test "a preview's wait goes by the ratio of the weights, and not by their size" 
   expect farm.students_wait(20) <= 3
 }
 
-test "other customers' weights don't lengthen it, whether they're waiting or idle" {
+test "other customers' weights don't lengthen a preview's wait, whether they're waiting or idle" {
   var farm = farm_with_busy_studio(40_000, 10_000, 40)
   farm.set_weight("light", 1)
   submit_many(edit farm, "light", 10, 40 * second)
@@ -309,7 +309,7 @@ test "holding jobs back until they're needed neither gains nor loses a turn" (fe
 }
 
 // Leftover credit counts for most here.
-test "nor does it with the smallest jobs at large weights" {
+test "holding back the smallest jobs at large weights neither gains nor loses a turn" {
   expect is_same_order_when_fed([
     Feeder { weight: each(16_384, 0xffff_ffff), costs: [1, each(1, 2)], jobs_queued: each(1, 2) },
     Feeder { weight: each(52_429, 3_000_000_000), costs: [1, 1], jobs_queued: each(1, 2) },
@@ -358,7 +358,9 @@ test "reloading the weights doesn't hold up a huge job" {
   expect jobs_before_huge([1]) == 359
 }
 
-test "nor does a mistaken weight that's taken back" { expect jobs_before_huge([1000, 1]) == 359 }
+test "a mistaken weight that's taken back doesn't hold up a huge job" {
+  expect jobs_before_huge([1000, 1]) == 359
+}
 
 test "a job can't be forgotten while it waits" {
   var farm = farm_of([("ann", 1)])

@@ -96,7 +96,7 @@ fn waits_little(history: [List<Tally>], mine: Int, other: Int) -> Bool {
   })
 }
 
-test "the limits hold over each stretch, whatever was canceled or changed before it" {
+test "the limits on batches hold over each stretch, whatever was canceled or changed before it" {
   history = play(each(0..20), each(1, 3, 4, 6))
   for from in 0..history.size - 1 {
     for a in 0..batch_count {
@@ -114,7 +114,7 @@ fn until_a_move(history: [List<Tally>]) -> Int {
   moves.count(total => total == moves[0])
 }
 
-test "they hold between moves, and for a job that has just been moved to an empty batch" {
+test "the limits on batches hold between moves, and for a job just moved to an empty batch" {
   history = play(each(0..40), each(1, 3, 4, 6), has_moves: true)
   for from in 0..history.size - 1 {
     calm = history[from..from + until_a_move(history[from..])]

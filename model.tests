@@ -1,7 +1,7 @@
 // Compares the scheduler with deficit round robin as a textbook has it: credit is granted on
 // reaching the front, and everything is a list that's searched from the start. A textbook has no
 // cancellations or changes of weight, and drops an empty queue's credit at once, so those follow
-// NOTES.md, as do batches and moves.
+// README.md and NOTES.md, as do batches, moves and refills.
 
 import random
 import ./fairturns { Job, Scheduler, Status, Summary }
@@ -434,16 +434,16 @@ fn busy_run(seed: Int, tiers: Int, lengths: Int, shots: Int) -> List<Step> {
 }
 
 // Generated lists are short, so their queues seldom grow deep enough to inherit credit.
-test "it still agrees over a long, busy run" {
+test "the scheduler agrees with the textbook over a long, busy run" {
   tiers = each(0, 3, 4, 6)  // The weights stay as they are, vary a little, or are sometimes huge.
   expect agrees(busy_run(each(0..20), tiers, each(2, 7), 1))
 }
 
-test "and over one with batches" {
+test "the scheduler agrees with the textbook over a long run with batches" {
   expect agrees(busy_run(each(0..10), each(1, 3, 6), each(2, 7), 3))
 }
 
-test "and over one with moves" {
+test "the scheduler agrees with the textbook over a long run with moves" {
   seed = each(0..10)
   var rng = random.new(seed + 100), steps = List<Step>()
   for step in busy_run(seed, each(1, 6), each(2, 7), 3) {
@@ -454,13 +454,9 @@ test "and over one with moves" {
   expect agrees(steps)
 }
 
-test "moving jobs away and straight back changes nothing" {
-  expect agrees(busy_run(each(0..3), each(1, 6), each(2, 7), 3), has_round_trips: true)
-}
-
 // Ann's batches are short here, so they keep running empty, with all kinds of calls before a
 // refill.
-test "and over one with many refills" {
+test "the scheduler agrees with the textbook over a long run with many refills" {
   var rng = random.new(each(0..10)), steps = List<Step>()
   (tiers, lengths) = (each(1, 6), each(2, 7))
   for _ in 0..1000 {
@@ -478,4 +474,8 @@ test "and over one with many refills" {
   }
 
   expect agrees(steps, has_round_trips: each(false, true))
+}
+
+test "moving jobs away and straight back changes nothing" {
+  expect agrees(busy_run(each(0..3), each(1, 6), each(2, 7), 3), has_round_trips: true)
 }

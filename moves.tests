@@ -136,19 +136,19 @@ test "my huge job is picked just as soon, though I keep moving it" {
   }) == 100
 }
 
-test "moving it behind the two tiles that are older doesn't set it back" {
+test "moving my still behind older tiles and back doesn't delay it" {
   expect tiles_before_still((farm, _) => {
     for batch in ["tiles", "stills"] { farm.move("still", batch) }
   }) == 100
 }
 
-test "newer jobs that pass through its batch don't take its savings" {
+test "newer jobs that pass through my still's batch don't take its savings" {
   expect tiles_before_still((farm, tiles) => {
     for batch in ["stills", "tiles"] { farm.move("tiles {tiles + 2}", batch) }
   }) == 100
 }
 
-test "an older job that passes through takes none of them, even if it's my first" {
+test "an older job that passes through my still's batch takes no savings, even if it's my first" {
   id = each("sketch", "tiles 60")
   var farm = farm_of([("ann", 1)])
 
@@ -202,7 +202,7 @@ test "my still keeps its savings as it passes behind older frames" {
   }).size == 91
 }
 
-test "a larger job that passes through doesn't carry off my still's savings" {
+test "a larger job that passes through my still's batch doesn't carry off its savings" {
   has_moves = each(false, true)
   var farm = farm_of([("ann", 1)])
   fill(edit farm, "tiles", 2, second)

@@ -132,6 +132,7 @@ test "an emptied batch can still be refilled after it's canceled and forgotten" 
 
 // A call that submits nothing. The ids are the numbers of the jobs.
 type Change = weigh(Int, Weight) | move(Int, Int) | cancel(Int)
+type Kind = weigh | move | cancel
 
 fn Scheduler.make(edit self, change: Change) {
   match change {
@@ -159,14 +160,14 @@ fn Twins.submit(edit self, cost: Int) {
   @submitted += 1
 }
 
-// Makes a few changes to both, of the first so many kinds.
-fn Twins.change(edit self, kinds: Int) {
+// Makes a few changes to both, each of a kind that's drawn from these.
+fn Twins.change(edit self, kinds: [Kind]) {
   while not @waiting.is_empty() and @rng.below(2) == 0 {
     (at, batch) = (@rng.below(@waiting.size), @rng.below(batch_count))
-    change: Change = match @rng.below(kinds) {
-      0 => :weigh(batch, batch_weights[@rng.below(batch_weights.size)])
-      1 | 2 => :move(@waiting[at], batch)
-      else => :cancel(@waiting.remove(at))
+    change: Change = match kinds[@rng.below(kinds.size)] {
+      :weigh => :weigh(batch, batch_weights[@rng.below(batch_weights.size)])
+      :move => :move(@waiting[at], batch)
+      :cancel => :cancel(@waiting.remove(at))
     }
 
     @fed.make(change)
@@ -175,7 +176,7 @@ fn Twins.change(edit self, kinds: Int) {
 }
 
 // Hands out a job from both. If that empties its batch, the batch usually gets one of this cost.
-fn Twins.next(edit self, cost: Int, kinds_of_change: Int) {
+fn Twins.next(edit self, cost: Int, kinds_of_change: [Kind]) {
   job = @fed.next() else panic("a job is waiting")
   is_emptied = job.customer == "ann" and not @fed.batches("ann").any(left => left.name == job.batch)
 
@@ -195,15 +196,19 @@ fn Twins.next(edit self, cost: Int, kinds_of_change: Int) {
 
 test "a refill gets just the turn that it would have had, whatever calls come before it" {
   var twins = Twins { rng: random.new(each(0..30)) }
-  (kinds_of_cost, kinds_of_change) = (each(1, 3, 6), each(1, 3, 4))
+  kinds_of_cost = each(1, 3, 6)
+  kinds_of_change: List<Kind> =
+    each([:weigh], [:weigh, :move, :move], [:weigh, :move, :move, :cancel])
 
   // What's saved for a canceled job only passes to one that was waiting too, so with cancellations
-  // Ann's turns among customers can differ.
-  for at in 0..if kinds_of_change < 4 { 300 } else { 0 } {
+  // Ann's turns among customers can differ. So she only has a rival in the runs without any.
+  if not kinds_of_change.has(:cancel) {
     twins.fed.set_weight("bob", 1)
     twins.eager.set_weight("bob", 1)
-    twins.fed.submit("bob", "bob {at}", costs[at % kinds_of_cost])
-    twins.eager.submit("bob", "bob {at}", costs[at % kinds_of_cost])
+    for at in 0..300 {
+      twins.fed.submit("bob", "bob {at}", costs[at % kinds_of_cost])
+      twins.eager.submit("bob", "bob {at}", costs[at % kinds_of_cost])
+    }
   }
 
   for _ in 0..300 {
