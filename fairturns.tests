@@ -74,7 +74,7 @@ test "a tiny job doesn't wait for a long turn of a far heavier customer's" {
 
 test "a huge job goes when its share has paid for it, at large weights too" {
   var farm = farm_with_busy_studio(10_000, 10_000, 1)
-  expect 3_500 <= farm.students_wait(3600) <= 3_640
+  expect 3_500 <= farm.students_wait(3600) <= 3_601
 }
 
 test "a customer who comes back gets their share at once, at large weights too" {
@@ -233,7 +233,7 @@ fn work_with_revisions(seconds: [Int], revisions_kept: Int) -> (Int, Int) {
 
 test "a customer whose oldest revisions keep expiring gets their share, thumbnails and all" {
   (ann, bob) = work_with_revisions([100, 1], 20)
-  expect (ann - bob).abs() <= 100 + 20
+  expect (ann - bob).abs() <= 100  // That's one of her large jobs.
 }
 
 // These fall short of a share, which NOTES.md allows.
@@ -396,9 +396,9 @@ test "over a long run, work is shared by weight whatever the jobs' sizes" {
     work.get_or_insert(job.customer, 0) += job.cost
   }
 
-  // Each is within one of their own jobs and one round of their share.
-  expect (work["frames"] - 20_000 * second).abs() <= (47 + 20) * second
-  expect (work["stills"] - 50_000 * second).abs() <= (600 + 50) * second
+  // Each is within one of their own jobs of their share.
+  expect (work["frames"] - 20_000 * second).abs() <= 47 * second
+  expect (work["stills"] - 50_000 * second).abs() <= 600 * second
 }
 
 test "reloading weights, and canceling at the back of a queue, doesn't change the order" {
