@@ -8,8 +8,12 @@
 part moves
 
 import sorted { SortedMap }
-import ./credit { Credit, Rounds, Savings, change, rounds_short, sum_of }
-import ./customer { Cost, Ticket, Weight, credits_per_ms }
+import ./credit {
+  Cost, Credit, Rounds, Savings, Weight, change, credits_per_ms, price_of, rounds_short, sum_of,
+}
+
+// A job's place in its customer's queue. Later jobs have higher tickets.
+pub type Ticket = Int
 
 // What's remembered of a batch, whether or not it has jobs.
 pub data Settings { weight: Weight = 1, is_canceled: Bool = false }
@@ -37,7 +41,7 @@ type Batch {
 // turn.
 data Emptied { name: Text, weight: Weight, credit: Credit, rounds: Rounds = i128.max_value() }
 
-fn Batch.price(self) -> Credit { i128(@oldest.cost) * credits_per_ms }
+fn Batch.price(self) -> Credit { price_of(@oldest.cost) }
 
 // The ticket of a batch's oldest job, and what the batch has to pay for it, in credits.
 fn Batch.bill(self, prepaid: Prepaid) -> (Ticket, Credit) {
@@ -138,7 +142,7 @@ pub fn Batches.refill(edit self, name: Str, ticket: Ticket, cost: Cost) -> Bool 
 
   if @emptied?.name != name { return false }
   Emptied { weight, credit, rounds, .. } = @emptied.take() else panic("it has this name")
-  price = i128(cost) * credits_per_ms
+  price = price_of(cost)
   needed = rounds_short(price, credit, weight)
   is_in_time = needed < rounds  // It's the newest job, so it loses a tie.
   var saved = credit + min(needed, rounds) * weight

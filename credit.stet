@@ -1,9 +1,23 @@
-// What a batch has saved for a job, and the sums that its turns go by.
+// The units and the arithmetic of deficit round robin, which customers and batches both go by. Each
+// round grants credit, and a turn is taken by paying a job's price out of that.
 
-import ./customer { Weight, counter_is_full }
+// What a millisecond of estimated work costs. A round grants one credit for each unit of weight, so
+// even the largest weight's grant buys less than the smallest job, and no turn is longer than one
+// job. That's why the size of the weights doesn't decide a wait.
+pub const credits_per_ms = 1 << 32
 
+// A customer or a batch of weight 2 gets twice the share of one of weight 1.
+pub type Weight = u32 where it >= 1
+
+// A job's estimated work, in milliseconds. It can't be 0, or a stream of free jobs would make a
+// turn that never ends.
+pub type Cost = Int where it >= 1
+
+// It's an i128, since the largest job costs nearly 2^95 credits.
 pub type Credit = i128 where it >= 0
 pub type Rounds = i128 where it >= 0
+
+pub fn price_of(cost: Cost) -> Credit { i128(cost) * credits_per_ms }
 
 // A refill can have the latest turn taken again, with fewer rounds. Visiting every batch would make
 // that slow, so savings know what they'd come to, and are put right at the next turn.
@@ -36,13 +50,16 @@ pub fn rounds_short(price: Credit, credit: Credit, weight: Weight) -> Rounds {
   if credit >= price { 0 } else { (price - credit - 1) / weight + 1 }
 }
 
-// What's left after paying. As with a customer's credit, savings for a canceled job can't pay for a
-// burst of small ones.
+// What's kept after paying. It's less than a round's grant, or what was saved for a canceled job
+// could pay for a burst of small ones.
 pub fn change(price: Credit, credit: Credit, weight: Weight) -> Credit {
   proved require credit >= price
 
   min(credit - price, weight - 1)
 }
+
+// It takes 2^63 jobs from one customer to get here, or credit for 2^95 ms of work.
+pub fn counter_is_full() -> never { panic("a customer's count of jobs or credit has overflowed") }
 
 pub spec fn Savings.exact_amount(self, retaken: Rounds?) -> Int {
   opaque

@@ -1,39 +1,26 @@
 // One customer's queue of jobs, and the credit that pays for them.
 
 import ./account { Account, at_most_refills, has_paid, has_saved, keeps_credit }
-import ./batches { Settings }
+import ./batches { Settings, Ticket }
+import ./credit {
+  Cost, Credit, Rounds, Weight, change, credits_per_ms, price_of, rounds_short, sum_of,
+}
 import ./queue { Queue, Queued }
 
-// What a millisecond of estimated work costs. A round grants one credit for each unit of weight, so
-// even the largest weight's grant buys less than the smallest job, and no turn is longer than one
-// job. That's why the size of the weights doesn't decide a wait.
-pub const credits_per_ms = 1 << 32
+// A customer's rounds are only added up in proofs.
+pub spec data RoundTally { count: Int }
 
-// A customer of weight 2 gets twice the share of a customer of weight 1.
-pub type Weight = u32 where it >= 1
-
-// A job's estimated work, in milliseconds. It can't be 0, or a stream of free jobs would make a
-// turn that never ends.
-pub type Cost = Int where it >= 1
-
-// A job's place in its customer's queue. Later jobs have higher tickets.
-pub type Ticket = Int
-
-// Rounds are only counted in proofs.
-pub spec data Rounds { count: Int }
-
-// Credit is an i128, since the largest job costs nearly 2^95 credits.
 pub type Customer {
   pub readonly weight: Weight,
-  pub readonly credit: i128 = 0,
-  pub readonly granted: i128 = 0,  // All that `save_up` has ever added to the credit.
+  pub readonly credit: Credit = 0,
+  pub readonly granted: Credit = 0,  // All that `save_up` has ever added to the credit.
 
   // Choosing a job reads this for every waiting customer, and looking in each queue is too slow.
-  first_price: i128 = 0,
+  first_price: Credit = 0,
   pub readonly queue: Queue = Queue.new(),
 
   // How many rounds' grants `save_up` has ever added.
-  pub readonly rounds_saved: ProofOnly<Rounds> = proof_only(Rounds { count: 0 }),
+  pub readonly rounds_saved: ProofOnly<RoundTally> = proof_only(RoundTally { count: 0 }),
 }
   claim every ticket: Ticket {
     if @queue.get(ticket) is some(job) { 0 <= job.granted_before <= @granted }
@@ -43,7 +30,6 @@ pub type Customer {
       a.granted_before <= b.granted_before
     }
   }
-  claim @credit >= 0 and @granted >= 0
   claim @first_price == (@queue.first()?.cost else 0) * credits_per_ms
 
   // A customer has at most a round's grant beyond what was granted while their first job waited.
@@ -62,7 +48,9 @@ pub type Customer {
 pub fn Customer.new(weight: Weight) -> Customer { Customer { weight } }
 
 // What the first job in a queue costs in credits, or 0 if there's none.
-fn price_of_first(queue: Queue) -> i128 { i128(queue.first()?.cost else 0) * credits_per_ms }
+fn price_of_first(queue: Queue) -> Credit {
+  if queue.first() is some(first) { price_of(first.cost) } else { 0 }
+}
 
 pub fn Customer.is_waiting(self) -> Bool { not @queue.is_empty() }
 
@@ -104,28 +92,27 @@ pub fn Customer.awaits_refill(self) -> Bool { @queue.batches.awaits_refill() }
 pub fn Customer.can_pay(self) -> Bool { @is_waiting() and @credit >= @first_price }
 
 // How many more rounds' grants it takes to pay for the first job.
-pub fn Customer.rounds_short(self) -> i128 {
+pub fn Customer.rounds_short(self) -> Rounds {
   claim result >= 0 and (result == 0) == (@credit >= @first_price)
   claim if result > 0 {
     @credit + (result - 1) * @weight < @first_price <= @credit + result * @weight
   }
 
-  if @credit >= @first_price { 0 } else { (@first_price - @credit - 1) / @weight + 1 }
+  rounds_short(@first_price, @credit, @weight)
 }
 
-pub fn Customer.save_up(edit self, rounds: i128) {
+pub fn Customer.save_up(edit self, rounds: Rounds) {
   proved require 1 <= rounds <= @rounds_short() and not @queue.may_change_first()
   claim has_saved((old self).account(), @account(), rounds)
   claim identical(@queue, old @queue)
 
   amount = rounds * @weight
   @credit += amount
-  @granted = @granted.checked_add(amount) else counter_is_full()
-  @rounds_saved = proof_only(Rounds { count: @rounds_saved.count + rounds })
+  @granted = sum_of(@granted, amount)
+  @rounds_saved = proof_only(RoundTally { count: @rounds_saved.count + rounds })
 }
 
-// Pays for the first job, and removes it. The customer keeps the change, as far as it's less than a
-// round's grant, or savings for a canceled job could pay for a burst of small ones.
+// Pays for the first job, and removes it. The customer keeps the change.
 pub fn Customer.pay_for_first(edit self) -> Queued {
   require @can_pay()
   proved require not @queue.may_change_first()
@@ -140,7 +127,7 @@ pub fn Customer.pay_for_first(edit self) -> Queued {
   }
 
   first = @queue.pop_first()
-  @credit = min(@credit - @first_price, @weight - 1)
+  @credit = change(@first_price, @credit, @weight)
   @first_price = price_of_first(@queue)
   first
 }
@@ -228,16 +215,12 @@ pub fn Customer.move(edit self, ticket: Ticket, batch: Str) {
 // first job waited. Without a limit, a huge job could collect credit for a week, and then be
 // canceled to pay for one that has just come. The first job's cost doesn't matter here, since it
 // may be canceled too, and leave the savings to a larger one.
-fn credit_limit(queue: Queue, weight: Weight, granted: i128) -> i128 {
+fn credit_limit(queue: Queue, weight: Weight, granted: Credit) -> Credit {
   proved require if queue.first() is some(job) { 0 <= job.granted_before <= granted }
 
   first = queue.first() else return weight
-  saved = granted - first.granted_before
-  saved.checked_add(weight) else counter_is_full()
+  sum_of(granted - first.granted_before, weight)
 }
-
-// It takes 2^63 jobs from one customer to get here, or credit for 2^95 ms of work.
-pub fn counter_is_full() -> never { panic("a customer's count of jobs or credit has overflowed") }
 
 // The ticket of the job that's next in the queue.
 pub spec fn Customer.first_ticket(self) -> Int { @queue.first_ticket }

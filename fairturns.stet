@@ -6,12 +6,12 @@ pub module
 // A panic would cost the service all of its queues.
 must only panic explicitly
 
-import ./batches { Batches, Settings }
-import ./customer
+import ./batches { Batches, Settings, Ticket }
+import ./credit
 import ./rotation { Rotation, has_same_savings }
 
-pub type Weight = customer.Weight
-pub type Cost = customer.Cost
+pub type Weight = credit.Weight
+pub type Cost = credit.Cost
 pub type Job = rotation.Job
 pub type Summary = batches.Summary
 
@@ -42,11 +42,11 @@ Refusal is Shown {
 }
 
 // What has become of a job. One that's waiting can be found by its customer and ticket.
-type Record = waiting(Text, customer.Ticket) | handed_out | canceled
+type Record = waiting(Text, Ticket) | handed_out | canceled
 
 pub type Scheduler { internal readonly rotation: Rotation, records: Map<Text, Record> }
   // The queues hold exactly the jobs that are recorded as waiting, each in one place.
-  claim every name: Text, ticket: customer.Ticket {
+  claim every name: Text, ticket: Ticket {
     if @rotation.job_at(name, ticket) is some(job) {
       @records.get(job.id) is some(:waiting(owner, place)) and owner == name and place == ticket
     }
@@ -326,7 +326,7 @@ pub spec fn Scheduler.is_first(self, name: Text, id: Text) -> Bool {
 }
 
 // A waiting job's place in its customer's queue.
-pub spec fn Scheduler.ticket_of(self, id: Text) -> customer.Ticket {
+pub spec fn Scheduler.ticket_of(self, id: Text) -> Ticket {
   if @records.get(id) is some(:waiting(_, ticket)) { ticket } else { 0 }
 }
 

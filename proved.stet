@@ -6,7 +6,8 @@ part proofs/progress, proofs/savings, proofs/shares
 
 import sorted
 import ./account { Account, Distance, has_paid, has_saved, keeps_credit }
-import ./customer { Ticket, counter_is_full, credits_per_ms }
+import ./batches { Ticket }
+import ./credit { counter_is_full, credits_per_ms }
 import ./fairturns { Cost, Job, Scheduler, Weight }
 import ./rotation { Rotation, jobs_advance, keeps_order, passes_to_oldest, takes_turns }
 

@@ -4,12 +4,11 @@ part proofs/distance
 
 import sorted { SortedMap }
 import ./account { Distance }
-import ./batches { Batches, Settings, has_same_turn, heads_keep_savings }
-import ./credit { Rounds }
-import ./customer { Cost, Ticket, counter_is_full, credits_per_ms }
+import ./batches { Batches, Settings, Ticket, has_same_turn, heads_keep_savings }
+import ./credit { Cost, Credit, Rounds, counter_is_full, credits_per_ms }
 
 // `granted_before` is all the credit that its customer had been granted when the job was queued.
-pub data Queued { id: Text, batch: Text, cost: Cost, granted_before: i128 }
+pub data Queued { id: Text, batch: Text, cost: Cost, granted_before: Credit }
 
 pub type Queue {
   pub readonly jobs: SortedMap<Ticket, Queued> = SortedMap.new(),

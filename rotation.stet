@@ -10,8 +10,9 @@
 // be if the job had been queued all along, since change never pays for a job.
 
 import ./account { Account, Distance, at_most_refills, has_paid, has_saved, keeps_credit }
-import ./batches { Settings }
-import ./customer { Cost, Customer, Ticket, Weight, credits_per_ms }
+import ./batches { Settings, Ticket }
+import ./credit { Cost, Rounds, Weight, credits_per_ms }
+import ./customer { Customer }
 import ./queue { Queued }
 
 // A job that has been handed out, with the customer and cost that it was submitted with, and the
@@ -177,7 +178,7 @@ fn Rotation.settle_last_turn(edit self) {
 
 // Returns the place in the ring of the first customer who will be able to pay, and how many whole
 // rounds have to go by before then.
-fn Rotation.find_payer(self) -> (Size, i128) {
+fn Rotation.find_payer(self) -> (Size, Rounds) {
   proved require @ring.size > 0
   claim @is_soonest(result.0, result.1, @ring.size)
 
@@ -200,7 +201,7 @@ fn Rotation.find_payer(self) -> (Size, i128) {
 
 // Grants at once the rounds in which nobody could pay, so that a huge job takes no longer to choose
 // than a small one. Whole rounds leave the ring's order as it was.
-fn Rotation.skip_rounds(edit self, rounds: i128) {
+fn Rotation.skip_rounds(edit self, rounds: Rounds) {
   proved require @just_emptied is none
   proved require rounds >= 1 and every place in 0..@ring.size { rounds <= @rounds_short_at(place) }
   claim went_round(old self, self, rounds, 0)
