@@ -95,7 +95,7 @@ pub fn Batches.settings_of(self, name: Str) -> Settings { @settings.get(name) el
 // A weight counts from the next round, and the batch keeps what it has saved.
 pub fn Batches.set(edit self, name: Str, settings: Settings) {
   claim @settings_of(name) == settings and has_same_costs(old self, self)
-  claim has_same_savings(old self, self) and has_same_turn(old self, self)
+  claim leaves_savings_alone(old self, self) and has_same_turn(old self, self)
 
   if settings == Settings {} { @settings.swap_remove(name) } else { @settings[name] = settings }
   if edit @waiting.get(name) is some(batch) { batch.weight = settings.weight }
@@ -103,8 +103,8 @@ pub fn Batches.set(edit self, name: Str, settings: Settings) {
 }
 
 pub fn Batches.add(edit self, name: Str, ticket: Ticket, cost: Cost) {
-  claim @cost_at(name, ticket) == cost and differs_only_at(old self, self, name, ticket)
-  claim has_same_savings(old self, self) and has_same_turn(old self, self)
+  claim @cost_at(name, ticket) == cost and has_same_costs_except(old self, self, name, ticket)
+  claim leaves_savings_alone(old self, self) and has_same_turn(old self, self)
 
   weight = @settings_of(name).weight
   edit batch = @waiting.get_or_insert(name, Batch { weight, oldest: Head { ticket, cost } })
@@ -163,17 +163,17 @@ pub fn Batches.awaits_refill(self) -> Bool { @emptied is not none }
 fn Batches.note_rounds(edit self, rounds: Rounds) {
   claim identical(self, Batches { ..old self, emptied: @emptied })
     and has_same_costs(old self, self)
-  claim has_same_savings(old self, self) and @awaits_refill() == (old self).awaits_refill()
+  claim leaves_savings_alone(old self, self) and @awaits_refill() == (old self).awaits_refill()
   claim @is_turn_open() == (@awaits_refill() and rounds > 0)
 
   if edit @emptied is some(emptied) { emptied.rounds = rounds }
 }
 
 // No refill can take the first job's turn after this.
-pub fn Batches.confirm_turn(edit self) { @note_rounds(0) }
+pub fn Batches.close_turn(edit self) { @note_rounds(0) }
 
 // A batch that's still empty when a worker comes free saves nothing.
-pub fn Batches.forget_emptied(edit self) {
+pub fn Batches.stop_awaiting_refill(edit self) {
   claim identical(self, Batches { ..old self, emptied: none })
   claim has_same_costs(old self, self)
   claim every name: Text, ticket: Ticket, retaken: Rounds? {
@@ -204,7 +204,7 @@ pub fn Batches.tickets(self, name: Str) -> List<Ticket> {
 // Removes a job that was handed out, and remembers its batch if it was the last there.
 pub fn Batches.hand_out(edit self, name: Str, ticket: Ticket) {
   proved require @cost_at(name, ticket) is not none and @has_each_job_once()
-  claim @cost_at(name, ticket) is none and differs_only_at(old self, self, name, ticket)
+  claim @cost_at(name, ticket) is none and has_same_costs_except(old self, self, name, ticket)
   claim heads_keep_savings(old self, self) and @retaken == old @retaken
   claim @total_credit(@retaken)
     <= (old self).total_credit(@retaken) - (old self).prepaid_for(ticket)
@@ -220,7 +220,7 @@ pub fn Batches.hand_out(edit self, name: Str, ticket: Ticket) {
 // there, but savings that a move has parted from their batch go with the job.
 pub fn Batches.remove(edit self, name: Str, ticket: Ticket) {
   proved require @cost_at(name, ticket) is not none and @has_each_job_once()
-  claim @cost_at(name, ticket) is none and differs_only_at(old self, self, name, ticket)
+  claim @cost_at(name, ticket) is none and has_same_costs_except(old self, self, name, ticket)
   claim heads_keep_savings(old self, self) and has_same_turn(old self, self)
   claim every other: Ticket {
     other == ticket or @prepaid_for(other) == (old self).prepaid_for(other)
@@ -240,7 +240,7 @@ pub fn Batches.remove(edit self, name: Str, ticket: Ticket) {
 // Takes a job out of a batch, whose savings stay unless it's then empty.
 fn Batches.take_out(edit self, name: Str, ticket: Ticket) {
   proved require @cost_at(name, ticket) is not none
-  claim @cost_at(name, ticket) is none and differs_only_at(old self, self, name, ticket)
+  claim @cost_at(name, ticket) is none and has_same_costs_except(old self, self, name, ticket)
   claim has_same_turn(old self, self)
   claim every other: Ticket { @prepaid_for(other) == (old self).prepaid_for(other) }
   claim every other: Ticket, retaken: Rounds? {
@@ -270,7 +270,7 @@ fn Batches.take_out(edit self, name: Str, ticket: Ticket) {
 fn Batches.note_removal(edit self) {
   claim has_same_costs(old self, self)
     and every name: Text { @settings_of(name) == (old self).settings_of(name) }
-  claim has_same_savings(old self, self) and has_same_turn(old self, self)
+  claim leaves_savings_alone(old self, self) and has_same_turn(old self, self)
 
   if @removals < @waiting.size + @settings.size + @parted.size + @prepaid.size {
     @removals += 1
@@ -292,8 +292,8 @@ pub fn Batches.take_turn(edit self) -> Ticket {
   claim @awaits_refill() == (old self).awaits_refill()
   claim is_turn_for(result, old self, self)
 
-  @settle()
-  spec settled = self
+  @bring_savings_up_to_date()
+  spec counted = self
   prove every other: Text, ticket: Ticket {
     @shortfall(other, ticket, none) == (old self).shortfall(other, ticket, old @retaken)
   }
@@ -302,11 +302,11 @@ pub fn Batches.take_turn(edit self) -> Ticket {
 
   (name, rounds) = @find_payer()
   if rounds > 0 { @grant(rounds) }
-  prove rounds == 0 or @total_credit(0) == settled.total_credit(none)
+  prove rounds == 0 or @total_credit(0) == counted.total_credit(none)
   @note_rounds(rounds)
   ticket = @pay(name)
-  prove @head(name)?.ticket == ticket and settled.head(name)?.ticket == ticket
-  prove is_turn_for(ticket, settled, self)
+  prove @head(name)?.ticket == ticket and counted.head(name)?.ticket == ticket
+  prove is_turn_for(ticket, counted, self)
   ticket
 }
 
@@ -330,7 +330,7 @@ fn Batches.pay(edit self, name: Str) -> Ticket {
 }
 
 // Puts savings right if the last turn was retaken, and makes those that moves have parted prepaid.
-fn Batches.settle(edit self) {
+fn Batches.bring_savings_up_to_date(edit self) {
   claim has_same_costs(old self, self) and @emptied == old @emptied
   claim @retaken is none and @parted.is_empty()
   claim @total_credit(none) == (old self).total_credit(old @retaken)
@@ -340,11 +340,11 @@ fn Batches.settle(edit self) {
   }
 
   retaken = @retaken.take()
-  if retaken is not none { @put_right(retaken) }
+  if retaken is not none { @recount_batches(retaken) }
   prepay(edit @prepaid, replace(edit @parted, Map()), retaken)
 }
 
-fn Batches.put_right(edit self, retaken: Rounds?) {
+fn Batches.recount_batches(edit self, retaken: Rounds?) {
   claim identical(self, Batches { ..old self, waiting: @waiting })
     and has_same_costs(old self, self)
   claim every name: Text { @credit(name, none) == (old self).credit(name, retaken) }
@@ -423,7 +423,7 @@ spec fn has_same_costs(a: Batches, b: Batches) -> Bool {
   every name: Text, ticket: Ticket { a.cost_at(name, ticket) == b.cost_at(name, ticket) }
 }
 
-spec fn differs_only_at(a: Batches, b: Batches, batch: Text, place: Ticket) -> Bool {
+spec fn has_same_costs_except(a: Batches, b: Batches, batch: Text, place: Ticket) -> Bool {
   every name: Text, ticket: Ticket {
     (name == batch and ticket == place) or a.cost_at(name, ticket) == b.cost_at(name, ticket)
   }
@@ -503,7 +503,7 @@ pub spec fn has_same_totals(a: Batches, b: Batches) -> Bool {
     and every retaken: Rounds? { a.total_credit(retaken) == b.total_credit(retaken) }
 }
 
-pub spec fn has_same_savings(a: Batches, b: Batches) -> Bool {
+pub spec fn leaves_savings_alone(a: Batches, b: Batches) -> Bool {
   has_same_totals(a, b)
     and (every name: Text, retaken: Rounds? { a.credit(name, retaken) == b.credit(name, retaken) })
     and every ticket: Ticket, retaken: Rounds? {

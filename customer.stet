@@ -56,7 +56,7 @@ pub fn Customer.is_waiting(self) -> Bool { not @queue.is_empty() }
 
 // Puts a job at the back of its batch. If the queue was empty, the customer is granted one round's
 // credit, however long they were away.
-pub fn Customer.add(edit self, id: Str, cost: Cost, batch: Str = "") -> Ticket {
+pub fn Customer.add(edit self, batch: Str, id: Str, cost: Cost) -> Ticket {
   claim every other: Ticket {
     if (old @queue).get(other) is not none { other < result }
   }
@@ -143,7 +143,7 @@ pub fn Customer.forfeit_if_idle(edit self) {
 }
 
 // A worker has come free, so it's too late to refill what the last one emptied.
-pub fn Customer.settle_last_turn(edit self) {
+pub fn Customer.stop_awaiting_refill(edit self) {
   claim @account() == Account {
     ..(old self).account(),
     credit: if @is_waiting() { old @credit } else { 0 },
@@ -153,7 +153,7 @@ pub fn Customer.settle_last_turn(edit self) {
   claim identical(@queue.jobs, old @queue.jobs) and @queue.advances_from(old @queue)
   claim not @awaits_refill()
 
-  @queue.forget_emptied()
+  @queue.stop_awaiting_refill()
   @forfeit_if_idle()
 }
 

@@ -2,7 +2,7 @@ const ms = credits_per_ms
 
 fn with_jobs(weight: Weight, costs: [Cost]) -> Customer {
   var customer = Customer.new(weight)
-  for at, cost in costs { _ = customer.add("job {at}", cost) }
+  for at, cost in costs { _ = customer.add("film", "job {at}", cost) }
 
   customer
 }
@@ -67,7 +67,7 @@ test "a job that was waiting too inherits the credit of a canceled one" {
 test "a job inherits nothing that was granted before it came" {
   var customer = with_jobs(1, [900_000])
   customer.save_up(48)
-  _ = customer.add("late", 900_000)
+  _ = customer.add("film", "late", 900_000)
   customer.save_up(2)
   customer.cancel([0])
   expect customer.credit == 3
@@ -105,7 +105,7 @@ test "the same weight, or a higher one, leaves the credit alone" {
 test "a lower weight leaves what the first job saved, and cuts the rest to one grant" {
   var customer = with_jobs(3, [9_000_000])
   customer.save_up(50)
-  _ = customer.add("late", 9_000_000)
+  _ = customer.add("film", "late", 9_000_000)
   customer.save_up(2)
   customer.set_weight(2)
   expect customer.credit == 159

@@ -8,7 +8,7 @@ must only panic explicitly
 
 import ./batches { Batches, Settings, Ticket }
 import ./credit
-import ./rotation { Rotation, has_same_savings }
+import ./rotation { Rotation, jobs_keep_savings }
 
 pub type Weight = credit.Weight
 pub type Cost = credit.Cost
@@ -115,7 +115,7 @@ export fn Scheduler.submit_to(edit self, name: Str, batch: Str, id: Str, cost: C
   }
 
   if settings.is_canceled { fail :batch_canceled }
-  @records[id] = :waiting(name, @rotation.add(name, id, cost, batch))
+  @records[id] = :waiting(name, @rotation.add(name, batch, id, cost))
 }
 
 // Hands out the job that goes next, or returns none if no job is waiting.
@@ -269,7 +269,7 @@ export fn Scheduler.move(edit self, id: Str, batch: Str) fails Refusal {
   claim every other: Text { other == id or is_untouched(old self, self, other) }
 
   // Every job has just what its customer's batches had saved for it.
-  claim has_same_savings(old @rotation, @rotation)
+  claim jobs_keep_savings(old @rotation, @rotation)
 
   // Everyone keeps their credit and their first job.
   claim every name: Text { @rotation.account(name) == (old @rotation).account(name) }

@@ -70,7 +70,7 @@ pub fn Queue.add(edit self, take job: Queued) -> Ticket {
 
   // A job that comes with nothing else waiting is promised a short wait, so a refill can't delay
   // it.
-  if @jobs.is_empty() { @batches.confirm_turn() }
+  if @jobs.is_empty() { @batches.close_turn() }
   _ = @jobs.put(ticket, job)
   proof oldest_is_head(old self)
   proof oldest_is_head(self)
@@ -179,11 +179,11 @@ pub fn Queue.set_batch(edit self, batch: Str, settings: Settings) {
   proof each_job_advances(old self, self)
 }
 
-pub fn Queue.forget_emptied(edit self) {
+pub fn Queue.stop_awaiting_refill(edit self) {
   claim identical(@jobs, old @jobs) and @first_ticket == old @first_ticket
   claim not @batches.awaits_refill() and @advances_from(old self)
 
-  @batches.forget_emptied()
+  @batches.stop_awaiting_refill()
 }
 
 // The claims above are written in these terms.

@@ -67,14 +67,14 @@ pub fn Rotation.set_batch(edit self, name: Str, batch: Str, settings: Settings) 
 }
 
 // Queues a job. A customer who had none joins at the back, behind everyone who is already waiting.
-pub fn Rotation.add(edit self, name: Str, id: Str, cost: Cost, batch: Str = "") -> Ticket {
+pub fn Rotation.add(edit self, name: Str, batch: Str, id: Str, cost: Cost) -> Ticket {
   require @customers.has(name)
   claim (old self).job_at(name, result) is none
   claim @job_at(name, result) is some(job)
     and job.id == id
     and job.cost == cost
     and job.batch == batch
-  claim differs_only_at(self, old self, name, result)
+  claim has_same_jobs_except(self, old self, name, result)
   claim changes_only(old self, self, name) and keeps_order(old self, self)
   claim jobs_advance(old self, self)
   claim @weight(name) == (old self).weight(name)
@@ -86,18 +86,18 @@ pub fn Rotation.add(edit self, name: Str, id: Str, cost: Cost, batch: Str = "") 
 
   edit customer = @customers[name]
   if not customer.is_waiting() { @ring.push_back(name) }
-  customer.add(id, cost, batch)
+  customer.add(batch, id, cost)
 }
 
 pub fn Rotation.move(edit self, name: Str, ticket: Ticket, batch: Str) {
   proved require @customers.has(name) and @job_at(name, ticket) is not none
   claim (old self).job_at(name, ticket) is some(was)
     and @job_at(name, ticket) == Queued { ..was, batch }
-  claim differs_only_at(self, old self, name, ticket) and keeps_order(old self, self)
+  claim has_same_jobs_except(self, old self, name, ticket) and keeps_order(old self, self)
   claim jobs_advance(old self, self)
   claim every other: Text { @account(other) == (old self).account(other) }
   claim if (old self).job_at(name, ticket)?.batch == batch { identical(self, old self) }
-  claim has_same_savings(old self, self)
+  claim jobs_keep_savings(old self, self)
 
   @customers[name].move(ticket, batch)
 }
@@ -155,7 +155,7 @@ pub fn Rotation.next(edit self) -> Job? {
     }
   }
 
-  @settle_last_turn()
+  @stop_awaiting_refill()
   if @ring.is_empty() { return none }
   (payer, rounds) = @find_payer()
   if rounds > 0 { @skip_rounds(rounds) }
@@ -170,10 +170,10 @@ pub fn Rotation.next(edit self) -> Job? {
 }
 
 // Takes the change from a batch or a customer that ran empty, unless they've submitted since.
-fn Rotation.settle_last_turn(edit self) {
+fn Rotation.stop_awaiting_refill(edit self) {
   claim went_round(old self, self, 0, 0) and identical(@ring, old @ring) and @just_emptied is none
 
-  if @just_emptied.take() is some(name) { @customers[name].settle_last_turn() }
+  if @just_emptied.take() is some(name) { @customers[name].stop_awaiting_refill() }
 }
 
 // Returns the place in the ring of the first customer who will be able to pay, and how many whole
@@ -258,7 +258,7 @@ pub spec fn has_same_jobs(a: Rotation, b: Rotation) -> Bool {
   every name: Text, ticket: Ticket { a.job_at(name, ticket) == b.job_at(name, ticket) }
 }
 
-pub spec fn differs_only_at(a: Rotation, b: Rotation, owner: Text, place: Ticket) -> Bool {
+pub spec fn has_same_jobs_except(a: Rotation, b: Rotation, owner: Text, place: Ticket) -> Bool {
   every name: Text, ticket: Ticket {
     (name == owner and ticket == place) or a.job_at(name, ticket) == b.job_at(name, ticket)
   }
@@ -272,7 +272,7 @@ spec fn Rotation.saved_for(self, name: Text, ticket: Ticket) -> Int {
   customer.queue.saved_for(ticket, customer.queue.batches.retaken)
 }
 
-pub spec fn has_same_savings(a: Rotation, b: Rotation) -> Bool {
+pub spec fn jobs_keep_savings(a: Rotation, b: Rotation) -> Bool {
   every name: Text, ticket: Ticket { a.saved_for(name, ticket) == b.saved_for(name, ticket) }
 }
 
@@ -285,7 +285,7 @@ pub spec fn took_first(before: Rotation, after: Rotation, job: Job) -> Bool {
     and queued.cost == job.cost
     and queued.batch == job.batch
     and after.job_at(job.customer, ticket) is none
-    and differs_only_at(after, before, job.customer, ticket)
+    and has_same_jobs_except(after, before, job.customer, ticket)
 }
 
 pub spec fn Rotation.distance(self, name: Text, ticket: Ticket) -> Distance {
@@ -423,13 +423,13 @@ pub spec fn takes_turns(before: Rotation, after: Rotation, job: Job) -> Bool {
     and has_paid(payer.after_saving(rounds), after.account(job.customer))
     and (left == 1 or after.place(job.customer) == 0)
     and every name: Text {
-      name == job.customer or has_moved(before, after, name, rounds, passed, left)
+      name == job.customer or has_turned_with_ring(before, after, name, rounds, passed, left)
     }
 }
 
 // What becomes of a customer when whole rounds go by, some more turns are passed, and then the
 // customer at the front leaves, if `left` is 1.
-pub spec fn has_moved(
+pub spec fn has_turned_with_ring(
   before: Rotation,
   after: Rotation,
   name: Text,
@@ -457,7 +457,7 @@ spec fn went_round(before: Rotation, after: Rotation, rounds: Int, passed: Int) 
       after.distance(name, ticket).follows(before.distance(name, ticket), true)
     })
     and after.ring.size == before.ring.size
-    and every name: Text { has_moved(before, after, name, rounds, passed, 0) }
+    and every name: Text { has_turned_with_ring(before, after, name, rounds, passed, 0) }
 }
 
 spec fn serves_front(before: Rotation, after: Rotation, job: Job) -> Bool {

@@ -3,7 +3,7 @@ fn rotation_of(customers: [(Str, Weight, List<Int>)]) -> Rotation {
   var rotation = Rotation.new()
   for (name, weight, costs) in customers {
     rotation.set_weight(name, weight)
-    for seconds in costs { _ = rotation.add(name, "", seconds * 1000) }
+    for seconds in costs { _ = rotation.add(name, "film", "frame", seconds * 1000) }
   }
 
   rotation
@@ -29,7 +29,7 @@ test "a job that one round can't pay for is saved up for" {
 test "a newcomer waits for their share to pay for their job, and no longer" {
   var rotation = rotation_of([("a", 2, List.filled(9, 10)), ("b", 1, [])])
   expect rotation.served(1) == "a"
-  _ = rotation.add("b", "", 10_000)
+  _ = rotation.add("b", "film", "frame", 10_000)
   expect rotation.served(3) == "aba"
 }
 
@@ -40,7 +40,7 @@ test "change is kept for a job that comes before the next worker, and for no lat
   expect change > 0
   is_late = each(false, true)
   if is_late { _ = rotation.next() }
-  _ = rotation.add("a", "", 1000)
+  _ = rotation.add("a", "film", "frame", 1000)
   expect rotation.customers["a"].credit == 3_000_000_000 + if is_late { 0 } else { change }
 }
 
