@@ -19,25 +19,6 @@ pub type Rounds = i128 where it >= 0
 
 pub fn price_of(cost: Cost) -> Credit { i128(cost) * credits_per_ms }
 
-// A refill can have the latest turn taken again, with fewer rounds. Visiting every batch would make
-// that slow, so savings know what they'd come to, and are put right at the next turn.
-pub data Savings {
-  credit: Credit = 0,   // As the latest turn left it.
-  earlier: Credit = 0,  // As it was before that turn.
-  rate: u32 = 0,        // What each of that turn's rounds added.
-}
-
-// Savings that don't depend on the latest turn.
-pub fn Savings.of(credit: Credit) -> Savings { Savings { credit, earlier: credit } }
-
-// `retaken` is how many rounds the latest turn has now, if it was taken again.
-pub fn Savings.amount(self, retaken: Rounds?) -> Credit {
-  claim result == @exact_amount(retaken)
-
-  rounds = retaken else return @credit
-  sum_of(@earlier, rounds.checked_mul(@rate) else counter_is_full())
-}
-
 pub fn sum_of(a: Credit, b: Credit) -> Credit { a.checked_add(b) else counter_is_full() }
 
 // How many more rounds it takes to save up this price.
@@ -60,20 +41,3 @@ pub fn change(price: Credit, credit: Credit, weight: Weight) -> Credit {
 
 // It takes 2^63 jobs from one customer to get here, or credit for 2^95 ms of work.
 pub fn counter_is_full() -> never { panic("a customer's count of jobs or credit has overflowed") }
-
-pub spec fn Savings.exact_amount(self, retaken: Rounds?) -> Int {
-  opaque
-
-  claim result >= 0
-  claim if retaken is some(rounds) {
-    (rounds > 0 and @rate > 0) or result == @earlier
-  } else {
-    result == @credit
-  }
-
-  claim if retaken is some(rounds) and rounds >= 1 {
-    result >= @earlier + @rate and (rounds > 1 or result == @earlier + @rate)
-  }
-
-  if retaken is some(rounds) { @earlier + rounds * @rate } else { @credit }
-}
