@@ -66,11 +66,17 @@ pub fn Queue.add(edit self, take job: Queued) -> Ticket {
   ticket = @next_ticket
   @next_ticket = ticket.checked_add(1) else counter_is_full()
   @batches.add(job.batch, ticket, job.cost)
-  if @batches.refill(job.batch, ticket, job.cost) or @jobs.is_empty() { @first_ticket = ticket }
+  if @batches.is_refill(job.batch) {
+    has_taken_turn = @batches.refill(job.batch, ticket, job.cost)
+    if has_taken_turn { @first_ticket = ticket }
+  }
 
-  // A job that comes with nothing else waiting is promised a short wait, so a refill can't delay
-  // it.
-  if @jobs.is_empty() { @batches.close_turn() }
+  // A job that comes with nothing else waiting is promised a short wait, so no refill may delay it.
+  if @jobs.is_empty() {
+    @first_ticket = ticket
+    @batches.close_turn()
+  }
+
   _ = @jobs.put(ticket, job)
   proof oldest_is_head(old self)
   proof oldest_is_head(self)

@@ -1,21 +1,48 @@
-// How a batch that's refilled gets the turn that it would have had.
+// How a batch that's refilled gets the turn that it would have had. A refill is the first job
+// that's submitted to a batch after its last is handed out, and before a worker next comes free.
+//
+// By then another batch has usually taken the following turn, since nobody knew that a refill would
+// come. So the emptied batch is remembered, and the refill retakes that turn if it was due sooner.
 
 part of batches
 
-// A batch whose last job has just been handed out, as it was then. A refill is in time for the turn
-// that followed if it's due in fewer than `rounds`. Any is in time if no other batch took that
-// turn.
-data Emptied { name: Text, weight: Weight, credit: Credit, rounds: Rounds = i128.max_value() }
+// A batch whose last job has just been handed out, as it was then.
+data Emptied { name: Text, weight: Weight, credit: Credit, turn: FollowingTurn = :free }
 
-// If this new job refills the batch that has just been emptied, the batch gets what it would have
-// had with the job queued all along. Returns whether that includes the latest turn.
+// What has become of the turn that follows that job.
+type FollowingTurn =
+  | free                 // No other job was waiting, so no turn was taken.
+  | taken_after(Rounds)  // Another batch took it, after this many rounds.
+  | closed               // A job has come with nothing else waiting, and that one stays first.
+
+// Whether a refill gets this turn, if it needs so many rounds. As the newest job, it loses a tie.
+fn FollowingTurn.goes_to_refill(self, needed: Rounds) -> Bool {
+  match self {
+    :free => true
+    :taken_after(rounds) => needed < rounds
+    :closed => false
+  }
+}
+
+// How many rounds a refill would have saved for in this turn, if it needs so many.
+fn FollowingTurn.rounds_for_refill(self, needed: Rounds) -> Rounds {
+  match self {
+    :free => needed
+    :taken_after(rounds) => min(needed, rounds)
+    :closed => 0
+  }
+}
+
+pub fn Batches.awaits_refill(self) -> Bool { @emptied is not none }
+
+// Whether a job that's submitted to this batch now is a refill.
+pub fn Batches.is_refill(self, name: Str) -> Bool { @emptied?.name == name }
+
+// Gives a refill that has just been added what its batch would have had with that job queued all
+// along. Returns whether that includes the latest turn.
 pub fn Batches.refill(edit self, name: Str, ticket: Ticket, cost: Cost) -> Bool {
-  spec is_refill = old @emptied?.name == name
-
-  proved require @cost_at(name, ticket) is not none and @has_each_job_once()
-  claim has_same_costs(old self, self)
-  claim if not is_refill { not result and identical(self, old self) }
-  claim if is_refill { not @awaits_refill() }
+  proved require @is_refill(name) and @cost_at(name, ticket) is not none and @has_each_job_once()
+  claim has_same_costs(old self, self) and not @awaits_refill()
   claim if result {
     (old self).is_turn_open() and @retaken is not none
   } else {
@@ -35,12 +62,11 @@ pub fn Batches.refill(edit self, name: Str, ticket: Ticket, cost: Cost) -> Bool 
     @total_credit(@retaken) == (old self).total_credit(@retaken)
   }
 
-  if @emptied?.name != name { return false }
-  Emptied { weight, credit, rounds, .. } = @emptied.take() else panic("it has this name")
+  Emptied { weight, credit, turn, .. } = @emptied.take() else panic("a batch awaits this refill")
   price = price_of(cost)
   needed = rounds_short(price, credit, weight)
-  is_in_time = needed < rounds  // It's the newest job, so it loses a tie.
-  var saved = credit + min(needed, rounds) * weight
+  is_in_time = turn.goes_to_refill(needed)
+  var saved = credit + turn.rounds_for_refill(needed) * weight
   if is_in_time {
     saved = change(price, saved, weight)
     @retaken = needed
@@ -52,20 +78,18 @@ pub fn Batches.refill(edit self, name: Str, ticket: Ticket, cost: Cost) -> Bool 
   is_in_time
 }
 
-pub fn Batches.awaits_refill(self) -> Bool { @emptied is not none }
-
-// A refill has to be due in fewer than these rounds to take the latest turn.
-fn Batches.note_rounds(edit self, rounds: Rounds) {
+// Remembers what has become of the turn, in case a refill comes.
+fn Batches.note_turn(edit self, turn: FollowingTurn) {
   claim identical(self, Batches { ..old self, emptied: @emptied })
     and has_same_costs(old self, self)
   claim leaves_savings_alone(old self, self) and @awaits_refill() == (old self).awaits_refill()
-  claim @is_turn_open() == (@awaits_refill() and rounds > 0)
+  claim @is_turn_open() == (@awaits_refill() and turn.is_open())
 
-  if edit @emptied is some(emptied) { emptied.rounds = rounds }
+  if edit @emptied is some(emptied) { emptied.turn = turn }
 }
 
 // No refill can take the first job's turn after this.
-pub fn Batches.close_turn(edit self) { @note_rounds(0) }
+pub fn Batches.close_turn(edit self) { @note_turn(:closed) }
 
 // A batch that's still empty when a worker comes free saves nothing.
 pub fn Batches.stop_awaiting_refill(edit self) {
@@ -82,8 +106,13 @@ pub fn Batches.stop_awaiting_refill(edit self) {
 
 // The claims above are written in these terms.
 
+// A turn that took no rounds can't be beaten.
+spec fn FollowingTurn.is_open(self) -> Bool { self != :closed and self != :taken_after(0) }
+
 // Whether a refill could take the latest turn.
-pub spec fn Batches.is_turn_open(self) -> Bool { @emptied is some(emptied) and emptied.rounds > 0 }
+pub spec fn Batches.is_turn_open(self) -> Bool {
+  @emptied is some(emptied) and emptied.turn.is_open()
+}
 
 pub spec fn has_same_turn(a: Batches, b: Batches) -> Bool {
   a.retaken == b.retaken and a.emptied == b.emptied

@@ -44,7 +44,7 @@ pub fn Batches.take_turn(edit self) -> Ticket {
   (name, rounds) = @find_payer()
   if rounds > 0 { @grant(rounds) }
   prove rounds == 0 or @total_credit(0) == counted.total_credit(none)
-  @note_rounds(rounds)
+  @note_turn(:taken_after(rounds))
   ticket = @pay(name)
   prove @head(name)?.ticket == ticket and counted.head(name)?.ticket == ticket
   prove is_turn_for(ticket, counted, self)
