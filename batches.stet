@@ -53,10 +53,9 @@ pub type Batches {
   settings: Map<Text, Settings> = Map(),
   parted: Map<Ticket, List<Parted>> = Map(),  // The next turn makes these prepaid.
   prepaid: Prepaid = Map(),
-  emptied: Emptied? = none,  // Until it's refilled, or a worker next comes free.
-  // How many rounds the latest turn has now, if a refill took it.
-  pub readonly retaken: Rounds? = none,
-  removals: Size = 0,  // From the maps, since they were last shrunk.
+  emptied: Emptied? = none,                   // Until it's refilled, or a worker next comes free.
+  pub readonly outcome: Outcome = :as_taken,  // Of the latest turn.
+  removals: Size = 0,                         // From the maps, since they were last shrunk.
 }
   claim every _, batch in @waiting { not batch.costs.is_empty() }
   claim every name, batch in @waiting { batch.weight == (@settings.get(name)?.weight else 1) }
@@ -112,13 +111,13 @@ pub fn Batches.tickets(self, name: Str) -> List<Ticket> {
 pub fn Batches.hand_out(edit self, name: Str, ticket: Ticket) {
   proved require @cost_at(name, ticket) is not none and @has_each_job_once()
   claim @cost_at(name, ticket) is none and has_same_costs_except(old self, self, name, ticket)
-  claim heads_keep_savings(old self, self) and @retaken == old @retaken
-  claim @total_credit(@retaken)
-    <= (old self).total_credit(@retaken) - (old self).prepaid_for(ticket)
+  claim heads_keep_savings(old self, self) and @outcome == old @outcome
+  claim @total_credit(@outcome)
+    <= (old self).total_credit(@outcome) - (old self).prepaid_for(ticket)
   claim @awaits_refill() or @has_jobs(name)
 
   weight = @waiting[name].weight
-  credit = @waiting[name].savings.amount(@retaken)
+  credit = @waiting[name].savings.amount(@outcome)
   @remove(name, ticket)
   @emptied = if @has_jobs(name) { none } else { Emptied { name, weight, credit } }
 }
@@ -133,10 +132,10 @@ pub fn Batches.remove(edit self, name: Str, ticket: Ticket) {
     other == ticket or @prepaid_for(other) == (old self).prepaid_for(other)
   }
 
-  claim every retaken: Rounds? {
+  claim every supposed: Outcome {
     lost = (old self).prepaid_for(ticket)
-      + if @has_jobs(name) { 0 } else { (old self).credit(name, retaken) }
-    @total_credit(retaken) <= (old self).total_credit(retaken) - lost
+      + if @has_jobs(name) { 0 } else { (old self).credit(name, supposed) }
+    @total_credit(supposed) <= (old self).total_credit(supposed) - lost
   }
 
   @drop_savings_of(ticket)
@@ -150,17 +149,19 @@ fn Batches.take_out(edit self, name: Str, ticket: Ticket) {
   claim @cost_at(name, ticket) is none and has_same_costs_except(old self, self, name, ticket)
   claim has_same_turn(old self, self)
   claim every other: Ticket { @prepaid_for(other) == (old self).prepaid_for(other) }
-  claim every other: Ticket, retaken: Rounds? {
-    @kept_for(other, retaken) == (old self).kept_for(other, retaken)
+  claim every other: Ticket, supposed: Outcome {
+    @kept_for(other, supposed) == (old self).kept_for(other, supposed)
   }
 
-  claim every other: Text, retaken: Rounds? {
-    if @has_jobs(other) { @credit(other, retaken) == (old self).credit(other, retaken) }
+  claim every other: Text, supposed: Outcome {
+    if @has_jobs(other) {
+      @credit(other, supposed) == (old self).credit(other, supposed)
+    }
   }
 
-  claim every retaken: Rounds? {
-    lost = if @has_jobs(name) { 0 } else { (old self).credit(name, retaken) }
-    @total_credit(retaken) == (old self).total_credit(retaken) - lost
+  claim every supposed: Outcome {
+    lost = if @has_jobs(name) { 0 } else { (old self).credit(name, supposed) }
+    @total_credit(supposed) == (old self).total_credit(supposed) - lost
   }
 
   edit batch = @waiting[name]

@@ -21,9 +21,9 @@ pub fn Batches.move(edit self, from: Str, to: Str, ticket: Ticket) {
 // Changes a job's batch, once no batch holds savings that would then be another job's.
 fn Batches.relocate(edit self, from: Str, to: Str, ticket: Ticket) {
   proved require from != to and @cost_at(from, ticket) is not none and @has_each_job_once()
-  proved require every retaken: Rounds? {
-    (@head(from)?.ticket != ticket or @credit(from, retaken) == 0)
-      and ((@head(to)?.ticket else ticket) < ticket or @credit(to, retaken) == 0)
+  proved require every supposed: Outcome {
+    (@head(from)?.ticket != ticket or @credit(from, supposed) == 0)
+      and ((@head(to)?.ticket else ticket) < ticket or @credit(to, supposed) == 0)
   }
 
   claim is_move(old self, self, from, to, ticket)
@@ -52,10 +52,10 @@ pub spec fn is_move(before: Batches, after: Batches, from: Text, to: Text, ticke
     })
     and has_same_turn(before, after)
     and has_same_totals(before, after)
-    and every name: Text, other: Ticket, retaken: Rounds? {
+    and every name: Text, other: Ticket, supposed: Outcome {
       if before.cost_at(name, other) is not none {
-        after.saved_for(if other == ticket { to } else { name }, other, retaken)
-          == before.saved_for(name, other, retaken)
+        after.saved_for(if other == ticket { to } else { name }, other, supposed)
+          == before.saved_for(name, other, supposed)
       }
     }
 }

@@ -4,7 +4,10 @@ part proofs/distance
 
 import sorted { SortedMap }
 import ./account { Distance }
-import ./batches { Batches, Settings, Ticket, has_same_turn, heads_keep_savings }
+import ./batches {
+  Batches, Outcome, Settings, Ticket, after_one_round, before_turn, has_same_turn,
+  heads_keep_savings,
+}
 import ./credit { Cost, Credit, Rounds, counter_is_full, credits_per_ms }
 
 // `granted_before` is all the credit that its customer had been granted when the job was queued.
@@ -80,7 +83,7 @@ pub fn Queue.add(edit self, take job: Queued) -> Ticket {
   _ = @jobs.put(ticket, job)
   proof oldest_is_head(old self)
   proof oldest_is_head(self)
-  proof if @batches.retaken is some(rounds) { more_rounds_save_more(self, rounds) }
+  proof if @batches.outcome is :retaken(rounds) { more_rounds_save_more(self, rounds) }
   proof each_job_advances(old self, self)
   ticket
 }
@@ -126,8 +129,8 @@ pub fn Queue.cancel(edit self, tickets: [Ticket]) {
   for at, ticket in tickets {
     invariant @jobs.is_valid() and has_same_turn(old @batches, @batches)
     invariant heads_keep_savings(old @batches, @batches)
-    invariant every retaken: Rounds? {
-      @batches.total_credit(retaken) <= (old @batches).total_credit(retaken)
+    invariant every supposed: Outcome {
+      @batches.total_credit(supposed) <= (old @batches).total_credit(supposed)
     }
 
     invariant if @jobs.has(@first_ticket) {
@@ -162,8 +165,8 @@ pub fn Queue.move(edit self, ticket: Ticket, batch: Str) {
   claim has_same_turn(old @batches, @batches)
 
   // No job gains or loses any savings, whether or not a refill then takes the latest turn.
-  claim every other: Ticket, retaken: Rounds? {
-    @saved_for(other, retaken) == (old self).saved_for(other, retaken)
+  claim every other: Ticket, supposed: Outcome {
+    @saved_for(other, supposed) == (old self).saved_for(other, supposed)
   }
 
   edit job = @jobs.get(ticket) else panic("the job is waiting")
@@ -215,14 +218,14 @@ pub spec fn Queue.oldest_ticket(self) -> Ticket {
 pub spec fn Queue.may_change_first(self) -> Bool { not @is_empty() and @batches.is_turn_open() }
 
 // What its customer's batches have saved for a job.
-pub spec fn Queue.saved_for(self, ticket: Ticket, retaken: Rounds?) -> Int {
-  if @get(ticket) is some(job) { @batches.saved_for(job.batch, ticket, retaken) } else { 0 }
+pub spec fn Queue.saved_for(self, ticket: Ticket, supposed: Outcome) -> Int {
+  if @get(ticket) is some(job) { @batches.saved_for(job.batch, ticket, supposed) } else { 0 }
 }
 
 // What the oldest job lacks to take a turn.
-spec fn Queue.oldest_shortfall(self, retaken: Rounds?) -> Int {
+spec fn Queue.oldest_shortfall(self, supposed: Outcome) -> Int {
   cost = @get(@oldest_ticket())?.cost else 0
-  max(0, cost * credits_per_ms - @saved_for(@oldest_ticket(), retaken))
+  max(0, cost * credits_per_ms - @saved_for(@oldest_ticket(), supposed))
 }
 
 // While a refill could take the latest turn, that turn doesn't count yet. If it didn't save for the
@@ -231,21 +234,22 @@ spec fn Queue.oldest_distance(self) -> Distance {
   claim result.is_sound()
 
   is_first = @oldest_ticket() == @first_ticket
-  retaken = @batches.retaken
+  outcome = @batches.outcome
   if not @may_change_first() {
     return Distance {
-      shortfall: if is_first { 0 } else { 1 + @oldest_shortfall(retaken) },
-      batches_credit: @batches.total_credit(retaken) - @batches.prepaid_for(@first_ticket),
+      shortfall: if is_first { 0 } else { 1 + @oldest_shortfall(outcome) },
+      batches_credit: @batches.total_credit(outcome) - @batches.prepaid_for(@first_ticket),
       stage: 2,
     }
   }
 
-  lacked = @oldest_shortfall(0)
-  has_saved = @oldest_shortfall(1) < lacked and (is_first or @oldest_shortfall(retaken) < lacked)
+  lacked = @oldest_shortfall(before_turn)
+  has_saved = @oldest_shortfall(after_one_round) < lacked
+    and (is_first or @oldest_shortfall(outcome) < lacked)
   Distance {
     shortfall: 1
       + if has_saved { lacked } else { 1 + (@get(@oldest_ticket())?.cost else 0) * credits_per_ms },
-    batches_credit: @batches.total_credit(0),
+    batches_credit: @batches.total_credit(before_turn),
     stage: if is_first { 0 } else { 1 },
   }
 }

@@ -44,22 +44,25 @@ pub fn Batches.refill(edit self, name: Str, ticket: Ticket, cost: Cost) -> Bool 
   proved require @is_refill(name) and @cost_at(name, ticket) is not none and @has_each_job_once()
   claim has_same_costs(old self, self) and not @awaits_refill()
   claim if result {
-    (old self).is_turn_open() and @retaken is not none
+    (old self).is_turn_open() and @outcome is :retaken(_)
   } else {
-    @retaken == old @retaken
+    @outcome == old @outcome
   }
 
   claim every other: Ticket { @prepaid_for(other) == (old self).prepaid_for(other) }
-  claim every batch: Text, other: Ticket, retaken: Rounds? {
+  claim every batch: Text, other: Ticket, supposed: Outcome {
     if other != ticket and @cost_at(batch, other) is not none {
-      @saved_for(batch, other, retaken) == (old self).saved_for(batch, other, retaken)
+      @saved_for(batch, other, supposed) == (old self).saved_for(batch, other, supposed)
     }
   }
 
   // Unless rounds are granted, it only has what its batch had left, and pays out of that.
-  claim if result and @retaken == 0 { @total_credit(0) < (old self).total_credit(0) }
+  claim if result and @outcome == before_turn {
+    @total_credit(before_turn) < (old self).total_credit(before_turn)
+  }
+
   claim if not (old self).is_turn_open() {
-    @total_credit(@retaken) == (old self).total_credit(@retaken)
+    @total_credit(@outcome) == (old self).total_credit(@outcome)
   }
 
   Emptied { weight, credit, turn, .. } = @emptied.take() else panic("a batch awaits this refill")
@@ -69,7 +72,7 @@ pub fn Batches.refill(edit self, name: Str, ticket: Ticket, cost: Cost) -> Bool 
   var saved = credit + turn.rounds_for_refill(needed) * weight
   if is_in_time {
     saved = change(price, saved, weight)
-    @retaken = needed
+    @outcome = :retaken(needed)
   }
 
   // A move may have put an older job in the batch meanwhile.
@@ -95,11 +98,11 @@ pub fn Batches.close_turn(edit self) { @note_turn(:closed) }
 pub fn Batches.stop_awaiting_refill(edit self) {
   claim identical(self, Batches { ..old self, emptied: none })
   claim has_same_costs(old self, self)
-  claim every name: Text, ticket: Ticket, retaken: Rounds? {
-    @saved_for(name, ticket, retaken) == (old self).saved_for(name, ticket, retaken)
+  claim every name: Text, ticket: Ticket, supposed: Outcome {
+    @saved_for(name, ticket, supposed) == (old self).saved_for(name, ticket, supposed)
   }
 
-  claim @total_credit(@retaken) <= (old self).total_credit(@retaken)
+  claim @total_credit(@outcome) <= (old self).total_credit(@outcome)
 
   @emptied = none
 }
@@ -115,5 +118,5 @@ pub spec fn Batches.is_turn_open(self) -> Bool {
 }
 
 pub spec fn has_same_turn(a: Batches, b: Batches) -> Bool {
-  a.retaken == b.retaken and a.emptied == b.emptied
+  a.outcome == b.outcome and a.emptied == b.emptied
 }

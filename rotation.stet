@@ -269,7 +269,7 @@ spec fn Rotation.saved_for(self, name: Text, ticket: Ticket) -> Int {
   opaque
 
   customer = @customers.get(name) else return 0
-  customer.queue.saved_for(ticket, customer.queue.batches.retaken)
+  customer.queue.saved_for(ticket, customer.queue.batches.outcome)
 }
 
 pub spec fn jobs_keep_savings(a: Rotation, b: Rotation) -> Bool {

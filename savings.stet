@@ -2,8 +2,12 @@
 
 part of batches
 
-// A refill can have the latest turn taken again, with fewer rounds. Visiting every batch would make
-// that slow, so savings know what they'd come to, and are put right at the next turn.
+// How the latest turn has come out. It stands as it was taken, unless a refill retakes it after
+// fewer rounds.
+pub type Outcome = as_taken | retaken(Rounds)
+
+// Visiting every batch would make a refill slow. So savings know what they come to under any
+// outcome, and are only recounted at the next turn.
 data Savings {
   credit: Credit = 0,   // As the latest turn left it.
   earlier: Credit = 0,  // As it was before that turn.
@@ -13,12 +17,13 @@ data Savings {
 // Savings that don't depend on the latest turn.
 fn Savings.of(credit: Credit) -> Savings { Savings { credit, earlier: credit } }
 
-// `retaken` is how many rounds the latest turn has now, if it was taken again.
-fn Savings.amount(self, retaken: Rounds?) -> Credit {
-  claim result == @exact_amount(retaken)
+fn Savings.amount(self, outcome: Outcome) -> Credit {
+  claim result == @exact_amount(outcome)
 
-  rounds = retaken else return @credit
-  sum_of(@earlier, rounds.checked_mul(@rate) else counter_is_full())
+  match outcome {
+    :as_taken => @credit
+    :retaken(rounds) => sum_of(@earlier, rounds.checked_mul(@rate) else counter_is_full())
+  }
 }
 
 // What jobs had saved before a move. Each can only spend its own.
@@ -31,8 +36,8 @@ data Parted { from: Text, savings: Savings }
 fn Batches.set_aside(edit self, name: Str) {
   proved require @has_jobs(name) and @has_each_job_once()
   claim only_regroups(old self, self)
-  claim every other: Text, retaken: Rounds? {
-    @credit(other, retaken) == if other == name { 0 } else { (old self).credit(other, retaken) }
+  claim every other: Text, supposed: Outcome {
+    @credit(other, supposed) == if other == name { 0 } else { (old self).credit(other, supposed) }
   }
 
   edit batch = @waiting[name]
@@ -45,14 +50,14 @@ fn Batches.keep_for(edit self, ticket: Ticket, take part: Parted) {
   spec savings = old part.savings
 
   claim identical(self, Batches { ..old self, parted: @parted })
-  claim every retaken: Rounds? {
-    @total_credit(retaken) == (old self).total_credit(retaken) + savings.exact_amount(retaken)
+  claim every supposed: Outcome {
+    @total_credit(supposed) == (old self).total_credit(supposed) + savings.exact_amount(supposed)
   }
 
-  claim every other: Ticket, retaken: Rounds? {
-    @kept_for(other, retaken)
-      == (old self).kept_for(other, retaken)
-        + if other == ticket { savings.exact_amount(retaken) } else { 0 }
+  claim every other: Ticket, supposed: Outcome {
+    @kept_for(other, supposed)
+      == (old self).kept_for(other, supposed)
+        + if other == ticket { savings.exact_amount(supposed) } else { 0 }
   }
 
   @parted.get_or_insert(ticket, []).push(part)
@@ -73,58 +78,58 @@ fn Batches.rejoin(edit self, name: Str) {
 // Drops what a job has kept through moves.
 fn Batches.drop_savings_of(edit self, ticket: Ticket) {
   claim has_same_costs(old self, self) and has_same_turn(old self, self)
-  claim every name: Text, retaken: Rounds? {
-    @credit(name, retaken) == (old self).credit(name, retaken)
+  claim every name: Text, supposed: Outcome {
+    @credit(name, supposed) == (old self).credit(name, supposed)
   }
 
   claim every other: Ticket {
     other == ticket or @prepaid_for(other) == (old self).prepaid_for(other)
   }
 
-  claim every other: Ticket, retaken: Rounds? {
-    other == ticket or @kept_for(other, retaken) == (old self).kept_for(other, retaken)
+  claim every other: Ticket, supposed: Outcome {
+    other == ticket or @kept_for(other, supposed) == (old self).kept_for(other, supposed)
   }
 
-  claim every retaken: Rounds? {
-    @total_credit(retaken) <= (old self).total_credit(retaken) - (old self).prepaid_for(ticket)
+  claim every supposed: Outcome {
+    @total_credit(supposed) <= (old self).total_credit(supposed) - (old self).prepaid_for(ticket)
   }
 
   if @parted.swap_remove(ticket) is not none { @note_removal() }
   if @prepaid.swap_remove(ticket) is not none { @note_removal() }
 }
 
-fn prepay(edit prepaid: Prepaid, parted: Map<Ticket, List<Parted>>, retaken: Rounds?) {
+fn prepay(edit prepaid: Prepaid, parted: Map<Ticket, List<Parted>>, outcome: Outcome) {
   claim prepaid.values().sum()
-    == (old prepaid).values().sum() + parted.values().sum(parts => sum_of_parts(parts, retaken))
+    == (old prepaid).values().sum() + parted.values().sum(parts => sum_of_parts(parts, outcome))
   claim every ticket: Ticket {
     (prepaid.get(ticket) else 0)
-      == ((old prepaid).get(ticket) else 0) + sum_of_parts(parted.get(ticket) else [], retaken)
+      == ((old prepaid).get(ticket) else 0) + sum_of_parts(parted.get(ticket) else [], outcome)
   }
 
   for at in 0..parted.size {
     invariant prepaid.values().sum()
       == (old prepaid).values().sum()
-        + parted.values()[..at].sum(parts => sum_of_parts(parts, retaken))
+        + parted.values()[..at].sum(parts => sum_of_parts(parts, outcome))
     invariant every ticket: Ticket {
       (prepaid.get(ticket) else 0)
         == ((old prepaid).get(ticket) else 0)
           + if parted.position(ticket) is some(place) and place < at {
-            sum_of_parts(parted.value_at(place), retaken)
+            sum_of_parts(parted.value_at(place), outcome)
           } else {
             0
           }
     }
 
-    (ticket, amount) = (parted.key_at(at), amount_of(parted.value_at(at), retaken))
+    (ticket, amount) = (parted.key_at(at), amount_of(parted.value_at(at), outcome))
     if amount > 0 { prepaid[ticket] = sum_of(prepaid.get(ticket) else 0, amount) }
   }
 }
 
-fn amount_of(parts: [Parted], retaken: Rounds?) -> Credit {
-  claim result == sum_of_parts(parts, retaken)
+fn amount_of(parts: [Parted], outcome: Outcome) -> Credit {
+  claim result == sum_of_parts(parts, outcome)
 
   var amount: Credit = 0
-  for part in parts { amount = sum_of(amount, part.savings.amount(retaken)) }
+  for part in parts { amount = sum_of(amount, part.savings.amount(outcome)) }
 
   amount
 }
@@ -132,108 +137,115 @@ fn amount_of(parts: [Parted], retaken: Rounds?) -> Credit {
 // Puts savings right if the last turn was retaken, and makes those that moves have parted prepaid.
 fn Batches.bring_savings_up_to_date(edit self) {
   claim has_same_costs(old self, self) and @emptied == old @emptied
-  claim @retaken is none and @parted.is_empty()
-  claim @total_credit(none) == (old self).total_credit(old @retaken)
-  claim every name: Text { @credit(name, none) == (old self).credit(name, old @retaken) }
-  claim every ticket: Ticket {
-    @prepaid_for(ticket) == (old self).kept_for(ticket, old @retaken)
+  claim @outcome is :as_taken and @parted.is_empty()
+  claim @total_credit(:as_taken) == (old self).total_credit(old @outcome)
+  claim every name: Text {
+    @credit(name, :as_taken) == (old self).credit(name, old @outcome)
   }
 
-  retaken = @retaken.take()
-  if retaken is not none { @recount_batches(retaken) }
-  prepay(edit @prepaid, replace(edit @parted, Map()), retaken)
+  claim every ticket: Ticket {
+    @prepaid_for(ticket) == (old self).kept_for(ticket, old @outcome)
+  }
+
+  outcome = replace(edit @outcome, :as_taken)
+  if outcome is :retaken(_) { @recount_batches(outcome) }
+  prepay(edit @prepaid, replace(edit @parted, Map()), outcome)
 }
 
-fn Batches.recount_batches(edit self, retaken: Rounds?) {
+fn Batches.recount_batches(edit self, outcome: Outcome) {
   claim identical(self, Batches { ..old self, waiting: @waiting })
     and has_same_costs(old self, self)
-  claim every name: Text { @credit(name, none) == (old self).credit(name, retaken) }
-  claim @batches_credit(none) == (old self).batches_credit(retaken)
+  claim every name: Text { @credit(name, :as_taken) == (old self).credit(name, outcome) }
+  claim @batches_credit(:as_taken) == (old self).batches_credit(outcome)
 
-  for _, edit batch in @waiting { batch.savings.credit = batch.savings.amount(retaken) }
+  for _, edit batch in @waiting { batch.savings.credit = batch.savings.amount(outcome) }
 }
 
-// The claims above are written in these terms.
+// The claims above are written in these terms. While a refill may still come, a claim has to hold
+// however the latest turn comes out. So each amount is given for a `supposed` outcome, which
+// needn't be the real one.
 
-spec fn Savings.exact_amount(self, retaken: Rounds?) -> Int {
+pub const before_turn: Outcome = :retaken(0)
+pub const after_one_round: Outcome = :retaken(1)
+
+spec fn Savings.exact_amount(self, supposed: Outcome) -> Int {
   opaque
 
   claim result >= 0
-  claim if retaken is some(rounds) {
+  claim if supposed is :retaken(rounds) {
     (rounds > 0 and @rate > 0) or result == @earlier
   } else {
     result == @credit
   }
 
-  claim if retaken is some(rounds) and rounds >= 1 {
+  claim if supposed is :retaken(rounds) and rounds >= 1 {
     result >= @earlier + @rate and (rounds > 1 or result == @earlier + @rate)
   }
 
-  if retaken is some(rounds) { @earlier + rounds * @rate } else { @credit }
+  if supposed is :retaken(rounds) { @earlier + rounds * @rate } else { @credit }
 }
 
-// The rest are about savings. Each is as it would be if the latest turn had been `retaken` with so
-// many rounds. With 0, it's as it was before that turn, and with `none`, as that turn left it.
-
-pub spec fn Batches.credit(self, name: Text, retaken: Rounds?) -> Int {
-  @waiting.get(name)?.savings.exact_amount(retaken) else 0
+pub spec fn Batches.credit(self, name: Text, supposed: Outcome) -> Int {
+  @waiting.get(name)?.savings.exact_amount(supposed) else 0
 }
 
 pub spec fn Batches.prepaid_for(self, ticket: Ticket) -> Int { @prepaid.get(ticket) else 0 }
 
-spec fn sum_of_parts(parts: [Parted], retaken: Rounds?) -> Int {
+spec fn sum_of_parts(parts: [Parted], supposed: Outcome) -> Int {
   claim result >= 0
 
-  parts.sum(part => part.savings.exact_amount(retaken))
+  parts.sum(part => part.savings.exact_amount(supposed))
 }
 
 // What a job has kept through moves.
-pub spec fn Batches.kept_for(self, ticket: Ticket, retaken: Rounds?) -> Int {
+pub spec fn Batches.kept_for(self, ticket: Ticket, supposed: Outcome) -> Int {
   @prepaid_for(ticket)
-    + if @parted.get(ticket) is some(parts) { sum_of_parts(parts, retaken) } else { 0 }
+    + if @parted.get(ticket) is some(parts) { sum_of_parts(parts, supposed) } else { 0 }
 }
 
 // All that has been saved for a job in this batch.
-pub spec fn Batches.saved_for(self, name: Text, ticket: Ticket, retaken: Rounds?) -> Int {
+pub spec fn Batches.saved_for(self, name: Text, ticket: Ticket, supposed: Outcome) -> Int {
   claim result >= 0
 
-  @kept_for(ticket, retaken)
-    + if @head(name)?.ticket == ticket { @credit(name, retaken) } else { 0 }
+  @kept_for(ticket, supposed)
+    + if @head(name)?.ticket == ticket { @credit(name, supposed) } else { 0 }
 }
 
-spec fn Batches.batches_credit(self, retaken: Rounds?) -> Int {
-  @waiting.values().sum(batch => batch.savings.exact_amount(retaken))
+spec fn Batches.batches_credit(self, supposed: Outcome) -> Int {
+  @waiting.values().sum(batch => batch.savings.exact_amount(supposed))
 }
 
-pub spec fn Batches.total_credit(self, retaken: Rounds?) -> Int {
+pub spec fn Batches.total_credit(self, supposed: Outcome) -> Int {
   opaque
 
   claim result >= 0 and every ticket: Ticket { result >= @prepaid_for(ticket) }
 
-  @batches_credit(retaken)
-    + @parted.values().sum(parts => sum_of_parts(parts, retaken))
+  @batches_credit(supposed)
+    + @parted.values().sum(parts => sum_of_parts(parts, supposed))
     + @prepaid.values().sum()
     + (@emptied?.credit else 0)
 }
 
 pub spec fn has_same_totals(a: Batches, b: Batches) -> Bool {
   (every ticket: Ticket { a.prepaid_for(ticket) == b.prepaid_for(ticket) })
-    and every retaken: Rounds? { a.total_credit(retaken) == b.total_credit(retaken) }
+    and every supposed: Outcome { a.total_credit(supposed) == b.total_credit(supposed) }
 }
 
 pub spec fn leaves_savings_alone(a: Batches, b: Batches) -> Bool {
   has_same_totals(a, b)
-    and (every name: Text, retaken: Rounds? { a.credit(name, retaken) == b.credit(name, retaken) })
-    and every ticket: Ticket, retaken: Rounds? {
-      a.kept_for(ticket, retaken) == b.kept_for(ticket, retaken)
+    and (every name: Text, supposed: Outcome {
+      a.credit(name, supposed) == b.credit(name, supposed)
+    })
+    and every ticket: Ticket, supposed: Outcome {
+      a.kept_for(ticket, supposed) == b.kept_for(ticket, supposed)
     }
 }
 
 // Each batch's oldest job has the same savings, if it's still waiting.
 pub spec fn heads_keep_savings(before: Batches, after: Batches) -> Bool {
-  every name: Text, ticket: Ticket, retaken: Rounds? {
+  every name: Text, ticket: Ticket, supposed: Outcome {
     if before.head(name)?.ticket == ticket and after.cost_at(name, ticket) is not none {
-      after.saved_for(name, ticket, retaken) == before.saved_for(name, ticket, retaken)
+      after.saved_for(name, ticket, supposed) == before.saved_for(name, ticket, supposed)
     }
   }
 }
@@ -243,9 +255,9 @@ spec fn only_regroups(before: Batches, after: Batches) -> Bool {
   has_same_costs(before, after)
     and has_same_turn(before, after)
     and has_same_totals(before, after)
-    and every name: Text, ticket: Ticket, retaken: Rounds? {
+    and every name: Text, ticket: Ticket, supposed: Outcome {
       if before.cost_at(name, ticket) is not none {
-        after.saved_for(name, ticket, retaken) == before.saved_for(name, ticket, retaken)
+        after.saved_for(name, ticket, supposed) == before.saved_for(name, ticket, supposed)
       }
     }
 }

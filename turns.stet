@@ -36,14 +36,14 @@ pub fn Batches.take_turn(edit self) -> Ticket {
   @bring_savings_up_to_date()
   spec counted = self
   prove every other: Text, ticket: Ticket {
-    @shortfall(other, ticket, none) == (old self).shortfall(other, ticket, old @retaken)
+    @shortfall(other, ticket, :as_taken) == (old self).shortfall(other, ticket, old @outcome)
   }
 
   prove every other: Text { @head(other) == (old self).head(other) }
 
   (name, rounds) = @find_payer()
   if rounds > 0 { @grant(rounds) }
-  prove rounds == 0 or @total_credit(0) == counted.total_credit(none)
+  prove rounds == 0 or @total_credit(before_turn) == counted.total_credit(:as_taken)
   @note_turn(:taken_after(rounds))
   ticket = @pay(name)
   prove @head(name)?.ticket == ticket and counted.head(name)?.ticket == ticket
@@ -56,13 +56,13 @@ fn Batches.pay(edit self, name: Str) -> Ticket {
   proved require @has_jobs(name) and @waiting[name].due(@prepaid).0 == 0
   claim has_same_costs(old self, self) and @head(name)?.ticket == result
   claim identical(self, Batches { ..old self, waiting: @waiting })
-  claim every other: Text, retaken: Rounds? {
-    (other == name and retaken is none)
-      or @credit(other, retaken) == (old self).credit(other, retaken)
+  claim every other: Text, supposed: Outcome {
+    (other == name and supposed is :as_taken)
+      or @credit(other, supposed) == (old self).credit(other, supposed)
   }
 
-  claim @total_credit(0) == (old self).total_credit(0)
-  claim @total_credit(none) - @prepaid_for(result) < (old self).total_credit(none)
+  claim @total_credit(before_turn) == (old self).total_credit(before_turn)
+  claim @total_credit(:as_taken) - @prepaid_for(result) < (old self).total_credit(:as_taken)
 
   edit payer = @waiting[name]
   (ticket, price) = payer.bill(@prepaid)
@@ -85,16 +85,16 @@ fn Batches.grant(edit self, rounds: Rounds) {
       and @waiting[name].savings.rate == was.weight
   }
 
-  claim @batches_credit(0) == (old self).batches_credit(none)
+  claim @batches_credit(before_turn) == (old self).batches_credit(:as_taken)
 
   // The first round brings each batch's oldest job nearer.
   claim every name: Text, ticket: Ticket {
     if @head(name)?.ticket == ticket {
-      saved = (old self).credit(name, none)
+      saved = (old self).credit(name, :as_taken)
       saved + @prepaid_for(ticket) < (@cost_at(name, ticket) else 0) * credits_per_ms
-        and @credit(name, 0) == saved
-        and @credit(name, 1) > saved
-        and @credit(name, none) > saved
+        and @credit(name, before_turn) == saved
+        and @credit(name, after_one_round) > saved
+        and @credit(name, :as_taken) > saved
     }
   }
 
@@ -127,28 +127,29 @@ fn Batches.find_payer(self) -> (Text, Rounds) {
 // The claims above are written in these terms.
 
 // What a job in this batch lacks to take a turn.
-pub spec fn Batches.shortfall(self, name: Text, ticket: Ticket, retaken: Rounds?) -> Int {
-  max(0, (@cost_at(name, ticket) else 0) * credits_per_ms - @saved_for(name, ticket, retaken))
+pub spec fn Batches.shortfall(self, name: Text, ticket: Ticket, supposed: Outcome) -> Int {
+  max(0, (@cost_at(name, ticket) else 0) * credits_per_ms - @saved_for(name, ticket, supposed))
 }
 
 // Either the turn was paid for out of earlier savings, or each round of it brought each batch's
 // oldest job nearer to a turn of its own.
 pub spec fn is_turn_for(payer: Ticket, before: Batches, after: Batches) -> Bool {
-  total = before.total_credit(before.retaken)
-  after.retaken is none
-    and (not after.is_turn_open() or after.total_credit(0) == total)
+  total = before.total_credit(before.outcome)
+  after.outcome is :as_taken
+    and (not after.is_turn_open() or after.total_credit(before_turn) == total)
     and every name: Text, ticket: Ticket {
       if before.head(name)?.ticket == ticket {
-        lacked = before.shortfall(name, ticket, before.retaken)
-        lacks = after.shortfall(name, ticket, none)
+        lacked = before.shortfall(name, ticket, before.outcome)
+        lacks = after.shortfall(name, ticket, :as_taken)
         if after.is_turn_open() {
-          after.shortfall(name, ticket, 1) < lacked
-            and after.shortfall(name, ticket, 0) == lacked
+          after.shortfall(name, ticket, after_one_round) < lacked
+            and after.shortfall(name, ticket, before_turn) == lacked
             and (ticket == payer or lacks < lacked)
         } else {
           ticket == payer
             or lacks < lacked
-            or (lacks == lacked and after.total_credit(none) - after.prepaid_for(payer) < total)
+            or (lacks == lacked
+              and after.total_credit(:as_taken) - after.prepaid_for(payer) < total)
         }
       }
     }

@@ -18,7 +18,8 @@ proof fn oldest_is_head(queue: Queue) {
 
 // If a refill takes the latest turn, the oldest job still has the first round of it, if any.
 proof fn more_rounds_save_more(queue: Queue, rounds: Rounds) {
-  claim rounds == 0 or queue.oldest_shortfall(rounds) <= queue.oldest_shortfall(1)
+  claim rounds == 0
+    or queue.oldest_shortfall(:retaken(rounds)) <= queue.oldest_shortfall(after_one_round)
 }
 
 proof fn each_job_advances(before: Queue, after: Queue) {
