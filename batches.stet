@@ -51,7 +51,7 @@ fn Batch.summary(self, name: Str) -> Summary {
 pub type Batches {
   waiting: Map<Text, Batch> = Map(),
   settings: Map<Text, Settings> = Map(),
-  parted: Map<Ticket, List<Parted>> = Map(),  // The next turn makes these prepaid.
+  aside: Map<Ticket, List<Aside>> = Map(),
   prepaid: Prepaid = Map(),
   emptied: Emptied? = none,                   // Until it's refilled, or a worker next comes free.
   pub readonly outcome: Outcome = :as_taken,  // Of the latest turn.
@@ -123,7 +123,7 @@ pub fn Batches.hand_out(edit self, name: Str, ticket: Ticket) {
 }
 
 // Removes a job that was handed out or canceled. What's left in its batch passes to the next job
-// there, but savings that a move has parted from their batch go with the job.
+// there, but what's aside or prepaid goes with the job.
 pub fn Batches.remove(edit self, name: Str, ticket: Ticket) {
   proved require @cost_at(name, ticket) is not none and @has_each_job_once()
   claim @cost_at(name, ticket) is none and has_same_costs_except(old self, self, name, ticket)
@@ -140,7 +140,7 @@ pub fn Batches.remove(edit self, name: Str, ticket: Ticket) {
 
   @drop_savings_of(ticket)
   @take_out(name, ticket)
-  @rejoin(name)
+  @take_back_savings(name)
 }
 
 // Takes a job out of a batch, whose savings stay unless it's then empty.

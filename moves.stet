@@ -8,13 +8,13 @@ pub fn Batches.move(edit self, from: Str, to: Str, ticket: Ticket) {
   proved require from != to and @cost_at(from, ticket) is not none and @has_each_job_once()
   claim is_move(old self, self, from, to, ticket)
 
-  if @waiting[from].oldest.ticket == ticket { @set_aside(from) }
-  if @waiting.get(to) is some(batch) and batch.oldest.ticket > ticket { @set_aside(to) }
+  if @waiting[from].oldest.ticket == ticket { @set_savings_aside(from) }
+  if @waiting.get(to) is some(batch) and batch.oldest.ticket > ticket { @set_savings_aside(to) }
   prove only_regroups(old self, self)
   @relocate(from, to, ticket)
   spec moved = self
-  @rejoin(from)
-  @rejoin(to)
+  @take_back_savings(from)
+  @take_back_savings(to)
   prove only_regroups(moved, self)
 }
 

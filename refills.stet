@@ -75,9 +75,9 @@ pub fn Batches.refill(edit self, name: Str, ticket: Ticket, cost: Cost) -> Bool 
     @outcome = :retaken(needed)
   }
 
-  // A move may have put an older job in the batch meanwhile.
-  @keep_for(ticket, Parted { from: name, savings: Savings.of(saved) })
-  @rejoin(name)
+  // The savings stay aside if a move has put an older job in the batch meanwhile.
+  @keep_aside(ticket, Aside { from: name, savings: Savings.of(saved) })
+  @take_back_savings(name)
   is_in_time
 }
 

@@ -1,4 +1,17 @@
-// What a customer's batches have saved for each job.
+// What a customer's batches have saved for each job. A job's savings are the sum of what it has in
+// three places, which are all fields of Batches:
+//
+// 1. `waiting`. A batch saves for its oldest job, and that's the only place where rounds add to it.
+//    When the job is handed out or canceled, what's left passes to the batch's next job.
+// 2. `aside`. When a move takes a batch's oldest job away, or puts an older one ahead of it, the
+//    batch's savings are set aside for that job. A refill's start here too, since a move may have
+//    put an older job in its batch. The batch takes them back as soon as the job is its oldest.
+// 3. `prepaid`. At each turn, whatever is still aside becomes prepaid, and never goes back to a
+//    batch. It comes off the job's price when a batch pays for that job.
+//
+// What's aside or prepaid is one job's alone, and is dropped when that job is handed out or
+// canceled. A batch that runs empty loses its savings, unless its last job was handed out. Then
+// they wait in `emptied` for a refill, until a worker next comes free.
 
 part of batches
 
@@ -26,14 +39,13 @@ fn Savings.amount(self, outcome: Outcome) -> Credit {
   }
 }
 
-// What jobs had saved before a move. Each can only spend its own.
+// What a batch has saved for a job that may not be its oldest.
+data Aside { from: Text, savings: Savings }
+
 type Prepaid = Map<Ticket, Credit>
 
-// What a batch had saved for its oldest job, when a move took that job away or put an older one
-// ahead of it.
-data Parted { from: Text, savings: Savings }
-
-fn Batches.set_aside(edit self, name: Str) {
+// Sets a batch's savings aside for its oldest job, before another takes that job's place.
+fn Batches.set_savings_aside(edit self, name: Str) {
   proved require @has_jobs(name) and @has_each_job_once()
   claim only_regroups(old self, self)
   claim every other: Text, supposed: Outcome {
@@ -43,13 +55,13 @@ fn Batches.set_aside(edit self, name: Str) {
   edit batch = @waiting[name]
   if batch.savings == Savings {} { return }
   savings = replace(edit batch.savings, Savings {})
-  @keep_for(batch.oldest.ticket, Parted { from: name, savings })
+  @keep_aside(batch.oldest.ticket, Aside { from: name, savings })
 }
 
-fn Batches.keep_for(edit self, ticket: Ticket, take part: Parted) {
+fn Batches.keep_aside(edit self, ticket: Ticket, take part: Aside) {
   spec savings = old part.savings
 
-  claim identical(self, Batches { ..old self, parted: @parted })
+  claim identical(self, Batches { ..old self, aside: @aside })
   claim every supposed: Outcome {
     @total_credit(supposed) == (old self).total_credit(supposed) + savings.exact_amount(supposed)
   }
@@ -60,22 +72,22 @@ fn Batches.keep_for(edit self, ticket: Ticket, take part: Parted) {
         + if other == ticket { savings.exact_amount(supposed) } else { 0 }
   }
 
-  @parted.get_or_insert(ticket, []).push(part)
+  @aside.get_or_insert(ticket, []).push(part)
 }
 
-// If a job is the oldest again in the batch that saved for it, it's as if it had never been moved.
-fn Batches.rejoin(edit self, name: Str) {
+// A batch takes back what it saved for the job that's now its oldest, if that's still aside.
+fn Batches.take_back_savings(edit self, name: Str) {
   proved require @has_each_job_once()
   claim only_regroups(old self, self)
 
   edit batch = @waiting.get(name) else return
-  if batch.savings != Savings {} { return }  // It hasn't been parted from them.
-  edit parts = @parted.get(batch.oldest.ticket) else return
+  if batch.savings != Savings {} { return }  // It has set nothing aside.
+  edit parts = @aside.get(batch.oldest.ticket) else return
   at = parts.find_where(part => part.from == name) else return
   batch.savings = parts.swap_remove(at).savings
 }
 
-// Drops what a job has kept through moves.
+// Drops what's aside or prepaid for a job.
 fn Batches.drop_savings_of(edit self, ticket: Ticket) {
   claim has_same_costs(old self, self) and has_same_turn(old self, self)
   claim every name: Text, supposed: Outcome {
@@ -94,50 +106,14 @@ fn Batches.drop_savings_of(edit self, ticket: Ticket) {
     @total_credit(supposed) <= (old self).total_credit(supposed) - (old self).prepaid_for(ticket)
   }
 
-  if @parted.swap_remove(ticket) is not none { @note_removal() }
+  if @aside.swap_remove(ticket) is not none { @note_removal() }
   if @prepaid.swap_remove(ticket) is not none { @note_removal() }
 }
 
-fn prepay(edit prepaid: Prepaid, parted: Map<Ticket, List<Parted>>, outcome: Outcome) {
-  claim prepaid.values().sum()
-    == (old prepaid).values().sum() + parted.values().sum(parts => sum_of_parts(parts, outcome))
-  claim every ticket: Ticket {
-    (prepaid.get(ticket) else 0)
-      == ((old prepaid).get(ticket) else 0) + sum_of_parts(parted.get(ticket) else [], outcome)
-  }
-
-  for at in 0..parted.size {
-    invariant prepaid.values().sum()
-      == (old prepaid).values().sum()
-        + parted.values()[..at].sum(parts => sum_of_parts(parts, outcome))
-    invariant every ticket: Ticket {
-      (prepaid.get(ticket) else 0)
-        == ((old prepaid).get(ticket) else 0)
-          + if parted.position(ticket) is some(place) and place < at {
-            sum_of_parts(parted.value_at(place), outcome)
-          } else {
-            0
-          }
-    }
-
-    (ticket, amount) = (parted.key_at(at), amount_of(parted.value_at(at), outcome))
-    if amount > 0 { prepaid[ticket] = sum_of(prepaid.get(ticket) else 0, amount) }
-  }
-}
-
-fn amount_of(parts: [Parted], outcome: Outcome) -> Credit {
-  claim result == sum_of_parts(parts, outcome)
-
-  var amount: Credit = 0
-  for part in parts { amount = sum_of(amount, part.savings.amount(outcome)) }
-
-  amount
-}
-
-// Puts savings right if the last turn was retaken, and makes those that moves have parted prepaid.
+// Before a new turn, makes the latest one's outcome final, and makes what's aside prepaid.
 fn Batches.bring_savings_up_to_date(edit self) {
   claim has_same_costs(old self, self) and @emptied == old @emptied
-  claim @outcome is :as_taken and @parted.is_empty()
+  claim @outcome is :as_taken and @aside.is_empty()
   claim @total_credit(:as_taken) == (old self).total_credit(old @outcome)
   claim every name: Text {
     @credit(name, :as_taken) == (old self).credit(name, old @outcome)
@@ -149,9 +125,10 @@ fn Batches.bring_savings_up_to_date(edit self) {
 
   outcome = replace(edit @outcome, :as_taken)
   if outcome is :retaken(_) { @recount_batches(outcome) }
-  prepay(edit @prepaid, replace(edit @parted, Map()), outcome)
+  prepay(edit @prepaid, replace(edit @aside, Map()), outcome)
 }
 
+// Leaves each batch with what its savings come to under this outcome.
 fn Batches.recount_batches(edit self, outcome: Outcome) {
   claim identical(self, Batches { ..old self, waiting: @waiting })
     and has_same_costs(old self, self)
@@ -159,6 +136,42 @@ fn Batches.recount_batches(edit self, outcome: Outcome) {
   claim @batches_credit(:as_taken) == (old self).batches_credit(outcome)
 
   for _, edit batch in @waiting { batch.savings.credit = batch.savings.amount(outcome) }
+}
+
+fn prepay(edit prepaid: Prepaid, aside: Map<Ticket, List<Aside>>, outcome: Outcome) {
+  claim prepaid.values().sum()
+    == (old prepaid).values().sum() + aside.values().sum(parts => sum_of_parts(parts, outcome))
+  claim every ticket: Ticket {
+    (prepaid.get(ticket) else 0)
+      == ((old prepaid).get(ticket) else 0) + sum_of_parts(aside.get(ticket) else [], outcome)
+  }
+
+  for at in 0..aside.size {
+    invariant prepaid.values().sum()
+      == (old prepaid).values().sum()
+        + aside.values()[..at].sum(parts => sum_of_parts(parts, outcome))
+    invariant every ticket: Ticket {
+      (prepaid.get(ticket) else 0)
+        == ((old prepaid).get(ticket) else 0)
+          + if aside.position(ticket) is some(place) and place < at {
+            sum_of_parts(aside.value_at(place), outcome)
+          } else {
+            0
+          }
+    }
+
+    (ticket, amount) = (aside.key_at(at), amount_of(aside.value_at(at), outcome))
+    if amount > 0 { prepaid[ticket] = sum_of(prepaid.get(ticket) else 0, amount) }
+  }
+}
+
+fn amount_of(parts: [Aside], outcome: Outcome) -> Credit {
+  claim result == sum_of_parts(parts, outcome)
+
+  var amount: Credit = 0
+  for part in parts { amount = sum_of(amount, part.savings.amount(outcome)) }
+
+  amount
 }
 
 // The claims above are written in these terms. While a refill may still come, a claim has to hold
@@ -191,16 +204,16 @@ pub spec fn Batches.credit(self, name: Text, supposed: Outcome) -> Int {
 
 pub spec fn Batches.prepaid_for(self, ticket: Ticket) -> Int { @prepaid.get(ticket) else 0 }
 
-spec fn sum_of_parts(parts: [Parted], supposed: Outcome) -> Int {
+spec fn sum_of_parts(parts: [Aside], supposed: Outcome) -> Int {
   claim result >= 0
 
   parts.sum(part => part.savings.exact_amount(supposed))
 }
 
-// What a job has kept through moves.
+// What's aside or prepaid for a job.
 pub spec fn Batches.kept_for(self, ticket: Ticket, supposed: Outcome) -> Int {
   @prepaid_for(ticket)
-    + if @parted.get(ticket) is some(parts) { sum_of_parts(parts, supposed) } else { 0 }
+    + if @aside.get(ticket) is some(parts) { sum_of_parts(parts, supposed) } else { 0 }
 }
 
 // All that has been saved for a job in this batch.
@@ -221,7 +234,7 @@ pub spec fn Batches.total_credit(self, supposed: Outcome) -> Int {
   claim result >= 0 and every ticket: Ticket { result >= @prepaid_for(ticket) }
 
   @batches_credit(supposed)
-    + @parted.values().sum(parts => sum_of_parts(parts, supposed))
+    + @aside.values().sum(parts => sum_of_parts(parts, supposed))
     + @prepaid.values().sum()
     + (@emptied?.credit else 0)
 }

@@ -8,12 +8,12 @@ fn Batches.note_removal(edit self) {
     and every name: Text { @settings_of(name) == (old self).settings_of(name) }
   claim leaves_savings_alone(old self, self) and has_same_turn(old self, self)
 
-  if @removals < @waiting.size + @settings.size + @parted.size + @prepaid.size {
+  if @removals < @waiting.size + @settings.size + @aside.size + @prepaid.size {
     @removals += 1
   } else {
     @waiting.shrink_to_fit()
     @settings.shrink_to_fit()
-    @parted.shrink_to_fit()
+    @aside.shrink_to_fit()
     @prepaid.shrink_to_fit()
     @removals = 0
   }
