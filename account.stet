@@ -89,24 +89,38 @@ pub spec fn has_paid(before: Account, after: Account) -> Bool {
     and if after.is_waiting() { after.first_ticket != before.first_ticket }
 }
 
-// How far a job is from being its customer's first. None of these is ever negative, and one only
-// grows when one that's above it shrinks.
+// How far a job is from being its customer's first. Every job is the oldest in the end, so all but
+// the top field are about the oldest job. A field only grows when one that's above it shrinks.
 pub spec data Distance {
-  from_oldest: Int = 0,     // In tickets, from the customer's oldest job.
-  shortfall: Int = 0,       // One more than the oldest job lacks for a turn, or 0 if it's first.
-  batches_credit: Int = 0,  // What all the batches can spend before another round.
-  stage: Int = 0,           // It's lower while a refill could take the latest turn.
+  from_oldest: Int = 0,  // In tickets.
+  standing: Standing = :first,
+  shortfall: Int = 0,       // What the oldest job lacks for a turn. Each round brings this down.
+  batches_credit: Int = 0,  // What the batches can spend. A turn with no rounds brings this down.
+  stage: Stage = :open_with_oldest_first,
 }
 
+// How the oldest job stands, from nearest to furthest.
+pub type Standing =
+  | first   // It's first, and no refill can take its turn.
+  | saving  // Its shortfall says how near it is.
+  // An open turn saved nothing for it, so it may have any shortfall once that closes.
+  | passed_over
+
+// A turn is open while a refill could retake it, and doesn't count until it has closed. But the
+// first job can change twice before then: when the turn is taken, and when that job is canceled for
+// the oldest. These stages, from nearest to furthest, make each of those a step nearer.
+pub type Stage = open_with_oldest_first | open | closed
+
 pub spec fn Distance.is_sound(self) -> Bool {
-  @from_oldest >= 0 and @shortfall >= 0 and @batches_credit >= 0 and @stage >= 0
+  @from_oldest >= 0 and @shortfall >= 0 and @batches_credit >= 0
 }
 
 pub spec fn Distance.is_shorter_than(self, other: Distance) -> Bool {
   if @from_oldest != other.from_oldest { return @from_oldest < other.from_oldest }
+  if @standing != other.standing { return Int(@standing) < Int(other.standing) }
   if @shortfall != other.shortfall { return @shortfall < other.shortfall }
   if @batches_credit != other.batches_credit { return @batches_credit < other.batches_credit }
-  @stage < other.stage
+  Int(@stage) < Int(other.stage)
 }
 
 // What a call may do to a job's distance. It never grows, and it shrinks when the first job

@@ -200,9 +200,10 @@ pub fn is_handed_out_in_the_end(edit farm: Scheduler, job: Job) -> Bool {
     invariant farm.ticket_of(job.id) == ticket
     decreases (
       way_to(farm.rotation, job.customer, ticket).distance.from_oldest,
+      Int(way_to(farm.rotation, job.customer, ticket).distance.standing),
       way_to(farm.rotation, job.customer, ticket).distance.shortfall,
       way_to(farm.rotation, job.customer, ticket).distance.batches_credit,
-      way_to(farm.rotation, job.customer, ticket).distance.stage,
+      Int(way_to(farm.rotation, job.customer, ticket).distance.stage),
       way_to(farm.rotation, job.customer, ticket).shortfall,
       way_to(farm.rotation, job.customer, ticket).place,
       way_to(farm.rotation, job.customer, ticket).front_credit,

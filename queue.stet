@@ -228,29 +228,37 @@ spec fn Queue.oldest_shortfall(self, supposed: Outcome) -> Int {
   max(0, cost * credits_per_ms - @saved_for(@oldest_ticket(), supposed))
 }
 
-// While a refill could take the latest turn, that turn doesn't count yet. If it didn't save for the
-// job that's now the oldest, that job counts as lacking more than it costs.
 spec fn Queue.oldest_distance(self) -> Distance {
   claim result.is_sound()
 
-  is_first = @oldest_ticket() == @first_ticket
-  outcome = @batches.outcome
-  if not @may_change_first() {
-    return Distance {
-      shortfall: if is_first { 0 } else { 1 + @oldest_shortfall(outcome) },
-      batches_credit: @batches.total_credit(outcome) - @batches.prepaid_for(@first_ticket),
-      stage: 2,
-    }
-  }
+  if @may_change_first() { @distance_in_open_turn() } else { @distance_after_closed_turn() }
+}
 
-  lacked = @oldest_shortfall(before_turn)
-  has_saved = @oldest_shortfall(after_one_round) < lacked
-    and (is_first or @oldest_shortfall(outcome) < lacked)
+spec fn Queue.distance_after_closed_turn(self) -> Distance {
+  is_first = @oldest_ticket() == @first_ticket
   Distance {
-    shortfall: 1
-      + if has_saved { lacked } else { 1 + (@get(@oldest_ticket())?.cost else 0) * credits_per_ms },
+    standing: if is_first { :first } else { :saving },
+    shortfall: if is_first { 0 } else { @oldest_shortfall(@batches.outcome) },
+
+    // What's prepaid for the first job has already been spent on its turn.
+    batches_credit: @batches.total_credit(@batches.outcome) - @batches.prepaid_for(@first_ticket),
+    stage: :closed,
+  }
+}
+
+// A refill could still undo the latest turn, so this goes by the savings from before it.
+spec fn Queue.distance_in_open_turn(self) -> Distance {
+  is_first = @oldest_ticket() == @first_ticket
+  lacked = @oldest_shortfall(before_turn)
+
+  // Even one round brings it nearer, if its batch was saving for it when the turn was taken.
+  gains_by_turn = @oldest_shortfall(after_one_round) < lacked
+    and (is_first or @oldest_shortfall(@batches.outcome) < lacked)
+  Distance {
+    standing: if gains_by_turn { :saving } else { :passed_over },
+    shortfall: if gains_by_turn { lacked } else { 0 },
     batches_credit: @batches.total_credit(before_turn),
-    stage: if is_first { 0 } else { 1 },
+    stage: if is_first { :open_with_oldest_first } else { :open },
   }
 }
 
