@@ -48,9 +48,10 @@ pub spec fn keeps_credit(before: Account, after: Account) -> Bool {
     }
 }
 
-// A job that comes to a queue that has others changes nothing, unless it's a refill.
-pub spec fn at_most_refills(before: Account, after: Account) -> Bool {
-  after == before or (before.may_change_first and after.is_waiting() and not after.may_change_first)
+// A job that comes to a queue that has others changes nothing, unless it's a refill that could take
+// the first job's turn. Whether or not it does, no other can then.
+pub spec fn joins_queue(before: Account, after: Account, may_take_turn: Bool) -> Bool {
+  if may_take_turn { after.is_waiting() and not after.may_change_first } else { after == before }
 }
 
 spec fn has_same_first(before: Account, after: Account) -> Bool {

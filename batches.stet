@@ -114,7 +114,7 @@ pub fn Batches.hand_out(edit self, name: Str, ticket: Ticket) {
   claim heads_keep_savings(old self, self) and @outcome == old @outcome
   claim @total_credit(@outcome)
     <= (old self).total_credit(@outcome) - (old self).prepaid_for(ticket)
-  claim @awaits_refill() or @has_jobs(name)
+  claim if @has_jobs(name) { not @awaits_refill() } else { @is_refill(name) }
 
   weight = @waiting[name].weight
   credit = @waiting[name].savings.amount(@outcome)

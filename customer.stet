@@ -1,6 +1,6 @@
 // One customer's queue of jobs, and the credit that pays for them.
 
-import ./account { Account, at_most_refills, has_paid, has_saved, keeps_credit }
+import ./account { Account, has_paid, has_saved, joins_queue, keeps_credit }
 import ./batches { Settings, Ticket }
 import ./credit {
   Cost, Credit, Rounds, Weight, change, credits_per_ms, price_of, rounds_short, sum_of,
@@ -65,7 +65,7 @@ pub fn Customer.add(edit self, batch: Str, id: Str, cost: Cost) -> Ticket {
   claim (old @queue).get(result) is none and @is_waiting()
   claim keeps_credit((old self).account(), @account()) and @weight == old @weight
   claim if (old self).is_waiting() {
-    at_most_refills((old self).account(), @account())
+    joins_queue((old self).account(), @account(), (old @queue).is_open_to(batch))
   } else {
     @credit == old @credit + @weight and @first_ticket() == result
   }

@@ -28,11 +28,20 @@ fn Call.cancels(self, job: Job) -> Bool {
   self == :cancel(job.id) or self == :cancel_batch(job.customer, job.batch)
 }
 
-spec fn Call.submits_for(self, name: Text) -> Bool {
+// Whether this call submits a refill that's accepted, while that could take this customer's first
+// job's turn.
+spec fn Call.refills(self, farm: Scheduler, name: Text) -> Bool {
   match self {
-    :submit(owner, _, _) | :submit_to(owner, _, _, _) => owner == name
+    :submit(owner, id, _) => owner == name and accepts_refill(farm, name, "", id)
+    :submit_to(owner, batch, id, _) => owner == name and accepts_refill(farm, name, batch, id)
     else => false
   }
+}
+
+spec fn accepts_refill(farm: Scheduler, name: Text, batch: Text, id: Text) -> Bool {
+  farm.rotation.is_open_to(name, batch)
+    and farm.status(id) == :unknown
+    and not farm.is_canceled(name, batch)
 }
 
 // A waiting job as this call should leave it. Only a move that isn't refused changes its batch.
@@ -84,10 +93,9 @@ fn make(edit farm: Scheduler, call: Call) -> Job? {
   claim every name: Text, id: Text {
     is_canceled = call == :cancel(id)
       or (call is :cancel_batch(owner, batch) and (old farm).is_in_batch(owner, batch, id))
-    may_be_refill = call.submits_for(name) and (old farm.rotation).account(name).may_change_first
     if (old farm).is_first(name, id)
         and not is_canceled
-        and not may_be_refill
+        and not call.refills(old farm, name)
         and result?.id != id {
       farm.is_first(name, id) and result?.customer != name
     }
@@ -95,7 +103,9 @@ fn make(edit farm: Scheduler, call: Call) -> Job? {
 
   claim jobs_advance(old farm.rotation, farm.rotation)
   claim if result is none {
-    every name: Text { passes_to_oldest(old farm.rotation, farm.rotation, name) }
+    every name: Text {
+      call.refills(old farm, name) or passes_to_oldest(old farm.rotation, farm.rotation, name)
+    }
   }
 
   // Only a worker who finds no job at all ends a call in some other way.
@@ -103,12 +113,12 @@ fn make(edit farm: Scheduler, call: Call) -> Job? {
     or is_fair_step(old farm.rotation, farm.rotation, result)
   claim if result is none {
     every name: Text {
-      keeps_first(
-        old farm.rotation,
-        farm.rotation,
-        name,
-        price_withdrawn(old farm.rotation, call, name),
-      )
+      withdrawn = price_withdrawn(old farm.rotation, call, name)
+      if call.refills(old farm, name) {
+        farm.rotation.is_waiting(name)
+      } else {
+        keeps_first(old farm.rotation, farm.rotation, name, withdrawn)
+      }
     }
   }
 
@@ -258,11 +268,12 @@ pub fn shares_are_fair(
 
     spec before = farm.rotation
     spec withdrawn = price_withdrawn(farm.rotation, call, me)
+    spec is_refill = call.refills(farm, me)
     picked = make(edit farm, call)
     spec was_idle = call == :next and not before.is_waiting(me)
     spec canceled_all = withdrawn > 0 and not farm.rotation.is_waiting(me)
     spec applies = applies and terms.fit(farm.rotation) and not was_idle and not canceled_all
-    proof my_step(terms, start, before, farm.rotation, picked, mine, withdrawn)
+    proof my_step(terms, start, before, farm.rotation, picked, mine, withdrawn, is_refill)
     proof rival_step(terms, start, before, farm.rotation, picked, theirs)
     spec mine += price_to(me, picked) + withdrawn
     spec theirs = theirs.plus(price_to(rival, picked))
@@ -318,7 +329,7 @@ pub fn small_job_gets_its_turn(
     picked = make(edit farm, call)
     if picked?.id == job.id { break }
     spec applies = applies and terms.hold_in(farm.rotation)
-    proof my_step(terms, start, latest, farm.rotation, picked, 0, 0)
+    proof my_step(terms, start, latest, farm.rotation, picked, 0, 0, false)
     proof rival_step(terms, start, latest, farm.rotation, picked, theirs)
     spec theirs = theirs.plus(price_to(rival, picked))
     spec latest = farm.rotation
@@ -369,13 +380,14 @@ pub fn is_served_despite_canceling(
 
     if call.cancels(current) { break }
     current = call.leaves(farm, current)
+    spec is_refill = call.refills(farm, job.customer)
     picked = make(edit farm, call)
     if picked?.customer == job.customer { break }
 
     // My job was waiting, so this can't have been a worker who found none.
     prove latest.is_waiting(job.customer) and not latest.ring.is_empty()
     spec applies = applies and terms.hold_in(farm.rotation)
-    proof savings_step(terms, start, latest, farm.rotation, picked, ticket, largest)
+    proof savings_step(terms, start, latest, farm.rotation, picked, ticket, largest, is_refill)
     proof rival_step(terms, start, latest, farm.rotation, picked, theirs)
     spec largest = max(largest, farm.rotation.account(job.customer).first_price)
     spec theirs = theirs.plus(price_to(rival, picked))
@@ -456,14 +468,11 @@ spec fn price_withdrawn(now: Rotation, call: Call, name: Text) -> Int {
   }
 }
 
-// A waiting customer has the same first job, unless its price was withdrawn or it could be
-// refilled.
+// A waiting customer has the same first job, unless its price was withdrawn.
 spec fn keeps_first(before: Rotation, after: Rotation, name: Text, withdrawn: Int) -> Bool {
   if before.is_waiting(name) {
     is_same = after.account(name).first_ticket == before.account(name).first_ticket
     withdrawn == before.account(name).first_price
-      or (withdrawn == 0
-        and after.is_waiting(name)
-        and (is_same or before.account(name).may_change_first))
+      or (withdrawn == 0 and after.is_waiting(name) and is_same)
   }
 }

@@ -58,8 +58,10 @@ pub fn Queue.add(edit self, take job: Queued) -> Ticket {
   claim every other: Ticket { other == result or @get(other) == (old self).get(other) }
   claim if (old self).is_empty() { @first_ticket == result and not @may_change_first() }
   claim (@first_ticket == result and not @may_change_first()) or @first_ticket == old @first_ticket
-  claim if not (old self).is_empty() and not (old self).may_change_first() {
-    @first_ticket == old @first_ticket
+  claim if (old self).is_open_to(old job.batch) {
+    not @may_change_first()
+  } else if not (old self).is_empty() {
+    @first_ticket == old @first_ticket and @may_change_first() == (old self).may_change_first()
   }
 
   claim if @may_change_first() { (old self).may_change_first() }
@@ -92,6 +94,7 @@ pub fn Queue.add(edit self, take job: Queued) -> Ticket {
 pub fn Queue.pop_first(edit self) -> Queued {
   proved require not @is_empty() and not @may_change_first()
   claim if @is_empty() { @batches.awaits_refill() }
+  claim if @batches.awaits_refill() { @batches.is_refill(result.batch) }
   claim (old self).first() == result and @get(old @first_ticket) is none
   claim every other: Ticket {
     other == old @first_ticket or @get(other) == (old self).get(other)
@@ -216,6 +219,11 @@ pub spec fn Queue.oldest_ticket(self) -> Ticket {
 
 // Whether a refill could take the first job's turn.
 pub spec fn Queue.may_change_first(self) -> Bool { not @is_empty() and @batches.is_turn_open() }
+
+// Whether a job that's submitted to this batch is such a refill.
+pub spec fn Queue.is_open_to(self, batch: Text) -> Bool {
+  @may_change_first() and @batches.is_refill(batch)
+}
 
 // What its customer's batches have saved for a job.
 pub spec fn Queue.saved_for(self, ticket: Ticket, supposed: Outcome) -> Int {

@@ -85,7 +85,7 @@ pub fn Batches.refill(edit self, name: Str, ticket: Ticket, cost: Cost) -> Bool 
 fn Batches.note_turn(edit self, turn: FollowingTurn) {
   claim identical(self, Batches { ..old self, emptied: @emptied })
     and has_same_costs(old self, self)
-  claim leaves_savings_alone(old self, self) and @awaits_refill() == (old self).awaits_refill()
+  claim leaves_savings_alone(old self, self) and @emptied?.name == old @emptied?.name
   claim @is_turn_open() == (@awaits_refill() and turn.is_open())
 
   if edit @emptied is some(emptied) { emptied.turn = turn }

@@ -9,7 +9,7 @@
 // free. If they submit by then, they go to the back with that and a grant. That's just where they'd
 // be if the job had been queued all along, since change never pays for a job.
 
-import ./account { Account, Distance, at_most_refills, has_paid, has_saved, keeps_credit }
+import ./account { Account, Distance, has_paid, has_saved, joins_queue, keeps_credit }
 import ./batches { Settings, Ticket }
 import ./credit { Cost, Rounds, Weight, credits_per_ms }
 import ./customer { Customer }
@@ -79,7 +79,7 @@ pub fn Rotation.add(edit self, name: Str, batch: Str, id: Str, cost: Cost) -> Ti
   claim jobs_advance(old self, self)
   claim @weight(name) == (old self).weight(name)
   claim if (old self).is_waiting(name) {
-    at_most_refills((old self).account(name), @account(name))
+    joins_queue((old self).account(name), @account(name), (old self).is_open_to(name, batch))
   } else {
     @account(name).first_ticket == result
   }
@@ -305,14 +305,12 @@ pub spec fn jobs_advance(before: Rotation, after: Rotation) -> Bool {
   }
 }
 
-// If this customer has a different first job, it's their oldest, unless it could be a refill.
+// If this customer has a different first job, it's their oldest.
 pub spec fn passes_to_oldest(before: Rotation, after: Rotation, name: Text) -> Bool {
   first = after.account(name).first_ticket
-  first == before.account(name).first_ticket
-    or before.account(name).may_change_first
-    or every ticket: Ticket {
-      if after.job_at(name, ticket) is not none { first <= ticket }
-    }
+  first == before.account(name).first_ticket or every ticket: Ticket {
+    if after.job_at(name, ticket) is not none { first <= ticket }
+  }
 }
 
 spec fn Rotation.can_pay_at(self, place: Int) -> Bool {
@@ -365,6 +363,15 @@ pub spec fn Rotation.account(self, name: Text) -> Account {
 }
 
 pub spec fn Rotation.is_waiting(self, name: Text) -> Bool { @account(name).is_waiting() }
+
+// Whether a job that's submitted to this batch is a refill that could take the first job's turn.
+pub spec fn Rotation.is_open_to(self, name: Text, batch: Text) -> Bool {
+  opaque
+
+  claim if result { @account(name).may_change_first }
+
+  @customers.get(name) is some(customer) and customer.queue.is_open_to(batch)
+}
 
 pub spec fn Rotation.weight(self, name: Text) -> Int { @account(name).weight }
 

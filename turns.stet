@@ -30,7 +30,7 @@ pub fn Batches.take_turn(edit self) -> Ticket {
   proved require not @is_empty()
   claim has_same_costs(old self, self)
   claim any name: Text { @head(name)?.ticket == result }
-  claim @awaits_refill() == (old self).awaits_refill()
+  claim @emptied?.name == old @emptied?.name
   claim is_turn_for(result, old self, self)
 
   @bring_savings_up_to_date()

@@ -25,10 +25,16 @@ proof fn savings_step(
   picked: Job?,
   ticket: Ticket,
   largest: Int,
+  is_refill: Bool,
 ) {
   require terms.my_least >= 1 and is_fair_step(before, after, picked)
   require picked?.customer != terms.me
-  require if picked is none { passes_to_oldest(before, after, terms.me) }
+  require if is_refill {
+    before.account(terms.me).may_change_first
+  } else if picked is none {
+    passes_to_oldest(before, after, terms.me)
+  }
+
   require start.job_at(terms.me, ticket) is not none
   require after.job_at(terms.me, ticket)?.granted_before
     == start.job_at(terms.me, ticket)?.granted_before

@@ -51,9 +51,15 @@ proof fn my_step(
   picked: Job?,
   mine: Int,
   withdrawn: Int,
+  is_refill: Bool,
 ) {
   require terms.my_least >= 1 and withdrawn >= 0
-  require if picked is none { keeps_first(before, after, terms.me, withdrawn) }
+  require if is_refill {
+    before.account(terms.me).may_change_first and after.is_waiting(terms.me) and withdrawn == 0
+  } else if picked is none {
+    keeps_first(before, after, terms.me, withdrawn)
+  }
+
   claim if terms.cover(before, after, picked)
       and (withdrawn == 0 or after.is_waiting(terms.me))
       and terms.i_keep_up(start, before, mine) {
