@@ -224,28 +224,21 @@ func (s *Scheduler) SetBatchWeight(customer, batch string, weight uint32) error 
 
 // CancelBatch cancels a batch's waiting jobs, and returns their ids, oldest first. More may be on their
 // way, so the batch, even an unknown one, then refuses jobs with ErrBatchCanceled until it's forgotten.
-func (s *Scheduler) CancelBatch(customer, batch string) (ids []string, err error) {
+func (s *Scheduler) CancelBatch(customer, batch string) ([]string, error) {
 	if !utf8.ValidString(customer) || !utf8.ValidString(batch) {
 		return nil, ErrNotUTF8
 	}
-	s.call(func() C.fairturns_TryStatus {
-		var result C.fairturns_TextListOrRefusal
-		status := C.fairturns_try_Scheduler_cancel_batch(s.heap, s.handle, lend(customer), lend(batch), &result)
-		if status != C.fairturns_RETURNED {
-			return status
-		}
-		if result.kind != C.fairturns_TextListOrRefusal_ok {
-			err = refusalIn(unsafe.Pointer(&result.anon0))
-			return status
-		}
-		list := (*C.fairturns_TextList)(unsafe.Pointer(&result.anon0))
-		items := unsafe.Slice(list.data, list.size)
-		for i := range items {
-			ids = append(ids, clone(&items[i]))
-		}
-		return C.fairturns_try_drop_TextList(s.heap, list)
-	})
-	return ids, err
+	var result C.fairturns_TextListOrRefusal
+	list := (*C.fairturns_TextList)(unsafe.Pointer(&result.anon0))
+	return callForList(s, listCall[C.fairturns_Text]{
+		try: func() C.fairturns_TryStatus {
+			return C.fairturns_try_Scheduler_cancel_batch(s.heap, s.handle, lend(customer), lend(batch), &result)
+		},
+		isOK:  func() bool { return result.kind == C.fairturns_TextListOrRefusal_ok },
+		union: unsafe.Pointer(list),
+		items: func() []C.fairturns_Text { return unsafe.Slice(list.data, list.size) },
+		drop:  func() C.fairturns_TryStatus { return C.fairturns_try_drop_TextList(s.heap, list) },
+	}, clone)
 }
 
 // ForgetBatch clears a batch's weight and cancellation, after which it takes no memory. It returns
@@ -276,29 +269,21 @@ func (s *Scheduler) Move(id, batch string) error {
 }
 
 // Batches lists a customer's batches that have jobs waiting, in byte order of name.
-func (s *Scheduler) Batches(customer string) (batches []Batch, err error) {
+func (s *Scheduler) Batches(customer string) ([]Batch, error) {
 	if !utf8.ValidString(customer) {
 		return nil, ErrNotUTF8
 	}
-	s.call(func() C.fairturns_TryStatus {
-		var result C.fairturns_SummaryListOrRefusal
-		status := C.fairturns_try_Scheduler_batches(s.heap, s.handle, lend(customer), &result)
-		if status != C.fairturns_RETURNED {
-			return status
-		}
-		if result.kind != C.fairturns_SummaryListOrRefusal_ok {
-			err = refusalIn(unsafe.Pointer(&result.anon0))
-			return status
-		}
-		list := (*C.fairturns_SummaryList)(unsafe.Pointer(&result.anon0))
-		items := unsafe.Slice(list.data, list.size)
-		for i := range items {
-			b := &items[i]
-			batches = append(batches, Batch{clone(&b.name), uint32(b.weight), int(b.jobs), duration(b.total_cost)})
-		}
-		return C.fairturns_try_drop_SummaryList(s.heap, list)
-	})
-	return batches, err
+	var result C.fairturns_SummaryListOrRefusal
+	list := (*C.fairturns_SummaryList)(unsafe.Pointer(&result.anon0))
+	return callForList(s, listCall[C.fairturns_Summary]{
+		try: func() C.fairturns_TryStatus {
+			return C.fairturns_try_Scheduler_batches(s.heap, s.handle, lend(customer), &result)
+		},
+		isOK:  func() bool { return result.kind == C.fairturns_SummaryListOrRefusal_ok },
+		union: unsafe.Pointer(list),
+		items: func() []C.fairturns_Summary { return unsafe.Slice(list.data, list.size) },
+		drop:  func() C.fairturns_TryStatus { return C.fairturns_try_drop_SummaryList(s.heap, list) },
+	}, batchOf)
 }
 
 // call makes a call of the library. An argument that the library rejects would stop the call and lose
@@ -320,6 +305,37 @@ func (s *Scheduler) call(try func() C.fairturns_TryStatus) {
 	default:
 		panic("fairturns: " + C.GoString(C.fairturns_stopped()))
 	}
+}
+
+// A listCall is a call of the library whose result is a list or a refusal. Each such result has C types
+// of its own, so these functions read it.
+type listCall[Item any] struct {
+	try   func() C.fairturns_TryStatus // Makes the call.
+	isOK  func() bool                  // Says whether the union holds a list.
+	union unsafe.Pointer
+	items func() []Item
+	drop  func() C.fairturns_TryStatus // Frees the list.
+}
+
+// callForList makes the call, and copies its list into Go's memory. Until the result says that it holds
+// a list, that's only junk. The items are reached by pointer, since Go mustn't copy a C struct.
+func callForList[Item, Copy any](s *Scheduler, list listCall[Item], copyOf func(*Item) Copy) (copies []Copy, err error) {
+	s.call(func() C.fairturns_TryStatus {
+		status := list.try()
+		if status != C.fairturns_RETURNED {
+			return status
+		}
+		if !list.isOK() {
+			err = refusalIn(list.union)
+			return status
+		}
+		items := list.items()
+		for i := range items {
+			copies = append(copies, copyOf(&items[i]))
+		}
+		return list.drop()
+	})
+	return copies, err
 }
 
 // enter turns a missing lock into a panic, where it would otherwise corrupt memory.
@@ -364,6 +380,10 @@ func lend(text string) C.fairturns_Str {
 
 func clone(text *C.fairturns_Text) string {
 	return string(unsafe.Slice((*byte)(unsafe.Pointer(text.data)), text.size))
+}
+
+func batchOf(summary *C.fairturns_Summary) Batch {
+	return Batch{clone(&summary.name), uint32(summary.weight), int(summary.jobs), duration(summary.total_cost)}
 }
 
 // duration converts a cost back. A total may be more than a Duration holds, as may a cost that was
