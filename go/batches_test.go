@@ -2,26 +2,9 @@ package fairturns
 
 import (
 	"math"
-	"slices"
 	"testing"
 	"time"
 )
-
-func expectList[T comparable](t *testing.T, got []T, want ...T) {
-	t.Helper()
-	if !slices.Equal(got, want) {
-		t.Fatalf("got %v, want %v", got, want)
-	}
-}
-
-func must[T any](result T, err error) T {
-	if err != nil {
-		panic(err)
-	}
-	return result
-}
-
-func refusal[T any](_ T, err error) error { return err }
 
 func TestABatchsLife(t *testing.T) {
 	farm := farmOf(t, map[string]uint32{"ann": 1, "bob": 1})

@@ -6,34 +6,6 @@ import (
 	"time"
 )
 
-func farmOf(t *testing.T, weights map[string]uint32) *Scheduler {
-	farm := New()
-	t.Cleanup(farm.Close)
-	for customer, weight := range weights {
-		expect(t, farm.SetWeight(customer, weight), nil)
-	}
-	return farm
-}
-
-func expect[T comparable](t *testing.T, got, want T) {
-	t.Helper()
-	if got != want {
-		t.Fatalf("got %v, want %v", got, want)
-	}
-}
-
-// next returns the zero Job if none is waiting.
-func next(farm *Scheduler) Job {
-	job, _ := farm.Next()
-	return job
-}
-
-func panicOf(f func()) (reason any) {
-	defer func() { reason = recover() }()
-	f()
-	return nil
-}
-
 func TestAJobsLife(t *testing.T) {
 	farm := farmOf(t, map[string]uint32{"ann": 1})
 	expect(t, farm.Status("a"), Unknown)
