@@ -28,7 +28,7 @@ pub fn rounds_short(price: Credit, credit: Credit, weight: Weight) -> Rounds {
     credit + (result - 1) * weight < price <= credit + result * weight
   }
 
-  if credit >= price { 0 } else { (price - credit - 1) / weight + 1 }
+  if credit < price { (price - credit - 1) / weight + 1 } else { 0 }
 }
 
 // What's kept after paying. It's less than a round's grant, or what was saved for a canceled job

@@ -3,7 +3,8 @@
 import ./account { Account, has_paid, has_saved, joins_queue, keeps_credit }
 import ./batches { Settings, Ticket }
 import ./credit {
-  Cost, Credit, Rounds, Weight, change, credits_per_ms, price_of, rounds_short, sum_of,
+  Cost, Credit, Rounds, Weight, change, counter_is_full, credits_per_ms, price_of, rounds_short,
+  sum_of,
 }
 import ./queue { Queue, Queued }
 
@@ -13,7 +14,10 @@ pub spec data RoundTally { count: Int }
 pub type Customer {
   pub readonly weight: Weight,
   pub readonly credit: Credit = 0,
-  pub readonly granted: Credit = 0,  // All that `save_up` has ever added to the credit.
+
+  // All that `save_up` has ever added to the credit. As a Credit, it would cost each `next` a range
+  // check for every waiting customer.
+  pub readonly granted: i128 = 0,
 
   // Choosing a job reads this for every waiting customer, and looking in each queue is too slow.
   first_price: Credit = 0,
@@ -30,6 +34,7 @@ pub type Customer {
       a.granted_before <= b.granted_before
     }
   }
+  claim @granted >= 0
   claim @first_price == (@queue.first()?.cost else 0) * credits_per_ms
 
   // A customer has at most a round's grant beyond what was granted while their first job waited.
@@ -108,7 +113,7 @@ pub fn Customer.save_up(edit self, rounds: Rounds) {
 
   amount = rounds * @weight
   @credit += amount
-  @granted = sum_of(@granted, amount)
+  @granted = @granted.checked_add(amount) else counter_is_full()
   @rounds_saved = proof_only(RoundTally { count: @rounds_saved.count + rounds })
 }
 
