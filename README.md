@@ -1,82 +1,146 @@
 # Fair turns for render jobs
-A scheduling library that shares a render farm among customers by weight, so that a small job gets
-its turn during somebody else's enormous batch. It's written in Stet, and called from Go.
+This is a scheduling library that shares a render farm among customers, so that a small job gets its
+turn during somebody else's enormous batch. Your service tells it which jobs have been submitted or
+canceled, and asks it which goes next whenever a worker comes free. The workers, the scene files, the
+locking and the billing stay in your service.
+
+The library is written in Stet, and called from Go. It's [proved](#whats-proved) that no job is lost or
+handed out twice, and that no customer gets far ahead of one who keeps waiting and cancels nothing. The
+exact order of the jobs, and the Go package, are [only tested](#whats-only-tested).
+
+## Build and run
+You need Stet, Go 1.24 or later, and a C compiler. Run these commands in this folder. The first takes some
+minutes, since it checks the proofs and runs the tests before it builds the library.
+
+    stet release fairturns.stet --lib c -o go/lib
+    cd go
+    go run ./preview
+
+The last command runs this program, which is in go/preview/main.go.
 
 ```go
-farm := fairturns.New()
-defer farm.Close()
-check(farm.SetWeight("studio", 4))
-check(farm.SetWeight("student", 1))
+// Preview shows a student's preview getting its turn among a studio's ten thousand frames.
+package main
 
-for frame := range 10_000 {
-	check(farm.Submit("studio", fmt.Sprint("frame-", frame), 40*time.Second))
+import (
+	"fmt"
+	"log"
+	"time"
+
+	"fairturns"
+)
+
+func main() {
+	farm := fairturns.New()
+	defer farm.Close()
+
+	// The studio has agreed on four times the student's share.
+	check(farm.SetWeight("studio", 4))
+	check(farm.SetWeight("student", 1))
+
+	// Each job has a customer, an id, and an estimate of how long it will take.
+	for frame := range 10_000 {
+		check(farm.Submit("studio", fmt.Sprint("frame-", frame), 40*time.Second))
+	}
+	check(farm.Submit("student", "preview", 20*time.Second))
+	check(farm.Cancel("frame-1"))
+
+	// Four workers come free, one after another, and each asks for a job.
+	for range 4 {
+		if job, ok := farm.Next(); ok {
+			fmt.Println(job.ID, "for the", job.Customer)
+		}
+	}
 }
-check(farm.Submit("student", "preview", 20*time.Second))
-check(farm.Cancel("frame-1"))
 
-for range 4 { // Whenever a worker comes free, with the service's lock held:
-	if job, ok := farm.Next(); ok {
-		fmt.Println(job.ID) // frame-0, frame-2, preview, frame-3
+func check(err error) {
+	if err != nil {
+		log.Fatal(err)
 	}
 }
 ```
 
-It chooses by deficit round robin. A customer is handed their jobs one by one, each when they've
-saved up the credit for it. **Each round grants 2^-32 ms of estimated work for each unit of weight.**
-Even at the largest weight that's less than the smallest job, so a turn is never more than one job.
-Rounds in which nobody can pay are skipped in one step.
+It prints this. The preview was submitted last, but only two frames go before it.
+
+```text
+frame-0 for the studio
+frame-2 for the studio
+preview for the student
+frame-3 for the studio
+```
+
+To use the library in your service, put `require fairturns v0.0.0` and `replace fairturns => PATH/go` in
+your go.mod, where PATH is this folder, and import `"fairturns"`. If you vendor your modules, run
+`go mod vendor` after each build of the library.
+
+To check a change, run `stet prove --thorough` and `stet test --thorough --scripts` in this folder.
+
+## How customers share the farm
+From here on, "I" am one of the farm's customers.
+
+A job's *cost* is the worker's time that it's expected to take. Each customer has a *weight*, and those
+who have jobs waiting share the farm in proportion to their weights, measured in cost.
+
+The library chooses by deficit round robin. Each customer saves up *credit*, which pays for a job's cost.
+My *first job* is the one that my credit is being saved for. In each *round*, every waiting customer is
+*granted* some credit, in proportion to their weight. When my credit covers my first job, I get a *turn*:
+I pay for that job, and `Next` hands it out.
+
+A round grants 2^-32 ms of credit for each unit of weight. Even at the largest weight that's less than
+the smallest job, so a turn is never more than one job. Rounds in which nobody can pay are skipped in one
+step.
 
 **Only the ratios of the weights matter,** so a weight can be what a customer pays. A 20-second preview
 waits for 80 seconds of a studio's work, give or take a frame, whether their weights are 4 and 1 or
-40,000 and 10,000. A job also waits behind the earlier jobs in its batch, and for a worker, since a
-running job is never interrupted.
+40,000 and 10,000. A job also waits for a worker, since a running job is never interrupted.
 
-**A customer is only idle if they have nothing waiting when `Next` is called.** So a service that holds
-jobs back can submit each customer's next one when the last is handed out, and they get the same share.
-The same goes for a batch, and its part of that share.
+**I'm only idle if I have nothing waiting when `Next` is called,** and that's when I lose any credit that
+my last job left over. So a service that holds jobs back can submit my next one when the last is handed
+out, and I get the same share.
 
 ## Batches
-A customer's batches divide that customer's share by their own weights, in estimated cost. So a
-studio's preview needn't wait for its own frames, and more batches get it no more of the farm.
+A *batch* is a named group of my jobs. My batches divide my share by weights of their own, so a studio's
+preview needn't wait for its own frames, and more batches get it no more of the farm. For example, these
+lines could go before the last loop in the program above.
 
 ```go
 check(farm.SetBatchWeight("studio", "trailer", 3)) // Any other batch has weight 1.
 check(farm.SubmitTo("studio", "trailer", "trailer-1", 40*time.Second))
-check(farm.SubmitTo("studio", "look", "look-1", 20*time.Second))
-ids, err := farm.CancelBatch("studio", "trailer") // ["trailer-1"]
-```
-
-Within a batch, the oldest job goes first. My *first job* is the one that my credit is being saved for.
-When it's handed out, my batches take turns to give the next, by deficit round robin again. When it's
-canceled, my oldest job takes its place, whichever batch that's in.
-
-A batch that has nothing waiting at a `Next` saves nothing. But if I *refill* it, by submitting to it after
-its last job is handed out and before the next `Next`, it counts as never having run empty. The refill
-becomes my first job if it would have been, unless I've just submitted another with nothing else waiting.
-
-**Otherwise a job stays first until it's handed out or canceled, so a preview can still wait for one huge
-job of my own.** It can also wait for a job from each of my other batches, however high its batch's weight.
-
-`Move` regroups work that's already queued. The job keeps its id, its cost and its age, so it stands
-among its new batch's jobs by when it was submitted. My first job stays first, even if it's the one moved.
-What a batch has saved for a job stays with that job, whether it's moved or older jobs are moved ahead of it.
-
-```go
 check(farm.Move("frame-7000", "look")) // It no longer waits for the frames before it.
 ```
 
-## Build and run
-It needs Stet, Go 1.24 or later, and a C compiler.
+Within a batch, the oldest job goes first. When my first job is handed out, my batches take a turn to
+choose the next, by deficit round robin again. Each has credit of its own for this, which it saves for its
+oldest job. If I cancel that job, the savings pass to the batch's next, and pay for one job. A batch that
+has nothing waiting at a `Next` saves nothing.
 
-    stet release fairturns.stet --lib c -o go/lib
-    cd go
-    go run ./afternoon
+My first job stays first until it's handed out or canceled, unless a refill takes its turn, as described
+below. When it's canceled, my oldest job takes its place, whichever batch that's in. **So a preview can
+still wait for one huge job of my own.** It can also wait for a job from each of my other batches, however
+high its batch's weight.
 
-To use it in your service, put `require fairturns v0.0.0` and `replace fairturns => PATH/go` in your
-go.mod, and import `"fairturns"`. If you vendor your modules, run `go mod vendor` after each build of the
-library.
+### Moving a job
+`Move` regroups work that's already queued. The job keeps its id, its cost and its age, so it stands
+among its new batch's jobs by when it was submitted. My first job stays first, even if a move puts it in a
+batch with older jobs.
 
-The demo plays a made-up afternoon on 40 workers. These are the mean waits for a worker, in h:mm:ss.
+If I move a job, or move an older one ahead of it, what its batch had saved for it is then its alone. It
+spends that when it's next the oldest in a batch, and saves no more while it's behind older jobs. If it's
+canceled, those savings go with it. Moving a job away and straight back changes nothing.
+
+### Refilling a batch
+A batch keeps its part of my share even if it's fed one job at a time. A *refill* is the first job that I
+submit to a batch after its last is handed out, and before the next `Next`, whoever that serves. A job
+that's moved in isn't a refill, and nor is one for a batch that a cancellation emptied.
+
+A refilled batch counts as never having run empty, so the refill becomes my first job if it would have had
+that turn. Whatever else I've called meanwhile counts as coming after the turn. But a refill never goes
+ahead of a job that I submitted with nothing else waiting, since that job is promised a short wait. The
+refilled batch then only keeps the credit that it had left.
+
+## A busy afternoon
+`go run ./afternoon`, in the go folder, plays a made-up afternoon on 40 workers. It compares the library
+with first come, first served. These are the mean waits for a worker, in h:mm:ss.
 
 | Customer | Weight | Work | First come, first served | Fair turns |
 |-|-:|-|-:|-:|
@@ -99,7 +163,7 @@ The demo plays a made-up afternoon on 40 workers. These are the mean waits for a
 | `Status(id)` | Says whether a job is unknown, waiting, handed out or canceled. |
 | `Forget(id)` | Frees an id that was handed out or canceled, and lets it be used again. Until then each id takes memory. |
 | `SetBatchWeight(customer, batch, weight)` | Sets a batch's weight, which is at least 1, before or after its jobs arrive. |
-| `CancelBatch(customer, batch)` | Cancels its waiting jobs, and returns their ids, oldest first. The batch, even an unknown one, then refuses jobs with `ErrBatchCanceled` until it's forgotten. |
+| `CancelBatch(customer, batch)` | Cancels its waiting jobs, and returns their ids, oldest first. The batch, even an unknown one, then refuses jobs with `ErrBatchCanceled` until it's forgotten. That goes for the empty name too, and so for `Submit`. |
 | `ForgetBatch(customer, batch)` | Clears its weight and cancellation, which take memory until then. It returns `ErrStillWaiting` if the batch has jobs waiting, and changes no id's status. |
 | `Move(id, batch)` | Puts a waiting job in any batch of the same customer, and does nothing if it's there already. Both batches keep their weights. If the job isn't waiting, it returns `ErrTooLate`, `ErrAlreadyCanceled` or `ErrUnknownJob`, and an unknown id stays unknown. Otherwise it returns `ErrBatchCanceled` if the new batch is canceled. |
 | `Batches(customer)` | Lists those with jobs waiting, in byte order of name, each with its weight, count of jobs and total cost. A total that's too long is given as the longest duration. |
@@ -131,7 +195,8 @@ between batches of 100,000 jobs. Now and then one has to resize a table, which c
 millions of jobs.
 
 ## What's proved
-These hold for any run of calls on the Stet library. The laws are in proved.stet.
+Stet's prover has checked that these rules hold for any run of calls on the Stet library. They're stated
+in proved.stet, and on the calls in fairturns.stet.
 
 ### Jobs
 - **No job is handed out twice, or after it's canceled,** as long as its id isn't forgotten.
@@ -147,6 +212,8 @@ These hold for any run of calls on the Stet library. The laws are in proved.stet
   nothing, and nor does one to the batch that the job is in.
 - **A move leaves every job with just what its batches had saved for it.** How that's then spent is only
   tested.
+- **My first job is the next of mine to be handed out,** unless it's canceled or a refill takes its turn.
+  Which jobs count as refills, and which of those take the turn, is only tested.
 - **Canceling a batch cancels exactly the jobs that were waiting in it,** and returns their ids.
 - **Every call returns,** unless memory runs out or a counter overflows. The counters have room for
   2^48 jobs, and for 10^18 years of one customer's work.
@@ -186,6 +253,7 @@ The proofs stop at the Stet library's calls. They count estimated work that's ha
 of how long a job really runs. That a weight and a cost are at least 1 is checked on every call.
 
 ## What's only tested
+Tests check each of these on some runs, and nothing proves it for all of them.
 - That the order is exactly a textbook's deficit round robin, against a plain model, with cancellations,
   changes of weight, batches, moves and refills. That includes where a moved job stands in its new batch,
   that only it can spend its savings, and that moving a job away and straight back changes nothing.
@@ -200,9 +268,9 @@ of how long a job really runs. That a weight and a cost are at least 1 is checke
   moved, canceled or reweighted in between.
 - What share I get if my oldest jobs keep being canceled. The share proof counts those as handed out,
   and I can get little or nothing. NOTES.md says when.
-- The waits in the table above, and which reason a refusal gives.
+- The afternoon's waits, and which reason a refusal gives.
 - The Go package: its checks of arguments, its rounding, concurrent use under a lock, memory, a
-  million jobs, the demo, and that no kind of call upsets Go's garbage collector. test/hosts.sh runs
+  million jobs, the two programs, and that no kind of call upsets Go's garbage collector. test/hosts.sh runs
   these, and test/vendor.sh builds a service from its vendored copy. The scripts in slow/ share a million
   jobs among 10,000 customers, run longer beside the collector, and measure the memory above.
 
@@ -213,10 +281,17 @@ of how long a job really runs. That a weight and a cost are at least 1 is checke
 | rotation.stet | The ring of waiting customers, and whose turn it is |
 | customer.stet | One customer's credit |
 | queue.stet | Their waiting jobs, and which is first |
-| batches.stet | Their batches, and whose turn it is among those |
-| moves.stet | How a job keeps its savings through moves |
-| credit.stet | A batch's savings, and what they come to if a refill takes a turn |
+| batches.stet | The jobs and settings of their batches. The next five files are its parts |
+| turns.stet | Whose turn it is among those batches |
+| savings.stet | Where a job's savings can be, and when they pass from one place to another |
+| moves.stet | How a job changes batches |
+| refills.stet | How a refill gets the turn that it would have had |
+| trimming.stet | How the batches give memory back |
+| credit.stet | The units and the arithmetic of turns, for customers and batches alike |
 | proved.stet | The laws about runs of calls, whose lemmas are in proofs/ |
 | account.stet | What a call may do to a customer's credit and jobs, for the proofs |
-| go/ | The Go package, and the demo in afternoon/ |
-| NOTES.md | Open questions, and the rules |
+| NAME.tests | The tests of NAME.stet. They share helpers.tests |
+| model.tests, limits.tests | The plain model, and the random runs that try the limits on batches |
+| go/ | The Go package, and the programs in preview/ and afternoon/ |
+| test/, slow/ | The scripts that run the Go tests. Those in slow/ are run by hand |
+| NOTES.md | The rules that must always hold, and the finer ones that this page leaves out |
