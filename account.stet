@@ -1,7 +1,7 @@
 // What each call may do to one customer, in the terms that the proofs use. None of this is built.
 
 // A customer's standing, in credits. Their weight is also what one round grants them. The last
-// four are about the job that's first in their queue, and are 0 if it's empty.
+// four are about the job that's first in their queue, and are 0 or false if it's empty.
 pub spec data Account {
   weight: Int,
   credit: Int,
