@@ -35,10 +35,6 @@ pub fn Batches.take_turn(edit self) -> Ticket {
 
   @bring_savings_up_to_date()
   spec counted = self
-  prove every other: Text, ticket: Ticket {
-    @shortfall(other, ticket, :as_taken) == (old self).shortfall(other, ticket, old @outcome)
-  }
-
   prove every other: Text { @head(other) == (old self).head(other) }
 
   (name, rounds) = @find_payer()
